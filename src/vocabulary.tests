@@ -1,0 +1,32 @@
+import ./word { word_set }
+
+const vowels = word_set("aa ae ah ao aw ax ay eh er ey ih iy ow oy uh uw")
+const consonants = word_set("b ch d dh f g hh jh k l m n ng p r s sh t th v w y z zh")
+
+// A rhyme's phonemes and a word's capitals are written separately, so a slip in either shows here.
+fn is_consistent(word: Word) -> Bool {
+  rhyme = word.rhyme else return false
+  phonemes = rhyme.sound.words().list()
+  phonemes.all(phoneme => vowels.has(phoneme) or consonants.has(phoneme))
+    and vowels.has(phonemes[0])
+    and phonemes.count(phoneme => vowels.has(phoneme)) == rhyme.tail + 1
+    and word.spelling.bytes.all(byte => byte is 'a'..='z' | '\'')
+    and word.syllables.all(syllable => not syllable.letters.is_empty())
+    and (word.syllables.size == 1 or word.syllables.any(syllable => syllable.stress != :weak))
+}
+
+test "every word's stress marks agree with its rhyme" {
+  slips = built_in.filter_map((spelling, words) => if words.all(is_consistent) {
+    none
+  } else {
+    copy spelling
+  })
+
+  expect slips == []
+}
+
+test "a word has an entry for each of its roles" {
+  expect built_in["bat"].map(word => word.role) == [:thing, :beast]
+  expect built_in["jam"][0].quantity == :mass
+  expect built_in["man"][0].is_irregular
+}
