@@ -95,12 +95,12 @@ ao t = idea: thought; done: caught bought taught sought; did: fought; bad: dis-T
 ao z = act: pause; idea: cause ap-PLAUSE~ clause; thing: gauze~
 ey = thing: tray sleigh hay~ clay~ bou-QUET; garb: be-RET tou-PEE; food: souf-FLE; site: bay ca-FE; beast: jay; idea: play bal-LET; trouble: de-LAY dis-MAY~; name: ray kay fay; date: may; act: play pray sway stay bray neigh o-BEY de-CAY pay*; handle: spray weigh be-TRAY dis-PLAY slay*; odd: gray grey; good: o-KAY; how: a-WAY to-DAY a-STRAY; place: bom-BAY ca-LAIS Man-da-LAY; cry: hoo-RAY hey; other: day way say they lay prey stray gay YES-ter-Day HOL-i-Day AN-y-Way
 ey b = person: babe; name: abe
-ey d = woman: maid; thing: spade blade gre-NADE; food: Lem-on-ADE~ MAR-ma-Lade~; site: shade glade ar-CADE; idea: pa-RADE trade Ser-e-NADE; trouble: raid; bad: a-FRAID; act: fade wade; handle: trade per-SUADE in-VADE; done: paid made mis-LAID re-PAID; other: laid aid grade
+ey d = woman: maid; thing: spade blade gre-NADE; food: Lem-on-ADE~ MAR-ma-Lade~; site: shade glade ar-CADE; idea: pa-RADE trade Ser-e-NADE; trouble: raid; bad: a-FRAID; act: fade wade; handle: trade per-SUADE in-VADE; done: paid made mis-LAID re-PAID; other: laid aid grade they'd
 ey f = good: safe; person: waif; act: chafe
 ey g = trouble: plague; odd: vague
 ey jh = site: cage; thing: stage page; person: sage; trouble: rage; idea: wage age; odd: beige; act: age rage; handle: en-GAGE en-RAGE up-STAGE
 ey k = food: cake steak; beast: snake drake; site: lake; thing: rake stake brake; trouble: ache mis-TAKE quake; name: jake blake; act: ache quake shake* wake*; handle: bake break* take* shake* for-SAKE*; odd: fake a-WAKE o-PAQUE; other: make sake flake
-ey l = beast: whale snail quail; thing: pail nail sail rail mail~ scale; body: tail; garb: veil; food: ale~ kale~; site: jail; idea: tale sale; trouble: gale hail~; name: gail dale; act: wail sail fail ex-HALE pre-VAIL; handle: mail nail in-HALE; bad: pale stale frail; place: yale; other: male trail bail a-VAIL
+ey l = beast: whale snail quail; thing: pail nail sail rail mail~ scale; body: tail; garb: veil; food: ale~ kale~; site: jail; idea: tale sale; trouble: gale hail~; name: gail dale; act: wail sail fail ex-HALE pre-VAIL; handle: mail nail in-HALE; bad: pale stale frail; place: yale; other: male trail bail a-VAIL they'll
 ey l z = place: wales
 ey m = idea: game name fame~ claim aim; trouble: shame~ blame~ flame; woman: dame; thing: frame; good: tame; bad: lame; handle: blame tame frame claim; other: came same be-CAME ex-CLAIM
 ey m z = name: james
@@ -113,5 +113,5 @@ ey s t = body: waist; thing: paste~; idea: taste haste~; handle: taste waste bas
 ey t = thing: plate gate crate skate weight slate bait~; food: date; person: mate; idea: fate de-BATE; site: state es-TATE; name: kate; number: eight; good: great se-DATE; bad: late i-RATE; odd: straight; act: wait skate mi-GRATE HI-ber-Nate CEL-e-Brate; handle: hate grate in-FLATE do-NATE DEC-o-Rate; place: ku-WAIT; other: ate rate
 ey th = idea: faith~; person: wraith
 ey dh = act: bathe; thing: lathe
-ey v = site: cave grave; thing: wave; man: knave; name: dave; good: brave; act: wave shave rave be-HAVE Mis-be-HAVE; handle: save shave crave; other: gave for-GAVE
+ey v = site: cave grave; thing: wave; man: knave; name: dave; good: brave; act: wave shave rave be-HAVE Mis-be-HAVE; handle: save shave crave; other: gave for-GAVE they've
 ey z = site: maze; trouble: blaze daze haze; idea: craze phrase praise~ phase; food: May-on-NAISE~; act: graze gaze laze; handle: praise raise a-MAZE glaze
