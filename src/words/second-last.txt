@@ -1,0 +1,385 @@
+# Words whose rhymes have two syllables.
+ae b ax t = beast: RAB-bit; idea: HAB-it; man: AB-bot
+ae b iy = beast: TAB-by; bad: SHAB-by FLAB-by CRAB-by; site: AB-bey; person: CAB-bie
+ae b ax jh = food: CAB-bage
+ae d er = thing: LAD-der; beast: AD-der; body: BLAD-der; bad: SAD-der MAD-der
+ae d ax l = thing: PAD-dle SAD-dle; act: PAD-dle ske-DAD-dle
+ae d iy = man: DAD-dy LAD-die; person: CAD-dy
+ae d ow = thing: SHAD-ow
+ae f t er = idea: LAUGH-ter~; thing: RAF-ter; other: Af-ter
+ae g ax n = beast: DRAG-on; thing: WAG-on FLAG-on
+ae g er = thing: DAG-ger; act: STAG-ger SWAG-ger
+ae jh ax k = idea: MAG-ic~; bad: TRAG-ic
+ae jh er = beast: BADG-er
+ae k ax t = garb: JACK-et; thing: PACK-et BRACK-et; trouble: RACK-et
+ae k ax l = act: CACK-le CRACK-le; handle: TACK-le
+ae k er = food: CRACK-er; person: SLACK-er
+ae k sh ax n = idea: AC-tion at-TRAC-tion Sat-is-FAC-tion dis-TRAC-tion; other: FRAC-tion
+ae k t er = person: AC-tor; thing: TRAC-tor
+ae l ax d = food: SAL-ad; idea: BAL-lad; odd: PAL-lid; good: VAL-id
+ae l ax s = site: PAL-ace; name: AL-ice; place: DAL-las; trouble: MAL-ice~; thing: CHAL-ice
+ae l iy = site: VAL-ley AL-ley; name: SAL-ly; act: DAL-ly RAL-ly
+ae m ax l = beast: CAM-el MAM-mal; thing: e-NAM-el~
+ae m er = thing: HAM-mer; idea: GRAM-mar~; act: STAM-mer CLAM-or
+ae m ax z = garb: pa-JAM-as+ py-JAM-as+
+ae n ax = food: ba-NAN-a; name: AN-na HAN-nah; place: ha-VAN-a mon-TAN-a In-di-AN-a sa-VAN-nah; garb: ban-DAN-na
+ae n ax k = trouble: PAN-ic; person: me-CHAN-ic; bad: MAN-ic; odd: vol-CAN-ic
+ae n ax sh = act: VAN-ish; handle: BAN-ish; language: SPAN-ish
+ae n ax t = site: PLAN-et; name: JAN-et; thing: GRAN-ite~; beast: GAN-net
+ae n d ax l = thing: CAN-dle HAN-dle; garb: SAN-dal; trouble: SCAN-dal; person: VAN-dal
+ae n d iy = food: CAN-dy~ BRAN-dy~; good: HAN-dy DAN-dy; odd: SAN-dy; name: AN-dy MAN-dy
+ae n er = thing: BAN-ner SPAN-ner; site: MAN-or; idea: MAN-ner
+ae n iy = woman: GRAN-ny NAN-ny; name: AN-nie DAN-ny; odd: un-CAN-ny
+ae n ow = thing: pi-AN-o; woman: so-PRAN-o
+ae n s er = person: DAN-cer; idea: AN-swer
+ae n s iy = good: FAN-cy; name: NAN-cy; bad: CHAN-cy
+ae n s ax m = good: HAND-some; trouble: RAN-som
+ae n t ax k = bad: FRAN-tic pe-DAN-tic; good: ro-MAN-tic; odd: gi-GAN-tic; other: at-LAN-tic
+ae ng g ax l = act: DAN-gle JAN-gle; handle: STRAN-gle MAN-gle un-TAN-gle; trouble: TAN-gle; thing: BAN-gle; other: AN-gle
+ae ng g ow = food: MAN-go; idea: TAN-go; act: TAN-go
+ae ng g r iy = bad: AN-gry
+ae ng k er = person: BANK-er; thing: AN-chor TANK-er
+ae ng k ax t = thing: BLAN-ket
+ae p ax l = food: AP-ple; site: CHAP-el; act: GRAP-ple
+ae p ax n = other: HAP-pen
+ae p iy = good: HAP-py; bad: un-HAP-py SNAP-py; garb: NAP-py
+ae p t ax n = person: CAP-tain
+ae sh ax n = idea: FASH-ion PAS-sion com-PAS-sion~; bad: ASH-en
+ae s k ax t = thing: BAS-ket CAS-ket GAS-ket
+ae s ax l = site: CAS-tle; trouble: HAS-sle; thing: TAS-sel
+ae s t er = man: MAS-ter PAS-tor; trouble: dis-AS-ter; thing: PLAS-ter~; how: FAST-er
+ae s t ax k = thing: PLAS-tic~ e-LAS-tic~; good: fan-TAS-tic; bad: DRAS-tic sar-CAS-tic
+ae s t iy = bad: NAS-ty
+ae t ax k = site: AT-tic; odd: dra-MAT-ic er-RAT-ic a-QUAT-ic; good: ec-STAT-ic; person: fa-NAT-ic
+ae t ax l = beast: CAT-tle+; trouble: BAT-tle; act: RAT-tle PRAT-tle; place: se-AT-tle
+ae t ax n = language: LAT-in; thing: SAT-in~; handle: FLAT-ten FAT-ten; place: man-HAT-tan
+ae t er = thing: PLAT-ter; food: BAT-ter~; person: HAT-ter; act: CHAT-ter SCAT-ter MAT-ter; handle: FLAT-ter SHAT-ter; odd: FAT-ter; trouble: CLAT-ter; other: LAT-ter
+ae t iy = bad: BAT-ty CAT-ty TAT-ty; odd: CHAT-ty; place: Cin-cin-NAT-i
+ae dh er = other: Rath-er GATH-er; thing: LATH-er~
+ae v ax l = act: TRAV-el un-RAV-el; thing: GRAV-el~ GAV-el
+aa b ax l = act: WOB-ble HOB-ble; handle: GOB-ble; trouble: SQUAB-ble
+aa b er = person: ROB-ber; act: SLOB-ber; handle: CLOB-ber
+aa b iy = idea: HOB-by; site: LOB-by; name: BOB-by
+aa b ax n = beast: ROB-in; thing: BOB-bin
+aa b l ax m = trouble: PROB-lem
+aa b s t er = beast: LOB-ster; person: MOB-ster
+aa d iy = body: BOD-y; bad: SHOD-dy; other: NO-Bod-y
+aa f iy = food: COF-fee~ TOF-fee~
+aa f ax n = thing: COF-fin; how: OF-ten; handle: SOFT-en
+aa f ax s = site: OF-fice
+aa g iy = bad: SOG-gy GROG-gy FOG-gy; beast: DOG-gy
+aa k ax t = thing: ROCK-et LOCK-et SOCK-et; garb: POCK-et
+aa k t er = person: DOC-tor PROC-tor
+aa l ax jh = site: COL-lege; idea: KNOWL-edge~
+aa l er = thing: DOL-lar; garb: COL-lar; person: SCHOL-ar; act: HOL-ler; trouble: SQUAL-or~
+aa l iy = good: JOL-ly; thing: TROL-ley HOL-ly~ DOL-ly; beast: COL-lie; name: MOL-ly POL-ly; trouble: FOL-ly; cry: GOL-ly
+aa l ow = handle: SWAL-low FOL-low; act: WAL-low; odd: HOL-low; name: a-POL-lo
+aa l ax t = thing: WAL-let
+aa m ax = beast: LLA-ma; trouble: DRA-ma; idea: COM-ma
+aa m ax t = thing: COM-et; act: VOM-it
+aa n ax t = garb: BON-net; idea: SON-net
+aa n d er = act: WAN-der PON-der; handle: SQUAN-der; how: YON-der
+aa n s t er = beast: MON-ster
+aa ng k iy = beast: DON-key; bad: WON-ky
+aa p er = thing: COP-per~; good: PROP-er; bad: im-PROP-er; person: SHOP-per; trouble: WHOP-per
+aa p iy = bad: SLOP-py; odd: FLOP-py; thing: POP-py; handle: COP-y
+aa r b er = man: BAR-ber; site: HAR-bor
+aa r d ax n = site: GAR-den; idea: PAR-don; handle: PAR-don; act: HARD-en
+aa r k ax t = site: MAR-ket
+aa r l ax ng = person: DAR-ling; beast: STAR-ling
+aa r m er = person: FARM-er CHARM-er; garb: AR-mor~
+aa r m iy = person: AR-my; bad: BAR-my
+aa r p ax t = thing: CAR-pet
+aa r s ax n = man: PAR-son; trouble: AR-son~
+aa r t iy = idea: PAR-ty; good: HEART-y; odd: ART-y
+aa r t ax s t = person: ART-ist; other: SMART-est
+aa r ow = trouble: SOR-row; handle: BOR-row; how: to-MOR-row
+aa r iy = bad: SOR-ry; thing: LOR-ry; idea: sa-FA-ri; odd: STAR-ry
+aa s ax jh = food: SAU-sage
+aa t ax l = thing: BOT-tle; handle: THROT-tle; name: Ar-is-TOT-le
+aa t ax m = body: BOT-tom; other: AU-tumn
+aa t ax n = bad: ROT-ten; thing: COT-ton~; done: for-GOT-ten
+aa t er = beast: OT-ter; person: POT-ter; act: TOT-ter
+aa t ax jh = site: COT-tage; food: POT-tage~
+aa dh er = man: FA-ther; trouble: BOTH-er~; handle: BOTH-er
+ao f ax l = bad: AW-ful un-LAW-ful
+ao r ax n jh = food: OR-ange
+ao r ax s t = site: FOR-est; person: FLO-rist
+ao r ax s = name: DOR-is BOR-is HOR-ace; idea: CHO-rus; thing: the-SAU-rus
+ao r d er = idea: OR-der; site: BOR-der; trouble: dis-OR-der
+ao r iy = idea: STO-ry GLO-ry~; bad: GOR-y; name: ROR-y
+ao r m ax l = odd: NOR-mal FOR-mal ab-NOR-mal
+ao r n ax ng = idea: MORN-ing WARN-ing
+ao r n er = site: COR-ner; person: MOURN-er
+ao t er = woman: DAUGH-ter; thing: WA-ter~; handle: SLAUGH-ter
+ao t iy = bad: NAUGH-ty HAUGH-ty
+ey b ax l = thing: TA-ble CA-ble LA-bel; site: STA-ble; idea: FA-ble; name: MA-bel; bad: un-STA-ble; good: A-ble; other: un-A-ble
+ey b er = person: NEIGH-bor; thing: SA-ber; idea: LA-bor~
+ey b iy = person: BA-by; other: May-be
+ey d iy = woman: LA-dy; bad: SHA-dy; name: SA-die
+ey jh er = man: MA-jor; idea: WA-ger
+ey k ax n = food: BA-con~; done: TAK-en SHAK-en for-SAK-en; bad: mis-TAK-en; act: a-WAK-en
+ey k er = person: BAK-er Un-der-TAK-er; thing: SHAK-er; other: A-cre MAK-er
+ey l er = person: SAIL-or TAI-lor JAIL-er; thing: TRAIL-er; bad: PAL-er
+ey l y ax = place: aus-TRAL-ia; thing: a-ZAL-ea; garb: re-GAL-ia~
+ey l iy = how: DAI-ly GAI-ly; thing: U-ku-LE-le; odd: SCAL-y
+ey m ax s = good: FA-mous; name: A-mos; person: Ig-no-RA-mus
+ey n jh er = trouble: DAN-ger; person: STRAN-ger RAN-ger; thing: MAN-ger
+ey p er = thing: PA-per~ VA-por~; act: CA-per; person: DRA-per
+ey sh ax n = site: STA-tion; idea: va-CA-tion NA-tion o-VA-tion sen-SA-tion Ed-u-CA-tion Con-ver-SA-tion Rep-u-TA-tion Cel-e-BRA-tion Ex-pla-NA-tion Op-er-A-tion; trouble: frus-TRA-tion temp-TA-tion; beast: dal-MA-tian crus-TA-cean; person: re-LA-tion; thing: car-NA-tion
+ey sh ax s = good: GRA-cious SPA-cious; bad: vo-RA-cious; odd: flir-TA-tious
+ey s t iy = good: TAST-y; bad: HAST-y
+ey t er = man: WAIT-er; person: TRAI-tor SKAT-er; beast: AL-li-Gat-or; site: CRA-ter e-QUA-tor; thing: GRAT-er; how: LAT-er; other: GREAT-er
+ey t ow = food: po-TA-to* to-MA-to*; name: PLA-to
+ey v ax n = beast: RA-ven; site: HA-ven; odd: un-SHAV-en
+ey v er = idea: FA-vor FLA-vor; act: WA-ver QUA-ver; handle: SA-vor; good: BRAV-er
+ey v iy = food: GRA-vy~; site: NA-vy; odd: WAV-y; name: DA-vy
+ey z iy = bad: LA-zy CRA-zy; odd: HA-zy; thing: DAI-sy; name: MAI-sie
+ey z er = thing: RA-zor LA-ser; garb: BLAZ-er
+eh d ax l = thing: MED-al PED-al; act: MED-dle; handle: PED-dle
+eh d ax ng = idea: WED-ding; thing: BED-ding~
+eh d iy = good: READ-y STEAD-y; bad: un-STEAD-y; name: ED-die FRED-dy; thing: TED-dy; how: al-READ-y
+eh k ax n d = other: SEC-ond
+eh k f ax s t = food: BREAK-fast
+eh k sh ax n = idea: af-FEC-tion~ col-LEC-tion di-REC-tion e-LEC-tion per-FEC-tion~ re-FLEC-tion; trouble: in-FEC-tion ob-JEC-tion; body: com-PLEX-ion
+eh k s ax s = place: TEX-as; name: a-LEX-is
+eh l ax = thing: um-BREL-la; name: STEL-la BEL-la Cin-der-EL-la; food: Moz-za-REL-la~
+eh l er = site: CEL-lar; thing: pro-PEL-ler; person: TELL-er
+eh l iy = body: BEL-ly; food: JEL-ly~; bad: SMELL-y; site: DEL-i; name: KEL-ly NEL-lie; place: DEL-hi
+eh l ow = man: FEL-low; thing: CEL-lo; odd: YEL-low; good: MEL-low; act: BEL-low
+eh l ax n = food: MEL-on; person: FEL-on; name: HEL-en EL-len
+eh l th iy = good: HEALTH-y WEALTH-y; odd: STEALTH-y
+eh m ax n = food: LEM-on; place: YEM-en
+eh m b er = date: de-CEM-ber no-VEM-ber sep-TEM-ber; handle: re-MEM-ber; person: MEM-ber; thing: EM-ber
+eh n ax s = place: VEN-ice; idea: TEN-nis~; trouble: MEN-ace; name: DEN-nis
+eh n d er = thing: BLEND-er FEND-er; good: TEN-der; odd: SLEN-der; act: sur-REN-der; idea: SPLEN-dor~
+eh n iy = thing: PEN-ny; name: JEN-ny BEN-ny; place: kil-KEN-ny; other: An-y Man-y
+eh n sh ax n = idea: in-VEN-tion at-TEN-tion~ PEN-sion in-TEN-tion; handle: MEN-tion; trouble: TEN-sion~ de-TEN-tion~
+eh n s ax l = thing: PEN-cil STEN-cil u-TEN-sil
+eh n t ax l = good: GEN-tle; odd: MEN-tal DEN-tal Sen-ti-MEN-tal Ac-ci-DEN-tal; food: LEN-til
+eh n t iy = number: TWEN-ty; other: PLEN-ty
+eh n t ax s t = person: DEN-tist
+eh ng g w ax n = beast: PEN-guin
+eh p er = food: PEP-per~
+eh p er d = person: SHEP-herd; beast: LEOP-ard
+eh r ax t = beast: PAR-rot FER-ret; food: CAR-rot; site: GAR-ret; idea: MER-it; handle: in-HER-it
+eh r ax l = thing: BAR-rel; name: CAR-ol; trouble: PER-il; odd: FER-al
+eh r ax jh = idea: MAR-riage; thing: CAR-riage
+eh r ax s = place: PAR-is; site: TER-race; handle: em-BAR-rass; woman: HEIR-ess
+eh r er = trouble: ER-ror TER-ror
+eh r iy = food: CHER-ry BER-ry SHER-ry~; beast: ca-NAR-y; person: FAIR-y; thing: FER-ry; site: DAIR-y PRAI-rie; name: MAR-y HAR-ry LAR-ry JER-ry; good: MER-ry; odd: HAIR-y; bad: SCAR-y WAR-y con-TRAR-y; handle: MAR-ry BUR-y CAR-ry; act: MAR-ry; place: KER-ry; other: Ver-y
+eh r ow = beast: SPAR-row; thing: AR-row BAR-row; food: MAR-row; odd: NAR-row; man: PHAR-aoh
+eh s er = person: pro-FES-sor; thing: DRESS-er; other: LESS-er
+eh s ax n = idea: LES-son; act: LESS-en
+eh s ch ax n = idea: QUES-tion sug-GES-tion; trouble: In-di-GES-tion~
+eh s t er = man: JEST-er; handle: PES-ter; act: FES-ter; place: CHES-ter LEICES-ter; name: HES-ter
+eh s iy = bad: MESS-y; name: BES-sie JES-sie
+eh t ax l = thing: KET-tle PET-al NET-tle MET-al~; act: SET-tle
+eh t er = thing: LET-ter; garb: SWEAT-er; beast: SET-ter; good: BET-ter; bad: WET-ter; person: DEBT-or
+eh t iy = food: spa-GHET-ti~; thing: con-FET-ti~; beast: YET-i; site: JET-ty; name: BET-ty; bad: SWEAT-y PET-ty
+eh dh er = thing: FEATH-er LEATH-er~ HEATH-er~; idea: WEATH-er~; how: to-GETH-er; handle: TETH-er; other: Wheth-er
+eh v ax l = person: DEV-il; odd: LEV-el; act: REV-el; name: NEV-ille
+eh v ax n = number: SEV-en e-LEV-en; place: DEV-on HEAV-en; name: KEV-in
+eh v er = good: CLEV-er; how: for-EV-er; name: TREV-or; handle: SEV-er; other: Nev-er Ev-er how-EV-er what-EV-er when-EV-er wher-EV-er
+eh v iy = bad: HEAV-y; trouble: LEV-y
+eh v r iy = other: Ev-ery
+eh z ax n t = thing: PRES-ent; beast: PHEAS-ant; person: PEAS-ant; good: PLEAS-ant; bad: un-PLEAS-ant
+eh zh er = thing: TREAS-ure; idea: PLEAS-ure LEI-sure~; handle: MEAS-ure
+er d er = trouble: MUR-der; thing: GIRD-er
+er iy = trouble: WOR-ry; food: CUR-ry; act: HUR-ry SCUR-ry WOR-ry; odd: FUR-ry BLUR-ry; place: SUR-rey
+er k ax s = site: CIR-cus
+er k iy = beast: TUR-key; odd: QUIRK-y; bad: MURK-y; good: PERK-y; place: Al-bu-QUER-que
+er l iy = how: EAR-ly; odd: CURL-y BUR-ly; bad: SUR-ly; name: SHIR-ley
+er m ax n = language: GER-man; idea: SER-mon; trouble: VER-min+; name: HER-man
+er m ax t = person: HER-mit; thing: PER-mit
+er p ax l = odd: PUR-ple
+er s ax n = person: PER-son; act: WORS-en
+er s t iy = bad: THIRST-y; name: KIRS-ty
+er t ax l = beast: TUR-tle; name: MYR-tle; act: HUR-tle
+er t ax n = thing: CUR-tain; good: CER-tain; bad: un-CER-tain
+er t iy = bad: DIRT-y; number: THIR-ty; name: BER-tie GER-tie; odd: FLIRT-y
+er v ax s = bad: NERV-ous; idea: SERV-ice
+ih b ax l = handle: NIB-ble; act: DRIB-ble SCRIB-ble QUIB-ble; name: SYB-il
+ih ch ax n = site: KITCH-en
+ih d ax l = thing: FID-dle GRID-dle; idea: RID-dle; body: MID-dle; act: FID-dle
+ih d ax n = done: HID-den for-BID-den RID-den
+ih d ax n t = other: Did-n't
+ih d ow = woman: WID-ow
+ih g ax l = act: GIG-gle WIG-gle WRIG-gle JIG-gle
+ih g er = odd: BIG-ger; thing: TRIG-ger DIG-ger; idea: VIG-or~
+ih jh ax n = beast: PI-geon; idea: re-LI-gion; other: SMID-gen
+ih k ax l = food: PICK-le; thing: NICK-el; handle: TICK-le; bad: FICK-le; act: TRICK-le
+ih k ax n = beast: CHICK-en; act: THICK-en SICK-en; done: STRICK-en
+ih k ax t = thing: TICK-et WICK-et; beast: CRICK-et; site: THICK-et
+ih k ax d = bad: WICK-ed
+ih k er = man: VIC-ar; food: LIQ-uor~; thing: STICK-er WICK-er~; act: BICK-er SNICK-er FLICK-er; how: QUICK-er; bad: SICK-er
+ih k iy = bad: STICK-y TRICK-y PICK-y; name: VICK-y
+ih k l iy = how: QUICK-ly; bad: SICK-ly PRICK-ly
+ih k ch er = thing: PIC-ture
+ih l ax = beast: go-RIL-la chin-CHIL-la; food: va-NIL-la~; site: VIL-la; place: ma-NIL-a
+ih l ax jh = site: VIL-lage; act: PIL-lage
+ih l d r ax n = person: CHIL-dren+
+ih l er = person: MILL-er KILL-er; thing: PIL-lar; beast: CAT-er-Pil-lar
+ih l iy = odd: SIL-ly FRILL-y; bad: CHILL-y; thing: LIL-y; beast: FIL-ly; food: CHIL-i~; name: BIL-ly MIL-lie; place: CHIL-e
+ih l ow = thing: PIL-low WIL-low; beast: Ar-ma-DIL-lo; act: BIL-low
+ih l v er = thing: SIL-ver~
+ih m ax n = woman: WOM-en+
+ih m p ax l = odd: SIM-ple; trouble: PIM-ple; body: DIM-ple
+ih n ax sh = act: FIN-ish di-MIN-ish; language: FINN-ish
+ih n ax t = idea: MIN-ute; beast: LIN-net
+ih n d ow = thing: WIN-dow
+ih n er = food: DIN-ner; person: WIN-ner SIN-ner be-GIN-ner; odd: THIN-ner
+ih n t er = idea: WIN-ter; trouble: SPLIN-ter; thing: PRINT-er
+ih n t uw = other: In-to
+ih ng g er = body: FIN-ger; act: LIN-ger
+ih ng g ax l = act: JIN-gle TIN-gle MIN-gle; odd: SIN-gle
+ih ng g ow = beast: fla-MIN-go DIN-go; idea: BIN-go~; cry: BIN-go
+ih ng er = person: SING-er; thing: WRING-er
+ih p er = garb: SLIP-per ZIP-per; food: KIP-per; person: SKIP-per; body: FLIP-per; good: CHIP-per
+ih r iy = bad: WEA-ry DREAR-y; odd: EE-rie; good: CHEER-y; idea: THEO-ry
+ih r ow = person: HE-ro*; number: ZE-ro; name: NE-ro
+ih r l iy = how: DEAR-ly YEAR-ly sin-CERE-ly; other: NEAR-ly CLEAR-ly MERE-ly
+ih sh ax n = person: ma-GI-cian mu-SI-cian phy-SI-cian Pol-i-TI-cian; idea: MIS-sion am-BI-tion po-SI-tion per-MIS-sion~ tra-DI-tion; trouble: con-DI-tion sus-PI-cion
+ih sh ax p = man: BISH-op
+ih sh ax s = good: de-LI-cious nu-TRI-tious; bad: VI-cious sus-PI-cious; odd: am-BI-tious
+ih s ax l = thing: WHIS-tle THIS-tle MIS-sile; act: WHIS-tle BRIS-tle
+ih s ax n = act: LIS-ten GLIS-ten
+ih s k ax t = food: BIS-cuit BRIS-ket
+ih s k er = body: WHISK-er
+ih s k iy = food: WHIS-key~; odd: FRISK-y; bad: RISK-y
+ih s m ax s = date: CHRIST-mas; site: ISTH-mus
+ih s t er = woman: SIS-ter; man: MIS-ter; trouble: BLIS-ter
+ih t ax l = odd: Lit-tle; bad: BRIT-tle; handle: WHIT-tle be-LIT-tle
+ih t ax n = beast: KIT-ten; garb: MIT-ten; place: BRIT-ain; done: BIT-ten WRIT-ten; good: SMIT-ten
+ih t er = bad: BIT-ter; thing: GLIT-ter~ LIT-ter~; act: TWIT-ter TIT-ter; food: FRIT-ter; good: FIT-ter
+ih t iy = site: CIT-y; beast: KIT-ty; good: PRET-ty WIT-ty; idea: PIT-y~ DIT-ty; person: com-MIT-tee; bad: GRIT-ty
+ih v er = site: RIV-er; body: LIV-er; act: SHIV-er QUIV-er; handle: de-LIV-er
+ih v ax n = done: GIV-en for-GIV-en DRIV-en
+ih z ax n t = other: Is-n't
+ih z ax t = act: VIS-it; good: ex-QUIS-ite
+ih z er d = man: WIZ-ard; beast: LIZ-ard; trouble: BLIZ-zard; body: GIZ-zard
+ih z iy = bad: DIZ-zy; odd: BUS-y FIZZ-y FRIZZ-y; name: LIZ-zie
+iy ax = idea: i-DE-a; name: ma-RI-a; place: ko-RE-a; site: Piz-ze-RI-a
+iy ch er = person: TEACH-er PREACH-er; beast: CREA-ture; idea: FEA-ture
+iy d ax l = thing: NEE-dle; act: WHEE-dle
+iy d ax n = place: SWE-den E-den
+iy d iy = bad: GREED-y NEED-y SEED-y; good: SPEED-y
+iy g ax l = beast: EA-gle BEA-gle; good: LE-gal RE-gal; bad: il-LE-gal
+iy l ax ng = thing: CEIL-ing; idea: FEEL-ing; place: EA-ling dar-JEE-ling; good: ap-PEAL-ing
+iy l iy = other: REAL-ly; how: FREE-ly; language: swa-HI-li
+iy n ax = beast: hy-E-na; woman: Bal-le-RI-na; site: a-RE-na; name: TI-na NI-na; place: Ar-gen-TI-na; thing: Con-cer-TI-na
+iy n iy = garb: bi-KI-ni; person: GE-nie; food: mar-TI-ni zuc-CHI-ni; odd: TEE-ny
+iy p ax l = person: PEO-ple+; thing: STEE-ple
+iy p iy = bad: SLEEP-y CREEP-y WEEP-y
+iy t ax l = beast: BEE-tle
+iy t ax n = done: EAT-en BEAT-en; handle: SWEET-en; place: E-ton
+iy t er = name: PE-ter; thing: HEAT-er ME-ter; good: SWEET-er NEAT-er; act: TEE-ter
+iy t s ax = food: PIZ-za
+iy v ax n = other: Ev-en; name: STE-phen; odd: un-E-ven
+iy v er = beast: BEA-ver re-TRIEV-er; trouble: FE-ver; person: WEAV-er; thing: CLEAV-er
+iy v n ax ng = idea: EVE-ning
+iy z ax l = beast: WEA-sel; thing: EA-sel DIE-sel~
+iy z ax n = idea: REA-son SEA-son; trouble: TREA-son~
+iy z er = thing: FREEZ-er; man: GEE-zer; name: CAE-sar
+iy z iy = good: EAS-y BREEZ-y; bad: QUEA-sy un-EAS-y WHEEZ-y; odd: CHEES-y
+ay ax n = beast: LI-on; thing: DAN-de-Li-on; name: BRI-an RY-an
+ay ax t = idea: DI-et; trouble: RI-ot; odd: QUI-et; act: DI-et RI-ot
+ay d er = beast: SPI-der; food: CI-der~; person: RID-er; thing: GLID-er; odd: WID-er
+ay d iy = good: TI-dy; bad: un-TI-dy; date: FRI-day; name: HEI-di
+ay er = person: LI-ar BUY-er; man: FRI-ar; thing: DRY-er; how: HIGH-er; trouble: FI-re; act: re-TI-re ex-PI-re; idea: de-SI-re
+ay g er = beast: TI-ger; place: NI-ger
+ay l ax n d = site: IS-land; place: THAI-land
+ay l ax t = person: PI-lot; thing: VIO-let
+ay n ax = place: CHI-na Car-o-LI-na; name: DI-nah; beast: MY-nah
+ay n er = person: MIN-er de-SIGN-er; site: DIN-er; good: FIN-er; thing: LIN-er
+ay n iy = odd: TI-ny SPIN-y; good: SHIN-y; bad: WHIN-y
+ay p er = beast: VI-per; person: PIP-er; garb: DIA-per
+ay r ax t = person: PI-rate
+ay t ax n = handle: FRIGHT-en TIGHT-en; act: BRIGHT-en; place: BRIGH-ton
+ay t er = person: WRIT-er FIGHT-er; odd: LIGHT-er TIGHT-er; good: BRIGHT-er po-LIT-er
+ay t l iy = how: NIGHT-ly po-LITE-ly BRIGHT-ly TIGHT-ly; good: SPRIGHT-ly; bad: un-SIGHT-ly; other: SLIGHT-ly
+ay v er = person: DRIV-er DIV-er sur-VIV-or
+ow ax t = person: PO-et
+ow ax m = idea: PO-em
+ow k ax n = done: BRO-ken SPO-ken WO-ken; thing: TO-ken; place: ho-BO-ken
+ow l ax n = done: STO-len; bad: SWOL-len
+ow l d er = body: SHOUL-der; thing: BOUL-der FOLD-er; odd: OLD-er; bad: COLD-er; good: BOLD-er; act: SMOL-der
+ow l jh er = person: SOL-dier
+ow l iy = how: SLOW-ly; good: HO-ly; food: Rav-i-O-li~ Gua-ca-MO-le~
+ow n iy = beast: PO-ny; bad: PHO-ny; odd: BON-y; name: TO-ny; food: Mac-a-RO-ni~ ba-LO-ney~
+ow n l iy = bad: LONE-ly; other: On-ly
+ow p ax n = odd: O-pen; handle: O-pen
+ow sh ax n = site: O-cean; thing: LO-tion PO-tion; idea: NO-tion MO-tion e-MO-tion de-VO-tion~ pro-MO-tion; trouble: com-MO-tion
+ow s t er = thing: TOAST-er POST-er COAST-er
+ow v er = place: DO-ver; thing: CLO-ver~; name: RO-ver; other: Ov-er
+ow z ax n = done: FRO-zen CHO-sen
+ow z iy = good: CO-zy ROS-y; bad: NOS-y; name: RO-sie; thing: PO-sy
+oy s t er = beast: OYS-ter; site: CLOIS-ter
+aw d er = thing: POW-der~; food: CHOW-der~; how: LOUD-er; good: PROUD-er
+aw er = thing: FLOW-er; site: TOW-er SHOW-er; idea: POW-er
+aw n t ax n = site: MOUN-tain; thing: FOUN-tain
+aw z er z = garb: TROU-sers+
+ah b ax l = trouble: TROU-ble; thing: BUB-ble RUB-ble~; body: STUB-ble~; act: DOU-ble BUB-ble
+ah b er = thing: RUB-ber~; act: BLUB-ber
+ah b er d = site: CUP-board
+ah d ax l = site: PUD-dle; trouble: MUD-dle; act: CUD-dle HUD-dle; handle: CUD-dle be-FUD-dle
+ah d ax n = other: SUD-den
+ah d iy = bad: MUD-dy BLOOD-y; person: BUD-dy; act: STUD-y
+ah f ax n = food: MUF-fin; beast: PUF-fin; act: TOUGH-en
+ah g ax l = act: JUG-gle STRUG-gle SNUG-gle; handle: SMUG-gle
+ah g l iy = bad: UG-ly; how: SMUG-ly SNUG-ly
+ah k ax t = thing: BUCK-et DUC-at; place: nan-TUCK-et paw-TUCK-et
+ah k ax l = act: CHUCK-le; thing: BUCK-le; body: KNUCK-le
+ah k iy = good: LUCK-y PLUCK-y; bad: un-LUCK-y MUCK-y; place: ken-TUCK-y
+ah l er = idea: COL-or; bad: DULL-er
+ah m ax k = body: STOM-ach; site: HUM-mock
+ah m b ax l = act: GRUM-ble MUM-ble STUM-ble CRUM-ble RUM-ble TUM-ble; trouble: TUM-ble; good: HUM-ble
+ah m b er = idea: NUM-ber; act: SLUM-ber; thing: LUM-ber~; food: CU-Cum-ber
+ah m er = person: PLUMB-er DRUM-mer; idea: SUM-mer; bad: GLUM-mer
+ah m iy = body: TUM-my; person: MUM-my DUM-my; good: YUM-my CHUM-my
+ah m p ax t = thing: TRUM-pet; food: CRUM-pet
+ah m p iy = bad: GRUMP-y LUMP-y JUMP-y BUMP-y
+ah m th ax ng = other: Some-thing
+ah n d ax n = place: LON-don
+ah n d er = trouble: THUN-der~ BLUN-der; act: WON-der; handle: PLUN-der; how: a-SUN-der; other: Un-der
+ah n d ey = date: MON-day SUN-day; food: SUN-dae
+ah n d r ax d = other: HUN-dred
+ah n iy = thing: MON-ey~; food: HON-ey~; beast: BUN-ny; odd: FUN-ny; good: SUN-ny; bad: RUN-ny
+ah n y ax n = food: ON-ion; trouble: BUN-ion
+ah ng g ax l = site: JUN-gle; handle: BUN-gle
+ah ng g er = trouble: HUN-ger~; odd: YOUNG-er
+ah ng g r iy = bad: HUN-gry
+ah ng k ax l = man: UN-cle
+ah ng k iy = beast: MON-key; odd: CHUNK-y FUNK-y; person: FLUN-ky
+ah p er = food: SUP-per; handle: SCUP-per; other: UP-per
+ah p iy = beast: PUP-py GUP-py
+ah sh ax = place: RUS-sia PRUS-sia
+ah s ax l = body: MUS-cle; beast: MUS-sel; trouble: TUS-sle; act: RUS-tle BUS-tle; name: RUS-sell
+ah s t er d = food: CUS-tard~ MUS-tard~
+ah s t iy = bad: DUST-y RUST-y MUST-y; good: TRUST-y
+ah t ax n = thing: BUT-ton; food: MUT-ton~; person: GLUT-ton
+ah t er = food: BUT-ter~; site: GUT-ter; thing: SHUT-ter CLUT-ter~; act: MUT-ter FLUT-ter STUT-ter SPLUT-ter; other: UT-ter
+ah th ax ng = other: NOTH-ing
+ah dh er = woman: MOTH-er; man: BROTH-er; handle: SMOTH-er; other: Oth-er an-OTH-er
+ah v ax n = thing: OV-en; site: COV-en
+ah v er = person: LOV-er; thing: COV-er; act: HOV-er re-COV-er; handle: dis-COV-er
+ah z ax n = person: COUS-in; other: DOZ-en
+ah z ax n t = other: Does-n't Was-n't
+ah z b ax n d = man: HUS-band
+ah z ax l = idea: PUZ-zle; handle: GUZ-zle NUZ-zle MUZ-zle
+uh d ax n t = other: Could-n't Would-n't Should-n't
+uh d ax ng = food: PUD-ding
+uh g er = food: SUG-ar~
+uh k iy = food: COOK-ie; person: ROOK-ie BOOK-ie
+uh m ax n = woman: WOM-an
+uw ax ng = other: Do-ing
+iy ax ng = other: Be-ing
+uw b ax = thing: TU-ba; place: CU-ba a-RU-ba
+uw d ax l = beast: POO-dle; food: NOO-dle STRU-del; act: DOO-dle ca-NOO-dle
+uw d ax n t = person: STU-dent; good: PRU-dent
+uw m er = idea: RU-mor HU-mor~
+uw n ax = food: TU-na~; name: LU-na; place: al-TOO-na
+uw p ax d = bad: STU-pid; name: CU-pid
+uw s t er = beast: ROOST-er; thing: BOOST-er
+uw t er = thing: com-PUT-er SCOOT-er PEW-ter~; person: TU-tor SUIT-or; good: CUT-er
+uw t iy = idea: BEAU-ty~ DU-ty; bad: SNOOT-y; odd: FRUIT-y; place: dji-BOU-ti
