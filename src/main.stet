@@ -1,7 +1,7 @@
 // Wanted, a Fifth Line: a partner who finishes limericks.
-import ./vocabulary
+import ./dictionary
 
 fn main() -> u8 {
-  Console.print("I know {vocabulary.built_in.size} words.")
+  Console.print("I know {dictionary.Dictionary().look_up("bat").size} kinds of bat.")
   0
 }

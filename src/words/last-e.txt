@@ -18,6 +18,7 @@ eh l p = act: yelp help; cry: help; thing: kelp~
 eh l t = garb: belt; thing: felt~ pelt; act: melt; did: knelt; other: dwelt dealt smelt
 eh l th = idea: health~ wealth~ stealth~
 eh l v = number: twelve; act: delve; handle: shelve
+eh l v z = person: elves+; thing: shelves+; other: them-SELVES
 eh m = thing: gem stem hem; handle: con-DEMN; name: clem; cry: a-HEM; other: them
 eh n = beast: hen wren; thing: pen; site: den glen fen; man: men+; name: ben ken gwen len; number: ten; how: a-GAIN; cry: a-MEN; other: then when
 eh n ch = thing: bench wrench; site: trench; trouble: stench; language: french; handle: drench clench; woman: wench
@@ -88,6 +89,7 @@ ih s t = body: wrist fist; thing: list mist~; idea: twist; act: in-SIST ex-IST r
 ih t = site: pit; thing: kit grit~; garb: mitt; person: twit; idea: wit~; trouble: fit; act: knit sit* quit* spit*; handle: hit* split* ad-MIT out-WIT; did: quit split; good: fit; bad: un-FIT; other: it bit lit
 ih th = idea: myth; name: smith; other: with
 ih v = thing: sieve; act: live; handle: for-GIVE*; other: give
+ih v z = other: lives
 ih z = idea: quiz*; act: fizz whizz; name: liz; other: is his 'tis
 iy = food: tea~ pea brie~; beast: bee flea Chim-pan-ZEE; thing: key tree ski set-TEE; site: sea; body: knee; trouble: fee; idea: de-GREE glee~ spree plea; person: Ref-e-REE; name: lee ma-RIE; number: three; good: free; act: flee* a-GREE Dis-a-GREE; handle: free see*; place: dun-DEE ca-PRI tra-LEE Ten-nes-SEE; cry: whee; other: he she we me be wee thee
 iy ch = site: beach; food: peach; beast: leech; idea: speech; act: preach screech teach*; handle: bleach reach; other: each
@@ -107,6 +109,7 @@ iy t = body: feet+; food: meat~ wheat~ beet treat; thing: seat sheet re-CEIPT; s
 iy th = body: teeth+; thing: wreath; site: heath; name: keith; how: be-NEATH Un-der-NEATH
 iy dh = act: breathe seethe
 iy v = garb: sleeve; name: steve eve; act: leave* grieve weave* heave; handle: de-CEIVE be-LIEVE re-TRIEVE re-CEIVE re-LIEVE; bad: na-IVE; other: we've a-CHIEVE
+iy v z = person: thieves+; thing: leaves+
 iy z = food: cheese~; thing: breeze tra-PEZE; trouble: sneeze dis-EASE; idea: ease~; name: lou-ISE; language: chi-NESE Jap-a-NESE Por-tu-GUESE; act: sneeze wheeze freeze*; handle: squeeze tease please seize; place: be-LIZE; cry: please; other: these he's she's
 ay = food: pie rye~; beast: fly BUT-ter-Fly; garb: tie; body: eye thigh; site: sky sty; man: guy; person: spy; trouble: lie; idea: re-PLY LULL-a-By; date: ju-LY; act: fly* cry die sigh lie spy re-PLY try; handle: fry buy* dry un-TIE de-FY de-NY tie dye; odd: dry high shy; bad: sly; good: spry; how: near-BY; place: shang-HAI du-BAI ver-SAILLES skye; cry: good-BYE bye; other: i my by why sup-PLY
 ay b = trouble: bribe; handle: bribe de-SCRIBE; person: scribe; idea: tribe
@@ -117,11 +120,12 @@ ay l = idea: smile style~; beast: CROC-o-Dile; thing: pile tile file; site: isle
 ay l d = person: child*; odd: wild mild
 ay m = food: lime thyme~; thing: dime slime~ grime~; trouble: crime; idea: time~ rhyme; person: mime; act: climb chime rhyme mime; good: sub-LIME; other: i'm prime
 ay n = food: wine~ brine~; thing: sign line vine pine twine~; beast: swine* POR-cu-Pine; site: mine shrine; body: spine; idea: de-SIGN; number: nine; act: dine whine shine* re-SIGN de-CLINE re-CLINE pine; handle: sign fine; good: fine di-VINE be-NIGN; how: on-LINE
-ay n d = body: mind; food: rind; good: kind; bad: un-KIND; odd: blind; handle: find* grind* bind* re-MIND; act: un-WIND* mind; how: be-HIND
+ay n d = body: mind; food: rind; good: kind; bad: un-KIND; odd: blind; handle: find* grind* bind* re-MIND; act: un-WIND* mind; how: be-HIND; other: wind
 ay p = thing: pipe stripe; food: tripe~; odd: ripe; act: gripe type; handle: wipe swipe
 ay r = trouble: fire; thing: wire tire spire; person: choir; man: squire; idea: de-SIRE; garb: at-TIRE~; act: re-TIRE ex-PIRE per-SPIRE; handle: hire ad-MIRE in-SPIRE fire ac-QUIRE; bad: dire; other: en-TIRE re-QUIRE in-QUIRE
 ay s = beast: mice+ lice+; food: rice~ spice~ slice; thing: ice~ dice+ de-VICE; idea: ad-VICE~ price; trouble: vice; good: nice pre-CISE; handle: slice en-TICE; act: suf-FICE; how: twice; place: PAR-a-Dise
 ay t = thing: kite light DY-na-Mite~; man: knight; beast: mite; trouble: fright fight bite plight spite~; idea: night sight flight de-LIGHT height AP-pe-Tite; name: dwight; act: fight* write* bite* ig-NITE re-CITE u-NITE; handle: bite* in-VITE ex-CITE de-LIGHT; good: bright po-LITE right; odd: white tight slight; how: to-NIGHT O-ver-NIGHT; cry: good-NIGHT; other: might quite de-SPITE
-ay v = site: hive; number: five; name: clive; good: a-LIVE; act: dive drive* thrive sur-VIVE ar-RIVE jive; handle: re-VIVE; other: i've strive
+ay v = site: hive; number: five; name: clive; good: a-LIVE; act: dive drive* thrive sur-VIVE ar-RIVE jive; handle: re-VIVE; other: i've strive live
+ay v z = woman: wives+; thing: knives+; idea: lives+
 ay z = thing: prize; idea: size sur-PRISE; garb: dis-GUISE; trouble: de-MISE; good: wise; bad: un-WISE; act: rise* cap-SIZE a-POL-o-Gize EX-er-Cise; handle: de-SPISE sur-PRISE dis-GUISE HYP-no-Tize; other: RE-al-Ize
 ih t s = other: its it's

@@ -25,7 +25,7 @@ oy n = thing: coin; handle: join pur-LOIN; body: groin
 oy n t = idea: point; body: joint; act: point; handle: Dis-ap-POINT a-NOINT
 oy s = body: voice; idea: choice; act: re-JOICE; name: joyce
 oy z = trouble: noise; idea: poise~
-aw = beast: cow sow; thing: plow bough; body: brow; idea: vow; act: bow me-OW; handle: al-LOW; how: now Some-HOW; cry: wow ow me-OW; other: how
+aw = beast: cow sow; thing: plow bough; body: brow; idea: vow; act: bow me-OW; handle: al-LOW; how: now Some-HOW; cry: wow ow me-OW; other: how row
 aw ch = thing: couch pouch; person: grouch; act: crouch slouch; cry: ouch
 aw d = thing: cloud; person: crowd; garb: shroud; bad: loud; good: proud; how: a-LOUD
 aw l = beast: owl fowl; thing: towel trowel; act: howl growl scowl prowl yowl; bad: foul
@@ -83,7 +83,7 @@ uw l = person: fool ghoul; beast: mule; site: school pool; thing: stool tool jew
 uw m = site: room tomb; thing: broom loom per-FUME~ plume; man: groom; trouble: doom~ gloom~; act: bloom zoom fume; handle: con-SUME groom; cry: boom ka-BOOM; place: khar-TOUM; other: whom as-SUME pre-SUME
 uw n = thing: spoon moon bal-LOON bas-SOON har-POON; beast: ba-BOON rac-COON; food: prune Mac-a-ROON; site: la-GOON sa-LOON dune; person: buf-FOON ty-COON; idea: tune; trouble: ty-PHOON; date: june; act: swoon croon; odd: ma-ROON im-MUNE; how: soon; place: ran-GOON Cam-er-OON; other: noon Af-ter-NOON
 uw p = food: soup~; thing: hoop scoop loop; site: coop; idea: group; act: droop stoop swoop snoop whoop; handle: scoop dupe
-uw s = beast: goose* moose*; food: juice~ mousse~; thing: noose; idea: truce ex-CUSE; name: bruce; odd: loose; bad: ob-TUSE; handle: pro-DUCE re-DUCE; person: re-CLUSE
+uw s = beast: goose* moose*; food: juice~ mousse~; thing: noose; idea: truce ex-CUSE; name: bruce; odd: loose; bad: ob-TUSE; handle: pro-DUCE re-DUCE; person: re-CLUSE; other: use
 uw t = garb: boot suit; food: fruit~; thing: flute lute root loot~ PAR-a-Chute; beast: newt; person: brute; trouble: dis-PUTE; act: hoot toot sa-LUTE com-MUTE; handle: shoot* re-CRUIT; good: cute as-TUTE; odd: mute; place: bei-RUT; other: route pur-SUIT
 uw th = body: tooth*; idea: truth youth~; person: sleuth; site: booth; name: ruth; bad: un-COUTH; place: du-LUTH
 uw dh = odd: smooth; handle: soothe

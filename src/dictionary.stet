@@ -1,0 +1,37 @@
+// Looks words up, with their regular endings.
+import ./suffixes
+import ./vocabulary { built_in }
+import ./word { Word }
+
+// A word that the player has taught takes the place of any built-in one.
+pub type Dictionary { taught: Map<Text, Word> = Map() }
+
+pub fn Dictionary.new() -> Dictionary { Dictionary {} }
+
+pub fn Dictionary.learn(edit self, word: Word) { @taught[word.spelling] = word }
+
+fn Dictionary.listed(self, spelling: Str) -> List<Word> {
+  if @taught.get(spelling) is some(word) { return [word] }
+  built_in.get(spelling) else []
+}
+
+fn is_inflected_verb(word: Word) -> Bool {
+  word.role is :act | :handle and word.suffix is :ed | :ing
+}
+
+// Returns a word once for each of its roles and sounds, and nothing if it's unknown.
+pub fn Dictionary.look_up(self, spelling: Str) -> List<Word> {
+  var words = @listed(spelling)
+  if not words.is_empty() { return words }
+
+  for (stem, suffix) in suffixes.possible_stems(spelling) {
+    for listed in @listed(stem) {
+      inflected = suffixes.inflect(listed, suffix) else continue
+      if inflected.spelling == spelling { words.push(inflected) }
+    }
+  }
+
+  // "Breathing" comes from "breathe", and not from "breath".
+  if words.any(is_inflected_verb) { words.retain(is_inflected_verb) }
+  words
+}
