@@ -90,7 +90,7 @@ ih t = site: pit; thing: kit grit~; garb: mitt; person: twit; idea: wit~; troubl
 ih th = idea: myth; name: smith; other: with
 ih v = thing: sieve; act: live; handle: for-GIVE*; other: give
 ih v z = other: lives
-ih z = idea: quiz*; act: fizz whizz; name: liz; other: is his 'tis
+ih z = idea: quiz*; act: fizz whizz; name: liz; other: is his tis
 iy = food: tea~ pea brie~; beast: bee flea Chim-pan-ZEE; thing: key tree ski set-TEE; site: sea; body: knee; trouble: fee; idea: de-GREE glee~ spree plea; person: Ref-e-REE; name: lee ma-RIE; number: three; good: free; act: flee* a-GREE Dis-a-GREE; handle: free see*; place: dun-DEE ca-PRI tra-LEE Ten-nes-SEE; cry: whee; other: he she we me be wee thee
 iy ch = site: beach; food: peach; beast: leech; idea: speech; act: preach screech teach*; handle: bleach reach; other: each
 iy d = thing: seed weed bead reed tweed~; beast: steed CEN-ti-Pede; idea: deed speed~ need; trouble: greed~ stam-PEDE; act: read* plead suc-CEED bleed* pro-CEED; handle: feed* need knead lead*; how: in-DEED; other: he'd she'd we'd heed breed

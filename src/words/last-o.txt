@@ -65,7 +65,7 @@ ah s k = body: tusk; other: dusk
 ah s t = thing: dust~ rust~; food: crust; idea: trust~; trouble: dis-GUST~; act: rust com-BUST; handle: trust dust ad-JUST; bad: bust un-JUST; good: ro-BUST; other: just must gust thrust
 ah t = site: hut; food: nut CO-co-Nut; beast: mutt; body: gut butt; trouble: rut; act: strut; handle: cut* shut*; done: cut shut; other: but
 ah v = idea: love~; beast: dove; garb: glove; handle: love shove; how: a-BOVE; other: of
-ah z = act: buzz; thing: fuzz~; other: does 'twas
+ah z = act: buzz; thing: fuzz~; other: does twas
 uh d = thing: wood~; garb: hood; good: good; site: NEIGH-bor-Hood; done: Mis-un-der-STOOD; other: could should would stood Un-der-STOOD
 uh k = thing: book hook; person: cook crook; site: brook nook; beast: rook; idea: look; act: look cook; handle: cook; did: shook; other: took mis-TOOK
 uh l = beast: bull; thing: wool~; odd: full; handle: pull; place: IS-tan-Bul

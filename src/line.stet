@@ -1,0 +1,113 @@
+// Reads a line of verse into words, and finds what it rhymes on.
+import unicode
+import ./dictionary { Dictionary }
+import ./guess
+import ./word { Rhyme, Stress, Word, is_small }
+
+pub data Token { spelling: Text, is_capitalized: Bool, follows_pause: Bool }
+
+// One way to say a line. It has a word for each token, and `rhyme_at` is the one that the rhyme
+// starts in. The rhyme is none if that word is unknown.
+pub data Line { tokens: List<Token>, words: List<Word>, rhyme_at: Size, rhyme: Rhyme? }
+  where rhyme_at < words.size and tokens.size == words.size
+
+fn is_in_word(letter: Char) -> Bool {
+  unicode.is_letter(letter) or unicode.is_digit(letter) or letter == '\''
+}
+
+// Drops accents, and makes every apostrophe a plain one.
+fn plain_letters(text: Str) -> Text {
+  var plain = ""
+  for letter in unicode.nfd(text).chars {
+    if letter is '‘' | '’' {
+      plain.push('\'')
+    } else if letter is not '\u{300}'..='\u{36f}' {
+      plain.push_char(letter)
+    }
+  }
+
+  plain
+}
+
+pub fn tokenize(text: Str) -> List<Token> {
+  var tokens = List<Token>(), current = "", follows_pause = true
+  for letter in "{plain_letters(text)} ".chars {
+    if is_in_word(letter) {
+      current.push_char(letter)
+      continue
+    }
+
+    // An apostrophe at either end is a quotation mark, a plural's possessive or as in "'twas".
+    typed = current.trim_chars("'")
+    if typed.chars.first() is some(first) {
+      is_capitalized = unicode.is_upper(first)
+      tokens.push(Token { spelling: unicode.lower(typed), is_capitalized, follows_pause })
+      follows_pause = false
+    }
+
+    current.clear()
+    if letter is ',' | '.' | ';' | ':' | '!' | '?' | '(' | ')' | '—' { follows_pause = true }
+  }
+
+  tokens
+}
+
+// How a pronoun sounds when it leans on the word before, so that "duck it" rhymes with "bucket".
+table leaning_sound(spelling: Str) -> Str? {
+  "it"                    => "ax t"
+  "him" or "them" or "em" => "ax m"
+  "her"                   => "er"
+  "us"                    => "ax s"
+  "me"                    => "m iy"
+  "you"                   => "y uw"
+  else                    => none
+}
+
+pub fn leaning_rhyme(rhyme: Rhyme, pronoun: Str) -> Rhyme? {
+  Rhyme { sound: "{rhyme.sound} {try leaning_sound(pronoun)}", tail: rhyme.tail + 1 }
+}
+
+fn senses(spelling: Str, dictionary: Dictionary) -> List<Word> {
+  found = dictionary.look_up(spelling)
+  if found.is_empty() { [guess.unknown_word(spelling)] } else { found }
+}
+
+// Returns each way to say the line's end, the likeliest first, and nothing if it has no words.
+pub fn readings(text: Str, dictionary: Dictionary) -> List<Line> {
+  tokens = tokenize(text)
+  last = tokens.last() else return []
+  usual = tokens.map(token => senses(token.spelling, dictionary)[0])
+
+  var places: List<Size> = [tokens.size - 1]
+  if tokens is [.., before, _]
+      and leaning_sound(last.spelling) is not none
+      and not is_small(before.spelling) {
+    places.insert(if last.spelling is "me" | "you" { 1 } else { 0 }, tokens.size - 2)
+  }
+
+  var lines = List<Line>()
+  for rhyme_at in places {
+    for sense in senses(tokens[rhyme_at].spelling, dictionary) {
+      var words = usual, rhyme = sense.rhyme
+      words[rhyme_at] = sense
+      if rhyme_at < tokens.size - 1 and sense.rhyme is some(own) {
+        rhyme = leaning_rhyme(own, last.spelling)
+      }
+
+      lines.push(Line { tokens, words, rhyme_at, rhyme })
+    }
+  }
+
+  lines
+}
+
+pub fn Line.rhyme_word(self) -> Str { @words[@rhyme_at].spelling }
+
+// Two lines rhyme if they end in the same known sound, but not in the same word.
+pub fn Line.rhymes_with(self, other: Line) -> Bool {
+  @rhyme is not none and @rhyme == other.rhyme and @rhyme_word() != other.rhyme_word()
+}
+
+pub fn Line.stresses(self) -> List<Stress> {
+  @words.flat_map(word => word.syllables.map(syllable => syllable.stress))
+}

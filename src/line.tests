@@ -1,0 +1,36 @@
+fn spellings(text: Str) -> List<Text> { tokenize(text).map(token => token.spelling) }
+
+fn can_rhyme(first: Str, second: Str) -> Bool {
+  others = readings(second, Dictionary())
+  readings(first, Dictionary()).any(one => others.any(other => one.rhymes_with(other)))
+}
+
+test "punctuation, accents and curly quotes don't hide a word" {
+  expect spellings("“It’s a CAFÉ,” said 'Jo-Jo'—twice!")
+    == ["it's", "a", "cafe", "said", "jo", "jo", "twice"]
+  expect spellings(" ... ' ") == [] and readings("?!", Dictionary()) == []
+}
+
+test "a token knows its capital and the pause before it" {
+  tokens = tokenize("Oh, poor Sue")
+  expect tokens.map(token => token.is_capitalized) == [true, false, true]
+  expect tokens.map(token => token.follows_pause) == [true, true, false]
+}
+
+test "a pronoun can lean on the word before it" {
+  expect can_rhyme("in a bucket", "to duck it") and can_rhyme("my dinner", "to win her")
+  expect can_rhyme("she married me", "by the sea") and not can_rhyme("in a bucket", "on it")
+}
+
+test "a word with two sounds rhymes by either" {
+  expect can_rhyme("took a bow", "a cow") and can_rhyme("tied a bow", "a crow")
+}
+
+test "a word doesn't rhyme with itself, and an unknown word rhymes with nothing" {
+  expect not can_rhyme("a cat", "the Cat!") and not can_rhyme("a zorp", "a florp")
+  expect readings("to zorp it", Dictionary())[0].rhyme is none
+}
+
+test "any text can be read" (text: Text) {
+  expect readings(text, Dictionary()).is_empty() == tokenize(text).is_empty()
+}
