@@ -1,8 +1,10 @@
 // Wanted, a Fifth Line: a partner who finishes limericks.
+import ./beat
 import ./dictionary
 import ./line
 
 fn main() -> u8 {
-  Console.print("I know {line.readings("bat", dictionary.Dictionary()).size} kinds of bat.")
+  verse = line.readings("I know where the beat ought to go", dictionary.Dictionary())[0]
+  Console.print(beat.scan(verse, 3).show(verse))
   0
 }

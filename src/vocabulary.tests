@@ -1,4 +1,4 @@
-import ./word { word_set }
+import ./word { small_words, word_set }
 
 const vowels = word_set("aa ae ah ao aw ax ay eh er ey ih iy ow oy uh uw")
 const consonants = word_set("b ch d dh f g hh jh k l m n ng p r s sh t th v w y z zh")
@@ -29,4 +29,8 @@ test "a word has an entry for each of its roles" {
   expect built_in["bat"].map(word => word.role) == [:thing, :beast]
   expect built_in["jam"][0].quantity == :mass
   expect built_in["man"][0].is_irregular
+}
+
+test "every small word is listed" {
+  expect small_words.keys().filter(spelling => not built_in.has(spelling)) == []
 }

@@ -68,8 +68,10 @@ const light_words = word_set("""
   that's there's who'd who's what's don't can't won't twas tis oh
   """)
 
-// Whether this is one of the short words that hold a sentence together.
-pub fn is_small(spelling: Str) -> Bool { weak_words.has(spelling) or light_words.has(spelling) }
+// The short words that hold a sentence together.
+pub const small_words = weak_words.union(light_words)
+
+pub fn is_small(spelling: Str) -> Bool { small_words.has(spelling) }
 
 fn stress_alone(spelling: Str) -> Stress {
   if weak_words.has(spelling) { :weak } else if light_words.has(spelling) { :light } else { :heavy }

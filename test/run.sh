@@ -2,4 +2,4 @@
 # Tries the built program, $PROGRAM, in an empty folder.
 set -eu
 
-"$PROGRAM" | grep -q 'I know'
+"$PROGRAM" | grep -q 'i KNOW'

@@ -115,3 +115,5 @@ ey th = idea: faith~; person: wraith
 ey dh = act: bathe; thing: lathe
 ey v = site: cave grave; thing: wave; man: knave; name: dave; good: brave; act: wave shave rave be-HAVE Mis-be-HAVE; handle: save shave crave; other: gave for-GAVE they've
 ey z = site: maze; trouble: blaze daze haze; idea: craze phrase praise~ phase; food: May-on-NAISE~; act: graze gaze laze; handle: praise raise a-MAZE glaze
+ae t s = other: that's
+aa t s = other: what's

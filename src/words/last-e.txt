@@ -28,7 +28,7 @@ eh n t = site: tent; thing: cent ce-MENT~ vent; man: gent; idea: scent e-VENT; t
 eh p = thing: step; act: step; idea: pep~
 eh p t = did: slept wept crept leapt; done: kept swept; bad: in-EPT; handle: ac-CEPT; other: ex-CEPT
 eh r = body: hair~; thing: chair stair; food: pear e-CLAIR; beast: bear hare mare; site: lair fair square; person: heir mayor Mil-lion-AIRE; idea: prayer air~ af-FAIR; trouble: scare de-SPAIR~; garb: UN-der-Wear~; name: claire pi-ERRE; act: stare glare care swear*; handle: re-PAIR share scare spare wear* tear* pre-PARE; odd: bare rare square; good: fair a-WARE; bad: un-FAIR; how: there; cry: be-WARE; other: their where pair dare de-CLARE they're flair fare EV-ery-Where AN-y-Where
-eh r z = how: up-STAIRS down-STAIRS; other: theirs
+eh r z = how: up-STAIRS down-STAIRS; other: theirs there's
 eh s = garb: dress; trouble: mess stress~ dis-TRESS~; idea: chess~ suc-CESS ad-DRESS guess; woman: prin-CESS; food: cress~; name: tess bess jess; act: con-FESS un-DRESS guess; handle: bless im-PRESS press de-PRESS ca-RESS pos-SESS dress; cry: yes; other: less un-LESS ex-CESS
 eh sh = good: fresh; body: flesh~; how: a-FRESH; thing: mesh~
 eh s k = thing: desk; bad: gro-TESQUE

@@ -90,3 +90,4 @@ uw dh = odd: smooth; handle: soothe
 uw v = act: move im-PROVE ap-PROVE; handle: re-MOVE; thing: groove; other: prove you've
 uw z = idea: news~ cruise; food: booze~; trouble: bruise; thing: fuse; act: snooze ooze re-FUSE; handle: lose* a-MUSE con-FUSE ac-CUSE use choose*; place: tou-LOUSE; other: whose who's
 eh t s = other: let's
+ah = other: a the; cry: duh huh
