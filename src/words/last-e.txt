@@ -47,6 +47,7 @@ er l = woman: girl; man: earl; thing: pearl; body: curl; act: twirl whirl curl; 
 er l d = site: world
 er m = beast: worm; trouble: germ; act: squirm; odd: firm; idea: term perm
 er n = thing: urn fern; beast: tern; act: burn turn re-TURN learn yearn; handle: burn spurn earn churn; bad: stern; trouble: con-CERN; place: bern
+er n t = done: burnt; other: weren't learnt
 er p = act: burp chirp slurp; person: twerp
 er s = woman: nurse; thing: purse hearse; trouble: curse; idea: verse; bad: worse terse per-VERSE; act: curse re-HEARSE re-VERSE con-VERSE; handle: nurse im-MERSE
 er s t = trouble: thirst~; act: burst*; did: burst; how: first; other: worst

@@ -44,7 +44,7 @@ ah d = thing: mud~ bud; body: blood~; trouble: flood thud; food: spud; person: d
 ah f = thing: stuff~ fluff~ snuff~; garb: cuff muff ruff; trouble: huff; bad: rough gruff; odd: tough; act: puff bluff; handle: stuff re-BUFF; other: e-NOUGH
 ah g = thing: rug mug jug plug; beast: bug slug pug; person: thug; idea: hug; good: snug; bad: smug; act: shrug; handle: hug tug un-PLUG; name: doug; other: dug drug
 ah jh = person: judge; food: fudge~; thing: sludge~; trouble: grudge smudge; act: budge trudge; handle: nudge judge
-ah k = beast: duck buck; thing: truck muck~ puck; idea: luck~; name: chuck; bad: stuck; act: cluck duck; handle: pluck chuck suck; done: struck; how: a-MOK; cry: yuck; other: tuck
+ah k = beast: duck buck; thing: truck muck~ puck; idea: luck~; name: chuck; bad: stuck; act: cluck duck; handle: pluck chuck suck; done: struck; how: a-MOK; cry: yuck; other: tuck; odd: un-STUCK
 ah l = beast: gull; body: skull; bad: dull; place: hull; handle: lull
 ah l k = act: sulk skulk; idea: bulk~
 ah l p = act: gulp; thing: pulp~

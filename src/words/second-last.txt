@@ -56,6 +56,8 @@ ae t ax n = language: LAT-in; thing: SAT-in~; handle: FLAT-ten FAT-ten; place: m
 ae t er = thing: PLAT-ter; food: BAT-ter~; person: HAT-ter; act: CHAT-ter SCAT-ter MAT-ter; handle: FLAT-ter SHAT-ter; odd: FAT-ter; trouble: CLAT-ter; other: LAT-ter
 ae t iy = bad: BAT-ty CAT-ty TAT-ty; odd: CHAT-ty; place: Cin-cin-NAT-i
 ae dh er = other: Rath-er GATH-er; thing: LATH-er~
+ae m ax jh = trouble: DAM-age~; handle: DAM-age
+ae ng k r ax p t = bad: BANK-rupt
 ae v ax l = act: TRAV-el un-RAV-el; thing: GRAV-el~ GAV-el
 aa b ax l = act: WOB-ble HOB-ble; handle: GOB-ble; trouble: SQUAB-ble
 aa b er = person: ROB-ber; act: SLOB-ber; handle: CLOB-ber
@@ -102,7 +104,10 @@ aa t ax n = bad: ROT-ten; thing: COT-ton~; done: for-GOT-ten
 aa t er = beast: OT-ter; person: POT-ter; act: TOT-ter
 aa t ax jh = site: COT-tage; food: POT-tage~
 aa dh er = man: FA-ther; trouble: BOTH-er~; handle: BOTH-er
+aa p ax l = act: TOP-ple
+aa r g y uw = act: AR-gue
 ao f ax l = bad: AW-ful un-LAW-ful
+ao r ax l = trouble: QUAR-rel; act: QUAR-rel; idea: MOR-al; thing: COR-al~ LAU-rel; bad: im-MOR-al
 ao r ax n jh = food: OR-ange
 ao r ax s t = site: FOR-est; person: FLO-rist
 ao r ax s = name: DOR-is BOR-is HOR-ace; idea: CHO-rus; thing: the-SAU-rus
@@ -116,6 +121,7 @@ ao t iy = bad: NAUGH-ty HAUGH-ty
 ey b ax l = thing: TA-ble CA-ble LA-bel; site: STA-ble; idea: FA-ble; name: MA-bel; bad: un-STA-ble; good: A-ble; other: un-A-ble
 ey b er = person: NEIGH-bor; thing: SA-ber; idea: LA-bor~
 ey b iy = person: BA-by; other: May-be
+ey d ax n = woman: MAID-en
 ey d iy = woman: LA-dy; bad: SHA-dy; name: SA-die
 ey jh er = man: MA-jor; idea: WA-ger
 ey k ax n = food: BA-con~; done: TAK-en SHAK-en for-SAK-en; bad: mis-TAK-en; act: a-WAK-en
@@ -178,6 +184,7 @@ eh t ax l = thing: KET-tle PET-al NET-tle MET-al~; act: SET-tle
 eh t er = thing: LET-ter; garb: SWEAT-er; beast: SET-ter; good: BET-ter; bad: WET-ter; person: DEBT-or
 eh t iy = food: spa-GHET-ti~; thing: con-FET-ti~; beast: YET-i; site: JET-ty; name: BET-ty; bad: SWEAT-y PET-ty
 eh dh er = thing: FEATH-er LEATH-er~ HEATH-er~; idea: WEATH-er~; how: to-GETH-er; handle: TETH-er; other: Wheth-er
+eh s k y uw = handle: RES-cue
 eh v ax l = person: DEV-il; odd: LEV-el; act: REV-el; name: NEV-ille
 eh v ax n = number: SEV-en e-LEV-en; place: DEV-on HEAV-en; name: KEV-in
 eh v er = good: CLEV-er; how: for-EV-er; name: TREV-or; handle: SEV-er; other: Nev-er Ev-er how-EV-er what-EV-er when-EV-er wher-EV-er
@@ -212,6 +219,7 @@ ih k ax l = food: PICK-le; thing: NICK-el; handle: TICK-le; bad: FICK-le; act: T
 ih k ax n = beast: CHICK-en; act: THICK-en SICK-en; done: STRICK-en
 ih k ax t = thing: TICK-et WICK-et; beast: CRICK-et; site: THICK-et
 ih k ax d = bad: WICK-ed
+ih k ax p = trouble: HIC-cup; act: HIC-cup; thing: PICK-up
 ih k er = man: VIC-ar; food: LIQ-uor~; thing: STICK-er WICK-er~; act: BICK-er SNICK-er FLICK-er; how: QUICK-er; bad: SICK-er
 ih k iy = bad: STICK-y TRICK-y PICK-y; name: VICK-y
 ih k l iy = how: QUICK-ly; bad: SICK-ly PRICK-ly
@@ -221,6 +229,7 @@ ih l ax jh = site: VIL-lage; act: PIL-lage
 ih l d r ax n = person: CHIL-dren+
 ih l er = person: MILL-er KILL-er; thing: PIL-lar; beast: CAT-er-Pil-lar
 ih l iy = odd: SIL-ly FRILL-y; bad: CHILL-y; thing: LIL-y; beast: FIL-ly; food: CHIL-i~; name: BIL-ly MIL-lie; place: CHIL-e
+ih l n ax s = trouble: ILL-ness; idea: STILL-ness~
 ih l ow = thing: PIL-low WIL-low; beast: Ar-ma-DIL-lo; act: BIL-low
 ih l v er = thing: SIL-ver~
 ih m ax n = woman: WOM-en+
@@ -289,6 +298,7 @@ ay d iy = good: TI-dy; bad: un-TI-dy; date: FRI-day; name: HEI-di
 ay er = person: LI-ar BUY-er; man: FRI-ar; thing: DRY-er; how: HIGH-er; trouble: FI-re; act: re-TI-re ex-PI-re; idea: de-SI-re
 ay g er = beast: TI-ger; place: NI-ger
 ay l ax n d = site: IS-land; place: THAI-land
+ay l ax n s = idea: SI-lence~
 ay l ax t = person: PI-lot; thing: VIO-let
 ay n ax = place: CHI-na Car-o-LI-na; name: DI-nah; beast: MY-nah
 ay n er = person: MIN-er de-SIGN-er; site: DIN-er; good: FIN-er; thing: LIN-er
@@ -302,6 +312,7 @@ ay v er = person: DRIV-er DIV-er sur-VIV-or
 ow ax t = person: PO-et
 ow ax m = idea: PO-em
 ow k ax n = done: BRO-ken SPO-ken WO-ken; thing: TO-ken; place: ho-BO-ken
+ow k ax ng = trouble: SOAK-ing
 ow l ax n = done: STO-len; bad: SWOL-len
 ow l d er = body: SHOUL-der; thing: BOUL-der FOLD-er; odd: OLD-er; bad: COLD-er; good: BOLD-er; act: SMOL-der
 ow l jh er = person: SOL-dier
@@ -315,6 +326,7 @@ ow v er = place: DO-ver; thing: CLO-ver~; name: RO-ver; other: Ov-er
 ow z ax n = done: FRO-zen CHO-sen
 ow z iy = good: CO-zy ROS-y; bad: NOS-y; name: RO-sie; thing: PO-sy
 oy s t er = beast: OYS-ter; site: CLOIS-ter
+oy z iy = bad: NOIS-y; place: BOI-se
 aw d er = thing: POW-der~; food: CHOW-der~; how: LOUD-er; good: PROUD-er
 aw er = thing: FLOW-er; site: TOW-er SHOW-er; idea: POW-er
 aw n t ax n = site: MOUN-tain; thing: FOUN-tain

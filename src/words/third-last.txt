@@ -13,6 +13,7 @@ ao r iy ax = name: GLO-ri-a vic-TO-ri-a; place: pe-O-ri-a pre-TO-ri-a; idea: eu-
 ey n iy ax = place: ro-MA-ni-a al-BA-ni-a tas-MA-ni-a Penn-syl-VA-ni-a; trouble: MA-ni-a
 eh l ax f ax n t = beast: EL-e-phant
 eh l ax g ax n t = good: EL-e-gant; bad: in-EL-e-gant
+eh n iy l ax s = bad: PEN-ni-less
 eh n t ax l m ax n = man: GEN-tle-man*
 eh r ax b ax l = bad: TER-ri-ble un-BEAR-a-ble; good: WEAR-a-ble
 eh r iy ax n = person: li-BRAR-i-an bar-BAR-i-an Veg-e-TAR-i-an

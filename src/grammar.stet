@@ -1,0 +1,120 @@
+// Just enough grammar to tell "a duck" from "to duck", and "Bill" from "the bill".
+import ./dictionary { Dictionary }
+import ./line { Line }
+import ./word { Role, Word, is_small, word_set }
+
+pub const possessives = word_set("his her my your our their its")
+const articles = word_set("a an the this these those some no each every another whose")
+const prepositions = word_set("of with in on for from by at like into under upon without")
+
+const before_verbs =
+  word_set("i he she we they you who would could should will must might can did didn't")
+
+const before_places = word_set("from of in at near to")
+
+const denials =
+  word_set("no not never without nor didn't wasn't couldn't wouldn't isn't can't won't don't")
+
+// A line with all of the senses of each word.
+pub type Sentence { pub readonly line: Line, senses: List<List<Word>> }
+
+pub fn Sentence.new(line: Line, dictionary: Dictionary) -> Sentence {
+  Sentence { line, senses: line.words.map(word => dictionary.look_up(word.spelling)) }
+}
+
+// The word that comes just before this one, or "" after a pause.
+fn Sentence.before(self, at: Int) -> Str {
+  if at == 0 or @line.tokens[at].follows_pause { "" } else { @line.tokens[at - 1].spelling }
+}
+
+fn is_noun(word: Word) -> Bool { word.role.is_noun and word.suffix is not (:ed | :ing) }
+fn is_adjective(word: Word) -> Bool { word.role is :good | :bad | :odd and word.suffix == :bare }
+
+fn Sentence.may_describe(self, at: Int) -> Bool {
+  @senses[at].is_empty() or @senses[at].any(word => is_adjective(word) or word.suffix is :ed | :ing)
+}
+
+// Where the words that describe this one begin.
+fn Sentence.phrase_start(self, at: Int) -> Int {
+  var start = at
+  while start > at - 3 and @before(start) != "" and @may_describe(start - 1) { start -= 1 }
+  start
+}
+
+// The word that introduces this one's phrase, as "his" does in "his big red hat".
+pub fn Sentence.introducer(self, at: Int) -> Str { @before(@phrase_start(at)) }
+
+fn Sentence.has_determiner(self, at: Int) -> Bool {
+  introducer = @introducer(at)
+  articles.has(introducer)
+    or possessives.has(introducer)
+    or (introducer != ""
+      and @senses[@phrase_start(at) - 1].any(
+        word => word.role == :number or word.suffix == :possessive
+      ))
+}
+
+pub fn Sentence.adjective(self, at: Int) -> Word? {
+  if @before(at) == "" { none } else { @senses[at - 1].first_where(is_adjective) }
+}
+
+fn Sentence.describes_next(self, at: Int) -> Bool {
+  next = at + 1
+  if next == @senses.size or @before(next) == "" or not @may_describe(at) { return false }
+  if @senses[next].is_empty() { return @senses[at].any(is_adjective) }
+  @senses[next].any(word => is_adjective(word) or (is_noun(word) and not is_small(word.spelling)))
+}
+
+pub fn Sentence.is_being_named(self, at: Int) -> Bool {
+  is_capitalized = @line.tokens[at].is_capitalized
+  match @before(at) {
+    "named" => is_capitalized or not is_small(@line.words[at].spelling)
+    "called" => is_capitalized
+    "was" | "is" => is_capitalized and @before(at - 1) == "name"
+    else => false
+  }
+}
+
+pub fn Sentence.is_denied(self, at: Int) -> Bool {
+  denials.has(@before(at)) or (@before(at) != "" and denials.has(@before(at - 1)))
+}
+
+// What an unknown word seems to be, from its place in the line.
+pub fn Sentence.likely_role(self, at: Int) -> Role {
+  token = @line.tokens[at]
+  next = @line.tokens.get(at + 1)?.spelling else ""
+  if @is_being_named(at) { return :name }
+  if @has_determiner(at) and not @describes_next(at) {
+    return if next is "from" | "named" | "called" | "who" { :person } else { :thing }
+  }
+
+  if not token.is_capitalized or token.follows_pause or @describes_next(at) { return :other }
+  if before_places.has(@before(at)) { :place } else { :name }
+}
+
+// Returns this word as a noun, if that's how it's used.
+pub fn Sentence.noun(self, at: Int) -> Word? {
+  senses = @senses[at]
+  token = @line.tokens[at]
+  if @is_being_named(at) {
+    return Word { ..@line.words[at], role: :name, quantity: :one }
+  }
+
+  if senses.is_empty() {
+    role = @likely_role(at)
+    return if role.is_noun { Word { ..@line.words[at], role } } else { none }
+  }
+
+  is_proper = token.is_capitalized and not @has_determiner(at)
+  if is_proper and @before(at) is "from" | "in" { return none }  // It's a place, such as Turkey.
+
+  if senses.first_where(word => word.role == :name and is_noun(word)) is some(name) {
+    if senses.size == 1 or (is_proper and not token.follows_pause) { return name }
+  }
+
+  noun = try senses.first_where(word => is_noun(word) and word.role != :name)
+  if @describes_next(at) { return none }
+  if @has_determiner(at) { return noun }
+  if is_small(noun.spelling) or before_verbs.has(@before(at)) { return none }
+  if senses.all(is_noun) or prepositions.has(@introducer(at)) { noun } else { none }
+}
