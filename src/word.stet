@@ -1,4 +1,5 @@
 // A word as the dictionary has it: its syllables, its rhyme and the part that it can play.
+import unicode
 
 // How a syllable takes to the beat. A weak one is never on it and a strong one is never off it. The
 // two between can go either way, though a light one would rather be off, and a heavy one on.
@@ -109,6 +110,15 @@ pub fn Word.marked(marked: Str, sound: Str, role: Role) -> Word {
   spelling = syllables.map(syllable => syllable.letters).join("")
   rhyme = Rhyme { sound, tail: tail_of(syllables) }
   Word { spelling, stem: spelling, syllables, rhyme, role }
+}
+
+pub fn capitalized(text: Str) -> Text {
+  first = text.chars.first() else return ""
+  "{unicode.upper_char(first)}{text[first.utf8_size()..]}"
+}
+
+pub fn Word.shown(self) -> Text {
+  if @role.is_capitalized { capitalized(@spelling) } else { @spelling }
 }
 
 pub fn Word.is_known(self) -> Bool { @rhyme is not none }

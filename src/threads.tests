@@ -1,0 +1,51 @@
+import ./line { readings }
+
+fn threads_of(poem: Str) -> List<Thread> {
+  find_threads(poem.split('/').map(text => readings(text, Dictionary())[0]), Dictionary())
+}
+
+fn hanging(poem: Str) -> Text {
+  threads_of(poem)
+    .filter(thread => thread.settled_by is none)
+    .map(thread => thread.label())
+    .join(", ")
+}
+
+test "people, creatures and objects are noted once each" {
+  expect hanging(
+    "There was an old man with a beard/Who said it is just as I feared/Two owls and a hen/Four larks and a hen"
+  ) == "the man, his beard, the fear, the owls, the hen, the larks"
+}
+
+test "a name belongs to the person before it" {
+  threads = threads_of("But his daughter, named Nan/Ran away, and Nan's cat")
+  expect threads.map(thread => thread.label()) == ["his daughter", "the cat"]
+  expect threads[0].name?.spelling == "nan"
+}
+
+test "a trouble hangs until it's put right" {
+  expect hanging("A nun lost her hat") == "the nun, the loss, her hat"
+  expect hanging("A nun lost her hat/And found it") == "the nun, her hat"
+  expect hanging("A nun lost her hat/And never found it") == "the nun, the loss, her hat"
+  expect hanging("A nun found her hat/And lost it") == "the nun, her hat, the loss"
+  expect hanging("A nun was not sick") == "the nun"
+}
+
+test "the hero's pronoun comes from the noun, or else from the poem" {
+  expect threads_of("A king kissed her")[0].pronoun == :he
+  expect threads_of("A baker had lost her way")[0].pronoun == :she
+  expect threads_of("A baker")[0].pronoun == :they and threads_of("A cat")[0].pronoun == :it
+  expect hanging("I once had a cat in my hat") == "the narrator, the cat, your hat"
+}
+
+fn picked_up(poem: Str, spelling: Str) -> List<Text> {
+  word = Dictionary().look_up(spelling)[0]
+  threads_of(poem).filter(thread => thread.is_picked_up_by(word)).map(thread => thread.said)
+}
+
+test "a thread is picked up by its word, the hero's pronoun or a remedy" {
+  poem = "A nun lost her hat"
+  expect picked_up(poem, "hats") == ["hat"] and picked_up(poem, "she") == ["nun"]
+  expect picked_up(poem, "found") == ["lost"] and picked_up(poem, "loss") == ["lost"]
+  expect picked_up(poem, "he") == [] and picked_up(poem, "cat") == []
+}
