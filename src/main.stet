@@ -1,6 +1,7 @@
 // Wanted, a Fifth Line: a partner who finishes limericks.
 import ./beat
 import ./dictionary
+import ./judge
 import ./line
 
 fn main() -> u8 {

@@ -61,7 +61,7 @@ fn trouble_at(sentence: Sentence, at: Int, line: Size, dictionary: Dictionary) -
   if noun is some(other) and other.role != :trouble { return none }
 
   trouble = trouble_shown_by(word) else if noun is none { return none } else { Trouble.bother }
-  own_noun = dictionary.look_up(word.stem).first_where(sense => sense.role == :trouble)
+  own_noun = copy dictionary.look_up(word.stem).first_where(sense => sense.role == :trouble)
   Thread {
     kind: :trouble,
     said: word.spelling,

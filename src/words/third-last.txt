@@ -17,6 +17,7 @@ eh n iy l ax s = bad: PEN-ni-less
 eh n t ax l m ax n = man: GEN-tle-man*
 eh r ax b ax l = bad: TER-ri-ble un-BEAR-a-ble; good: WEAR-a-ble
 eh r iy ax n = person: li-BRAR-i-an bar-BAR-i-an Veg-e-TAR-i-an
+er f ax k t l iy = how: PER-fect-ly
 er jh er iy = idea: SUR-ger-y~; trouble: PER-ju-ry~
 ih k y ax l er = odd: par-TIC-u-lar Per-pen-DIC-u-lar
 ih m er ax k = idea: LIM-er-ick

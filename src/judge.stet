@@ -1,0 +1,74 @@
+// Tests a fifth line for rhyme, beat and unfinished business. The program's endings and the
+// player's come here alike, as plain text, so nothing depends on how a line was written.
+import ./beat { fits_fifth_line, has_three_beats }
+import ./dictionary { Dictionary }
+import ./line { Line, readings }
+import ./poem { Poem }
+import ./threads { Thread }
+
+pub data Ending { text: Text, line: Line }
+
+pub spec fn rhymes_with_first_line(ending: Ending, poem: Poem) -> Bool {
+  ending.line.rhyme is some(rhyme)
+    and poem.lines[0].rhyme == rhyme
+    and ending.line.words[ending.line.rhyme_at].spelling
+      != poem.lines[0].words[poem.lines[0].rhyme_at].spelling
+}
+
+pub spec fn scans_by_the_dictionary(ending: Ending) -> Bool {
+  stresses = ending.line.stresses()
+  ending.line.rhyme is some(rhyme)
+    and has_three_beats(stresses, rhyme.tail, stresses.size - 7 - rhyme.tail)
+    and every word in ending.line.words { word.rhyme is not none }
+}
+
+pub spec fn picks_up(ending: Ending, thread: Thread) -> Bool {
+  any word in ending.line.words { thread.is_picked_up_by(word) }
+}
+
+pub spec fn settles_all_three(ending: Ending, poem: Poem) -> Bool {
+  rhymes_with_first_line(ending, poem)
+    and scans_by_the_dictionary(ending)
+    and any thread in poem.hanging { picks_up(ending, thread) }
+}
+
+// Returns none if the text has no words.
+pub fn Ending.read(text: Str, poem: Poem, dictionary: Dictionary) -> Ending? {
+  lines = readings(text, dictionary)
+  Ending {
+    text,
+    line: try (lines.first_where(line => line.rhymes_with(poem.lines[0])) else lines.first()),
+  }
+}
+
+pub fn Ending.rhymes(self, poem: Poem) -> Bool { @line.rhymes_with(poem.lines[0]) }
+
+// A word that isn't in the dictionary counts as its spelling suggests.
+pub fn Ending.scans(self) -> Bool {
+  @line.rhyme is some(rhyme) and fits_fifth_line(@line.stresses(), rhyme.tail)
+}
+
+pub fn Ending.ties_up(self, thread: Thread) -> Bool {
+  claim result == picks_up(self, thread)
+
+  @line.words.any(word => thread.is_picked_up_by(word))
+}
+
+pub fn Ending.ties(self, poem: Poem) -> List<Thread> {
+  claim every thread in result { poem.hanging.has(thread) and picks_up(self, thread) }
+  claim every thread in poem.hanging {
+    if picks_up(self, thread) { result.has(thread) }
+  }
+
+  poem.hanging.filter(thread => @ties_up(thread))
+}
+
+// Whether the program may offer this ending.
+pub fn Ending.is_worthy(self, poem: Poem) -> Bool {
+  claim result == settles_all_three(self, poem)
+
+  @rhymes(poem)
+    and @scans()
+    and @line.words.all(word => word.is_known())
+    and poem.hanging.any(thread => @ties_up(thread))
+}
