@@ -20,7 +20,7 @@ ae n t = woman: aunt; beast: ant; thing: plant; act: chant pant rant; handle: pl
 ae n t s = garb: pants+
 ae ng = trouble: bang pang; body: fang; food: me-RINGUE; thing: BOOM-er-Ang; act: clang twang; handle: hang*; did: sang rang sprang; idea: gang slang~; cry: bang
 ae ng k = site: bank tank; thing: plank crank; idea: prank; name: frank hank; handle: thank spank yank; did: sank shrank stank drank; odd: blank; bad: rank dank; act: clank
-ae p = garb: cap; thing: map trap strap tap scrap; man: chap; body: lap; idea: nap; act: nap snap clap flap yap; handle: wrap slap tap trap un-WRAP; other: gap sap
+ae p = garb: cap; thing: map trap strap tap scrap app; man: chap; body: lap; idea: nap; act: nap snap clap flap yap; handle: wrap slap tap trap un-WRAP; other: gap sap
 ae p s = act: col-LAPSE; how: per-HAPS; trouble: lapse
 ae s = thing: glass grass~ brass~ gas~; woman: lass; beast: ass bass*; site: class cre-VASSE; handle: pass sur-PASS; cry: a-LAS; bad: crass; place: ma-DRAS; other: mass
 ae sh = thing: cash~ trash~ ash~; garb: sash; food: hash~ mash~; trouble: rash crash gash; body: mus-TACHE mous-TACHE; act: dash crash splash flash; handle: smash bash mash stash; bad: brash
@@ -37,7 +37,7 @@ aa ch = thing: watch; food: scotch~; handle: watch botch; other: notch blotch
 aa d = beast: cod*; thing: rod pod; person: god; odd: odd; act: nod plod; handle: prod; name: todd; other: trod squad
 aa f = trouble: cough; act: cough scoff; thing: trough; other: off
 aa f t = site: loft; odd: soft; how: a-LOFT; other: oft
-aa g = beast: dog frog hog; thing: log cog; site: bog; garb: clog; food: grog~; trouble: fog smog~; act: jog; handle: flog; odd: a-GOG; place: prague
+aa g = beast: dog frog hog; thing: log cog blog; site: bog; garb: clog; food: grog~; trouble: fog smog~; act: jog; handle: flog; odd: a-GOG; place: prague
 aa jh = site: lodge; handle: dodge dis-LODGE
 aa k = thing: clock rock lock block; garb: sock frock smock; site: dock; trouble: shock; act: knock rock; handle: mock lock un-LOCK shock; place: bang-KOK; person: doc; other: flock stock o'-CLOCK
 aa k s = thing: box; beast: fox ox*; trouble: pox; act: box; idea: PAR-a-Dox
@@ -59,6 +59,7 @@ aa r k = site: park ark; beast: shark lark; thing: spark; idea: re-MARK; name: m
 aa r l = act: snarl; name: carl
 aa r m = site: farm; body: arm; idea: charm; trouble: harm~ a-LARM; handle: charm dis-ARM harm
 aa r n = site: barn; thing: yarn~; handle: darn
+aa r n t = other: aren't
 aa r p = thing: harp tarp; beast: carp*; odd: sharp
 aa r s = place: mars; idea: farce; odd: sparse
 aa r sh = site: marsh; bad: harsh
@@ -74,13 +75,13 @@ aa z = place: oz; other: was be-Cause
 ao = body: jaw paw claw; thing: straw~ saw; idea: law; trouble: flaw; beast: ma-CAW; bad: raw; act: thaw guf-FAW draw* with-DRAW*; handle: gnaw; place: AR-kan-Sas; other: saw awe
 ao d = name: maud claude; trouble: fraud; odd: broad; how: a-BROAD; act: ap-PLAUD
 ao k = beast: hawk; thing: chalk~ stalk; act: walk talk squawk gawk; idea: walk
-ao l = thing: ball wall; site: hall stall mall; garb: shawl; trouble: fall brawl squall; name: paul saul; odd: small tall; act: crawl bawl call fall* sprawl; handle: haul maul in-STALL ap-PALL re-CALL; place: ne-PAL ben-GAL gaul Mon-tre-AL; other: all
+ao l = thing: ball wall; site: hall stall mall; garb: shawl; trouble: fall brawl squall; name: paul saul; odd: small tall; act: crawl bawl call fall* sprawl; handle: haul maul in-STALL ap-PALL re-CALL; place: ne-PAL ben-GAL gaul Mon-tre-AL; other: all O-ver-ALL
 ao l d = odd: bald; handle: scald
 ao l t = food: salt~ malt~; site: vault; trouble: fault as-SAULT; act: halt
 ao l t s = act: waltz
 ao n = thing: lawn; beast: fawn prawn; act: yawn; name: sean dawn; done: drawn with-DRAWN; handle: pawn; other: dawn
 ao n t = handle: haunt taunt flaunt; bad: gaunt; idea: jaunt
-ao r = thing: door floor oar drawer; site: store shore; beast: boar DI-no-Saur; person: bore MAT-a-Dor; trouble: war chore; number: four; act: snore roar soar ex-PLORE; handle: a-DORE ig-NORE re-STORE pour; bad: sore; how: a-SHORE; place: Sin-ga-PORE BAL-ti-More la-HORE EC-ua-Dor; cry: en-CORE; other: more for or nor your wore swore tore be-FORE core score ga-LORE An-y-MORE
+ao r = thing: door floor oar drawer; site: store shore; beast: boar DI-no-Saur; person: bore MAT-a-Dor; trouble: war chore; number: four; act: snore roar soar ex-PLORE; handle: a-DORE ig-NORE re-STORE pour; bad: sore poor; how: a-SHORE; place: Sin-ga-PORE BAL-ti-More la-HORE EC-ua-Dor; cry: en-CORE; other: more for or nor your wore swore tore be-FORE core score ga-LORE An-y-MORE
 ao r ch = thing: torch; site: porch; handle: scorch
 ao r d = thing: sword board cord gourd; man: lord; idea: re-WARD a-WARD chord; site: ward; handle: hoard af-FORD; how: a-BOARD; other: to-WARD
 ao r jh = name: george; site: gorge; handle: forge
@@ -95,7 +96,7 @@ ao t = idea: thought; done: caught bought taught sought; did: fought; bad: dis-T
 ao z = act: pause; idea: cause ap-PLAUSE~ clause; thing: gauze~
 ey = thing: tray sleigh hay~ clay~ bou-QUET; garb: be-RET tou-PEE; food: souf-FLE; site: bay ca-FE; beast: jay; idea: play bal-LET; trouble: de-LAY dis-MAY~; name: ray kay fay; date: may; act: play pray sway stay bray neigh o-BEY de-CAY pay*; handle: spray weigh be-TRAY dis-PLAY slay*; odd: gray grey; good: o-KAY; how: a-WAY to-DAY a-STRAY; place: bom-BAY ca-LAIS Man-da-LAY; cry: hoo-RAY hey; other: day way say they lay prey stray gay YES-ter-Day HOL-i-Day AN-y-Way
 ey b = person: babe; name: abe
-ey d = woman: maid; thing: spade blade gre-NADE; food: Lem-on-ADE~ MAR-ma-Lade~; site: shade glade ar-CADE; idea: pa-RADE trade Ser-e-NADE; trouble: raid; bad: a-FRAID; act: fade wade; handle: trade per-SUADE in-VADE; done: paid made mis-LAID re-PAID; other: laid aid grade they'd
+ey d = woman: maid; thing: spade blade gre-NADE; food: Lem-on-ADE~ MAR-ma-Lade~; site: shade glade ar-CADE; idea: pa-RADE trade Ser-e-NADE; trouble: raid; bad: a-FRAID; act: fade wade; handle: trade per-SUADE in-VADE; done: paid made mis-LAID re-PAID; other: laid aid grade they'd made
 ey f = good: safe; person: waif; act: chafe
 ey g = trouble: plague; odd: vague
 ey jh = site: cage; thing: stage page; person: sage; trouble: rage; idea: wage age; odd: beige; act: age rage; handle: en-GAGE en-RAGE up-STAGE
@@ -104,7 +105,7 @@ ey l = beast: whale snail quail; thing: pail nail sail rail mail~ scale; body: t
 ey l z = place: wales
 ey m = idea: game name fame~ claim aim; trouble: shame~ blame~ flame; woman: dame; thing: frame; good: tame; bad: lame; handle: blame tame frame claim; other: came same be-CAME ex-CLAIM
 ey m z = name: james
-ey n = thing: train plane chain cane; site: drain lane; beast: crane; body: brain mane vein; food: grain~ cham-PAGNE~; trouble: pain rain stain sprain strain; name: jane wayne e-LAINE; act: com-PLAIN ex-PLAIN re-MAIN rain reign; handle: train drain En-ter-TAIN; bad: vain in-SANE; odd: plain; good: sane hu-MANE; done: slain; place: spain maine u-KRAINE; other: main gain dis-DAIN
+ey n = thing: train plane chain cane pane; site: drain lane; beast: crane; body: brain mane vein; food: grain~ cham-PAGNE~; trouble: pain rain stain sprain strain; name: jane wayne e-LAINE; act: com-PLAIN ex-PLAIN re-MAIN rain reign; handle: train drain En-ter-TAIN; bad: vain in-SANE in-ANE; odd: plain; good: sane hu-MANE; done: slain; place: spain maine u-KRAINE; other: main gain dis-DAIN; person: dane
 ey n jh = odd: strange; act: change; handle: ex-CHANGE ar-RANGE Re-ar-RANGE; other: range
 ey n t = thing: paint~; person: saint; trouble: com-PLAINT; act: faint paint; handle: paint; good: quaint; other: ain't re-STRAINT
 ey p = beast: ape; food: grape crepe; garb: cape; thing: tape~ drape; idea: shape; trouble: scrape; act: es-CAPE gape; handle: tape scrape

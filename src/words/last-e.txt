@@ -9,22 +9,26 @@ eh jh = thing: hedge ledge wedge sledge; idea: pledge; other: edge
 eh k = body: neck; thing: deck check cheque speck; trouble: wreck; handle: peck wreck check; act: trek; place: que-BEC; language: czech; cry: heck
 eh k s = trouble: hex; handle: vex per-PLEX flex; name: rex; thing: specs+; other: sex
 eh k s t = how: next; idea: text
-eh k t = good: cor-RECT; idea: re-SPECT~ ef-FECT; trouble: ne-GLECT~; act: ob-JECT re-FLECT; handle: col-LECT in-SPECT pro-TECT e-LECT re-JECT ex-PECT sus-PECT de-TECT; person: AR-chi-Tect
-eh l = thing: bell shell; site: well cell ho-TEL; beast: ga-ZELLE; trouble: smell spell; name: nell mi-CHELLE; act: yell re-BEL swell* dwell ex-CEL spell; handle: sell* ex-PEL pro-PEL smell; bad: un-WELL; good: swell; did: fell; place: hell; cry: fare-WELL; other: tell
+eh k t = good: cor-RECT; idea: re-SPECT~ ef-FECT; trouble: ne-GLECT~; act: ob-JECT re-FLECT; handle: col-LECT in-SPECT pro-TECT e-LECT re-JECT ex-PECT sus-PECT de-TECT; person: AR-chi-Tect; other: di-RECT
+eh l = thing: bell shell; site: well cell ho-TEL; beast: ga-ZELLE; trouble: smell spell; name: nell mi-CHELLE; act: yell re-BEL swell* dwell ex-CEL spell; handle: sell* ex-PEL pro-PEL smell; bad: un-WELL; good: swell; did: fell; place: hell car-MEL; cry: fare-WELL; other: tell
 eh l d = done: held; handle: weld
 eh l f = person: elf*; thing: shelf*; other: self him-SELF her-SELF my-SELF it-SELF your-SELF
 eh l m = thing: elm helm; site: realm; handle: O-ver-WHELM
 eh l p = act: yelp help; cry: help; thing: kelp~
+eh l s = other: else
 eh l t = garb: belt; thing: felt~ pelt; act: melt; did: knelt; other: dwelt dealt smelt
 eh l th = idea: health~ wealth~ stealth~
 eh l v = number: twelve; act: delve; handle: shelve
 eh l v z = person: elves+; thing: shelves+; other: them-SELVES
 eh m = thing: gem stem hem; handle: con-DEMN; name: clem; cry: a-HEM; other: them
+eh m p t = handle: tempt at-TEMPT; bad: un-KEMPT; idea: con-TEMPT~
 eh n = beast: hen wren; thing: pen; site: den glen fen; man: men+; name: ben ken gwen len; number: ten; how: a-GAIN; cry: a-MEN; other: then when
 eh n ch = thing: bench wrench; site: trench; trouble: stench; language: french; handle: drench clench; woman: wench
-eh n d = person: friend; idea: end trend; act: pre-TEND de-SCEND as-CEND bend*; handle: mend be-FRIEND of-FEND de-FEND send* lend* spend* blend sus-PEND; other: tend at-TEND in-TEND de-PEND Rec-om-MEND
+eh n d = person: friend; idea: end trend; act: pre-TEND de-SCEND as-CEND bend*; handle: mend be-FRIEND of-FEND de-FEND send* lend* spend* blend sus-PEND; other: tend at-TEND in-TEND de-PEND Rec-om-MEND week-END
 eh n s = thing: fence; idea: sense~ de-FENSE sus-PENSE~; trouble: ex-PENSE of-FENSE; odd: im-MENSE in-TENSE; bad: dense tense; act: com-MENCE; other: hence pence
+eh n s t = other: a-Gainst
 eh n t = site: tent; thing: cent ce-MENT~ vent; man: gent; idea: scent e-VENT; trouble: rent~ dent; good: con-TENT; act: re-PENT re-LENT la-MENT con-SENT; handle: in-VENT rent dent re-SENT; done: bent spent sent lent; place: kent ghent; date: lent; other: went meant ex-TENT pre-VENT
+eh ng k th = idea: length strength~
 eh p = thing: step; act: step; idea: pep~
 eh p t = did: slept wept crept leapt; done: kept swept; bad: in-EPT; handle: ac-CEPT; other: ex-CEPT
 eh r = body: hair~; thing: chair stair; food: pear e-CLAIR; beast: bear hare mare; site: lair fair square; person: heir mayor Mil-lion-AIRE; idea: prayer air~ af-FAIR; trouble: scare de-SPAIR~; garb: UN-der-Wear~; name: claire pi-ERRE; act: stare glare care swear*; handle: re-PAIR share scare spare wear* tear* pre-PARE; odd: bare rare square; good: fair a-WARE; bad: un-FAIR; how: there; cry: be-WARE; other: their where pair dare de-CLARE they're flair fare EV-ery-Where AN-y-Where
@@ -32,7 +36,7 @@ eh r z = how: up-STAIRS down-STAIRS; other: theirs there's
 eh s = garb: dress; trouble: mess stress~ dis-TRESS~; idea: chess~ suc-CESS ad-DRESS guess; woman: prin-CESS; food: cress~; name: tess bess jess; act: con-FESS un-DRESS guess; handle: bless im-PRESS press de-PRESS ca-RESS pos-SESS dress; cry: yes; other: less un-LESS ex-CESS
 eh sh = good: fresh; body: flesh~; how: a-FRESH; thing: mesh~
 eh s k = thing: desk; bad: gro-TESQUE
-eh s t = garb: vest; site: nest; body: chest breast; person: guest; trouble: pest; idea: test quest rest jest re-QUEST; act: rest pro-TEST jest; handle: ar-REST di-GEST de-TEST test; how: west; place: BU-da-Pest BU-cha-Rest; other: best zest sug-GEST
+eh s t = garb: vest; site: nest; body: chest breast; person: guest; trouble: pest; idea: test quest rest jest re-QUEST; act: rest pro-TEST jest; handle: ar-REST di-GEST de-TEST test; how: west; place: BU-da-Pest BU-cha-Rest; other: best zest sug-GEST lest
 eh t = thing: net jet Clar-i-NET; beast: pet; person: vet ca-DET; food: ba-GUETTE; trouble: debt threat re-GRET sweat~; idea: bet du-ET; bad: wet up-SET; act: fret sweat* for-GET* Pir-ou-ETTE; handle: re-GRET pet; did: met; place: ti-BET; name: an-NETTE; other: get let set yet
 eh th = trouble: death; body: breath~; name: beth seth mac-BETH
 eh z = garb: fez*; other: says
@@ -59,11 +63,12 @@ ih ch = woman: witch; site: ditch; trouble: itch hitch glitch stitch; thing: swi
 ih d = person: kid; beast: squid*; thing: lid; name: sid; act: skid; did: hid slid; place: ma-DRID; other: did rid bid for-BID a-MID
 ih f = site: cliff; thing: skiff; trouble: whiff tiff; act: sniff; bad: stiff; other: if
 ih f t = thing: gift lift; trouble: rift; act: drift shift; handle: lift; good: swift; bad: a-DRIFT
+ih f th = other: fifth
 ih g = beast: pig; garb: wig; food: fig; thing: twig; idea: jig gig; odd: big; act: dig* jig; other: swig
 ih jh = thing: bridge fridge; beast: midge; site: ridge
 ih k = thing: brick stick wick; beast: chick tick; idea: trick; name: nick rick dick mick; bad: sick thick; good: quick slick; handle: kick lick trick pick flick; act: tick click stick*
 ih k s = number: six; handle: fix mix; trouble: fix
-ih l = site: hill mill; thing: pill drill quill grill sill; trouble: bill chill spill; idea: skill thrill will; name: bill jill phil; bad: ill shrill; odd: still; handle: kill fill spill grill thrill; how: up-HILL down-HILL; place: bra-ZIL se-VILLE; other: till un-Til nil
+ih l = site: hill mill; thing: pill drill quill grill sill; trouble: bill chill spill; idea: skill thrill will; name: bill jill phil; bad: ill shrill; odd: still; handle: kill fill spill grill thrill; how: up-HILL down-HILL; place: bra-ZIL se-VILLE; other: till un-Til nil will
 ih l d = handle: build* re-BUILD* gild; other: guild
 ih l k = food: milk~; thing: silk~; handle: milk; other: ilk
 ih l t = garb: kilt; thing: quilt stilt; trouble: guilt~; act: wilt tilt; handle: jilt; done: built spilt re-BUILT
@@ -78,6 +83,7 @@ ih n t = food: mint; thing: flint~ splint lint~; idea: hint; act: squint sprint;
 ih ng = man: king; thing: ring string swing spring thing sling; body: wing; trouble: sting; act: sing* swing* ring* cling*; handle: fling* bring* sting*; cry: ping ding; place: bei-JING; other: EV-ery-Thing AN-y-Thing
 ih ng k = thing: sink ink~; food: drink; beast: mink; site: rink; trouble: stink; odd: pink; act: blink wink think* shrink* sink* stink* drink*; other: brink link
 ih ng k s = beast: sphinx lynx; trouble: jinx; woman: minx
+ih ng k t = odd: dis-TINCT; bad: ex-TINCT
 ih p = thing: ship whip zip; body: lip hip; food: chip pip; idea: trip tip quip; trouble: drip; act: skip slip trip drip flip; handle: rip sip nip grip whip un-ZIP; other: dip strip
 ih r = body: ear rear; food: beer~; thing: spear gear~ tear Chan-de-LIER Sou-ve-NIR; beast: deer*; site: pier; person: En-gi-NEER cash-IER; idea: ca-REER year; trouble: fear; act: cheer sneer Dis-ap-PEAR ap-PEAR Re-ap-PEAR In-ter-FERE Vol-un-TEER; handle: fear steer smear hear*; good: dear sin-CERE clear; bad: se-VERE; odd: queer; how: here; place: kash-MIR tan-GIER; other: near mere we're
 ih r d = body: beard; odd: weird
@@ -94,7 +100,7 @@ ih v z = other: lives
 ih z = idea: quiz*; act: fizz whizz; name: liz; other: is his tis
 iy = food: tea~ pea brie~; beast: bee flea Chim-pan-ZEE; thing: key tree ski set-TEE; site: sea; body: knee; trouble: fee; idea: de-GREE glee~ spree plea; person: Ref-e-REE; name: lee ma-RIE; number: three; good: free; act: flee* a-GREE Dis-a-GREE; handle: free see*; place: dun-DEE ca-PRI tra-LEE Ten-nes-SEE; cry: whee; other: he she we me be wee thee
 iy ch = site: beach; food: peach; beast: leech; idea: speech; act: preach screech teach*; handle: bleach reach; other: each
-iy d = thing: seed weed bead reed tweed~; beast: steed CEN-ti-Pede; idea: deed speed~ need; trouble: greed~ stam-PEDE; act: read* plead suc-CEED bleed* pro-CEED; handle: feed* need knead lead*; how: in-DEED; other: he'd she'd we'd heed breed
+iy d = thing: seed weed bead reed tweed~; beast: steed CEN-ti-Pede; idea: deed speed~ need lead; trouble: greed~ stam-PEDE; act: read* plead suc-CEED bleed* pro-CEED; handle: feed* need knead lead*; how: in-DEED; other: he'd she'd we'd heed breed
 iy d z = place: leeds
 iy f = person: thief* chief; food: beef~; thing: leaf*; site: reef; trouble: grief~; idea: re-LIEF~ be-LIEF; odd: brief
 iy k = body: beak cheek; site: creek peak; food: leek; thing: an-TIQUE; person: freak; trouble: leak; idea: week tech-NIQUE; language: greek; act: speak* squeak shriek creak leak sneak peek reek; handle: tweak seek*; bad: weak bleak; odd: meek u-NIQUE; good: sleek chic; place: Mo-zam-BIQUE
@@ -115,12 +121,13 @@ iy z = food: cheese~; thing: breeze tra-PEZE; trouble: sneeze dis-EASE; idea: ea
 ay = food: pie rye~; beast: fly BUT-ter-Fly; garb: tie; body: eye thigh; site: sky sty; man: guy; person: spy; trouble: lie; idea: re-PLY LULL-a-By; date: ju-LY; act: fly* cry die sigh lie spy re-PLY try; handle: fry buy* dry un-TIE de-FY de-NY tie dye; odd: dry high shy; bad: sly; good: spry; how: near-BY; place: shang-HAI du-BAI ver-SAILLES skye; cry: good-BYE bye; other: i my by why sup-PLY
 ay b = trouble: bribe; handle: bribe de-SCRIBE; person: scribe; idea: tribe
 ay d = woman: bride; person: guide; thing: slide tide; idea: pride~ ride; name: clyde; act: hide* slide* glide ride* col-LIDE; handle: di-VIDE guide chide; odd: wide; how: In-SIDE Out-SIDE a-SIDE; other: side be-SIDE de-CIDE i'd stride pro-VIDE
+ay d z = other: be-SIDES
 ay f = woman: wife*; thing: knife*; idea: life*; trouble: strife~; place: fife
 ay k = thing: bike spike; beast: pike; person: tyke; name: mike; act: hike strike*; handle: like dis-LIKE; odd: a-LIKE
 ay l = idea: smile style~; beast: CROC-o-Dile; thing: pile tile file; site: isle aisle; trouble: trial; name: kyle; act: smile; handle: file; bad: vile; place: car-LISLE; other: mile while nile a-WHILE i'll
 ay l d = person: child*; odd: wild mild
 ay m = food: lime thyme~; thing: dime slime~ grime~; trouble: crime; idea: time~ rhyme; person: mime; act: climb chime rhyme mime; good: sub-LIME; other: i'm prime
-ay n = food: wine~ brine~; thing: sign line vine pine twine~; beast: swine* POR-cu-Pine; site: mine shrine; body: spine; idea: de-SIGN; number: nine; act: dine whine shine* re-SIGN de-CLINE re-CLINE pine; handle: sign fine; good: fine di-VINE be-NIGN; how: on-LINE
+ay n = food: wine~ brine~; thing: sign line vine pine twine~; beast: swine* POR-cu-Pine; site: mine shrine; body: spine; idea: de-SIGN; number: nine; act: dine whine shine* re-SIGN de-CLINE re-CLINE pine; handle: sign fine; good: fine di-VINE be-NIGN; how: on-LINE; other: mine
 ay n d = body: mind; food: rind; good: kind; bad: un-KIND; odd: blind; handle: find* grind* bind* re-MIND; act: un-WIND* mind; how: be-HIND; other: wind
 ay p = thing: pipe stripe; food: tripe~; odd: ripe; act: gripe type; handle: wipe swipe
 ay r = trouble: fire; thing: wire tire spire; person: choir; man: squire; idea: de-SIRE; garb: at-TIRE~; act: re-TIRE ex-PIRE per-SPIRE; handle: hire ad-MIRE in-SPIRE fire ac-QUIRE; bad: dire; other: en-TIRE re-QUIRE in-QUIRE
@@ -128,5 +135,5 @@ ay s = beast: mice+ lice+; food: rice~ spice~ slice; thing: ice~ dice+ de-VICE; 
 ay t = thing: kite light DY-na-Mite~; man: knight; beast: mite; trouble: fright fight bite plight spite~; idea: night sight flight de-LIGHT height AP-pe-Tite; name: dwight; act: fight* write* bite* ig-NITE re-CITE u-NITE; handle: bite* in-VITE ex-CITE de-LIGHT; good: bright po-LITE right; odd: white tight slight; how: to-NIGHT O-ver-NIGHT; cry: good-NIGHT; other: might quite de-SPITE
 ay v = site: hive; number: five; name: clive; good: a-LIVE; act: dive drive* thrive sur-VIVE ar-RIVE jive; handle: re-VIVE; other: i've strive live
 ay v z = woman: wives+; thing: knives+; idea: lives+
-ay z = thing: prize; idea: size sur-PRISE; garb: dis-GUISE; trouble: de-MISE; good: wise; bad: un-WISE; act: rise* cap-SIZE a-POL-o-Gize EX-er-Cise; handle: de-SPISE sur-PRISE dis-GUISE HYP-no-Tize; other: RE-al-Ize
+ay z = thing: prize; idea: size sur-PRISE; garb: dis-GUISE; trouble: de-MISE; good: wise; bad: un-WISE; act: rise* cap-SIZE a-POL-o-Gize EX-er-Cise; handle: de-SPISE sur-PRISE dis-GUISE HYP-no-Tize; other: RE-al-Ize OTH-er-Wise
 ih t s = other: its it's

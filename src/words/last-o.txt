@@ -2,7 +2,7 @@
 ow = beast: crow doe BUF-fa-Lo; body: toe; thing: snow~ bow hoe RA-di-O; food: dough~; person: foe beau; site: cha-TEAU; idea: show; trouble: woe; name: joe flo; act: glow grow* go* row sew crow; handle: throw* tow mow owe; bad: slow low; how: be-LOW; place: bor-DEAUX MEX-i-Co I-da-Ho TO-ky-O; cry: no oh hel-LO whoa; other: so know though al-THOUGH a-GO blow flow
 ow b = garb: robe; thing: globe; act: dis-ROBE; handle: probe
 ow ch = person: coach; beast: roach; thing: brooch; handle: poach ap-PROACH
-ow d = beast: toad; site: road a-BODE; thing: load com-MODE; idea: code ode; act: ex-PLODE; handle: un-LOAD; did: rode strode
+ow d = beast: toad; site: road a-BODE; thing: load com-MODE node; idea: code ode mode; act: ex-PLODE; handle: un-LOAD; did: rode strode
 ow f = food: loaf*; person: oaf
 ow k = idea: joke; garb: cloak; thing: smoke~ oak; food: yolk; man: bloke; person: folk+; act: choke croak joke smoke; handle: poke soak stroke pro-VOKE; did: spoke woke a-WOKE; bad: broke
 ow l = site: hole; beast: mole foal sole vole; thing: bowl pole coal~; food: roll CAS-se-Role; person: troll; idea: soul goal role con-TROL~ pa-ROLE~; name: ni-COLE; act: stroll roll bowl; handle: con-SOLE con-TROL; odd: whole droll; other: stole toll
@@ -11,7 +11,7 @@ ow l t = beast: colt; thing: bolt; person: dolt; trouble: jolt; act: bolt re-VOL
 ow m = site: home; thing: comb foam~ dome tome; person: gnome; act: roam foam; handle: comb; place: rome nome; name: je-ROME
 ow n = thing: stone phone throne cone trom-BONE co-LOGNE~ SAX-o-Phone; body: bone; food: scone; woman: crone; trouble: loan; idea: tone; name: joan; act: moan groan drone; handle: phone own dis-OWN clone post-PONE; done: thrown blown shown; odd: un-KNOWN; how: a-LONE; other: known grown flown zone shone
 ow n t = other: don't won't
-ow p = thing: rope soap~ TEL-e-Scope EN-ve-Lope; man: pope; beast: AN-te-Lope; site: slope; idea: hope; person: dope; act: hope mope cope e-LOPE; cry: nope
+ow p = thing: rope soap~ TEL-e-Scope EN-ve-Lope; man: pope; beast: AN-te-Lope; site: slope; idea: hope; person: dope; act: hope mope cope e-LOPE; cry: nope; other: scope
 ow s = odd: close; bad: gross mo-ROSE; idea: dose
 ow s t = person: ghost host; food: toast~ roast; thing: post; site: coast; act: boast; handle: roast toast post; other: most Al-MOST
 ow t = beast: goat stoat; thing: boat note; garb: coat; site: moat; body: throat; food: oat; idea: vote quote; act: float gloat vote; handle: pro-MOTE quote; odd: a-FLOAT re-MOTE; other: wrote
@@ -30,12 +30,12 @@ aw ch = thing: couch pouch; person: grouch; act: crouch slouch; cry: ouch
 aw d = thing: cloud; person: crowd; garb: shroud; bad: loud; good: proud; how: a-LOUD
 aw l = beast: owl fowl; thing: towel trowel; act: howl growl scowl prowl yowl; bad: foul
 aw n = site: town; person: clown; garb: gown crown; idea: frown noun re-NOWN~; odd: brown; act: frown drown; handle: crown; how: down
-aw n d = beast: hound; site: ground; thing: pound mound; idea: sound; odd: round; good: pro-FOUND; handle: as-TOUND sur-ROUND im-POUND; done: found bound; how: a-ROUND Un-der-GROUND a-GROUND
+aw n d = beast: hound; site: ground; thing: pound mound; idea: sound; odd: round; good: pro-FOUND; handle: as-TOUND sur-ROUND im-POUND; done: found bound; how: a-ROUND Un-der-GROUND a-GROUND; other: wound
 aw n s = act: bounce pounce flounce; handle: de-NOUNCE an-NOUNCE pro-NOUNCE; other: ounce
 aw n t = man: count; act: count dis-MOUNT; handle: mount; idea: a-MOUNT ac-COUNT
 aw r = thing: flower; site: tower shower; food: flour~; idea: hour power; bad: sour; handle: de-VOUR scour; act: cower glower; other: our
 aw s = site: house; beast: mouse* louse* grouse*; garb: blouse; person: spouse; handle: douse
-aw t = beast: trout*; body: snout; food: sprout; thing: spout; person: scout lout; trouble: doubt gout~ drought; act: shout pout sprout; handle: clout doubt; odd: stout; good: de-VOUT; how: out; other: a-Bout with-Out through-OUT
+aw t = beast: trout*; body: snout; food: sprout; thing: spout; person: scout lout; trouble: doubt gout~ drought; act: shout pout sprout; handle: clout doubt; odd: stout; good: de-VOUT; how: out; other: a-Bout with-Out through-OUT route
 aw th = body: mouth; how: south
 aw z = act: browse ca-ROUSE drowse; handle: rouse
 ah b = site: pub tub; thing: club shrub; beast: cub; food: grub~; handle: scrub rub snub
@@ -50,7 +50,7 @@ ah l k = act: sulk skulk; idea: bulk~
 ah l p = act: gulp; thing: pulp~
 ah m = body: thumb bum; thing: drum gum~; food: plum crumb rum~; person: chum; woman: mum; idea: sum; bad: glum numb dumb; act: hum drum suc-CUMB come*; handle: strum; cry: yum; other: some from be-COME
 ah m p = thing: pump stump; site: dump; trouble: bump lump; body: rump hump; person: grump chump; odd: plump; act: jump slump; handle: thump dump bump
-ah n = woman: nun; man: son; food: bun; thing: sun gun; idea: fun~ pun; number: one; act: run*; handle: stun shun; done: done un-DONE spun out-DONE; did: won; other: none ton be-GUN EV-ery-One AN-y-One
+ah n = woman: nun; man: son; food: bun; thing: sun gun ton; idea: fun~ pun; number: one; act: run*; handle: stun shun; done: done un-DONE spun out-DONE; did: won; other: none ton be-GUN EV-ery-One AN-y-One
 ah n ch = food: lunch brunch; idea: hunch; handle: munch crunch punch; cry: crunch; other: bunch
 ah n jh = thing: sponge; act: plunge lunge
 ah n s = person: dunce; other: once
@@ -81,12 +81,13 @@ uw jh = odd: huge; person: stooge; place: bruges
 uw k = man: duke; name: luke; idea: fluke; handle: spook re-BUKE
 uw l = person: fool ghoul; beast: mule; site: school pool; thing: stool tool jewel fuel~ spool; food: gruel~; idea: rule; trouble: duel; act: drool rule; handle: fool; good: cool; bad: cruel; place: LIV-er-Pool; other: you'll
 uw m = site: room tomb; thing: broom loom per-FUME~ plume; man: groom; trouble: doom~ gloom~; act: bloom zoom fume; handle: con-SUME groom; cry: boom ka-BOOM; place: khar-TOUM; other: whom as-SUME pre-SUME
-uw n = thing: spoon moon bal-LOON bas-SOON har-POON; beast: ba-BOON rac-COON; food: prune Mac-a-ROON; site: la-GOON sa-LOON dune; person: buf-FOON ty-COON; idea: tune; trouble: ty-PHOON; date: june; act: swoon croon; odd: ma-ROON im-MUNE; how: soon; place: ran-GOON Cam-er-OON; other: noon Af-ter-NOON
+uw n = thing: spoon moon bal-LOON bas-SOON har-POON; beast: ba-BOON rac-COON; food: prune Mac-a-ROON; site: la-GOON sa-LOON dune; person: buf-FOON ty-COON; idea: tune; trouble: ty-PHOON; date: june; act: swoon croon; odd: ma-ROON im-MUNE; how: soon; place: ran-GOON Cam-er-OON Sas-ka-TOON; other: noon Af-ter-NOON
 uw p = food: soup~; thing: hoop scoop loop; site: coop; idea: group; act: droop stoop swoop snoop whoop; handle: scoop dupe
 uw s = beast: goose* moose*; food: juice~ mousse~; thing: noose; idea: truce ex-CUSE; name: bruce; odd: loose; bad: ob-TUSE; handle: pro-DUCE re-DUCE; person: re-CLUSE; other: use
 uw t = garb: boot suit; food: fruit~; thing: flute lute root loot~ PAR-a-Chute; beast: newt; person: brute; trouble: dis-PUTE; act: hoot toot sa-LUTE com-MUTE; handle: shoot* re-CRUIT; good: cute as-TUTE; odd: mute; place: bei-RUT; other: route pur-SUIT
 uw th = body: tooth*; idea: truth youth~; person: sleuth; site: booth; name: ruth; bad: un-COUTH; place: du-LUTH
 uw dh = odd: smooth; handle: soothe
+uw n d = trouble: wound
 uw v = act: move im-PROVE ap-PROVE; handle: re-MOVE; thing: groove; other: prove you've
 uw z = idea: news~ cruise; food: booze~; trouble: bruise; thing: fuse; act: snooze ooze re-FUSE; handle: lose* a-MUSE con-FUSE ac-CUSE use choose*; place: tou-LOUSE; other: whose who's
 eh t s = other: let's
