@@ -1,7 +1,7 @@
 // Looks words up, with their regular endings.
 import ./suffixes
 import ./vocabulary { built_in }
-import ./word { Word }
+import ./word { Rhyme, Word }
 
 // A word that the player has taught takes the place of any built-in one.
 pub type Dictionary { taught: Map<Text, Word> = Map() }
@@ -33,5 +33,19 @@ pub fn Dictionary.look_up(self, spelling: Str) -> List<Word> {
 
   // "Breathing" comes from "breathe", and not from "breath".
   if words.any(is_inflected_verb) { words.retain(is_inflected_verb) }
+  words
+}
+
+fn begins(word: Word, rhyme: Rhyme) -> Bool {
+  word.rhyme is some(own) and rhyme.sound.starts_with(own.sound)
+}
+
+// The listed words that have this rhyme, or might with a suffix or a pronoun after them.
+pub fn Dictionary.words_that_begin(self, rhyme: Rhyme) -> List<Word> {
+  var words = @taught.values().filter(word => begins(word, rhyme))
+  for spelling, listed in built_in {
+    if not @taught.has(spelling) { words.extend(listed.filter(word => begins(word, rhyme))) }
+  }
+
   words
 }

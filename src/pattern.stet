@@ -1,0 +1,117 @@
+// The shapes that an ending can take, which are read from patterns.txt when the program is built.
+// That file begins by describing its notation.
+import ./style { Style }
+import ./trouble { Trouble }
+import ./vocabulary { data_lines }
+import ./word { Role }
+
+const file: [u8] = embed "patterns.txt"
+
+// How a word from the dictionary is put into the line.
+pub type Form = bare | a | the | his | several | past | ing | it | her | him
+
+pub type Case = subject | object | possessive
+
+pub type Part =
+  | choice(List<Text>)  // Plain text is a choice of one.
+  | agreeing(one: Text, many: Text)
+  | hero(Case)
+  | thread(roles: List<Role>, is_indefinite: Bool)
+  | fresh(roles: List<Role>, forms: List<Form>)
+
+pub data Pattern { style: Style, needs: Trouble?, is_last_resort: Bool, parts: List<Part> }
+
+fn roles_called(name: Str) -> List<Role> {
+  match name {
+    "human" => [:man, :woman, :person, :name]
+    "folk" => [:man, :woman, :person]
+    "who" => roles_called("human") + [:beast]
+    "object" => [:thing, :food, :garb]
+    "any" => roles_called("who") + roles_called("object") + [:body]
+    "word" => copy Role.all
+    else => [Role.from_name(name) else panic("a slot names a role")]
+  }
+}
+
+fn parse_thread(inside: Str) -> Part {
+  match inside {
+    "he" => :hero(:subject)
+    "him" => :hero(:object)
+    "his" => :hero(:possessive)
+    else => :thread(
+      inside.trim_prefix("a ").words().list().flat_map(roles_called),
+      inside.starts_with("a "),
+    )
+  }
+}
+
+fn parse_fresh(inside: Str) -> Part {
+  (forms, some(roles)) = inside.cut(' ') else panic("a rhyme slot has forms and then roles")
+  :fresh(
+    roles.words().list().flat_map(roles_called),
+    forms.split('/').map(form => Form.from_name(form) else panic("a rhyme slot names a form")),
+  )
+}
+
+fn parse_agreeing(inside: Str) -> Part {
+  (one, some(many)) = inside.cut('|') else panic("an agreeing word has two forms")
+  :agreeing(one, many)
+}
+
+const openers = ascii_set(`({<[`)
+const closers = ascii_set(`)}>]`)
+
+fn parse_parts(text: Str) -> List<Part> {
+  var parts = List<Part>(), rest = text
+  while rest.find_in(openers) is some(start) {
+    end = rest.find_in(closers) else panic("a pattern's brackets are closed")
+    if start > 0 { parts.push(:choice([rest[..start]])) }
+    inside = rest[start + 1..end]
+    parts.push(match rest[start] {
+      '(' => :choice(inside.split('|').map(option => "{option}"))
+      '[' => parse_agreeing(inside)
+      '<' => parse_fresh(inside)
+      else => parse_thread(inside)
+    })
+
+    rest = rest[end + 1..]
+  }
+
+  if not rest.is_empty() { parts.push(:choice([rest])) }
+  parts
+}
+
+pub fn parse_pattern(line: Str) -> Pattern {
+  (heading, some(text)) = line.cut(':') else panic("a pattern begins with its style")
+  (style, condition) = heading.cut(' ')
+  is_last_resort = condition == "last"
+  var needs: Trouble? = none
+  if condition is some(name) and not is_last_resort {
+    needs = Trouble.from_name(name) else panic("a pattern's condition is a trouble")
+  }
+
+  Pattern {
+    style: Style.from_name(style) else panic("a pattern's style exists"),
+    needs,
+    is_last_resort,
+    parts: parse_parts(text.trim()),
+  }
+}
+
+pub const patterns = data_lines(file).map(line => parse_pattern(line))
+
+test "a pattern is read into its parts" {
+  pattern = parse_pattern(`grim loss: (And|) {beast} [was|were] <a/several food>`)
+  expect pattern.style == :grim and pattern.needs == :loss
+  expect pattern.parts.filter(part => part != :choice([" "])) == [
+    :choice(["And", ""]),
+    :thread([:beast], false),
+    :agreeing("was", "were"),
+    :fresh([:food], [:a, :several]),
+  ]
+}
+
+test "every style has patterns" {
+  style = each(Style.all)
+  expect patterns.any(pattern => pattern.style == style)
+}

@@ -1,0 +1,118 @@
+// The phrases that can fill a pattern's slots: threads of the poem, and words that rhyme with it.
+import ./dictionary { Dictionary }
+import ./line { leaning_rhyme, readings }
+import ./pattern { Form }
+import ./suffixes
+import ./threads { Thread }
+import ./word { Rhyme, Role, Stress, Suffix, Word }
+
+pub data Phrase {
+  text: Text,
+  stresses: List<Stress>,
+  rhymes: List<Rhyme>,  // one for each way to say its end
+  head: Word? = none,   // the word that it's about
+}
+
+// Returns none if a word isn't in the dictionary. The head is made strong, so that it gets a beat.
+pub fn Phrase.of(text: Str, dictionary: Dictionary, head: Word? = none) -> Phrase? {
+  lines = readings(text, dictionary)
+  line = lines.first() else return Phrase { text, stresses: [], rhymes: [] }
+  var stresses = List<Stress>()
+  for word in line.words {
+    if not word.is_known() { return none }
+    if head is some(main) and main.spelling == word.spelling {
+      stresses.extend(main.syllables.map(syllable => if main.syllables.size == 1 {
+        Stress.strong
+      } else {
+        syllable.stress
+      }))
+    } else {
+      stresses.extend(word.syllables.map(syllable => syllable.stress))
+    }
+  }
+
+  Phrase { text, stresses, rhymes: lines.filter_map(reading => reading.rhyme), head }
+}
+
+fn with_article(text: Str) -> Text {
+  is_vowel_sound = ["a", "e", "i", "o", "u", "hour", "heir", "hon"].any(
+    start => text.starts_with(start)
+  ) and not ["uni", "use", "uk", "ute", "eu", "ewe", "one"].any(start => text.starts_with(start))
+  if is_vowel_sound { "an {text}" } else { "a {text}" }
+}
+
+// Ways to mention a thread, of different lengths: "the man", "the old man" and "the poor man".
+pub fn mentions(thread: Thread, is_indefinite: Bool, dictionary: Dictionary) -> List<Phrase> {
+  noun = thread.noun else return []
+  var texts = List<(Text, Word)>()
+  for name in [thread.name, if noun.role == :name { noun } else { none }].filter_map(name => name) {
+    if not is_indefinite {
+      texts.extend([(name.shown(), name), ("poor {name.shown()}", name)])
+    }
+  }
+
+  if noun.role != :name {
+    padding = thread.adjective?.spelling else match thread.kind {
+      :person => "poor"
+      :object => "old"
+      :trouble => "whole"
+    }
+
+    for described in [noun.spelling, "{padding} {noun.spelling}"] {
+      if not is_indefinite {
+        texts.push(("{thread.determiner} {described}", noun))
+      } else {
+        texts.push((if noun.quantity == :one { with_article(described) } else { described }, noun))
+      }
+    }
+  }
+
+  texts.filter_map(((text, head)) => Phrase.of(text, dictionary, head))
+}
+
+// The form that a word takes in a slot, if it has one.
+fn inflected(word: Word, form: Form) -> Word? {
+  match form {
+    :several if word.quantity == :one => suffixes.inflect(word, :s)
+    :past if word.role is :act | :handle => suffixes.inflect(word, :ed)
+    :ing => suffixes.inflect(word, :ing)
+    :a | :his | :the if word.role == :name => none
+    :a if word.quantity != :one => none
+    else => word
+  }
+}
+
+fn wordings(word: Word, form: Form, owner: Str?) -> List<Text> {
+  shown = word.shown()
+  match form {
+    :bare | :past | :ing => [shown]
+    :a => [with_article(shown), "an old {shown}"]
+    :several => [shown, "some {shown}"]
+    :the => ["the {shown}", "the old {shown}"]
+    :his => if owner is some(his) { ["{his} {shown}", "{his} poor {shown}"] } else { [] }
+    :it | :her | :him => ["{shown} {form.name}"]
+  }
+}
+
+pub data Rhymer { role: Role, form: Form, phrase: Phrase }
+
+// Every phrase that the dictionary can end on this rhyme. `owner` is the hero's "his".
+pub fn rhymers(rhyme: Rhyme, owner: Str?, dictionary: Dictionary) -> List<Rhymer> {
+  var found = List<Rhymer>()
+  for listed in dictionary.words_that_begin(rhyme) {
+    for form in Form.all {
+      word = inflected(listed, form) else continue
+      own = word.rhyme else continue
+      if (if form is :it | :her | :him { leaning_rhyme(own, form.name) } else { own }) != rhyme {
+        continue
+      }
+
+      for text in wordings(word, form, owner) {
+        phrase = Phrase.of(text, dictionary, word) else continue
+        found.push(Rhymer { role: word.role, form, phrase })
+      }
+    }
+  }
+
+  found
+}
