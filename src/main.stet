@@ -1,11 +1,18 @@
 // Wanted, a Fifth Line: a partner who finishes limericks.
-import ./beat
-import ./dictionary
-import ./judge
-import ./line
+import io
+import random
+import ./dictionary { Dictionary }
+import ./poem { Poem }
+import ./writer
 
 fn main() -> u8 {
-  verse = line.readings("I know where the beat ought to go", dictionary.Dictionary())[0]
-  Console.print(beat.scan(verse, 3).show(verse))
+  input = io.read_stdin() catch e { return io.report(2, "fifth-line: {e}") }
+  lines = input.utf8_lossy().lines().map(line => "{line}")
+  poem = Poem.read(lines, Dictionary()) else return io.report(1, "fifth-line: expected four lines")
+  var rng = random.new(1)
+  for draft in writer.write_drafts(poem, Dictionary(), edit rng).sorted_by(draft => -draft.merit) {
+    Console.print(draft.ending.text)
+  }
+
   0
 }

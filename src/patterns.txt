@@ -16,17 +16,20 @@ happy: (So|But) {he} (sold|pawned) {object} (and bought|to buy) <a/several thing
 happy: (And|Now|) {any} (got|found) (a good job|a job|top billing|steady work) as <a folk>
 happy: (But|And|) {any} (turned out|came out|ended up) (rather|perfectly|very|quite) <bare good>
 happy: (And|Now|) {who} [has|have] (a brand-new|a lovely new|a splendid new|a very fine) <bare thing garb beast>
-happy: (And|So|Now|) {who} (just|) (happily|merrily|cheerfully) <past act did>
+happy: (And|So|Now|) {who} (now just|just) (happily|merrily|cheerfully) <past act did>
 happy: (And|But) {trouble} (was|got) (put right|cleared up|sorted out) by <a folk beast>
-happy: (And|Now|) {who} [has|have] a (career|degree|diploma) in <ing act>
+happy: (And|Now|) {who} [has|have] (now|) taken up <ing act>
 happy: (And|But|) {any} (then|soon|) won (a prize|first prize|a medal|gold) for <ing act>
 happy: (And|But|) {any} (then|soon|) won (a prize|first prize|a medal) in <bare place date>
 happy: (So|Then) {he} (treated|took) {who} (to|out for) <a/several food>
 happy: (Now|And|) {who} and {any} (share|own|have bought|live in) <a site>
 happy: (But|And) {he} (felt|was left) (a lot|much|far) better for <several food>
 happy: (But|And) {any} (still|) made {him} (feel|feel quite|look|look quite) <bare good>
+happy: (And|But|) {any} [was|were] (soon|) (rescued|found safe|brought home|pardoned) and <past handle done>
 happy: (So|And) {he} (threw|held) (a big|a) party for <bare number>
-happy: (So|Then) {he} (picked up|took hold of|grabbed|ran after) {any} to <it handle>
+happy: (So|Then) {he} (picked up|took hold of|grabbed|ran after) {any} (just|) to <it handle>
+happy: (Now|And|) {any} [is|are] (now|) (blissfully|happily) <ing act>
+happy: (And|Now|) {who} (then|) went (dancing|skipping) (off|) <bare how>
 
 grim: (And|So|) {who} (then|) [was|were] (eaten|devoured|finished off|carried off) by <a/several beast>
 grim: (And|So|) {any} (then|) [was|were] (flattened|squashed flat|done in|knocked out) by <a thing food>
@@ -41,7 +44,7 @@ grim: (And|Then) they buried {who} (in|with) <a/several thing garb food>
 grim: (And|So|) {any} (then|) got (the blame|all the blame) for <the trouble>
 grim: (Now|And) the ghost of {any} (haunts|roams) <the site>
 grim: (Now|And) the ghost of {any} (haunts|roams) <bare place>
-grim: (And|But|) {trouble} (came back|returned) (with a vengeance|twice as bad|even worse) in <bare date place>
+grim: (And|But|) {trouble} (then|) (pursued|followed) {him} to <bare place>
 grim: (And|Then|) {any} (went and|) (took|bit) (a chunk|a large chunk|half) (of|out of|off) <his body>
 grim: (And|Then|) {any} [was|were] (taken|carted|hauled) (off|away|out) and <past handle done>
 grim: (And|So) {who} (got|then got) (ten years|life|six months) for <ing act>
@@ -81,6 +84,9 @@ moral: (And|So) {he} (learned|found out) (that|) {a object beast} [isn't|aren't]
 moral: (And|So|) {trouble} (taught|has taught) {him} (never|not|how) to <bare act>
 moral: (So|) beware of {a any} (and|with|in) <a/several thing garb>
 moral: (Which|That) (is what|is just what) (comes|you get) (of|from|for) <ing act>
+moral: (Which|That) (shows|proves|just shows) (that|) {a any} (should be|must be|shouldn't be) <past handle done>
+moral: (So|) (always|you should always|you must always) keep {a any} (fairly|quite|) <bare good odd>
+moral: (So|) (never|don't) stand near {a any} that [has|have] <past act>
 
 twist: (But|For|) {any} [was|were] (in fact|really|in truth|all along) <a/several beast folk thing food>
 twist: (But|And) it turned out {any} [was|were] <a beast folk thing>
@@ -90,7 +96,6 @@ twist: (But|And|) {trouble} was (only|merely|no more than) <a idea>
 twist: (But|And|) {any} (had|) (belonged|all along belonged) to <a folk beast>
 twist: (But|And|) {any} [was|were] (a spy|an agent|a double|on loan) from <bare place>
 twist: (For|But) inside {thing garb food site} (was|sat|hid|lurked) <a beast folk>
-twist: (But|And) the joke was on {who}, (who|and) <past act did>
 twist: (But|Yet) {he} (only|really|secretly) (wanted|longed for|loved) <a/several food thing>
 twist: (But|And|) {who} (did it all|had done it|only did it) for <a/several food thing idea>
 twist: (But|Yet) it wasn't {any}, but <a/several beast thing food>
@@ -98,6 +103,7 @@ twist: (But|And|) {any} (had|) (planned it|arranged it|been plotting|been in on 
 twist: (But|And|) {any} [was|were] (only|merely|just) (pretending|out|trying) to <bare act>
 twist: (But|And|) {any} (had been|had long been) (secretly|quietly) <ing act>
 twist: (But|Yet) the culprit, in fact, was <his body garb>
+twist: (But|Yet|) {any} [was|were] (never|not really|not even) <past handle done>
 
 romantic: (And|So|) {any} (then|soon|) (fell in love|eloped|settled down) with <a folk beast thing>
 romantic: (And|So|) {who} (then|soon|) (proposed|got engaged|wrote love songs) to <a folk beast>
@@ -113,14 +119,17 @@ romantic: (Then|So) {he} kissed {any} on <the body>
 romantic: (And|So|) {trouble} led to (love|romance|a date|marriage) with <a folk beast>
 romantic: (And|But|) {who} (loved|adored) {any} (much|far|) (more than|better than) <several food thing beast>
 romantic: (Now|And|) {any} and {any} go <ing act>
-romantic: (So|Then) {he} (knelt to|knelt by|proposed to) {woman} to <her handle>
+romantic: (So|Then) {he} (knelt to|knelt by|proposed to) {woman} (just|) to <her handle>
+romantic: (And|So|) {any} [was|were] (then|) (lovingly|tenderly|fondly) <past handle done>
+romantic: (When|As) {he} (kissed|hugged|embraced) {any}, (they both|we all|the town) <past act did>
+romantic: (And|So|) {any} and {any} (kissed|danced|married|held hands) <bare how>
 
 # These can end on any word at all.
 absurd last: (And|Then|) {any} (wrote|left) (a note|a short note|a postcard) (that said|saying|which read) "<bare word>
 grim last: (And|Now) the (grave|tomb) of {any} (says|reads|just says) "<bare word>
 happy last: (So|And) {he} (christened|renamed|named) {any} "<bare word>
-twist last: (But|And) the (password|answer) for {any trouble site} was "<bare word>
+twist last: (But|And) the (password|name) (for|of) {any trouble site} (was|was just) "<bare word>
 moral last: (So|) (never|don't) call {a any site trouble} "<bare word>
-romantic last: (And|Then|) {any site trouble} (softly|tenderly|lovingly) (whispered|sighed|murmured) "<bare word>
+romantic last: (And|Then|) {any site trouble} (then just|just) (whispered|murmured) (back|) "<bare word>
 twist last: (But|And) the word that {he} wanted was "<bare word>
 grim last: (And|So) the last word {he} uttered was "<bare word>

@@ -10,7 +10,8 @@ pub data Phrase {
   text: Text,
   stresses: List<Stress>,
   rhymes: List<Rhyme>,  // one for each way to say its end
-  head: Word? = none,   // the word that it's about
+  about: Text? = none,  // the stem of its main word, or of its thread's noun
+  is_plural: Bool = false,
 }
 
 // Returns none if a word isn't in the dictionary. The head is made strong, so that it gets a beat.
@@ -31,7 +32,13 @@ pub fn Phrase.of(text: Str, dictionary: Dictionary, head: Word? = none) -> Phras
     }
   }
 
-  Phrase { text, stresses, rhymes: lines.filter_map(reading => reading.rhyme), head }
+  Phrase {
+    text,
+    stresses,
+    rhymes: lines.filter_map(reading => reading.rhyme),
+    about: head?.stem,
+    is_plural: head?.quantity == :many,
+  }
 }
 
 fn with_article(text: Str) -> Text {
@@ -53,8 +60,8 @@ pub fn mentions(thread: Thread, is_indefinite: Bool, dictionary: Dictionary) -> 
 
   if noun.role != :name {
     padding = thread.adjective?.spelling else match thread.kind {
-      :person => "poor"
-      :object => "old"
+      :person => if is_indefinite { "strange" } else { "poor" }
+      :object => if noun.quantity == :mass or noun.role == :body { "poor" } else { "old" }
       :trouble => "whole"
     }
 
@@ -67,7 +74,10 @@ pub fn mentions(thread: Thread, is_indefinite: Bool, dictionary: Dictionary) -> 
     }
   }
 
-  texts.filter_map(((text, head)) => Phrase.of(text, dictionary, head))
+  texts.filter_map(((text, head)) => Phrase {
+    ..try Phrase.of(text, dictionary, head),
+    about: noun.stem,
+  })
 }
 
 // The form that a word takes in a slot, if it has one.
@@ -82,12 +92,19 @@ fn inflected(word: Word, form: Form) -> Word? {
   }
 }
 
+table padding_for(role: Role) -> Str {
+  :beast or :food           => "a large"
+  :man or :woman or :person => "a young"
+  :idea                     => "a mere"
+  else                      => "an old"
+}
+
 fn wordings(word: Word, form: Form, owner: Str?) -> List<Text> {
   shown = word.shown()
   match form {
     :bare | :past | :ing => [shown]
-    :a => [with_article(shown), "an old {shown}"]
-    :several => [shown, "some {shown}"]
+    :a => [with_article(shown), "{padding_for(word.role)} {shown}"]
+    :several => if word.role == :food { [shown, "some {shown}"] } else { [shown] }
     :the => ["the {shown}", "the old {shown}"]
     :his => if owner is some(his) { ["{his} {shown}", "{his} poor {shown}"] } else { [] }
     :it | :her | :him => ["{shown} {form.name}"]

@@ -14,7 +14,7 @@ fn rhyming(rhyme_word: Str, role: Role, form: Form) -> List<Text> {
 test "a thread can be mentioned in several lengths" {
   [man, cash, _, daughter] = poem(nantucket).hanging else panic("four threads")
   expect texts(man, false) == ["the man", "the poor man"]
-  expect texts(cash, true) == ["cash", "old cash"]
+  expect texts(cash, true) == ["cash", "poor cash"]
   expect texts(daughter, false) == ["Nan", "poor Nan", "his daughter", "his poor daughter"]
 }
 

@@ -2,4 +2,6 @@
 # Tries the built program, $PROGRAM, in an empty folder.
 set -eu
 
-"$PROGRAM" | grep -q 'i KNOW'
+printf '%s\n' 'There was an old man from Peru' 'Who dreamed he was eating his shoe' \
+  'He awoke in the night' 'With a terrible fright' | "$PROGRAM" > out
+grep -q 'fright' out

@@ -103,7 +103,7 @@ ey jh = site: cage; thing: stage page; person: sage; trouble: rage; idea: wage a
 ey k = food: cake steak; beast: snake drake; site: lake; thing: rake stake brake; trouble: ache mis-TAKE quake; name: jake blake; act: ache quake shake* wake*; handle: bake break* take* shake* for-SAKE*; odd: fake a-WAKE o-PAQUE; other: make sake flake
 ey l = beast: whale snail quail; thing: pail nail sail rail mail~ scale; body: tail; garb: veil; food: ale~ kale~; site: jail; idea: tale sale; trouble: gale hail~; name: gail dale; act: wail sail fail ex-HALE pre-VAIL; handle: mail nail in-HALE; bad: pale stale frail; place: yale; other: male trail bail a-VAIL they'll
 ey l z = place: wales
-ey m = idea: game name fame~ claim aim; trouble: shame~ blame~ flame; woman: dame; thing: frame; good: tame; bad: lame; handle: blame tame frame claim; other: came same be-CAME ex-CLAIM
+ey m = idea: game name fame~ claim aim; trouble: shame~ blame~ flame; woman: dame; thing: frame; good: tame; bad: lame; handle: blame tame frame claim re-NAME; other: came same be-CAME ex-CLAIM
 ey m z = name: james
 ey n = thing: train plane chain cane pane; site: drain lane; beast: crane; body: brain mane vein; food: grain~ cham-PAGNE~; trouble: pain rain stain sprain strain; name: jane wayne e-LAINE; act: com-PLAIN ex-PLAIN re-MAIN rain reign; handle: train drain En-ter-TAIN; bad: vain in-SANE in-ANE; odd: plain; good: sane hu-MANE; done: slain; place: spain maine u-KRAINE; other: main gain dis-DAIN; person: dane
 ey n jh = odd: strange; act: change; handle: ex-CHANGE ar-RANGE Re-ar-RANGE; other: range

@@ -80,7 +80,7 @@ uw f = thing: roof; body: hoof*; idea: proof~; odd: a-LOOF; cry: woof poof
 uw jh = odd: huge; person: stooge; place: bruges
 uw k = man: duke; name: luke; idea: fluke; handle: spook re-BUKE
 uw l = person: fool ghoul; beast: mule; site: school pool; thing: stool tool jewel fuel~ spool; food: gruel~; idea: rule; trouble: duel; act: drool rule; handle: fool; good: cool; bad: cruel; place: LIV-er-Pool; other: you'll
-uw m = site: room tomb; thing: broom loom per-FUME~ plume; man: groom; trouble: doom~ gloom~; act: bloom zoom fume; handle: con-SUME groom; cry: boom ka-BOOM; place: khar-TOUM; other: whom as-SUME pre-SUME
+uw m = site: room tomb; thing: broom loom per-FUME~ plume; man: groom; trouble: doom~ gloom~; act: bloom zoom fume; handle: con-SUME groom en-TOMB; cry: boom ka-BOOM; place: khar-TOUM; other: whom as-SUME pre-SUME
 uw n = thing: spoon moon bal-LOON bas-SOON har-POON; beast: ba-BOON rac-COON; food: prune Mac-a-ROON; site: la-GOON sa-LOON dune; person: buf-FOON ty-COON; idea: tune; trouble: ty-PHOON; date: june; act: swoon croon; odd: ma-ROON im-MUNE; how: soon; place: ran-GOON Cam-er-OON Sas-ka-TOON; other: noon Af-ter-NOON
 uw p = food: soup~; thing: hoop scoop loop; site: coop; idea: group; act: droop stoop swoop snoop whoop; handle: scoop dupe
 uw s = beast: goose* moose*; food: juice~ mousse~; thing: noose; idea: truce ex-CUSE; name: bruce; odd: loose; bad: ob-TUSE; handle: pro-DUCE re-DUCE; person: re-CLUSE; other: use
@@ -92,3 +92,4 @@ uw v = act: move im-PROVE ap-PROVE; handle: re-MOVE; thing: groove; other: prove
 uw z = idea: news~ cruise; food: booze~; trouble: bruise; thing: fuse; act: snooze ooze re-FUSE; handle: lose* a-MUSE con-FUSE ac-CUSE use choose*; place: tou-LOUSE; other: whose who's
 eh t s = other: let's
 ah = other: a the; cry: duh huh
+ah n th = other: month

@@ -89,6 +89,7 @@ ae ng k r ax p t = bad: BANK-rupt
 ae p er = thing: WRAP-per; person: RAP-per; good: DAP-per
 ae p t aa p = thing: LAP-top
 ae s k ax = place: a-LAS-ka ne-BRAS-ka
+ae s w er d = idea: PASS-word
 ae t r ax s = thing: MAT-tress
 ae v ax l = act: TRAV-el un-RAV-el; thing: GRAV-el~ GAV-el
 ae z ax n t = other: Has-n't
@@ -139,6 +140,8 @@ aa t ax n = bad: ROT-ten; thing: COT-ton~; done: for-GOT-ten
 aa t er = beast: OT-ter; person: POT-ter; act: TOT-ter
 aa t ax jh = site: COT-tage; food: POT-tage~
 aa dh er = man: FA-ther; trouble: BOTH-er~; handle: BOTH-er
+aa f er = handle: OF-fer; thing: COF-fer
+aa f t l iy = how: SOFT-ly
 aa g ow = place: chi-CA-go
 aa k iy = person: JOCK-ey; idea: HOCK-ey~; bad: COCK-y; odd: ROCK-y
 aa l ax v = food: OL-ive
@@ -147,6 +150,7 @@ aa m ax s = idea: PROM-ise; name: THOM-as
 aa m b iy = person: ZOM-bie
 aa m iy = name: TOM-my; woman: MOM-my; food: sa-LA-mi~
 aa n ax s t = good: HON-est; bad: dis-HON-est
+aa n d l iy = how: FOND-ly
 aa n er = idea: HON-or; person: GON-er
 aa n sh ax s = bad: un-CON-scious
 aa p ax l = act: TOP-ple
@@ -203,6 +207,7 @@ ey ch er = idea: NA-ture~
 ey d ax n = woman: MAID-en
 ey d iy = woman: LA-dy; bad: SHA-dy; name: SA-die
 ey g ax l = food: BA-gel
+ey jh ax n t = person: A-gent
 ey jh er = man: MA-jor; idea: WA-ger
 ey k ax n = food: BA-con~; done: TAK-en SHAK-en for-SAK-en; bad: mis-TAK-en; act: a-WAK-en
 ey k er = person: BAK-er Un-der-TAK-er; thing: SHAK-er; other: A-cre MAK-er
@@ -283,8 +288,11 @@ eh t er = thing: LET-ter; garb: SWEAT-er; beast: SET-ter; good: BET-ter; bad: WE
 eh t iy = food: spa-GHET-ti~; thing: con-FET-ti~; beast: YET-i; site: JET-ty; name: BET-ty; bad: SWEAT-y PET-ty
 eh dh er = thing: FEATH-er LEATH-er~ HEATH-er~; idea: WEATH-er~; how: to-GETH-er; handle: TETH-er; other: Wheth-er
 eh f y uw = man: NEPH-ew
+eh k ch er = idea: LEC-ture con-JEC-ture
 eh k l ax s = garb: NECK-lace; bad: RECK-less
+eh k s t r ax = other: EX-tra
 eh k t l iy = how: di-RECT-ly cor-RECT-ly
+eh l ax p = handle: de-VEL-op en-VEL-op
 eh l ax s = bad: JEAL-ous; odd: ZEAL-ous; thing: TREL-lis
 eh l d ax m = other: SEL-dom
 eh l k ax m = good: WEL-come
@@ -297,11 +305,13 @@ eh n ch er = idea: ad-VEN-ture; thing: DEN-ture
 eh n d ax d = good: SPLEN-did
 eh n d l iy = good: FRIEND-ly; bad: un-FRIEND-ly
 eh n jh ax n = thing: EN-gine
+eh n jh ax n s = idea: VEN-geance~
 eh n s ax v = odd: ex-PEN-sive PEN-sive; bad: of-FEN-sive
 eh n t er = act: EN-ter; person: in-VEN-tor; idea: CEN-ter
 eh n t l iy = how: GEN-tly in-TENT-ly
 eh r ax n = man: BAR-on; beast: HER-on; name: KAR-en SHAR-on; bad: BAR-ren
 eh r ax n t = person: PAR-ent; odd: trans-PAR-ent ap-PAR-ent
+eh r ax sh = act: PER-ish; handle: CHER-ish; site: PAR-ish; bad: GAR-ish
 eh r f ax l = good: CARE-ful
 eh r l iy = other: BARE-ly RARE-ly FAIR-ly; how: un-FAIR-ly
 eh s ax jh = idea: MES-sage
@@ -331,6 +341,7 @@ er k iy = beast: TUR-key; odd: QUIRK-y; bad: MURK-y; good: PERK-y; place: Al-bu-
 er l iy = how: EAR-ly; odd: CURL-y BUR-ly; bad: SUR-ly; name: SHIR-ley
 er m ax n = language: GER-man; idea: SER-mon; trouble: VER-min+; name: HER-man
 er m ax t = person: HER-mit; thing: PER-mit
+er m er = act: MUR-mur; odd: FIRM-er
 er n ax p = food: TUR-nip
 er n iy = idea: JOUR-ney; person: at-TOR-ney; name: ER-nie
 er ow = site: BUR-row BOR-ough; good: THOR-ough
@@ -414,7 +425,7 @@ ih sh ax n = person: ma-GI-cian mu-SI-cian phy-SI-cian Pol-i-TI-cian; idea: MIS-
 ih sh ax p = man: BISH-op
 ih sh ax s = good: de-LI-cious nu-TRI-tious; bad: VI-cious sus-PI-cious; odd: am-BI-tious
 ih s ax l = thing: WHIS-tle THIS-tle MIS-sile; act: WHIS-tle BRIS-tle
-ih s ax n = act: LIS-ten GLIS-ten
+ih s ax n = act: LIS-ten GLIS-ten; handle: CHRIS-ten
 ih s k ax t = food: BIS-cuit BRIS-ket
 ih s k er = body: WHISK-er
 ih s k iy = food: WHIS-key~; odd: FRISK-y; bad: RISK-y
@@ -483,6 +494,7 @@ ay n t iy = number: NINE-ty
 ay p er = beast: VI-per; person: PIP-er; garb: DIA-per
 ay r ax t = person: PI-rate
 ay r l ax n d = place: IRE-land
+ay r l iy = how: en-TIRE-ly DIRE-ly
 ay s iy = odd: I-cy SPIC-y; bad: PRIC-ey DIC-ey
 ay t ax n = handle: FRIGHT-en TIGHT-en; act: BRIGHT-en; place: BRIGH-ton
 ay t er = person: WRIT-er FIGHT-er; odd: LIGHT-er TIGHT-er; good: BRIGHT-er po-LIT-er
@@ -506,6 +518,7 @@ ow l ax n = done: STO-len; bad: SWOL-len
 ow l d er = body: SHOUL-der; thing: BOUL-der FOLD-er; odd: OLD-er; bad: COLD-er; good: BOLD-er; act: SMOL-der
 ow l jh er = person: SOL-dier
 ow l iy = how: SLOW-ly; good: HO-ly; food: Rav-i-O-li~ Gua-ca-MO-le~
+ow m ax = thing: di-PLO-ma; idea: a-RO-ma; trouble: CO-ma; place: O-kla-HO-ma ta-CO-ma
 ow m ax n t = idea: MO-ment
 ow n ax = place: Ar-i-ZO-na ve-RO-na Bar-ce-LO-na; name: MO-na fi-O-na
 ow n er = person: OWN-er LON-er
@@ -514,6 +527,7 @@ ow n l iy = bad: LONE-ly; other: On-ly
 ow p ax n = odd: O-pen; handle: O-pen
 ow sh ax n = site: O-cean; thing: LO-tion PO-tion; idea: NO-tion MO-tion e-MO-tion de-VO-tion~ pro-MO-tion; trouble: com-MO-tion
 ow s t er = thing: TOAST-er POST-er COAST-er
+ow s t k aa r d = thing: POST-card
 ow s t m ax n = man: POST-man*
 ow t ax = place: da-KO-ta Min-ne-SO-ta; idea: QUO-ta
 ow t ax s = handle: NO-tice; thing: LO-tus
@@ -541,7 +555,7 @@ ah b iy = odd: CHUB-by TUB-by; bad: GRUB-by; man: HUB-by
 ah b l ax k = other: PUB-lic
 ah b l ax n = place: DUB-lin
 ah ch ax s = woman: DUCH-ess
-ah d ax l = site: PUD-dle; trouble: MUD-dle; act: CUD-dle HUD-dle; handle: CUD-dle be-FUD-dle
+ah d ax l = site: PUD-dle; trouble: MUD-dle; act: CUD-dle HUD-dle MUD-dle; handle: CUD-dle be-FUD-dle
 ah d ax n = other: SUD-den
 ah d iy = bad: MUD-dy BLOOD-y; person: BUD-dy; act: STUD-y
 ah f ax n = food: MUF-fin; beast: PUF-fin; act: TOUGH-en
@@ -583,6 +597,7 @@ ah dh er = woman: MOTH-er; man: BROTH-er; handle: SMOTH-er; other: Oth-er an-OTH
 ah f er = act: SUF-fer; odd: TOUGH-er ROUGH-er; person: DUF-fer
 ah f iy = odd: FLUFF-y PUFF-y; bad: SCRUFF-y STUFF-y
 ah g ax jh = thing: LUG-gage~
+ah l p r ax t = person: CUL-prit
 ah m p k ax n = food: PUMP-kin; person: BUMP-kin
 ah m t ay m z = other: Some-times
 ah m w ah n = other: Some-one
@@ -593,6 +608,7 @@ ah n jh ax n = site: DUN-geon
 ah n t er = person: HUNT-er; odd: BLUNT-er
 ah n t r iy = site: COUN-try
 ah p ax l = person: COU-ple; odd: SUP-ple
+ah s ax n t = other: Must-n't
 ah v ax l = thing: SHOV-el; site: HOV-el
 ah v ax n = thing: OV-en; site: COV-en
 ah v er = person: LOV-er; thing: COV-er; act: HOV-er re-COV-er; handle: dis-COV-er

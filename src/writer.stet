@@ -1,0 +1,199 @@
+// Writes endings by filling the patterns. It only proposes: the judge decides what may be offered.
+import random { Rng }
+import ./beat { clashes, scan }
+import ./dictionary { Dictionary }
+import ./judge { Ending, settles_all_three }
+import ./pattern { Form, Part, Pattern, patterns }
+import ./phrase { Phrase, Rhymer, mentions, rhymers }
+import ./poem { Poem }
+import ./style { Style }
+import ./threads { Pronoun, Thread }
+import ./word { Rhyme, Role, capitalized }
+
+const tries_per_pattern = 4
+
+// A poem with more threads than this has some drawn at random, which keeps the search short.
+const largest_cast = 10
+
+pub data Draft { ending: Ending, style: Style, pattern: Size, merit: Int }
+
+data Actor { thread: Thread, definite: List<Phrase>, indefinite: List<Phrase> }
+
+// All that the patterns can be filled with, for one poem.
+data Stock { rhyme: Rhyme, hero: Pronoun?, cast: List<Actor>, rhymers: List<Rhymer> }
+
+fn gather(poem: Poem, dictionary: Dictionary, edit rng: Rng) -> Stock? {
+  rhyme = try poem.lines[0].rhyme
+  hero = poem.hanging.filter_map(thread => thread.pronoun).first()
+  var nameable = poem.hanging.filter(thread => thread.noun is some(noun) and noun.is_known())
+  rng.shuffle(edit nameable)
+  cast = nameable.first_items(largest_cast).map(thread => Actor {
+    thread,
+    definite: mentions(thread, false, dictionary),
+    indefinite: mentions(thread, true, dictionary),
+  })
+
+  var found = rhymers(rhyme, hero?.possessive, dictionary)
+  found.retain(rhymer => rhymer.phrase.about != poem.lines[0].words[poem.lines[0].rhyme_at].stem)
+  Stock { rhyme, hero, cast, rhymers: found }
+}
+
+fn Stock.threads_for(self, roles: [Role], is_indefinite: Bool, pattern: Pattern) -> List<Phrase> {
+  // In "he married the man", they'd be two people.
+  has_pronoun = pattern.parts.any(part => part is :hero(:subject | :object))
+  @cast.flat_map(actor => {
+    thread = actor.thread
+    is_cast = thread.noun is some(noun)
+      and roles.has(noun.role)
+      and not (has_pronoun and thread.pronoun is not none)
+      and (pattern.needs is none or thread.trouble is none or thread.trouble == pattern.needs)
+    if not is_cast {
+      List<Phrase>()
+    } else if is_indefinite {
+      actor.indefinite
+    } else {
+      actor.definite
+    }
+  })
+}
+
+// What the poem has already met is "the bucket", and not "a bucket".
+fn Stock.rhymes_for(self, roles: [Role], forms: [Form], pattern: Pattern) -> List<Phrase> {
+  fitting = @rhymers
+    .filter(found => roles.has(found.role) and forms.has(found.form))
+    .map(found => found.phrase)
+  if not forms.any(form => form is :a | :the) { return fitting }
+  fitting.filter(phrase => not @cast.any(actor => actor.thread.noun?.stem == phrase.about))
+    + @threads_for(roles, false, pattern)
+}
+
+fn Stock.options(self, part: Part, pattern: Pattern, dictionary: Dictionary) -> List<Phrase> {
+  texts: List<Text> = match part {
+    :thread(roles, is_indefinite) => return @threads_for(roles, is_indefinite, pattern)
+    :fresh(roles, forms) => return @rhymes_for(roles, forms, pattern)
+    :choice(choices) => choices
+    :agreeing(one, _) => [one]  // Both forms have the same beat.
+    :hero(case) => {
+      pronoun = @hero else return []
+      match case {
+        :subject => [pronoun.subject]
+        :object => [pronoun.object]
+        :possessive => [pronoun.possessive]
+      }
+    }
+  }
+
+  texts.filter_map(text => Phrase.of(text, dictionary))
+}
+
+// Returns the options for each part, or none if the pattern can't end on the rhyme.
+fn Stock.options_by_part(self, pattern: Pattern, dictionary: Dictionary) -> List<List<Phrase>>? {
+  last = try pattern.parts.last()
+  earlier = pattern.parts[..pattern.parts.size - 1]
+  ends = @options(last, pattern, dictionary).filter(phrase => phrase.rhymes.has(@rhyme))
+  if ends.is_empty() { return none }
+  earlier.map(part => @options(part, pattern, dictionary)) + [ends]
+}
+
+// Places are counted back from the last beat, so the beats are at 0, 3 and 6.
+fn keeps_time(phrase: Phrase, end: Int) -> Bool {
+  var place = end
+  for stress in reverse phrase.stresses {
+    if clashes(stress, place >= 0 and place % 3 == 0) { return false }
+    place += 1
+  }
+
+  place <= 9
+}
+
+// Chooses a phrase for each part, from the last to the first, and returns whether the line scans.
+fn fill(options: [List<Phrase>], place: Int, edit chosen: List<Phrase>) -> Bool {
+  last = options.last() else return place >= 8
+  earlier = options[..options.size - 1]
+  for phrase in last {
+    if not keeps_time(phrase, place) { continue }
+    if phrase.about is not none and chosen.any(other => other.about == phrase.about) { continue }
+    chosen.insert(0, phrase)
+    if fill(earlier, place + phrase.stresses.size, edit chosen) { return true }
+    _ = chosen.remove(0)
+  }
+
+  false
+}
+
+fn spell_out(pattern: Pattern, chosen: [Phrase]) -> Text {
+  is_plural = chosen.first_where(phrase => phrase.about is not none)?.is_plural == true
+  var text = ""
+  for at, part in pattern.parts {
+    text += if is_plural and part is :agreeing(_, many) { many } else { chosen[at].text }
+  }
+
+  sentence = capitalized(text.words().list().join(" ").replace(" ,", ","))
+  if sentence.count("\"") % 2 == 1 { "{sentence}!\"" } else { "{sentence}." }
+}
+
+fn worth_of(thread: Thread) -> Int {
+  match thread.kind {
+    :trouble => 6
+    :object => 5
+    :person => if thread.pronoun is none { 4 } else { 2 }
+  }
+}
+
+// An ending is better for tying up more, for being made for this poem, and for reading smoothly.
+fn merit(ending: Ending, pattern: Pattern, poem: Poem) -> Int {
+  found = scan(ending.line, 3)
+  var points = ending.ties(poem).sum(worth_of) - found.strain
+  if pattern.needs is not none { points += 5 }
+  if pattern.parts.last() is some(:choice(_) | :thread(_, _)) { points += 4 }
+  if pattern.is_last_resort { points -= 20 }
+  points -= ending.line.words.count(
+    word => word.stem is "old" | "poor" and not poem.mentions(word.stem)
+  )
+  if found.lead_in() == scan(poem.lines[1], 3).lead_in() { points += 1 }
+
+  // "Tonight" is a poor rhyme for "night", and the second line's word is a lazy one.
+  rhyme_word = ending.line.rhyme_word()
+  first_word = poem.lines[0].rhyme_word()
+  if rhyme_word.ends_with(first_word) or first_word.ends_with(rhyme_word) { points -= 3 }
+  if rhyme_word == poem.lines[1].rhyme_word() { points -= 5 }
+  points
+}
+
+fn propose(stock: Stock, pattern: Pattern, dictionary: Dictionary, edit rng: Rng) -> List<Text> {
+  var options = stock.options_by_part(pattern, dictionary) else return []
+  var texts = List<Text>()
+  for _ in 0..tries_per_pattern {
+    for edit phrases in options { rng.shuffle(edit phrases) }
+    var chosen = List<Phrase>()
+    if not fill(options, -stock.rhyme.tail, edit chosen) { break }
+    texts.push_unique(spell_out(pattern, chosen))
+  }
+
+  texts
+}
+
+// Returns every ending that it finds, in no order.
+pub fn write_drafts(poem: Poem, dictionary: Dictionary, edit rng: Rng) -> List<Draft> {
+  claim every draft in result { settles_all_three(draft.ending, poem) }
+
+  stock = gather(poem, dictionary, edit rng) else return []
+  var drafts = List<Draft>()
+  for index, pattern in patterns {
+    if pattern.needs is not none
+        and not poem.hanging.any(thread => thread.trouble == pattern.needs) {
+      continue
+    }
+
+    for text in propose(stock, pattern, dictionary, edit rng) {
+      ending = Ending.read(text, poem, dictionary) else continue
+      if not ending.is_worthy(poem) { continue }
+
+      // A little luck keeps the same poem from always getting the same endings.
+      points = merit(ending, pattern, poem) + rng.below(4)
+      drafts.push(Draft { ending, style: pattern.style, pattern: index, merit: points })
+    }
+  }
+
+  drafts
+}
