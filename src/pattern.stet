@@ -16,6 +16,7 @@ pub type Part =
   | choice(List<Text>)  // Plain text is a choice of one.
   | agreeing(one: Text, many: Text)
   | hero(Case)
+  | victim
   | thread(roles: List<Role>, is_indefinite: Bool)
   | fresh(roles: List<Role>, forms: List<Form>)
 
@@ -35,6 +36,7 @@ fn roles_called(name: Str) -> List<Role> {
 
 fn parse_thread(inside: Str) -> Part {
   match inside {
+    "victim" => :victim
     "he" => :hero(:subject)
     "him" => :hero(:object)
     "his" => :hero(:possessive)

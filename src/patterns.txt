@@ -4,6 +4,7 @@
 #   (one|other|)    any of these, whichever fits the beat
 #   {who}           a thread of the poem with one of these roles: "the man". {a who} is "a man"
 #   {he} {him} {his}  the hero
+#   {victim}        whoever or whatever the condition's trouble befell
 #   [was|were]      agrees with the first thread in the line
 #   <a/several beast>  a rhyming word in any of these forms, and with any of these roles
 #
@@ -123,6 +124,77 @@ romantic: (So|Then) {he} (knelt to|knelt by|proposed to) {woman} (just|) to <her
 romantic: (And|So|) {any} [was|were] (then|) (lovingly|tenderly|fondly) <past handle done>
 romantic: (When|As) {he} (kissed|hugged|embraced) {any}, (they both|we all|the town) <past act did>
 romantic: (And|So|) {any} and {any} (kissed|danced|married|held hands) <bare how>
+
+# Endings that are written out in full, for the commonest rhymes.
+happy: (And|But|So|) {who} (then|soon|) (recovered in style|got on with the day|went home to a feast|retired to the sea|went dancing all night|got rich overnight|found peace in the end|went home and to bed|grew famous and fat|came home with a prize|made friends with them all|went off with a grin|enjoyed it a lot|had nothing but fun|slept soundly till noon|came out of it well|became a big star|retired to the coast|got crowned as a king|moved in with a friend|went back for some more|forgot all the fuss|became quite a hit|went home for a drink|got cake as a treat)
+happy: (And|But|Now|) {any} [is|are] (now|) (as happy as pie|as good as brand new|the talk of the town|the toast of the land|the pride of the street|the star of the show|the best of the bunch|the hit of the year|the pick of the lot|quite safe from the rain|as snug as a bug|as fit as a flea|all shiny and clean|remarkably well|entirely all right|in excellent shape|the envy of all|the best in the state|the pride of the place|the height of good taste|enormously proud|as sound as a bell)
+happy: (So|But) {he} (traded|auctioned|sold off|sold) {object} (for a song|for gold|for a mint|for cash|and got rich|at a fair|for a yacht|and retired|for a ride|and went home|and bought two|for a fee|to a king|for a pile|to a friend|by the pound)
+happy: (And|But|) {trouble} (all|) (blew over by noon|was gone in a day|was gone in a week|was cured by a kiss|was cured by some tea|just melted away|was all for the best|came right in the end|cleared up overnight|was fixed with some glue|was fixed with some string|was over by ten|was gone in a flash|turned out to be fun|was fixed by a nap|was gone by the spring|did nothing but good)
+
+grim: (And|So|) {any} [was|were] (then|) (not heard of again|not seen anymore|discovered quite dead|cut neatly in two|swept off by the tide|washed out to the sea|served up in a pie|served up on a plate|reduced to a stain|run down by a bus|run down by a train|ground up into dust|blown clean to the moon|put under the ground|dropped into a well|consumed by the night|fed into a fan|dragged off to a jail|nailed up in a box|squashed perfectly flat|boiled down into glue|laid out in the hall|laid gently to rest|chopped up for a meal|sent down with the ship)
+grim: (And|So|) {who} (then|soon|) (expired on the spot|dropped dead on the floor|expired with a groan|burst into a flame|went out like a light|went down like a stone|fell under a truck|dropped dead in the street|succumbed to despair|expired in the dark|went mad in the end|got eaten alive|died sadly in debt|ran right out of breath|fell into the lake|went up, all in smoke|sank down out of sight|fell ill and then died)
+grim: (And|So) that was the end of {any}
+grim: (And|Now|) {trouble} (just|) (got steadily worse|grew worse by the day|grew worse by the year|came back in the night|left nothing but bones|came back for the rest|got into the will)
+grim: (And|So) they buried {any} (at sea|out at sea|in the yard|in the park|by night|in the rain|in a ditch|in a sack|in the sand|down a hole|on the hill|in a tin|with no fuss|upside down|out of sight|in June|in the snow|alive)
+
+absurd: (And|Now|) {thing garb food body beast} (then|soon|) (took over the town|applied for a loan|ran off to the moon|retrained as a vet|enrolled in a school|demanded a raise|got into the band|went off on the bus|broke into a song|took charge of the bank|moved into the sink|requested a chair|got work on the stage|sat down to some tea|gave everyone cake|put on a false nose|rode off on a goat|did sums in the rain|got drunk on the wine|wrote home to complain|declared it was war|began to grow feet|dissolved into cheese|flew south for the night|took off in a huff|walked out of the door|rang up for a cab|laid thirty brown eggs|turned into a door|got knighted instead)
+absurd: (Then|So) {he} (painted|varnished|dyed) {any} (bright blue|all blue|bright green|a nice green|bright red|a deep red|bright pink|a nice pink|a nice brown|off white|a dull gray|in gold|jet black)
+absurd: (Then|So) {he} (folded|rolled up|wrapped) {any} (in half|into four|in a rug|in a sheet|in a map|in ham|like a tent|for the post|for lunch|into eight|with a bow|up in string|in lace)
+
+moral: (So|) (never|don't|you should never) (trust|lend to|bet on|rely on) {a any} (at night|after dark|in the rain|that can talk|that can sing|with a plan|with a grin|in a hat|in a tie|on a boat|in a crowd|with a past|on a hill|that is free|in a storm|out of town|on the phone|with a beard|in disguise|for a day|after ten|when it's wet|at all|too far|again|anymore)
+moral: (For|But|) {a any} [is|are] (quite|) (a lot to explain|a thing to avoid|a serious thing|a lesson to all|a burden to bear|a risk, as a rule|a test of the soul|a lot to take on|a job for a pro|enough for one day|enough for a life|a sign of the times|a strain on the mind|a slippery slope|a terrible bore|a lot to be fed)
+moral: (Which is|That is|That's) why you should (never|not) (insult|annoy|feed|trust|tease|cross) {a any}
+moral: (And|So|) {trouble} was (all|) {his} (own|very own) fault
+
+twist: (But|Yet|) {any} [was|were] (just|all|) (a dream in the end|a part of the plan|a part of the show|a cop in disguise|a trick of the light|an obvious fake|a practical joke|a bit of a myth|a cunning old spy|a cardboard display|a plant from the start|a ghost all along|a test all the time|a stunt for the press|a clue in the case|a piece of the plot|a front for the mob|a trap for the cat|a cake all the while|a twin, it is said|a fraud through and through)
+twist: (But|Yet|) {any} (had|) (arranged the whole thing|been paid in advance|got there in good time|been dead for a week|been dead for a year|been warned in a dream|been in on the joke|been running the show|left town long ago|been bluffing all night|been bribed to sit still|been asleep all the while|been taking the notes|run off with the cash|been planning it all|already left town|been playing a part|been there from the first)
+twist: (But|And) the one laughing last was {any}
+twist: (But|And) the cause of it all was {any}
+twist: (But|And|) {trouble} was (just|all|) (a ruse to get fed|a way to get paid|a plot to get rich|a bid to be kissed|a stunt for a bet|an act for the crowd|a way out of school|a way out of work|a trick to stay home|a joke in poor taste|a lie, it is true|a scheme to get tea|a dream in the night)
+
+romantic: (And|So|) {any} (then|soon|) (got married in June|got married in May|got married in white|eloped in the night|proposed on one knee|proposed with a ring|proposed with a rose|found love on a train|found love in the end|found love on the way|fell madly in love|went out on a date|got kissed in the rain|got kissed in the dark|became a June bride|went down the church aisle|blew someone a kiss|won over a heart|found someone to hold|got wed on the spot|eloped with the cook|eloped with the maid|found love overseas|found love at the fair|ran off with a man|got wooed and then wed)
+romantic: (Now|And|) {any} and {any} (are wed|are one|are engaged|are in love|are a pair|share a bed|share a home|share a name|have a son|have a date|have eloped|dance all night|are a team|are quite close|hold hands|kiss all day|never part|now have three|now have two|are as one)
+romantic: (So|And) {he} (ran off with|made up with|eloped with) {any}
+romantic: (So|And) {he} (gave|lost) {his} (whole|poor|own) heart to {any}
+
+# Endings for one sort of trouble.
+happy illness: (But|And|) {victim} [was|were] (soon|) cured (by|with) <a/several food thing>
+happy injury: (But|And|) {victim} [was|were] (soon|) healed (by|with) <a/several food thing>
+happy fall: (But|And|) {victim} (just|then just|) (landed|landed right) on <a/several food thing beast folk>
+happy fall: (But|And|) {victim} [was|were] (soon|) caught by <a folk beast thing>
+happy fear: (But|Then|) {victim} [was|were] (soon|) calmed (by|with|down by) <a/several food folk>
+happy debt: (So|But) {he} paid (off|) {trouble} with <a/several thing food beast>
+happy debt: (So|But) {he} paid (what was owing|the whole lot off|every last bill) (in|with) <several thing food beast>
+happy loss: (But|And|) {victim} [was|were] (soon|) found in <a/the thing garb site food>
+happy loss: (But|And|) {victim} [was|were] (soon|) found (out|) in <bare place>
+happy theft: (But|And|) {victim} [was|were] (soon|) returned by <a folk beast>
+happy escape: (But|And|) {victim} [was|were] (soon|) caught (in|with) <a thing garb site>
+happy stuck: (But|Till|) {victim} [was|were] (soon|) (freed|pulled free|set loose) (with|by) <a/several thing food beast>
+happy hunger: (So|Till|) {victim} (then|soon|) (sat down|went home) and ate <a/several food garb>
+happy hunger: (So|Then) {he} ate (up|) {object beast} with <a/several food>
+happy thirst: (So|Then) {he} drank (the whole lot|a whole lake|a large tea) (from|through) <a thing garb>
+happy fire: (But|Then) {he} doused (the whole thing|all the flames) with <a/several food garb thing>
+happy water: (But|And|) {victim} [was|were] (soon|) (dried off|rubbed dry) with <a/several garb thing beast>
+happy damage: (But|And|) {victim} [was|were] (soon|) (repaired|fixed|rebuilt) (up|) with <a/several thing food>
+happy blast: (But|And|) {victim} [was|were] (soon|) rebuilt (out of|from) <a/several thing food>
+happy sorrow: (But|Till|) {victim} [was|were] (soon|) cheered (up|) by <a/several thing food beast>
+happy smell: (So|Till|) {victim} [was|were] (well|) scrubbed (down|) with <a/several thing food>
+happy noise: (Till|But|) {victim} [was|were] (soon|) hushed (up|) with <a/several thing food garb>
+happy quarrel: (Till|But) they (all|) made their peace (over|with) <a/several food>
+grim illness: (And|So|) {victim} (then|soon|) passed {trouble} to <a folk beast>
+grim fall: (And|So|) {victim} (then|) (landed|came down) (hard|) on <his body>
+grim debt: (So|And) {he} paid off {trouble} with <his body>
+grim stuck: (And|So|) {victim} [is|are] (still|) (stuck there|there) (today|to this day|even now|this year|tonight|as we speak|I hear|they say|in the rain|it is said|all alone)
+grim fire: (And|Now|) {victim} [is|are] (now|) (burnt|burned) (to a crisp|to the ground|to the bone|to an ash|through and through|all away|rather black|like a chop|on one side|like a pie)
+grim loss: (And|So|) {victim} [was|were] (not|) (found|ever found) (to this day|in the end|anywhere|at all|again|alive|in time)
+grim death: (And|So|) {victim} [was|were] (then|) buried (in|with) <a/several thing food garb>
+absurd fear: (Now|And) {trouble} is afraid of <a/several beast food>
+absurd illness: (And|But) the cure for {trouble} was <a/several beast thing garb>
+absurd loss: (But|And|) {victim} (had|) (gone off|run off|just gone) to <bare place>
+twist death: (But|Yet|) {victim} [was|were] (just|only|) (alive and quite well|pretending to die|asleep on the floor|asleep in the sun|revived by some tea|revived by a kiss|alive after all|revived with a slap|alive the next day)
+twist theft: (But|And) the thief, (it turned out,|in the end,) was <a beast folk>
+romantic quarrel: (But|Then) {trouble} (was|got) (resolved|patched up|made up) with (a kiss|a hug|a ring|a rose|a dance|a song|a smile|a date)
+romantic sorrow: (Till|But|) {victim} [was|were] (soon|) cheered by (a kiss|a hug|a ring|a rose|a dance|a song|a smile|a date)
 
 # These can end on any word at all.
 absurd last: (And|Then|) {any} (wrote|left) (a note|a short note|a postcard) (that said|saying|which read) "<bare word>

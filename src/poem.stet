@@ -1,7 +1,9 @@
 // The first four lines of a limerick, read for rhyme and unfinished business.
 import ./dictionary { Dictionary }
+import ./grammar { possessives }
 import ./line { Line, readings }
 import ./threads { Thread, find_threads }
+import ./word { Word, is_small }
 
 pub type Poem {
   pub readonly lines: List<Line>,
@@ -36,4 +38,25 @@ pub fn Poem.read(texts: [Text], dictionary: Dictionary) -> Poem? {
 
 pub fn Poem.mentions(self, stem: Str) -> Bool {
   @lines.any(line => line.words.any(word => word.stem == stem))
+}
+
+fn Poem.thread_named_by(self, word: Word) -> Thread? {
+  @hanging.first_where(thread => thread.kind != :trouble and thread.is_picked_up_by(word))
+}
+
+// Who or what a trouble befell: its object, as in "lost her hat", or else its subject, or the hero.
+pub fn Poem.victim_of(self, trouble: Thread) -> Thread? {
+  words = @lines[trouble.line].words
+  at = try words.find_where(word => word.spelling == trouble.said)
+  for word in words[at + 1..] {
+    if possessives.has(word.spelling) or word.spelling is "a" | "an" | "the" | "all" | "old" {
+      continue
+    }
+
+    if is_small(word.spelling) { break }
+    if @thread_named_by(word) is some(thread) { return thread }
+  }
+
+  words[..at].filter_map(word => @thread_named_by(word)).last()
+    else @hanging.first_where(thread => thread.pronoun is not none)
 }

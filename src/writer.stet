@@ -8,6 +8,7 @@ import ./phrase { Phrase, Rhymer, mentions, rhymers }
 import ./poem { Poem }
 import ./style { Style }
 import ./threads { Pronoun, Thread }
+import ./trouble { Trouble }
 import ./word { Rhyme, Role, capitalized }
 
 const tries_per_pattern = 4
@@ -19,23 +20,41 @@ pub data Draft { ending: Ending, style: Style, pattern: Size, merit: Int }
 
 data Actor { thread: Thread, definite: List<Phrase>, indefinite: List<Phrase> }
 
+fn Actor.new(thread: Thread, dictionary: Dictionary) -> Actor {
+  Actor {
+    thread,
+    definite: mentions(thread, false, dictionary),
+    indefinite: mentions(thread, true, dictionary),
+  }
+}
+
 // All that the patterns can be filled with, for one poem.
-data Stock { rhyme: Rhyme, hero: Pronoun?, cast: List<Actor>, rhymers: List<Rhymer> }
+data Stock {
+  rhyme: Rhyme,
+  hero: Pronoun?,
+  cast: List<Actor>,
+  victims: Map<Trouble, Actor>,
+  rhymers: List<Rhymer>,
+}
 
 fn gather(poem: Poem, dictionary: Dictionary, edit rng: Rng) -> Stock? {
   rhyme = try poem.lines[0].rhyme
   hero = poem.hanging.filter_map(thread => thread.pronoun).first()
   var nameable = poem.hanging.filter(thread => thread.noun is some(noun) and noun.is_known())
   rng.shuffle(edit nameable)
-  cast = nameable.first_items(largest_cast).map(thread => Actor {
-    thread,
-    definite: mentions(thread, false, dictionary),
-    indefinite: mentions(thread, true, dictionary),
-  })
+  cast = nameable.first_items(largest_cast).map(thread => Actor(thread, dictionary))
+
+  var victims = Map<Trouble, Actor>()
+  for thread in poem.hanging {
+    trouble = thread.trouble else continue
+    if not victims.has(trouble) and poem.victim_of(thread) is some(victim) {
+      victims[trouble] = Actor(victim, dictionary)
+    }
+  }
 
   var found = rhymers(rhyme, hero?.possessive, dictionary)
   found.retain(rhymer => rhymer.phrase.about != poem.lines[0].words[poem.lines[0].rhyme_at].stem)
-  Stock { rhyme, hero, cast, rhymers: found }
+  Stock { rhyme, hero, cast, victims, rhymers: found }
 }
 
 fn Stock.threads_for(self, roles: [Role], is_indefinite: Bool, pattern: Pattern) -> List<Phrase> {
@@ -71,6 +90,8 @@ fn Stock.options(self, part: Part, pattern: Pattern, dictionary: Dictionary) -> 
   texts: List<Text> = match part {
     :thread(roles, is_indefinite) => return @threads_for(roles, is_indefinite, pattern)
     :fresh(roles, forms) => return @rhymes_for(roles, forms, pattern)
+    :victim =>
+      return @victims.get(pattern.needs else panic("a victim has a trouble"))?.definite else []
     :choice(choices) => choices
     :agreeing(one, _) => [one]  // Both forms have the same beat.
     :hero(case) => {

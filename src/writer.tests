@@ -42,31 +42,32 @@ test "every word of every pattern is in the dictionary" {
     == []
 }
 
-// A hero, and a thread for every role.
-const full_cast =
-  "A king and a duke/and a nun and a cat/had a pie and a hat and a box/and a nose in a shed"
+// Each has a hero and a thread for every role, with one syllable or with two.
+const casts: List<Text> = [
+  "A king and a duke/and a nun and a cat/had a pie and a hat and a box/and a nose in a shed",
+  "A bishop and uncle and king/and a lady and a monkey/had an apple, a jacket, a bucket/and a finger in a garden",
+]
 
 fn rhyme_of(spelling: Str) -> Rhyme? { Dictionary().look_up(spelling).first()?.rhyme }
 
+// A pattern that spells its ends out stands for one pattern for each.
+fn with_each_end(pattern: Pattern) -> List<Pattern> {
+  some(:choice(ends)) = pattern.parts.last() else return [pattern]
+  ends.map(end => Pattern {
+    ..pattern,
+    parts: pattern.parts[..pattern.parts.size - 1] + [Part.choice([end])],
+  })
+}
+
 fn can_be_filled(pattern: Pattern, stocks: [Stock], edit rng: Rng) -> Bool {
+  debt = Word.marked("debt", "eh t", :trouble)
+  trouble = Thread { kind: :trouble, said: "debt", line: 0, noun: debt, trouble: pattern.needs }
   for stock in stocks {
     var tried = stock
-    trouble = Thread {
-      kind: :trouble,
-      said: "debt",
-      line: 0,
-      noun: Word.marked("debt", "eh t", :trouble),
-      trouble: pattern.needs,
-    }
-
-    tried.cast.push(Actor {
-      thread: trouble,
-      definite: mentions(trouble, false, Dictionary()),
-      indefinite: [],
-    })
-
-    if pattern.parts.last() is some(:choice(texts)) {
-      tried.rhyme = Phrase.of(texts[0], Dictionary())?.rhymes.first() else return false
+    if pattern.needs is some(needed) { tried.victims[needed] = stock.cast[0] }
+    tried.cast.push(Actor(trouble, Dictionary()))
+    if pattern.parts.last() is some(:choice([end])) {
+      tried.rhyme = Phrase.of(end, Dictionary())?.rhymes.first() else return false
     }
 
     if not propose(tried, pattern, Dictionary(), edit rng).is_empty() { return true }
@@ -76,22 +77,33 @@ fn can_be_filled(pattern: Pattern, stocks: [Stock], edit rng: Rng) -> Bool {
 }
 
 test "no pattern is dead wood" {
-  cast = poem(full_cast)
   var rng = random.new(1), stocks = List<Stock>()
   for spelling in [
     "day", "sea", "blue", "red", "beard", "dancing", "bucket", "sister", "bottom", "nose", "socks",
     "night", "ring", "plain", "june", "french", "cheese",
   ] {
-    var stock = gather(cast, Dictionary(), edit rng) else panic("the cast's first line is known")
-    stock.rhyme = rhyme_of(spelling) else panic("the rhyme is known")
-    stock.rhymers = rhymers(stock.rhyme, "his", Dictionary())
-    stocks.push(stock)
+    for cast in casts {
+      var stock =
+        gather(poem(cast), Dictionary(), edit rng) else panic("the cast's first line is known")
+      stock.rhyme = rhyme_of(spelling) else panic("the rhyme is known")
+      stock.rhymers = rhymers(stock.rhyme, "his", Dictionary())
+      stocks.push(stock)
+    }
   }
 
   var dead = List<Text>()
   for line in data_lines(pattern_file) {
-    if not can_be_filled(parse_pattern(line), stocks, edit rng) { dead.push(line) }
+    for pattern in with_each_end(parse_pattern(line)) {
+      if can_be_filled(pattern, stocks, edit rng) { continue }
+      dead.push(if pattern.parts.last() is some(:choice([end])) { end } else { line })
+    }
   }
 
   expect dead == []
+}
+
+test "a remedy goes to whatever was in trouble" {
+  drafts = drafts_for("A lady who lived with a cat/Once lost her best hat/a/b")
+  finds = drafts.map(draft => draft.ending.text).filter(text => text.contains(" found in "))
+  expect not finds.is_empty() and finds.all(text => text.contains("hat was"))
 }

@@ -9,11 +9,11 @@ eh jh = thing: hedge ledge wedge sledge; idea: pledge; other: edge
 eh k = body: neck; thing: deck check cheque speck; trouble: wreck; handle: peck wreck check; act: trek; place: que-BEC; language: czech; cry: heck
 eh k s = trouble: hex; handle: vex per-PLEX flex; name: rex; thing: specs+; other: sex
 eh k s t = how: next; idea: text
-eh k t = good: cor-RECT; idea: re-SPECT~ ef-FECT; trouble: ne-GLECT~; act: ob-JECT re-FLECT; handle: col-LECT in-SPECT pro-TECT e-LECT re-JECT ex-PECT sus-PECT de-TECT; person: AR-chi-Tect; other: di-RECT
+eh k t = good: cor-RECT; idea: re-SPECT~ ef-FECT; trouble: ne-GLECT~; act: ob-JECT re-FLECT; handle: col-LECT in-SPECT pro-TECT e-LECT re-JECT ex-PECT sus-PECT de-TECT; person: Ar-chi-Tect; other: di-RECT
 eh l = thing: bell shell; site: well cell ho-TEL; beast: ga-ZELLE; trouble: smell spell; name: nell mi-CHELLE; act: yell re-BEL swell* dwell ex-CEL spell; handle: sell* ex-PEL pro-PEL smell; bad: un-WELL; good: swell; did: fell; place: hell car-MEL; cry: fare-WELL; other: tell
 eh l d = done: held; handle: weld
 eh l f = person: elf*; thing: shelf*; other: self him-SELF her-SELF my-SELF it-SELF your-SELF
-eh l m = thing: elm helm; site: realm; handle: O-ver-WHELM
+eh l m = thing: elm helm; site: realm; handle: Ov-er-WHELM
 eh l p = act: yelp help; cry: help; thing: kelp~
 eh l s = other: else
 eh l t = garb: belt; thing: felt~ pelt; act: melt; did: knelt; other: dwelt dealt smelt
@@ -31,12 +31,12 @@ eh n t = site: tent; thing: cent ce-MENT~ vent; man: gent; idea: scent e-VENT; t
 eh ng k th = idea: length strength~
 eh p = thing: step; act: step; idea: pep~
 eh p t = did: slept wept crept leapt; done: kept swept; bad: in-EPT; handle: ac-CEPT; other: ex-CEPT
-eh r = body: hair~; thing: chair stair; food: pear e-CLAIR; beast: bear hare mare; site: lair fair square; person: heir mayor Mil-lion-AIRE; idea: prayer air~ af-FAIR; trouble: scare de-SPAIR~; garb: UN-der-Wear~; name: claire pi-ERRE; act: stare glare care swear*; handle: re-PAIR share scare spare wear* tear* pre-PARE; odd: bare rare square; good: fair a-WARE; bad: un-FAIR; how: there; cry: be-WARE; other: their where pair dare de-CLARE they're flair fare EV-ery-Where AN-y-Where
+eh r = body: hair~; thing: chair stair; food: pear e-CLAIR; beast: bear hare mare; site: lair fair square; person: heir mayor Mil-lion-AIRE; idea: prayer air~ af-FAIR; trouble: scare de-SPAIR~; garb: Un-der-Wear~; name: claire pi-ERRE; act: stare glare care swear*; handle: re-PAIR share scare spare wear* tear* pre-PARE; odd: bare rare square; good: fair a-WARE; bad: un-FAIR; how: there; cry: be-WARE; other: their where pair dare de-CLARE they're flair fare Ev-ery-Where An-y-Where
 eh r z = how: up-STAIRS down-STAIRS; other: theirs there's
 eh s = garb: dress; trouble: mess stress~ dis-TRESS~; idea: chess~ suc-CESS ad-DRESS guess; woman: prin-CESS; food: cress~; name: tess bess jess; act: con-FESS un-DRESS guess; handle: bless im-PRESS press de-PRESS ca-RESS pos-SESS dress; cry: yes; other: less un-LESS ex-CESS
 eh sh = good: fresh; body: flesh~; how: a-FRESH; thing: mesh~
 eh s k = thing: desk; bad: gro-TESQUE
-eh s t = garb: vest; site: nest; body: chest breast; person: guest; trouble: pest; idea: test quest rest jest re-QUEST; act: rest pro-TEST jest; handle: ar-REST di-GEST de-TEST test; how: west; place: BU-da-Pest BU-cha-Rest; other: best zest sug-GEST lest
+eh s t = garb: vest; site: nest; body: chest breast; person: guest; trouble: pest; idea: test quest rest jest re-QUEST; act: rest pro-TEST jest; handle: ar-REST di-GEST de-TEST test; how: west; place: Bu-da-Pest Bu-cha-Rest; other: best zest sug-GEST lest
 eh t = thing: net jet Clar-i-NET; beast: pet; person: vet ca-DET; food: ba-GUETTE; trouble: debt threat re-GRET sweat~; idea: bet du-ET; bad: wet up-SET; act: fret sweat* for-GET* Pir-ou-ETTE; handle: re-GRET pet; did: met; place: ti-BET; name: an-NETTE; other: get let set yet
 eh th = trouble: death; body: breath~; name: beth seth mac-BETH
 eh z = garb: fez*; other: says
@@ -80,7 +80,7 @@ ih n d = thing: wind~; handle: re-SCIND
 ih n jh = thing: hinge sy-RINGE fringe; act: cringe binge; handle: singe; trouble: twinge
 ih n s = man: prince; food: quince mince~; act: wince; handle: rinse con-VINCE mince; other: since
 ih n t = food: mint; thing: flint~ splint lint~; idea: hint; act: squint sprint; handle: print
-ih ng = man: king; thing: ring string swing spring thing sling; body: wing; trouble: sting; act: sing* swing* ring* cling*; handle: fling* bring* sting*; cry: ping ding; place: bei-JING; other: EV-ery-Thing AN-y-Thing
+ih ng = man: king; thing: ring string swing spring thing sling; body: wing; trouble: sting; act: sing* swing* ring* cling*; handle: fling* bring* sting*; cry: ping ding; place: bei-JING; other: Ev-ery-Thing An-y-Thing
 ih ng k = thing: sink ink~; food: drink; beast: mink; site: rink; trouble: stink; odd: pink; act: blink wink think* shrink* sink* stink* drink*; other: brink link
 ih ng k s = beast: sphinx lynx; trouble: jinx; woman: minx
 ih ng k t = odd: dis-TINCT; bad: ex-TINCT
@@ -100,40 +100,40 @@ ih v z = other: lives
 ih z = idea: quiz*; act: fizz whizz; name: liz; other: is his tis
 iy = food: tea~ pea brie~; beast: bee flea Chim-pan-ZEE; thing: key tree ski set-TEE; site: sea; body: knee; trouble: fee; idea: de-GREE glee~ spree plea; person: Ref-e-REE; name: lee ma-RIE; number: three; good: free; act: flee* a-GREE Dis-a-GREE; handle: free see*; place: dun-DEE ca-PRI tra-LEE Ten-nes-SEE; cry: whee; other: he she we me be wee thee
 iy ch = site: beach; food: peach; beast: leech; idea: speech; act: preach screech teach*; handle: bleach reach; other: each
-iy d = thing: seed weed bead reed tweed~; beast: steed CEN-ti-Pede; idea: deed speed~ need lead; trouble: greed~ stam-PEDE; act: read* plead suc-CEED bleed* pro-CEED; handle: feed* need knead lead*; how: in-DEED; other: he'd she'd we'd heed breed
+iy d = thing: seed weed bead reed tweed~; beast: steed Cen-ti-Pede; idea: deed speed~ need lead; trouble: greed~ stam-PEDE; act: read* plead suc-CEED bleed* pro-CEED; handle: feed* need knead lead*; how: in-DEED; other: he'd she'd we'd heed breed
 iy d z = place: leeds
 iy f = person: thief* chief; food: beef~; thing: leaf*; site: reef; trouble: grief~; idea: re-LIEF~ be-LIEF; odd: brief
 iy k = body: beak cheek; site: creek peak; food: leek; thing: an-TIQUE; person: freak; trouble: leak; idea: week tech-NIQUE; language: greek; act: speak* squeak shriek creak leak sneak peek reek; handle: tweak seek*; bad: weak bleak; odd: meek u-NIQUE; good: sleek chic; place: Mo-zam-BIQUE
 iy l = beast: eel seal; food: meal veal~ peel~; thing: wheel steel~ reel; body: heel; idea: deal zeal~; trouble: or-DEAL; name: neil lu-CILLE; act: squeal kneel* steal* heal; handle: peel con-CEAL re-VEAL heal seal; odd: real; good: i-DEAL; other: feel ap-PEAL he'll she'll we'll
 iy l d = site: field; thing: shield; act: yield; handle: wield
 iy m = food: cream~; idea: dream scheme team theme; site: stream; thing: steam~ beam seam; act: scream dream gleam beam; odd: ex-TREME; good: su-PREME; other: seem es-TEEM
-iy n = woman: queen; food: bean; thing: ma-CHINE screen Sub-ma-RINE Tram-po-LINE Tam-bou-RINE; beast: sar-DINE; person: dean teen; site: ra-VINE can-TEEN; idea: scene rou-TINE; name: jean ei-LEEN; number: Thir-TEEN Six-TEEN Nine-TEEN; odd: green lean; good: clean keen se-RENE; bad: mean ob-SCENE; act: preen lean; handle: clean; done: seen; place: Ab-er-DEEN; date: Hal-low-EEN; other: be-TWEEN
+iy n = woman: queen; food: bean; thing: ma-CHINE screen Sub-ma-RINE Tram-po-LINE Tam-bou-RINE; beast: sar-DINE; person: dean teen; site: ra-VINE can-TEEN; idea: scene rou-TINE; name: jean ei-LEEN; number: Thir-TEEN Six-TEEN Nine-TEEN Sev-en-TEEN; odd: green lean; good: clean keen se-RENE; bad: mean ob-SCENE; act: preen lean; handle: clean; done: seen; place: Ab-er-DEEN; date: Hal-low-EEN; other: be-TWEEN
 iy p = beast: sheep*; thing: jeep heap; person: creep; idea: sleep~; act: sleep* weep* leap creep* peep beep; handle: keep* sweep*; odd: deep steep a-SLEEP; bad: cheap; cry: beep
 iy s = beast: geese+; woman: niece; person: po-LICE+; thing: grease~ fleece piece; idea: peace~ lease; act: cease in-CREASE; handle: re-LEASE grease fleece; bad: o-BESE; place: greece nice
 iy sh = food: quiche; thing: leash; handle: un-LEASH
 iy s t = man: priest; beast: beast; food: feast yeast~; how: east; act: feast; other: least
-iy t = body: feet+; food: meat~ wheat~ beet treat; thing: seat sheet re-CEIPT; site: street; beast: PAR-a-Keet; person: cheat; trouble: heat~ de-FEAT sleet~; idea: feat; name: pete; act: eat* cheat bleat tweet re-TREAT com-PETE; handle: eat* greet beat* de-FEAT de-LETE meet* heat re-PEAT; good: sweet neat com-PLETE dis-CREET; odd: pe-TITE; place: crete
+iy t = body: feet+; food: meat~ wheat~ beet treat; thing: seat sheet re-CEIPT; site: street; beast: Par-a-Keet; person: cheat; trouble: heat~ de-FEAT sleet~; idea: feat; name: pete; act: eat* cheat bleat tweet re-TREAT com-PETE; handle: eat* greet beat* de-FEAT de-LETE meet* heat re-PEAT; good: sweet neat com-PLETE dis-CREET; odd: pe-TITE; place: crete
 iy th = body: teeth+; thing: wreath; site: heath; name: keith; how: be-NEATH Un-der-NEATH
 iy dh = act: breathe seethe
 iy v = garb: sleeve; name: steve eve; act: leave* grieve weave* heave; handle: de-CEIVE be-LIEVE re-TRIEVE re-CEIVE re-LIEVE; bad: na-IVE; other: we've a-CHIEVE
 iy v z = person: thieves+; thing: leaves+
-iy z = food: cheese~; thing: breeze tra-PEZE; trouble: sneeze dis-EASE; idea: ease~; name: lou-ISE; language: chi-NESE Jap-a-NESE Por-tu-GUESE; act: sneeze wheeze freeze*; handle: squeeze tease please seize; place: be-LIZE; cry: please; other: these he's she's
-ay = food: pie rye~; beast: fly BUT-ter-Fly; garb: tie; body: eye thigh; site: sky sty; man: guy; person: spy; trouble: lie; idea: re-PLY LULL-a-By; date: ju-LY; act: fly* cry die sigh lie spy re-PLY try; handle: fry buy* dry un-TIE de-FY de-NY tie dye; odd: dry high shy; bad: sly; good: spry; how: near-BY; place: shang-HAI du-BAI ver-SAILLES skye; cry: good-BYE bye; other: i my by why sup-PLY
+iy z = food: cheese~; thing: breeze tra-PEZE; trouble: sneeze dis-EASE; idea: ease~; name: lou-ISE; language: chi-NESE Jap-a-NESE Por-tu-GUESE; act: sneeze wheeze freeze*; handle: squeeze tease please seize; place: be-LIZE; cry: please; other: these he's she's; how: Ov-er-SEAS
+ay = food: pie rye~; beast: fly But-ter-Fly; garb: tie; body: eye thigh; site: sky sty; man: guy; person: spy; trouble: lie; idea: re-PLY Lull-a-By; date: ju-LY; act: fly* cry die sigh lie spy re-PLY try ap-PLY re-LY; handle: fry buy* dry un-TIE de-FY de-NY tie dye; odd: dry high shy; bad: sly; good: spry; how: near-BY; place: shang-HAI du-BAI ver-SAILLES skye; cry: good-BYE bye; other: i my by why sup-PLY
 ay b = trouble: bribe; handle: bribe de-SCRIBE; person: scribe; idea: tribe
-ay d = woman: bride; person: guide; thing: slide tide; idea: pride~ ride; name: clyde; act: hide* slide* glide ride* col-LIDE; handle: di-VIDE guide chide; odd: wide; how: In-SIDE Out-SIDE a-SIDE; other: side be-SIDE de-CIDE i'd stride pro-VIDE
+ay d = woman: bride; person: guide; thing: slide tide; idea: pride~ ride; name: clyde; act: hide* slide* glide ride* col-LIDE; handle: di-VIDE guide chide; odd: wide; how: In-SIDE Out-SIDE a-SIDE; other: side be-SIDE de-CIDE i'd stride pro-VIDE Up-Side
 ay d z = other: be-SIDES
 ay f = woman: wife*; thing: knife*; idea: life*; trouble: strife~; place: fife
 ay k = thing: bike spike; beast: pike; person: tyke; name: mike; act: hike strike*; handle: like dis-LIKE; odd: a-LIKE
-ay l = idea: smile style~; beast: CROC-o-Dile; thing: pile tile file; site: isle aisle; trouble: trial; name: kyle; act: smile; handle: file; bad: vile; place: car-LISLE; other: mile while nile a-WHILE i'll
+ay l = idea: smile style~; beast: Croc-o-Dile; thing: pile tile file; site: isle aisle; trouble: trial; name: kyle; act: smile; handle: file; bad: vile; place: car-LISLE; other: mile while nile a-WHILE i'll
 ay l d = person: child*; odd: wild mild
 ay m = food: lime thyme~; thing: dime slime~ grime~; trouble: crime; idea: time~ rhyme; person: mime; act: climb chime rhyme mime; good: sub-LIME; other: i'm prime
-ay n = food: wine~ brine~; thing: sign line vine pine twine~; beast: swine* POR-cu-Pine; site: mine shrine; body: spine; idea: de-SIGN; number: nine; act: dine whine shine* re-SIGN de-CLINE re-CLINE pine; handle: sign fine; good: fine di-VINE be-NIGN; how: on-LINE; other: mine
+ay n = food: wine~ brine~; thing: sign line vine pine twine~; beast: swine* Por-cu-Pine; site: mine shrine; body: spine; idea: de-SIGN; number: nine; act: dine whine shine* re-SIGN de-CLINE re-CLINE pine; handle: sign fine; good: fine di-VINE be-NIGN; how: on-LINE; other: mine
 ay n d = body: mind; food: rind; good: kind; bad: un-KIND; odd: blind; handle: find* grind* bind* re-MIND; act: un-WIND* mind; how: be-HIND; other: wind
 ay p = thing: pipe stripe; food: tripe~; odd: ripe; act: gripe type; handle: wipe swipe
 ay r = trouble: fire; thing: wire tire spire; person: choir; man: squire; idea: de-SIRE; garb: at-TIRE~; act: re-TIRE ex-PIRE per-SPIRE; handle: hire ad-MIRE in-SPIRE fire ac-QUIRE; bad: dire; other: en-TIRE re-QUIRE in-QUIRE
-ay s = beast: mice+ lice+; food: rice~ spice~ slice; thing: ice~ dice+ de-VICE; idea: ad-VICE~ price; trouble: vice; good: nice pre-CISE; handle: slice en-TICE; act: suf-FICE; how: twice; place: PAR-a-Dise
-ay t = thing: kite light DY-na-Mite~; man: knight; beast: mite; trouble: fright fight bite plight spite~; idea: night sight flight de-LIGHT height AP-pe-Tite; name: dwight; act: fight* write* bite* ig-NITE re-CITE u-NITE; handle: bite* in-VITE ex-CITE de-LIGHT; good: bright po-LITE right; odd: white tight slight; how: to-NIGHT O-ver-NIGHT; cry: good-NIGHT; other: might quite de-SPITE
+ay s = beast: mice+ lice+; food: rice~ spice~ slice; thing: ice~ dice+ de-VICE; idea: ad-VICE~ price; trouble: vice; good: nice pre-CISE; handle: slice en-TICE; act: suf-FICE; how: twice; place: Par-a-Dise
+ay t = thing: kite light Dy-na-Mite~; man: knight; beast: mite; trouble: fright fight bite plight spite~; idea: night sight flight de-LIGHT height Ap-pe-Tite; name: dwight; act: fight* write* bite* ig-NITE re-CITE u-NITE; handle: bite* in-VITE ex-CITE de-LIGHT; good: bright po-LITE right; odd: white tight slight; how: to-NIGHT Ov-er-NIGHT; cry: good-NIGHT; other: might quite de-SPITE
 ay v = site: hive; number: five; name: clive; good: a-LIVE; act: dive drive* thrive sur-VIVE ar-RIVE jive; handle: re-VIVE; other: i've strive live
 ay v z = woman: wives+; thing: knives+; idea: lives+
-ay z = thing: prize; idea: size sur-PRISE; garb: dis-GUISE; trouble: de-MISE; good: wise; bad: un-WISE; act: rise* cap-SIZE a-POL-o-Gize EX-er-Cise; handle: de-SPISE sur-PRISE dis-GUISE HYP-no-Tize; other: RE-al-Ize OTH-er-Wise
+ay z = thing: prize; idea: size sur-PRISE; garb: dis-GUISE; trouble: de-MISE; good: wise; bad: un-WISE; act: rise* cap-SIZE a-Pol-o-Gize Ex-er-Cise; handle: de-SPISE sur-PRISE dis-GUISE Hyp-no-Tize; other: Re-al-Ize Oth-er-Wise
 ih t s = other: its it's

@@ -1,17 +1,17 @@
 # Words that are stressed on their last syllable, with the vowels of "go", "boy", "now", "cup", "book" and "too".
-ow = beast: crow doe BUF-fa-Lo; body: toe; thing: snow~ bow hoe RA-di-O; food: dough~; person: foe beau; site: cha-TEAU; idea: show; trouble: woe; name: joe flo; act: glow grow* go* row sew crow; handle: throw* tow mow owe; bad: slow low; how: be-LOW; place: bor-DEAUX MEX-i-Co I-da-Ho TO-ky-O; cry: no oh hel-LO whoa; other: so know though al-THOUGH a-GO blow flow
+ow = beast: crow doe Buf-fa-Lo; body: toe; thing: snow~ bow hoe Ra-di-O; food: dough~; person: foe beau pro; site: cha-TEAU; idea: show; trouble: woe; name: joe flo; act: glow grow* go* row sew crow; handle: throw* tow mow owe; bad: slow low; how: be-LOW; place: bor-DEAUX Mex-i-Co Id-a-Ho To-ky-O; cry: no oh hel-LO whoa; other: so know though al-THOUGH a-GO blow flow
 ow b = garb: robe; thing: globe; act: dis-ROBE; handle: probe
 ow ch = person: coach; beast: roach; thing: brooch; handle: poach ap-PROACH
 ow d = beast: toad; site: road a-BODE; thing: load com-MODE node; idea: code ode mode; act: ex-PLODE; handle: un-LOAD; did: rode strode
 ow f = food: loaf*; person: oaf
 ow k = idea: joke; garb: cloak; thing: smoke~ oak; food: yolk; man: bloke; person: folk+; act: choke croak joke smoke; handle: poke soak stroke pro-VOKE; did: spoke woke a-WOKE; bad: broke
-ow l = site: hole; beast: mole foal sole vole; thing: bowl pole coal~; food: roll CAS-se-Role; person: troll; idea: soul goal role con-TROL~ pa-ROLE~; name: ni-COLE; act: stroll roll bowl; handle: con-SOLE con-TROL; odd: whole droll; other: stole toll
+ow l = site: hole; beast: mole foal sole vole; thing: bowl pole coal~; food: roll Cas-se-Role; person: troll; idea: soul goal role con-TROL~ pa-ROLE~; name: ni-COLE; act: stroll roll bowl en-ROLL; handle: con-SOLE con-TROL; odd: whole droll; other: stole toll
 ow l d = thing: gold~; trouble: cold mold~; odd: old; good: bold; bad: cold; handle: scold fold hold*; act: un-FOLD; done: sold told; cry: be-HOLD
 ow l t = beast: colt; thing: bolt; person: dolt; trouble: jolt; act: bolt re-VOLT molt
 ow m = site: home; thing: comb foam~ dome tome; person: gnome; act: roam foam; handle: comb; place: rome nome; name: je-ROME
-ow n = thing: stone phone throne cone trom-BONE co-LOGNE~ SAX-o-Phone; body: bone; food: scone; woman: crone; trouble: loan; idea: tone; name: joan; act: moan groan drone; handle: phone own dis-OWN clone post-PONE; done: thrown blown shown; odd: un-KNOWN; how: a-LONE; other: known grown flown zone shone
+ow n = thing: stone phone throne cone trom-BONE co-LOGNE~ Sax-o-Phone; body: bone; food: scone; woman: crone; trouble: loan; idea: tone; name: joan; act: moan groan drone; handle: phone own dis-OWN clone post-PONE; done: thrown blown shown; odd: un-KNOWN; how: a-LONE; other: known grown flown zone shone
 ow n t = other: don't won't
-ow p = thing: rope soap~ TEL-e-Scope EN-ve-Lope; man: pope; beast: AN-te-Lope; site: slope; idea: hope; person: dope; act: hope mope cope e-LOPE; cry: nope; other: scope
+ow p = thing: rope soap~ Tel-e-Scope En-ve-Lope; man: pope; beast: An-te-Lope; site: slope; idea: hope; person: dope; act: hope mope cope e-LOPE; cry: nope; other: scope
 ow s = odd: close; bad: gross mo-ROSE; idea: dose
 ow s t = person: ghost host; food: toast~ roast; thing: post; site: coast; act: boast; handle: roast toast post; other: most Al-MOST
 ow t = beast: goat stoat; thing: boat note; garb: coat; site: moat; body: throat; food: oat; idea: vote quote; act: float gloat vote; handle: pro-MOTE quote; odd: a-FLOAT re-MOTE; other: wrote
@@ -19,7 +19,7 @@ ow th = idea: oath growth~; other: both
 ow v = thing: stove; site: cove grove; did: drove dove; act: rove; food: clove; odd: mauve; place: hove
 ow z = body: nose; thing: rose hose; garb: clothes+; idea: prose~; act: doze pose pro-POSE De-com-POSE; handle: close ex-POSE op-POSE; did: froze rose; other: those chose sup-POSE goes
 oy = man: boy; thing: toy; idea: joy~ ploy; name: roy; odd: coy; handle: an-NOY de-STROY en-JOY em-PLOY; place: troy ha-NOI Il-li-NOIS; cry: a-HOY
-oy d = handle: a-VOID; site: void; name: lloyd floyd; thing: AS-ter-Oid
+oy d = handle: a-VOID; site: void; name: lloyd floyd; thing: As-ter-Oid
 oy l = thing: oil~ soil~ foil~ coil; trouble: boil; act: toil re-COIL; handle: boil spoil foil
 oy n = thing: coin; handle: join pur-LOIN; body: groin
 oy n t = idea: point; body: joint; act: point; handle: Dis-ap-POINT a-NOINT
@@ -50,7 +50,7 @@ ah l k = act: sulk skulk; idea: bulk~
 ah l p = act: gulp; thing: pulp~
 ah m = body: thumb bum; thing: drum gum~; food: plum crumb rum~; person: chum; woman: mum; idea: sum; bad: glum numb dumb; act: hum drum suc-CUMB come*; handle: strum; cry: yum; other: some from be-COME
 ah m p = thing: pump stump; site: dump; trouble: bump lump; body: rump hump; person: grump chump; odd: plump; act: jump slump; handle: thump dump bump
-ah n = woman: nun; man: son; food: bun; thing: sun gun ton; idea: fun~ pun; number: one; act: run*; handle: stun shun; done: done un-DONE spun out-DONE; did: won; other: none ton be-GUN EV-ery-One AN-y-One
+ah n = woman: nun; man: son; food: bun; thing: sun gun ton; idea: fun~ pun; number: one; act: run*; handle: stun shun; done: done un-DONE spun out-DONE; did: won; other: none ton be-GUN Ev-ery-One An-y-One
 ah n ch = food: lunch brunch; idea: hunch; handle: munch crunch punch; cry: crunch; other: bunch
 ah n jh = thing: sponge; act: plunge lunge
 ah n s = person: dunce; other: once
@@ -59,16 +59,16 @@ ah ng = body: tongue lung; thing: dung~ rung; odd: young; done: stung flung hung
 ah ng k = man: monk; beast: skunk; thing: trunk junk~ bunk; bad: drunk; done: sunk shrunk; handle: dunk; cry: clunk; other: chunk stunk
 ah p = thing: cup; beast: pup; act: sup; how: up
 ah p t = act: e-RUPT In-ter-RUPT; bad: cor-RUPT a-BRUPT
-ah s = thing: bus; trouble: fuss; name: gus; act: fuss cuss; handle: dis-CUSS; beast: OC-to-Pus PLAT-y-Pus; other: us thus plus
+ah s = thing: bus; trouble: fuss; name: gus; act: fuss cuss; handle: dis-CUSS; beast: Oc-to-Pus Plat-y-Pus; other: us thus plus
 ah sh = thing: brush slush~; food: mush~; beast: thrush; act: blush rush gush; handle: crush flush brush; cry: hush; good: plush
 ah s k = body: tusk; other: dusk
 ah s t = thing: dust~ rust~; food: crust; idea: trust~; trouble: dis-GUST~; act: rust com-BUST; handle: trust dust ad-JUST; bad: bust un-JUST; good: ro-BUST; other: just must gust thrust
-ah t = site: hut; food: nut CO-co-Nut; beast: mutt; body: gut butt; trouble: rut; act: strut; handle: cut* shut*; done: cut shut; other: but
+ah t = site: hut; food: nut Co-co-Nut; beast: mutt; body: gut butt; trouble: rut; act: strut; handle: cut* shut*; done: cut shut; other: but
 ah v = idea: love~; beast: dove; garb: glove; handle: love shove; how: a-BOVE; other: of
 ah z = act: buzz; thing: fuzz~; other: does twas
-uh d = thing: wood~; garb: hood; good: good; site: NEIGH-bor-Hood; done: Mis-un-der-STOOD; other: could should would stood Un-der-STOOD
+uh d = thing: wood~; garb: hood; good: good; site: Neigh-bor-Hood; done: Mis-un-der-STOOD; other: could should would stood Un-der-STOOD
 uh k = thing: book hook; person: cook crook; site: brook nook; beast: rook; idea: look; act: look cook; handle: cook; did: shook; other: took mis-TOOK
-uh l = beast: bull; thing: wool~; odd: full; handle: pull; place: IS-tan-Bul
+uh l = beast: bull; thing: wool~; odd: full; handle: pull; place: Is-tan-Bul
 uh l f = beast: wolf*
 uh r = idea: cure tour; site: moor; thing: ma-NURE~; good: pure sure se-CURE ma-TURE de-MURE; odd: ob-SCURE; bad: poor un-SURE; handle: cure lure en-DURE; other: you're
 uh sh = thing: bush; handle: push; cry: whoosh
@@ -79,17 +79,18 @@ uw d = food: food~; idea: mood; trouble: feud; bad: rude crude; odd: nude; good:
 uw f = thing: roof; body: hoof*; idea: proof~; odd: a-LOOF; cry: woof poof
 uw jh = odd: huge; person: stooge; place: bruges
 uw k = man: duke; name: luke; idea: fluke; handle: spook re-BUKE
-uw l = person: fool ghoul; beast: mule; site: school pool; thing: stool tool jewel fuel~ spool; food: gruel~; idea: rule; trouble: duel; act: drool rule; handle: fool; good: cool; bad: cruel; place: LIV-er-Pool; other: you'll
+uw l = person: fool ghoul; beast: mule; site: school pool; thing: stool tool jewel fuel~ spool; food: gruel~; idea: rule; trouble: duel; act: drool rule; handle: fool; good: cool; bad: cruel; place: Liv-er-Pool; other: you'll
 uw m = site: room tomb; thing: broom loom per-FUME~ plume; man: groom; trouble: doom~ gloom~; act: bloom zoom fume; handle: con-SUME groom en-TOMB; cry: boom ka-BOOM; place: khar-TOUM; other: whom as-SUME pre-SUME
 uw n = thing: spoon moon bal-LOON bas-SOON har-POON; beast: ba-BOON rac-COON; food: prune Mac-a-ROON; site: la-GOON sa-LOON dune; person: buf-FOON ty-COON; idea: tune; trouble: ty-PHOON; date: june; act: swoon croon; odd: ma-ROON im-MUNE; how: soon; place: ran-GOON Cam-er-OON Sas-ka-TOON; other: noon Af-ter-NOON
 uw p = food: soup~; thing: hoop scoop loop; site: coop; idea: group; act: droop stoop swoop snoop whoop; handle: scoop dupe
 uw s = beast: goose* moose*; food: juice~ mousse~; thing: noose; idea: truce ex-CUSE; name: bruce; odd: loose; bad: ob-TUSE; handle: pro-DUCE re-DUCE; person: re-CLUSE; other: use
-uw t = garb: boot suit; food: fruit~; thing: flute lute root loot~ PAR-a-Chute; beast: newt; person: brute; trouble: dis-PUTE; act: hoot toot sa-LUTE com-MUTE; handle: shoot* re-CRUIT; good: cute as-TUTE; odd: mute; place: bei-RUT; other: route pur-SUIT
+uw t = garb: boot suit; food: fruit~; thing: flute lute root loot~ Par-a-Chute; beast: newt; person: brute; trouble: dis-PUTE; act: hoot toot sa-LUTE com-MUTE; handle: shoot* re-CRUIT; good: cute as-TUTE; odd: mute; place: bei-RUT; other: route pur-SUIT
 uw th = body: tooth*; idea: truth youth~; person: sleuth; site: booth; name: ruth; bad: un-COUTH; place: du-LUTH
 uw dh = odd: smooth; handle: soothe
 uw n d = trouble: wound
 uw v = act: move im-PROVE ap-PROVE; handle: re-MOVE; thing: groove; other: prove you've
-uw z = idea: news~ cruise; food: booze~; trouble: bruise; thing: fuse; act: snooze ooze re-FUSE; handle: lose* a-MUSE con-FUSE ac-CUSE use choose*; place: tou-LOUSE; other: whose who's
+uw z = idea: news~ cruise ruse; food: booze~; trouble: bruise; thing: fuse; act: snooze ooze re-FUSE; handle: lose* a-MUSE con-FUSE ac-CUSE use choose*; place: tou-LOUSE; other: whose who's
 eh t s = other: let's
 ah = other: a the; cry: duh huh
+ah l t = handle: in-SULT con-SULT; idea: re-SULT cult
 ah n th = other: month

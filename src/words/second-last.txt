@@ -161,6 +161,7 @@ aa r d l iy = other: HARD-ly
 aa r g y uw = act: AR-gue
 aa r l ax k = food: GAR-lic~
 aa r l iy = name: CHAR-lie; food: BAR-ley~
+aa r n ax sh = handle: VAR-nish GAR-nish TAR-nish
 aa r s ax l = thing: PAR-cel
 aa r t er = garb: GAR-ter; person: MAR-tyr; good: SMART-er; act: BAR-ter
 aa r t n er = person: PART-ner
@@ -173,6 +174,7 @@ aa t l ax n d = place: SCOT-land
 aa v ax l = thing: NOV-el; act: GROV-el
 aa z ax t = site: CLOS-et; idea: de-POS-it
 ao f ax l = bad: AW-ful un-LAW-ful
+ao k sh ax n = handle: AUC-tion
 ao l er = odd: SMALL-er TALL-er; person: CALL-er
 ao l r ax s = beast: WAL-rus
 ao l s ow = other: Al-so
@@ -214,7 +216,7 @@ ey k er = person: BAK-er Un-der-TAK-er; thing: SHAK-er; other: A-cre MAK-er
 ey k iy = bad: SHAK-y FLAK-y
 ey l er = person: SAIL-or TAI-lor JAIL-er; thing: TRAIL-er; bad: PAL-er
 ey l y ax = place: aus-TRAL-ia; thing: a-ZAL-ea; garb: re-GAL-ia~
-ey l iy = how: DAI-ly GAI-ly; thing: U-ku-LE-le; odd: SCAL-y
+ey l iy = how: DAI-ly GAI-ly; thing: Uk-u-LE-le; odd: SCAL-y
 ey m ax s = good: FA-mous; name: A-mos; person: Ig-no-RA-mus
 ey n iy = odd: RAIN-y ZA-ny; good: BRAIN-y
 ey n jh ax l = person: AN-gel
@@ -230,7 +232,7 @@ ey sh ax n = site: STA-tion; idea: va-CA-tion NA-tion o-VA-tion sen-SA-tion Ed-u
 ey sh ax s = good: GRA-cious SPA-cious; bad: vo-RA-cious; odd: flir-TA-tious
 ey s t iy = good: TAST-y; bad: HAST-y
 ey sh ax n t = person: PA-tient; bad: im-PA-tient
-ey t er = man: WAIT-er; person: TRAI-tor SKAT-er; beast: AL-li-Gat-or; site: CRA-ter e-QUA-tor; thing: GRAT-er; how: LAT-er; other: GREAT-er
+ey t er = man: WAIT-er; person: TRAI-tor SKAT-er; beast: Al-li-Gat-or; site: CRA-ter e-QUA-tor; thing: GRAT-er; how: LAT-er; other: GREAT-er
 ey t iy = number: EIGHT-y; name: KA-tie; place: HAI-ti; odd: WEIGHT-y
 ey t l iy = how: LATE-ly GREAT-ly se-DATE-ly; good: STATE-ly
 ey t ow = food: po-TA-to* to-MA-to*; name: PLA-to
@@ -309,6 +311,7 @@ eh n jh ax n s = idea: VEN-geance~
 eh n s ax v = odd: ex-PEN-sive PEN-sive; bad: of-FEN-sive
 eh n t er = act: EN-ter; person: in-VEN-tor; idea: CEN-ter
 eh n t l iy = how: GEN-tly in-TENT-ly
+eh n v iy = trouble: EN-vy~
 eh r ax n = man: BAR-on; beast: HER-on; name: KAR-en SHAR-on; bad: BAR-ren
 eh r ax n t = person: PAR-ent; odd: trans-PAR-ent ap-PAR-ent
 eh r ax sh = act: PER-ish; handle: CHER-ish; site: PAR-ish; bad: GAR-ish
@@ -328,6 +331,7 @@ eh z ax n t = thing: PRES-ent; beast: PHEAS-ant; person: PEAS-ant; good: PLEAS-a
 eh zh er = thing: TREAS-ure; idea: PLEAS-ure LEI-sure~; handle: MEAS-ure
 er ax jh = idea: COUR-age~; handle: en-COUR-age
 er ax l = beast: SQUIR-rel
+er d ax n = trouble: BUR-den
 er d er = trouble: MUR-der; thing: GIRD-er
 er dh er = how: FUR-ther
 er f ax k t = good: PER-fect
@@ -382,7 +386,7 @@ ih k n ax k = idea: PIC-nic
 ih l ax = beast: go-RIL-la chin-CHIL-la; food: va-NIL-la~; site: VIL-la; place: ma-NIL-a
 ih l ax jh = site: VIL-lage; act: PIL-lage
 ih l d r ax n = person: CHIL-dren+
-ih l er = person: MILL-er KILL-er; thing: PIL-lar; beast: CAT-er-Pil-lar
+ih l er = person: MILL-er KILL-er; thing: PIL-lar; beast: Cat-er-Pil-lar
 ih l iy = odd: SIL-ly FRILL-y; bad: CHILL-y; thing: LIL-y; beast: FIL-ly; food: CHIL-i~; name: BIL-ly MIL-lie; place: CHIL-e
 ih l n ax s = trouble: ILL-ness; idea: STILL-ness~
 ih l ow = thing: PIL-low WIL-low; beast: Ar-ma-DIL-lo; act: BIL-low
@@ -446,7 +450,7 @@ ih z ax t = act: VIS-it; good: ex-QUIS-ite
 ih z er d = man: WIZ-ard; beast: LIZ-ard; trouble: BLIZ-zard; body: GIZ-zard
 ih z iy = bad: DIZ-zy; odd: BUS-y FIZZ-y FRIZZ-y; name: LIZ-zie
 ih z n ax s = idea: BUSI-ness
-ih zh ax n = idea: VI-sion de-CI-sion pre-CI-sion~; trouble: col-LI-sion; thing: TEL-e-Vi-sion
+ih zh ax n = idea: VI-sion de-CI-sion pre-CI-sion~; trouble: col-LI-sion; thing: Tel-e-Vi-sion
 iy ax = idea: i-DE-a; name: ma-RI-a; place: ko-RE-a; site: Piz-ze-RI-a
 iy ch er = person: TEACH-er PREACH-er; beast: CREA-ture; idea: FEA-ture
 iy d ax l = thing: NEE-dle; act: WHEE-dle
@@ -470,7 +474,7 @@ iy z ax l = beast: WEA-sel; thing: EA-sel DIE-sel~
 iy z ax n = idea: REA-son SEA-son; trouble: TREA-son~
 iy z er = thing: FREEZ-er; man: GEE-zer; name: CAE-sar
 iy z iy = good: EAS-y BREEZ-y; bad: QUEA-sy un-EAS-y WHEEZ-y; odd: CHEES-y
-ay ax n = beast: LI-on; thing: DAN-de-Li-on; name: BRI-an RY-an
+ay ax n = beast: LI-on; thing: Dan-de-Li-on; name: BRI-an RY-an
 ay ax n s = idea: SCI-ence~ de-FI-ance~; thing: ap-PLI-ance
 ay ax n t = person: GI-ant CLI-ent; odd: de-FI-ant
 ay ax t = idea: DI-et; trouble: RI-ot; odd: QUI-et; act: DI-et RI-ot
@@ -518,7 +522,7 @@ ow l ax n = done: STO-len; bad: SWOL-len
 ow l d er = body: SHOUL-der; thing: BOUL-der FOLD-er; odd: OLD-er; bad: COLD-er; good: BOLD-er; act: SMOL-der
 ow l jh er = person: SOL-dier
 ow l iy = how: SLOW-ly; good: HO-ly; food: Rav-i-O-li~ Gua-ca-MO-le~
-ow m ax = thing: di-PLO-ma; idea: a-RO-ma; trouble: CO-ma; place: O-kla-HO-ma ta-CO-ma
+ow m ax = thing: di-PLO-ma; idea: a-RO-ma; trouble: CO-ma; place: Ok-la-HO-ma ta-CO-ma
 ow m ax n t = idea: MO-ment
 ow n ax = place: Ar-i-ZO-na ve-RO-na Bar-ce-LO-na; name: MO-na fi-O-na
 ow n er = person: OWN-er LON-er
@@ -543,6 +547,7 @@ oy z iy = bad: NOIS-y; place: BOI-se
 aw d er = thing: POW-der~; food: CHOW-der~; how: LOUD-er; good: PROUD-er
 aw d l iy = how: LOUD-ly PROUD-ly
 aw er = thing: FLOW-er; site: TOW-er SHOW-er; idea: POW-er
+aw n d l iy = how: SOUND-ly pro-FOUND-ly
 aw n t ax n = site: MOUN-tain; thing: FOUN-tain
 aw n t er = thing: COUNT-er; handle: en-COUN-ter
 aw z ax n d = other: THOU-sand
@@ -603,6 +608,7 @@ ah m t ay m z = other: Some-times
 ah m w ah n = other: Some-one
 ah m w eh r = other: Some-where
 ah n ax l = site: TUN-nel; thing: FUN-nel
+ah n ax ng = odd: CUN-ning; good: STUN-ning
 ah n er = person: RUN-ner GUN-ner
 ah n jh ax n = site: DUN-geon
 ah n t er = person: HUNT-er; odd: BLUNT-er

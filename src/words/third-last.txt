@@ -1,7 +1,9 @@
 # Words whose rhymes have three syllables.
+ae b er ax t = odd: e-LAB-o-rate
 ae f r ax k ax = place: AF-ri-ca
 ae k ch ax l iy = other: AC-tual-ly
 ae k s ax d ax n t = trouble: AC-ci-dent
+ae k t ax k ax l = good: PRAC-ti-cal TAC-ti-cal
 ae m ax l iy = person: FAM-i-ly; how: CLAM-mi-ly
 ae n ax d ax = place: CAN-a-da
 ae n ax m ax l = beast: AN-i-mal
@@ -9,9 +11,11 @@ ae n ax t iy = idea: SAN-i-ty~ hu-MAN-i-ty~; trouble: VAN-i-ty~ in-SAN-i-ty~
 ae p ax l iy = how: HAP-pi-ly un-HAP-pi-ly SNAP-pi-ly
 ae t er iy = thing: BAT-ter-y; idea: FLAT-ter-y~
 ae v ax t iy = idea: GRAV-i-ty~; trouble: CAV-i-ty de-PRAV-i-ty~
+aa b v iy ax s = odd: OB-vi-ous
 aa k ax l ax t = food: CHOC-o-late~
 aa l ax jh iy = idea: a-POL-o-gy bi-OL-o-gy~ ge-OL-o-gy~ as-TROL-o-gy~
 aa l ax m l iy = how: SOL-emn-ly
+aa r k ax b l iy = other: re-MARK-a-bly
 aa s ax b ax l = odd: POS-si-ble im-POS-si-ble
 aa s ax t iy = idea: ve-LOC-i-ty Cu-ri-OS-i-ty~; trouble: mon-STROS-i-ty
 aa s p ax t ax l = site: HOS-pi-tal
@@ -21,10 +25,13 @@ ao r ax b l iy = how: HOR-ri-bly a-DOR-a-bly
 ao r ax d ax = place: FLOR-i-da
 ao r iy ax s = good: GLO-ri-ous vic-TO-ri-ous; bad: no-TO-ri-ous
 ao r iy ax = name: GLO-ri-a vic-TO-ri-a; place: pe-O-ri-a pre-TO-ri-a; idea: eu-PHO-ri-a~
+ao r m ax s l iy = how: e-NOR-mous-ly
 ao t f ax l iy = how: THOUGHT-ful-ly
 ey n iy ax = place: ro-MA-ni-a al-BA-ni-a tas-MA-ni-a Penn-syl-VA-ni-a; trouble: MA-ni-a
+eh d ax l iy = how: STEAD-i-ly READ-i-ly
 eh d ax s ax n = thing: MED-i-cine~
 eh d f ax l iy = how: DREAD-ful-ly
+eh k s ax l ax n t = good: EX-cel-lent
 eh l ax f ax n t = beast: EL-e-phant
 eh l ax g ax n t = good: EL-e-gant; bad: in-EL-e-gant
 eh l d er l iy = odd: EL-der-ly
@@ -45,6 +52,7 @@ ih k y ax l ax s = odd: ri-DIC-u-lous me-TIC-u-lous
 ih k y ax l er = odd: par-TIC-u-lar Per-pen-DIC-u-lar
 ih m er ax k = idea: LIM-er-ick
 ih n ax s t er = person: MIN-is-ter; bad: SIN-is-ter
+ih p er iy = odd: SLIP-per-y; thing: FRIP-per-y
 ih r f ax l iy = how: CHEER-ful-ly TEAR-ful-ly FEAR-ful-ly
 ih r iy ax s = odd: SE-ri-ous mys-TE-ri-ous; bad: de-LIR-i-ous
 ih s f ax l iy = how: BLISS-ful-ly
