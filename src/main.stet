@@ -1,8 +1,10 @@
 // Wanted, a Fifth Line: a partner who finishes limericks.
 import io
 import random
+import ./audition
 import ./dictionary { Dictionary }
 import ./poem { Poem }
+import ./taste
 import ./writer
 
 fn main() -> u8 {
@@ -10,7 +12,8 @@ fn main() -> u8 {
   lines = input.utf8_lossy().lines().map(line => "{line}")
   poem = Poem.read(lines, Dictionary()) else return io.report(1, "fifth-line: expected four lines")
   var rng = random.new(1)
-  for draft in writer.write_drafts(poem, Dictionary(), edit rng).sorted_by(draft => -draft.merit) {
+  drafts = writer.write_drafts(poem, Dictionary(), edit rng)
+  for draft in audition.line_up(drafts, taste.running_order([], edit rng), []) {
     Console.print(draft.ending.text)
   }
 

@@ -1,0 +1,39 @@
+// What the winners so far say about the sort of ending to offer next.
+import random { Rng }
+import ./style { Style }
+
+// Only the latest winners count, so that a change of heart soon shows.
+pub const remembered_wins = 8
+
+pub fn recent_wins(winners: [Style], style: Style) -> Int {
+  winners.last_items(remembered_wins).count(winner => winner == style)
+}
+
+// The style that has won most often of late. Of two that tie, it's the one that won last.
+pub fn favorite(winners: [Style]) -> Style? {
+  claim (result is none) == winners.is_empty()
+  claim if result is some(best) {
+    every style: Style { recent_wins(winners, style) <= recent_wins(winners, best) }
+  }
+
+  var best = try winners.last()
+  for style in reverse winners.last_items(remembered_wins) {
+    if recent_wins(winners, style) > recent_wins(winners, best) { best = style }
+  }
+
+  best
+}
+
+// The order in which the styles are called. The favorite is first, and the rest are drawn by lot,
+// with more tickets for each win, so that no style is shut out for good.
+pub fn running_order(winners: [Style], edit rng: Rng) -> List<Style> {
+  claim if favorite(winners) is some(best) { result.first() == best }
+
+  var tickets = Style.all.flat_map(style => List.filled(1 + 3 * recent_wins(winners, style), style))
+  rng.shuffle(edit tickets)
+
+  var order = List<Style>()
+  if favorite(winners) is some(best) { order.push(best) }
+  for style in tickets { order.push_unique(style) }
+  order
+}
