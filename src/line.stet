@@ -2,7 +2,7 @@
 import unicode
 import ./dictionary { Dictionary }
 import ./guess
-import ./word { Rhyme, Stress, Word, is_small }
+import ./word { Rhyme, Stress, Word, capitalized, is_small }
 
 pub data Token { spelling: Text, is_capitalized: Bool, follows_pause: Bool }
 
@@ -110,4 +110,11 @@ pub fn Line.rhymes_with(self, other: Line) -> Bool {
 
 pub fn Line.stresses(self) -> List<Stress> {
   @words.flat_map(word => word.syllables.map(syllable => syllable.stress))
+}
+
+// The rhyme word with any pronoun that leans on it, and with its capital if it was typed with one.
+pub fn Line.rhyme_words(self) -> Text {
+  @tokens[@rhyme_at..]
+    .map(token => if token.is_capitalized { capitalized(token.spelling) } else { token.spelling })
+    .join(" ")
 }

@@ -4,4 +4,4 @@ set -eu
 
 printf '%s\n' 'There was an old man from Peru' 'Who dreamed he was eating his shoe' \
   'He awoke in the night' 'With a terrible fright' | "$PROGRAM" > out
-[ "$(wc -l < out)" = 3 ]
+grep -q 'there WAS an old MAN from peRU' out
