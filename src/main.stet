@@ -1,23 +1,32 @@
 // Wanted, a Fifth Line: a partner who finishes limericks.
+import cli
 import io
-import random
-import ./audition
-import ./dictionary { Dictionary }
-import ./poem { Poem }
-import ./reading
-import ./taste
-import ./writer
+import ./partner
+import ./session { Interruption, Session, say }
+
+// Reads the first four lines of a limerick, and auditions endings for it.
+data Options {
+  seed: Int?,  // repeat the same auditions each time
+}
+
+Options is cli.Cli { seed as "--seed N" }
+
+fn converse(edit session: Session) {
+  say("Wanted, a Fifth Line. Type /help for the commands.")
+  loop {
+    Console.print("")
+    partner.finish_poem(edit session) catch Interruption(interruption) {
+      match interruption {
+        :quit => return
+        :new_poem => {}
+      }
+    }
+  }
+}
 
 fn main() -> u8 {
-  input = io.read_stdin() catch e { return io.report(2, "fifth-line: {e}") }
-  lines = input.utf8_lossy().lines().map(line => "{line}")
-  poem = Poem.read(lines, Dictionary()) else return io.report(1, "fifth-line: expected four lines")
-  Console.print(reading.report(poem))
-  var rng = random.new(1)
-  drafts = writer.write_drafts(poem, Dictionary(), edit rng)
-  for draft in audition.line_up(drafts, taste.running_order([], edit rng), []) {
-    Console.print(draft.ending.text)
-  }
-
+  options = cli.read<Options>("fifth-line") catch e { return cli.report(e) }
+  var session = Session(options.seed else Random.below(Int.max_value()))
+  converse(edit session) catch e { return io.report(2, "fifth-line: {e}") }
   0
 }

@@ -36,8 +36,9 @@ pub fn Poem.read(texts: [Text], dictionary: Dictionary) -> Poem? {
   }
 }
 
-pub fn Poem.mentions(self, stem: Str) -> Bool {
-  @lines.any(line => line.words.any(word => word.stem == stem))
+// Whether the poem has this word, in any of its forms.
+pub fn Poem.mentions(self, word: Word) -> Bool {
+  @lines.any(line => line.words.any(own => own.spelling == word.spelling or own.stem == word.stem))
 }
 
 fn Poem.thread_named_by(self, word: Word) -> Thread? {

@@ -19,5 +19,15 @@ pub fn wrapped(text: Str, indent: Size = 0) -> Text {
   rows.map(row => " ".repeat(indent) + row).join("\n")
 }
 
+// Sets a limerick out with its short lines indented.
+pub fn verse(lines: [Text]) -> Text {
+  var rows = List<Text>()
+  for number, line in lines {
+    rows.push(if number is 2 | 3 { "      {line}" } else { "    {line}" })
+  }
+
+  rows.join("\n")
+}
+
 expect listed([]) == "" and listed(["a"]) == "a" and listed(["a", "b", "c"]) == "a, b and c"
 expect wrapped("ab ".repeat(26), 2) == "  {"ab ".repeat(24)}ab\n  ab"

@@ -37,3 +37,13 @@ pub fn running_order(winners: [Style], edit rng: Rng) -> List<Style> {
   for style in tickets { order.push_unique(style) }
   order
 }
+
+pub fn describe(winners: [Style]) -> Text {
+  best =
+    favorite(winners) else return "Nobody has won yet, so every sort of ending has the same chance."
+  scores = Style.all
+    .filter(style => recent_wins(winners, style) > 0)
+    .sorted_by(style => -recent_wins(winners, style))
+    .map(style => "{style.name} {recent_wins(winners, style)}")
+  "Recent wins: {scores.join(", ")}. Next time {best.speaker} goes first."
+}

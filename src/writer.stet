@@ -1,6 +1,7 @@
 // Writes endings by filling the patterns. It only proposes: the judge decides what may be offered.
 import random { Rng }
 import ./beat { clashes, scan }
+import ./criticism { padding }
 import ./dictionary { Dictionary }
 import ./judge { Ending, settles_all_three }
 import ./pattern { Form, Part, Pattern, patterns }
@@ -37,6 +38,17 @@ data Stock {
   rhymers: List<Rhymer>,
 }
 
+fn rhymers_for(poem: Poem, hero: Pronoun?, dictionary: Dictionary) -> List<Rhymer> {
+  first = poem.lines[0]
+  rhyme = first.rhyme else return []
+  rhymers(rhyme, hero?.possessive, dictionary)
+    .filter(found => found.phrase.about != first.words[first.rhyme_at].stem)
+}
+
+pub fn has_rhymes(poem: Poem, dictionary: Dictionary) -> Bool {
+  not rhymers_for(poem, none, dictionary).is_empty()
+}
+
 fn gather(poem: Poem, dictionary: Dictionary, edit rng: Rng) -> Stock? {
   rhyme = try poem.lines[0].rhyme
   hero = poem.hanging.filter_map(thread => thread.pronoun).first()
@@ -52,9 +64,7 @@ fn gather(poem: Poem, dictionary: Dictionary, edit rng: Rng) -> Stock? {
     }
   }
 
-  var found = rhymers(rhyme, hero?.possessive, dictionary)
-  found.retain(rhymer => rhymer.phrase.about != poem.lines[0].words[poem.lines[0].rhyme_at].stem)
-  Stock { rhyme, hero, cast, victims, rhymers: found }
+  Stock { rhyme, hero, cast, victims, rhymers: rhymers_for(poem, hero, dictionary) }
 }
 
 fn Stock.threads_for(self, roles: [Role], is_indefinite: Bool, pattern: Pattern) -> List<Phrase> {
@@ -168,9 +178,7 @@ fn merit(ending: Ending, pattern: Pattern, poem: Poem) -> Int {
   if pattern.needs is not none { points += 5 }
   if pattern.parts.last() is some(:choice(_) | :thread(_, _)) { points += 4 }
   if pattern.is_last_resort { points -= 20 }
-  points -= ending.line.words.count(
-    word => word.stem is "old" | "poor" and not poem.mentions(word.stem)
-  )
+  if padding(ending, poem) is not none { points -= 1 }
   if found.lead_in() == scan(poem.lines[1], 3).lead_in() { points += 1 }
 
   // "Tonight" is a poor rhyme for "night", and the second line's word is a lazy one.

@@ -1,0 +1,85 @@
+// Finds what one ending can truthfully hold against another.
+import ./beat { scan }
+import ./judge { Ending, picks_up }
+import ./poem { Poem }
+import ./threads { Thread }
+
+pub type Fault =
+  | drops(Thread)         // It leaves out a thread that the critic ties up.
+  | borrows(word: Text)   // It ends on the second line's rhyme word.
+  | drags_in(word: Text)  // It ends on a noun that the poem never had.
+  | pads(word: Text)      // It adds an adjective only to fill the beat.
+  | swallows(word: Text)  // A word that wants the beat doesn't get it.
+
+spec fn has_word(ending: Ending, spelling: Str) -> Bool {
+  any word in ending.line.words { word.spelling == spelling }
+}
+
+spec fn is_absent(poem: Poem, spelling: Str) -> Bool {
+  every line in poem.lines {
+    every word in line.words { word.spelling != spelling }
+  }
+}
+
+pub spec fn is_fair(fault: Fault, critic: Ending, rival: Ending, poem: Poem) -> Bool {
+  match fault {
+    :drops(thread) =>
+      poem.hanging.has(thread) and picks_up(critic, thread) and not picks_up(rival, thread)
+    :borrows(word) => rival.line.rhyme_word() == word and poem.lines[1].rhyme_word() == word
+    :drags_in(word) | :pads(word) => has_word(rival, word) and is_absent(poem, word)
+    :swallows(word) => scan(rival.line, 3).crowded.has(word)
+  }
+}
+
+fn borrowed(ending: Ending, poem: Poem) -> Text? {
+  word = ending.line.rhyme_word()
+  if word == poem.lines[1].rhyme_word() { word } else { none }
+}
+
+fn stranger(ending: Ending, poem: Poem) -> Text? {
+  claim if result is some(word) { has_word(ending, word) and is_absent(poem, word) }
+
+  word = ending.line.words[ending.line.rhyme_at]
+  is_a_stranger = word.role.is_noun
+    and word.role is not (:idea | :trouble)
+    and word.suffix is :bare | :s
+    and not poem.mentions(word)
+    and not poem.hanging.any(thread => thread.is_picked_up_by(word))
+  if is_a_stranger { word.spelling } else { none }
+}
+
+pub fn padding(ending: Ending, poem: Poem) -> Text? {
+  claim if result is some(word) { has_word(ending, word) and is_absent(poem, word) }
+
+  ending.line.words.first_where(
+    word => word.spelling is "old" | "poor" and not poem.mentions(word)
+  )?.spelling
+}
+
+// The gravest come first. A critic doesn't mention a fault that it shares.
+pub fn faults(critic: Ending, rival: Ending, poem: Poem) -> List<Fault> {
+  claim every fault in result { is_fair(fault, critic, rival, poem) }
+
+  var found = List<Fault>()
+  for thread in poem.hanging {
+    if critic.ties_up(thread) and not rival.ties_up(thread) { found.push(:drops(thread)) }
+  }
+
+  if borrowed(critic, poem) is none and borrowed(rival, poem) is some(word) {
+    found.push(:borrows(word))
+  }
+
+  if stranger(critic, poem) is none and stranger(rival, poem) is some(word) {
+    found.push(:drags_in(word))
+  }
+
+  if padding(critic, poem) is none and padding(rival, poem) is some(word) {
+    found.push(:pads(word))
+  }
+
+  if scan(critic.line, 3).crowded.is_empty() and scan(rival.line, 3).crowded.first() is some(word) {
+    found.push(:swallows(word))
+  }
+
+  found
+}

@@ -1,0 +1,88 @@
+// The usual way round: the player writes four lines, and the program auditions endings.
+import ./audition { line_up }
+import ./judge
+import ./line { tokenize }
+import ./poem { Poem }
+import ./prose { quoted, verse }
+import ./reading
+import ./session { Session, say, show }
+import ./speech
+import ./taste { running_order }
+import ./writer { Draft, has_rhymes, write_drafts }
+
+fn hear_four_lines(edit session: Session) -> List<Text> {
+  var texts = List<Text>()
+  while texts.size < 4 {
+    typed = session.listen()
+    if tokenize(typed).is_empty() {
+      say("That has no words in it. What's line {texts.size + 1}?")
+    } else {
+      texts.push(typed)
+    }
+  }
+
+  texts
+}
+
+fn excuse(poem: Poem, session: Session, heard: [Draft]) -> Text {
+  word = quoted(poem.lines[0].rhyme_words())
+  if not heard.is_empty() { return "Nobody else has turned up." }
+  if poem.lines[0].rhyme is none {
+    return "I can't offer an ending until I know what {word} sounds like."
+  }
+
+  if not has_rhymes(poem, session.dictionary) {
+    return "Nothing in my dictionary rhymes with {word}."
+  }
+
+  "I can't find a person, an object or a trouble here that I can fit into a line."
+}
+
+// Presents endings that haven't been heard yet, and returns them.
+fn hold_audition(edit session: Session, poem: Poem, heard: [Draft]) -> List<Draft> {
+  // Nothing is presented unless it rhymes, scans and picks something up.
+  claim before speech.present(candidates, read, _) {
+    every candidate in candidates { judge.settles_all_three(candidate.ending, read) }
+  }
+
+  drafts = write_drafts(poem, session.dictionary, edit session.rng)
+  candidates = line_up(drafts, running_order(session.winners, edit session.rng), heard)
+  if candidates.is_empty() {
+    say(excuse(poem, session, heard))
+  } else {
+    show(speech.present(candidates, poem, edit session.rng))
+  }
+
+  candidates
+}
+
+fn question(candidates: [Draft]) -> Text {
+  if candidates.is_empty() { return `Type "more" to try again, or "none".` }
+  `Who gets the part? Type a number, "more" to hear others, or "none".`
+}
+
+pub fn finish_poem(edit session: Session) {
+  say("Type the first four lines of a limerick.")
+  texts = hear_four_lines(edit session)
+  poem = Poem.read(texts, session.dictionary) else panic("each of the four lines has a word")
+  show("\n{reading.report(poem)}")
+
+  var candidates = hold_audition(edit session, poem, [])
+  var heard = copy candidates
+  loop {
+    say(question(candidates))
+    answer = session.listen()
+    if answer.to_int() is some(number) and 1 <= number <= candidates.size {
+      winner = candidates[number - 1]
+      show("\n{verse(texts + [winner.ending.text])}")
+      return session.record_win(winner.style)
+    }
+
+    if answer.lower_ascii() == "none" { return say("They file out, muttering.") }
+    if answer.lower_ascii() == "more" {
+      newcomers = hold_audition(edit session, poem, heard)
+      heard.extend(newcomers)
+      if not newcomers.is_empty() { candidates = newcomers }
+    }
+  }
+}

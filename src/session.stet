@@ -1,0 +1,60 @@
+// The conversation's state, and the reading of the player's lines and commands.
+import io
+import printf
+import random { Rng }
+import ./dictionary { Dictionary }
+import ./prose { wrapped }
+import ./style { Style }
+import ./taste
+
+// A command that abandons whatever is being asked.
+pub type Interruption = quit | new_poem
+
+pub type Session {
+  input: io.Reader,
+  pub rng: Rng,
+  pub readonly dictionary: Dictionary = Dictionary(),
+  pub readonly winners: List<Style> = [],
+}
+
+pub fn Session.new(seed: Int) -> Session { Session { input: io.stdin(), rng: random.new(seed) } }
+
+const help = """
+  /new          start another poem
+  /taste        see which sorts of ending have been winning
+  /quit         leave
+  """
+
+pub fn say(paragraph: Str) { Console.print(wrapped(paragraph)) }
+
+// Prints something that's already laid out, and a blank line.
+pub fn show(block: Str) { Console.print("{block}\n") }
+
+// Returns the player's next line, which may be blank.
+fn Session.read_line(edit self) -> Text {
+  bytes = @input.read_line() else fail Interruption.quit
+  printf.replace_control_chars(bytes.utf8_lossy().replace("\t", " ").trim())
+}
+
+// Returns the next line that isn't blank or a command, and obeys any commands before it.
+pub fn Session.listen(edit self) -> Text {
+  loop {
+    typed = @read_line()
+    match typed.lower_ascii() {
+      "" => {}
+      "/quit" => fail Interruption.quit
+      "/new" => fail Interruption.new_poem
+      "/taste" => say(taste.describe(@winners))
+      "/help" => Console.print(help)
+      else => {
+        if not typed.starts_with("/") { return typed }
+        Console.print("The commands are:\n{help}")
+      }
+    }
+  }
+}
+
+pub fn Session.record_win(edit self, style: Style) {
+  @winners.push(style)
+  say(taste.describe(@winners))
+}

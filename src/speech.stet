@@ -1,0 +1,106 @@
+// What the endings say for themselves, and about each other.
+import random { Rng }
+import ./criticism { Fault, faults }
+import ./judge { Ending }
+import ./poem { Poem }
+import ./prose { listed, quoted, wrapped }
+import ./style { Style }
+import ./threads { Thread }
+import ./word { capitalized }
+import ./writer { Draft }
+
+// In each of these tables, a bar separates the things that may be said.
+table greetings(style: Style) -> Str {
+  :happy    => "Chin up!|It all works out.|Good news, everyone.|Nobody need get hurt."
+  :grim     => "It was always going to end like this.|My condolences.|I brought a spade.|Hats off, please."
+  :absurd   => "It's the only logical outcome.|I came in through the teapot.|Obviously.|Stay with me."
+  :moral    => "Let this be a lesson.|Sit up straight.|I did warn you.|Someone has to say it."
+  :twist    => "You never saw me coming.|Nothing is as it seems.|Look again.|Gather in the library."
+  :romantic => "Love finds a way.|I felt the spark in line 1.|Be still, my heart.|Save the date."
+}
+
+// What's said of a rival's style, when there's nothing else to hold against it.
+table sneers(style: Style) -> Str {
+  :happy    => "is so cheerful that my teeth ache|thinks everything can be fixed|has never known suffering"
+  :grim     => "should not be let near a birthday card|smells of lilies|enjoys funerals too much"
+  :absurd   => "has been at the cheese again|should lie down in a dark room|couldn't find sense with a map"
+  :moral    => "is a sermon in a party hat|wags its finger in time|was never invited anywhere twice"
+  :twist    => "has read too many thrillers|is less surprising than it thinks|would betray its own mother"
+  :romantic => "would marry off a doorknob|is dripping syrup on the floor|has confetti for brains"
+}
+
+fn complaints(fault: Fault) -> Text {
+  match fault {
+    :drops(thread) => {
+      label = thread.label()
+      "never mentions {label}|walks straight past {label}|has not a word for {label}|forgets all about {label}"
+    }
+    :borrows(word) => "pinched {quoted(word)} from line 2|is wearing line 2's {quoted(word)}"
+    :drags_in(word) =>
+      "drags in {quoted(word)} from nowhere|smuggled in {quoted(word)} just for the rhyme"
+    :pads(word) => "stuffs in {quoted(word)} to fill out the beat|is padded with {quoted(word)}"
+    :swallows(word) =>
+      "has to mumble {quoted(word)} to keep time|rushes past {quoted(word)} to catch the beat"
+  }
+}
+
+fn one_of(choices: Str, edit rng: Rng) -> Text {
+  rng.choice(choices.split('|').list()) else panic("there's something to say")
+}
+
+// Says which word does the tying, if it isn't the poem's own.
+fn describe_tie(thread: Thread, ending: Ending) -> Text {
+  words = ending.line.words.filter(word => thread.is_picked_up_by(word))
+  is_by_name = words.any(word => word.stem == thread.noun?.stem or word.spelling == thread.said)
+  if not is_by_name and words.first() is some(word) {
+    "{thread.label()} (with {quoted(word.shown())})"
+  } else if thread.trouble is not none and thread.noun?.spelling != thread.said {
+    "{thread.label()} ({quoted(thread.said)}, line {thread.line + 1})"
+  } else {
+    thread.label()
+  }
+}
+
+pub fn describe_ties(ending: Ending, poem: Poem) -> Text {
+  listed(ending.ties(poem).map(thread => describe_tie(thread, ending)))
+}
+
+// A point that hasn't been made yet goes before one that has, and a sneer stands in for a repeat.
+fn criticize(
+  critic: Draft,
+  rival: Draft,
+  poem: Poem,
+  edit made: List<Fault>,
+  edit rng: Rng,
+) -> Text {
+  fault = faults(critic.ending, rival.ending, poem).first_where(fault => not made.has(fault))
+    else return one_of(sneers(rival.style), edit rng)
+  made.push(fault)
+  one_of(complaints(fault), edit rng)
+}
+
+// Each candidate gives its line, says what it ties up and criticizes every rival.
+pub fn present(candidates: [Draft], poem: Poem, edit rng: Rng) -> Text {
+  var speeches = List<Text>(), made = List<Fault>()
+  for seat, candidate in candidates {
+    ending = candidate.ending
+    var sentences: List<Text> = [
+      "{capitalized(candidate.style.speaker)}:",
+      one_of(greetings(candidate.style), edit rng),
+      "I tie up {describe_ties(ending, poem)}, and I answer {quoted(poem.lines[0].rhyme_words())} with {quoted(ending.line.rhyme_words())}.",
+    ]
+
+    for other_seat, rival in candidates {
+      if other_seat == seat { continue }
+      sentences.push(
+        "No.\u{a0}{other_seat + 1} {criticize(candidate, rival, poem, edit made, edit rng)}."
+      )
+    }
+
+    speeches.push(
+      "{seat + 1}. {ending.text}\n{wrapped(sentences.join(" "), 5).replace("\u{a0}", " ")}"
+    )
+  }
+
+  speeches.join("\n\n")
+}

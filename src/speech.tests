@@ -1,0 +1,44 @@
+import ./dictionary { Dictionary }
+import ./samples { peru }
+
+fn draft(style: Style, text: Str) -> Draft {
+  ending = Ending.read(text, samples.poem(peru), Dictionary()) else panic("the ending has words")
+  Draft { ending, style, pattern: 0, merit: 0 }
+}
+
+fn faults_of(rival: Str, critic: Str) -> List<Fault> {
+  faults(draft(:grim, critic).ending, draft(:grim, rival).ending, samples.poem(peru))
+}
+
+test "each kind of fault is found" {
+  plain = "And he found it was perfectly true"
+  expect faults_of("And the fright was entirely new", plain) is [:drops(Thread { said: "man", .. })]
+  expect faults_of("So he went off to bed with his shoe", plain) == [:borrows("shoe")]
+  expect faults_of("So he went for a ride on a gnu", plain) == [:drags_in("gnu")]
+  expect faults_of("And he found the poor tale was quite true", plain).has(:pads("poor"))
+  expect faults_of("And he found the whole thing was quite true", plain) == [:swallows("whole")]
+}
+
+test "a critic doesn't mention a fault that it shares" {
+  expect faults_of("So he went for a ride on a gnu", "So he went for a swim in a stew") == []
+}
+
+test "each candidate says what it ties up, and has a word about every rival" {
+  var rng = random.new(1)
+  candidates = [
+    draft(:happy, "And the fright was entirely new."),
+    draft(:absurd, "So he went for a ride on a gnu."),
+    draft(:grim, "And that was the end of his shoe."),
+  ]
+  speeches = present(candidates, samples.poem(peru), edit rng)
+    .split_text("\n\n")
+    .map(speech => speech.words().list().join(" "))
+  expect speeches[0].starts_with("1. And the fright was entirely new. The Optimist:")
+  expect speeches[0].contains(`I tie up the fright, and I answer "Peru" with "new".`)
+  expect speeches[1].contains(`I tie up the man (with "he"),`)
+  for seat, speech in speeches {
+    for rival in 0..3 {
+      expect speech.contains("No. {rival + 1} ") == (rival != seat)
+    }
+  }
+}
