@@ -1,15 +1,27 @@
 // Wanted, a Fifth Line: a partner who finishes limericks.
 import cli
 import io
+import ./notebook { Shelf, usual_shelf }
 import ./partner
 import ./session { Interruption, Session, say }
 
 // Reads the first four lines of a limerick, and auditions endings for it.
 data Options {
-  seed: Int?,  // repeat the same auditions each time
+  notebook: cli.File?,  // where to keep the winners and the words that you teach
+  seed: Int?,           // repeat the same auditions each time
 }
 
-Options is cli.Cli { seed as "--seed N" }
+Options is cli.Cli { notebook as "--notebook FILE", seed as "--seed N" }
+
+fn start(options: Options) -> Session {
+  shelf = if options.notebook is some(named) {
+    Shelf { file: named.path(), folder: none }
+  } else {
+    usual_shelf()
+  }
+
+  Session(shelf, options.seed else Random.below(Int.max_value()))
+}
 
 fn converse(edit session: Session) {
   say("Wanted, a Fifth Line. Type /help for the commands.")
@@ -26,7 +38,10 @@ fn converse(edit session: Session) {
 
 fn main() -> u8 {
   options = cli.read<Options>("fifth-line") catch e { return cli.report(e) }
-  var session = Session(options.seed else Random.below(Int.max_value()))
+  var session = start(options) catch e {
+    return io.report(2, "fifth-line: can't open the notebook: {e}")
+  }
+
   converse(edit session) catch e { return io.report(2, "fifth-line: {e}") }
-  0
+  if session.has_lost_a_change { 1 } else { 0 }
 }

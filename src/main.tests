@@ -1,8 +1,14 @@
 // These tests run the real main on a simulated machine.
-import server/scenarios { run_command }
+import json
+import server/scenarios {
+  becomes_true, check_all_or_nothing, read_file, run_command, start_command, write_file,
+}
+import ./notebook { Notebook }
 import ./samples { peru }
 
-fn with_tool(scene: fn()) { scenarios.run(main, autostart: false, scene) }
+fn with_tool(scene: fn()) {
+  scenarios.run(main, autostart: false, settings: ["HOME=/home/ann"], scene)
+}
 
 // Types these lines, with a slash between them and "!" for a command's slash. Returns the output.
 fn play(typed: Str, arguments: Str = "--seed 1") -> Text {
@@ -66,5 +72,56 @@ test "it can be left or restarted at any point" with scenarios {
     expect not play("one/two/!quit/{peru}").contains("The beat")
     expect play("one/two/!new/{peru}").contains("there WAS an old MAN from peRU")
     expect run_command("--seed x").exit_code == 2
+  })
+}
+
+test "the winner's style goes first in the next run too" with scenarios {
+  with_tool(() => {
+    winner = speakers(play("{peru}/3"), 3)[0]
+    expect speakers(play(peru, "--seed {each(2..5)}"), 1) == [winner]
+    expect read_file("/home/ann/.local/state/fifth-line/notebook.json") is not none
+    expect play("/!taste", "--notebook other").contains("Nobody has won yet")
+  })
+}
+
+test "a damaged notebook is refused and left alone" with scenarios {
+  with_tool(() => {
+    damaged = each("", `{"winners":["grim"`, `{"winners":["wistful"]}`, `{"later":1}`)
+    write_file("book", damaged)
+    result = run_command("--notebook book", input: "{peru.replace("/", "\n")}\n1\n")
+    expect result.exit_code == 2
+      and result.stdout == ""
+      and result.stderr.contains("can't open the notebook")
+    expect read_file("book") == damaged
+  })
+}
+
+test "a win that can't be saved is reported, and still counts for the session" with scenarios {
+  with_tool(() => {
+    result = run_command("--notebook nowhere/book", input: "{peru.replace("/", "\n")}\n1\n")
+    expect result.exit_code == 1 and result.stderr.contains("couldn't save")
+    expect result.stdout.contains("Recent wins")
+  })
+}
+
+test "sessions that run at once keep each other's winners" with scenarios {
+  with_tool(() => {
+    players = [1, 2, 3].map(seed => start_command("--notebook book --seed {seed}"))
+    for player in players { player.type_text("{peru.replace("/", "\n")}\n") }
+    expect becomes_true(
+      10s,
+      () => players.all(player => player.stdout().contains("Who gets the part?")),
+    )
+    for player in players { player.type_text("1\n/quit\n") }
+    for player in players { expect player.wait_for_exit(1m) == 0 }
+    saved = read_file("book") else panic("the notebook was saved")
+    expect json.decode<Notebook>(saved).winners.size == 3
+  })
+}
+
+test "whatever fails, the notebook is the old one or the new one" with scenarios {
+  with_tool(() => {
+    write_file("book", `{"winners":["grim"]}`)
+    check_all_or_nothing("--notebook book --seed 1", input: "A man from Nantucket\na\nb\nc\n1\n")
   })
 }

@@ -46,7 +46,7 @@ fn hold_audition(edit session: Session, poem: Poem, heard: [Draft]) -> List<Draf
   }
 
   drafts = write_drafts(poem, session.dictionary, edit session.rng)
-  candidates = line_up(drafts, running_order(session.winners, edit session.rng), heard)
+  candidates = line_up(drafts, running_order(session.notebook.winners, edit session.rng), heard)
   if candidates.is_empty() {
     say(excuse(poem, session, heard))
   } else {

@@ -3,6 +3,7 @@ import io
 import printf
 import random { Rng }
 import ./dictionary { Dictionary }
+import ./notebook { Change, Notebook, Shelf }
 import ./prose { wrapped }
 import ./style { Style }
 import ./taste
@@ -14,10 +15,14 @@ pub type Session {
   input: io.Reader,
   pub rng: Rng,
   pub readonly dictionary: Dictionary = Dictionary(),
-  pub readonly winners: List<Style> = [],
+  pub readonly notebook: Notebook,
+  shelf: Shelf,
+  pub readonly has_lost_a_change: Bool = false,
 }
 
-pub fn Session.new(seed: Int) -> Session { Session { input: io.stdin(), rng: random.new(seed) } }
+pub fn Session.new(shelf: Shelf, seed: Int) -> Session {
+  Session { input: io.stdin(), rng: random.new(seed), notebook: shelf.load(), shelf }
+}
 
 const help = """
   /new          start another poem
@@ -44,7 +49,7 @@ pub fn Session.listen(edit self) -> Text {
       "" => {}
       "/quit" => fail Interruption.quit
       "/new" => fail Interruption.new_poem
-      "/taste" => say(taste.describe(@winners))
+      "/taste" => say(taste.describe(@notebook.winners))
       "/help" => Console.print(help)
       else => {
         if not typed.starts_with("/") { return typed }
@@ -54,7 +59,16 @@ pub fn Session.listen(edit self) -> Text {
   }
 }
 
+// A change that can't be saved still holds for the rest of this session.
+fn Session.keep(edit self, change: Change) {
+  @notebook.apply(change)
+  @shelf.save(change) catch e {
+    Log.line("fifth-line: couldn't save that to the notebook: {e}")
+    @has_lost_a_change = true
+  }
+}
+
 pub fn Session.record_win(edit self, style: Style) {
-  @winners.push(style)
-  say(taste.describe(@winners))
+  @keep(:won(style))
+  say(taste.describe(@notebook.winners))
 }

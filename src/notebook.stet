@@ -1,0 +1,49 @@
+// What's kept from one run to the next.
+import io
+import json { Json }
+import settings
+import ./style { Style }
+
+pub data Notebook { winners: List<Style> = [] }
+pub Notebook is Json { is_saved = true }
+
+pub type Change = won(Style)
+
+pub fn Notebook.apply(edit self, change: Change) {
+  // No change loses a winner.
+  claim @winners == if change is :won(style) { old @winners + [style] } else { old @winners }
+
+  match change {
+    :won(style) => @winners.push(style)
+  }
+}
+
+// The folder is made when something is first saved. A file that the player names has none to make.
+pub data Shelf { file: Path, folder: Path? }
+
+pub fn usual_shelf() -> Shelf fails settings.Invalid {
+  folder = settings.path("XDG_STATE_HOME/fifth-line")
+    else settings.path("HOME/.local/state/fifth-line")
+    else fail settings.invalid("HOME", "it isn't set, so name a file with --notebook")
+  Shelf { file: "{folder}/notebook.json", folder }
+}
+
+pub fn Shelf.load(self) -> Notebook {
+  saved = io.read(@file) catch io.Error { reason: :missing, .. } { return Notebook {} }
+  json.decode_saved<Notebook>(saved)
+}
+
+// The change is made to what the file holds now, so that two sessions don't undo each other.
+pub fn Shelf.save(self, change: Change) {
+  if @folder is some(folder) { io.make_private_folders(folder) }
+  io.update(@file, saved => {
+    var notebook = if saved is some(contents) {
+      json.decode_saved<Notebook>(contents)
+    } else {
+      Notebook {}
+    }
+
+    notebook.apply(change)
+    concat([json.encode(notebook), "\n"])
+  })
+}
