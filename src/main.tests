@@ -61,7 +61,7 @@ test "a wrong answer is asked again, and blank lines are passed over" with scena
 
 test "it says why it has no ending" with scenarios {
   with_tool(() => {
-    expect play("A man ate an orange/a/b/c")
+    expect play("A man ate an orange/a/a/a")
       .contains(`Nothing in my dictionary rhymes with "orange".`)
     expect play("It is so very blue/and true/and/so").contains("I can't find a person")
   })
@@ -122,6 +122,56 @@ test "sessions that run at once keep each other's winners" with scenarios {
 test "whatever fails, the notebook is the old one or the new one" with scenarios {
   with_tool(() => {
     write_file("book", `{"winners":["grim"]}`)
-    check_all_or_nothing("--notebook book --seed 1", input: "A man from Nantucket\na\nb\nc\n1\n")
+    check_all_or_nothing("--notebook book --seed 1", input: "A man from Nantucket\na\na\na\n1\n")
+  })
+}
+
+const zambrar = "There was an old man from Zambrar/Who kept a small goat in a jar/It ate all his hats/And frightened the cats"
+
+test "an unknown rhyme word is asked about before anything is offered" with scenarios {
+  with_tool(() => {
+    expect play(zambrar).contains(`What does "zambrar" sound like?`)
+      and offered(play(zambrar), 1) == []
+    skipped = play("{zambrar}/skip")
+    expect offered(skipped, 1) == [] and skipped.contains("until I know what")
+  })
+}
+
+test "a taught word is used, remembered and can be forgotten" with scenarios {
+  with_tool(() => {
+    output = play("{zambrar}/{each("", "guitar", "zorp/car")}//")
+    expect output.contains("Noted: zamb-RAR.") and output.contains(`"Zambrar" rhymes with "jar"`)
+    expect offered(output, 3).size == 1
+    expect not play(zambrar).contains("sound like")
+    expect play("/!forget Zambrar/{zambrar}").contains("sound like")
+  })
+}
+
+test "every line's rhyme word is asked about, once" with scenarios {
+  with_tool(() => {
+    output = play("A cat in a hat/a zat/a zog/a zog/skip/skip")
+    expect output.count("I don't know the word") == 2 and offered(output, 1).size == 1
+  })
+}
+
+test "two words that rhyme only with each other are enough for an ending" with scenarios {
+  with_tool(() => {
+    output = play("A man who once lived in Glorvix/Was fond of a very old norvix/a/a/nothing//////")
+    expect offered(output, 1)[0].lower_ascii().contains("norvix")
+  })
+}
+
+test "a stress that can't rhyme as taught is asked for again" with scenarios {
+  with_tool(() => {
+    output = play("{zambrar}/car/ZAM-brar/zam-BRAR/pudding/place")
+    expect output.contains("it needs 0 syllables after the stress")
+      and output.contains("Noted: zam-BRAR.")
+  })
+}
+
+test "a rhyme can be taught when the dictionary has none" with scenarios {
+  with_tool(() => {
+    output = play("A man ate an orange/a/a/a/!teach Blorenge/orange/BLOR-enge/place/more")
+    expect offered(output, 1)[0].lower_ascii().contains("blorenge")
   })
 }

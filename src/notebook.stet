@@ -2,20 +2,44 @@
 import io
 import json { Json }
 import settings
+import ./dictionary { Dictionary }
+import ./lesson { Lesson }
 import ./style { Style }
 
-pub data Notebook { winners: List<Style> = [] }
+pub data Notebook { winners: List<Style> = [], lessons: List<Lesson> = [] }
 pub Notebook is Json { is_saved = true }
 
-pub type Change = won(Style)
+pub type Change = won(Style) | taught(Lesson) | forgot(spelling: Text)
+
+fn Change.spelling(self) -> Text? {
+  match self {
+    :won(_) => none
+    :taught(lesson) => lesson.spelling
+    :forgot(spelling) => spelling
+  }
+}
 
 pub fn Notebook.apply(edit self, change: Change) {
-  // No change loses a winner.
+  // No change loses a winner, or a lesson about any other word.
   claim @winners == if change is :won(style) { old @winners + [style] } else { old @winners }
+  claim every lesson in old @lessons {
+    @lessons.has(lesson) or change.spelling() == lesson.spelling
+  }
 
+  claim if change is :taught(lesson) { @lessons.has(lesson) }
+
+  if change.spelling() is some(spelling) { @lessons.retain(lesson => lesson.spelling != spelling) }
   match change {
     :won(style) => @winners.push(style)
+    :taught(lesson) => @lessons.push(lesson)
+    :forgot(_) => {}
   }
+}
+
+pub fn Notebook.dictionary(self) -> Dictionary {
+  var dictionary = Dictionary()
+  for lesson in @lessons { dictionary.learn(lesson.word()) }
+  dictionary
 }
 
 // The folder is made when something is first saved. A file that the player names has none to make.

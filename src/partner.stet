@@ -8,6 +8,7 @@ import ./reading
 import ./session { Session, say, show }
 import ./speech
 import ./taste { running_order }
+import ./teaching { teach_rhyme }
 import ./writer { Draft, has_rhymes, write_drafts }
 
 fn hear_four_lines(edit session: Session) -> List<Text> {
@@ -24,18 +25,34 @@ fn hear_four_lines(edit session: Session) -> List<Text> {
   texts
 }
 
+fn read_poem(texts: [Text], session: Session) -> Poem {
+  Poem.read(texts, session.dictionary) else panic("each of the four lines has a word")
+}
+
+// Each answer may settle a later line too, so the poem is read again after each.
+fn ask_about_rhymes(edit session: Session, texts: [Text]) {
+  var asked = List<Text>()
+  for (number, partner) in [(0, 1), (1, 0), (2, 3), (3, 2)] {
+    lines = copy read_poem(texts, session).lines
+    if lines[number].rhyme is none and not asked.has(lines[number].rhyme_word()) {
+      asked.push(lines[number].rhyme_word())
+      teach_rhyme(edit session, lines[number], lines[partner])
+    }
+  }
+}
+
 fn excuse(poem: Poem, session: Session, heard: [Draft]) -> Text {
   word = quoted(poem.lines[0].rhyme_words())
   if not heard.is_empty() { return "Nobody else has turned up." }
   if poem.lines[0].rhyme is none {
-    return "I can't offer an ending until I know what {word} sounds like."
+    return "I can't offer an ending until I know what {word} sounds like. Try /teach {poem.lines[0].rhyme_word()}."
   }
 
   if not has_rhymes(poem, session.dictionary) {
-    return "Nothing in my dictionary rhymes with {word}."
+    return "Nothing in my dictionary rhymes with {word}. If you know a word that does, /teach it to me."
   }
 
-  "I can't find a person, an object or a trouble here that I can fit into a line."
+  "I can't find a person, an object or a trouble here that I can fit into a line. You could /teach me one of the poem's words."
 }
 
 // Presents endings that haven't been heard yet, and returns them.
@@ -64,7 +81,8 @@ fn question(candidates: [Draft]) -> Text {
 pub fn finish_poem(edit session: Session) {
   say("Type the first four lines of a limerick.")
   texts = hear_four_lines(edit session)
-  poem = Poem.read(texts, session.dictionary) else panic("each of the four lines has a word")
+  ask_about_rhymes(edit session, texts)
+  var poem = read_poem(texts, session)
   show("\n{reading.report(poem)}")
 
   var candidates = hold_audition(edit session, poem, [])
@@ -80,6 +98,7 @@ pub fn finish_poem(edit session: Session) {
 
     if answer.lower_ascii() == "none" { return say("They file out, muttering.") }
     if answer.lower_ascii() == "more" {
+      poem = read_poem(texts, session)  // A word may have been taught meanwhile.
       newcomers = hold_audition(edit session, poem, heard)
       heard.extend(newcomers)
       if not newcomers.is_empty() { candidates = newcomers }

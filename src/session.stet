@@ -3,10 +3,12 @@ import io
 import printf
 import random { Rng }
 import ./dictionary { Dictionary }
+import ./line { tokenize }
 import ./notebook { Change, Notebook, Shelf }
-import ./prose { wrapped }
+import ./prose { quoted, wrapped }
 import ./style { Style }
 import ./taste
+import ./teaching { Query, teach }
 
 // A command that abandons whatever is being asked.
 pub type Interruption = quit | new_poem
@@ -14,18 +16,27 @@ pub type Interruption = quit | new_poem
 pub type Session {
   input: io.Reader,
   pub rng: Rng,
-  pub readonly dictionary: Dictionary = Dictionary(),
+  pub readonly dictionary: Dictionary,
   pub readonly notebook: Notebook,
   shelf: Shelf,
   pub readonly has_lost_a_change: Bool = false,
 }
 
 pub fn Session.new(shelf: Shelf, seed: Int) -> Session {
-  Session { input: io.stdin(), rng: random.new(seed), notebook: shelf.load(), shelf }
+  notebook = shelf.load()
+  Session {
+    input: io.stdin(),
+    rng: random.new(seed),
+    dictionary: notebook.dictionary(),
+    notebook,
+    shelf,
+  }
 }
 
 const help = """
   /new          start another poem
+  /teach WORD   tell me how a word sounds and what it is
+  /forget WORD  take that back
   /taste        see which sorts of ending have been winning
   /quit         leave
   """
@@ -41,27 +52,53 @@ fn Session.read_line(edit self) -> Text {
   printf.replace_control_chars(bytes.utf8_lossy().replace("\t", " ").trim())
 }
 
-// Returns the next line that isn't blank or a command, and obeys any commands before it.
-pub fn Session.listen(edit self) -> Text {
+fn Session.forget(edit self, spelling: Str) {
+  if not @notebook.lessons.any(lesson => lesson.spelling == spelling) {
+    return say("You never taught me {quoted(spelling)}.")
+  }
+
+  @keep(:forgot(spelling))
+  say("I've forgotten {quoted(spelling)}.")
+}
+
+fn Session.obey(edit self, command: Str) {
+  match tokenize(command).map(token => token.spelling) {
+    ["quit"] => fail Interruption.quit
+    ["new"] => fail Interruption.new_poem
+    ["taste"] => say(taste.describe(@notebook.winners))
+    ["teach", spelling] => teach(edit self, Query { spelling })
+    ["forget", spelling] => @forget(spelling)
+    else => Console.print("The commands are:\n{help}")
+  }
+}
+
+// Asks a question in the middle of a lesson, where a blank line is an answer and lessons don't
+// nest.
+pub fn Session.ask(edit self, question: Str) -> Text {
   loop {
+    say(question)
     typed = @read_line()
-    match typed.lower_ascii() {
-      "" => {}
-      "/quit" => fail Interruption.quit
-      "/new" => fail Interruption.new_poem
-      "/taste" => say(taste.describe(@notebook.winners))
-      "/help" => Console.print(help)
-      else => {
-        if not typed.starts_with("/") { return typed }
-        Console.print("The commands are:\n{help}")
-      }
+    if not typed.starts_with("/") { return typed }
+    if typed.lower_ascii().contains("teach") {
+      say("One word at a time, please.")
+    } else {
+      @obey(typed)
     }
   }
 }
 
+// Returns the next line that isn't blank or a command, and obeys any commands before it.
+pub fn Session.listen(edit self) -> Text {
+  loop {
+    typed = @read_line()
+    if typed.starts_with("/") { @obey(typed) } else if not typed.is_empty() { return typed }
+  }
+}
+
 // A change that can't be saved still holds for the rest of this session.
-fn Session.keep(edit self, change: Change) {
+pub fn Session.keep(edit self, change: Change) {
   @notebook.apply(change)
+  @dictionary = @notebook.dictionary()
   @shelf.save(change) catch e {
     Log.line("fifth-line: couldn't save that to the notebook: {e}")
     @has_lost_a_change = true

@@ -93,6 +93,9 @@ pub fn inflect(word: Word, suffix: Suffix) -> Word? {
     return none
   }
 
+  // A taught word may have been spelled out by sound, as "LES-ter" is for "Leicester".
+  if word.syllables.map(syllable => syllable.letters).join("") != word.spelling { return none }
+
   spelling = spell(word.spelling, rhyme, suffix)
   added = added_sound(rhyme, suffix)
   adds_syllable = added.contains("ax")
