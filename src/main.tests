@@ -175,3 +175,12 @@ test "a rhyme can be taught when the dictionary has none" with scenarios {
     expect offered(output, 1)[0].lower_ascii().contains("blorenge")
   })
 }
+
+test "the player's own ending wins if it settles all three" with scenarios {
+  with_tool(() => {
+    output = play("{peru}/And he died/So he married a lady named Sue/{peru}")
+    expect output.words().list().join(" ").contains("It still needs a rhyme and the beat.")
+    expect output.contains("      With a terrible fright\n    So he married a lady named Sue\n")
+    expect speakers(output, 1)[1] == "The Matchmaker"
+  })
+}

@@ -3,12 +3,14 @@ import ./audition { line_up }
 import ./judge
 import ./line { tokenize }
 import ./poem { Poem }
-import ./prose { quoted, verse }
+import ./prose { quoted }
 import ./reading
+import ./review { style_of }
 import ./session { Session, say, show }
 import ./speech
 import ./taste { running_order }
 import ./teaching { teach_rhyme }
+import ./tryout { try_out }
 import ./writer { Draft, has_rhymes, write_drafts }
 
 fn hear_four_lines(edit session: Session) -> List<Text> {
@@ -74,8 +76,11 @@ fn hold_audition(edit session: Session, poem: Poem, heard: [Draft]) -> List<Draf
 }
 
 fn question(candidates: [Draft]) -> Text {
-  if candidates.is_empty() { return `Type "more" to try again, or "none".` }
-  `Who gets the part? Type a number, "more" to hear others, or "none".`
+  if candidates.is_empty() {
+    return `Type "more" to try again, "none", or an ending of your own.`
+  }
+
+  `Who gets the part? Type a number, "more", "none", or an ending of your own.`
 }
 
 pub fn finish_poem(edit session: Session) {
@@ -90,18 +95,19 @@ pub fn finish_poem(edit session: Session) {
   loop {
     say(question(candidates))
     answer = session.listen()
+    poem = read_poem(texts, session)  // A word may have been taught meanwhile.
     if answer.to_int() is some(number) and 1 <= number <= candidates.size {
       winner = candidates[number - 1]
-      show("\n{verse(texts + [winner.ending.text])}")
-      return session.record_win(winner.style)
+      return session.crown(texts, winner.ending.text, winner.style)
     }
 
     if answer.lower_ascii() == "none" { return say("They file out, muttering.") }
     if answer.lower_ascii() == "more" {
-      poem = read_poem(texts, session)  // A word may have been taught meanwhile.
       newcomers = hold_audition(edit session, poem, heard)
       heard.extend(newcomers)
       if not newcomers.is_empty() { candidates = newcomers }
+    } else if tokenize(answer).size > 2 and try_out(edit session, answer, poem) is some(own) {
+      return session.crown(texts, own.text, style_of(own, poem))
     }
   }
 }

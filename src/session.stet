@@ -5,7 +5,7 @@ import random { Rng }
 import ./dictionary { Dictionary }
 import ./line { tokenize }
 import ./notebook { Change, Notebook, Shelf }
-import ./prose { quoted, wrapped }
+import ./prose { quoted, verse, wrapped }
 import ./style { Style }
 import ./taste
 import ./teaching { Query, teach }
@@ -105,7 +105,9 @@ pub fn Session.keep(edit self, change: Change) {
   }
 }
 
-pub fn Session.record_win(edit self, style: Style) {
+// Prints the finished limerick, and records the win.
+pub fn Session.crown(edit self, opening: [Text], ending: Text, style: Style) {
+  show("\n{verse(opening + [ending])}")
   @keep(:won(style))
   say(taste.describe(@notebook.winners))
 }

@@ -1,0 +1,28 @@
+import ./dictionary { Dictionary }
+import ./samples { peru }
+
+fn ending(text: Str) -> Ending {
+  Ending.read(text, samples.poem(peru), Dictionary()) else panic("the ending has words")
+}
+
+fn reviewed(text: Str) -> Text {
+  review(ending(text), samples.poem(peru)).words().list().join(" ")
+}
+
+test "a review says what an ending has and lacks" {
+  expect reviewed("And he found it was perfectly true")
+    == `and he FOUND it was PERfectly TRUE "Peru" rhymes with "true". It ties up the man (with "he"). That settles all three. I'd call it happy.`
+  expect reviewed("The end").ends_with("It still needs a rhyme, the beat and something to tie up.")
+}
+
+test "the player may use a word that the dictionary lacks" {
+  expect passes(ending("And he found it was zorpily true"), samples.poem(peru))
+}
+
+test "an ending's style comes from the words that it adds" {
+  poem = samples.poem(peru)
+  expect style_of(ending("And he choked, and he died, turning blue"), poem) == :grim
+  expect style_of(ending("So he married a cobbler named Sue"), poem) == :romantic
+  expect style_of(ending("Never trust an old man with a stew"), poem) == :moral
+  expect style_of(ending("So he danced on the roof with a gnu"), poem) == :absurd
+}
