@@ -2,7 +2,9 @@
 import cli
 import io
 import ./notebook { Shelf, usual_shelf }
+import ./opening { Deck }
 import ./partner
+import ./reversed
 import ./session { Interruption, Session, say }
 
 // Reads the first four lines of a limerick, and auditions endings for it.
@@ -24,13 +26,21 @@ fn start(options: Options) -> Session {
 }
 
 fn converse(edit session: Session) {
-  say("Wanted, a Fifth Line. Type /help for the commands.")
+  say("Wanted, a Fifth Line. Type /swap to reverse the roles, or /help for more.")
+  var is_reversed = false, deck = Deck()
   loop {
     Console.print("")
-    partner.finish_poem(edit session) catch Interruption(interruption) {
+    {
+      if is_reversed {
+        reversed.set_poem(edit session, edit deck)
+      } else {
+        partner.finish_poem(edit session)
+      }
+    } catch Interruption(interruption) {
       match interruption {
         :quit => return
         :new_poem => {}
+        :swap_roles => is_reversed = not is_reversed
       }
     }
   }

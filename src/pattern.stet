@@ -63,7 +63,7 @@ fn parse_agreeing(inside: Str) -> Part {
 const openers = ascii_set(`({<[`)
 const closers = ascii_set(`)}>]`)
 
-fn parse_parts(text: Str) -> List<Part> {
+pub fn parse_parts(text: Str) -> List<Part> {
   var parts = List<Part>(), rest = text
   while rest.find_in(openers) is some(start) {
     end = rest.find_in(closers) else panic("a pattern's brackets are closed")

@@ -58,7 +58,7 @@ table heading(kind: Kind) -> Str {
   :trouble => "Troubles"
 }
 
-fn unfinished_business(poem: Poem) -> List<Text> {
+pub fn unfinished_business(poem: Poem) -> List<Text> {
   var rows: List<Text> = [
     if poem.hanging.is_empty() { "Left hanging: nothing that I can see." } else { "Left hanging:" },
   ]

@@ -11,7 +11,7 @@ import ./taste
 import ./teaching { Query, teach }
 
 // A command that abandons whatever is being asked.
-pub type Interruption = quit | new_poem
+pub type Interruption = quit | new_poem | swap_roles
 
 pub type Session {
   input: io.Reader,
@@ -34,6 +34,7 @@ pub fn Session.new(shelf: Shelf, seed: Int) -> Session {
 }
 
 const help = """
+  /swap         reverse the roles, or put them back
   /new          start another poem
   /teach WORD   tell me how a word sounds and what it is
   /forget WORD  take that back
@@ -64,6 +65,7 @@ fn Session.forget(edit self, spelling: Str) {
 fn Session.obey(edit self, command: Str) {
   match tokenize(command).map(token => token.spelling) {
     ["quit"] => fail Interruption.quit
+    ["swap"] => fail Interruption.swap_roles
     ["new"] => fail Interruption.new_poem
     ["taste"] => say(taste.describe(@notebook.winners))
     ["teach", spelling] => teach(edit self, Query { spelling })

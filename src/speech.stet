@@ -48,6 +48,8 @@ fn one_of(choices: Str, edit rng: Rng) -> Text {
   rng.choice(choices.split('|').list()) else panic("there's something to say")
 }
 
+pub fn complain(fault: Fault, edit rng: Rng) -> Text { one_of(complaints(fault), edit rng) }
+
 // Says which word does the tying, if it isn't the poem's own.
 fn describe_tie(thread: Thread, ending: Ending) -> Text {
   words = ending.line.words.filter(word => thread.is_picked_up_by(word))
@@ -76,7 +78,7 @@ fn criticize(
   fault = faults(critic.ending, rival.ending, poem).first_where(fault => not made.has(fault))
     else return one_of(sneers(rival.style), edit rng)
   made.push(fault)
-  one_of(complaints(fault), edit rng)
+  complain(fault, edit rng)
 }
 
 // Each candidate gives its line, says what it ties up and criticizes every rival.

@@ -644,6 +644,7 @@ iy k r ax t = idea: SE-cret; beast: E-gret
 iy l er = person: DEAL-er HEAL-er; thing: PEEL-er
 iy n er = person: CLEAN-er; odd: GREEN-er LEAN-er; bad: MEAN-er
 iy p er = person: KEEP-er SLEEP-er; odd: DEEP-er CHEAP-er STEEP-er
+iy p l iy = how: DEEP-ly CHEAP-ly STEEP-ly
 iy s ax n t = good: DE-cent; bad: in-DE-cent; other: RE-cent
 iy t l iy = how: com-PLETE-ly SWEET-ly NEAT-ly dis-CREET-ly
 iy t ow = beast: mos-QUI-to*; food: bur-RI-to; how: In-cog-NI-to
