@@ -15,6 +15,7 @@ test "a regular ending changes the rhyme as it does in speech" {
   expect rhymes("feared", "beard") and rhymes("socks", "fox") and rhymes("cried", "bride")
   expect rhymes("kissed", "wrist") and rhymes("flies", "prize") and rhymes("cat's", "hats")
   expect rhymes("dying", "frying") and rhymes("waited", "hated") and rhymes("noses", "roses")
+  expect rhymes("meekly", "weakly") and rhymes("coolly", "cruelly") and rhymes("slimmer", "dimmer")
   expect rhymes("hoped", "moped") and rhymes("hopped", "dropped") and not rhymes("hoped", "hopped")
 }
 

@@ -28,7 +28,7 @@ fn Sentence.before(self, at: Int) -> Str {
 }
 
 fn is_noun(word: Word) -> Bool { word.role.is_noun and word.suffix is not (:ed | :ing) }
-fn is_adjective(word: Word) -> Bool { word.role is :good | :bad | :odd and word.suffix == :bare }
+fn is_adjective(word: Word) -> Bool { word.role.is_adjective() and word.suffix is :bare | :er }
 
 fn Sentence.may_describe(self, at: Int) -> Bool {
   @senses[at].is_empty() or @senses[at].any(word => is_adjective(word) or word.suffix is :ed | :ing)

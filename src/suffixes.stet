@@ -36,6 +36,10 @@ fn spell(stem: Str, rhyme: Rhyme, suffix: Suffix) -> Text {
     :ing if stem.ends_with("e") and not ["ee", "oe", "ye"].any(end => stem.ends_with(end)) =>
       "{shortened}ing"
     :ing => "{doubled}ing"
+    :er if ends_in_consonant_y(stem) => "{shortened}ier"
+    :er if stem.ends_with("e") => "{stem}r"
+    :er => "{doubled}er"
+    :ly => "{stem}ly"
   }
 }
 
@@ -58,12 +62,17 @@ fn added_sound(rhyme: Rhyme, suffix: Suffix) -> Text {
       " d"
     }
     :ing => " ax ng"
+    :er => " er"
+    :ly => if last == "l" { " iy" } else { " l iy" }
   }
 }
 
 fn can_take(word: Word, suffix: Suffix) -> Bool {
   match suffix {
     :bare => true
+    :er => word.role.is_adjective() and not word.spelling.ends_with("ng")  // "Longer" gains a g.
+    :ly => word.role.is_adjective()
+      and not ["y", "le", "ll", "ue", "ic"].any(end => word.spelling.ends_with(end))
     :possessive => word.role.is_noun or word.role.is_capitalized
     :s => word.quantity != :many
       and not (word.is_irregular and word.role.is_noun)
@@ -98,7 +107,7 @@ pub fn inflect(word: Word, suffix: Suffix) -> Word? {
 
   spelling = spell(word.spelling, rhyme, suffix)
   added = added_sound(rhyme, suffix)
-  adds_syllable = added.contains("ax")
+  adds_syllable = added.contains("ax") or suffix is :er | :ly
   extra_letters = if not adds_syllable { 0 } else if suffix == :ing { 3 } else { 2 }
   if spelling.size - extra_letters
       < word.spelling.size - word.syllables[word.syllables.size - 1].letters.size {
@@ -114,6 +123,7 @@ pub fn inflect(word: Word, suffix: Suffix) -> Word? {
       tail: rhyme.tail + if adds_syllable { 1 } else { 0 },
     },
     quantity: if suffix == :s { :many } else { word.quantity },
+    role: if suffix == :ly { :how } else { word.role },
     suffix,
   }
 }
@@ -127,6 +137,8 @@ pub fn possible_stems(spelling: Str) -> List<(Text, Suffix)> {
     ("es", :s),
     ("ed", :ed),
     ("ing", :ing),
+    ("er", :er),
+    ("ly", :ly),
   ]
   for (ending, suffix) in endings {
     rest = spelling.strip_suffix(ending) else continue

@@ -39,10 +39,12 @@ pub table Role | is_noun: Bool | is_capitalized: Bool {
   other        | false         | false
 }
 
+pub fn Role.is_adjective(self) -> Bool { self is :good | :bad | :odd }
+
 pub type Quantity = one | many | mass
 
 // The regular ending that was added to a word's stem.
-pub type Suffix = bare | s | possessive | ed | ing
+pub type Suffix = bare | s | possessive | ed | ing | er | ly
 
 pub data Word {
   spelling: Text,

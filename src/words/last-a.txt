@@ -97,7 +97,7 @@ ao t = idea: thought; done: caught bought taught sought; did: fought; bad: dis-T
 ao z = act: pause; idea: cause ap-PLAUSE~ clause; thing: gauze~
 ey = thing: tray sleigh hay~ clay~ bou-QUET; garb: be-RET tou-PEE; food: souf-FLE; site: bay ca-FE; beast: jay; idea: play bal-LET; trouble: de-LAY dis-MAY~; name: ray kay fay; date: may; act: play pray sway stay bray neigh o-BEY de-CAY pay*; handle: spray weigh be-TRAY dis-PLAY slay*; odd: gray grey; good: o-KAY; how: a-WAY to-DAY a-STRAY; place: bom-BAY ca-LAIS Man-da-LAY; cry: hoo-RAY hey; other: day way say they lay prey stray gay Yes-ter-Day Hol-i-Day An-y-Way
 ey b = person: babe; name: abe
-ey d = woman: maid; thing: spade blade gre-NADE; food: Lem-on-ADE~ Mar-ma-Lade~; site: shade glade ar-CADE; idea: pa-RADE trade Ser-e-NADE; trouble: raid; bad: a-FRAID; act: fade wade; handle: trade per-SUADE in-VADE; done: paid made mis-LAID re-PAID; other: laid aid grade they'd made
+ey d = woman: maid; thing: spade blade gre-NADE; food: Lem-on-ADE~ Mar-ma-Lade~; site: shade glade ar-CADE; idea: pa-RADE trade Ser-e-NADE; trouble: raid; bad: a-FRAID; act: fade wade; handle: trade per-SUADE in-VADE; done: paid made mis-LAID re-PAID; other: laid aid grade they'd made a-FRAID
 ey f = good: safe; person: waif; act: chafe
 ey g = trouble: plague; odd: vague
 ey jh = site: cage; thing: stage page; person: sage; trouble: rage; idea: wage age; odd: beige; act: age rage; handle: en-GAGE en-RAGE up-STAGE

@@ -12,14 +12,14 @@ eh k s t = how: next; idea: text
 eh k t = good: cor-RECT; idea: re-SPECT~ ef-FECT; trouble: ne-GLECT~; act: ob-JECT re-FLECT; handle: col-LECT in-SPECT pro-TECT e-LECT re-JECT ex-PECT sus-PECT de-TECT; person: Ar-chi-Tect; other: di-RECT
 eh l = thing: bell shell; site: well cell ho-TEL; beast: ga-ZELLE; trouble: smell spell; name: nell mi-CHELLE; act: yell re-BEL swell* dwell ex-CEL spell; handle: sell* ex-PEL pro-PEL smell; bad: un-WELL; good: swell; did: fell; place: hell car-MEL; cry: fare-WELL; other: tell
 eh l d = done: held; handle: weld
-eh l f = person: elf*; thing: shelf*; other: self him-SELF her-SELF my-SELF it-SELF your-SELF
+eh l f = person: elf*; thing: shelf*; other: self him-Self her-Self my-Self it-Self your-Self
 eh l m = thing: elm helm; site: realm; handle: Ov-er-WHELM
 eh l p = act: yelp help; cry: help; thing: kelp~
 eh l s = other: else
 eh l t = garb: belt; thing: felt~ pelt; act: melt; did: knelt; other: dwelt dealt smelt
 eh l th = idea: health~ wealth~ stealth~
 eh l v = number: twelve; act: delve; handle: shelve
-eh l v z = person: elves+; thing: shelves+; other: them-SELVES
+eh l v z = person: elves+; thing: shelves+; other: them-Selves
 eh m = thing: gem stem hem; handle: con-DEMN; name: clem; cry: a-HEM; other: them
 eh m p t = handle: tempt at-TEMPT; bad: un-KEMPT; idea: con-TEMPT~
 eh n = beast: hen wren; thing: pen; site: den glen fen; man: men+; name: ben ken gwen len; number: ten; how: a-GAIN; cry: a-MEN; other: then when
@@ -27,7 +27,7 @@ eh n ch = thing: bench wrench; site: trench; trouble: stench; language: french; 
 eh n d = person: friend; idea: end trend; act: pre-TEND de-SCEND as-CEND bend*; handle: mend be-FRIEND of-FEND de-FEND send* lend* spend* blend sus-PEND; other: tend at-TEND in-TEND de-PEND Rec-om-MEND week-END
 eh n s = thing: fence; idea: sense~ de-FENSE sus-PENSE~; trouble: ex-PENSE of-FENSE; odd: im-MENSE in-TENSE; bad: dense tense; act: com-MENCE; other: hence pence
 eh n s t = other: a-Gainst
-eh n t = site: tent; thing: cent ce-MENT~ vent; man: gent; idea: scent e-VENT; trouble: rent~ dent; good: con-TENT; act: re-PENT re-LENT la-MENT con-SENT; handle: in-VENT rent dent re-SENT; done: bent spent sent lent; place: kent ghent; date: lent; other: went meant ex-TENT pre-VENT
+eh n t = site: tent; thing: cent ce-MENT~ vent; man: gent; idea: scent e-VENT; trouble: rent~ dent; good: con-TENT; act: re-PENT re-LENT la-MENT con-SENT; handle: in-VENT rent dent re-SENT; done: bent spent sent lent; place: kent ghent; date: lent; other: went meant ex-TENT pre-VENT de-SCENT per-CENT tor-MENT
 eh ng k th = idea: length strength~
 eh p = thing: step; act: step; idea: pep~
 eh p t = did: slept wept crept leapt; done: kept swept; bad: in-EPT; handle: ac-CEPT; other: ex-CEPT
@@ -112,7 +112,7 @@ iy p = beast: sheep*; thing: jeep heap; person: creep; idea: sleep~; act: sleep*
 iy s = beast: geese+; woman: niece; person: po-LICE+; thing: grease~ fleece piece; idea: peace~ lease; act: cease in-CREASE; handle: re-LEASE grease fleece; bad: o-BESE; place: greece nice
 iy sh = food: quiche; thing: leash; handle: un-LEASH
 iy s t = man: priest; beast: beast; food: feast yeast~; how: east; act: feast; other: least
-iy t = body: feet+; food: meat~ wheat~ beet treat; thing: seat sheet re-CEIPT; site: street; beast: Par-a-Keet; person: cheat; trouble: heat~ de-FEAT sleet~; idea: feat; name: pete; act: eat* cheat bleat tweet re-TREAT com-PETE; handle: eat* greet beat* de-FEAT de-LETE meet* heat re-PEAT; good: sweet neat com-PLETE dis-CREET; odd: pe-TITE; place: crete
+iy t = body: feet+; food: meat~ wheat~ beet treat; thing: seat sheet re-CEIPT; site: street; beast: Par-a-Keet; person: cheat; trouble: heat~ de-FEAT sleet~; idea: feat; name: pete; act: eat* cheat bleat tweet re-TREAT com-PETE; handle: eat* greet beat* de-FEAT de-LETE meet* heat re-PEAT; good: sweet neat com-PLETE dis-CREET; odd: pe-TITE; place: crete; other: e-LITE
 iy th = body: teeth+; thing: wreath; site: heath; name: keith; how: be-NEATH Un-der-NEATH
 iy dh = act: breathe seethe
 iy v = garb: sleeve; name: steve eve; act: leave* grieve weave* heave; handle: de-CEIVE be-LIEVE re-TRIEVE re-CEIVE re-LIEVE; bad: na-IVE; other: we've a-CHIEVE
@@ -120,7 +120,7 @@ iy v z = person: thieves+; thing: leaves+
 iy z = food: cheese~; thing: breeze tra-PEZE; trouble: sneeze dis-EASE; idea: ease~; name: lou-ISE; language: chi-NESE Jap-a-NESE Por-tu-GUESE; act: sneeze wheeze freeze*; handle: squeeze tease please seize; place: be-LIZE; cry: please; other: these he's she's; how: Ov-er-SEAS
 ay = food: pie rye~; beast: fly But-ter-Fly; garb: tie; body: eye thigh; site: sky sty; man: guy; person: spy; trouble: lie; idea: re-PLY Lull-a-By; date: ju-LY; act: fly* cry die sigh lie spy re-PLY try ap-PLY re-LY; handle: fry buy* dry un-TIE de-FY de-NY tie dye; odd: dry high shy; bad: sly; good: spry; how: near-BY; place: shang-HAI du-BAI ver-SAILLES skye; cry: good-BYE bye; other: i my by why sup-PLY
 ay b = trouble: bribe; handle: bribe de-SCRIBE; person: scribe; idea: tribe
-ay d = woman: bride; person: guide; thing: slide tide; idea: pride~ ride; name: clyde; act: hide* slide* glide ride* col-LIDE; handle: di-VIDE guide chide; odd: wide; how: In-SIDE Out-SIDE a-SIDE; other: side be-SIDE de-CIDE i'd stride pro-VIDE Up-Side
+ay d = woman: bride; person: guide; thing: slide tide; idea: pride~ ride; name: clyde; act: hide* slide* glide ride* col-LIDE; handle: di-VIDE guide chide; odd: wide; how: In-SIDE Out-SIDE a-SIDE; other: side be-SIDE de-CIDE i'd stride pro-VIDE Up-Side a-BIDE re-SIDE con-FIDE
 ay d z = other: be-SIDES
 ay f = woman: wife*; thing: knife*; idea: life*; trouble: strife~; place: fife
 ay k = thing: bike spike; beast: pike; person: tyke; name: mike; act: hike strike*; handle: like dis-LIKE; odd: a-LIKE
@@ -132,7 +132,7 @@ ay n d = body: mind; food: rind; good: kind; bad: un-KIND; odd: blind; handle: f
 ay p = thing: pipe stripe; food: tripe~; odd: ripe; act: gripe type; handle: wipe swipe
 ay r = trouble: fire; thing: wire tire spire; person: choir; man: squire; idea: de-SIRE; garb: at-TIRE~; act: re-TIRE ex-PIRE per-SPIRE; handle: hire ad-MIRE in-SPIRE fire ac-QUIRE; bad: dire; other: en-TIRE re-QUIRE in-QUIRE
 ay s = beast: mice+ lice+; food: rice~ spice~ slice; thing: ice~ dice+ de-VICE; idea: ad-VICE~ price; trouble: vice; good: nice pre-CISE; handle: slice en-TICE; act: suf-FICE; how: twice; place: Par-a-Dise
-ay t = thing: kite light Dy-na-Mite~; man: knight; beast: mite; trouble: fright fight bite plight spite~; idea: night sight flight de-LIGHT height Ap-pe-Tite; name: dwight; act: fight* write* bite* ig-NITE re-CITE u-NITE; handle: bite* in-VITE ex-CITE de-LIGHT; good: bright po-LITE right; odd: white tight slight; how: to-NIGHT Ov-er-NIGHT; cry: good-NIGHT; other: might quite de-SPITE
+ay t = thing: kite light Dy-na-Mite~; man: knight; beast: mite; trouble: fright fight bite plight spite~; idea: night sight flight de-LIGHT height Ap-pe-Tite; name: dwight; act: fight* write* bite* ig-NITE re-CITE u-NITE; handle: bite* in-VITE ex-CITE de-LIGHT; good: bright po-LITE right; odd: white tight slight a-LIGHT up-TIGHT; how: to-NIGHT Ov-er-NIGHT; cry: good-NIGHT; other: might quite de-SPITE Out-RIGHT
 ay v = site: hive; number: five; name: clive; good: a-LIVE; act: dive drive* thrive sur-VIVE ar-RIVE jive; handle: re-VIVE; other: i've strive live
 ay v z = woman: wives+; thing: knives+; idea: lives+
 ay z = thing: prize; idea: size sur-PRISE; garb: dis-GUISE; trouble: de-MISE; good: wise; bad: un-WISE; act: rise* cap-SIZE a-Pol-o-Gize Ex-er-Cise; handle: de-SPISE sur-PRISE dis-GUISE Hyp-no-Tize; other: Re-al-Ize Oth-er-Wise

@@ -9,7 +9,7 @@ ow l = site: hole; beast: mole foal sole vole; thing: bowl pole coal~; food: rol
 ow l d = thing: gold~; trouble: cold mold~; odd: old; good: bold; bad: cold; handle: scold fold hold*; act: un-FOLD; done: sold told; cry: be-HOLD
 ow l t = beast: colt; thing: bolt; person: dolt; trouble: jolt; act: bolt re-VOLT molt
 ow m = site: home; thing: comb foam~ dome tome; person: gnome; act: roam foam; handle: comb; place: rome nome; name: je-ROME
-ow n = thing: stone phone throne cone trom-BONE co-LOGNE~ Sax-o-Phone; body: bone; food: scone; woman: crone; trouble: loan; idea: tone; name: joan; act: moan groan drone; handle: phone own dis-OWN clone post-PONE; done: thrown blown shown; odd: un-KNOWN; how: a-LONE; other: known grown flown zone shone
+ow n = thing: stone phone throne cone trom-BONE co-LOGNE~ Sax-o-Phone; body: bone; food: scone; woman: crone; trouble: loan; idea: tone; name: joan; act: moan groan drone; handle: phone own dis-OWN clone post-PONE; done: thrown blown shown; odd: un-KNOWN; how: a-LONE; other: known grown flown zone shone a-TONE
 ow n t = other: don't won't
 ow p = thing: rope soap~ Tel-e-Scope En-ve-Lope; man: pope; beast: An-te-Lope; site: slope; idea: hope; person: dope; act: hope mope cope e-LOPE; cry: nope; other: scope
 ow s = odd: close; bad: gross mo-ROSE; idea: dose
@@ -30,7 +30,7 @@ aw ch = thing: couch pouch; person: grouch; act: crouch slouch; cry: ouch
 aw d = thing: cloud; person: crowd; garb: shroud; bad: loud; good: proud; how: a-LOUD
 aw l = beast: owl fowl; thing: towel trowel; act: howl growl scowl prowl yowl; bad: foul
 aw n = site: town; person: clown; garb: gown crown; idea: frown noun re-NOWN~; odd: brown; act: frown drown; handle: crown; how: down
-aw n d = beast: hound; site: ground; thing: pound mound; idea: sound; odd: round; good: pro-FOUND; handle: as-TOUND sur-ROUND im-POUND; done: found bound; how: a-ROUND Un-der-GROUND a-GROUND; other: wound
+aw n d = beast: hound; site: ground; thing: pound mound; idea: sound; odd: round; good: pro-FOUND; handle: as-TOUND sur-ROUND im-POUND; done: found bound; how: a-ROUND Un-der-GROUND a-GROUND; other: wound a-BOUND re-SOUND
 aw n s = act: bounce pounce flounce; handle: de-NOUNCE an-NOUNCE pro-NOUNCE; other: ounce
 aw n t = man: count; act: count dis-MOUNT; handle: mount; idea: a-MOUNT ac-COUNT
 aw r = thing: flower; site: tower shower; food: flour~; idea: hour power; bad: sour; handle: de-VOUR scour; act: cower glower; other: our

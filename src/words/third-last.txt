@@ -34,6 +34,7 @@ eh d f ax l iy = how: DREAD-ful-ly
 eh k s ax l ax n t = good: EX-cel-lent
 eh l ax f ax n t = beast: EL-e-phant
 eh l ax g ax n t = good: EL-e-gant; bad: in-EL-e-gant
+eh l ax t ax v = person: REL-a-tive
 eh l d er l iy = odd: EL-der-ly
 eh n ax m iy = person: EN-e-my
 eh n d er l iy = how: TEN-der-ly
