@@ -8,7 +8,7 @@ pub const seats = 3
 fn freshness(draft: Draft, heard: [Draft]) -> Int {
   rhyme_word = draft.ending.line.rhyme_word()
   draft.merit
-    - 4 * heard.count(other => other.ending.line.rhyme_word() == rhyme_word)
+    - 7 * heard.count(other => other.ending.line.rhyme_word() == rhyme_word)
     - 12 * heard.count(other => other.pattern == draft.pattern)
 }
 

@@ -10,6 +10,7 @@ const prepositions = word_set("of with in on for from by at like into under upon
 const before_verbs =
   word_set("i he she we they you who would could should will must might can did didn't")
 
+const prepositions_of_place = word_set("on in at by to into under over through")
 const before_places = word_set("from of in at near to")
 
 const denials =
@@ -43,6 +44,11 @@ fn Sentence.phrase_start(self, at: Int) -> Int {
 
 // The word that introduces this one's phrase, as "his" does in "his big red hat".
 pub fn Sentence.introducer(self, at: Int) -> Str { @before(@phrase_start(at)) }
+
+// Whether this only says where something happened, as in "on the floor".
+pub fn Sentence.is_scenery(self, at: Int) -> Bool {
+  @introducer(at) == "the" and prepositions_of_place.has(@before(@phrase_start(at) - 1))
+}
 
 fn Sentence.has_determiner(self, at: Int) -> Bool {
   introducer = @introducer(at)

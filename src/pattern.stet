@@ -28,7 +28,7 @@ fn roles_called(name: Str) -> List<Role> {
     "folk" => [:man, :woman, :person]
     "who" => roles_called("human") + [:beast]
     "object" => [:thing, :food, :garb]
-    "any" => roles_called("who") + roles_called("object") + [:body]
+    "any" => roles_called("who") + roles_called("object") + [:body, :idea]
     "word" => copy Role.all
     else => [Role.from_name(name) else panic("a slot names a role")]
   }

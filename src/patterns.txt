@@ -14,10 +14,10 @@ happy: (And|So|) {who} (soon|then|) (retired|moved away) to <the site>
 happy: (And|But|) {who} (soon|then|) (found fame|found joy|struck gold) (out|) in <bare place>
 happy: (So|But) {he} (traded|swapped|exchanged) {object} for <a/several thing beast garb>
 happy: (So|But) {he} (sold|pawned) {object} (and bought|to buy) <a/several thing beast garb food>
-happy: (And|Now|) {any} (got|found) (a good job|a job|top billing|steady work) as <a folk>
+happy: (And|Then|) {any} (got|found) (a good job|a job|top billing|steady work) as <a folk>
 happy: (But|And|) {any} (turned out|came out|ended up) (rather|perfectly|very|quite) <bare good>
 happy: (And|Now|) {who} [has|have] (a brand-new|a lovely new|a splendid new|a very fine) <bare thing garb beast>
-happy: (And|So|Now|) {who} (now just|just) (happily|merrily|cheerfully) <past act did>
+happy: (And|So|) {who} (then just|just) (happily|merrily|cheerfully) <past act did>
 happy: (And|But) {trouble} (was|got) (put right|cleared up|sorted out) by <a folk beast>
 happy: (And|Now|) {who} [has|have] (now|) taken up <ing act>
 happy: (And|But|) {any} (then|soon|) won (a prize|first prize|a medal|gold) for <ing act>
@@ -30,14 +30,14 @@ happy: (And|But|) {any} [was|were] (soon|) (rescued|found safe|brought home|pard
 happy: (So|And) {he} (threw|held) (a big|a) party for <bare number>
 happy: (So|Then) {he} (picked up|took hold of|grabbed|ran after) {any} (just|) to <it handle>
 happy: (Now|And|) {any} [is|are] (now|) (blissfully|happily) <ing act>
-happy: (And|Now|) {who} (then|) went (dancing|skipping) (off|) <bare how>
+happy: (And|) {who} (then|) went (dancing|skipping) (off|) <bare how>
 
 grim: (And|So|) {who} (then|) [was|were] (eaten|devoured|finished off|carried off) by <a/several beast>
 grim: (And|So|) {any} (then|) [was|were] (flattened|squashed flat|done in|knocked out) by <a thing food>
 grim: (And|Now|) {who} [is|are] (now|) (buried|entombed|laid to rest) in <bare place>
 grim: (And|So|) {who} (then|soon|) (died|perished|expired) (of too much|from excess of|while out) <ing act>
 grim: (And|So|) {who} (then|soon|) (choked to death|choked) on <a/several food thing garb>
-grim: (And|Now|) {any} (ended up|wound up|turned out) (rather|horribly|dreadfully|quite) <bare bad>
+grim: (And|So|) {any} (ended up|wound up|turned out) (rather|horribly|dreadfully|quite) <bare bad>
 grim: (And|Now) (all|all that) they (found|ever found|could find) was <his body garb>
 grim: (Now|And) (there's nothing|nothing is) left but <his body garb>
 grim: (Now|So) {his} (ghost|spirit) is haunting <the site>
@@ -50,13 +50,13 @@ grim: (And|Then|) {any} (went and|) (took|bit) (a chunk|a large chunk|half) (of|
 grim: (And|Then|) {any} [was|were] (taken|carted|hauled) (off|away|out) and <past handle done>
 grim: (And|So) {who} (got|then got) (ten years|life|six months) for <ing act>
 
-absurd: (And|Now|) {any} (then|soon|) (turned into|became|changed into) <a/several beast thing food>
-absurd: (And|Now|) {thing garb food body} (then|soon|) (ran away|rode away|flew off|made off) (with|on) <a beast thing>
+absurd: (And|) {any} (then|soon|) (turned into|became|changed into) <a/several beast thing food>
+absurd: (And|) {thing garb food body} (then|soon|) (ran away|rode away|flew off|made off) (with|on) <a beast thing>
 absurd: (Now|And|) {thing garb food body beast} [is|are] (the|now) (mayor|king|queen|new mayor|Bishop) of <bare place>
-absurd: (And|Now|) {thing garb food body beast} (gave lessons|gave lectures|wrote a book) on <ing act>
+absurd: (And|Then|) {thing garb food body beast} (gave lessons|gave lectures|wrote a book) on <ing act>
 absurd: (And|Now|) {any} (will|can|) (only|now only) (speak|sing in|swear in) <bare language>
 absurd: (And|But|) {thing garb food body beast} (merely|simply|just turned and|just sat there and) said "<bare cry>
-absurd: (So|Then) {he} (stuffed|filled|packed) {thing garb site body} (up|) with <several food beast thing>
+absurd: (So|Then) {he} (stuffed|filled) {thing garb site body} (up|) with <several food beast thing>
 absurd: (So|Then) {he} (dressed|disguised) {any} (up|) as <a folk beast food>
 absurd: (So|Then) {he} (posted|mailed|shipped) {any} (off|) to <bare place>
 absurd: (So|Then) {he} (taught|trained) {thing garb food body beast} (how|) to <bare act>
@@ -64,7 +64,7 @@ absurd: (And|While|) {thing garb food body site} (just|) (quietly|thoughtfully|s
 absurd: (Then|So) {he} (wore|balanced|went round with) {object beast} on <his body>
 absurd: (And|Then|) {any} (gave birth|later gave birth|soon gave birth) to <a/several beast thing>
 absurd: (And|Then|) {thing garb food body site} (grew|sprouted|developed) (a rather fine|a second|an extra|another|a magnificent) <bare body>
-absurd: (And|Now|) {any} [is|are] (now|) (entirely|completely|bright|totally) <bare odd>
+absurd: (And|Now|) {any} [is|are] (now|) (entirely|completely|totally) <bare odd>
 absurd: (And|Now|) {any} [is|are] (now|) (made|built) (out|entirely|) of <several food thing>
 absurd: (And|So|) {trouble} (was|got) (sold|shipped off|handed on) to <a folk beast>
 absurd: (And|Now) instead of {a any}, there are <bare number>
@@ -134,10 +134,10 @@ happy: (And|But|) {trouble} (all|) (blew over by noon|was gone in a day|was gone
 grim: (And|So|) {any} [was|were] (then|) (not heard of again|not seen anymore|discovered quite dead|cut neatly in two|swept off by the tide|washed out to the sea|served up in a pie|served up on a plate|reduced to a stain|run down by a bus|run down by a train|ground up into dust|blown clean to the moon|put under the ground|dropped into a well|consumed by the night|fed into a fan|dragged off to a jail|nailed up in a box|squashed perfectly flat|boiled down into glue|laid out in the hall|laid gently to rest|chopped up for a meal|sent down with the ship)
 grim: (And|So|) {who} (then|soon|) (expired on the spot|dropped dead on the floor|expired with a groan|burst into a flame|went out like a light|went down like a stone|fell under a truck|dropped dead in the street|succumbed to despair|expired in the dark|went mad in the end|got eaten alive|died sadly in debt|ran right out of breath|fell into the lake|went up, all in smoke|sank down out of sight|fell ill and then died)
 grim: (And|So) that was the end of {any}
-grim: (And|Now|) {trouble} (just|) (got steadily worse|grew worse by the day|grew worse by the year|came back in the night|left nothing but bones|came back for the rest|got into the will)
+grim: (And|) {trouble} (just|) (got steadily worse|grew worse by the day|grew worse by the year|came back in the night|left nothing but bones|came back for the rest|got into the will)
 grim: (And|So) they buried {any} (at sea|out at sea|in the yard|in the park|by night|in the rain|in a ditch|in a sack|in the sand|down a hole|on the hill|in a tin|with no fuss|upside down|out of sight|in June|in the snow|alive)
 
-absurd: (And|Now|) {thing garb food body beast} (then|soon|) (took over the town|applied for a loan|ran off to the moon|retrained as a vet|enrolled in a school|demanded a raise|got into the band|went off on the bus|broke into a song|took charge of the bank|moved into the sink|requested a chair|got work on the stage|sat down to some tea|gave everyone cake|put on a false nose|rode off on a goat|did sums in the rain|got drunk on the wine|wrote home to complain|declared it was war|began to grow feet|dissolved into cheese|flew south for the night|took off in a huff|walked out of the door|rang up for a cab|laid thirty brown eggs|turned into a door|got knighted instead)
+absurd: (And|) {thing garb food body beast} (then|soon|) (took over the town|applied for a loan|ran off to the moon|retrained as a vet|enrolled in a school|demanded a raise|got into the band|went off on the bus|broke into a song|took charge of the bank|moved into the sink|requested a chair|got work on the stage|sat down to some tea|gave everyone cake|put on a false nose|rode off on a goat|did sums in the rain|got drunk on the wine|wrote home to complain|declared it was war|began to grow feet|dissolved into cheese|flew south for the night|took off in a huff|walked out of the door|rang up for a cab|laid thirty brown eggs|turned into a door|got knighted instead)
 absurd: (Then|So) {he} (painted|varnished|dyed) {any} (bright blue|all blue|bright green|a nice green|bright red|a deep red|bright pink|a nice pink|a nice brown|off white|a dull gray|in gold|jet black)
 absurd: (Then|So) {he} (folded|rolled up|wrapped) {any} (in half|into four|in a rug|in a sheet|in a map|in ham|like a tent|for the post|for lunch|into eight|with a bow|up in string|in lace)
 
@@ -153,7 +153,7 @@ twist: (But|And) the cause of it all was {any}
 twist: (But|And|) {trouble} was (just|all|) (a ruse to get fed|a way to get paid|a plot to get rich|a bid to be kissed|a stunt for a bet|an act for the crowd|a way out of school|a way out of work|a trick to stay home|a joke in poor taste|a lie, it is true|a scheme to get tea|a dream in the night)
 
 romantic: (And|So|) {any} (then|soon|) (got married in June|got married in May|got married in white|eloped in the night|proposed on one knee|proposed with a ring|proposed with a rose|found love on a train|found love in the end|found love on the way|fell madly in love|went out on a date|got kissed in the rain|got kissed in the dark|became a June bride|went down the church aisle|blew someone a kiss|won over a heart|found someone to hold|got wed on the spot|eloped with the cook|eloped with the maid|found love overseas|found love at the fair|ran off with a man|got wooed and then wed)
-romantic: (Now|And|) {any} and {any} (are wed|are one|are engaged|are in love|are a pair|share a bed|share a home|share a name|have a son|have a date|have eloped|dance all night|are a team|are quite close|hold hands|kiss all day|never part|now have three|now have two|are as one)
+romantic: (Now|And|) {any} and {any} (are wed|are one|are engaged|are in love|are a pair|share a bed|share a home|share a name|have a son|have a date|have eloped|dance all night|are a team|are quite close|hold hands|kiss all day|never part|are as one)
 romantic: (So|And) {he} (ran off with|made up with|eloped with) {any}
 romantic: (So|And) {he} (gave|lost) {his} (whole|poor|own) heart to {any}
 

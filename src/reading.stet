@@ -45,7 +45,7 @@ pub fn describe_rhyme(first: Line, second: Line) -> Text {
 
 // As in `the loss ("lost", line 2)`.
 pub fn describe_thread(thread: Thread) -> Text {
-  name = if thread.name is some(name) { " {name.shown()}" } else { "" }
+  name = if thread.name is some(name) { " called {name.shown()}" } else { "" }
   is_renamed =
     thread.noun is some(noun) and thread.kind == :trouble and noun.spelling != thread.said
   source = if is_renamed { "{quoted(thread.said)}, " } else { "" }

@@ -9,7 +9,7 @@ test "a sound poem's reading" {
         ran aWAY with a MAN
     The rhymes: "Nantucket" rhymes with "bucket", and "Nan" rhymes with "man".
     Left hanging:
-      People and creatures: the man (line 1), his daughter Nan (line 3)
+      People and creatures: the man (line 1), his daughter called Nan (line 3)
       Objects: his cash (line 2), the bucket (line 2)
     """
 }

@@ -67,23 +67,27 @@ pub fn describe_ties(ending: Ending, poem: Poem) -> Text {
   listed(ending.ties(poem).map(thread => describe_tie(thread, ending)))
 }
 
-// A point that hasn't been made yet goes before one that has, and a sneer stands in for a repeat.
-fn criticize(
-  critic: Draft,
-  rival: Draft,
-  poem: Poem,
-  edit made: List<Fault>,
-  edit rng: Rng,
-) -> Text {
-  fault = faults(critic.ending, rival.ending, poem).first_where(fault => not made.has(fault))
-    else return one_of(sneers(rival.style), edit rng)
-  made.push(fault)
+// What has been said so far in an audition.
+data Points { faults: List<Fault> = [], sneers: List<Text> = [] }
+
+fn sneer(style: Style, edit made: Points, edit rng: Rng) -> Text {
+  unused = sneers(style).split('|').filter(text => not made.sneers.has(text))
+  chosen: Text = rng.choice(unused) else panic("a style has a sneer for each of its rivals")
+  made.sneers.push(chosen)
+  chosen
+}
+
+// No point is made twice, so a critic with no new fault to find sneers at the rival's style.
+fn criticize(critic: Draft, rival: Draft, poem: Poem, edit made: Points, edit rng: Rng) -> Text {
+  fault = faults(critic.ending, rival.ending, poem).first_where(fault => not made.faults.has(fault))
+    else return sneer(rival.style, edit made, edit rng)
+  made.faults.push(fault)
   complain(fault, edit rng)
 }
 
 // Each candidate gives its line, says what it ties up and criticizes every rival.
 pub fn present(candidates: [Draft], poem: Poem, edit rng: Rng) -> Text {
-  var speeches = List<Text>(), made = List<Fault>()
+  var speeches = List<Text>(), made = Points {}
   for seat, candidate in candidates {
     ending = candidate.ending
     var sentences: List<Text> = [

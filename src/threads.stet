@@ -27,6 +27,7 @@ pub data Thread {
   pronoun: Pronoun? = none,  // Only the hero has one.
   trouble: Trouble? = none,
   settled_by: Text? = none,
+  is_scenery: Bool = false,
 }
 
 pub fn Thread.label(self) -> Text {
@@ -51,8 +52,8 @@ fn pronoun_of(spelling: Str) -> Pronoun? {
   Pronoun.all.first_where(pronoun => pronoun.handles.words().has(spelling))
 }
 
-fn plain_noun(spelling: Str, dictionary: Dictionary) -> Word? {
-  dictionary.look_up(spelling).first_where(word => word.role.is_noun)
+fn trouble_noun(spelling: Str, dictionary: Dictionary) -> Word? {
+  dictionary.look_up(spelling).first_where(word => word.role == :trouble)
 }
 
 fn trouble_at(sentence: Sentence, at: Int, line: Size, dictionary: Dictionary) -> Thread? {
@@ -61,21 +62,17 @@ fn trouble_at(sentence: Sentence, at: Int, line: Size, dictionary: Dictionary) -
   if noun is some(other) and other.role != :trouble { return none }
 
   trouble = trouble_shown_by(word) else if noun is none { return none } else { Trouble.bother }
-  own_noun = copy dictionary.look_up(word.stem).first_where(sense => sense.role == :trouble)
   Thread {
     kind: :trouble,
     said: word.spelling,
     line,
-    noun: noun else own_noun else plain_noun(trouble.noun, dictionary),
+    noun: noun else trouble_noun(word.stem, dictionary) else trouble_noun(trouble.noun, dictionary),
     trouble,
   }
 }
 
 fn noun_at(sentence: Sentence, at: Int, line: Size, dictionary: Dictionary) -> Thread? {
   var noun = try sentence.noun(at)
-  if noun.role == :idea { return none }
-
-  said = noun.spelling
   if noun.suffix == :possessive {
     noun = Word { ..try dictionary.look_up(noun.stem).first(), role: noun.role }
   }
@@ -83,9 +80,10 @@ fn noun_at(sentence: Sentence, at: Int, line: Size, dictionary: Dictionary) -> T
   introducer = sentence.introducer(at)
   Thread {
     kind: if noun.role is :man | :woman | :person | :name | :beast { :person } else { :object },
-    said,
+    said: sentence.line.words[at].spelling,
     line,
     noun,
+    is_scenery: sentence.is_scenery(at),
     determiner: if possessives.has(introducer) {
       introducer
     } else if introducer == "whose" {
@@ -113,13 +111,11 @@ fn add(edit threads: List<Thread>, take thread: Thread, is_being_named: Bool) {
   }
 
   is_repeat = threads.any(known => {
+    if known.settled_by is not none { return false }
     known.said == thread.said
       or (thread.noun is some(noun)
         and (known.noun?.stem == noun.stem or known.name?.stem == noun.stem))
-      or (thread.trouble is some(trouble)
-        and trouble != :bother
-        and known.trouble == trouble
-        and known.settled_by is none)
+      or (thread.trouble is some(trouble) and trouble != :bother and known.trouble == trouble)
   })
 
   if not is_repeat { threads.push(thread) }
@@ -174,6 +170,16 @@ pub fn find_threads(lines: [Line], dictionary: Dictionary) -> List<Thread> {
         if not threads.any(known => known.kind == :person) { threads.push(thread) }
       }
     }
+  }
+
+  // A song or a plan is only worth picking up in a poem that has nothing more solid.
+  if threads.any(
+    thread => thread.noun is some(noun)
+      and noun.is_known()
+      and noun.role != :idea
+      and thread.settled_by is none
+  ) {
+    threads.retain(thread => thread.noun?.role != :idea)
   }
 
   crown_hero(edit threads, lines)

@@ -49,3 +49,17 @@ test "a thread is picked up by its word, the hero's pronoun or a remedy" {
   expect picked_up(poem, "found") == ["lost"] and picked_up(poem, "loss") == ["lost"]
   expect picked_up(poem, "he") == [] and picked_up(poem, "cat") == []
 }
+
+test "a trouble that comes back is hanging again" {
+  expect hanging("A nun lost it/And found it, and lost it") == "the nun, the loss"
+}
+
+test "an idea counts only if there's nothing more solid" {
+  expect hanging("A song and a cat") == "the cat"
+    and hanging("A song and a dance") == "the song, the dance"
+}
+
+test "where something happened is scenery" {
+  expect threads_of("A cat in a box on the floor").map(thread => thread.is_scenery)
+    == [false, false, true]
+}

@@ -1,7 +1,6 @@
 // The sorts of trouble that a poem can get into: the noun that names each, the words that give it
 // away, and those that put an end to it.
 import ./dictionary { Dictionary }
-import ./vocabulary { built_in }
 import ./word { Word }
 
 pub table Trouble | noun: Str | signs: Str                             | remedies: Str {
@@ -13,7 +12,7 @@ pub table Trouble | noun: Str | signs: Str                             | remedie
   loss            | "loss"    | "lost lose loss mislaid misplace vanish disappear missing" | "found find reappear return"
   theft           | "theft"   | "stole stolen steal theft robbed"      | "caught arrest return"
   escape          | "escape"  | "escape fled bolted"                   | "caught return"
-  stuck           | "fix"     | "stuck trapped jammed wedged tangled locked" | "free freed loose unstuck rescue"
+  stuck           | "plight"  | "stuck trapped jammed wedged tangled locked" | "free freed loose unstuck rescue"
   hunger          | "hunger"  | "hunger hungry starve"                 | "ate fed dine feast"
   thirst          | "thirst"  | "thirst thirsty"                       | "drank"
   fire            | "fire"    | "fire burn burnt blaze flame ignite scorch" | "douse"
@@ -39,7 +38,9 @@ pub fn trouble_shown_by(word: Word) -> Trouble? {
 pub fn Trouble.is_ended_by(self, word: Word) -> Bool { is_among(@remedies, word) }
 
 test "every trouble has a noun that can be scanned" {
-  expect Trouble.all.filter(trouble => not built_in.has(trouble.noun)) == []
+  expect Trouble.all.filter(
+    trouble => not Dictionary().look_up(trouble.noun).any(word => word.role == :trouble)
+  ) == []
 }
 
 test "every sign and remedy is in the dictionary, so that its endings are too" {

@@ -163,19 +163,22 @@ fn spell_out(pattern: Pattern, chosen: [Phrase]) -> Text {
   if sentence.count("\"") % 2 == 1 { "{sentence}!\"" } else { "{sentence}." }
 }
 
-fn worth_of(thread: Thread) -> Int {
-  match thread.kind {
-    :trouble => 6
-    :object => 5
-    :person => if thread.pronoun is none { 4 } else { 2 }
-  }
+// A trouble matters most, and the floor that it fell on least. The hero is easy to slip in by a
+// pronoun, so that earns little.
+fn worth_of(thread: Thread, ending: Ending) -> Int {
+  if thread.kind == :trouble { return 6 }
+  if thread.is_scenery { return 1 }
+  is_named =
+    ending.line.words.any(word => word.stem == thread.noun?.stem or word.stem == thread.name?.stem)
+  if not is_named { return 1 }
+  if thread.line < 2 { 5 } else { 4 }
 }
 
 // An ending is better for tying up more, for being made for this poem, and for reading smoothly.
 fn merit(ending: Ending, pattern: Pattern, poem: Poem) -> Int {
   found = scan(ending.line, 3)
-  var points = ending.ties(poem).sum(worth_of) - found.strain
-  if pattern.needs is not none { points += 5 }
+  var points = ending.ties(poem).sum(thread => worth_of(thread, ending)) - found.strain
+  if pattern.needs is not none { points += 4 }
   if pattern.parts.last() is some(:choice(_) | :thread(_, _)) { points += 4 }
   if pattern.is_last_resort { points -= 20 }
   if padding(ending, poem) is not none { points -= 1 }

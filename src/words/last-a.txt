@@ -109,7 +109,7 @@ ey m z = name: james
 ey n = thing: train plane chain cane pane; site: drain lane; beast: crane; body: brain mane vein; food: grain~ cham-PAGNE~; trouble: pain rain stain sprain strain; name: jane wayne e-LAINE; act: com-PLAIN ex-PLAIN re-MAIN rain reign re-TRAIN; handle: train drain En-ter-TAIN; bad: vain in-SANE in-ANE; odd: plain; good: sane hu-MANE; done: slain; place: spain maine u-KRAINE; other: main gain dis-DAIN; person: dane
 ey n jh = odd: strange; act: change; handle: ex-CHANGE ar-RANGE Re-ar-RANGE; other: range
 ey n t = thing: paint~; person: saint; trouble: com-PLAINT; act: faint paint; handle: paint; good: quaint; other: ain't re-STRAINT
-ey p = beast: ape; food: grape crepe; garb: cape; thing: tape~ drape; idea: shape; trouble: scrape; act: es-CAPE gape; handle: tape scrape
+ey p = beast: ape; food: grape crepe; garb: cape; thing: tape~ drape; idea: shape; trouble: scrape es-CAPE; act: es-CAPE gape; handle: tape scrape
 ey s = body: face; thing: case vase lace~ mace; site: place; idea: race space~ pace; trouble: dis-GRACE~; name: grace; handle: chase re-PLACE em-BRACE e-RASE mis-PLACE; act: race pace; other: trace base grace ace
 ey s t = body: waist; thing: paste~; idea: taste haste~; handle: taste waste baste; good: chaste
 ey t = thing: plate gate crate skate weight slate bait~; food: date; person: mate; idea: fate de-BATE; site: state es-TATE; name: kate; number: eight; good: great se-DATE; bad: late i-RATE; odd: straight; act: wait skate mi-GRATE Hi-ber-Nate Cel-e-Brate; handle: hate grate in-FLATE do-NATE Dec-o-Rate; place: ku-WAIT; other: ate rate
