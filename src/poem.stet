@@ -2,7 +2,7 @@
 import ./dictionary { Dictionary }
 import ./grammar { possessives }
 import ./line { Line, readings }
-import ./threads { Thread, find_threads }
+import ./threads { Thread, find_threads, is_mentioned }
 import ./word { Word, is_small }
 
 pub type Poem {
@@ -10,6 +10,8 @@ pub type Poem {
   pub readonly hanging: List<Thread>,
   pub readonly settled: List<Thread>,
 } where lines.size == 4
+  // Nothing is left hanging that the poem doesn't mention.
+  claim every thread in @hanging { is_mentioned(thread, @lines) }
 
 // Where a word can be said in two ways, this takes the way that rhymes.
 fn read_couplet(first: Str, second: Str, dictionary: Dictionary) -> (Line, Line)? {

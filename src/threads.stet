@@ -146,8 +146,14 @@ fn crown_hero(edit threads: List<Thread>, lines: [Line]) {
   }
 }
 
+pub spec fn is_mentioned(thread: Thread, lines: [Line]) -> Bool {
+  thread.line < lines.size and any word in lines[thread.line].words { word.spelling == thread.said }
+}
+
 // Returns the threads in the order that the poem mentions them.
 pub fn find_threads(lines: [Line], dictionary: Dictionary) -> List<Thread> {
+  claim every thread in result { is_mentioned(thread, lines) }
+
   var threads = List<Thread>()
   for number, line in lines {
     sentence = Sentence(line, dictionary)
