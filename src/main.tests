@@ -3,8 +3,11 @@ import json
 import server/scenarios {
   becomes_true, check_all_or_nothing, read_file, run_command, start_command, write_file,
 }
+import ./dictionary { Dictionary }
+import ./line { tokenize }
 import ./notebook { Notebook }
 import ./samples { peru }
+import ./word { is_small }
 
 fn with_tool(scene: fn()) {
   scenarios.run(main, autostart: false, settings: ["HOME=/home/ann"], scene)
@@ -204,4 +207,104 @@ test "with the roles reversed, an unknown rhyme is asked about, and a bad ending
     output = play("/!swap/So he sat in the corner to zorp/skip/done/!taste")
     expect output.contains(`What does "zorp" sound like?`) and output.contains("Nobody has won yet")
   })
+}
+
+table Subject | text: Str {
+  man         | "an old man"
+  nun         | "a young nun"
+  owls        | "two owls"
+  named       | "a girl named Sue"
+  stranger    | "a zorp"
+}
+
+table Deed | text: Str {
+  lost     | "lost his hat"
+  fell     | "fell in a bucket"
+  sneezed  | "sneezed at an elephant"
+  nothing  | "was so very"
+}
+
+// The syllables as 1 for a stress that needs the beat, 0 for one that can't take it, and x
+// otherwise.
+fn stress_marks(spellings: [Text]) -> List<u8> {
+  spellings.flat_map(
+    spelling => Dictionary().look_up(spelling)[0].syllables.map(syllable => match syllable.stress {
+      :strong => u8('1')
+      :weak => '0'
+      else => 'x'
+    })
+  )
+}
+
+fn is_limerick_line(spellings: [Text]) -> Bool {
+  marks = stress_marks(spellings)
+  ["01001001", "010010010", "0100100100", "001001001", "0010010010", "00100100100"].any(meter => {
+    meter.size == marks.size
+      and every at in 0..marks.size { marks[at] == 'x' or marks[at] == meter[at] }
+  })
+}
+
+fn sounds(spelling: Str) -> List<Text> {
+  Dictionary().look_up(spelling).filter_map(word => word.rhyme?.sound)
+}
+
+table Last | word: Str {
+  peru     | "peru"
+  cat      | "cat"
+  beard    | "beard"
+  night    | "night"
+  socks    | "socks"
+  dancing  | "dancing"
+  money    | "money"
+}
+
+// This reads what's printed from scratch, and calls nothing of the judge's.
+test "what's printed rhymes, scans and picks something up" (
+  subject: Subject,
+  deed: Deed,
+  last: Last,
+  seed: u8,
+) with scenarios {
+  with_tool(() => {
+    poem = "There was {subject.text}, {last.word}/Who {deed.text} cold/a/a"
+    output = play("{poem}/more", "--seed {seed}")
+    endings = [1, 2, 3].flat_map(seat => offered(output, seat))
+    expect not endings.is_empty() or (subject == :stranger and deed == :nothing)
+
+    var own_words = Set.of(tokenize(poem).map(token => token.spelling))
+    own_words.retain(spelling => not is_small(spelling))
+    own_words.extend(["he", "him", "his", "she", "her", "loss", "fall", "sneeze"])
+    for ending in endings {
+      spellings = tokenize(ending).map(token => token.spelling)
+      rhyme_word = spellings[spellings.size - 1]
+      expect rhyme_word != last.word
+        and sounds(rhyme_word).any(sound => sounds(last.word).has(sound))
+      expect is_limerick_line(spellings)
+      expect spellings.any(spelling => own_words.has(spelling))
+    }
+  })
+}
+
+test "no input makes it crash" (lines: List<Text>, commands: List<Command>) with scenarios {
+  var input = ""
+  for at, line in lines.first_items(8) {
+    input += "{line}\n"
+    if commands.get(at) is some(command) { input += "{command.text}\n" }
+  }
+
+  with_tool(() => { expect run_command("--seed 1", input: input).exit_code == 0 })
+}
+
+table Command | text: Str {
+  swap        | "/swap"
+  teach       | "/teach ß42"
+  forget      | "/forget a"
+  verse       | "I lost Bill's 'hat' to named Émile, it's whose"
+  nothing     | "nothing"
+  rhyme       | "duck it"
+  syllables   | "É-ß-a"
+  enter       | ""
+  more        | "more"
+  pick        | "1"
+  done        | "done"
 }

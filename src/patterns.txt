@@ -197,11 +197,12 @@ romantic quarrel: (But|Then) {trouble} (was|got) (resolved|patched up|made up) w
 romantic sorrow: (Till|But|) {victim} [was|were] (soon|) cheered by (a kiss|a hug|a ring|a rose|a dance|a song|a smile|a date)
 
 # These can end on any word at all.
-absurd last: (And|Then|) {any} (wrote|left) (a note|a short note|a postcard) (that said|saying|which read) "<bare word>
-grim last: (And|Now) the (grave|tomb) of {any} (says|reads|just says) "<bare word>
-happy last: (So|And) {he} (christened|renamed|named) {any} "<bare word>
-twist last: (But|And) the (password|name) (for|of) {any trouble site} (was|was just) "<bare word>
-moral last: (So|) (never|don't) call {a any site trouble} "<bare word>
-romantic last: (And|Then|) {any site trouble} (then just|just) (whispered|murmured) (back|) "<bare word>
-twist last: (But|And) the word that {he} wanted was "<bare word>
-grim last: (And|So) the last word {he} uttered was "<bare word>
+absurd last: (And|Then|) {any} (wrote|left) (a note|a short note|a postcard) (that said|saying|which read) "<bare/several/past/ing/it/her/him word>
+grim last: (And|Now) the (grave|tomb) of {any} (says|reads|just says) "<bare/several/past/ing/it/her/him word>
+happy last: (So|And) {he} (christened|renamed|named) {any} "<bare/several/past/ing/it/her/him word>
+twist last: (But|And) the (password|name) (for|of) {any trouble site} (was|was just) "<bare/several/past/ing/it/her/him word>
+moral last: (So|) (never|don't) call {a any site trouble} "<bare/several/past/ing/it/her/him word>
+romantic last: (And|Then|) {any site trouble} (then just|just) (whispered|murmured) (back|) "<bare/several/past/ing/it/her/him word>
+twist last: (But|And) the word that {he} wanted was "<bare/several/past/ing/it/her/him word>
+grim last: (And|So) the last word {he} uttered was "<bare/several/past/ing/it/her/him word>
+absurd last: (And|But|) {any site trouble} (then|) (just|only|merely|) (said|replied) "<bare/several/past/ing/it/her/him word>

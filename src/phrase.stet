@@ -83,9 +83,11 @@ pub fn mentions(thread: Thread, is_indefinite: Bool, dictionary: Dictionary) -> 
 // The form that a word takes in a slot, if it has one.
 fn inflected(word: Word, form: Form) -> Word? {
   match form {
+    :several if not word.role.is_noun and word.role is not (:act | :handle) => none
     :several if word.quantity == :one => suffixes.inflect(word, :s)
     :past if word.role is :act | :handle => suffixes.inflect(word, :ed)
-    :ing => suffixes.inflect(word, :ing)
+    :ing => if word.role is :act | :handle { suffixes.inflect(word, :ing) } else { none }
+    :it | :her | :him if word.role != :handle => none
     :a | :his | :the if word.role == :name => none
     :a if word.quantity != :one => none
     else => word

@@ -1,7 +1,7 @@
 import ./line { tokenize }
 import ./pattern { parse_pattern }
-import ./vocabulary { data_lines }
-import ./word { Word }
+import ./vocabulary { built_in, data_lines }
+import ./word { Stress, Word }
 import ./samples { beard, nantucket, peru, poem }
 
 const pattern_file: [u8] = embed "patterns.txt"
@@ -106,4 +106,41 @@ test "a remedy goes to whatever was in trouble" {
   drafts = drafts_for("A lady who lived with a cat/Once lost her best hat/a/b")
   finds = drafts.map(draft => draft.ending.text).filter(text => text.contains(" found in "))
   expect not finds.is_empty() and finds.all(text => text.contains("hat was"))
+}
+
+// One word for each rhyme in the vocabulary.
+fn rhyme_words() -> List<Text> {
+  var by_sound = Map<Text, Text>()
+  for spelling, words in built_in { by_sound[words[0].rhyme?.sound else ""] = spelling }
+  by_sound.values()
+}
+
+test "there's an ending for every rhyme that two words share" {
+  set_time_limit(120s)
+  var rng = random.new(1), unanswered = List<Text>()
+  for spelling in rhyme_words() {
+    read = poem("A monkey, and {spelling}/a/a/a")
+    if has_rhymes(read, Dictionary()) and write_drafts(read, Dictionary(), edit rng).is_empty() {
+      unanswered.push(spelling)
+    }
+  }
+
+  expect unanswered == []
+}
+
+test "there's an ending for a noun of every shape" {
+  var rng = random.new(1), shapes = Map<List<Stress>, Text>(), unanswered = List<Text>()
+  for spelling, words in built_in {
+    if words[0].role is :thing | :beast | :site | :trouble | :idea {
+      shapes[words[0].syllables.map(syllable => syllable.stress)] = spelling
+    }
+  }
+
+  for _, spelling in shapes {
+    if write_drafts(poem("A {spelling}, too/a/a/a"), Dictionary(), edit rng).is_empty() {
+      unanswered.push(spelling)
+    }
+  }
+
+  expect unanswered == []
 }
