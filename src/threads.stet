@@ -7,12 +7,14 @@ import ./word { Word }
 
 pub type Kind = person | object | trouble
 
-// `handles` are the forms that can only mean the poem's hero.
+// `handles` are the words that are taken to mean the hero, in an ending. If the poem doesn't say
+// which the hero is, the player may choose.
 pub table Pronoun | subject: Str | object: Str | possessive: Str | handles: Str {
   he              | "he"         | "him"       | "his"           | "he him his he'd he's he'll"
   she             | "she"        | "her"       | "her"           | "she her she'd she's she'll"
   i               | "I"          | "me"        | "my"            | "i me my i'd i'm i'll i've"
-  it              | "it"         | "it"        | "its"           | ""
+  it              | "it"         | "it"        | "its"           | "he him his she her"
+  unstated        | "they"       | "them"      | "their"         | "he him his she her"
   they            | "they"       | "them"      | "their"         | ""
 }
 
@@ -126,7 +128,7 @@ fn hero_pronoun(hero: Word, lines: [Line]) -> Pronoun {
   if hero.role == :man { return :he }
   if hero.role == :woman { return :she }
   used = lines.flat_map(line => line.words.filter_map(word => pronoun_of(word.spelling)))
-  used.first_where(pronoun => pronoun != :i) else if hero.role == :beast { :it } else { :they }
+  used.first_where(pronoun => pronoun != :i) else if hero.role == :beast { :it } else { :unstated }
 }
 
 // The hero is the first person in the poem, and owns what comes after "whose", and any limbs.

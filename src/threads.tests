@@ -34,7 +34,7 @@ test "a trouble hangs until it's put right" {
 test "the hero's pronoun comes from the noun, or else from the poem" {
   expect threads_of("A king kissed her")[0].pronoun == :he
   expect threads_of("A baker had lost her way")[0].pronoun == :she
-  expect threads_of("A baker")[0].pronoun == :they and threads_of("A cat")[0].pronoun == :it
+  expect threads_of("A baker")[0].pronoun == :unstated and threads_of("A cat")[0].pronoun == :it
   expect hanging("I once had a cat in my hat") == "the narrator, the cat, your hat"
 }
 
@@ -47,6 +47,7 @@ test "a thread is picked up by its word, the hero's pronoun or a remedy" {
   poem = "A nun lost her hat"
   expect picked_up(poem, "hats") == ["hat"] and picked_up(poem, "she") == ["nun"]
   expect picked_up(poem, "found") == ["lost"] and picked_up(poem, "loss") == ["lost"]
+  expect picked_up("A baker", "he") == ["baker"] and picked_up("Two bakers", "he") == []
   expect picked_up(poem, "he") == [] and picked_up(poem, "cat") == []
 }
 
