@@ -192,6 +192,15 @@ fn merit(ending: Ending, pattern: Pattern, poem: Poem) -> Int {
   points
 }
 
+// "Found a job" would take the credit for a loss, and "fell in love" for a fall.
+fn ties_by_accident(ending: Ending, pattern: Pattern, poem: Poem) -> Bool {
+  ending.ties(poem).any(thread => {
+    thread.trouble is not none
+      and thread.trouble != pattern.needs
+      and not ending.line.words.any(word => word.stem == thread.noun?.stem)
+  })
+}
+
 fn propose(stock: Stock, pattern: Pattern, dictionary: Dictionary, edit rng: Rng) -> List<Text> {
   var options = stock.options_by_part(pattern, dictionary) else return []
   var texts = List<Text>()
@@ -219,7 +228,7 @@ pub fn write_drafts(poem: Poem, dictionary: Dictionary, edit rng: Rng) -> List<D
 
     for text in propose(stock, pattern, dictionary, edit rng) {
       ending = Ending.read(text, poem, dictionary) else continue
-      if not ending.is_worthy(poem) { continue }
+      if not ending.is_worthy(poem) or ties_by_accident(ending, pattern, poem) { continue }
 
       // A little luck keeps the same poem from always getting the same endings.
       points = merit(ending, pattern, poem) + rng.below(4)

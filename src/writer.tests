@@ -144,3 +144,10 @@ test "there's an ending for a noun of every shape" {
 
   expect unanswered == []
 }
+
+test "a trouble isn't tied up by a turn of phrase" {
+  texts = drafts_for("A lady who traveled by train/Lost her hat, and then fell/a/a")
+    .map(draft => draft.ending.text)
+  expect texts.filter(text => text.contains("found")).all(text => text.contains("hat was"))
+  expect not texts.any(text => text.contains("fell"))
+}

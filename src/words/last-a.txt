@@ -106,7 +106,7 @@ ey l = beast: whale snail quail; thing: pail nail sail rail mail~ scale; body: t
 ey l z = place: wales
 ey m = idea: game name fame~ claim aim; trouble: shame~ blame~ flame; woman: dame; thing: frame; good: tame; bad: lame; handle: blame tame frame claim re-NAME; other: came same be-CAME ex-CLAIM
 ey m z = name: james
-ey n = thing: train plane chain cane pane; site: drain lane; beast: crane; body: brain mane vein; food: grain~ cham-PAGNE~; trouble: pain rain stain sprain strain; name: jane wayne e-LAINE; act: com-PLAIN ex-PLAIN re-MAIN rain reign re-TRAIN; handle: train drain En-ter-TAIN; bad: vain in-SANE in-ANE; odd: plain; good: sane hu-MANE; done: slain; place: spain maine u-KRAINE; other: main gain dis-DAIN; person: dane
+ey n = thing: train plane chain cane pane; site: drain lane; beast: crane; body: brain mane vein; food: grain~ cham-PAGNE~; trouble: pain rain stain sprain strain; name: jane wayne e-LAINE; act: com-PLAIN ex-PLAIN re-MAIN rain reign re-TRAIN; handle: train drain En-ter-TAIN; bad: vain in-SANE in-ANE; odd: plain; good: sane hu-MANE; done: slain; place: spain maine u-KRAINE; other: main gain dis-DAIN
 ey n jh = odd: strange; act: change; handle: ex-CHANGE ar-RANGE Re-ar-RANGE; other: range
 ey n t = thing: paint~; person: saint; trouble: com-PLAINT; act: faint paint; handle: paint; good: quaint; other: ain't re-STRAINT
 ey p = beast: ape; food: grape crepe; garb: cape; thing: tape~ drape; idea: shape; trouble: scrape es-CAPE; act: es-CAPE gape; handle: tape scrape
