@@ -17,3 +17,29 @@
 5. What an ending says about itself and its rivals is true.
 6. The sort of ending that I've been choosing is the first that I'm offered next time.
 7. My winners and the words that I taught aren't lost, by a crash or by a second session.
+
+## Other rules
+- A fifth line fits the beat if it has up to two syllables of lead-in, and then three beats with two
+  syllables between them, the last on the rhyme. The stressed syllable of a longer word has to be on
+  a beat. An unstressed one, or a word such as "the" or "his", can't be.
+- A pronoun can lean on the word before it, so "chuck it" rhymes with "bucket".
+- A regular ending (-s, -'s, -ed, -ing, and an adjective's -er and -ly) on a known word is known too.
+- If a rhyme word has two sounds, it's said in the way that rhymes with its partner.
+- The rhyme word of each of the four lines is asked about, as is that of the player's own ending. Any
+  may be skipped, but there are no endings until the first line's is known.
+- An unknown word in the middle of a line isn't asked about. Its beat is guessed, and the program
+  doesn't use it until it's taught. The player's own endings may use such words.
+- A taught word replaces the built-in one, until it's forgotten.
+- A poem that stumbles or doesn't rhyme is told so, and still gets endings.
+- An ending picks something up by naming it, by naming a trouble's remedy ("found" for "lost"), or by
+  a pronoun for the hero, who is the first person or creature in the poem.
+- A trouble that's denied ("not sick") or already put right isn't left hanging. A place name never
+  is, and an idea such as a song is only if there's nothing more solid.
+- Three endings of different sorts are offered, or fewer if there aren't three. If there's none, the
+  program says why. No ending is offered twice for the same poem.
+- The sort that won most of the last eight rounds goes first, if it has an ending. A tie goes to the
+  later winner. The other seats are drawn by lot, which favors recent winners.
+- The player's own ending can win only if it rhymes, scans and picks something up. Its sort is judged
+  from its words. Among several, the one that ties up most and scans most smoothly wins.
+- A notebook that can't be read stops the program with exit code 2, and is left as it is. If a save
+  fails, the program says so, carries on, and exits with 1 at the end.

@@ -1,7 +1,42 @@
 #!/bin/sh
-# Tries the built program, $PROGRAM, in an empty folder.
+# Plays the built program, $PROGRAM, in an empty folder.
 set -eu
 
-printf '%s\n' 'There was an old man from Peru' 'Who dreamed he was eating his shoe' \
-  'He awoke in the night' 'With a terrible fright' | "$PROGRAM" --notebook book > out
-grep -q 'there WAS an old MAN from peRU' out
+unset XDG_STATE_HOME
+HOME=$PWD
+export HOME
+
+expect_text() {
+  grep -qF -- "$1" out || { echo "expected '$1', but got: $(cat out)"; exit 1; }
+}
+
+peru() {
+  printf '%s\n' 'There was an old man from Peru' 'Who dreamed he was eating his shoe' \
+    'He awoke in the night' 'With a terrible fright'
+}
+
+# The winner of one run goes first in the next.
+{ peru; echo 'So he married a lady named Sue'; } | "$PROGRAM" > out
+expect_text 'there WAS an old MAN from peRU'
+expect_text 'Next time the Matchmaker goes first.'
+peru | "$PROGRAM" > out
+grep -A1 '^1\. ' out | grep -q 'The Matchmaker:'
+
+# A word is taught once, in a file that's named on the command line.
+printf '%s\n' 'A cat from Zambrar' 'in a jar' 'a hat' 'a mat' > poem
+{ cat poem; printf 'car\n\n\n'; } | "$PROGRAM" --notebook book > out
+expect_text 'What does "zambrar" sound like?'
+"$PROGRAM" --notebook book < poem > out
+expect_text '"Zambrar" rhymes with "jar"'
+
+# Bytes that aren't text don't stop it, and control characters aren't echoed.
+printf 'A cat \377\033[2J\nin a hat\na\na\n1\n' | "$PROGRAM" --notebook book > out
+expect_text 'Recent wins'
+if grep -q "$(printf '\033')" out; then echo 'an escape was echoed'; exit 1; fi
+
+# Lines have no limit. These have 4,000 words each.
+for last in cat hat dog log; do
+  for number in $(seq 1000); do printf 'the owl, the zorp%s, ' "$number"; done
+  echo "a $last"
+done | "$PROGRAM" --notebook book > out
+grep -q '^3\. ' out
