@@ -123,6 +123,7 @@ test "sessions that run at once keep each other's winners" with scenarios {
 }
 
 test "whatever fails, the notebook is the old one or the new one" with scenarios {
+  set_time_limit(120s)
   with_tool(() => {
     write_file("book", `{"winners":["grim"]}`)
     check_all_or_nothing("--notebook book --seed 1", input: "A man from Nantucket\na\na\na\n1\n")

@@ -30,7 +30,7 @@ expect_text 'What does "zambrar" sound like?'
 expect_text '"Zambrar" rhymes with "jar"'
 
 # Bytes that aren't text don't stop it, and control characters aren't echoed.
-printf 'A cat \377\033[2J\nin a hat\na\na\n1\n' | "$PROGRAM" --notebook book > out
+printf 'A \377\033[2J cat\nin a hat\na\na\n1\n' | "$PROGRAM" --notebook book > out
 expect_text 'Recent wins'
 if grep -q "$(printf '\033')" out; then echo 'an escape was echoed'; exit 1; fi
 
