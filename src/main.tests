@@ -180,6 +180,120 @@ test "a rhyme can be taught when the dictionary has none" with scenarios {
   })
 }
 
+const orange = "There was an old man with an orange/Who lost his new coat and his hat"
+const tyrone = "{orange}/He went with Tyrone/To look for a phone"
+
+const greeting = """
+  Wanted, a Fifth Line. Type /swap to reverse the roles, or /help for more.
+
+  Type the first four lines of a limerick.
+  """
+
+const no_rhyme_for_orange = """
+  Nothing in my dictionary rhymes with "orange". If you know a word that does,
+  /teach it to me.
+  Type "more" to try again, "none", or an ending of your own.
+  """
+
+const sound_question = """
+  What does "tyrone" sound like? Type a word that rhymes with it, "nothing" if
+  none does, or "skip".
+  """
+
+const syllables_question = """
+  How does it divide into syllables? Put the stressed one in capitals, as in
+  ba-NAN-a. Press Enter for ty-RONE.
+  """
+
+const role_question = "And what is it: person, name, creature, thing, trouble, place, other? Press"
+
+fn tyrone_reading(rhyme: Str) -> Text {
+  """
+    The beat:
+      there WAS an old MAN with an ORange
+      who LOST his new COAT and his HAT
+        he WENT with tyRONE
+        to LOOK for a PHONE
+    The rhymes: "orange" doesn't rhyme with "hat" in my dictionary, and {rhyme} with "phone".
+    Left hanging:
+      People and creatures: the man (line 1), Tyrone (line 3)
+      Objects: the orange (line 1), his coat (line 2), his hat (line 2), the phone
+      (line 4)
+      Troubles: the loss ("lost", line 2)
+    """
+}
+
+test "yes takes what each question offers" with scenarios {
+  with_tool(() => {
+    reading = "{tyrone_reading("\"Tyrone\"\nrhymes")}\n\n{no_rhyme_for_orange}"
+    expect play("{tyrone}/yes/Y/Yes.") == """
+      {greeting}
+      I don't know the word "tyrone".
+      {sound_question} Press Enter if it rhymes with "phone".
+      {syllables_question}
+      {role_question}
+      Enter for name.
+      Noted: ty-RONE.
+
+      {reading}
+
+      """
+    expect play(tyrone) == "{greeting}\n\n{reading}\n"
+  })
+}
+
+test "no brings the same question again, and skip drops the lesson" with scenarios {
+  with_tool(() => {
+    expect play("{tyrone}/no/stone/No/skip/!forget tyrone") == """
+      {greeting}
+      I don't know the word "tyrone".
+      {sound_question} Press Enter if it rhymes with "phone".
+      Give me some other word that rhymes with it.
+      {sound_question} Press Enter if it rhymes with "phone".
+      {syllables_question}
+      {syllables_question}
+
+      {tyrone_reading("I can't\ntell whether \"Tyrone\" rhymes")}
+      I guessed the beat of "tyrone", and I won't use a word that I don't know.
+
+      {no_rhyme_for_orange}
+      You never taught me "tyrone".
+
+      """
+  })
+}
+
+test "yes is no answer where nothing is offered, and the last question can be skipped"
+    with scenarios {
+  with_tool(() => {
+    expect play("/!teach tyrone/yes/bone//SKIP/!forget tyrone") == """
+      {greeting}
+      {sound_question}
+      Give me some other word that rhymes with it.
+      {sound_question}
+      {syllables_question}
+      {role_question}
+      Enter for other.
+      You never taught me "tyrone".
+
+      """
+  })
+}
+
+test "nothing isn't taken for the rhyming word, however it's punctuated" with scenarios {
+  with_tool(() => {
+    output = play("/!teach tyrone/{each("Nothing.", `"nothing"`)}///A man named Tyrone/a/a/a")
+    expect output.contains(`Nothing in my dictionary rhymes with "Tyrone".`)
+  })
+}
+
+test "a word can be spelled by its sound, even if that begins like a plain answer" with scenarios {
+  with_tool(() => {
+    (rhyme, syllables) = each(("jester", "LES-ter"), ("skipper", "SKIP-per"), ("zero", "NO-ro"))
+    expect play("/!teach zorp/{rhyme}/{syllables}/").contains("Noted: {syllables}.")
+  })
+}
+
 test "the player's own ending wins if it settles all three" with scenarios {
   with_tool(() => {
     output = play("{peru}/And he died/So he married a lady named Sue/{peru}")
