@@ -4,10 +4,11 @@ import server/scenarios {
   becomes_true, check_all_or_nothing, read_file, run_command, start_command, write_file,
 }
 import ./dictionary { Dictionary }
+import ./lesson { Lesson, marked }
 import ./line { tokenize }
 import ./notebook { Notebook }
 import ./samples { peru }
-import ./word { is_small }
+import ./word { Role, capitalized, is_small, parse_syllables }
 
 fn with_tool(scene: fn()) {
   scenarios.run(main, autostart: false, settings: ["HOME=/home/ann"], scene)
@@ -291,6 +292,88 @@ test "a word can be spelled by its sound, even if that begins like a plain answe
   with_tool(() => {
     (rhyme, syllables) = each(("jester", "LES-ter"), ("skipper", "SKIP-per"), ("zero", "NO-ro"))
     expect play("/!teach zorp/{rhyme}/{syllables}/").contains("Noted: {syllables}.")
+  })
+}
+
+// How a lesson can begin, and what each of its three questions then offers for Enter.
+table Occasion | typed: Str           | spelling: Str | sound: Str? | syllables: Str? | role: Role {
+  in_poem      | "Of Zambrar/jar/a/a" | "zambrar"     | "aa r"      | "zamb-RAR"      | :place
+  by_command   | "/!teach zambrar"    | "zambrar"     | none        | "zamb-RAR"      | :other
+  unsayable    | "/!teach b52"        | "b52"         | none        | none            | :other
+}
+
+// A full answer is one of the sort that the question asks for.
+type Reply = yes | y | no | n | skip | enter | full
+type Dress = plain | shouted | sentence | in_quotes | dotted
+type Replies = List<(Reply, Dress)> where it.size <= 8
+
+fn dressed(answer: Str, dress: Dress) -> Text {
+  match dress {
+    :plain => "{answer}"
+    :shouted => "{answer.upper_ascii()}!"
+    :sentence => "{capitalized(answer)}."
+    :in_quotes => " '{answer}' "
+    :dotted => answer.char_list().map(letter => "{letter}.").join("")
+  }
+}
+
+fn summary(lesson: Lesson) -> Text {
+  "{lesson.spelling}: {lesson.sound}, {marked(lesson.syllables)}, {lesson.role}"
+}
+
+test "a lesson holds only what the player typed in full or agreed to" (
+  occasion: Occasion,
+  replies: Replies,
+) with scenarios {
+  questions = ["sound like?", "into syllables?", "And what is it"]
+  offers = [occasion.sound, occasion.syllables, occasion.role.name]
+  full_answers = [("blue", "uw"), ("pe-RU", "pe-RU"), ("creature", "beast")]
+
+  // Full answers follow the drawn ones, so that every lesson comes to an end.
+  var typed = "{occasion.typed}", asked = List<Text>(), agreed = List<Text>(), nudges = 0
+  for (reply, dress) in replies + List.filled(3, (Reply.full, Dress.plain)) {
+    at = agreed.size
+    if at == 3 { break }
+    asked.push(questions[at])
+    typed += match reply {
+      :enter => "/"
+      :full => "/{full_answers[at].0}"
+      else => "/{dressed(reply.name, dress)}"
+    }
+
+    if reply == :skip { break }
+    if reply == :full {
+      agreed.push(full_answers[at].1)
+    } else if reply is :yes | :y | :enter and offers[at] is some(offer) {
+      agreed.push(offer)
+    } else if at == 0 and reply != :enter {
+      nudges += 1
+    }
+  }
+
+  // A poem doesn't ask about a word that has been taught, so there the old lesson is on another.
+  earlier = Lesson {
+    spelling: if occasion == :in_poem { "zorp" } else { occasion.spelling },
+    syllables: parse_syllables("zorp"),
+    sound: "ao r p",
+    role: :thing,
+  }
+
+  var expected: List<Text> = [summary(earlier)]
+  if agreed.size == 3 {
+    if earlier.spelling == occasion.spelling { expected.clear() }
+    expected.push("{occasion.spelling}: {agreed.join(", ")}")
+  }
+
+  with_tool(() => {
+    write_file("book", json.encode(Notebook { winners: [:grim], lessons: [earlier] }))
+    output = play(typed, "--notebook book --seed 1")
+    saved = json.decode<Notebook>(read_file("book") else panic("the notebook is still there"))
+    expect saved.lessons.map(summary) == expected and saved.winners == [:grim]
+    expect output.lines()
+        .filter_map(row => "{try questions.first_where(words => row.contains(words))}")
+      == asked
+    expect output.count("Give me some other word that rhymes with it.\nWhat does") == nudges
   })
 }
 
