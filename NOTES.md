@@ -17,6 +17,7 @@
 5. What an ending says about itself and its rivals is true.
 6. The sort of ending that I've been choosing is the first that I'm offered next time.
 7. My winners and the words that I taught aren't lost, by a crash or by a second session.
+8. Answering yes, no or skip never teaches the program a sound that I didn't agree to.
 
 ## Other rules
 - A fifth line fits the beat if it has up to two syllables of lead-in, and then three beats with two
@@ -27,6 +28,9 @@
 - If a rhyme word has two sounds, it's said in the way that rhymes with its partner.
 - The rhyme word of each of the four lines is asked about, as is that of the player's own ending. Any
   may be skipped, but there are no endings until the first line's is known.
+- At a question about a word, `yes`, `y`, `no`, `n`, `skip` and `nothing` count in any capitals and
+  with any punctuation, but only as the whole answer. A `yes` where nothing is offered is taken as a
+  `no`. Skipping saves nothing, and any earlier lesson on the word stays.
 - An unknown word in the middle of a line isn't asked about. Its beat is guessed, and the program
   doesn't use it until it's taught. The player's own endings may use such words.
 - A taught word replaces the built-in one, until it's forgotten.

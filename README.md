@@ -35,6 +35,11 @@ Answer with a number, `more`, `none` or an ending of your own. An ending is happ
 moral, a twist or romantic, and the sort that has been winning goes first next time. If a rhyme word
 isn't among the 5,600 or so that the program knows, it asks what the word sounds like.
 
+At each question about a word, `yes` or `y` takes what's offered for Enter, `no` or `n` brings the
+question again, and `skip` drops the lesson. So these answers can't be given as the rhyming word or
+as the syllables, and nor can `nothing` be the rhyming word. For a word that rhymes with "no", type
+another, such as "go".
+
 | Type | To |
 |-|-|
 | `/swap` | reverse the roles: it writes four lines and judges your endings |

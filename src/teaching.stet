@@ -2,7 +2,7 @@
 import ./grammar { Sentence }
 import ./guess { split_syllables }
 import ./lesson { Lesson, marked, own_sound, read_syllables, stressed }
-import ./line { Line, readings }
+import ./line { Line, readings, tokenize }
 import ./prose { quoted }
 import ./session { Session, say }
 import ./word { Rhyme, Role, Syllable }
@@ -10,9 +10,26 @@ import ./word { Rhyme, Role, Syllable }
 // `partner` is a known word that the poem seems to rhyme this one with.
 pub data Query { spelling: Text, role: Role = :other, partner: Line? = none }
 
-type Answer = like(Rhyme) | unlike_anything | skipped
+type Skipped {}
 
-fn ask_sound(edit session: Session, query: Query) -> Answer {
+fn without_punctuation(answer: Str) -> Text {
+  tokenize(answer).map(token => token.spelling.replace("'", "")).join("")
+}
+
+// Every question about a word is asked through this, so that none takes a plain answer for a sound.
+// A yes to an offer comes back blank, as Enter does. Any other yes, or a no, comes back as none.
+fn ask(edit session: Session, question: Str, has_offer: Bool) -> Text? {
+  answer = session.ask(question)
+  match without_punctuation(answer) {
+    "skip" => fail Skipped {}
+    "yes" | "y" if has_offer => ""
+    "yes" | "y" | "no" | "n" => none
+    else => answer
+  }
+}
+
+// Returns none if nothing rhymes with the word.
+fn ask_sound(edit session: Session, query: Query) -> Rhyme? {
   choices = `Type a word that rhymes with it, "nothing" if none does, or "skip".`
   offer = if query.partner is some(line) {
     " Press Enter if it rhymes with {quoted(line.rhyme_words())}."
@@ -20,13 +37,17 @@ fn ask_sound(edit session: Session, query: Query) -> Answer {
     ""
   }
 
+  question = "What does {quoted(query.spelling)} sound like? {choices}{offer}"
   loop {
-    answer = session.ask("What does {quoted(query.spelling)} sound like? {choices}{offer}")
-    if answer.lower_ascii() == "skip" { return :skipped }
-    if answer.lower_ascii() == "nothing" { return :unlike_anything }
+    answer = ask(edit session, question, has_offer: query.partner is not none) else {
+      say("Give me some other word that rhymes with it.")
+      continue
+    }
+
+    if without_punctuation(answer) == "nothing" { return none }
 
     model = readings(answer, session.dictionary).first() else query.partner else continue
-    if model.rhyme is some(rhyme) { return :like(rhyme) }
+    if model.rhyme is some(rhyme) { return rhyme }
     say("I don't know {quoted(model.rhyme_word())} either. Try a commoner word.")
   }
 }
@@ -40,10 +61,10 @@ fn ask_syllables(edit session: Session, spelling: Str, tail: Size?) -> List<Syll
   }
 
   offer = if guess is some(syllables) { " Press Enter for {marked(syllables)}." } else { "" }
+  question =
+    "How does it divide into syllables? Put the stressed one in capitals, as in ba-NAN-a.{offer}"
   loop {
-    answer = session.ask(
-      "How does it divide into syllables? Put the stressed one in capitals, as in ba-NAN-a.{offer}"
-    )
+    answer = ask(edit session, question, has_offer: guess is not none) else continue
     if answer.is_empty() and guess is some(syllables) { return syllables }
     if read_syllables(answer, tail) is some(syllables) { return syllables }
 
@@ -67,24 +88,26 @@ const roles_to_choose: List<(Text, Role)> = [
 
 fn ask_role(edit session: Session, likely: Role) -> Role {
   names = roles_to_choose.map(((name, _)) => name).join(", ")
+  question = "And what is it: {names}? Press Enter for {likely.name}."
   loop {
-    answer = session.ask("And what is it: {names}? Press Enter for {likely.name}.").lower_ascii()
+    answer = ask(edit session, question, has_offer: true)?.lower_ascii() else continue
     if answer.is_empty() { return likely }
     if roles_to_choose.first_where(((name, _)) => name == answer) is some((_, role)) { return role }
   }
 }
 
-pub fn teach(edit session: Session, query: Query) {
-  (sound, tail): (Text, Size?) = match ask_sound(edit session, query) {
-    :like(rhyme) => (rhyme.sound, rhyme.tail)
-    :unlike_anything => (own_sound(query.spelling), none)
-    :skipped => return
-  }
-
-  syllables = ask_syllables(edit session, query.spelling, tail)
+fn ask_lesson(edit session: Session, query: Query) -> Lesson {
+  rhyme = ask_sound(edit session, query)
+  syllables = ask_syllables(edit session, query.spelling, rhyme?.tail)
   role = ask_role(edit session, query.role)
-  session.keep(:taught(Lesson { spelling: query.spelling, syllables, sound, role }))
-  say("Noted: {marked(syllables)}.")
+  sound = rhyme?.sound else own_sound(query.spelling)
+  Lesson { spelling: query.spelling, syllables, sound, role }
+}
+
+pub fn teach(edit session: Session, query: Query) {
+  lesson = ask_lesson(edit session, query) catch Skipped(_) { return }
+  session.keep(:taught(lesson))
+  say("Noted: {marked(lesson.syllables)}.")
 }
 
 // Asks about a line's unknown rhyme word. `partner` is the line that it should rhyme with.
