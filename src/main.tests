@@ -377,6 +377,59 @@ test "a lesson holds only what the player typed in full or agreed to" (
   })
 }
 
+// All that's printed for a poem whose first line ends on "orange".
+fn orange_output(reading: Str) -> Text {
+  "{greeting}\n\nThe beat:\n{reading}\n\n{no_rhyme_for_orange}\n"
+}
+
+test "crooked and its like have two syllables" with scenarios {
+  with_tool(() => {
+    expect play(
+      "A crooked old man had an orange/A wretched and ragged old cat/A rugged old dog/And a dogged old frog"
+    )
+      == orange_output("""
+          a CROOKed old MAN had an ORange
+          a WRETCHed and RAGged old CAT
+            a RUGged old DOG
+            and a DOGged old FROG
+        The rhymes: "orange" doesn't rhyme with "cat" in my dictionary, and "dog"
+        rhymes with "frog".
+        Left hanging:
+          People and creatures: the man (line 1), the cat (line 2), the dog (line 3),
+          the frog (line 4)
+          Objects: the orange (line 1)
+        """)
+    expect offered(play("There once was a judge who was crooked/a/a/a"), 1) == []
+  })
+}
+
+test "sowing rhymes with growing, and excused with amused" with scenarios {
+  with_tool(() => {
+    (couplet, beat, rhyme) = each(
+      (
+        "He took up some sowing/And now it is growing",
+        "he TOOK up some SOWing\n    and NOW it is GROWing",
+        "\"sowing\"\nrhymes with \"growing\"",
+      ),
+      (
+        "He asked, was excused/And went off amused",
+        "he ASKED was exCUSED\n    and WENT off aMUSED",
+        "\"excused\"\nrhymes with \"amused\"",
+      ),
+    )
+    expect play("{orange}/{couplet}") == orange_output("""
+        there WAS an old MAN with an ORange
+        who LOST his new COAT and his HAT
+          {beat}
+      The rhymes: "orange" doesn't rhyme with "hat" in my dictionary, and {rhyme}.
+      Left hanging:
+        People and creatures: the man (line 1)
+        Objects: the orange (line 1), his coat (line 2), his hat (line 2)
+        Troubles: the loss ("lost", line 2)
+      """)
+  })
+}
+
 test "the player's own ending wins if it settles all three" with scenarios {
   with_tool(() => {
     output = play("{peru}/And he died/So he married a lady named Sue/{peru}")
