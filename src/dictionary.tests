@@ -1,4 +1,4 @@
-import ./word { Suffix }
+import ./word { Suffix, word_set }
 
 fn rhymes(first: Str, second: Str) -> Bool {
   dictionary = Dictionary()
@@ -22,6 +22,115 @@ test "a regular ending changes the rhyme as it does in speech" {
 test "an ending is read as a verb's where it can be" {
   expect Dictionary().look_up("breathing").map(word => word.stem) == ["breathe"]
   expect Dictionary().look_up("singing")[0].stem == "sing"
+}
+
+fn sounds(spelling: Str) -> List<Text> {
+  Set.of(Dictionary().look_up(spelling).filter_map(word => word.rhyme?.sound)).keys()
+}
+
+fn is_said_in(spelling: Str, count: Int) -> Bool {
+  sounds(spelling).size == 1
+    and Dictionary().look_up(spelling).all(word => word.syllables.size == count)
+}
+
+// Each looks like a known word with a regular ending. After it come its syllables and a true rhyme.
+const look_alikes: List<(Text, Int, Text)> = [
+  ("ragged", 2, "jagged"),
+  ("abed", 2, "bread"),
+  ("sowing", 2, "growing"),
+  ("sowed", 1, "road"),
+  ("excused", 2, "amused"),
+  ("excusing", 3, "amusing"),
+  ("housed", 1, "browsed"),
+  ("housing", 2, "browsing"),
+  ("closes", 2, "noses"),
+  ("teething", 2, "breathing"),
+  ("wreathed", 1, "breathed"),
+  ("winding", 2, "finding"),
+  ("winded", 2, "rescinded"),
+  ("pasted", 2, "tasted"),
+  ("pasting", 2, "tasting"),
+  ("singing", 2, "ringing"),
+  ("skied", 1, "need"),
+  ("reads", 1, "needs"),
+  ("leaded", 2, "dreaded"),
+  ("doves", 1, "gloves"),
+  ("putted", 2, "gutted"),
+  ("presented", 3, "invented"),
+  ("presenting", 3, "inventing"),
+  ("perfected", 3, "collected"),
+  ("perfecting", 3, "collecting"),
+  ("secreted", 3, "greeted"),
+]
+
+// These have no true rhyme to hand, so each has the one that its look suggests.
+const false_friends: List<(Text, Int, Text)> = [
+  ("crooked", 2, "cooked"),
+  ("wretched", 2, "fetched"),
+  ("rugged", 2, "hugged"),
+  ("dogged", 2, "jogged"),
+  ("clothed", 1, "frothed"),
+  ("clothing", 2, "frothing"),
+  ("mouthed", 1, "southed"),
+  ("wounded", 2, "sounded"),
+  ("wounding", 2, "sounding"),
+  ("wounds", 1, "sounds"),
+]
+
+test "a word that only looks regular is said as it is in speech" {
+  expect look_alikes.filter(
+    ((spelling, count, other)) => not (is_said_in(spelling, count) and rhymes(spelling, other))
+  ) == []
+  expect false_friends.filter(
+    ((spelling, count, other)) => not is_said_in(spelling, count) or rhymes(spelling, other)
+  ) == []
+  expect ["simpler", "gentler", "humbler", "abler", "littler"].all(word => is_said_in(word, 2))
+}
+
+test "a word that's said in two ways has both" {
+  expect rhymes("sow", "cow") and rhymes("sow", "go") and rhymes("sows", "grows")
+  expect rhymes("houses", "spouses") and rhymes("houses", "browses")
+  expect rhymes("excuses", "juices") and rhymes("excuses", "amuses")
+  for (spelling, partner) in [
+    ("aged", "caged"),
+    ("learned", "burned"),
+    ("blessed", "dressed"),
+    ("legged", "begged"),
+    ("moped", "hoped"),
+  ] {
+    expect rhymes(spelling, partner)
+    expect Dictionary().look_up(spelling).any(word => word.syllables.size == 2)
+  }
+}
+
+test "the nouns keep their own sound, and the pig's comes first" {
+  expect sounds("house") == ["aw s"] and sounds("excuse") == ["uw s"] and sounds("sow")[0] == "aw"
+}
+
+const said_in_two_ways = word_set("""
+  bows rows sows tears winds leads uses routes routed routing poorer poorly fires desires desired
+  desiring retires retired retiring expires expired expiring flowers towers showers powers
+  """)
+
+const nobody_says = word_set("""
+  halled halling aled aling humaned humaning livessed livessing maries maried marying nices niced
+  nicing
+  """)
+
+// Two stems, or two sounds of one, can give the same spelling, and most such words have only one of
+// the sounds. If a new word brings one here, list it in words/ with the sound that it has.
+test "an ending gives a word two sounds only if it has both" {
+  var suspects = Set<Text>()
+  for _, words in built_in {
+    for word in words {
+      for suffix in Suffix.all.filter(suffix => suffix != :possessive) {
+        spelling = suffixes.inflect(word, suffix)?.spelling else continue
+        if not built_in.has(spelling) and sounds(spelling).size > 1 { suspects.add(spelling) }
+      }
+    }
+  }
+
+  expect suspects.difference(said_in_two_ways).difference(nobody_says).keys() == []
 }
 
 test "a misspelled or irregular ending is unknown" {

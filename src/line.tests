@@ -26,6 +26,15 @@ test "a word with two sounds rhymes by either" {
   expect can_rhyme("took a bow", "a cow") and can_rhyme("tied a bow", "a crow")
 }
 
+fn syllable_count(text: Str) -> Int { readings(text, Dictionary())[0].stresses().size }
+
+test "a word isn't taken for a verb's past after a or his" {
+  spelling = each("aged", "learned", "blessed", "moped")
+  expect syllable_count("{each("a", "The", "his")} {spelling} cat") == 4
+  expect syllable_count("on a {spelling}") == 4
+  expect syllable_count("{each("he", "and", "her,")} {spelling} it") == 3
+}
+
 test "a word doesn't rhyme with itself, and an unknown word rhymes with nothing" {
   expect not can_rhyme("a cat", "the Cat!") and not can_rhyme("a zorp", "a florp")
   expect readings("to zorp it", Dictionary())[0].rhyme is none

@@ -151,3 +151,12 @@ test "a trouble isn't tied up by a turn of phrase" {
   expect texts.filter(text => text.contains("found")).all(text => text.contains("hat was"))
   expect not texts.any(text => text.contains("fell"))
 }
+
+test "a noun of the poem ends a line only in its own sound" {
+  (first, noun) = each(("stove", "dove"), ("go", "sow"), ("mind", "wind"), ("roped", "moped"))
+  texts = drafts_for("A man, and {first}/Had a {noun}/a/a").map(draft => draft.ending.text)
+  expect not texts.is_empty()
+  expect texts.filter(
+    text => ["the", "a", "old", "poor", "strange"].any(before => text.contains(" {before} {noun}."))
+  ) == []
+}
