@@ -8,12 +8,15 @@
 - **What does reversing the roles mean?** We take it that the program writes four lines, the player
   auditions endings, and the program picks the winner.
 - **Is "next time" the next poem or the next run?** Both: the winners are saved.
+- **Should the verbs "to excuse" and "to house" end on a z?** The nouns have to stay as they are, and
+  a rhyme word may take any of its sounds. So the bare words have only the s, and their forms the z.
 
 ## Rules that must always hold
 1. Every ending that I'm offered rhymes with my first line.
 2. Every ending that I'm offered fits a limerick's beat, and the dictionary knows all of its words.
 3. Every ending that I'm offered picks up something that my poem really mentions.
-4. The program never guesses how a rhyme word sounds. It asks me.
+4. The program never guesses how a rhyme word sounds, beyond giving a known word a regular ending. It
+   asks me.
 5. What an ending says about itself and its rivals is true.
 6. The sort of ending that I've been choosing is the first that I'm offered next time.
 7. My winners and the words that I taught aren't lost, by a crash or by a second session.
@@ -25,7 +28,11 @@
   a beat. An unstressed one, or a word such as "the" or "his", can't be.
 - A pronoun can lean on the word before it, so "chuck it" rhymes with "bucket".
 - A regular ending (-s, -'s, -ed, -ing, and an adjective's -er and -ly) on a known word is known too.
-- If a rhyme word has two sounds, it's said in the way that rhymes with its partner.
+  Everyday words that only look like that, such as "crooked" and "housed", are said as in speech.
+- If a rhyme word has two sounds, it's said in the way that rhymes with its partner. But a noun
+  that an ending takes from the poem keeps the noun's sound.
+- "Aged", "learned", "blessed" and "moped" have two syllables just after "a", "the" or a word such
+  as "his". Elsewhere they have one, unless a rhyme needs two.
 - The rhyme word of each of the four lines is asked about, as is that of the player's own ending. Any
   may be skipped, but there are no endings until the first line's is known.
 - At a question about a word, `yes`, `y`, `no`, `n`, `skip` and `nothing` count in any capitals and

@@ -40,6 +40,9 @@ question again, and `skip` drops the lesson. So these answers can't be given as 
 as the syllables, and nor can `nothing` be the rhyming word. For a word that rhymes with "no", type
 another, such as "go".
 
+Spelling can't settle every sound. An unlisted word that looks like a known one with a regular ending
+is taken to sound that way, with no question. If that's wrong, `/teach` puts it right.
+
 | Type | To |
 |-|-|
 | `/swap` | reverse the roles: it writes four lines and judges your endings |

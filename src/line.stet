@@ -2,7 +2,7 @@
 import unicode
 import ./dictionary { Dictionary }
 import ./guess
-import ./word { Rhyme, Stress, Word, capitalized, is_small }
+import ./word { Rhyme, Stress, Word, capitalized, is_small, word_set }
 
 pub data Token { spelling: Text, is_capitalized: Bool, follows_pause: Bool }
 
@@ -67,16 +67,25 @@ pub fn leaning_rhyme(rhyme: Rhyme, pronoun: Str) -> Rhyme? {
   Rhyme { sound: "{rhyme.sound} {try leaning_sound(pronoun)}", tail: rhyme.tail + 1 }
 }
 
-fn senses(spelling: Str, dictionary: Dictionary) -> List<Word> {
-  found = dictionary.look_up(spelling)
-  if found.is_empty() { [guess.unknown_word(spelling)] } else { found }
+const before_nouns = word_set("a an the his her its my your our their")
+
+// The likeliest comes first. In "an aged man" or "a moped", that isn't the verb's past.
+fn senses(tokens: [Token], at: Size, dictionary: Dictionary) -> List<Word> {
+  token = tokens[at]
+  var found = dictionary.look_up(token.spelling)
+  if found.is_empty() { return [guess.unknown_word(token.spelling)] }
+  if at > 0 and not token.follows_pause and before_nouns.has(tokens[at - 1].spelling) {
+    found.sort_by(word => word.role is :did | :done)
+  }
+
+  found
 }
 
 // Returns each way to say the line's end, the likeliest first, and nothing if it has no words.
 pub fn readings(text: Str, dictionary: Dictionary) -> List<Line> {
   tokens = tokenize(text)
   last = tokens.last() else return []
-  usual = tokens.map(token => senses(token.spelling, dictionary)[0])
+  usual = List.filled_by(tokens.size, at => senses(tokens, at, dictionary)[0])
 
   var places: List<Size> = [tokens.size - 1]
   if tokens is [.., before, _]
@@ -87,7 +96,7 @@ pub fn readings(text: Str, dictionary: Dictionary) -> List<Line> {
 
   var lines = List<Line>()
   for rhyme_at in places {
-    for sense in senses(tokens[rhyme_at].spelling, dictionary) {
+    for sense in senses(tokens, rhyme_at, dictionary) {
       var words = usual, rhyme = sense.rhyme
       words[rhyme_at] = sense
       if rhyme_at < tokens.size - 1 and sense.rhyme is some(own) {

@@ -1,6 +1,6 @@
 // The phrases that can fill a pattern's slots: threads of the poem, and words that rhyme with it.
 import ./dictionary { Dictionary }
-import ./line { leaning_rhyme, readings }
+import ./line { Line, leaning_rhyme, readings }
 import ./pattern { Form }
 import ./suffixes
 import ./threads { Thread }
@@ -14,7 +14,13 @@ pub data Phrase {
   is_plural: Bool = false,
 }
 
-// Returns none if a word isn't in the dictionary. The head is made strong, so that it gets a beat.
+fn keeps_sound(line: Line, head: Word?) -> Bool {
+  last = line.words[line.rhyme_at]
+  last.spelling != head?.spelling or last.rhyme == head?.rhyme
+}
+
+// Returns none if a word isn't in the dictionary. The head is made strong, so that it gets a beat,
+// and keeps its own sound, so that "the dove" doesn't rhyme with "stove".
 pub fn Phrase.of(text: Str, dictionary: Dictionary, head: Word? = none) -> Phrase? {
   lines = readings(text, dictionary)
   line = lines.first() else return Phrase { text, stresses: [], rhymes: [] }
@@ -35,7 +41,9 @@ pub fn Phrase.of(text: Str, dictionary: Dictionary, head: Word? = none) -> Phras
   Phrase {
     text,
     stresses,
-    rhymes: lines.filter_map(reading => reading.rhyme),
+    rhymes: lines
+      .filter(reading => keeps_sound(reading, head))
+      .filter_map(reading => reading.rhyme),
     about: head?.stem,
     is_plural: head?.quantity == :many,
   }
@@ -90,6 +98,7 @@ fn inflected(word: Word, form: Form) -> Word? {
     :it | :her | :him if word.role != :handle => none
     :a | :his | :the if word.role == :name => none
     :a if word.quantity != :one => none
+    :bare if word.suffix == :s => none
     else => word
   }
 }

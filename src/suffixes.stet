@@ -68,6 +68,7 @@ fn added_sound(rhyme: Rhyme, suffix: Suffix) -> Text {
 }
 
 fn can_take(word: Word, suffix: Suffix) -> Bool {
+  if word.suffix != :bare { return false }
   match suffix {
     :bare => true
     :er => word.role.is_adjective() and not word.spelling.ends_with("ng")  // "Longer" gains a g.

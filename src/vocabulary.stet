@@ -7,6 +7,9 @@
 // The rhyme is in ARPAbet, with "ax" for a reduced vowel. After a word, + marks a plural, ~ a
 // mass noun, and * a noun or a verb whose plural or past is irregular. A word with several roles or
 // sounds is listed once for each, and its first listing gives its beat in the middle of a line.
+//
+// A form that the regular endings don't give has its stem last, as in "HOUS-es+<house".
+import ./suffixes { possible_stems }
 import ./word { Role, Word }
 
 const files = embed "words/"
@@ -20,11 +23,19 @@ pub fn data_lines(file: [u8]) -> List<Text> {
     .map(line => "{line}")
 }
 
-fn parse_word(listed: Str, sound: Str, role: Role) -> Word {
+fn parse_word(entry: Str, sound: Str, role: Role) -> Word {
+  (listed, given_stem) = entry.cut('<')
   var word = Word.marked(listed.trim_chars(word_marks), sound, role)
   if listed.ends_with("+") { word.quantity = :many }
   if listed.ends_with("~") { word.quantity = :mass }
   word.is_irregular = listed.ends_with("*")
+  if given_stem is some(stem) {
+    (_, suffix) = possible_stems(word.spelling).first_where(((possible, _)) => possible == stem)
+      else panic("a form is its stem and an ending")
+    word.stem = stem
+    word.suffix = suffix
+  }
+
   word
 }
 

@@ -31,6 +31,12 @@ test "a word has an entry for each of its roles" {
   expect built_in["man"][0].is_irregular
 }
 
+test "a listed form belongs to a listed stem" {
+  houses = built_in["houses"][0]
+  expect (houses.stem, houses.suffix, houses.quantity) == ("house", :s, :many)
+  expect built_in.values().all(words => words.all(word => built_in.has(word.stem)))
+}
+
 test "every small word is listed" {
   expect small_words.keys().filter(spelling => not built_in.has(spelling)) == []
 }
