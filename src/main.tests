@@ -430,6 +430,32 @@ test "sowing rhymes with growing, and excused with amused" with scenarios {
   })
 }
 
+test "getting, gets and having are known" with scenarios {
+  with_tool(() => {
+    expect play(
+      "There was an old man with an orange/Who gets to be having a cat/And now he is getting/So hot that he's sweating"
+    )
+      == orange_output("""
+          there WAS an old MAN with an ORange
+          who GETS to be HAVing a CAT
+            and NOW he is GETting
+            so HOT that he's SWEATing
+        The rhymes: "orange" doesn't rhyme with "cat" in my dictionary, and "getting"
+        rhymes with "sweating".
+        Left hanging:
+          People and creatures: the man (line 1), the cat (line 2)
+          Objects: the orange (line 1)
+        """)
+  })
+}
+
+test "a short word's form can end the first line" with scenarios {
+  with_tool(() => {
+    output = play("A man and his {each("getting", "gets", "willing", "wells")}/a/a/a")
+    expect not output.contains("sound like") and offered(output, 1).size == 1
+  })
+}
+
 test "the player's own ending wins if it settles all three" with scenarios {
   with_tool(() => {
     output = play("{peru}/And he died/So he married a lady named Sue/{peru}")
