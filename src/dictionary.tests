@@ -1,4 +1,4 @@
-import ./word { Suffix, word_set }
+import ./word { Suffix, small_words, word_set }
 
 fn rhymes(first: Str, second: Str) -> Bool {
   dictionary = Dictionary()
@@ -131,6 +131,57 @@ test "an ending gives a word two sounds only if it has both" {
   }
 
   expect suspects.difference(said_in_two_ways).difference(nobody_says).keys() == []
+}
+
+// The English words that are spelled as a small word with -s, -ed or -ing.
+const forms_of_small_words = word_set("""
+  ands buts hers yours ours theirs being having haves doing does cans canned canning musts wills
+  willed willing ins offs offed offing outs outed outing ups upped upping downs downed downing tills
+  tilled tilling ifs whiles whiled whiling hows whys noes ones stills stilled stilling wells welled
+  welling olds gets getting
+  """)
+
+// These are spelled that way too, but come from other words.
+const coincidences = word_set("""
+  as anned anning thees theed theeing thing butted butting toes toed hiss hissed hissing is wees weed
+  weeing wed wing uses used using heed shed its themes themed theming bees beed beeing bed doed canes
+  caned caning ass assed assing ates ated ating byes byed inned inning notes noted noting
+  """)
+
+fn possible_forms(stem: Str) -> List<Text> {
+  bases: List<Text> = ["{stem}", "{stem}{stem.last_bytes(1)}", "{stem.trim_suffix("e")}"]
+  ["{stem}s", "{stem}es"] + bases.flat_map(base => ["{base}ed", "{base}ing"])
+}
+
+test "a small word's real forms are known, and no others" {
+  spellings = Set.of(small_words.keys().flat_map(stem => possible_forms(stem)))
+  known = Set.of(spellings.keys().filter(spelling => not sounds(spelling).is_empty()))
+  expect forms_of_small_words.difference(known).keys() == []
+  expect known.difference(forms_of_small_words).difference(coincidences).keys() == []
+}
+
+test "a form takes no second ending" {
+  expect ["thes", "haved", "getted", "getses", "gettings", "havinged", "wellsed"].flat_map(sounds)
+    == []
+}
+
+test "a small word's form sounds like it, and can take a beat" {
+  for stem in small_words {
+    for spelling in possible_forms(stem) {
+      if not forms_of_small_words.has(spelling)
+          or spelling is "being" | "doing" | "does" | "theirs" {
+        continue
+      }
+
+      for word in Dictionary().look_up(spelling) {
+        expect sounds(stem).any(sound => word.rhyme?.sound.starts_with("{sound} ") == true)
+        expect word.syllables[0].stress is :heavy | :strong
+      }
+    }
+  }
+
+  expect rhymes("gets", "pets") and rhymes("willing", "filling") and rhymes("wells", "bells")
+  expect rhymes("canned", "hand") and rhymes("outed", "shouted") and rhymes("ups", "cups")
 }
 
 test "a misspelled or irregular ending is unknown" {
