@@ -29,6 +29,7 @@
 - A pronoun can lean on the word before it, so "chuck it" rhymes with "bucket".
 - A regular ending (-s, -'s, -ed, -ing, and an adjective's -er and -ly) on a known word is known too.
   Everyday words that only look like that, such as "crooked" and "housed", are said as in speech.
+  A short word such as "get" or "the" has only its real forms: "getting", but not "getted" or "thes".
 - If a rhyme word has two sounds, it's said in the way that rhymes with its partner. But a noun
   that an ending takes from the poem keeps the noun's sound.
 - "Aged", "learned", "blessed" and "moped" have two syllables just after "a", "the" or a word such

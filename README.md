@@ -33,7 +33,7 @@ get a reading, and then these:
 
 Answer with a number, `more`, `none` or an ending of your own. An ending is happy, grim, absurd,
 moral, a twist or romantic, and the sort that has been winning goes first next time. If a rhyme word
-isn't among the 5,600 or so that the program knows, it asks what the word sounds like.
+isn't among the 5,800 or so that the program knows, it asks what the word sounds like.
 
 At each question about a word, `yes` or `y` takes what's offered for Enter, `no` or `n` brings the
 question again, and `skip` drops the lesson. So these answers can't be given as the rhyming word or

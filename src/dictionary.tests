@@ -166,20 +166,16 @@ test "a form takes no second ending" {
 }
 
 test "a small word's form sounds like it, and can take a beat" {
-  for stem in small_words {
-    for spelling in possible_forms(stem) {
-      if not forms_of_small_words.has(spelling)
-          or spelling is "being" | "doing" | "does" | "theirs" {
-        continue
-      }
-
-      for word in Dictionary().look_up(spelling) {
-        expect sounds(stem).any(sound => word.rhyme?.sound.starts_with("{sound} ") == true)
-        expect word.syllables[0].stress is :heavy | :strong
-      }
+  for spelling in forms_of_small_words {
+    if spelling is "being" | "doing" | "does" { continue }  // These are light, or irregular.
+    stems = small_words.keys().filter(stem => possible_forms(stem).has(spelling))
+    for word in Dictionary().look_up(spelling) {
+      expect stems.flat_map(sounds).any(sound => word.rhyme?.sound.starts_with("{sound} ") == true)
+      expect word.syllables[0].stress is :heavy | :strong
     }
   }
 
+  expect rhymes("one's", "buns") and rhymes("here's", "ears") and rhymes("where's", "chairs")
   expect rhymes("gets", "pets") and rhymes("willing", "filling") and rhymes("wells", "bells")
   expect rhymes("canned", "hand") and rhymes("outed", "shouted") and rhymes("ups", "cups")
 }

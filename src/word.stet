@@ -68,7 +68,7 @@ const light_words = word_set("""
   why though yet since not no all some each such one once now just quite too still soon well here
   old young poor got get went came said made took i'd i'm i'll i've he'd he's he'll she'd she's
   she'll we'd we're we'll we've you'd you're you'll you've they'd they're they'll they've it's
-  that's there's who'd who's what's don't can't won't twas tis oh
+  that's there's here's where's how's who'd who's what's don't can't won't twas tis oh
   """)
 
 // The short words that hold a sentence together.
