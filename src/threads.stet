@@ -76,7 +76,9 @@ fn trouble_at(sentence: Sentence, at: Int, line: Size, dictionary: Dictionary) -
 fn noun_at(sentence: Sentence, at: Int, line: Size, dictionary: Dictionary) -> Thread? {
   var noun = try sentence.noun(at)
   if noun.suffix == :possessive {
-    noun = Word { ..try dictionary.look_up(noun.stem).first(), role: noun.role }
+    owners = dictionary.look_up(noun.stem)
+    owner = try (owners.first_where(word => word.role == noun.role) else owners.first())
+    noun = Word { ..owner, role: noun.role }
   }
 
   introducer = sentence.introducer(at)

@@ -160,3 +160,9 @@ test "a noun of the poem ends a line only in its own sound" {
     text => ["the", "a", "old", "poor", "strange"].any(before => text.contains(" {before} {noun}."))
   ) == []
 }
+
+test "a noun that the poem has as a possessive keeps its sound too" {
+  (first, is_offered) = each(("glove", true), ("stove", false))
+  texts = drafts_for("A man, and {first}/Had a dove's egg/a/a").map(draft => draft.ending.text)
+  expect texts.any(text => text.ends_with(" the dove.")) == is_offered
+}
