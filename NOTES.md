@@ -36,9 +36,9 @@
   as "his". Elsewhere they have one, unless a rhyme needs two.
 - The rhyme word of each of the four lines is asked about, as is that of the player's own ending. Any
   may be skipped, but there are no endings until the first line's is known.
-- At a question about a word, `yes`, `y`, `no`, `n`, `skip` and `nothing` count in any capitals and
-  with any punctuation, but only as the whole answer. A `yes` where nothing is offered is taken as a
-  `no`. Skipping saves nothing, and any earlier lesson on the word stays.
+- At a question about a word, `yes`, `y`, `no`, `n` and `skip` count in any capitals and with any
+  punctuation, but only as the whole answer. So does `nothing`, at the question about the sound. A
+  `yes` where there's no offer is taken as a `no`. Skipping leaves any earlier lesson on the word.
 - An unknown word in the middle of a line isn't asked about. Its beat is guessed, and the program
   doesn't use it until it's taught. The player's own endings may use such words.
 - A taught word replaces the built-in one, until it's forgotten.

@@ -67,6 +67,7 @@ fn added_sound(rhyme: Rhyme, suffix: Suffix) -> Text {
   }
 }
 
+// The real forms of the small words are listed in words/small-forms.txt.
 fn can_take(word: Word, suffix: Suffix) -> Bool {
   if word.suffix != :bare { return false }
   match suffix {

@@ -14,7 +14,7 @@ eh d = how: a-BED
 
 # It is or it isn't, by the sense.
 ey jh d = did: aged<age
-ey jh ax d = other: A-ged<age
+ey jh ax d = other: AG-ed<age
 er n d = did: learned<learn
 er n ax d = other: LEARN-ed<learn
 eh s t = done: blessed<bless
