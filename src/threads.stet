@@ -77,7 +77,7 @@ fn noun_at(sentence: Sentence, at: Int, line: Size, dictionary: Dictionary) -> T
   var noun = try sentence.noun(at)
   if noun.suffix == :possessive {
     owners = dictionary.look_up(noun.stem)
-    owner = try (owners.first_where(word => word.role == noun.role) else owners.first())
+    owner = try owners.get(owners.find_where(word => word.role == noun.role) else 0)
     noun = Word { ..owner, role: noun.role }
   }
 
