@@ -1,15 +1,7 @@
 # Notes
 
 ## Open questions about the spec
-- **Whose accent?** The spec says "according to the dictionary". Ours sounds every r, and keeps "cot"
-  apart from "caught".
-- **May an ending repeat the first line's last word,** as Edward Lear's do? We say no: a word doesn't
-  rhyme with itself. It may borrow the second line's.
-- **What does reversing the roles mean?** We take it that the program writes four lines, the player
-  auditions endings, and the program picks the winner.
-- **Is "next time" the next poem or the next run?** Both: the winners are saved.
-- **Should the verbs "to excuse" and "to house" end on a z?** The nouns have to stay as they are, and
-  a rhyme word may take any of its sounds. So the bare words have only the s, and their forms the z.
+None.
 
 ## Rules that must always hold
 1. Every ending that I'm offered rhymes with my first line.
@@ -23,6 +15,13 @@
 8. Answering yes, no or skip never teaches the program a sound that I didn't agree to.
 
 ## Other rules
+- The dictionary's accent sounds every r, and keeps "cot" apart from "caught".
+- A word doesn't rhyme with itself, so an ending can't repeat the first line's last word. It may
+  borrow the second line's.
+- With the roles reversed, the program writes four lines, the player auditions endings, and the
+  program picks the winner.
+- "Next time" is both the next poem and the next run, as the winners are saved.
+- Bare "excuse" and "house" have only the noun's s. The verbs' forms have the z.
 - A fifth line fits the beat if it has up to two syllables of lead-in, and then three beats with two
   syllables between them, the last on the rhyme. The stressed syllable of a longer word has to be on
   a beat. An unstressed one, or a word such as "the" or "his", can't be.
