@@ -166,3 +166,14 @@ test "a noun that the poem has as a possessive keeps its sound too" {
   texts = drafts_for("A man, and {first}/Had a dove's egg/a/a").map(draft => draft.ending.text)
   expect texts.any(text => text.ends_with(" the dove.")) == is_offered
 }
+
+test "the ribbon answers snow and not cow, and quite close answers dose and not nose" {
+  (first, end, is_offered) = each(
+    ("snow", " with a bow.", true),
+    ("cow", " with a bow.", false),
+    ("dose", " are quite close.", true),
+    ("nose", " are quite close.", false),
+  )
+  drafts = drafts_for("A man with a {first}/a/He fell on a goat/And was stuck in a boat")
+  expect drafts.any(draft => draft.ending.text.ends_with(end)) == is_offered
+}
