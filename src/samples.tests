@@ -1,6 +1,9 @@
-// Poems for the tests, with a slash between lines.
+// Poems for the tests, with a slash between lines, and the words that have two sounds.
 import ./dictionary { Dictionary }
 import ./poem { Poem }
+import ./suffixes { inflect }
+import ./vocabulary { built_in }
+import ./word { Rhyme, Suffix }
 
 pub const nantucket = "There once was a man from Nantucket/Who kept all his cash in a bucket/But his daughter, named Nan/Ran away with a man"
 pub const beard = "There was an old man with a beard/Who said, 'It is just as I feared!/Two owls and a hen/Four larks and a wren"
@@ -9,4 +12,22 @@ pub const peru = "There was an old man from Peru/Who dreamed he was eating his s
 pub fn poem(lines: Str) -> Poem {
   Poem.read(lines.split('/').map(line => "{line}"), Dictionary())
     else panic("a sample has four lines")
+}
+
+pub fn rhymes_of(spelling: Str) -> List<Rhyme> {
+  Set.of(Dictionary().look_up(spelling).filter_map(word => word.rhyme)).keys()
+}
+
+// Every word that has two sounds, whether it's listed or has a regular ending.
+pub fn two_sounded() -> List<Text> {
+  spellings = built_in.values().flat_map(
+    words => words.flat_map(word => Suffix.all.filter_map(suffix => inflect(word, suffix)?.spelling))
+  )
+  Set.of(built_in.keys() + spellings).keys().filter(spelling => rhymes_of(spelling).size > 1)
+}
+
+// "Poor", "houses" and those like "fire" and "flower" are the same word however they're said.
+pub fn is_same_either_way(spelling: Str) -> Bool {
+  spelling is "poor" | "poorer" | "poorly" | "houses"
+    or rhymes_of(spelling).any(rhyme => rhyme.sound.starts_with("ay er") or rhyme.sound.starts_with("aw er"))
 }

@@ -2,7 +2,7 @@ import ./line { tokenize }
 import ./pattern { parse_pattern }
 import ./vocabulary { built_in, data_lines }
 import ./word { Stress, Word }
-import ./samples { beard, nantucket, peru, poem }
+import ./samples { beard, is_same_either_way, nantucket, peru, poem, rhymes_of, two_sounded }
 
 const pattern_file: [u8] = embed "patterns.txt"
 
@@ -176,4 +176,59 @@ test "the ribbon answers snow and not cow, and quite close answers dose and not 
   )
   drafts = drafts_for("A man with a {first}/a/He fell on a goat/And was stuck in a boat")
   expect drafts.any(draft => draft.ending.text.ends_with(end)) == is_offered
+}
+
+// Each pattern, by its number, with each phrase that could end it on this rhyme.
+fn possible_ends(rhyme: Rhyme, lines: Str, dictionary: Dictionary) -> Set<(Int, Text)> {
+  var rng = random.new(1), ends = Set<(Int, Text)>()
+  var stock = gather(poem(lines), dictionary, edit rng) else panic("the first line is known")
+  stock.rhyme = rhyme
+  stock.rhymers = rhymers(rhyme, "his", dictionary)
+  for number, pattern in patterns {
+    options = stock.options_by_part(pattern, dictionary) else continue
+    for phrase in options[options.size - 1] { ends.add((number, phrase.text.lower_ascii())) }
+  }
+
+  ends
+}
+
+test "the same words in the same place never answer both sounds of a word" {
+  var two_faced = Set<Text>()
+  for spelling in two_sounded().filter(spelling => not is_same_either_way(spelling)) {
+    [one, other] = rhymes_of(spelling)
+        .map(rhyme => possible_ends(rhyme, "A man and a cat/Had a {spelling}/a/a", Dictionary()))
+      else panic("no word has three sounds")
+    two_faced.extend(one.intersection(other).map(((_, end)) => end))
+  }
+
+  expect two_faced.keys() == []
+}
+
+test "teaching a word one of its sounds doesn't change what a pattern means by it" {
+  var changed = List<Text>()
+  for spelling in two_sounded() {
+    for word in Dictionary().look_up(spelling) {
+      rhyme = word.rhyme else panic("the word is known")
+      var taught = Dictionary()
+      taught.learn(word)
+      before = possible_ends(rhyme, peru, Dictionary())
+      for (number, end) in possible_ends(rhyme, peru, taught).difference(before) {
+        if patterns[number].parts.last() is some(:choice(_)) { changed.push(end) }
+      }
+    }
+  }
+
+  expect changed == []
+}
+
+test "a noun isn't rhymed in one sound when the poem rhymes it in the other" {
+  (first, couplet, end, is_offered) = each(
+    ("snow", "Took a bow/To a cow", " bow.", false),
+    ("snow", "Tied a bow/On a crow", " bow.", true),
+    ("beer", "Had a chair/With a tear", " tear.", false),
+    ("beer", "Saw a deer/Shed a tear", " tear.", true),
+    ("wire", "Saw a liar/Light a fire", " fire.", true),
+  )
+  texts = drafts_for("A man, and {first}/a/{couplet}").map(draft => draft.ending.text)
+  expect not texts.is_empty() and texts.any(text => text.ends_with(end)) == is_offered
 }
