@@ -4,7 +4,7 @@
 None.
 
 ## Rules that must always hold
-1. Every ending that I'm offered rhymes with my first line.
+1. Every ending that I'm offered rhymes with my first line when it's said as it's meant.
 2. Every ending that I'm offered fits a limerick's beat, and the dictionary knows all of its words.
 3. Every ending that I'm offered picks up something that my poem really mentions.
 4. The program never guesses how a rhyme word sounds, beyond giving a known word a regular ending. It
@@ -29,8 +29,11 @@ None.
 - A regular ending (-s, -'s, -ed, -ing, and an adjective's -er and -ly) on a known word is known too.
   Everyday words that only look like that, such as "crooked" and "housed", are said as in speech.
   A short word such as "get" or "the" has only its real forms: "getting", but not "getted" or "thes".
-- If a rhyme word has two sounds, it's said in the way that rhymes with its partner. But a noun
-  that an ending takes from the poem keeps the noun's sound.
+- If the rhyme word of a player's line or ending has two sounds, it's said in the way that rhymes
+  with its partner. In the program's endings it has the sound that its meaning there calls for, even
+  after the other has been taught. So such a word is never offered by itself in quotation marks.
+- A noun that an ending takes from the poem keeps the noun's sound. If lines 3 and 4 rhyme it in the
+  other, as "a bow" with "cow", no ending ends on it.
 - "Aged", "learned", "blessed" and "moped" have two syllables just after "a", "the" or a word such
   as "his". Elsewhere they have one, unless a rhyme needs two.
 - The rhyme word of each of the four lines is asked about, as is that of the player's own ending. Any

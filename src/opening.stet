@@ -10,7 +10,7 @@ fn fill(opening: Str, edit rng: Rng) -> List<Text> {
   var text = ""
   for part in parse_parts(opening) {
     :choice(choices) = part else panic("an opening has no slots")
-    text += rng.choice(choices) else panic("a choice isn't empty")
+    text += rng.choice(choices)?.text else panic("a choice isn't empty")
   }
 
   text.split('/').map(line => "{line.trim()}")

@@ -12,8 +12,11 @@ pub type Form = bare | a | the | his | several | past | ing | it | her | him
 
 pub type Case = subject | object | possessive
 
+// If the last word has two sounds, `sound` is the one that's meant.
+pub data Wording { text: Text, sound: Text? = none }
+
 pub type Part =
-  | choice(List<Text>)  // Plain text is a choice of one.
+  | choice(List<Wording>)  // Plain text is a choice of one.
   | agreeing(one: Text, many: Text)
   | hero(Case)
   | victim
@@ -55,6 +58,11 @@ fn parse_fresh(inside: Str) -> Part {
   )
 }
 
+fn parse_wording(written: Str) -> Wording {
+  (text, sound) = written.cut('=')
+  Wording { text, sound }
+}
+
 fn parse_agreeing(inside: Str) -> Part {
   (one, some(many)) = inside.cut('|') else panic("an agreeing word has two forms")
   :agreeing(one, many)
@@ -67,10 +75,10 @@ pub fn parse_parts(text: Str) -> List<Part> {
   var parts = List<Part>(), rest = text
   while rest.find_in(openers) is some(start) {
     end = rest.find_in(closers) else panic("a pattern's brackets are closed")
-    if start > 0 { parts.push(:choice([rest[..start]])) }
+    if start > 0 { parts.push(:choice([parse_wording(rest[..start])])) }
     inside = rest[start + 1..end]
     parts.push(match rest[start] {
-      '(' => :choice(inside.split('|').map(option => "{option}"))
+      '(' => :choice(inside.split('|').map(parse_wording))
       '[' => parse_agreeing(inside)
       '<' => parse_fresh(inside)
       else => parse_thread(inside)
@@ -79,7 +87,7 @@ pub fn parse_parts(text: Str) -> List<Part> {
     rest = rest[end + 1..]
   }
 
-  if not rest.is_empty() { parts.push(:choice([rest])) }
+  if not rest.is_empty() { parts.push(:choice([parse_wording(rest)])) }
   parts
 }
 
@@ -105,8 +113,8 @@ pub const patterns = data_lines(file).map(line => parse_pattern(line))
 test "a pattern is read into its parts" {
   pattern = parse_pattern(`grim loss: (And|) {beast} [was|were] <a/several food>`)
   expect pattern.style == :grim and pattern.needs == :loss
-  expect pattern.parts.filter(part => part != :choice([" "])) == [
-    :choice(["And", ""]),
+  expect pattern.parts.filter(part => part != :choice([Wording { text: " " }])) == [
+    :choice([Wording { text: "And" }, Wording { text: "" }]),
     :thread([:beast], false),
     :agreeing("was", "were"),
     :fresh([:food], [:a, :several]),

@@ -2,6 +2,7 @@
 # is a trouble that must be hanging, or "last" for a last resort.
 #
 #   (one|other|)    any of these, whichever fits the beat
+#   with a bow=ow   a last word that has two sounds, and the one that's meant, as words/ writes it
 #   {who}           a thread of the poem with one of these roles: "the man". {a who} is "a man"
 #   {he} {him} {his}  the hero
 #   {victim}        whoever or whatever the condition's trouble befell
@@ -139,7 +140,7 @@ grim: (And|So) they buried {any} (at sea|out at sea|in the yard|in the park|by n
 
 absurd: (And|) {thing garb food body beast} (then|soon|) (took over the town|applied for a loan|ran off to the moon|retrained as a vet|enrolled in a school|demanded a raise|got into the band|went off on the bus|broke into a song|took charge of the bank|moved into the sink|requested a chair|got work on the stage|sat down to some tea|gave everyone cake|put on a false nose|rode off on a goat|did sums in the rain|got drunk on the wine|wrote home to complain|declared it was war|began to grow feet|dissolved into cheese|flew south for the night|took off in a huff|walked out of the door|rang up for a cab|laid thirty brown eggs|turned into a door|got knighted instead)
 absurd: (Then|So) {he} (painted|varnished|dyed) {any} (bright blue|all blue|bright green|a nice green|bright red|a deep red|bright pink|a nice pink|a nice brown|off white|a dull gray|in gold|jet black)
-absurd: (Then|So) {he} (folded|rolled up|wrapped) {any} (in half|into four|in a rug|in a sheet|in a map|in ham|like a tent|for the post|for lunch|into eight|with a bow|up in string|in lace)
+absurd: (Then|So) {he} (folded|rolled up|wrapped) {any} (in half|into four|in a rug|in a sheet|in a map|in ham|like a tent|for the post|for lunch|into eight|with a bow=ow|up in string|in lace)
 
 moral: (So|) (never|don't|you should never) (trust|lend to|bet on|rely on) {a any} (at night|after dark|in the rain|that can talk|that can sing|with a plan|with a grin|in a hat|in a tie|on a boat|in a crowd|with a past|on a hill|that is free|in a storm|out of town|on the phone|with a beard|in disguise|for a day|after ten|when it's wet|at all|too far|again|anymore)
 moral: (For|But|) {a any} [is|are] (quite|) (a lot to explain|a thing to avoid|a serious thing|a lesson to all|a burden to bear|a risk, as a rule|a test of the soul|a lot to take on|a job for a pro|enough for one day|enough for a life|a sign of the times|a strain on the mind|a slippery slope|a terrible bore|a lot to be fed)
@@ -153,7 +154,7 @@ twist: (But|And) the cause of it all was {any}
 twist: (But|And|) {trouble} was (just|all|) (a ruse to get fed|a way to get paid|a plot to get rich|a bid to be kissed|a stunt for a bet|an act for the crowd|a way out of school|a way out of work|a trick to stay home|a joke in poor taste|a lie, it is true|a scheme to get tea|a dream in the night)
 
 romantic: (And|So|) {any} (then|soon|) (got married in June|got married in May|got married in white|eloped in the night|proposed on one knee|proposed with a ring|proposed with a rose|found love on a train|found love in the end|found love on the way|fell madly in love|went out on a date|got kissed in the rain|got kissed in the dark|became a June bride|went down the church aisle|blew someone a kiss|won over a heart|found someone to hold|got wed on the spot|eloped with the cook|eloped with the maid|found love overseas|found love at the fair|ran off with a man|got wooed and then wed)
-romantic: (Now|And|) {any} and {any} (are wed|are one|are engaged|are in love|are a pair|share a bed|share a home|share a name|have a son|have a date|have eloped|dance all night|are a team|are quite close|hold hands|kiss all day|never part|are as one)
+romantic: (Now|And|) {any} and {any} (are wed|are one|are engaged|are in love|are a pair|share a bed|share a home|share a name|have a son|have a date|have eloped|dance all night|are a team|are quite close=ow s|hold hands|kiss all day|never part|are as one)
 romantic: (So|And) {he} (ran off with|made up with|eloped with) {any}
 romantic: (So|And) {he} (gave|lost) {his} (whole|poor|own) heart to {any}
 

@@ -1,10 +1,10 @@
 // The phrases that can fill a pattern's slots: threads of the poem, and words that rhyme with it.
 import ./dictionary { Dictionary }
 import ./line { Line, leaning_rhyme, readings }
-import ./pattern { Form }
+import ./pattern { Form, Wording }
 import ./suffixes
 import ./threads { Thread }
-import ./word { Rhyme, Role, Stress, Suffix, Word }
+import ./word { Rhyme, Role, Stress, Suffix, Word, sound_depends_on_sense }
 
 pub data Phrase {
   text: Text,
@@ -47,6 +47,13 @@ pub fn Phrase.of(text: Str, dictionary: Dictionary, head: Word? = none) -> Phras
     about: head?.stem,
     is_plural: head?.quantity == :many,
   }
+}
+
+// A pattern's own words rhyme only in the sound that it means.
+pub fn Phrase.as_meant(wording: Wording, dictionary: Dictionary) -> Phrase? {
+  var phrase = try Phrase.of(wording.text, dictionary)
+  if wording.sound is some(sound) { phrase.rhymes.retain(rhyme => rhyme.sound == sound) }
+  phrase
 }
 
 fn with_article(text: Str) -> Text {
@@ -122,7 +129,8 @@ fn wordings(word: Word, form: Form, owner: Str?) -> List<Text> {
   }
 }
 
-pub data Rhymer { role: Role, form: Form, phrase: Phrase }
+// `needs_context` is for a word such as "bow", which a reader can't say if it stands by itself.
+pub data Rhymer { role: Role, form: Form, phrase: Phrase, needs_context: Bool }
 
 // Every phrase that the dictionary can end on this rhyme. `owner` is the hero's "his".
 pub fn rhymers(rhyme: Rhyme, owner: Str?, dictionary: Dictionary) -> List<Rhymer> {
@@ -131,13 +139,13 @@ pub fn rhymers(rhyme: Rhyme, owner: Str?, dictionary: Dictionary) -> List<Rhymer
     for form in Form.all {
       word = inflected(listed, form) else continue
       own = word.rhyme else continue
-      if (if form is :it | :her | :him { leaning_rhyme(own, form.name) } else { own }) != rhyme {
-        continue
-      }
+      has_object = form is :it | :her | :him
+      if (if has_object { leaning_rhyme(own, form.name) } else { own }) != rhyme { continue }
 
+      needs_context = not has_object and sound_depends_on_sense(dictionary.look_up(word.spelling))
       for text in wordings(word, form, owner) {
         phrase = Phrase.of(text, dictionary, word) else continue
-        found.push(Rhymer { role: word.role, form, phrase })
+        found.push(Rhymer { role: word.role, form, phrase, needs_context })
       }
     }
   }

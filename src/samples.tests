@@ -18,16 +18,23 @@ pub fn rhymes_of(spelling: Str) -> List<Rhyme> {
   Set.of(Dictionary().look_up(spelling).filter_map(word => word.rhyme)).keys()
 }
 
-// Every word that has two sounds, whether it's listed or has a regular ending.
-pub fn two_sounded() -> List<Text> {
+// Every known word, whether it's listed or has a regular ending.
+pub fn all_spellings() -> List<Text> {
   spellings = built_in.values().flat_map(
-    words => words.flat_map(word => Suffix.all.filter_map(suffix => inflect(word, suffix)?.spelling))
+    words => words.flat_map(
+      word => Suffix.all.filter_map(suffix => inflect(word, suffix)?.spelling)
+    )
   )
-  Set.of(built_in.keys() + spellings).keys().filter(spelling => rhymes_of(spelling).size > 1)
+  Set.of(built_in.keys() + spellings).keys()
+}
+
+pub fn two_sounded() -> List<Text> {
+  all_spellings().filter(spelling => rhymes_of(spelling).size > 1)
 }
 
 // "Poor", "houses" and those like "fire" and "flower" are the same word however they're said.
 pub fn is_same_either_way(spelling: Str) -> Bool {
   spelling is "poor" | "poorer" | "poorly" | "houses"
-    or rhymes_of(spelling).any(rhyme => rhyme.sound.starts_with("ay er") or rhyme.sound.starts_with("aw er"))
+    or rhymes_of(spelling)
+      .any(rhyme => rhyme.sound.starts_with("ay er") or rhyme.sound.starts_with("aw er"))
 }

@@ -125,6 +125,15 @@ pub fn Word.shown(self) -> Text {
 
 pub fn Word.is_known(self) -> Bool { @rhyme is not none }
 
+// These have two sounds, but are the same word in both.
+const said_either_way = word_set("poor house fire desire retire expire flower tower shower power")
+
+// Whether choosing a sound from these senses would be a guess at which word is meant.
+pub fn sound_depends_on_sense(senses: [Word]) -> Bool {
+  senses.any(sense => sense.rhyme != senses[0].rhyme)
+    and not senses.all(sense => said_either_way.has(sense.stem))
+}
+
 test "capitals mark the stress, and the rhyme starts at the last one" {
   lemonade = Word.marked("Lem-on-ADE", "ey d", :food)
   expect lemonade.spelling == "lemonade"

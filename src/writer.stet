@@ -4,13 +4,13 @@ import ./beat { clashes, scan }
 import ./criticism { padding }
 import ./dictionary { Dictionary }
 import ./judge { Ending, settles_all_three }
-import ./pattern { Form, Part, Pattern, patterns }
+import ./pattern { Form, Part, Pattern, Wording, patterns }
 import ./phrase { Phrase, Rhymer, mentions, rhymers }
 import ./poem { Poem }
 import ./style { Style }
 import ./threads { Pronoun, Thread }
 import ./trouble { Trouble }
-import ./word { Rhyme, Role, capitalized }
+import ./word { Rhyme, Role, capitalized, sound_depends_on_sense }
 
 const tries_per_pattern = 4
 
@@ -88,8 +88,13 @@ fn Stock.threads_for(self, roles: [Role], is_indefinite: Bool, pattern: Pattern)
 
 // What the poem has already met is "the bucket", and not "a bucket".
 fn Stock.rhymes_for(self, roles: [Role], forms: [Form], pattern: Pattern) -> List<Phrase> {
+  gives_context = roles != Role.all  // A slot that takes any word only quotes it.
   fitting = @rhymers
-    .filter(found => roles.has(found.role) and forms.has(found.form))
+    .filter(
+      found => roles.has(found.role)
+        and forms.has(found.form)
+        and (gives_context or not found.needs_context)
+    )
     .map(found => found.phrase)
   if not forms.any(form => form is :a | :the) { return fitting }
   fitting.filter(phrase => not @cast.any(actor => actor.thread.noun?.stem == phrase.about))
@@ -97,24 +102,24 @@ fn Stock.rhymes_for(self, roles: [Role], forms: [Form], pattern: Pattern) -> Lis
 }
 
 fn Stock.options(self, part: Part, pattern: Pattern, dictionary: Dictionary) -> List<Phrase> {
-  texts: List<Text> = match part {
+  wordings: List<Wording> = match part {
     :thread(roles, is_indefinite) => return @threads_for(roles, is_indefinite, pattern)
     :fresh(roles, forms) => return @rhymes_for(roles, forms, pattern)
     :victim =>
       return @victims.get(pattern.needs else panic("a victim has a trouble"))?.definite else []
     :choice(choices) => choices
-    :agreeing(one, _) => [one]  // Both forms have the same beat.
+    :agreeing(one, _) => [Wording { text: one }]  // Both forms have the same beat.
     :hero(case) => {
       pronoun = @hero else return []
       match case {
-        :subject => [pronoun.subject]
-        :object => [pronoun.object]
-        :possessive => [pronoun.possessive]
+        :subject => [Wording { text: pronoun.subject }]
+        :object => [Wording { text: pronoun.object }]
+        :possessive => [Wording { text: pronoun.possessive }]
       }
     }
   }
 
-  texts.filter_map(text => Phrase.of(text, dictionary))
+  wordings.filter_map(wording => Phrase.as_meant(wording, dictionary))
 }
 
 // Returns the options for each part, or none if the pattern can't end on the rhyme.
@@ -201,6 +206,15 @@ fn ties_by_accident(ending: Ending, pattern: Pattern, poem: Poem) -> Bool {
   })
 }
 
+// If lines 3 and 4 rhyme "a bow" with "cow", then that bow can't answer "snow".
+fn mispronounces_thread(ending: Ending, poem: Poem) -> Bool {
+  word = ending.line.words[ending.line.rhyme_at]
+  line = poem.lines[2..].first_where(short => short.rhyme_word() == word.spelling) else return false
+  poem.lines[2].rhymes_with(poem.lines[3])
+    and poem.hanging.any(thread => thread.said == word.spelling)
+    and sound_depends_on_sense([word, line.words[line.rhyme_at]])
+}
+
 fn propose(stock: Stock, pattern: Pattern, dictionary: Dictionary, edit rng: Rng) -> List<Text> {
   var options = stock.options_by_part(pattern, dictionary) else return []
   var texts = List<Text>()
@@ -229,6 +243,7 @@ pub fn write_drafts(poem: Poem, dictionary: Dictionary, edit rng: Rng) -> List<D
     for text in propose(stock, pattern, dictionary, edit rng) {
       ending = Ending.read(text, poem, dictionary) else continue
       if not ending.is_worthy(poem) or ties_by_accident(ending, pattern, poem) { continue }
+      if mispronounces_thread(ending, poem) { continue }
 
       // A little luck keeps the same poem from always getting the same endings.
       points = merit(ending, pattern, poem) + rng.below(4)

@@ -2,7 +2,9 @@ import ./line { tokenize }
 import ./pattern { parse_pattern }
 import ./vocabulary { built_in, data_lines }
 import ./word { Stress, Word }
-import ./samples { beard, is_same_either_way, nantucket, peru, poem, rhymes_of, two_sounded }
+import ./samples {
+  all_spellings, beard, is_same_either_way, nantucket, peru, poem, rhymes_of, two_sounded,
+}
 
 const pattern_file: [u8] = embed "patterns.txt"
 
@@ -32,7 +34,7 @@ test "a verb agrees with its subject" {
 
 test "every word of every pattern is in the dictionary" {
   texts = patterns.flat_map(pattern => pattern.parts.flat_map(part => match part {
-    :choice(choices) => choices
+    :choice(choices) => choices.map(choice => choice.text)
     :agreeing(one, many) => [one, many]
     else => []
   }))
@@ -67,7 +69,7 @@ fn can_be_filled(pattern: Pattern, stocks: [Stock], edit rng: Rng) -> Bool {
     if pattern.needs is some(needed) { tried.victims[needed] = stock.cast[0] }
     tried.cast.push(Actor(trouble, Dictionary()))
     if pattern.parts.last() is some(:choice([end])) {
-      tried.rhyme = Phrase.of(end, Dictionary())?.rhymes.first() else return false
+      tried.rhyme = Phrase.as_meant(end, Dictionary())?.rhymes.first() else return false
     }
 
     if not propose(tried, pattern, Dictionary(), edit rng).is_empty() { return true }
@@ -95,7 +97,7 @@ test "no pattern is dead wood" {
   for line in data_lines(pattern_file) {
     for pattern in with_each_end(parse_pattern(line)) {
       if can_be_filled(pattern, stocks, edit rng) { continue }
-      dead.push(if pattern.parts.last() is some(:choice([end])) { end } else { line })
+      dead.push(if pattern.parts.last() is some(:choice([end])) { end.text } else { line })
     }
   }
 
@@ -115,17 +117,22 @@ fn rhyme_words() -> List<Text> {
   by_sound.values()
 }
 
-test "there's an ending for every rhyme that two words share" {
-  set_time_limit(120s)
+// Those that have rhymes, and yet get no ending when they end the first line.
+fn without_endings(spellings: [Text]) -> List<Text> {
   var rng = random.new(1), unanswered = List<Text>()
-  for spelling in rhyme_words() {
+  for spelling in spellings {
     read = poem("A monkey, and {spelling}/a/a/a")
     if has_rhymes(read, Dictionary()) and write_drafts(read, Dictionary(), edit rng).is_empty() {
       unanswered.push(spelling)
     }
   }
 
-  expect unanswered == []
+  unanswered
+}
+
+test "there's an ending for every rhyme that two words share" {
+  set_time_limit(120s)
+  expect without_endings(rhyme_words()) == []
 }
 
 test "there's an ending for a noun of every shape" {
@@ -231,4 +238,11 @@ test "a noun isn't rhymed in one sound when the poem rhymes it in the other" {
   )
   texts = drafts_for("A man, and {first}/a/{couplet}").map(draft => draft.ending.text)
   expect not texts.is_empty() and texts.any(text => text.ends_with(end)) == is_offered
+}
+
+test "there's an ending for whatever rhymes with a word that has two sounds" {
+  set_time_limit(120s)
+  rhymes = Set.of(two_sounded().flat_map(spelling => rhymes_of(spelling)))
+  partners = all_spellings().filter(spelling => rhymes.has(rhymes_of(spelling)[0]))
+  expect without_endings(partners) == []
 }

@@ -5,6 +5,7 @@ eh d = thing: bed sled thread; food: bread~; site: shed; body: head; name: fred 
 eh f = person: chef; name: jeff; odd: deaf
 eh f t = trouble: theft; did: left; bad: be-REFT; good: deft
 eh g = body: leg; food: egg; thing: peg keg; name: meg greg; act: beg
+eh g d = done: pegged<peg
 eh jh = thing: hedge ledge wedge sledge; idea: pledge; other: edge
 eh k = body: neck; thing: deck check cheque speck; trouble: wreck; handle: peck wreck check; act: trek; place: que-BEC; language: czech; cry: heck
 eh k s = trouble: hex; handle: vex per-PLEX flex; name: rex; thing: specs+; other: sex
