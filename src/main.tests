@@ -456,6 +456,132 @@ test "a short word's form can end the first line" with scenarios {
   })
 }
 
+fn sound_question_on(spelling: Str) -> Text { sound_question.replace("tyrone", spelling) }
+
+// The rest of a lesson on a word of one syllable, once its sound is given.
+fn lesson_end(marked_word: Str, likely: Role) -> Text {
+  """
+    {syllables_question.replace("ty-RONE", marked_word)}
+    {role_question}
+    Enter for {likely}.
+    Noted: {marked_word}.
+    """
+}
+
+fn refusal(spelling: Str) -> Text { "\"{spelling}\" can be said in two ways. Try another word." }
+
+// What's printed for the orange poem, when its third line is "He went out with" a name.
+fn outing(name: Str, fourth: Str, rhyme: Str, more_objects: Str = "") -> Text {
+  """
+    The beat:
+      there WAS an old MAN with an ORange
+      who LOST his new COAT and his HAT
+        he WENT out with {name.upper_ascii()}
+        {fourth}
+    The rhymes: "orange" doesn't rhyme with "hat" in my dictionary, and "{name}"
+    rhymes with "{rhyme}".
+    Left hanging:
+      People and creatures: the man (line 1), {name} (line 3)
+      Objects: the orange (line 1), his coat (line 2), his hat (line 2){more_objects}
+      Troubles: the loss ("lost", line 2)
+
+    {no_rhyme_for_orange}
+
+    """
+}
+
+const bryce_and_rice = "{orange}/He went out with Bryce/To look for some rice"
+const rice_reading = outing("Bryce", "to LOOK for some RICE", "rice", ", the rice\n  (line 4)")
+
+test "a word that rhymes with nice rhymes with rice" with scenarios {
+  with_tool(() => {
+    expect play("{orange}/He went out with Bryce/Who wasn't so nice/yes//") == """
+      {greeting}
+      I don't know the word "bryce".
+      {sound_question_on("bryce")} Press Enter if it rhymes with "nice".
+      {lesson_end("BRYCE", :name)}
+
+      {outing("Bryce", "who WASn't so NICE", "nice")}
+      """
+    expect play(bryce_and_rice) == "{greeting}\n\n{rice_reading}"
+  })
+}
+
+test "nice has two sounds if it has a capital" with scenarios {
+  with_tool(() => {
+    expect play("/!teach bryce/Nice/nice//name/{bryce_and_rice}") == """
+      {greeting}
+      {sound_question_on("bryce")}
+      {refusal("nice")}
+      {sound_question_on("bryce")}
+      {lesson_end("BRYCE", :other)}
+
+      {rice_reading}
+      """
+  })
+}
+
+test "nice is the city if its partner rhymes with the city" with scenarios {
+  with_tool(() => {
+    expect play("{orange}/he went off to nice/to look for some geese") == orange_output("""
+        there WAS an old MAN with an ORange
+        who LOST his new COAT and his HAT
+          he WENT off to NICE
+          to LOOK for some GEESE
+      The rhymes: "orange" doesn't rhyme with "hat" in my dictionary, and "nice"
+      rhymes with "geese".
+      Left hanging:
+        People and creatures: the man (line 1), the geese (line 4)
+        Objects: the orange (line 1), his coat (line 2), his hat (line 2)
+        Troubles: the loss ("lost", line 2)
+      """)
+  })
+}
+
+test "read isn't offered as a word's sound, or taken for one" with scenarios {
+  with_tool(() => {
+    expect play("{orange}/He went out with Snead/Who wanted to read/yes/read/seed//") == """
+      {greeting}
+      I don't know the word "snead".
+      {sound_question_on("snead")}
+      Give me some other word that rhymes with it.
+      {sound_question_on("snead")}
+      "read" can be said in two ways. Try another word.
+      {sound_question_on("snead")}
+      {lesson_end("SNEAD", :name)}
+
+      {outing("Snead", "who WANTed to READ", "read")}
+      """
+  })
+}
+
+test "a word with two sounds is named alone and in small letters" with scenarios {
+  with_tool(() => {
+    question = sound_question_on("munro")
+    refusals = ["bow", "wind", "tears", "read"].map(word => "{refusal(word)}\n{question}")
+    expect play("/!teach munro/bow/Wind!/tears/read it/skip/!forget munro") == """
+      {greeting}
+      {question}
+      {refusals.join("\n")}
+      You never taught me "munro".
+
+      """
+  })
+}
+
+test "fire and poor can teach a sound" with scenarios {
+  with_tool(() => {
+    expect play("/!teach smire/fire///!teach bloor/poor//") == """
+      {greeting}
+      {sound_question_on("smire")}
+      {lesson_end("SMIRE", :other)}
+      {sound_question_on("bloor")}
+      {lesson_end("BLOOR", :other)}
+
+      """
+  })
+}
+
 test "the player's own ending wins if it settles all three" with scenarios {
   with_tool(() => {
     output = play("{peru}/And he died/So he married a lady named Sue/{peru}")
