@@ -7,7 +7,7 @@ import ./dictionary { Dictionary }
 import ./lesson { Lesson, marked }
 import ./line { tokenize }
 import ./notebook { Notebook }
-import ./samples { peru }
+import ./samples { is_same_either_way, peru, rhymes_of, two_sounded }
 import ./word { Role, capitalized, is_small, parse_syllables }
 
 fn with_tool(scene: fn()) {
@@ -579,6 +579,80 @@ test "fire and poor can teach a sound" with scenarios {
       {lesson_end("BLOOR", :other)}
 
       """
+  })
+}
+
+// Types this into an empty notebook and agrees to everything after. Returns the sound that's saved
+// for "zorpalorpa", which has syllables enough for any rhyme.
+fn saved_sound(typed: Str) -> Text? {
+  write_file("book", json.encode(Notebook {}))
+  _ = play("{typed}///", "--notebook book --seed 1")
+  saved = json.decode<Notebook>(read_file("book") else panic("the notebook is still there"))
+  saved.lessons.first_where(lesson => lesson.spelling == "zorpalorpa")?.sound
+}
+
+// Each way for a word to come up as the model in a lesson, with no rhyme to settle its sound.
+table Meeting | typed: Str {
+  as_answer   | "/!teach zorpalorpa/MODEL"
+  line_before | "so MODEL/so zorpalorpa/so/so"
+  line_after  | "so orange/so/so zorpalorpa/so MODEL"
+  own_ending  | "so MODEL/so orange/so/so/and so zorpalorpa"
+}
+
+test "a word with two sounds teaches one only if it's the same word in both" with scenarios {
+  set_time_limit(120s)
+  meeting = each(Meeting.all)
+  (pronoun, pronoun_sound) = each(("", ""), (" it", " ax t"))
+  with_tool(() => {
+    wrong = two_sounded().filter(spelling => {
+      usual = "{rhymes_of(spelling)[0].sound}{pronoun_sound}"
+      saved = saved_sound(meeting.typed.replace("MODEL", "{capitalized(spelling)}{pronoun}"))
+      if is_same_either_way(spelling) { saved != usual } else { saved is not none }
+    })
+
+    expect wrong == []
+  })
+}
+
+test "no pronoun lets a word with two sounds teach one" with scenarios {
+  with_tool(() => {
+    pronoun = each("it", "him", "them", "'em", "her", "us", "me", "you")
+    expect play("/!teach zorp/to Lead {pronoun}").contains(refusal("lead"))
+    expect saved_sound("/!teach zorpalorpa/to feed {pronoun}") is not none
+  })
+}
+
+test "nice with no capital teaches the sound of rice" with scenarios {
+  with_tool(() => {
+    expect saved_sound(each(Meeting.all).typed.replace("MODEL", "nice")) == "ay s"
+  })
+}
+
+test "line 1's word is offered for an ending if line 2 has settled its sound" with scenarios {
+  with_tool(() => {
+    (couplet, sound) = each(
+      ("read/seed", "iy d"),
+      ("read/bed", "eh d"),
+      ("read it/need it", "iy d ax t"),
+      ("bow/cow", "aw"),
+      ("Nice/rice", "ay s"),
+      ("nice/geese", "iy s"),
+    )
+    expect saved_sound("{couplet}/so/so/and so zorpalorpa") == sound
+  })
+}
+
+test "a line 2 that goes with both of line 1's sounds settles nothing" with scenarios {
+  with_tool(() => {
+    couplet = each("bow/row", "read/lead", "read/read")
+    expect saved_sound("{couplet}/so/so/and so zorpalorpa") is none
+  })
+}
+
+test "a word that has been taught has one sound, and can pass it on" with scenarios {
+  with_tool(() => {
+    (lesson, sound) = each(("read/seed//other", "iy d"), ("nice/geese//place", "iy s"))
+    expect saved_sound("/!teach {lesson}/!teach zorpalorpa/{lesson.cut('/').0}") == sound
   })
 }
 

@@ -15,3 +15,14 @@ test "a poem has four lines, each with a word" {
   expect Poem.read(["a", "b", "c"], Dictionary()) is none
   expect Poem.read(["a", "b", "c", "?"], Dictionary()) is none
 }
+
+test "nice with no capital is the city only if its partner rhymes with the city" {
+  (partner, sound) =
+    each(("geese", "iy s"), ("rice", "ay s"), ("cat", "ay s"), ("zorp", "ay s"), ("Nice", "ay s"))
+  (lines, number) = each(("nice/X/a/a", 0), ("X/nice/a/a", 1), ("a/a/nice/X", 2), ("a/a/X/nice", 3))
+  expect poem(lines.replace("X", partner)).lines[number].rhyme?.sound == sound
+}
+
+test "with a capital and no rhyme to go by, Nice is the city" {
+  expect poem("A man from Nice/a/a/a").lines[0].rhyme?.sound == "iy s"
+}
