@@ -1,7 +1,8 @@
 # Notes
 
 ## Open questions about the spec
-None.
+- **May "route" or "legged" teach a sound?** Each is one word that's said in two ways, but the ticket's
+  list of those has neither, and the two ways are far apart. We refuse them, as we do "read".
 
 ## Rules that must always hold
 1. Every ending that I'm offered rhymes with my first line when it's said as it's meant.
@@ -13,6 +14,7 @@ None.
 6. The sort of ending that I've been choosing is the first that I'm offered next time.
 7. My winners and the words that I taught aren't lost, by a crash or by a second session.
 8. Answering yes, no or skip never teaches the program a sound that I didn't agree to.
+9. A lesson never saves a guess at which of two words I meant.
 
 ## Other rules
 - The dictionary's accent sounds every r, and keeps "cot" apart from "caught".
@@ -41,6 +43,13 @@ None.
 - At a question about a word, `yes`, `y`, `no`, `n` and `skip` count in any capitals and with any
   punctuation, but only as the whole answer. So does `nothing`, at the question about the sound. A
   `yes` where there's no offer is taken as a `no`. Skipping leaves any earlier lesson on the word.
+- A word with two sounds is refused as the rhyming word in a lesson, with or without a pronoun after
+  it, and isn't offered for Enter. But line 1's is offered for the player's own ending if line 2
+  rhymes with just one of its sounds, as "cow" does with "bow" and "row" doesn't.
+- "Poor", "houses" and those like "fire" and "flower" are the same word in both sounds. They and
+  their forms teach the first: that of "door", "browses", "wire" and "flour".
+- "Nice" with no capital sounds like "rice", in a lesson or at the end of one of the four lines,
+  unless that line's partner rhymes with the city. With a capital it has both sounds.
 - An unknown word in the middle of a line isn't asked about. Its beat is guessed, and the program
   doesn't use it until it's taught. The player's own endings may use such words.
 - A taught word replaces the built-in one, until it's forgotten.

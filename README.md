@@ -43,6 +43,11 @@ another, such as "go".
 Spelling can't settle every sound. An unlisted word that looks like a known one with a regular ending
 is taken to sound that way, with no question. If that's wrong, `/teach` puts it right.
 
+Some words have two sounds, such as "read", "bow" and "tears". Such a word can't teach a sound, so
+you're asked for another. At the end of a line, it's said in the way that rhymes with its partner.
+Where its partner rhymes with neither sound, or with both, one is taken with no question. If that's
+the wrong one, `/teach` puts it right, and `more` brings endings for the sound that you taught.
+
 | Type | To |
 |-|-|
 | `/swap` | reverse the roles: it writes four lines and judges your endings |

@@ -38,3 +38,9 @@ test "the second line decides how the first is said" {
     "An actor who took a deep bow/Fell over, and wondered just how/a/b",
   )
 }
+
+test "the player's ending is judged by whichever sound rhymes" {
+  (first, text) = each(("cow", "with a bow"), ("nose", "quite close"), ("geese", "very nice"))
+  lines = "A man, and {first}/a/a/a"
+  expect ending(text, lines).rhymes(samples.poem(lines))
+}

@@ -2,7 +2,7 @@
 import unicode
 import ./dictionary { Dictionary }
 import ./guess
-import ./word { Rhyme, Stress, Word, capitalized, is_small, word_set }
+import ./word { Rhyme, Stress, Word, capitalized, is_small, sound_depends_on_sense, word_set }
 
 pub data Token { spelling: Text, is_capitalized: Bool, follows_pause: Bool }
 
@@ -111,6 +111,25 @@ pub fn readings(text: Str, dictionary: Dictionary) -> List<Line> {
 }
 
 pub fn Line.rhyme_word(self) -> Str { @words[@rhyme_at].spelling }
+
+// What the rhyme word may mean, with no rhyme to go by. Without a capital, "nice" isn't the city.
+fn Line.senses_as_typed(self, dictionary: Dictionary) -> List<Word> {
+  found = dictionary.look_up(@rhyme_word())
+  common = found.filter(word => not word.role.is_capitalized)
+  if @tokens[@rhyme_at].is_capitalized or common.is_empty() { found } else { common }
+}
+
+// Whether it would take a rhyme to tell which of two words the rhyme word is.
+pub fn Line.is_ambiguous(self, dictionary: Dictionary) -> Bool {
+  sound_depends_on_sense(@senses_as_typed(dictionary))
+}
+
+// Which of a line's readings to take, with no rhyme to go by.
+pub fn likeliest(lines: [Line], dictionary: Dictionary) -> Line? {
+  lines.first_where(
+    line => line.rhyme is none or line.senses_as_typed(dictionary).has(line.words[line.rhyme_at])
+  )
+}
 
 // Two lines rhyme if they end in the same known sound, but not in the same word.
 pub fn Line.rhymes_with(self, other: Line) -> Bool {

@@ -605,7 +605,13 @@ test "a word with two sounds teaches one only if it's the same word in both" wit
   (pronoun, pronoun_sound) = each(("", ""), (" it", " ax t"))
   with_tool(() => {
     wrong = two_sounded().filter(spelling => {
-      usual = "{rhymes_of(spelling)[0].sound}{pronoun_sound}"
+      // No pronoun leans on a small word, so "poor it" rhymes on "it".
+      usual = if is_small(spelling) and pronoun != "" {
+        "ih t"
+      } else {
+        "{rhymes_of(spelling)[0].sound}{pronoun_sound}"
+      }
+
       saved = saved_sound(meeting.typed.replace("MODEL", "{capitalized(spelling)}{pronoun}"))
       if is_same_either_way(spelling) { saved != usual } else { saved is not none }
     })
@@ -646,6 +652,14 @@ test "a line 2 that goes with both of line 1's sounds settles nothing" with scen
   with_tool(() => {
     couplet = each("bow/row", "read/lead", "read/read")
     expect saved_sound("{couplet}/so/so/and so zorpalorpa") is none
+  })
+}
+
+test "teaching puts right a first line that was said in the wrong way" with scenarios {
+  with_tool(() => {
+    output = play("A man who was learning to read/a/a/a/!teach read/seed///more")
+    rhymes = offered(output, 1).map(ending => sounds(tokenize(ending).last()?.spelling else ""))
+    expect rhymes == [["eh d"], ["iy d"]]
   })
 }
 

@@ -1,7 +1,7 @@
 // The first four lines of a limerick, read for rhyme and unfinished business.
 import ./dictionary { Dictionary }
 import ./grammar { possessives }
-import ./line { Line, readings }
+import ./line { Line, likeliest, readings }
 import ./threads { Thread, find_threads, is_mentioned }
 import ./word { Word, is_small }
 
@@ -9,19 +9,27 @@ pub type Poem {
   pub readonly lines: List<Line>,
   pub readonly hanging: List<Thread>,
   pub readonly settled: List<Thread>,
+  pub readonly is_rhyme_confirmed: Bool,  // Line 2 rhymes with just one way to say line 1.
 } where lines.size == 4
   // Nothing is left hanging that the poem doesn't mention.
   claim every thread in @hanging { is_mentioned(thread, @lines) }
 
+data Couplet { first: Line, second: Line, is_rhyme_confirmed: Bool = false }
+
 // Where a word can be said in two ways, this takes the way that rhymes.
-fn read_couplet(first: Str, second: Str, dictionary: Dictionary) -> (Line, Line)? {
+fn read_couplet(first: Str, second: Str, dictionary: Dictionary) -> Couplet? {
   firsts = readings(first, dictionary)
   seconds = readings(second, dictionary)
+  answers = seconds.filter(other => firsts.any(one => other.rhymes_with(one)))
   for one in firsts {
-    if seconds.first_where(other => other.rhymes_with(one)) is some(other) { return (one, other) }
+    answer = answers.first_where(other => other.rhymes_with(one)) else continue
+
+    // "Bow" and "row" rhyme either way.
+    is_rhyme_confirmed = answers.all(other => other.rhyme == one.rhyme)
+    return Couplet { first: one, second: answer, is_rhyme_confirmed }
   }
 
-  (try firsts.first(), try seconds.first())
+  Couplet { first: try likeliest(firsts, dictionary), second: try likeliest(seconds, dictionary) }
 }
 
 // Returns none unless there are four lines, each with a word in it.
@@ -29,12 +37,13 @@ pub fn Poem.read(texts: [Text], dictionary: Dictionary) -> Poem? {
   [first, second, third, fourth] = texts else return none
   long = try read_couplet(first, second, dictionary)
   short = try read_couplet(third, fourth, dictionary)
-  lines: List<Line> = [long.0, long.1, short.0, short.1]
+  lines: List<Line> = [long.first, long.second, short.first, short.second]
   threads = find_threads(lines, dictionary)
   Poem {
     lines,
     hanging: threads.filter(thread => thread.settled_by is none),
     settled: threads.filter(thread => thread.settled_by is not none),
+    is_rhyme_confirmed: long.is_rhyme_confirmed,
   }
 }
 

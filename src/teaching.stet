@@ -2,7 +2,7 @@
 import ./grammar { Sentence }
 import ./guess { split_syllables }
 import ./lesson { Lesson, marked, own_sound, read_syllables, stressed }
-import ./line { Line, readings, tokenize }
+import ./line { Line, likeliest, readings, tokenize }
 import ./prose { quoted }
 import ./session { Session, say }
 import ./word { Rhyme, Role, Syllable }
@@ -46,7 +46,13 @@ fn ask_sound(edit session: Session, query: Query) -> Rhyme? {
 
     if without_punctuation(answer) == "nothing" { return none }
 
-    model = readings(answer, session.dictionary).first() else query.partner else continue
+    lines = readings(answer, session.dictionary)
+    if lines.first_where(line => line.is_ambiguous(session.dictionary)) is some(ambiguous) {
+      say("{quoted(ambiguous.rhyme_word())} can be said in two ways. Try another word.")
+      continue
+    }
+
+    model = likeliest(lines, session.dictionary) else query.partner else continue
     if model.rhyme is some(rhyme) { return rhyme }
     say("I don't know {quoted(model.rhyme_word())} either. Try a commoner word.")
   }
@@ -110,15 +116,17 @@ pub fn teach(edit session: Session, query: Query) {
   say("Noted: {marked(lesson.syllables)}.")
 }
 
-// Asks about a line's unknown rhyme word. `partner` is the line that it should rhyme with.
-pub fn teach_rhyme(edit session: Session, line: Line, partner: Line) {
+// Asks about a line's unknown rhyme word. `partner` is the line that it should rhyme with, and
+// `is_confirmed` says that another line has already shown how the partner is said.
+pub fn teach_rhyme(edit session: Session, line: Line, partner: Line, is_confirmed: Bool = false) {
   say("I don't know the word {quoted(line.rhyme_word())}.")
 
   // With a pronoun after it, the word has only a part of its partner's rhyme.
   is_comparable = partner.rhyme is not none and line.rhyme_at == line.words.size - 1
+  is_sure = is_confirmed or not partner.is_ambiguous(session.dictionary)
   teach(edit session, Query {
     spelling: line.rhyme_word(),
     role: Sentence(line, session.dictionary).likely_role(line.rhyme_at),
-    partner: if is_comparable { partner } else { none },
+    partner: if is_comparable and is_sure { partner } else { none },
   })
 }

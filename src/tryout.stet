@@ -9,7 +9,7 @@ import ./teaching { teach_rhyme }
 pub fn try_out(edit session: Session, text: Str, poem: Poem) -> Ending? {
   var ending = try Ending.read(text, poem, session.dictionary)
   if ending.line.rhyme is none {
-    teach_rhyme(edit session, ending.line, poem.lines[0])
+    teach_rhyme(edit session, ending.line, poem.lines[0], poem.is_rhyme_confirmed)
     ending = try Ending.read(text, poem, session.dictionary)
   }
 
