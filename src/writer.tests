@@ -246,3 +246,16 @@ test "there's an ending for whatever rhymes with a word that has two sounds" {
   partners = all_spellings().filter(spelling => rhymes.has(rhymes_of(spelling)[0]))
   expect without_endings(partners) == []
 }
+
+test "the farmer had been dead, and had run off" {
+  (first, verb) = each(("beer", " been dead for a year"), ("rash", " run off with the cash"))
+  read = poem("A farmer with {first}/a/He fell on a goat/And was stuck in a boat")
+  var rng = random.new(1), texts = List<Text>()
+  for _ in 0..5 {
+    texts.extend(write_drafts(read, Dictionary(), edit rng).map(draft => draft.ending.text))
+  }
+
+  texts.retain(text => text.contains(verb))
+  expect not texts.is_empty()
+  expect texts.filter(text => not text.contains(" had{verb}")) == []
+}
