@@ -10,6 +10,7 @@
 #   <a/several beast>  a rhyming word in any of these forms, and with any of these roles
 #
 # A pattern needn't scan or rhyme in every way that it can be filled, as only those that do are kept.
+# But each way has to be a sentence, so a "had" or a "will" that the verb needs can't be optional.
 
 happy: (And|So|) {who} (soon|then|) (retired|moved away) to <the site>
 happy: (And|But|) {who} (soon|then|) (found fame|found joy|struck gold) (out|) in <bare place>
@@ -55,7 +56,7 @@ absurd: (And|) {any} (then|soon|) (turned into|became|changed into) <a/several b
 absurd: (And|) {thing garb food body} (then|soon|) (ran away|rode away|flew off|made off) (with|on) <a beast thing>
 absurd: (Now|And|) {thing garb food body beast} [is|are] (the|now) (mayor|king|queen|new mayor|Bishop) of <bare place>
 absurd: (And|Then|) {thing garb food body beast} (gave lessons|gave lectures|wrote a book) on <ing act>
-absurd: (And|Now|) {any} (will|can|) (only|now only) (speak|sing in|swear in) <bare language>
+absurd: (And|Now|) {any} (will|can) (only|now only) (speak|sing in|swear in) <bare language>
 absurd: (And|But|) {thing garb food body beast} (merely|simply|just turned and|just sat there and) said "<bare cry>
 absurd: (So|Then) {he} (stuffed|filled) {thing garb site body} (up|) with <several food beast thing>
 absurd: (So|Then) {he} (dressed|disguised) {any} (up|) as <a folk beast food>
@@ -101,7 +102,7 @@ twist: (For|But) inside {thing garb food site} (was|sat|hid|lurked) <a beast fol
 twist: (But|Yet) {he} (only|really|secretly) (wanted|longed for|loved) <a/several food thing>
 twist: (But|And|) {who} (did it all|had done it|only did it) for <a/several food thing idea>
 twist: (But|Yet) it wasn't {any}, but <a/several beast thing food>
-twist: (But|And|) {any} (had|) (planned it|arranged it|been plotting|been in on it) since <bare date>
+twist: (But|And|) {any} had (planned it|arranged it|been plotting|been in on it) since <bare date>
 twist: (But|And|) {any} [was|were] (only|merely|just) (pretending|out|trying) to <bare act>
 twist: (But|And|) {any} (had been|had long been) (secretly|quietly) <ing act>
 twist: (But|Yet) the culprit, in fact, was <his body garb>
@@ -148,7 +149,8 @@ moral: (Which is|That is|That's) why you should (never|not) (insult|annoy|feed|t
 moral: (And|So|) {trouble} was (all|) {his} (own|very own) fault
 
 twist: (But|Yet|) {any} [was|were] (just|all|) (a dream in the end|a part of the plan|a part of the show|a cop in disguise|a trick of the light|an obvious fake|a practical joke|a bit of a myth|a cunning old spy|a cardboard display|a plant from the start|a ghost all along|a test all the time|a stunt for the press|a clue in the case|a piece of the plot|a front for the mob|a trap for the cat|a cake all the while|a twin, it is said|a fraud through and through)
-twist: (But|Yet|) {any} (had|) (arranged the whole thing|been paid in advance|got there in good time|been dead for a week|been dead for a year|been warned in a dream|been in on the joke|been running the show|left town long ago|been bluffing all night|been bribed to sit still|been asleep all the while|been taking the notes|run off with the cash|been planning it all|already left town|been playing a part|been there from the first)
+twist: (But|Yet|) {any} (had|) (arranged the whole thing|got there in good time|left town long ago|already left town)
+twist: (But|Yet|) {any} had (been paid in advance|been dead for a week|been dead for a year|been warned in a dream|been in on the joke|been running the show|been bluffing all night|been bribed to sit still|been taking the notes|run off with the cash|been planning it all|been playing a part|been there from the first)
 twist: (But|And) the one laughing last was {any}
 twist: (But|And) the cause of it all was {any}
 twist: (But|And|) {trouble} was (just|all|) (a ruse to get fed|a way to get paid|a plot to get rich|a bid to be kissed|a stunt for a bet|an act for the crowd|a way out of school|a way out of work|a trick to stay home|a joke in poor taste|a lie, it is true|a scheme to get tea|a dream in the night)
@@ -191,7 +193,7 @@ grim loss: (And|So|) {victim} [was|were] (not|) (found|ever found) (to this day|
 grim death: (And|So|) {victim} [was|were] (then|) buried (in|with) <a/several thing food garb>
 absurd fear: (Now|And) {trouble} is afraid of <a/several beast food>
 absurd illness: (And|But) the cure for {trouble} was <a/several beast thing garb>
-absurd loss: (But|And|) {victim} (had|) (gone off|run off|just gone) to <bare place>
+absurd loss: (But|And|) {victim} had (gone off|run off|just gone) to <bare place>
 twist death: (But|Yet|) {victim} [was|were] (just|only|) (alive and quite well|pretending to die|asleep on the floor|asleep in the sun|revived by some tea|revived by a kiss|alive after all|revived with a slap|alive the next day)
 twist theft: (But|And) the thief, (it turned out,|in the end,) was <a beast folk>
 romantic quarrel: (But|Then) {trouble} (was|got) (resolved|patched up|made up) with (a kiss|a hug|a ring|a rose|a dance|a song|a smile|a date)
