@@ -17,19 +17,19 @@ With `tmp/main --seed 2` and no winners yet, these four lines
 get a reading, and then these:
 
     1. But the rain had been planned by a crane.
-         The Turncoat: You never saw me coming. I tie up the rain, and I answer
-         "train" with "crane". No. 2 forgets all about the rain. No. 3 has never
-         known suffering.
+         The Turncoat: Nothing is as it seems. I tie up the rain, and I answer
+         "train" with "crane". No. 2 never mentions the rain. No. 3 has to mumble
+         "run" to keep time.
 
-    2. So she mailed the old train off to Maine.
+    2. Now the train and her hat live in Maine.
+         The Matchmaker: Love finds a way. I tie up the lady (with "her"), the
+         train and her hat, and I answer "train" with "Maine". No. 1 forgets all
+         about the lady. No. 3 forgets all about the train.
+
+    3. And her hat had run off to Ukraine.
          The Surrealist: I came in through the teapot. I tie up the lady (with
-         "she") and the train, and I answer "train" with "Maine". No. 1 never
-         mentions the lady. No. 3 forgets all about the train.
-
-    3. And her hat was soon found in a drain.
-         The Optimist: Good news, everyone. I tie up the lady (with "her"), the
-         loss (with "found") and her hat, and I answer "train" with "drain". No. 1
-         forgets all about the loss. No. 2 forgets all about her hat.
+         "her") and her hat, and I answer "train" with "Ukraine". No. 1 never
+         mentions her hat. No. 2 has confetti for brains.
 
 Answer with a number, `more`, `none` or an ending of your own. An ending is happy, grim, absurd,
 moral, a twist or romantic, and the sort that has been winning goes first next time. If a rhyme word
@@ -61,7 +61,8 @@ Winners and taught words are kept in fifth-line/notebook.json, under `$XDG_STATE
 ## What's proved, and what isn't
 Every ending is checked before it's offered, and it's **proved** that one can't reach the audition
 unless, by the dictionary:
-- it ends on the first line's rhyme, in a different word, so nothing is offered on an unknown rhyme;
+- one way to say it ends on the first line's rhyme, in a different word, so nothing is offered on an
+  unknown rhyme;
 - all of its words are known, and their stresses fit three beats;
 - it has a word that picks up a hanging thread, and every thread starts from a word of the poem.
 
@@ -74,9 +75,11 @@ It's also proved that:
 - a change to the notebook loses no winner, and no lesson about another word.
 
 These are **only tested**: splitting text into words and looking them up, deciding which words are
-threads and which pick one up, that there are endings to offer, the beat that's shown, the questions
-about unknown words, the wording of all that's printed, the judging of your own endings, and that
-the saved notebook survives a crash or a second session.
+threads and which pick one up, that there are endings to offer, that an ending rhymes in the sound
+that it means and keeps its helping verbs, the beat that's shown, the questions about unknown words
+and the sound that a lesson saves, the wording of all that's printed, the judging of your own
+endings, and that the saved notebook survives a crash or a second session.
 
 The pronunciations in src/words/ were written by hand. Tests check each word's stress marks against
-its rhyme, but nothing checks either against real speech, or that an ending makes sense.
+its rhyme, but nothing checks either against real speech, or that an ending makes sense. A word
+counts as having two sounds only if both are listed there, and "bass" and "refuse" have one each.
