@@ -56,8 +56,8 @@
 - A poem that stumbles or doesn't rhyme is told so, and still gets endings.
 - An ending picks something up by naming it, by naming a trouble's remedy ("found" for "lost"), or by
   a pronoun for the hero, who is the first person or creature in the poem.
-- No ending leaves out a "had" or another helping verb that its verb needs. If it doesn't fit the
-  beat with that word in, it isn't offered.
+- No ending leaves out a word that its sentence needs, such as a "had", a "not" or a "the". If it
+  doesn't fit the beat with that word in, it isn't offered.
 - A trouble that's denied ("not sick") or already put right isn't left hanging. A place name never
   is, and an idea such as a song is only if there's nothing more solid.
 - Three endings of different sorts are offered, or fewer if there aren't three. If there's none, the

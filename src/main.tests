@@ -63,6 +63,16 @@ test "a wrong answer is asked again, and blank lines are passed over" with scena
   })
 }
 
+test "what's lost for good keeps its not" with scenarios {
+  with_tool(() => {
+    poem = "A farmer who lived by the bay/Had lost his umbrella today/He looked high and low/But where did it go"
+    output = play("{poem}/more/more", "--seed {each(1..4)}")
+    endings = [1, 2, 3].flat_map(seat => offered(output, seat))
+    expect endings.size == 9
+    expect endings.filter(text => text.contains("to this day") and not text.contains(" not ")) == []
+  })
+}
+
 test "it says why it has no ending" with scenarios {
   with_tool(() => {
     expect play("A man ate an orange/a/a/a")

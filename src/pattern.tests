@@ -63,3 +63,82 @@ test "what has gone on since some date has its had" {
       .map(sentence => sentence.join(" "))
     == []
 }
+
+// Any sentence stands without these. Add a word here only if that's so wherever it's used.
+const asides = adverbs.union(word_set("only merely quite fairly entirely much far well hard"))
+
+// Each of these has been read with and without the words in brackets, and is right both ways.
+const right_either_way = """
+  fame (out) in, joy (out) in, gold (out) in, found (out) in, made (out) of, built (out) of,
+  dancing (off) taken, skipping (off) taken, posted (off) to, mailed (off) to, shipped (off) to,
+  paid (off) with, stuffed (up) with, filled (up) with, dressed (up) as, ate (up) with,
+  cheered (up) by, hushed (up) with, scrubbed (down) with, taught (how) to, trained (how) to,
+  shows (that) can, shows (that) should, shows (that) shouldn't, shows (that) must,
+  proves (that) can, proves (that) should, proves (that) shouldn't, proves (that) must,
+  learned (that) isn't, out (that) isn't, whispered (back) taken, murmured (back) taken,
+  (went and) took, (went and) bit, (had) belonged, (had) arranged, (had) got, (had) left
+  """
+
+// The words that say something, in each way to word these parts.
+fn gists(parts: [Part], pattern: Pattern) -> List<List<Text>> {
+  sentences(Pattern { ..pattern, parts }).map(
+    words => words.filter(
+      word => word is not ("sue" | "and" | "but" | "yet") and not asides.has(word)
+    )
+  )
+}
+
+// All that a pattern can leave out, apart from asides and its opening "and", with the word on each
+// side of it.
+fn omissions(pattern: Pattern) -> Set<Text> {
+  var found = Set<Text>()
+  for at, part in pattern.parts {
+    choices = stand_ins(part)
+    if not choices.any(choice => choice.is_blank()) { continue }
+    befores = Set.of(gists(pattern.parts[..at], pattern).map(words => words.last() else ""))
+    afters = Set.of(gists(pattern.parts[at + 1..], pattern).map(words => words.first() else ""))
+    for choice in choices {
+      if at == 0 and conjunctions.has(choice.lower_ascii()) { continue }
+      if tokenize(choice).all(token => asides.has(token.spelling)) { continue }
+      for before in befores {
+        for after in afters { found.add("{before} ({choice}) {after}".trim()) }
+      }
+    }
+  }
+
+  found
+}
+
+test "a pattern leaves out only what its sentence can do without" {
+  omitted = Set.of(patterns.flat_map(pattern => omissions(pattern).keys()))
+  allowed = Set.of(right_either_way.split(',').map(entry => "{entry.trim()}"))
+  expect omitted.difference(allowed).keys() == []
+  expect allowed.difference(omitted).keys() == []
+}
+
+// The wordings that have one of `phrases`, with none of `needed` before it.
+fn lacking(needed: Set<Text>, phrases: [Str]) -> List<Text> {
+  var texts = patterns.flat_map(sentences).map(words => " {words.join(" ")} ")
+  texts.retain(text => phrases.any(phrase => {
+    (before, after) = text.cut_text(" {phrase} ")
+    after is not none and not before.words().any(word => needed.has(word))
+  }))
+
+  texts
+}
+
+test "what needs a not has one" {
+  expect lacking(word_set("not never don't"), [
+    "was ever", "anywhere", "anymore", "at all", "found to this day",
+  ]) == []
+}
+
+test "what needs a the has one" {
+  expect lacking(word_set("a an the"), ["new mayor", "brand new taken", "job", "chunk"]) == []
+}
+
+test "a verb and its particle belong together" {
+  texts = patterns.flat_map(sentences).map(words => words.join(" "))
+  misfit = each("treated sue out", "comes for", "you get of", "rolled up sue up")
+  expect texts.filter(text => text.contains(misfit)) == []
+}

@@ -10,7 +10,7 @@
 #   <a/several beast>  a rhyming word in any of these forms, and with any of these roles
 #
 # A pattern needn't scan or rhyme in every way that it can be filled, as only those that do are kept.
-# But each way has to be a sentence, so a "had" or a "will" that the verb needs can't be optional.
+# But each way has to be a sentence, so a word that it needs, such as "had" or "not", can't be optional.
 
 happy: (And|So|) {who} (soon|then|) (retired|moved away) to <the site>
 happy: (And|But|) {who} (soon|then|) (found fame|found joy|struck gold) (out|) in <bare place>
@@ -24,7 +24,8 @@ happy: (And|But) {trouble} (was|got) (put right|cleared up|sorted out) by <a fol
 happy: (And|Now|) {who} [has|have] (now|) taken up <ing act>
 happy: (And|But|) {any} (then|soon|) won (a prize|first prize|a medal|gold) for <ing act>
 happy: (And|But|) {any} (then|soon|) won (a prize|first prize|a medal) in <bare place date>
-happy: (So|Then) {he} (treated|took) {who} (to|out for) <a/several food>
+happy: (So|Then) {he} treated {who} to <a/several food>
+happy: (So|Then) {he} took {who} out for <a/several food>
 happy: (Now|And|) {who} and {any} (share|own|have bought|live in) <a site>
 happy: (But|And) {he} (felt|was left) (a lot|much|far) better for <several food>
 happy: (But|And) {any} (still|) made {him} (feel|feel quite|look|look quite) <bare good>
@@ -54,12 +55,12 @@ grim: (And|So) {who} (got|then got) (ten years|life|six months) for <ing act>
 
 absurd: (And|) {any} (then|soon|) (turned into|became|changed into) <a/several beast thing food>
 absurd: (And|) {thing garb food body} (then|soon|) (ran away|rode away|flew off|made off) (with|on) <a beast thing>
-absurd: (Now|And|) {thing garb food body beast} [is|are] (the|now) (mayor|king|queen|new mayor|Bishop) of <bare place>
+absurd: (Now|And|) {thing garb food body beast} [is|are] (the mayor|the king|the queen|the new mayor|the Bishop|now mayor|now king|now queen|now Bishop) of <bare place>
 absurd: (And|Then|) {thing garb food body beast} (gave lessons|gave lectures|wrote a book) on <ing act>
 absurd: (And|Now|) {any} (will|can) (only|now only) (speak|sing in|swear in) <bare language>
 absurd: (And|But|) {thing garb food body beast} (merely|simply|just turned and|just sat there and) said "<bare cry>
 absurd: (So|Then) {he} (stuffed|filled) {thing garb site body} (up|) with <several food beast thing>
-absurd: (So|Then) {he} (dressed|disguised) {any} (up|) as <a folk beast food>
+absurd: (So|Then) {he} dressed {any} (up|) as <a folk beast food>
 absurd: (So|Then) {he} (posted|mailed|shipped) {any} (off|) to <bare place>
 absurd: (So|Then) {he} (taught|trained) {thing garb food body beast} (how|) to <bare act>
 absurd: (And|While|) {thing garb food body site} (just|) (quietly|thoughtfully|solemnly|got up and) <past act did>
@@ -86,7 +87,7 @@ moral: (If you|When you) (meet|see|find) {a woman}, (don't|never|do not) <her ha
 moral: (And|So) {he} (learned|found out) (that|) {a object beast} [isn't|aren't] <bare good>
 moral: (And|So|) {trouble} (taught|has taught) {him} (never|not|how) to <bare act>
 moral: (So|) beware of {a any} (and|with|in) <a/several thing garb>
-moral: (Which|That) (is what|is just what) (comes|you get) (of|from|for) <ing act>
+moral: (Which|That) (is what|is just what) (comes of|comes from|you get from|you get for) <ing act>
 moral: (Which|That) (shows|proves|just shows) (that|) {a any} (should be|must be|shouldn't be) <past handle done>
 moral: (So|) (always|you should always|you must always) keep {a any} (fairly|quite|) <bare good odd>
 moral: (So|) (never|don't) stand near {a any} that [has|have] <past act>
@@ -141,7 +142,7 @@ grim: (And|So) they buried {any} (at sea|out at sea|in the yard|in the park|by n
 
 absurd: (And|) {thing garb food body beast} (then|soon|) (took over the town|applied for a loan|ran off to the moon|retrained as a vet|enrolled in a school|demanded a raise|got into the band|went off on the bus|broke into a song|took charge of the bank|moved into the sink|requested a chair|got work on the stage|sat down to some tea|gave everyone cake|put on a false nose|rode off on a goat|did sums in the rain|got drunk on the wine|wrote home to complain|declared it was war|began to grow feet|dissolved into cheese|flew south for the night|took off in a huff|walked out of the door|rang up for a cab|laid thirty brown eggs|turned into a door|got knighted instead)
 absurd: (Then|So) {he} (painted|varnished|dyed) {any} (bright blue|all blue|bright green|a nice green|bright red|a deep red|bright pink|a nice pink|a nice brown|off white|a dull gray|in gold|jet black)
-absurd: (Then|So) {he} (folded|rolled up|wrapped) {any} (in half|into four|in a rug|in a sheet|in a map|in ham|like a tent|for the post|for lunch|into eight|with a bow=ow|up in string|in lace)
+absurd: (Then|So) {he} (folded|rolled up|wrapped) {any} (in half|into four|in a rug|in a sheet|in a map|in ham|like a tent|for the post|for lunch|into eight|with a bow=ow|in string|in lace)
 
 moral: (So|) (never|don't|you should never) (trust|lend to|bet on|rely on) {a any} (at night|after dark|in the rain|that can talk|that can sing|with a plan|with a grin|in a hat|in a tie|on a boat|in a crowd|with a past|on a hill|that is free|in a storm|out of town|on the phone|with a beard|in disguise|for a day|after ten|when it's wet|at all|too far|again|anymore)
 moral: (For|But|) {a any} [is|are] (quite|) (a lot to explain|a thing to avoid|a serious thing|a lesson to all|a burden to bear|a risk, as a rule|a test of the soul|a lot to take on|a job for a pro|enough for one day|enough for a life|a sign of the times|a strain on the mind|a slippery slope|a terrible bore|a lot to be fed)
@@ -178,7 +179,7 @@ happy hunger: (So|Then) {he} ate (up|) {object beast} with <a/several food>
 happy thirst: (So|Then) {he} drank (the whole lot|a whole lake|a large tea) (from|through) <a thing garb>
 happy fire: (But|Then) {he} doused (the whole thing|all the flames) with <a/several food garb thing>
 happy water: (But|And|) {victim} [was|were] (soon|) (dried off|rubbed dry) with <a/several garb thing beast>
-happy damage: (But|And|) {victim} [was|were] (soon|) (repaired|fixed|rebuilt) (up|) with <a/several thing food>
+happy damage: (But|And|) {victim} [was|were] (soon|) (repaired|fixed|fixed up|rebuilt) with <a/several thing food>
 happy blast: (But|And|) {victim} [was|were] (soon|) rebuilt (out of|from) <a/several thing food>
 happy sorrow: (But|Till|) {victim} [was|were] (soon|) cheered (up|) by <a/several thing food beast>
 happy smell: (So|Till|) {victim} [was|were] (well|) scrubbed (down|) with <a/several thing food>
@@ -189,7 +190,7 @@ grim fall: (And|So|) {victim} (then|) (landed|came down) (hard|) on <his body>
 grim debt: (So|And) {he} paid off {trouble} with <his body>
 grim stuck: (And|So|) {victim} [is|are] (still|) (stuck there|there) (today|to this day|even now|this year|tonight|as we speak|I hear|they say|in the rain|it is said|all alone)
 grim fire: (And|Now|) {victim} [is|are] (now|) (burnt|burned) (to a crisp|to the ground|to the bone|to an ash|through and through|all away|rather black|like a chop|on one side|like a pie)
-grim loss: (And|So|) {victim} [was|were] (not|) (found|ever found) (to this day|in the end|anywhere|at all|again|alive|in time)
+grim loss: (And|So|) {victim} [was|were] not (found|ever found) (to this day|in the end|anywhere|at all|again|alive|in time)
 grim death: (And|So|) {victim} [was|were] (then|) buried (in|with) <a/several thing food garb>
 absurd fear: (Now|And) {trouble} is afraid of <a/several beast food>
 absurd illness: (And|But) the cure for {trouble} was <a/several beast thing garb>
