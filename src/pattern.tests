@@ -142,3 +142,21 @@ test "a verb and its particle belong together" {
   misfit = each("treated sue out", "comes for", "you get of", "rolled up sue up")
   expect texts.filter(text => text.contains(misfit)) == []
 }
+
+// The pattern as it's worded for "the debts", or for a hero who is "they".
+fn in_plural(pattern: Pattern) -> Pattern {
+  Pattern {
+    ..pattern,
+    parts: pattern.parts.map(part => if part is :agreeing(_, many) {
+      Part.agreeing(many, many)
+    } else {
+      part
+    }),
+  }
+}
+
+test "however a pattern is worded, a plural subject has a plural verb" {
+  verbs = patterns.map(in_plural).flat_map(sentences).filter_map(sentence => first_verb(sentence))
+  expect verbs.has("were")
+  expect Set.of(verbs.filter(verb => verb is "is" | "isn't" | "was" | "has" | "needs")).keys() == []
+}

@@ -20,14 +20,14 @@ happy: (And|Then|) {any} (got|found) (a good job|a job|top billing|steady work) 
 happy: (But|And|) {any} (turned out|came out|ended up) (rather|perfectly|very|quite) <bare good>
 happy: (And|Now|) {who} [has|have] (a brand-new|a lovely new|a splendid new|a very fine) <bare thing garb beast>
 happy: (And|So|) {who} (then just|just) (happily|merrily|cheerfully) <past act did>
-happy: (And|But) {trouble} (was|got) (put right|cleared up|sorted out) by <a folk beast>
+happy: (And|But) {trouble} [was|were] (put right|cleared up|sorted out) by <a folk beast>
 happy: (And|Now|) {who} [has|have] (now|) taken up <ing act>
 happy: (And|But|) {any} (then|soon|) won (a prize|first prize|a medal|gold) for <ing act>
 happy: (And|But|) {any} (then|soon|) won (a prize|first prize|a medal) in <bare place date>
 happy: (So|Then) {he} treated {who} to <a/several food>
 happy: (So|Then) {he} took {who} out for <a/several food>
 happy: (Now|And|) {who} and {any} (share|own|have bought|live in) <a site>
-happy: (But|And) {he} (felt|was left) (a lot|much|far) better for <several food>
+happy: (But|And) {he} (felt|came out) (a lot|much|far) better for <several food>
 happy: (But|And) {any} (still|) made {him} (feel|feel quite|look|look quite) <bare good>
 happy: (And|But|) {any} [was|were] (soon|) (rescued|found safe|brought home|pardoned) and <past handle done>
 happy: (So|And) {he} (threw|held) (a big|a) party for <bare number>
@@ -69,7 +69,7 @@ absurd: (And|Then|) {any} (gave birth|later gave birth|soon gave birth) to <a/se
 absurd: (And|Then|) {thing garb food body site} (grew|sprouted|developed) (a rather fine|a second|an extra|another|a magnificent) <bare body>
 absurd: (And|Now|) {any} [is|are] (now|) (entirely|completely|totally) <bare odd>
 absurd: (And|Now|) {any} [is|are] (now|) (made|built) (out|entirely|) of <several food thing>
-absurd: (And|So|) {trouble} (was|got) (sold|shipped off|handed on) to <a folk beast>
+absurd: (And|So|) {trouble} [was|were] (sold|shipped off|handed on) to <a folk beast>
 absurd: (And|Now) instead of {a any}, there are <bare number>
 
 moral: (So|) (never|don't|you should never|you can't) trust {a who} with <a/several object>
@@ -85,7 +85,7 @@ moral: (If you|When you) (meet|see|find|own) {a any}, (don't|never|do not) <it h
 moral: (If you|When you) (meet|see|find) {a man}, (don't|never|do not) <him handle>
 moral: (If you|When you) (meet|see|find) {a woman}, (don't|never|do not) <her handle>
 moral: (And|So) {he} (learned|found out) (that|) {a object beast} [isn't|aren't] <bare good>
-moral: (And|So|) {trouble} (taught|has taught) {him} (never|not|how) to <bare act>
+moral: (And|So|) {trouble} taught {him} (never|not|how) to <bare act>
 moral: (So|) beware of {a any} (and|with|in) <a/several thing garb>
 moral: (Which|That) (is what|is just what) (comes of|comes from|you get from|you get for) <ing act>
 moral: (Which|That) (shows|proves|just shows) (that|) {a any} (should be|must be|shouldn't be) <past handle done>
@@ -95,8 +95,9 @@ moral: (So|) (never|don't) stand near {a any} that [has|have] <past act>
 twist: (But|For|) {any} [was|were] (in fact|really|in truth|all along) <a/several beast folk thing food>
 twist: (But|And) it turned out {any} [was|were] <a beast folk thing>
 twist: (But|And) it turned out {any} [was|were] <bare odd bad good language>
-twist: (But|And|) {trouble} (had been|was all) (planned|arranged|dreamed up) by <a folk beast>
-twist: (But|And|) {trouble} was (only|merely|no more than) <a idea>
+twist: (But|And|) {trouble} had been (planned|arranged|dreamed up) by <a folk beast>
+twist: (But|And|) {trouble} [was|were] all (planned|arranged|dreamed up) by <a folk beast>
+twist: (But|And|) {trouble} [was|were] (only|merely|no more than) <a idea>
 twist: (But|And|) {any} (had|) (belonged|all along belonged) to <a folk beast>
 twist: (But|And|) {any} [was|were] (a spy|an agent|a double|on loan) from <bare place>
 twist: (For|But) inside {thing garb food site} (was|sat|hid|lurked) <a beast folk>
@@ -132,7 +133,8 @@ romantic: (And|So|) {any} and {any} (kissed|danced|married|held hands) <bare how
 happy: (And|But|So|) {who} (then|soon|) (recovered in style|got on with the day|went home to a feast|retired to the sea|went dancing all night|got rich overnight|found peace in the end|went home and to bed|grew famous and fat|came home with a prize|made friends with them all|went off with a grin|enjoyed it a lot|had nothing but fun|slept soundly till noon|came out of it well|became a big star|retired to the coast|got crowned as a king|moved in with a friend|went back for some more|forgot all the fuss|became quite a hit|went home for a drink|got cake as a treat)
 happy: (And|But|Now|) {any} [is|are] (now|) (as happy as pie|as good as brand new|the talk of the town|the toast of the land|the pride of the street|the star of the show|the best of the bunch|the hit of the year|the pick of the lot|quite safe from the rain|as snug as a bug|as fit as a flea|all shiny and clean|remarkably well|entirely all right|in excellent shape|the envy of all|the best in the state|the pride of the place|the height of good taste|enormously proud|as sound as a bell)
 happy: (So|But) {he} (traded|auctioned|sold off|sold) {object} (for a song|for gold|for a mint|for cash|and got rich|at a fair|for a yacht|and retired|for a ride|and went home|and bought two|for a fee|to a king|for a pile|to a friend|by the pound)
-happy: (And|But|) {trouble} (all|) (blew over by noon|was gone in a day|was gone in a week|was cured by a kiss|was cured by some tea|just melted away|was all for the best|came right in the end|cleared up overnight|was fixed with some glue|was fixed with some string|was over by ten|was gone in a flash|turned out to be fun|was fixed by a nap|was gone by the spring|did nothing but good)
+happy: (And|But|) {trouble} (all|) (blew over by noon|just melted away|came right in the end|cleared up overnight|turned out to be fun|did nothing but good)
+happy: (And|But|) {trouble} (all|) [was|were] (gone in a day|gone in a week|cured by a kiss|cured by some tea|all for the best|fixed with some glue|fixed with some string|over by ten|gone in a flash|fixed by a nap|gone by the spring)
 
 grim: (And|So|) {any} [was|were] (then|) (not heard of again|not seen anymore|discovered quite dead|cut neatly in two|swept off by the tide|washed out to the sea|served up in a pie|served up on a plate|reduced to a stain|run down by a bus|run down by a train|ground up into dust|blown clean to the moon|put under the ground|dropped into a well|consumed by the night|fed into a fan|dragged off to a jail|nailed up in a box|squashed perfectly flat|boiled down into glue|laid out in the hall|laid gently to rest|chopped up for a meal|sent down with the ship)
 grim: (And|So|) {who} (then|soon|) (expired on the spot|dropped dead on the floor|expired with a groan|burst into a flame|went out like a light|went down like a stone|fell under a truck|dropped dead in the street|succumbed to despair|expired in the dark|went mad in the end|got eaten alive|died sadly in debt|ran right out of breath|fell into the lake|went up, all in smoke|sank down out of sight|fell ill and then died)
@@ -147,14 +149,14 @@ absurd: (Then|So) {he} (folded|rolled up|wrapped) {any} (in half|into four|in a 
 moral: (So|) (never|don't|you should never) (trust|lend to|bet on|rely on) {a any} (at night|after dark|in the rain|that can talk|that can sing|with a plan|with a grin|in a hat|in a tie|on a boat|in a crowd|with a past|on a hill|that is free|in a storm|out of town|on the phone|with a beard|in disguise|for a day|after ten|when it's wet|at all|too far|again|anymore)
 moral: (For|But|) {a any} [is|are] (quite|) (a lot to explain|a thing to avoid|a serious thing|a lesson to all|a burden to bear|a risk, as a rule|a test of the soul|a lot to take on|a job for a pro|enough for one day|enough for a life|a sign of the times|a strain on the mind|a slippery slope|a terrible bore|a lot to be fed)
 moral: (Which is|That is|That's) why you should (never|not) (insult|annoy|feed|trust|tease|cross) {a any}
-moral: (And|So|) {trouble} was (all|) {his} (own|very own) fault
+moral: (And|So|) {trouble} [was|were] (all|) {his} (own|very own) fault
 
 twist: (But|Yet|) {any} [was|were] (just|all|) (a dream in the end|a part of the plan|a part of the show|a cop in disguise|a trick of the light|an obvious fake|a practical joke|a bit of a myth|a cunning old spy|a cardboard display|a plant from the start|a ghost all along|a test all the time|a stunt for the press|a clue in the case|a piece of the plot|a front for the mob|a trap for the cat|a cake all the while|a twin, it is said|a fraud through and through)
 twist: (But|Yet|) {any} (had|) (arranged the whole thing|got there in good time|left town long ago|already left town)
 twist: (But|Yet|) {any} had (been paid in advance|been dead for a week|been dead for a year|been warned in a dream|been in on the joke|been running the show|been bluffing all night|been bribed to sit still|been taking the notes|run off with the cash|been planning it all|been playing a part|been there from the first)
 twist: (But|And) the one laughing last was {any}
 twist: (But|And) the cause of it all was {any}
-twist: (But|And|) {trouble} was (just|all|) (a ruse to get fed|a way to get paid|a plot to get rich|a bid to be kissed|a stunt for a bet|an act for the crowd|a way out of school|a way out of work|a trick to stay home|a joke in poor taste|a lie, it is true|a scheme to get tea|a dream in the night)
+twist: (But|And|) {trouble} [was|were] (just|all|) (a ruse to get fed|a way to get paid|a plot to get rich|a bid to be kissed|a stunt for a bet|an act for the crowd|a way out of school|a way out of work|a trick to stay home|a joke in poor taste|a lie, it is true|a scheme to get tea|a dream in the night)
 
 romantic: (And|So|) {any} (then|soon|) (got married in June|got married in May|got married in white|eloped in the night|proposed on one knee|proposed with a ring|proposed with a rose|found love on a train|found love in the end|found love on the way|fell madly in love|went out on a date|got kissed in the rain|got kissed in the dark|became a June bride|went down the church aisle|blew someone a kiss|won over a heart|found someone to hold|got wed on the spot|eloped with the cook|eloped with the maid|found love overseas|found love at the fair|ran off with a man|got wooed and then wed)
 romantic: (Now|And|) {any} and {any} (are wed|are one|are engaged|are in love|are a pair|share a bed|share a home|share a name|have a son|have a date|have eloped|dance all night|are a team|are quite close=ow s|hold hands|kiss all day|never part|are as one)
@@ -192,12 +194,12 @@ grim stuck: (And|So|) {victim} [is|are] (still|) (stuck there|there) (today|to t
 grim fire: (And|Now|) {victim} [is|are] (now|) (burnt|burned) (to a crisp|to the ground|to the bone|to an ash|through and through|all away|rather black|like a chop|on one side|like a pie)
 grim loss: (And|So|) {victim} [was|were] not (found|ever found) (to this day|in the end|anywhere|at all|again|alive|in time)
 grim death: (And|So|) {victim} [was|were] (then|) buried (in|with) <a/several thing food garb>
-absurd fear: (Now|And) {trouble} is afraid of <a/several beast food>
+absurd fear: (Now|And) {trouble} [is|are] afraid of <a/several beast food>
 absurd illness: (And|But) the cure for {trouble} was <a/several beast thing garb>
 absurd loss: (But|And|) {victim} had (gone off|run off|just gone) to <bare place>
 twist death: (But|Yet|) {victim} [was|were] (just|only|) (alive and quite well|pretending to die|asleep on the floor|asleep in the sun|revived by some tea|revived by a kiss|alive after all|revived with a slap|alive the next day)
 twist theft: (But|And) the thief, (it turned out,|in the end,) was <a beast folk>
-romantic quarrel: (But|Then) {trouble} (was|got) (resolved|patched up|made up) with (a kiss|a hug|a ring|a rose|a dance|a song|a smile|a date)
+romantic quarrel: (But|Then) {trouble} [was|were] (resolved|patched up|made up) with (a kiss|a hug|a ring|a rose|a dance|a song|a smile|a date)
 romantic sorrow: (Till|But|) {victim} [was|were] (soon|) cheered by (a kiss|a hug|a ring|a rose|a dance|a song|a smile|a date)
 
 # These can end on any word at all.

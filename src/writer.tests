@@ -32,6 +32,14 @@ test "a verb agrees with its subject" {
   expect texts.any(text => text.contains(" were "))
 }
 
+test "a trouble's verb agrees with it too" {
+  texts = drafts_for("A cat in a hat/Had debts/a/a").map(draft => draft.ending.text)
+  expect texts.any(text => text.contains("the debts were"))
+  expect texts.filter(
+    text => text.contains("nd the debts was") or text.contains("ut the debts was")
+  ) == []
+}
+
 test "every word of every pattern is in the dictionary" {
   texts = patterns.flat_map(pattern => pattern.parts.flat_map(part => match part {
     :choice(choices) => choices.map(choice => choice.text)
