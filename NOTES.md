@@ -56,6 +56,8 @@
 - A poem that stumbles or doesn't rhyme is told so, and still gets endings.
 - An ending picks something up by naming it, by naming a trouble's remedy ("found" for "lost"), or by
   a pronoun for the hero, who is the first person or creature in the poem.
+- An ending isn't offered if it names a person or a thing only by a pun in its fixed wording, as
+  "the cat can speak French" does a tin can. A rhyme word may pun, and so may the player.
 - No ending leaves out a word that its sentence needs, such as a "had", a "not" or a "the". If it
   doesn't fit the beat with that word in, it isn't offered.
 - A trouble that's denied ("not sick") or already put right isn't left hanging. A place name never

@@ -108,6 +108,19 @@ pub fn parse_pattern(line: Str) -> Pattern {
   }
 }
 
+// Whether the pattern itself may put this word in a line, and not by way of a slot.
+pub fn Pattern.spells_out(self, spelling: Str) -> Bool {
+  @parts.any(part => match part {
+    :choice(wordings) => wordings.any(wording => has_word(wording.text, spelling))
+    :agreeing(one, many) => has_word(one, spelling) or has_word(many, spelling)
+    else => false
+  })
+}
+
+fn has_word(text: Str, spelling: Str) -> Bool {
+  text.words().any(word => word.trim_chars(",").equals_no_case_ascii(spelling))
+}
+
 pub const patterns = data_lines(file).map(line => parse_pattern(line))
 
 test "a pattern is read into its parts" {

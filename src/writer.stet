@@ -3,6 +3,7 @@ import random { Rng }
 import ./beat { clashes, scan }
 import ./criticism { padding }
 import ./dictionary { Dictionary }
+import ./grammar { Sentence }
 import ./judge { Ending, settles_all_three }
 import ./pattern { Form, Part, Pattern, Wording, patterns }
 import ./phrase { Phrase, Rhymer, mentions, rhymers }
@@ -206,6 +207,19 @@ fn ties_by_accident(ending: Ending, pattern: Pattern, poem: Poem) -> Bool {
   })
 }
 
+// "The cat can speak" would take the credit for a tin can, and "he trained it" for a train.
+fn ties_by_pun(ending: Ending, pattern: Pattern, poem: Poem, dictionary: Dictionary) -> Bool {
+  words = ending.line.words
+  ending.ties(poem).any(thread => {
+    thread.kind != :trouble and every at, word in words {
+      not thread.is_picked_up_by(word)
+        or (word.stem == thread.noun?.stem
+          and pattern.spells_out(word.spelling)
+          and Sentence(ending.line, dictionary).noun(at) is none)
+    }
+  })
+}
+
 // If lines 3 and 4 rhyme "a bow" with "cow", then that bow can't answer "snow".
 fn mispronounces_thread(ending: Ending, poem: Poem) -> Bool {
   word = ending.line.words[ending.line.rhyme_at]
@@ -243,6 +257,7 @@ pub fn write_drafts(poem: Poem, dictionary: Dictionary, edit rng: Rng) -> List<D
     for text in propose(stock, pattern, dictionary, edit rng) {
       ending = Ending.read(text, poem, dictionary) else continue
       if not ending.is_worthy(poem) or ties_by_accident(ending, pattern, poem) { continue }
+      if ties_by_pun(ending, pattern, poem, dictionary) { continue }
       if mispronounces_thread(ending, poem) { continue }
 
       // A little luck keeps the same poem from always getting the same endings.

@@ -167,6 +167,28 @@ test "a trouble isn't tied up by a turn of phrase" {
   expect not texts.any(text => text.contains("fell"))
 }
 
+// The endings from five auditions.
+fn many_texts(lines: Str) -> List<Text> {
+  var rng = random.new(1), texts = List<Text>()
+  for _ in 0..5 {
+    texts.extend(write_drafts(poem(lines), Dictionary(), edit rng).map(draft => draft.ending.text))
+  }
+
+  texts
+}
+
+test "a thing isn't tied up by a verb or an adverb that's spelled like it" {
+  (first, noun, use) = each(
+    ("bench", "can", "cat can "),
+    ("shell", "well", "of it well"),
+    ("day", "train", " trained "),
+  )
+  expect many_texts("A cat, and {first}/Had a hat/a/he").any(text => text.contains(use))
+  expect many_texts("A cat, and {first}/Had a {noun}/a/he")
+      .filter(text => text.contains(use) and text.count(" {noun}") == 1)
+    == []
+}
+
 test "a noun of the poem ends a line only in its own sound" {
   (first, noun) = each(("stove", "dove"), ("go", "sow"), ("mind", "wind"), ("roped", "moped"))
   texts = drafts_for("A man, and {first}/Had a {noun}/a/a").map(draft => draft.ending.text)
