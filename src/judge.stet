@@ -72,3 +72,10 @@ pub fn Ending.is_worthy(self, poem: Poem) -> Bool {
     and @line.words.all(word => word.is_known())
     and poem.hanging.any(thread => @ties_up(thread))
 }
+
+// Judges one of the program's endings again, after any lessons since it was offered. It was written
+// for one sound, so it won't do if it now rhymes in another, as a ribbon's "bow" would with "cow".
+pub fn Ending.if_still_worthy(self, poem: Poem, dictionary: Dictionary) -> Ending? {
+  now = try Ending.read(@text, poem, dictionary)
+  if now.is_worthy(poem) and now.line.rhyme == @line.rhyme { now } else { none }
+}

@@ -1,4 +1,5 @@
 import ./samples { nantucket, peru }
+import ./word { Word }
 
 fn ending(text: Str, lines: Str) -> Ending {
   Ending.read(text, samples.poem(lines), Dictionary()) else panic("the ending has words")
@@ -43,4 +44,18 @@ test "the player's ending is judged by whichever sound rhymes" {
   (first, text) = each(("cow", "with a bow"), ("nose", "quite close"), ("geese", "very nice"))
   lines = "A man, and {first}/a/a/a"
   expect ending(text, lines).rhymes(samples.poem(lines))
+}
+
+test "an ending isn't still worthy by a sound that it wasn't written for" {
+  (lines, text) = ("An actor once tied up a bow/a/a/a", "And the actor was hit by a sow")
+  var dictionary = Dictionary()
+  dictionary.learn(Word.marked("bow", "ow", :thing))
+  before = samples.poem(lines).reread(dictionary)
+  offered = Ending.read(text, before, dictionary) else panic("the ending has words")
+  expect offered.if_still_worthy(before, dictionary) == offered
+
+  dictionary.learn(Word.marked("bow", "aw", :thing))
+  after = before.reread(dictionary)
+  expect Ending.read(text, after, dictionary)?.is_worthy(after) == true
+  expect offered.if_still_worthy(after, dictionary) is none
 }

@@ -710,6 +710,57 @@ test "with the roles reversed, an unknown rhyme is asked about, and a bad ending
   })
 }
 
+fn unwrapped(output: Str) -> Text { output.words().list().join(" ") }
+
+const no_longer_fits = "no longer fits the poem, since a word has been taught or forgotten."
+
+test "an ending that a lesson has spoiled isn't crowned" with scenarios {
+  with_tool(() => {
+    output = play("{peru}/!teach peru/cat//place/1/more/1")
+    [stale, fresh] = offered(output, 1) else panic("there were two auditions")
+    expect unwrapped(output).contains("No. 1 {no_longer_fits} Who gets the part?")
+    expect not output.contains("fright\n    {stale}\n") and output.contains("fright\n    {fresh}\n")
+    expect output.count("Recent wins") == 1
+  })
+}
+
+test "an ending isn't crowned once its rhyme has been forgotten" with scenarios {
+  with_tool(() => {
+    output = play("{zambrar}/car///!forget zambrar/1")
+    expect unwrapped(output).contains("No. 1 {no_longer_fits}")
+      and not output.contains("Recent wins")
+  })
+}
+
+test "an ending is crowned after a lesson that doesn't spoil it" with scenarios {
+  with_tool(() => {
+    lessons = each("!teach zorp/cat//", "!teach peru/shoe//", "!teach peru/cat///!forget peru")
+    output = play("{peru}/{lessons}/1")
+    expect output.contains("fright\n    {offered(output, 1)[0]}\n")
+  })
+}
+
+test "the player's ending is judged by the poem as it's said after that ending's lesson"
+    with scenarios {
+  with_tool(() => {
+    output = play("{zambrar}/car///And he found it was perfectly zorp/!forget zambrar/car//")
+    expect output.contains("Noted: ZORP.") and not output.contains("Recent wins")
+  })
+}
+
+test "with the roles reversed, an ending that a lesson has spoiled can't win" with scenarios {
+  with_tool(() => {
+    (spoiled, fresh) = ("So he sat in the corner to sing", "So he sat on the crown and the cat")
+    output = play("/!swap/{spoiled}/!teach king/cat///{fresh}/done")
+    expect output.count("That settles") == 2
+    expect unwrapped(output).contains("\"{spoiled}\" {no_longer_fits}")
+    expect output.contains("wept at the sight,\n    {fresh}\n")
+
+    own = output.cut_text("would have said:\n").1?.lines()[0] else panic("it has an ending too")
+    expect sounds(tokenize(own).last()?.spelling else "").has("ae t")
+  })
+}
+
 table Subject | text: Str {
   man         | "an old man"
   nun         | "a young nun"

@@ -95,19 +95,22 @@ pub fn finish_poem(edit session: Session) {
   loop {
     say(question(candidates))
     answer = session.listen()
-    poem = read_poem(texts, session)  // A word may have been taught meanwhile.
+    poem = poem.reread(session.dictionary)  // A word may have been taught meanwhile.
     if answer.to_int() is some(number) and 1 <= number <= candidates.size {
-      winner = candidates[number - 1]
-      return session.crown(texts, winner.ending.text, winner.style)
-    }
+      chosen = candidates[number - 1]
+      if chosen.ending.if_still_worthy(poem, session.dictionary) is some(winner) {
+        return session.crown(poem, winner, chosen.style)
+      }
 
-    if answer.lower_ascii() == "none" { return say("They file out, muttering.") }
-    if answer.lower_ascii() == "more" {
+      say("No. {number} no longer fits the poem, since a word has been taught or forgotten.")
+    } else if answer.lower_ascii() == "none" {
+      return say("They file out, muttering.")
+    } else if answer.lower_ascii() == "more" {
       newcomers = hold_audition(edit session, poem, heard)
       heard.extend(newcomers)
       if not newcomers.is_empty() { candidates = newcomers }
-    } else if tokenize(answer).size > 2 and try_out(edit session, answer, poem) is some(own) {
-      return session.crown(texts, own.text, style_of(own, poem))
+    } else if tokenize(answer).size > 2 and try_out(edit session, answer, edit poem) is some(own) {
+      return session.crown(poem, own, style_of(own, poem))
     }
   }
 }

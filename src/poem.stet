@@ -6,6 +6,7 @@ import ./threads { Thread, find_threads, is_mentioned }
 import ./word { Word, is_small }
 
 pub type Poem {
+  pub readonly texts: List<Text>,  // as they were typed
   pub readonly lines: List<Line>,
   pub readonly hanging: List<Thread>,
   pub readonly settled: List<Thread>,
@@ -40,11 +41,17 @@ pub fn Poem.read(texts: [Text], dictionary: Dictionary) -> Poem? {
   lines: List<Line> = [long.first, long.second, short.first, short.second]
   threads = find_threads(lines, dictionary)
   Poem {
+    texts,
     lines,
     hanging: threads.filter(thread => thread.settled_by is none),
     settled: threads.filter(thread => thread.settled_by is not none),
     is_rhyme_confirmed: long.is_rhyme_confirmed,
   }
+}
+
+// A lesson may change how the poem is said, and what it leaves hanging.
+pub fn Poem.reread(self, dictionary: Dictionary) -> Poem {
+  Poem.read(@texts, dictionary) else panic("no lesson takes a line's words away")
 }
 
 // Whether the poem has this word, in any of its forms.

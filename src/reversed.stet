@@ -1,28 +1,44 @@
 // The roles reversed: the program writes four lines, and the player's endings audition.
 import ./audition { line_up }
 import ./criticism { faults }
+import ./dictionary { Dictionary }
 import ./judge { Ending }
 import ./opening { Deck }
 import ./poem { Poem }
 import ./prose { quoted, verse }
 import ./reading { unfinished_business }
-import ./review { score, style_of }
+import ./review { passes, score, style_of }
 import ./session { Session, say, show }
 import ./speech { complain }
 import ./taste { running_order }
 import ./tryout { try_out }
 import ./writer { write_drafts }
 
-// Returns the endings that passed.
-fn hear_endings(edit session: Session, poem: Poem) -> List<Ending> {
-  var passed = List<Ending>()
+// Returns the endings that passed when they were typed.
+fn hear_endings(edit session: Session, edit poem: Poem) -> List<Text> {
+  var passed = List<Text>()
   say(`Type as many endings as you like, one to a line, and then "done".`)
   loop {
     typed = session.listen()
+    poem = poem.reread(session.dictionary)  // A word may have been taught meanwhile.
     if typed.lower_ascii() == "done" { return passed }
-    if try_out(edit session, typed, poem) is some(ending) { passed.push_unique(ending) }
+    if try_out(edit session, typed, edit poem) is not none { passed.push_unique(typed) }
     say(`Another ending, or "done"?`)
   }
+}
+
+// Judges the endings again, after any lessons since they were typed.
+fn still_passing(texts: [Text], poem: Poem, dictionary: Dictionary) -> List<Ending> {
+  var passed = List<Ending>()
+  for text in texts {
+    if Ending.read(text, poem, dictionary) is some(ending) and passes(ending, poem) {
+      passed.push(ending)
+    } else {
+      say("{quoted(text)} no longer fits the poem, since a word has been taught or forgotten.")
+    }
+  }
+
+  passed
 }
 
 fn offer_own(edit session: Session, poem: Poem) {
@@ -44,11 +60,12 @@ fn dismiss(loser: Ending, winner: Ending, poem: Poem, edit session: Session) {
 
 pub fn set_poem(edit session: Session, edit deck: Deck) {
   texts = deck.deal(edit session.rng)
-  poem = Poem.read(texts, session.dictionary) else panic("an opening has four lines")
+  var poem = Poem.read(texts, session.dictionary) else panic("an opening has four lines")
   show("Wanted, a fifth line for this:\n\n{verse(texts)}")
   show(unfinished_business(poem).join("\n"))
 
-  passed = hear_endings(edit session, poem)
+  typed = hear_endings(edit session, edit poem)
+  passed = still_passing(typed, poem, session.dictionary)
   offer_own(edit session, poem)
   winner = passed.max_by(ending => score(ending, poem))
     else return say("None of yours settled all three, so there's no winner this time.")
@@ -57,5 +74,5 @@ pub fn set_poem(edit session: Session, edit deck: Deck) {
   }
 
   say("The part goes to:")
-  session.crown(texts, winner.text, style_of(winner, poem))
+  session.crown(poem, winner, style_of(winner, poem))
 }

@@ -3,8 +3,10 @@ import io
 import printf
 import random { Rng }
 import ./dictionary { Dictionary }
+import ./judge { Ending }
 import ./line { tokenize }
 import ./notebook { Change, Notebook, Shelf }
+import ./poem { Poem }
 import ./prose { quoted, verse, wrapped }
 import ./style { Style }
 import ./taste
@@ -108,8 +110,8 @@ pub fn Session.keep(edit self, change: Change) {
 }
 
 // Prints the finished limerick, and records the win.
-pub fn Session.crown(edit self, opening: [Text], ending: Text, style: Style) {
-  show("\n{verse(opening + [ending])}")
+pub fn Session.crown(edit self, poem: Poem, ending: Ending, style: Style) {
+  show("\n{verse(poem.texts + [ending.text])}")
   @keep(:won(style))
   say(taste.describe(@notebook.winners))
 }
