@@ -305,6 +305,43 @@ test "a word can be spelled by its sound, even if that begins like a plain answe
   })
 }
 
+test "a remark isn't taken for the rhyming word, and punctuation isn't taken for a yes"
+    with scenarios {
+  with_tool(() => {
+    (answer, nudge) = each(
+      ("yes please", true),
+      ("Oh, yes!", true),
+      ("no-no", true),
+      ("skip it", true),
+      ("nothing does", true),
+      ("I don’t know", true),
+      ("not bone", true),
+      ("???", false),
+      ("'", false),
+    )
+    question = `Press Enter if it rhymes with "phone".`
+    between = if nudge { "Please answer with one word.\n" } else { "" }
+    output = play("{tyrone}/{answer}/skip/!forget tyrone")
+    expect output.contains("{question}\n{between}{sound_question} {question}\n\nThe beat:")
+    expect output.contains(`You never taught me "tyrone".`)
+  })
+}
+
+test "a remark isn't taken for the syllables" with scenarios {
+  with_tool(() => {
+    answer = each("yes please", "no THANKS", "skip it", "I don't know", "???")
+    output = play("{tyrone}/yes/{answer}//")
+    expect output.count("into syllables?") == 2 and output.contains("Noted: ty-RONE.")
+  })
+}
+
+test "a phrase that isn't a remark gives the sound that it ends on" with scenarios {
+  with_tool(() => {
+    (answer, sound) = each(("like bone", "ow n"), ("not", "aa t"), ("duck it", "ah k ax t"))
+    expect saved_sound("/!teach zorpalorpa/{answer}") == sound
+  })
+}
+
 // How a lesson can begin, and what each of its three questions then offers for Enter.
 table Occasion | typed: Str           | spelling: Str | sound: Str? | syllables: Str? | role: Role {
   in_poem      | "Of Zambrar/jar/a/a" | "zambrar"     | "aa r"      | "zamb-RAR"      | :place
@@ -313,8 +350,8 @@ table Occasion | typed: Str           | spelling: Str | sound: Str? | syllables:
 }
 
 // A full answer is one of the sort that the question asks for.
-type Reply = yes | y | no | n | skip | enter | full
-type Dress = plain | shouted | sentence | in_quotes | dotted
+type Reply = yes | y | no | n | skip | enter | full | puzzled
+type Dress = plain | shouted | sentence | in_quotes | dotted | polite | sighed
 type Replies = List<(Reply, Dress)> where it.size <= 8
 
 fn dressed(answer: Str, dress: Dress) -> Text {
@@ -324,6 +361,8 @@ fn dressed(answer: Str, dress: Dress) -> Text {
     :sentence => "{capitalized(answer)}."
     :in_quotes => " '{answer}' "
     :dotted => answer.char_list().map(letter => "{letter}.").join("")
+    :polite => "{answer} please"
+    :sighed => "oh, {answer}"
   }
 }
 
@@ -348,9 +387,12 @@ test "a lesson holds only what the player typed in full or agreed to" (
     typed += match reply {
       :enter => "/"
       :full => "/{full_answers[at].0}"
+      :puzzled => "/???"
       else => "/{dressed(reply.name, dress)}"
     }
 
+    is_remark = dress is :polite | :sighed and reply is not (:enter | :full)
+    if is_remark or reply == :puzzled { continue }
     if reply == :skip { break }
     if reply == :full {
       agreed.push(full_answers[at].1)

@@ -28,6 +28,14 @@ fn ask(edit session: Session, question: Str, has_offer: Bool) -> Text? {
   }
 }
 
+// "Yes please" and "I don't know" are replies to the question, and not examples of a sound.
+fn is_remark(answer: Str) -> Bool {
+  tokens = tokenize(answer)
+  tokens.any(token => token.spelling is "yes" | "y" | "no" | "n" | "skip")
+    or (tokens.size > 1
+      and tokens.any(token => token.spelling is "nothing" | "not" | "don't" | "doesn't"))
+}
+
 // Returns none if nothing rhymes with the word.
 fn ask_sound(edit session: Session, query: Query) -> Rhyme? {
   choices = `Type a word that rhymes with it, "nothing" if none does, or "skip".`
@@ -45,6 +53,10 @@ fn ask_sound(edit session: Session, query: Query) -> Rhyme? {
     }
 
     if without_punctuation(answer) == "nothing" { return none }
+    if is_remark(answer) {
+      say("Please answer with one word.")
+      continue
+    }
 
     lines = readings(answer, session.dictionary)
     if lines.first_where(line => line.is_ambiguous(session.dictionary)) is some(ambiguous) {
@@ -52,7 +64,8 @@ fn ask_sound(edit session: Session, query: Query) -> Rhyme? {
       continue
     }
 
-    model = likeliest(lines, session.dictionary) else query.partner else continue
+    meant = if answer.is_empty() { query.partner } else { likeliest(lines, session.dictionary) }
+    model = meant else continue
     if model.rhyme is some(rhyme) { return rhyme }
     say("I don't know {quoted(model.rhyme_word())} either. Try a commoner word.")
   }
@@ -72,6 +85,7 @@ fn ask_syllables(edit session: Session, spelling: Str, tail: Size?) -> List<Syll
   loop {
     answer = ask(edit session, question, has_offer: guess is not none) else continue
     if answer.is_empty() and guess is some(syllables) { return syllables }
+    if is_remark(answer.replace("-", "")) { continue }  // "NO-ro" is one word.
     if read_syllables(answer, tail) is some(syllables) { return syllables }
 
     if tail is some(count) {
