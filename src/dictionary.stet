@@ -5,14 +5,27 @@ import ./word { Rhyme, Word }
 
 // A word that the player has taught takes the place of any built-in one.
 pub type Dictionary { taught: Map<Text, Word> = Map() }
+  claim every spelling, word in @taught { word.spelling == spelling and word.rhyme is not none }
 
 pub fn Dictionary.new() -> Dictionary { Dictionary {} }
 
-pub fn Dictionary.learn(edit self, word: Word) { @taught[word.spelling] = word }
+pub fn Dictionary.learn(edit self, word: Word) {
+  require word.is_known()
+
+  @taught[word.spelling] = word
+}
 
 fn Dictionary.listed(self, spelling: Str) -> List<Word> {
+  claim every word in result { word.spelling == spelling and word.rhyme is not none }
+
   if @taught.get(spelling) is some(word) { return [word] }
   built_in.get(spelling) else []
+}
+
+spec fn Dictionary.is_regular_form(self, word: Word) -> Bool {
+  any stem: Text {
+    any listed in @listed(stem) { suffixes.inflect(listed, word.suffix) == word }
+  }
 }
 
 fn is_inflected_verb(word: Word) -> Bool {
@@ -21,6 +34,12 @@ fn is_inflected_verb(word: Word) -> Bool {
 
 // Returns a word once for each of its roles and sounds, and nothing if it's unknown.
 pub fn Dictionary.look_up(self, spelling: Str) -> List<Word> {
+  claim every word in result { word.spelling == spelling and word.rhyme is not none }
+
+  // No sound is guessed. It's listed, or it's that of a listed word with a regular ending.
+  claim if not @listed(spelling).is_empty() { result == @listed(spelling) }
+  claim every word in result { @listed(spelling).has(word) or @is_regular_form(word) }
+
   var words = @listed(spelling)
   if not words.is_empty() { return words }
 

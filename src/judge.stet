@@ -2,9 +2,9 @@
 // player's come here alike, as plain text, so nothing depends on how a line was written.
 import ./beat { fits_fifth_line, has_three_beats }
 import ./dictionary { Dictionary }
-import ./line { Line, readings }
+import ./line { Line, is_reading_of, readings }
 import ./poem { Poem }
-import ./threads { Thread }
+import ./threads { Thread, is_meant_by, is_named_by, is_remedied_by }
 
 pub data Ending { text: Text, line: Line }
 
@@ -16,14 +16,16 @@ pub spec fn rhymes_with_first_line(ending: Ending, poem: Poem) -> Bool {
 }
 
 pub spec fn scans_by_the_dictionary(ending: Ending) -> Bool {
-  stresses = ending.line.stresses()
+  stresses = ending.line.words.flat_map(word => word.syllables.map(syllable => syllable.stress))
   ending.line.rhyme is some(rhyme)
     and has_three_beats(stresses, rhyme.tail, stresses.size - 7 - rhyme.tail)
     and every word in ending.line.words { word.rhyme is not none }
 }
 
 pub spec fn picks_up(ending: Ending, thread: Thread) -> Bool {
-  any word in ending.line.words { thread.is_picked_up_by(word) }
+  any word in ending.line.words {
+    is_named_by(thread, word) or is_meant_by(thread, word) or is_remedied_by(thread, word)
+  }
 }
 
 pub spec fn settles_all_three(ending: Ending, poem: Poem) -> Bool {
@@ -32,8 +34,19 @@ pub spec fn settles_all_three(ending: Ending, poem: Poem) -> Bool {
     and any thread in poem.hanging { picks_up(ending, thread) }
 }
 
+// Rules 1 to 3, of the text that's printed and the lines that were typed.
+pub spec fn may_be_offered(ending: Ending, poem: Poem, dictionary: Dictionary) -> Bool {
+  poem.is_said_as_in(dictionary)
+    and is_reading_of(ending.line, ending.text, dictionary)
+    and settles_all_three(ending, poem)
+}
+
 // Returns none if the text has no words.
 pub fn Ending.read(text: Str, poem: Poem, dictionary: Dictionary) -> Ending? {
+  claim if result is some(ending) {
+    ending.text == text and is_reading_of(ending.line, text, dictionary)
+  }
+
   lines = readings(text, dictionary)
   Ending {
     text,

@@ -69,8 +69,43 @@ pub fn leaning_rhyme(rhyme: Rhyme, pronoun: Str) -> Rhyme? {
 
 const before_nouns = word_set("a an the his her its my your our their")
 
+// A word has a sound only if the dictionary gives it that one.
+pub spec fn is_sense_of(word: Word, spelling: Str, dictionary: Dictionary) -> Bool {
+  word.spelling == spelling
+    and if word.rhyme is none {
+      dictionary.look_up(spelling).is_empty()
+    } else {
+      dictionary.look_up(spelling).has(word)
+    }
+}
+
+// A line rhymes on its last word, or on the one before if a pronoun leans on that.
+pub spec fn rhymes_at_its_end(line: Line) -> Bool {
+  own = line.words[line.rhyme_at].rhyme
+  if line.rhyme_at == line.words.size - 1 {
+    line.rhyme == own
+  } else {
+    line.rhyme_at == line.words.size - 2
+      and line.rhyme
+        == if own is some(rhyme) {
+          leaning_rhyme(rhyme, line.tokens[line.rhyme_at + 1].spelling)
+        } else {
+          none
+        }
+  }
+}
+
+// Whether the line has this text's words, all of them and in order, as the dictionary says them.
+pub spec fn is_reading_of(line: Line, text: Str, dictionary: Dictionary) -> Bool {
+  line.tokens == tokenize(text) and rhymes_at_its_end(line) and every at in 0..line.words.size {
+    is_sense_of(line.words[at], line.tokens[at].spelling, dictionary)
+  }
+}
+
 // The likeliest comes first. In "an aged man" or "a moped", that isn't the verb's past.
 fn senses(tokens: [Token], at: Size, dictionary: Dictionary) -> List<Word> {
+  claim every word in result { is_sense_of(word, tokens[at].spelling, dictionary) }
+
   token = tokens[at]
   var found = dictionary.look_up(token.spelling)
   if found.is_empty() { return [guess.unknown_word(token.spelling)] }
@@ -83,6 +118,9 @@ fn senses(tokens: [Token], at: Size, dictionary: Dictionary) -> List<Word> {
 
 // Returns each way to say the line's end, the likeliest first, and nothing if it has no words.
 pub fn readings(text: Str, dictionary: Dictionary) -> List<Line> {
+  claim every line in result { is_reading_of(line, text, dictionary) }
+  claim result.is_empty() == tokenize(text).is_empty()
+
   tokens = tokenize(text)
   last = tokens.last() else return []
   usual = List.filled_by(tokens.size, at => senses(tokens, at, dictionary)[0])

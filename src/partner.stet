@@ -59,9 +59,17 @@ fn excuse(poem: Poem, session: Session, heard: [Draft]) -> Text {
 
 // Presents endings that haven't been heard yet, and returns them.
 fn hold_audition(edit session: Session, poem: Poem, heard: [Draft]) -> List<Draft> {
+  proved require poem.is_said_as_in(session.dictionary)
+
   // Nothing is presented unless it rhymes, scans and picks something up.
   claim before speech.present(candidates, read, _) {
-    every candidate in candidates { judge.settles_all_three(candidate.ending, read) }
+    read == poem and every candidate in candidates {
+      judge.may_be_offered(candidate.ending, poem, old session.dictionary)
+    }
+  }
+
+  claim before show(block) {
+    last speech.present returned speeches and block == speeches.join("\n\n")
   }
 
   drafts = write_drafts(poem, session.dictionary, edit session.rng)
@@ -69,7 +77,7 @@ fn hold_audition(edit session: Session, poem: Poem, heard: [Draft]) -> List<Draf
   if candidates.is_empty() {
     say(excuse(poem, session, heard))
   } else {
-    show(speech.present(candidates, poem, edit session.rng))
+    show(speech.present(candidates, poem, edit session.rng).join("\n\n"))
   }
 
   candidates

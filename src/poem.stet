@@ -1,7 +1,7 @@
 // The first four lines of a limerick, read for rhyme and unfinished business.
 import ./dictionary { Dictionary }
 import ./grammar { possessives }
-import ./line { Line, likeliest, readings }
+import ./line { Line, is_reading_of, likeliest, readings }
 import ./threads { Thread, find_threads, is_mentioned }
 import ./word { Word, is_small }
 
@@ -11,14 +11,24 @@ pub type Poem {
   pub readonly hanging: List<Thread>,
   pub readonly settled: List<Thread>,
   pub readonly is_rhyme_confirmed: Bool,  // Line 2 rhymes with just one way to say line 1.
-} where lines.size == 4
+} where texts.size == 4 and lines.size == 4
   // Nothing is left hanging that the poem doesn't mention.
   claim every thread in @hanging { is_mentioned(thread, @lines) }
+
+// Whether its lines are the ones that were typed, as this dictionary says them.
+pub spec fn Poem.is_said_as_in(self, dictionary: Dictionary) -> Bool {
+  every number in 0..4 { is_reading_of(@lines[number], @texts[number], dictionary) }
+}
 
 data Couplet { first: Line, second: Line, is_rhyme_confirmed: Bool = false }
 
 // Where a word can be said in two ways, this takes the way that rhymes.
 fn read_couplet(first: Str, second: Str, dictionary: Dictionary) -> Couplet? {
+  claim if result is some(couplet) {
+    is_reading_of(couplet.first, first, dictionary)
+      and is_reading_of(couplet.second, second, dictionary)
+  }
+
   firsts = readings(first, dictionary)
   seconds = readings(second, dictionary)
   answers = seconds.filter(other => firsts.any(one => other.rhymes_with(one)))
@@ -35,6 +45,8 @@ fn read_couplet(first: Str, second: Str, dictionary: Dictionary) -> Couplet? {
 
 // Returns none unless there are four lines, each with a word in it.
 pub fn Poem.read(texts: [Text], dictionary: Dictionary) -> Poem? {
+  claim if result is some(poem) { poem.texts == texts and poem.is_said_as_in(dictionary) }
+
   [first, second, third, fourth] = texts else return none
   long = try read_couplet(first, second, dictionary)
   short = try read_couplet(third, fourth, dictionary)
@@ -51,6 +63,8 @@ pub fn Poem.read(texts: [Text], dictionary: Dictionary) -> Poem? {
 
 // A lesson may change how the poem is said, and what it leaves hanging.
 pub fn Poem.reread(self, dictionary: Dictionary) -> Poem {
+  claim result.texts == @texts and result.is_said_as_in(dictionary)
+
   Poem.read(@texts, dictionary) else panic("no lesson takes a line's words away")
 }
 

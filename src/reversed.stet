@@ -2,7 +2,7 @@
 import ./audition { line_up }
 import ./criticism { faults }
 import ./dictionary { Dictionary }
-import ./judge { Ending }
+import ./judge { Ending, may_be_offered }
 import ./opening { Deck }
 import ./poem { Poem }
 import ./prose { quoted, verse }
@@ -42,6 +42,14 @@ fn still_passing(texts: [Text], poem: Poem, dictionary: Dictionary) -> List<Endi
 }
 
 fn offer_own(edit session: Session, poem: Poem) {
+  proved require poem.is_said_as_in(session.dictionary)
+  claim before show(block) {
+    last line_up returned seated
+      and seated.first() is some(own)
+      and may_be_offered(own.ending, poem, old session.dictionary)
+      and block.ends_with(" {own.ending.text}")
+  }
+
   drafts = write_drafts(poem, session.dictionary, edit session.rng)
   own = line_up(drafts, running_order(session.notebook.winners, edit session.rng), []).first()
     else return

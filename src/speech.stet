@@ -86,9 +86,18 @@ fn criticize(critic: Draft, rival: Draft, poem: Poem, edit made: Points, edit rn
 }
 
 // Each candidate gives its line, says what it ties up and criticizes every rival.
-pub fn present(candidates: [Draft], poem: Poem, edit rng: Rng) -> Text {
+pub fn present(candidates: [Draft], poem: Poem, edit rng: Rng) -> List<Text> {
+  // Each speech begins with the number that chooses it, and the very text that was judged.
+  claim result.size == candidates.size and every seat, candidate in candidates {
+    result[seat].starts_with("{seat + 1}. {candidate.ending.text}\n")
+  }
+
   var speeches = List<Text>(), made = Points {}
   for seat, candidate in candidates {
+    invariant speeches.size == seat and every earlier in 0..seat {
+      speeches[earlier].starts_with("{earlier + 1}. {candidates[earlier].ending.text}\n")
+    }
+
     ending = candidate.ending
     var sentences: List<Text> = [
       "{capitalized(candidate.style.speaker)}:",
@@ -108,5 +117,5 @@ pub fn present(candidates: [Draft], poem: Poem, edit rng: Rng) -> Text {
     )
   }
 
-  speeches.join("\n\n")
+  speeches
 }

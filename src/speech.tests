@@ -30,9 +30,8 @@ test "each candidate says what it ties up, and has a word about every rival" {
     draft(:absurd, "So he went for a ride on a gnu."),
     draft(:grim, "And that was the end of his shoe."),
   ]
-  speeches = present(candidates, samples.poem(peru), edit rng)
-    .split_text("\n\n")
-    .map(speech => speech.words().list().join(" "))
+  speeches =
+    present(candidates, samples.poem(peru), edit rng).map(speech => speech.words().list().join(" "))
   expect speeches[0].starts_with("1. And the fright was entirely new. The Optimist:")
   expect speeches[0].contains(`I tie up the fright, and I answer "Peru" with "new".`)
   expect speeches[1].contains(`I tie up the man (with "he"),`)

@@ -9,13 +9,13 @@ pub type Kind = person | object | trouble
 
 // `handles` are the words that are taken to mean the hero, in an ending. If the poem doesn't say
 // which the hero is, the player may choose.
-pub table Pronoun | subject: Str | object: Str | possessive: Str | handles: Str {
-  he              | "he"         | "him"       | "his"           | "he him his he'd he's he'll"
-  she             | "she"        | "her"       | "her"           | "she her she'd she's she'll"
-  i               | "I"          | "me"        | "my"            | "i me my i'd i'm i'll i've"
-  it              | "it"         | "it"        | "its"           | "he him his she her"
-  unstated        | "they"       | "them"      | "their"         | "he him his she her"
-  they            | "they"       | "them"      | "their"         | ""
+pub table Pronoun | subject: Str | object: Str | possessive: Str | handles: [Str] {
+  he              | "he"         | "him"       | "his"           | ["he", "him", "his", "he'd", "he's", "he'll"]
+  she             | "she"        | "her"       | "her"           | ["she", "her", "she'd", "she's", "she'll"]
+  i               | "I"          | "me"        | "my"            | ["i", "me", "my", "i'd", "i'm", "i'll", "i've"]
+  it              | "it"         | "it"        | "its"           | ["he", "him", "his", "she", "her"]
+  unstated        | "they"       | "them"      | "their"         | ["he", "him", "his", "she", "her"]
+  they            | "they"       | "them"      | "their"         | []
 }
 
 pub data Thread {
@@ -41,17 +41,39 @@ pub fn Thread.label(self) -> Text {
   }
 }
 
+// The three ways to pick a thread up, which the claims use in place of the code below.
+pub spec fn is_named_by(thread: Thread, word: Word) -> Bool {
+  word.spelling == thread.said or thread.noun?.stem == word.stem or thread.name?.stem == word.stem
+}
+
+pub spec fn is_meant_by(thread: Thread, word: Word) -> Bool {
+  match thread.pronoun {
+    some(:he) => word.spelling is "he" | "him" | "his" | "he'd" | "he's" | "he'll"
+    some(:she) => word.spelling is "she" | "her" | "she'd" | "she's" | "she'll"
+    some(:i) => word.spelling is "i" | "me" | "my" | "i'd" | "i'm" | "i'll" | "i've"
+    some(:it | :unstated) => word.spelling is "he" | "him" | "his" | "she" | "her"
+    some(:they) | none => false
+  }
+}
+
+pub spec fn is_remedied_by(thread: Thread, word: Word) -> Bool {
+  thread.trouble is some(trouble)
+    and (trouble.remedies.words().has(word.spelling) or trouble.remedies.words().has(word.stem))
+}
+
 // Whether an ending that has this word picks the thread up.
 pub fn Thread.is_picked_up_by(self, word: Word) -> Bool {
+  claim result == (is_named_by(self, word) or is_meant_by(self, word) or is_remedied_by(self, word))
+
   word.spelling == @said
     or (@noun is some(noun) and word.stem == noun.stem)
     or (@name is some(name) and word.stem == name.stem)
-    or (@pronoun is some(pronoun) and pronoun.handles.words().has(word.spelling))
+    or (@pronoun is some(pronoun) and pronoun.handles.has(word.spelling))
     or (@trouble is some(trouble) and trouble.is_ended_by(word))
 }
 
 fn pronoun_of(spelling: Str) -> Pronoun? {
-  Pronoun.all.first_where(pronoun => pronoun.handles.words().has(spelling))
+  Pronoun.all.first_where(pronoun => pronoun.handles.has(spelling))
 }
 
 fn trouble_noun(spelling: Str, dictionary: Dictionary) -> Word? {

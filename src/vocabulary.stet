@@ -56,4 +56,10 @@ fn parse(lines: [Text]) -> Map<Text, List<Word>> {
   words
 }
 
-pub const built_in = parse(files.flat_map(((_, file)) => data_lines(file)))
+// Each word is filed under its spelling, and has a sound. The build checks that.
+pub type Vocabulary = Map<Text, List<Word>>
+  where it.all(
+    (spelling, senses) => senses.all(word => word.spelling == spelling and word.is_known())
+  )
+
+pub const built_in: Vocabulary = parse(files.flat_map(((_, file)) => data_lines(file)))

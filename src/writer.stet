@@ -4,7 +4,7 @@ import ./beat { clashes, scan }
 import ./criticism { padding }
 import ./dictionary { Dictionary }
 import ./grammar { Sentence }
-import ./judge { Ending, settles_all_three }
+import ./judge { Ending, may_be_offered }
 import ./pattern { Form, Part, Pattern, Wording, patterns }
 import ./phrase { Phrase, Rhymer, mentions, rhymers }
 import ./poem { Poem }
@@ -244,7 +244,8 @@ fn propose(stock: Stock, pattern: Pattern, dictionary: Dictionary, edit rng: Rng
 
 // Returns every ending that it finds, in no order.
 pub fn write_drafts(poem: Poem, dictionary: Dictionary, edit rng: Rng) -> List<Draft> {
-  claim every draft in result { settles_all_three(draft.ending, poem) }
+  proved require poem.is_said_as_in(dictionary)
+  claim every draft in result { may_be_offered(draft.ending, poem, dictionary) }
 
   stock = gather(poem, dictionary, edit rng) else return []
   var drafts = List<Draft>()
