@@ -15,11 +15,14 @@ pub spec fn rhymes_with_first_line(ending: Ending, poem: Poem) -> Bool {
       != poem.lines[0].words[poem.lines[0].rhyme_at].spelling
 }
 
-pub spec fn scans_by_the_dictionary(ending: Ending) -> Bool {
+pub spec fn fits_the_beat(ending: Ending) -> Bool {
   stresses = ending.line.words.flat_map(word => word.syllables.map(syllable => syllable.stress))
   ending.line.rhyme is some(rhyme)
     and has_three_beats(stresses, rhyme.tail, stresses.size - 7 - rhyme.tail)
-    and every word in ending.line.words { word.rhyme is not none }
+}
+
+pub spec fn is_all_known(ending: Ending) -> Bool {
+  every word in ending.line.words { word.rhyme is not none }
 }
 
 pub spec fn picks_up(ending: Ending, thread: Thread) -> Bool {
@@ -30,15 +33,20 @@ pub spec fn picks_up(ending: Ending, thread: Thread) -> Bool {
 
 pub spec fn settles_all_three(ending: Ending, poem: Poem) -> Bool {
   rhymes_with_first_line(ending, poem)
-    and scans_by_the_dictionary(ending)
+    and fits_the_beat(ending)
     and any thread in poem.hanging { picks_up(ending, thread) }
 }
 
 // Rules 1 to 3, of the text that's printed and the lines that were typed.
-pub spec fn may_be_offered(ending: Ending, poem: Poem, dictionary: Dictionary) -> Bool {
+pub spec fn may_win(ending: Ending, poem: Poem, dictionary: Dictionary) -> Bool {
   poem.is_said_as_in(dictionary)
     and is_reading_of(ending.line, ending.text, dictionary)
     and settles_all_three(ending, poem)
+}
+
+// The player may use a word that the dictionary lacks, but the program may not.
+pub spec fn may_be_offered(ending: Ending, poem: Poem, dictionary: Dictionary) -> Bool {
+  may_win(ending, poem, dictionary) and is_all_known(ending)
 }
 
 // Returns none if the text has no words.
@@ -78,7 +86,7 @@ pub fn Ending.ties(self, poem: Poem) -> List<Thread> {
 
 // Whether the program may offer this ending.
 pub fn Ending.is_worthy(self, poem: Poem) -> Bool {
-  claim result == settles_all_three(self, poem)
+  claim result == (settles_all_three(self, poem) and is_all_known(self))
 
   @rhymes(poem)
     and @scans()
@@ -89,6 +97,15 @@ pub fn Ending.is_worthy(self, poem: Poem) -> Bool {
 // Judges one of the program's endings again, after any lessons since it was offered. It was written
 // for one sound, so it won't do if it now rhymes in another, as a ribbon's "bow" would with "cow".
 pub fn Ending.if_still_worthy(self, poem: Poem, dictionary: Dictionary) -> Ending? {
+  claim if result is some(now) and poem.is_said_as_in(dictionary) {
+    now.text == @text and now.line.rhyme == @line.rhyme and may_be_offered(now, poem, dictionary)
+  }
+
+  // An ending that no lesson has touched can always be chosen.
+  claim if Ending.read(@text, poem, dictionary) == self and may_be_offered(self, poem, dictionary) {
+    result == self
+  }
+
   now = try Ending.read(@text, poem, dictionary)
   if now.is_worthy(poem) and now.line.rhyme == @line.rhyme { now } else { none }
 }

@@ -1,6 +1,6 @@
 // The usual way round: the player writes four lines, and the program auditions endings.
 import ./audition { line_up }
-import ./judge
+import ./judge { Ending }
 import ./line { tokenize }
 import ./poem { Poem }
 import ./prose { quoted }
@@ -8,6 +8,7 @@ import ./reading
 import ./review { style_of }
 import ./session { Session, say, show }
 import ./speech
+import ./style { Style }
 import ./taste { running_order }
 import ./teaching { teach_rhyme }
 import ./tryout { try_out }
@@ -57,6 +58,10 @@ fn excuse(poem: Poem, session: Session, heard: [Draft]) -> Text {
   "I can't find a person, an object or a trouble here that I can fit into a line. You could /teach me one of the poem's words."
 }
 
+spec fn were_last_shown(candidates: [Draft]) -> Bool {
+  last speech.present(shown, _, _) returned _ and shown == candidates
+}
+
 // Presents endings that haven't been heard yet, and returns them.
 fn hold_audition(edit session: Session, poem: Poem, heard: [Draft]) -> List<Draft> {
   proved require poem.is_said_as_in(session.dictionary)
@@ -71,6 +76,8 @@ fn hold_audition(edit session: Session, poem: Poem, heard: [Draft]) -> List<Draf
   claim before show(block) {
     last speech.present returned speeches and block == speeches.join("\n\n")
   }
+
+  claim if result.is_empty() { speech.present never called } else { were_last_shown(result) }
 
   drafts = write_drafts(poem, session.dictionary, edit session.rng)
   candidates = line_up(drafts, running_order(session.notebook.winners, edit session.rng), heard)
@@ -91,7 +98,24 @@ fn question(candidates: [Draft]) -> Text {
   `Who gets the part? Type a number, "more", "none", or an ending of your own.`
 }
 
+// Whether the player's last answer was the number that this ending was last shown with.
+spec fn was_chosen(ending: Ending, style: Style) -> Bool {
+  last Session.listen returned answer
+    and answer.to_int() is some(number)
+    and last speech.present(shown, _, _) returned _
+    and 1 <= number <= shown.size
+    and shown[number - 1].ending.text == ending.text
+    and shown[number - 1].style == style
+}
+
 pub fn finish_poem(edit session: Session) {
+  // What's crowned finishes the lines that were typed, and is what the player chose or tried out.
+  claim before Session.crown(_, poem, ending, style) {
+    last hear_four_lines returned texts
+      and poem.texts == texts
+      and (was_chosen(ending, style) or (last try_out returned some(own) and own == ending))
+  }
+
   say("Type the first four lines of a limerick.")
   texts = hear_four_lines(edit session)
   ask_about_rhymes(edit session, texts)
@@ -101,6 +125,9 @@ pub fn finish_poem(edit session: Session) {
   var candidates = hold_audition(edit session, poem, [])
   var heard = copy candidates
   loop {
+    invariant poem.texts == texts
+    invariant candidates.is_empty() or were_last_shown(candidates)
+
     say(question(candidates))
     answer = session.listen()
     poem = poem.reread(session.dictionary)  // A word may have been taught meanwhile.

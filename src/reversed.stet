@@ -2,7 +2,7 @@
 import ./audition { line_up }
 import ./criticism { faults }
 import ./dictionary { Dictionary }
-import ./judge { Ending, may_be_offered }
+import ./judge { Ending, may_be_offered, may_win }
 import ./opening { Deck }
 import ./poem { Poem }
 import ./prose { quoted, verse }
@@ -16,6 +16,8 @@ import ./writer { write_drafts }
 
 // Returns the endings that passed when they were typed.
 fn hear_endings(edit session: Session, edit poem: Poem) -> List<Text> {
+  claim if succeeds { poem.is_said_as_in(session.dictionary) }
+
   var passed = List<Text>()
   say(`Type as many endings as you like, one to a line, and then "done".`)
   loop {
@@ -29,6 +31,9 @@ fn hear_endings(edit session: Session, edit poem: Poem) -> List<Text> {
 
 // Judges the endings again, after any lessons since they were typed.
 fn still_passing(texts: [Text], poem: Poem, dictionary: Dictionary) -> List<Ending> {
+  proved require poem.is_said_as_in(dictionary)
+  claim every ending in result { may_win(ending, poem, dictionary) }
+
   var passed = List<Ending>()
   for text in texts {
     if Ending.read(text, poem, dictionary) is some(ending) and passes(ending, poem) {

@@ -1,6 +1,6 @@
 // What the program says about an ending that the player wrote.
 import ./beat { scan }
-import ./judge { Ending }
+import ./judge { Ending, settles_all_three }
 import ./poem { Poem }
 import ./prose { listed, wrapped }
 import ./reading { describe_rhyme, scansion }
@@ -10,6 +10,8 @@ import ./word { Word, capitalized }
 
 // The player is held to the same three tests, but may use words that the dictionary lacks.
 pub fn passes(ending: Ending, poem: Poem) -> Bool {
+  claim result == settles_all_three(ending, poem)
+
   ending.rhymes(poem) and ending.scans() and not ending.ties(poem).is_empty()
 }
 

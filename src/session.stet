@@ -3,7 +3,7 @@ import io
 import printf
 import random { Rng }
 import ./dictionary { Dictionary }
-import ./judge { Ending }
+import ./judge { Ending, may_win }
 import ./line { tokenize }
 import ./notebook { Change, Notebook, Shelf }
 import ./poem { Poem }
@@ -111,6 +111,9 @@ pub fn Session.keep(edit self, change: Change) {
 
 // Prints the finished limerick, and records the win.
 pub fn Session.crown(edit self, poem: Poem, ending: Ending, style: Style) {
+  proved require may_win(ending, poem, @dictionary)
+  claim before verse(lines) { lines == poem.texts + [ending.text] }
+
   show("\n{verse(poem.texts + [ending.text])}")
   @keep(:won(style))
   say(taste.describe(@notebook.winners))
