@@ -13,7 +13,10 @@ fn freshness(draft: Draft, heard: [Draft]) -> Int {
 }
 
 fn best_of(drafts: [Draft], style: Style, heard: [Draft]) -> Draft? {
-  claim if result is some(best) { drafts.has(best) and best.style == style }
+  claim if result is some(best) {
+    drafts.has(best) and best.style == style and is_unheard(best, heard)
+  }
+
   claim (result is none)
     == not any draft in drafts { draft.style == style and is_unheard(draft, heard) }
 
@@ -28,7 +31,8 @@ pub fn is_unheard(draft: Draft, heard: [Draft]) -> Bool {
 
 // Seats the best new draft of each style, in their running order, until the seats are full.
 pub fn line_up(drafts: [Draft], order: [Style], heard: [Draft]) -> List<Draft> {
-  claim every seated in result { drafts.has(seated) }
+  claim result.size <= 3
+  claim every seated in result { drafts.has(seated) and is_unheard(seated, heard) }
   claim if order.first() is some(first)
       and drafts.any(draft => draft.style == first and is_unheard(draft, heard)) {
     result.first()?.style == first

@@ -7,6 +7,10 @@ import ./partner
 import ./reversed
 import ./session { Interruption, Session, say }
 
+// No file is written, except to keep a change in the notebook.
+claim never uses files except [files.read, Shelf.save]
+claim never uses Shelf.save except [Session.keep]
+
 // Reads the first four lines of a limerick, and auditions endings for it.
 data Options {
   notebook: cli.File?,  // where to keep the winners and the words that you teach

@@ -133,6 +133,36 @@ test "sessions that run at once keep each other's winners" with scenarios {
   })
 }
 
+test "sessions that run at once keep each other's lessons, and don't bring back a forgotten one"
+    with scenarios {
+  with_tool(() => {
+    _ = play("/!teach zog/dog//", "--notebook book")
+    players = [1, 2, 3].map(seed => start_command("--notebook book --seed {seed}"))
+    expect becomes_true(
+      10s,
+      () => players.all(player => player.stdout().contains("Type the first")),
+    )
+    players[0].type_text("/forget zog\n/teach zat\ncat\n\n\n/quit\n")
+    players[1].type_text("/teach zen\nhen\n\n\n/teach zig\npig\n\n\n/quit\n")
+    players[2].type_text("{peru.replace("/", "\n")}\n1\n/quit\n")
+    for player in players { expect player.wait_for_exit(1m) == 0 }
+    saved = json.decode<Notebook>(read_file("book") else panic("the notebook was saved"))
+    expect saved.lessons.map(lesson => lesson.spelling).sorted() == ["zat", "zen", "zig"]
+    expect saved.winners.size == 1
+  })
+}
+
+test "a notebook that's damaged during a session isn't written over" with scenarios {
+  with_tool(() => {
+    player = start_command("--notebook book --seed 1")
+    expect becomes_true(10s, () => player.stdout().contains("Type the first"))
+    damaged = each(`{"winners":["grim"`, `{"winners":["grim"],"later":1}`)
+    write_file("book", damaged)
+    player.type_text("/teach zat\ncat\n\n\n/quit\n")
+    expect player.wait_for_exit(1m) == 1 and read_file("book") == damaged
+  })
+}
+
 test "whatever fails, the notebook is the old one or the new one" with scenarios {
   set_time_limit(120s)
   with_tool(() => {

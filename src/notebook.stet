@@ -19,14 +19,22 @@ fn Change.spelling(self) -> Text? {
   }
 }
 
+spec fn is_about(change: Change, spelling: Text) -> Bool {
+  change == :forgot(spelling) or (change is :taught(lesson) and lesson.spelling == spelling)
+}
+
 pub fn Notebook.apply(edit self, change: Change) {
   // No change loses a winner, or a lesson about any other word.
   claim @winners == if change is :won(style) { old @winners + [style] } else { old @winners }
-  claim every lesson in old @lessons {
-    @lessons.has(lesson) or change.spelling() == lesson.spelling
-  }
+  claim every lesson in old @lessons { @lessons.has(lesson) or is_about(change, lesson.spelling) }
 
   claim if change is :taught(lesson) { @lessons.has(lesson) }
+
+  // No other lesson gets in, and none is left on a word that's forgotten or taught again.
+  claim every lesson in @lessons {
+    change == :taught(lesson)
+      or ((old @lessons).has(lesson) and not is_about(change, lesson.spelling))
+  }
 
   if change.spelling() is some(spelling) { @lessons.retain(lesson => lesson.spelling != spelling) }
   match change {
@@ -53,21 +61,45 @@ pub fn usual_shelf() -> Shelf fails settings.Invalid {
 }
 
 pub fn Shelf.load(self) -> Notebook {
+  // Only a file that isn't there is taken for an empty notebook.
+  claim before io.read(path, _) { identical(path, @file) }
+  claim if succeeds {
+    io.read failed io.Error { reason: :missing, .. }
+      or (last io.read returned saved and json.decode_saved<Notebook>(saved) == result)
+  }
+
   saved = io.read(@file) catch io.Error { reason: :missing, .. } { return Notebook {} }
   json.decode_saved<Notebook>(saved)
 }
 
+// What a save writes over `saved`. It fails if that can't be read, so that it's left as it is.
+fn with_change(saved: [u8]?, change: Change) -> Notebook {
+  claim if succeeds and saved is some(contents) {
+    json.decode_saved<Notebook>(contents) returns was
+      and result.winners.starts_with(was.winners)
+      and every lesson in was.lessons {
+        result.lessons.has(lesson) or is_about(change, lesson.spelling)
+      }
+  }
+
+  claim if succeeds and change is :won(style) { result.winners.last() == style }
+  claim if succeeds and change is :taught(lesson) { result.lessons.has(lesson) }
+
+  var notebook = if saved is some(contents) {
+    json.decode_saved<Notebook>(contents)
+  } else {
+    Notebook {}
+  }
+
+  notebook.apply(change)
+  notebook
+}
+
 // The change is made to what the file holds now, so that two sessions don't undo each other.
 pub fn Shelf.save(self, change: Change) {
-  if @folder is some(folder) { io.make_private_folders(folder) }
-  io.update(@file, saved => {
-    var notebook = if saved is some(contents) {
-      json.decode_saved<Notebook>(contents)
-    } else {
-      Notebook {}
-    }
+  claim if succeeds { io.update returned _ }
+  claim never uses files except [io.make_private_folders, io.update]
 
-    notebook.apply(change)
-    concat([json.encode(notebook), "\n"])
-  })
+  if @folder is some(folder) { io.make_private_folders(folder) }
+  io.update(@file, saved => concat([json.encode(with_change(saved, change)), "\n"]))
 }

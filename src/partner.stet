@@ -1,5 +1,5 @@
 // The usual way round: the player writes four lines, and the program auditions endings.
-import ./audition { line_up }
+import ./audition { is_unheard, line_up }
 import ./judge { Ending }
 import ./line { tokenize }
 import ./poem { Poem }
@@ -9,7 +9,7 @@ import ./review { style_of }
 import ./session { Session, say, show }
 import ./speech
 import ./style { Style }
-import ./taste { running_order }
+import ./taste { favorite, running_order }
 import ./teaching { teach_rhyme }
 import ./tryout { try_out }
 import ./writer { Draft, has_rhymes, write_drafts }
@@ -78,6 +78,13 @@ fn hold_audition(edit session: Session, poem: Poem, heard: [Draft]) -> List<Draf
   }
 
   claim if result.is_empty() { speech.present never called } else { were_last_shown(result) }
+
+  // The sort that has been winning is shown first, if the writer has a new ending of that sort.
+  claim last write_drafts returned drafts
+    and if favorite(old session.notebook.winners) is some(best)
+        and drafts.any(draft => draft.style == best and is_unheard(draft, heard)) {
+          result.first()?.style == best
+        }
 
   drafts = write_drafts(poem, session.dictionary, edit session.rng)
   candidates = line_up(drafts, running_order(session.notebook.winners, edit session.rng), heard)

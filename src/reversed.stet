@@ -10,7 +10,7 @@ import ./reading { unfinished_business }
 import ./review { passes, score, style_of }
 import ./session { Session, say, show }
 import ./speech { complain }
-import ./taste { running_order }
+import ./taste { favorite, running_order }
 import ./tryout { try_out }
 import ./writer { write_drafts }
 
@@ -54,6 +54,12 @@ fn offer_own(edit session: Session, poem: Poem) {
       and may_be_offered(own.ending, poem, old session.dictionary)
       and block.ends_with(" {own.ending.text}")
   }
+
+  claim last write_drafts returned drafts
+    and if favorite(old session.notebook.winners) is some(best)
+        and drafts.any(draft => draft.style == best) {
+          last line_up returned seated and seated.first()?.style == best and show called
+        }
 
   drafts = write_drafts(poem, session.dictionary, edit session.rng)
   own = line_up(drafts, running_order(session.notebook.winners, edit session.rng), []).first()

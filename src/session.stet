@@ -23,8 +23,14 @@ pub type Session {
   shelf: Shelf,
   pub readonly has_lost_a_change: Bool = false,
 }
+  // The dictionary is never behind the lessons.
+  claim identical(@dictionary, @notebook.dictionary())
 
 pub fn Session.new(shelf: Shelf, seed: Int) -> Session {
+  claim if succeeds {
+    last Shelf.load returned loaded and result.notebook == loaded
+  }
+
   notebook = shelf.load()
   Session {
     input: io.stdin(),
@@ -101,6 +107,13 @@ pub fn Session.listen(edit self) -> Text {
 
 // A change that can't be saved still holds for the rest of this session.
 pub fn Session.keep(edit self, change: Change) {
+  claim @notebook.winners
+    == if change is :won(style) { old @notebook.winners + [style] } else { old @notebook.winners }
+
+  // The change is saved, or else the run is marked as having lost one.
+  claim before Shelf.save(_, saved) { saved == change }
+  claim @has_lost_a_change == (old @has_lost_a_change or not Shelf.save returned _)
+
   @notebook.apply(change)
   @dictionary = @notebook.dictionary()
   @shelf.save(change) catch e {
@@ -113,6 +126,8 @@ pub fn Session.keep(edit self, change: Change) {
 pub fn Session.crown(edit self, poem: Poem, ending: Ending, style: Style) {
   proved require may_win(ending, poem, @dictionary)
   claim before verse(lines) { lines == poem.texts + [ending.text] }
+  claim @notebook.winners == old @notebook.winners + [style]
+  claim any Session.keep(_, change) returned _ { change == :won(style) }
 
   show("\n{verse(poem.texts + [ending.text])}")
   @keep(:won(style))

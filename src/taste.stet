@@ -5,7 +5,11 @@ import ./style { Style }
 // Only the latest winners count, so that a change of heart soon shows.
 pub const remembered_wins = 8
 
+spec fn last_eight(winners: [Style]) -> [Style] { winners[max(winners.size - 8, 0)..] }
+
 pub fn recent_wins(winners: [Style], style: Style) -> Int {
+  claim result == last_eight(winners).count(winner => winner == style)
+
   winners.last_items(remembered_wins).count(winner => winner == style)
 }
 
@@ -16,12 +20,26 @@ pub fn favorite(winners: [Style]) -> Style? {
     every style: Style { recent_wins(winners, style) <= recent_wins(winners, best) }
   }
 
+  // No style that's level with it has won since.
+  claim if result is some(best) {
+    every at in 0..last_eight(winners).size {
+      recent_wins(winners, last_eight(winners)[at]) < recent_wins(winners, best)
+        or last_eight(winners)[at..].has(best)
+    }
+  }
+
   var best = try winners.last()
   for style in reverse winners.last_items(remembered_wins) {
     if recent_wins(winners, style) > recent_wins(winners, best) { best = style }
   }
 
   best
+}
+
+// However long the history, a player who chooses one sort four times running is offered it first.
+pub proof fn four_wins_make_a_favorite(winners: [Style], style: Style) {
+  require winners.size >= 4 and every winner in winners[winners.size - 4..] { winner == style }
+  claim favorite(winners) == style
 }
 
 // The order in which the styles are called. The favorite is first, and the rest are drawn by lot,
