@@ -21,9 +21,11 @@ pub fn own_sound(spelling: Str) -> Text { "={spelling}" }
 // Stresses the syllable that has `tail` after it. Its neighbor is weak, and any before that may go
 // either way. Returns none if there are too few.
 pub fn stressed(parts: [Text], tail: Size) -> List<Syllable>? {
+  claim if result is some(syllables) { tail_of(syllables) == tail }
+
   stress_at = parts.size - 1 - tail
   if stress_at < 0 { return none }
-  List.filled_by(parts.size, at => Syllable {
+  syllables = List.filled_by(parts.size, at => Syllable {
     letters: parts[at],
     stress: if at == stress_at {
       if parts.size == 1 { :heavy } else { :strong }
@@ -33,6 +35,10 @@ pub fn stressed(parts: [Text], tail: Size) -> List<Syllable>? {
       :light
     },
   })
+
+  prove syllables[stress_at].stress != :weak
+  prove every at in stress_at + 1..parts.size { syllables[at].stress == :weak }
+  syllables
 }
 
 // As in "zan-zi-BAR".
@@ -48,6 +54,8 @@ pub fn marked(syllables: [Syllable]) -> Text {
 
 // Reads an answer such as "zan-zi-BAR". Capitals may be left out if the rhyme gives the tail.
 pub fn read_syllables(answer: Str, rhyme_tail: Size?) -> List<Syllable>? {
+  claim if result is some(syllables) and rhyme_tail is some(tail) { tail_of(syllables) == tail }
+
   typed = answer.replace("-", " ").words().map(part => "{part}")
   var parts = List<Text>()
   for part in typed {

@@ -2,7 +2,9 @@
 import unicode
 import ./dictionary { Dictionary }
 import ./guess
-import ./word { Rhyme, Stress, Word, capitalized, is_small, sound_depends_on_sense, word_set }
+import ./word {
+  Rhyme, Stress, Word, capitalized, is_said_either_way, is_small, sound_depends_on_sense, word_set,
+}
 
 pub data Token { spelling: Text, is_capitalized: Bool, follows_pause: Bool }
 
@@ -157,13 +159,38 @@ fn Line.senses_as_typed(self, dictionary: Dictionary) -> List<Word> {
   if @tokens[@rhyme_at].is_capitalized or common.is_empty() { found } else { common }
 }
 
+// Whether the player may have meant this by the rhyme word. A name needs its capital, unless the
+// word is nothing else.
+pub spec fn Line.may_mean(self, sense: Word, dictionary: Dictionary) -> Bool {
+  senses = dictionary.look_up(@words[@rhyme_at].spelling)
+  senses.has(sense)
+    and (@tokens[@rhyme_at].is_capitalized
+      or not sense.role.is_capitalized
+      or every other in senses { other.role.is_capitalized })
+}
+
+// Whether all that the rhyme word may mean has one sound, or is one word that's said either way.
+pub spec fn Line.needs_no_guess(self, dictionary: Dictionary) -> Bool {
+  meant =
+    dictionary.look_up(@words[@rhyme_at].spelling).filter(sense => @may_mean(sense, dictionary))
+  meant.all(sense => is_said_either_way(sense)) or every one in meant {
+    every other in meant { one.rhyme == other.rhyme }
+  }
+}
+
 // Whether it would take a rhyme to tell which of two words the rhyme word is.
 pub fn Line.is_ambiguous(self, dictionary: Dictionary) -> Bool {
+  claim result == not @needs_no_guess(dictionary)
+
   sound_depends_on_sense(@senses_as_typed(dictionary))
 }
 
 // Which of a line's readings to take, with no rhyme to go by.
 pub fn likeliest(lines: [Line], dictionary: Dictionary) -> Line? {
+  claim if result is some(line) {
+    lines.has(line) and (line.rhyme is none or line.may_mean(line.words[line.rhyme_at], dictionary))
+  }
+
   lines.first_where(
     line => line.rhyme is none or line.senses_as_typed(dictionary).has(line.words[line.rhyme_at])
   )

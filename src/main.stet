@@ -6,10 +6,16 @@ import ./opening { Deck }
 import ./partner
 import ./reversed
 import ./session { Interruption, Session, say }
+import ./teaching
 
 // No file is written, except to keep a change in the notebook.
 claim never uses files except [files.read, Shelf.save]
 claim never uses Shelf.save except [Session.keep]
+
+// A lesson is kept only as the player's answers gave it.
+claim before Session.keep(_, change) {
+  if change is :taught(lesson) { last teaching.ask_lesson returned asked and asked == lesson }
+}
 
 // Reads the first four lines of a limerick, and auditions endings for it.
 data Options {

@@ -372,6 +372,14 @@ test "a phrase that isn't a remark gives the sound that it ends on" with scenari
   })
 }
 
+test "a lesson can't begin inside another, but other commands are obeyed there" with scenarios {
+  with_tool(() => {
+    output = play("/!teach zorp/!{each("teach", "Téach")} zog/!forget teacher/cat//")
+    expect output.count("One word at a time") == 1 and not output.contains("zog")
+    expect output.contains(`You never taught me "teacher".`) and output.contains("Noted: ZORP.")
+  })
+}
+
 // How a lesson can begin, and what each of its three questions then offers for Enter.
 table Occasion | typed: Str           | spelling: Str | sound: Str? | syllables: Str? | role: Role {
   in_poem      | "Of Zambrar/jar/a/a" | "zambrar"     | "aa r"      | "zamb-RAR"      | :place

@@ -70,13 +70,15 @@ fn Session.forget(edit self, spelling: Str) {
   say("I've forgotten {quoted(spelling)}.")
 }
 
+fn words_of(command: Str) -> List<Text> { tokenize(command).map(token => token.spelling) }
+
+// Obeys any command but /teach, which can't be given everywhere.
 fn Session.obey(edit self, command: Str) {
-  match tokenize(command).map(token => token.spelling) {
+  match words_of(command) {
     ["quit"] => fail Interruption.quit
     ["swap"] => fail Interruption.swap_roles
     ["new"] => fail Interruption.new_poem
     ["taste"] => say(taste.describe(@notebook.winners))
-    ["teach", spelling] => teach(edit self, Query { spelling })
     ["forget", spelling] => @forget(spelling)
     else => Console.print("The commands are:\n{help}")
   }
@@ -89,11 +91,7 @@ pub fn Session.ask(edit self, question: Str) -> Text {
     say(question)
     typed = @read_line()
     if not typed.starts_with("/") { return typed }
-    if typed.lower_ascii().contains("teach") {
-      say("One word at a time, please.")
-    } else {
-      @obey(typed)
-    }
+    if words_of(typed) is ["teach", ..] { say("One word at a time, please.") } else { @obey(typed) }
   }
 }
 
@@ -101,7 +99,13 @@ pub fn Session.ask(edit self, question: Str) -> Text {
 pub fn Session.listen(edit self) -> Text {
   loop {
     typed = @read_line()
-    if typed.starts_with("/") { @obey(typed) } else if not typed.is_empty() { return typed }
+    if typed.is_empty() { continue }
+    if not typed.starts_with("/") { return typed }
+    if words_of(typed) is ["teach", spelling] {
+      teach(edit self, Query { spelling })
+    } else {
+      @obey(typed)
+    }
   }
 }
 

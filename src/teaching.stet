@@ -1,11 +1,12 @@
 // Asks the player what an unknown word sounds like.
+import ./dictionary { Dictionary }
 import ./grammar { Sentence }
 import ./guess { split_syllables }
 import ./lesson { Lesson, marked, own_sound, read_syllables, stressed }
 import ./line { Line, likeliest, readings, tokenize }
 import ./prose { quoted }
 import ./session { Session, say }
-import ./word { Rhyme, Role, Syllable }
+import ./word { Rhyme, Role, Syllable, tail_of }
 
 // `partner` is a known word that the poem seems to rhyme this one with.
 pub data Query { spelling: Text, role: Role = :other, partner: Line? = none }
@@ -16,9 +17,50 @@ fn without_punctuation(answer: Str) -> Text {
   tokenize(answer).map(token => token.spelling.replace("'", "")).join("")
 }
 
+// Enter, or a yes and nothing more.
+spec fn agrees(answer: Str) -> Bool {
+  answer.is_empty() or without_punctuation(answer) is "yes" | "y"
+}
+
+// Whether a yes, a no or a skip is the answer, or any word of it.
+spec fn has_plain_reply(answer: Str) -> Bool {
+  without_punctuation(answer) is "yes" | "y" | "no" | "n" | "skip"
+    or any token in tokenize(answer) { token.spelling is "yes" | "y" | "no" | "n" | "skip" }
+}
+
+// The only ways for an answer to give a sound: by agreeing to the offer, or by ending on a known
+// word that needs no guess. There's no rhyme only if the player said that nothing rhymes.
+spec fn gives_sound(answer: Str, offer: Line?, dictionary: Dictionary, rhyme: Rhyme?) -> Bool {
+  if rhyme is none {
+    without_punctuation(answer) == "nothing"
+  } else if agrees(answer) {
+    offer?.rhyme == rhyme
+  } else {
+    not has_plain_reply(answer) and any line in readings(answer, dictionary) {
+      line.rhyme == rhyme
+        and line.may_mean(line.words[line.rhyme_at], dictionary)
+        and line.needs_no_guess(dictionary)
+    }
+  }
+}
+
+spec fn was_never_skipped() -> Bool {
+  every Session.ask returned typed { without_punctuation(typed) != "skip" }
+}
+
 // Every question about a word is asked through this, so that none takes a plain answer for a sound.
 // A yes to an offer comes back blank, as Enter does. Any other yes, or a no, comes back as none.
 fn ask(edit session: Session, question: Str, has_offer: Bool) -> Text? {
+  claim if succeeds { was_never_skipped() }
+  claim if succeeds and result is some(answer) {
+    last Session.ask returned typed
+      and if agrees(typed) {
+        answer == ""
+      } else {
+        answer == typed and without_punctuation(typed) is not ("no" | "n" | "skip")
+      }
+  }
+
   answer = session.ask(question)
   match without_punctuation(answer) {
     "skip" => fail Skipped {}
@@ -38,6 +80,12 @@ fn is_remark(answer: Str) -> Bool {
 
 // Returns none if nothing rhymes with the word.
 fn ask_sound(edit session: Session, query: Query) -> Rhyme? {
+  claim if succeeds { was_never_skipped() }
+  claim if succeeds {
+    last Session.ask returned typed
+      and gives_sound(typed, query.partner, session.dictionary, result)
+  }
+
   choices = `Type a word that rhymes with it, "nothing" if none does, or "skip".`
   offer = if query.partner is some(line) {
     " Press Enter if it rhymes with {quoted(line.rhyme_words())}."
@@ -47,9 +95,16 @@ fn ask_sound(edit session: Session, query: Query) -> Rhyme? {
 
   question = "What does {quoted(query.spelling)} sound like? {choices}{offer}"
   loop {
+    invariant was_never_skipped()
+
     answer = ask(edit session, question, has_offer: query.partner is not none) else {
       say("Give me some other word that rhymes with it.")
       continue
+    }
+
+    if answer.is_empty() {
+      offered = query.partner?.rhyme else continue
+      return offered
     }
 
     if without_punctuation(answer) == "nothing" { return none }
@@ -64,14 +119,16 @@ fn ask_sound(edit session: Session, query: Query) -> Rhyme? {
       continue
     }
 
-    meant = if answer.is_empty() { query.partner } else { likeliest(lines, session.dictionary) }
-    model = meant else continue
+    model = likeliest(lines, session.dictionary) else continue
     if model.rhyme is some(rhyme) { return rhyme }
     say("I don't know {quoted(model.rhyme_word())} either. Try a commoner word.")
   }
 }
 
 fn ask_syllables(edit session: Session, spelling: Str, tail: Size?) -> List<Syllable> {
+  claim if succeeds { was_never_skipped() }
+  claim if succeeds and tail is some(count) { tail_of(result) == count }
+
   parts = split_syllables(spelling)
   guess = if parts.all(part => part.is_ascii() and part.bytes.all(byte => byte.is_letter())) {
     stressed(parts, tail else min(parts.size - 1, 1))
@@ -83,6 +140,8 @@ fn ask_syllables(edit session: Session, spelling: Str, tail: Size?) -> List<Syll
   question =
     "How does it divide into syllables? Put the stressed one in capitals, as in ba-NAN-a.{offer}"
   loop {
+    invariant was_never_skipped()
+
     answer = ask(edit session, question, has_offer: guess is not none) else continue
     if answer.is_empty() and guess is some(syllables) { return syllables }
     if is_remark(answer.replace("-", "")) { continue }  // "NO-ro" is one word.
@@ -107,9 +166,13 @@ const roles_to_choose: List<(Text, Role)> = [
 ]
 
 fn ask_role(edit session: Session, likely: Role) -> Role {
+  claim if succeeds { was_never_skipped() }
+
   names = roles_to_choose.map(((name, _)) => name).join(", ")
   question = "And what is it: {names}? Press Enter for {likely.name}."
   loop {
+    invariant was_never_skipped()
+
     answer = ask(edit session, question, has_offer: true)?.lower_ascii() else continue
     if answer.is_empty() { return likely }
     if roles_to_choose.first_where(((name, _)) => name == answer) is some((_, role)) { return role }
@@ -117,6 +180,20 @@ fn ask_role(edit session: Session, likely: Role) -> Role {
 }
 
 fn ask_lesson(edit session: Session, query: Query) -> Lesson {
+  // The word rhymes just as the player said, and a skip at any question leaves no lesson.
+  claim if succeeds {
+    result.spelling == query.spelling
+      and last ask_sound(_, asked) returned rhyme
+      and asked == query
+      and if rhyme is none {
+        result.sound == own_sound(query.spelling)
+      } else {
+        result.word().rhyme == rhyme
+      }
+  }
+
+  claim if succeeds { was_never_skipped() }
+
   rhyme = ask_sound(edit session, query)
   syllables = ask_syllables(edit session, query.spelling, rhyme?.tail)
   role = ask_role(edit session, query.role)
@@ -133,6 +210,13 @@ pub fn teach(edit session: Session, query: Query) {
 // Asks about a line's unknown rhyme word. `partner` is the line that it should rhyme with, and
 // `is_confirmed` says that another line has already shown how the partner is said.
 pub fn teach_rhyme(edit session: Session, line: Line, partner: Line, is_confirmed: Bool = false) {
+  // What's offered for Enter is the partner, and only if no guess went into its sound.
+  claim before teach(_, query) {
+    query.partner is none
+      or (query.partner == partner
+        and (is_confirmed or partner.needs_no_guess(old session.dictionary)))
+  }
+
   say("I don't know the word {quoted(line.rhyme_word())}.")
 
   // With a pronoun after it, the word has only a part of its partner's rhyme.

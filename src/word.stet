@@ -128,8 +128,15 @@ pub fn Word.is_known(self) -> Bool { @rhyme is not none }
 // These have two sounds, but are the same word in both.
 const said_either_way = word_set("poor house fire desire retire expire flower tower shower power")
 
+pub spec fn is_said_either_way(word: Word) -> Bool { said_either_way.has(word.stem) }
+
 // Whether choosing a sound from these senses would be a guess at which word is meant.
 pub fn sound_depends_on_sense(senses: [Word]) -> Bool {
+  claim result
+    == not (senses.all(sense => is_said_either_way(sense)) or every one in senses {
+      every other in senses { one.rhyme == other.rhyme }
+    })
+
   senses.any(sense => sense.rhyme != senses[0].rhyme)
     and not senses.all(sense => said_either_way.has(sense.stem))
 }
