@@ -60,6 +60,11 @@ pub fn padding(ending: Ending, poem: Poem) -> Text? {
 pub fn faults(critic: Ending, rival: Ending, poem: Poem) -> List<Fault> {
   claim every fault in result { is_fair(fault, critic, rival, poem) }
 
+  // A rival that drops a thread never gets off with nothing found against it.
+  claim every thread in poem.hanging {
+    if picks_up(critic, thread) and not picks_up(rival, thread) { result.has(:drops(thread)) }
+  }
+
   var found = List<Fault>()
   for thread in poem.hanging {
     if critic.ties_up(thread) and not rival.ties_up(thread) { found.push(:drops(thread)) }

@@ -1,6 +1,6 @@
 // The roles reversed: the program writes four lines, and the player's endings audition.
 import ./audition { line_up }
-import ./criticism { faults }
+import ./criticism { faults, is_fair }
 import ./dictionary { Dictionary }
 import ./judge { Ending, may_be_offered, may_win }
 import ./opening { Deck }
@@ -68,6 +68,8 @@ fn offer_own(edit session: Session, poem: Poem) {
 }
 
 fn dismiss(loser: Ending, winner: Ending, poem: Poem, edit session: Session) {
+  claim before complain(fault, _) { is_fair(fault, winner, loser, poem) }
+
   reason = if faults(winner, loser, poem).first() is some(fault) {
     complain(fault, edit session.rng)
   } else {

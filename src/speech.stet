@@ -1,6 +1,6 @@
 // What the endings say for themselves, and about each other.
 import random { Rng }
-import ./criticism { Fault, faults }
+import ./criticism { Fault, faults, is_fair }
 import ./judge { Ending }
 import ./poem { Poem }
 import ./prose { listed, quoted, wrapped }
@@ -79,6 +79,8 @@ fn sneer(style: Style, edit made: Points, edit rng: Rng) -> Text {
 
 // No point is made twice, so a critic with no new fault to find sneers at the rival's style.
 fn criticize(critic: Draft, rival: Draft, poem: Poem, edit made: Points, edit rng: Rng) -> Text {
+  claim before complain(fault, _) { is_fair(fault, critic.ending, rival.ending, poem) }
+
   fault = faults(critic.ending, rival.ending, poem).first_where(fault => not made.faults.has(fault))
     else return sneer(rival.style, edit made, edit rng)
   made.faults.push(fault)

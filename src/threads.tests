@@ -64,3 +64,34 @@ test "where something happened is scenery" {
   expect threads_of("A cat in a box on the floor").map(thread => thread.is_scenery)
     == [false, false, true]
 }
+
+table Piece | text: Str {
+  man       | "a man"
+  nun       | "the nun's"
+  named     | "named"
+  called    | "called Bill"
+  was_named | "whose name was Zorp"
+  hats      | "his red hats"
+  stranger  | "a zog"
+  lost      | "lost"
+  denied    | "not sick"
+  pronoun   | "she"
+  pause     | "and,"
+}
+
+test "a person or a thing is only ever called by a word of the poem" (lines: [List<Piece>; 2]) {
+  texts = lines.map(pieces => "so {pieces.first_items(6).map(piece => piece.text).join(" ")}")
+  typed = texts.flat_map(
+    text => text.lower_ascii().replace("'s", "").replace(",", "").words().map(word => "{word}")
+  )
+  threads = threads_of(texts.join("/"))
+  for thread in threads.filter(thread => thread.kind != :trouble) {
+    for word in [thread.noun, thread.name].filter_map(word => word) {
+      expect typed.has(word.spelling)
+    }
+  }
+
+  // A pronoun picks up the hero and nobody else.
+  expect threads.filter(thread => thread.pronoun is not none)
+    == threads.filter(thread => thread.kind == :person).first_items(1)
+}
