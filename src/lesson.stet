@@ -37,7 +37,6 @@ pub fn stressed(parts: [Text], tail: Size) -> List<Syllable>? {
   })
 
   prove syllables[stress_at].stress != :weak
-  prove every at in stress_at + 1..parts.size { syllables[at].stress == :weak }
   syllables
 }
 

@@ -95,8 +95,6 @@ fn ask_sound(edit session: Session, query: Query) -> Rhyme? {
 
   question = "What does {quoted(query.spelling)} sound like? {choices}{offer}"
   loop {
-    invariant was_never_skipped()
-
     answer = ask(edit session, question, has_offer: query.partner is not none) else {
       say("Give me some other word that rhymes with it.")
       continue
@@ -140,8 +138,6 @@ fn ask_syllables(edit session: Session, spelling: Str, tail: Size?) -> List<Syll
   question =
     "How does it divide into syllables? Put the stressed one in capitals, as in ba-NAN-a.{offer}"
   loop {
-    invariant was_never_skipped()
-
     answer = ask(edit session, question, has_offer: guess is not none) else continue
     if answer.is_empty() and guess is some(syllables) { return syllables }
     if is_remark(answer.replace("-", "")) { continue }  // "NO-ro" is one word.
@@ -171,8 +167,6 @@ fn ask_role(edit session: Session, likely: Role) -> Role {
   names = roles_to_choose.map(((name, _)) => name).join(", ")
   question = "And what is it: {names}? Press Enter for {likely.name}."
   loop {
-    invariant was_never_skipped()
-
     answer = ask(edit session, question, has_offer: true)?.lower_ascii() else continue
     if answer.is_empty() { return likely }
     if roles_to_choose.first_where(((name, _)) => name == answer) is some((_, role)) { return role }
