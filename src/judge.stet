@@ -2,7 +2,7 @@
 // player's come here alike, as plain text, so nothing depends on how a line was written.
 import ./beat { fits_fifth_line, has_three_beats }
 import ./dictionary { Dictionary }
-import ./line { Line, is_reading_of, readings }
+import ./line { Line, is_reading_of, readings, tokenize }
 import ./poem { Poem }
 import ./threads { Thread, is_meant_by, is_named_by, is_remedied_by }
 
@@ -51,6 +51,7 @@ pub spec fn may_be_offered(ending: Ending, poem: Poem, dictionary: Dictionary) -
 
 // Returns none if the text has no words.
 pub fn Ending.read(text: Str, poem: Poem, dictionary: Dictionary) -> Ending? {
+  claim (result is none) == tokenize(text).is_empty()
   claim if result is some(ending) {
     ending.text == text and is_reading_of(ending.line, text, dictionary)
   }

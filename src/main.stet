@@ -6,11 +6,15 @@ import ./opening { Deck }
 import ./partner
 import ./reversed
 import ./session { Interruption, Session, say }
+import ./speech
 import ./teaching
 
 // No file is written, except to keep a change in the notebook.
 claim never uses files except [files.read, Shelf.save]
 claim never uses Shelf.save except [Session.keep]
+
+// There's no way to present an ending but the one that has the claims.
+claim never uses speech.present except [partner.hold_audition]
 
 // A lesson is kept only as the player's answers gave it.
 claim before Session.keep(_, change) {
