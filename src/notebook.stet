@@ -101,5 +101,14 @@ pub fn Shelf.save(self, change: Change) {
   claim never uses files except [io.make_private_folders, io.update]
 
   if @folder is some(folder) { io.make_private_folders(folder) }
-  io.update(@file, saved => concat([json.encode(with_change(saved, change)), "\n"]))
+  io.update(@file, saved => {
+    claim before json.encode<Notebook>(notebook) {
+      last with_change(from, made) returned changed
+        and from == saved
+        and made == change
+        and notebook == changed
+    }
+
+    concat([json.encode(with_change(saved, change)), "\n"])
+  })
 }

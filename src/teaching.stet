@@ -196,6 +196,8 @@ fn ask_lesson(edit session: Session, query: Query) -> Lesson {
 }
 
 pub fn teach(edit session: Session, query: Query) {
+  claim before ask_lesson(_, asked) { asked == query }
+
   lesson = ask_lesson(edit session, query) catch Skipped(_) { return }
   session.keep(:taught(lesson))
   say("Noted: {marked(lesson.syllables)}.")
