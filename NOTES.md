@@ -4,8 +4,10 @@
 - **May "route" or "legged" teach a sound?** Each is one word that's said in two ways, but the ticket's
   list of those has neither, and the two ways are far apart. We refuse them, as we do "read".
 - **Should "yes please" count as a yes?** "Yes but shorter" wouldn't be one, so we ask again.
-- **Are "okay", "sure" and "nope" replies, or rhyming words?** Each could be meant either way. We take
-  them as rhyming words, so "okay" teaches the sound of "day".
+- **Are "okay", "sure" and "nope" replies, or rhyming words?** Each could be meant either way. We
+  take them as rhyming words, so "okay" teaches the sound of "day".
+- **May an ending pick something up by a pun on its rhyme word,** as "comes of fishing" does a fish?
+  We allow it.
 
 ## Rules that must always hold
 1. Every ending that I'm offered rhymes with my first line when it's said as it's meant.
@@ -46,9 +48,9 @@
 - At a question about a word, `yes`, `y`, `no`, `n` and `skip` count in any capitals and with any
   punctuation, but only as the whole answer. So does `nothing`, at the question about the sound. A
   `yes` where there's no offer is taken as a `no`. Skipping leaves any earlier lesson on the word.
-- A longer answer that has a yes, a no, a skip, "nothing", "not", "don't" or "doesn't" in it, such as
-  "yes please", gives no sound or syllables and agrees to nothing. The question comes again, as it does
-  after an answer that's only punctuation. Any other phrase gives the sound that it ends on.
+- A longer answer that has a yes, a no, a skip, "nothing", "not", "don't" or "doesn't" in it, such
+  as "yes please", gives no sound or syllables and agrees to nothing. The question comes again, as
+  it does after an answer that's only punctuation. Any other phrase gives the sound that it ends on.
 - A word with two sounds is refused as the rhyming word in a lesson, with or without a pronoun after
   it, and isn't offered for Enter. But line 1's is offered for the player's own ending if line 2
   rhymes with just one of its sounds, as "cow" does with "bow" and "row" doesn't.

@@ -16,20 +16,20 @@ With `tmp/main --seed 2` and no winners yet, these four lines
 
 get a reading, and then these:
 
-    1. But the rain had been planned by a crane.
-         The Turncoat: Nothing is as it seems. I tie up the rain, and I answer
-         "train" with "crane". No. 2 never mentions the rain. No. 3 has to mumble
-         "run" to keep time.
+    1. Her old hat had just gone to Ukraine.
+         The Surrealist: Stay with me. I tie up the lady (with "her") and her hat,
+         and I answer "train" with "Ukraine". No. 2 has not a word for the lady.
+         No. 3 has never known suffering.
 
-    2. Now the train and her hat live in Maine.
-         The Matchmaker: Love finds a way. I tie up the lady (with "her"), the
-         train and her hat, and I answer "train" with "Maine". No. 1 forgets all
-         about the lady. No. 3 forgets all about the train.
+    2. But the rain was all planned by a crane.
+         The Turncoat: Look again. I tie up the rain, and I answer "train" with
+         "crane". No. 1 forgets all about the rain. No. 3 stuffs in "old" to fill
+         out the beat.
 
-    3. And her hat had run off to Ukraine.
-         The Surrealist: I came in through the teapot. I tie up the lady (with
-         "her") and her hat, and I answer "train" with "Ukraine". No. 1 never
-         mentions her hat. No. 2 has confetti for brains.
+    3. Her old hat was soon found out in Spain.
+         The Optimist: It all works out. I tie up the lady (with "her"), the loss
+         (with "found") and her hat, and I answer "train" with "Spain". No. 1 has
+         not a word for the loss. No. 2 walks straight past her hat.
 
 Answer with a number, `more`, `none` or an ending of your own. An ending is happy, grim, absurd,
 moral, a twist or romantic, and the sort that has been winning goes first next time. If a rhyme word
@@ -38,7 +38,8 @@ isn't among the 5,800 or so that the program knows, it asks what the word sounds
 At each question about a word, `yes` or `y` takes what's offered for Enter, `no` or `n` brings the
 question again, and `skip` drops the lesson. So these answers can't be given as the rhyming word or
 as the syllables, and nor can `nothing` be the rhyming word. For a word that rhymes with "no", type
-another, such as "go".
+another, such as "go". A longer reply, such as `yes please` or `I don't know`, teaches nothing, and
+brings the question again.
 
 Spelling can't settle every sound. An unlisted word that looks like a known one with a regular ending
 is taken to sound that way, with no question. If that's wrong, `/teach` puts it right.
@@ -59,26 +60,59 @@ Winners and taught words are kept in fifth-line/notebook.json, under `$XDG_STATE
 ~/.local/state. `--notebook FILE` names another file. NOTES.md has the finer rules.
 
 ## What's proved, and what isn't
-Every ending is checked before it's offered, and it's **proved** that one can't reach the audition
-unless, by the dictionary:
-- one way to say it ends on the first line's rhyme, in a different word, so nothing is offered on an
-  unknown rhyme;
-- all of its words are known, and their stresses fit three beats;
-- it has a word that picks up a hanging thread, and every thread starts from a word of the poem.
+The proofs begin once text has been split into words, and take the dictionary as they find it. They
+say what can't happen, so it's only tested that there are endings to offer, and that a good answer
+makes a lesson.
 
-It's also proved that:
-- the list of what an ending ties up has all of the threads that it picks up, and no others;
-- a rival that's found to drop a thread, borrow line 2's rhyme word, or add a word that the poem
-  doesn't have, really does;
-- the favorite sort has at least as many recent wins as any other and is called first, and the sort
-  that's called first gets the first seat if it has a new ending;
-- a change to the notebook loses no winner, and no lesson about another word.
+**Endings.** Every ending is checked before it's offered, and again before it wins. It's **proved**,
+in either role, that the text that's shown has passed that check against the poem's four lines, by
+the dictionary as it is after any lessons. So:
+- one way to say it ends on the first line's rhyme, in a different word, and nothing is offered or
+  wins on an unknown rhyme;
+- its stresses fit three beats, and all of its words are known unless you wrote it;
+- it picks up a hanging thread by name, by the hero's pronoun or by a remedy, and every thread
+  starts from a word of the poem.
 
-These are **only tested**: splitting text into words and looking them up, deciding which words are
-threads and which pick one up, that there are endings to offer, that an ending rhymes in the sound
-that it means and keeps its helping verbs, the beat that's shown, the questions about unknown words
-and the sound that a lesson saves, the wording of all that's printed, the judging of your own
-endings, and that the saved notebook survives a crash or a second session.
+It's also proved that your poem is finished only by the ending that was last shown with the number
+that you typed, or by one of your own.
+
+Only tested: which words are threads, what they're called and which words are remedies; the layout
+of the finished poem; that an ending rhymes in the sound that it means; and that it's a sentence.
+The tests list every word that a pattern can leave out, and try every wording for its first verb,
+but they don't parse English.
+
+**What the endings say.** It's **proved** that the list of what an ending ties up has all of the
+threads that it picks up and no others, and that a rival that's said to drop a thread, borrow line
+2's rhyme word, or add a word that the poem doesn't have, really does. A word counts by its
+spelling.
+
+Only tested: putting all that into words, with the right rival's number; leaving out puns such as
+"can speak" for a tin can; and the beat that's shown, with any word that's said to be mumbled.
+
+**Lessons.** It's **proved** that:
+- a word's sound is listed, taught, or worked out from such a word and a regular ending;
+- a lesson saves the sound that was offered only after Enter or a plain yes, and a sound of its own
+  only after `nothing`;
+- any other sound comes from the known word that your answer ends on, in an answer with no yes, no
+  or skip in it, and that word has one sound as you typed it, or is one such as "fire";
+- a word with two sounds isn't offered for Enter in a poem, unless it's one such as "fire" or line 2
+  was found to have settled it;
+- a skip at any question leaves no lesson, and no lesson is kept that the questions didn't give.
+
+Only tested: the sounds of the regular endings and of a leaning pronoun, the list of words such as
+"fire", finding that line 2 has settled a sound, that a question names the word that it offers, when
+a question is asked, a lesson's syllables and role, and that a taught word is then used.
+
+**Winners.** It's **proved** that a crowning adds its sort to the winners, that a run starts from
+the winners in the notebook, and that the sort that won most of the last eight rounds is shown
+first, if the program has written a new ending of that sort. A tie goes to the later winner, so four
+wins running always make a favorite. Judging the sort of your own ending, and which of yours is
+best, is only tested.
+
+**The notebook.** It's **proved** that a save works from all of the winners that the file holds, and
+all of its lessons about other words, and that nothing else writes a file. It's only tested that
+they're written as JSON and read back, and that they survive a crash, a second session or a file
+that's damaged meanwhile. That each lesson has syllables and a sound is checked at run time.
 
 The pronunciations in src/words/ were written by hand. Tests check each word's stress marks against
 its rhyme, but nothing checks either against real speech, or that an ending makes sense. A word
