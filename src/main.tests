@@ -357,6 +357,19 @@ test "a remark isn't taken for the rhyming word, and punctuation isn't taken for
   })
 }
 
+test "none, okay and a sentence aren't taken for the rhyming word" with scenarios {
+  with_tool(() => {
+    answer = each("none", "Okay!", "sure", "nope", "that's right", "I can't think of one", "do it")
+    expect saved_sound("/!teach zorpalorpa/{answer}") is none
+  })
+}
+
+test "both words of an answer such as show me give its sound" with scenarios {
+  with_tool(() => {
+    expect saved_sound("/!teach zorpalorpa/show me") == "ow m iy"
+  })
+}
+
 test "a remark isn't taken for the syllables" with scenarios {
   with_tool(() => {
     answer = each("yes please", "no THANKS", "skip it", "I don't know", "???")
