@@ -28,7 +28,14 @@ spec fn has_plain_reply(answer: Str) -> Bool {
     or any token in tokenize(answer) { token.spelling is "yes" | "y" | "no" | "n" | "skip" }
 }
 
-// The only ways for an answer to give a sound: by agreeing to the offer, or by ending on a known
+// Whether the line is put forward as an example of a sound, and doesn't merely end on one.
+spec fn presents_its_rhyme(line: Line) -> Bool {
+  line.words[line.rhyme_at].spelling is not ("none" | "okay" | "sure" | "nope")
+    and (line.rhyme_at == 0
+      or (line.rhyme_at <= 2 and line.tokens[line.rhyme_at - 1].spelling is "like" | "with" | "to"))
+}
+
+// The only ways for an answer to give a sound: by agreeing to the offer, or by presenting a known
 // word that needs no guess. There's no rhyme only if the player said that nothing rhymes.
 spec fn gives_sound(answer: Str, offer: Line?, dictionary: Dictionary, rhyme: Rhyme?) -> Bool {
   if rhyme is none {
@@ -38,6 +45,7 @@ spec fn gives_sound(answer: Str, offer: Line?, dictionary: Dictionary, rhyme: Rh
   } else {
     not has_plain_reply(answer) and any line in readings(answer, dictionary) {
       line.rhyme == rhyme
+        and presents_its_rhyme(line)
         and line.may_mean(line.words[line.rhyme_at], dictionary)
         and line.needs_no_guess(dictionary)
     }
