@@ -4,8 +4,8 @@
 - **May "route" or "legged" teach a sound?** Each is one word that's said in two ways, but the ticket's
   list of those has neither, and the two ways are far apart. We refuse them, as we do "read".
 - **Should "yes please" count as a yes?** "Yes but shorter" wouldn't be one, so we ask again.
-- **Are "okay", "sure" and "nope" replies, or rhyming words?** Each could be meant either way. We
-  take them as rhyming words, so "okay" teaches the sound of "day".
+- **Are "right", "fine" and "wrong" replies, or rhyming words?** Each could be meant either way. We
+  take them as rhyming words, so "right" teaches the sound of "night". We refuse "okay" and "sure".
 - **May an ending pick something up by a pun on its rhyme word,** as "comes of fishing" does a fish?
   We allow it.
 
@@ -50,7 +50,10 @@
   `yes` where there's no offer is taken as a `no`. Skipping leaves any earlier lesson on the word.
 - A longer answer that has a yes, a no, a skip, "nothing", "not", "don't" or "doesn't" in it, such
   as "yes please", gives no sound or syllables and agrees to nothing. The question comes again, as
-  it does after an answer that's only punctuation. Any other phrase gives the sound that it ends on.
+  it does after an answer that's only punctuation.
+- The rhyming word is one word, perhaps with a pronoun leaning on it, and perhaps after "like", "to",
+  "rhymes with" or "sounds like". Any other phrase brings the question again, and so do "none", "ok",
+  "okay", "sure", "yeah", "yep", "nope", "thanks", "help" and "quit".
 - A word with two sounds is refused as the rhyming word in a lesson, with or without a pronoun after
   it, and isn't offered for Enter. But line 1's is offered for the player's own ending if line 2
   rhymes with just one of its sounds, as "cow" does with "bow" and "row" doesn't.

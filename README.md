@@ -38,8 +38,8 @@ isn't among the 5,800 or so that the program knows, it asks what the word sounds
 At each question about a word, `yes` or `y` takes what's offered for Enter, `no` or `n` brings the
 question again, and `skip` drops the lesson. So these answers can't be given as the rhyming word or
 as the syllables, and nor can `nothing` be the rhyming word. For a word that rhymes with "no", type
-another, such as "go". A longer reply, such as `yes please` or `I don't know`, teaches nothing, and
-brings the question again.
+another, such as "go". A reply such as `okay`, `none`, `yes please` or `I don't know` teaches
+nothing, and brings the question again.
 
 Spelling can't settle every sound. An unlisted word that looks like a known one with a regular ending
 is taken to sound that way, with no question. If that's wrong, `/teach` puts it right.
@@ -93,8 +93,9 @@ Only tested: putting all that into words, with the right rival's number; leaving
 - a word's sound is listed, taught, or worked out from such a word and a regular ending;
 - a lesson saves the sound that was offered only after Enter or a plain yes, and a sound of its own
   only after `nothing`;
-- any other sound comes from the known word that your answer ends on, in an answer with no yes, no
-  or skip in it, and that word has one sound as you typed it, or is one such as "fire";
+- any other sound comes from a known word that begins your answer, or follows an opening "like",
+  "with" or "to". The answer has no yes, no or skip in it, and the word isn't "none", "okay", "sure"
+  or "nope". It has one sound as you typed it, or is one such as "fire";
 - a word with two sounds isn't offered for Enter in a poem, unless it's one such as "fire" or line 2
   was found to have settled it;
 - a skip at any question leaves no lesson, and no lesson is kept that the questions didn't give.

@@ -378,9 +378,15 @@ test "a remark isn't taken for the syllables" with scenarios {
   })
 }
 
-test "a phrase that isn't a remark gives the sound that it ends on" with scenarios {
+test "an example may be introduced, and may have a pronoun after it" with scenarios {
   with_tool(() => {
-    (answer, sound) = each(("like bone", "ow n"), ("not", "aa t"), ("duck it", "ah k ax t"))
+    (answer, sound) = each(
+      ("like bone", "ow n"),
+      ("Rhymes with bone.", "ow n"),
+      ("sounds like duck it", "ah k ax t"),
+      ("not", "aa t"),
+      ("duck it", "ah k ax t"),
+    )
     expect saved_sound("/!teach zorpalorpa/{answer}") == sound
   })
 }
@@ -708,9 +714,9 @@ test "a word with two sounds teaches one only if it's the same word in both" wit
   (pronoun, pronoun_sound) = each(("", ""), (" it", " ax t"))
   with_tool(() => {
     wrong = two_sounded().filter(spelling => {
-      // No pronoun leans on a small word, so "poor it" rhymes on "it".
-      usual = if is_small(spelling) and pronoun != "" {
-        "ih t"
+      // A line that ends in "poor it" rhymes on "it", and as an answer that's no example.
+      usual: Text? = if is_small(spelling) and pronoun != "" {
+        if meeting == :as_answer { none } else { "ih t" }
       } else {
         "{rhymes_of(spelling)[0].sound}{pronoun_sound}"
       }

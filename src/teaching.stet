@@ -86,6 +86,22 @@ fn is_remark(answer: Str) -> Bool {
       and tokens.any(token => token.spelling is "nothing" | "not" | "don't" | "doesn't"))
 }
 
+// Any of these could be a rhyming word, but it's likelier to be a reply to the question.
+fn is_likely_reply(spelling: Str) -> Bool {
+  spelling is "none" | "ok" | "okay" | "sure" | "yeah" | "yep" | "nope" | "thank" | "thanks"
+    | "help" | "quit"
+}
+
+// As "bone", "duck it" and "rhymes with bone" are. "That's right" isn't an example of any sound.
+fn is_example(line: Line) -> Bool {
+  match line.tokens[..line.rhyme_at] {
+    [] => true
+    [only] => only.spelling is "like" | "to"
+    [first, second] => (first.spelling, second.spelling) is ("rhymes", "with") | ("sounds", "like")
+    else => false
+  }
+}
+
 // Returns none if nothing rhymes with the word.
 fn ask_sound(edit session: Session, query: Query) -> Rhyme? {
   claim if succeeds { was_never_skipped() }
@@ -114,18 +130,25 @@ fn ask_sound(edit session: Session, query: Query) -> Rhyme? {
     }
 
     if without_punctuation(answer) == "nothing" { return none }
-    if is_remark(answer) {
+    if without_punctuation(answer).is_empty() { continue }
+
+    lines = readings(answer, session.dictionary).filter(is_example)
+    if is_remark(answer) or lines.is_empty() {
       say("Please answer with one word.")
       continue
     }
 
-    lines = readings(answer, session.dictionary)
     if lines.first_where(line => line.is_ambiguous(session.dictionary)) is some(ambiguous) {
       say("{quoted(ambiguous.rhyme_word())} can be said in two ways. Try another word.")
       continue
     }
 
     model = likeliest(lines, session.dictionary) else continue
+    if is_likely_reply(model.rhyme_word()) {
+      say("Give me some other word that rhymes with it.")
+      continue
+    }
+
     if model.rhyme is some(rhyme) { return rhyme }
     say("I don't know {quoted(model.rhyme_word())} either. Try a commoner word.")
   }
