@@ -378,6 +378,14 @@ test "a remark isn't taken for the syllables" with scenarios {
   })
 }
 
+test "ok, a count and a word that isn't divided aren't taken for the syllables" with scenarios {
+  with_tool(() => {
+    answer = each("ok", "OK", "Yeah", "2", "looks good", "tyRONE")
+    output = play("{tyrone}/yes/{answer}//")
+    expect output.count("into syllables?") == 2 and output.contains("Noted: ty-RONE.")
+  })
+}
+
 test "an example may be introduced, and may have a pronoun after it" with scenarios {
   with_tool(() => {
     (answer, sound) = each(
