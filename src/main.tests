@@ -386,6 +386,30 @@ test "ok, a count and a word that isn't divided aren't taken for the syllables" 
   })
 }
 
+table Chat | text: Str {
+  fine     | "fine"
+  thats    | "that's"
+  good     | "good"
+  two      | "two"
+  digit    | "3"
+  think    | "I think"
+  the_word | "tyrone"
+  as_beat  | "tyRONE"
+}
+
+test "talk at the question about syllables never changes how many a word has" (
+  first: Chat,
+  rest: List<Chat>,
+  is_sentence: Bool,
+) with scenarios {
+  talk = (List.filled(1, first) + rest.first_items(3)).map(chat => "{chat.text}").join(" ")
+  if talk == "tyrone" { return }  // That's an answer, which says that it has one syllable.
+  with_tool(() => {
+    answer = if is_sentence { dressed(talk, :sentence) } else { talk }
+    expect play("/!teach tyrone/bone/{answer}//").contains("Noted: ty-RONE.")
+  })
+}
+
 test "an example may be introduced, and may have a pronoun after it" with scenarios {
   with_tool(() => {
     (answer, sound) = each(
