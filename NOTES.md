@@ -54,6 +54,8 @@
 - The rhyming word is one word, perhaps with a pronoun leaning on it, and perhaps after "like", "to",
   "rhymes with" or "sounds like". Any other phrase brings the question again, and so do "none", "ok",
   "okay", "sure", "yeah", "yep", "nope", "thanks", "help" and "quit".
+- A word's syllables are its own letters, or a spelling by sound that has hyphens or is in capitals,
+  and has no spaces: "LES-ter" or "TEMZ". "2", "OK", "looks good" and "tyRONE" bring the question again.
 - A word with two sounds is refused as the rhyming word in a lesson, with or without a pronoun after
   it, and isn't offered for Enter. But line 1's is offered for the player's own ending if line 2
   rhymes with just one of its sounds, as "cow" does with "bow" and "row" doesn't.

@@ -154,6 +154,28 @@ fn ask_sound(edit session: Session, query: Query) -> Rhyme? {
   }
 }
 
+// As in "tyRONE" and "TYrone", where a hyphen has been left out.
+fn changes_case_midway(answer: Str) -> Bool {
+  var rest = answer.bytes[..]
+  while not rest.is_empty() {
+    if rest is ['a'..='z', 'A'..='Z', ..] | ['A'..='Z', 'A'..='Z', 'a'..='z', ..] { return true }
+    rest = rest[1..]
+  }
+
+  false
+}
+
+// The answer has the word's own letters, or is plainly a spelling by sound, as "LES-ter" and "TEMZ"
+// are. "Ok", "2" and "looks good" are neither.
+fn gives_syllables(answer: Str, spelling: Str) -> Bool {
+  if changes_case_midway(answer) { return false }
+  letters = without_punctuation(answer)
+  if letters == without_punctuation(spelling) { return true }
+
+  is_in_capitals = answer == answer.upper_ascii() and answer != answer.lower_ascii()
+  (answer.has('-') or is_in_capitals) and not answer.has(' ') and not is_likely_reply(letters)
+}
+
 fn ask_syllables(edit session: Session, spelling: Str, tail: Size?) -> List<Syllable> {
   claim if succeeds { was_never_skipped() }
   claim if succeeds and tail is some(count) { tail_of(result) == count }
@@ -171,7 +193,11 @@ fn ask_syllables(edit session: Session, spelling: Str, tail: Size?) -> List<Syll
   loop {
     answer = ask(edit session, question, has_offer: guess is not none) else continue
     if answer.is_empty() and guess is some(syllables) { return syllables }
-    if is_remark(answer.replace("-", "")) { continue }  // "NO-ro" is one word.
+    if not gives_syllables(answer, spelling) {
+      say("Please type just the word, with a hyphen after each syllable but the last.")
+      continue
+    }
+
     if read_syllables(answer, tail) is some(syllables) { return syllables }
 
     if tail is some(count) {
