@@ -710,6 +710,21 @@ test "a word with two sounds is named alone and in small letters" with scenarios
   })
 }
 
+test "bass rhymes with face, and neither it nor refuse can teach a sound" with scenarios {
+  with_tool(() => {
+    expect play("A man who played bass/Had a look on his face/a/a")
+      .contains(`"bass" rhymes with "face"`)
+    spelling = each("bass", "refuse")
+    expect play("/!teach zorp/{spelling}").contains(refusal(spelling))
+  })
+}
+
+test "an object is stressed as a noun" with scenarios {
+  with_tool(() => {
+    expect play("A man with an object in Spain/a/a/a").contains("a MAN with an OBject in SPAIN\n")
+  })
+}
+
 test "fire and poor can teach a sound" with scenarios {
   with_tool(() => {
     expect play("/!teach smire/fire///!teach bloor/poor//") == """
