@@ -107,6 +107,20 @@ test "the nouns keep their own sound, and the pig's comes first" {
   expect sounds("house") == ["aw s"] and sounds("excuse") == ["uw s"] and sounds("sow")[0] == "aw"
 }
 
+// Everyday spellings that are two words, with two rhymes. This list doesn't come from words/, and
+// some of these aren't there. "Excuse" and "house" are left out, as NOTES.md gives them one sound.
+const heteronyms = word_set("""
+  abuse ally attribute bass bow buffet close combine compound conduct conflict console content
+  contest contract converse convert convict defect desert digest dove entrance export extract import
+  incense increase insult invalid lead live minute object perfect permit polish present produce
+  progress project protest read reading rebel record refuse reject row sewer sow subject suspect
+  tear torment use wind wound
+  """)
+
+test "a spelling that's two words has both of their sounds, or is unknown" {
+  expect heteronyms.keys().filter(spelling => sounds(spelling).size == 1) == []
+}
+
 const said_in_two_ways = word_set("""
   bows rows sows tears winds leads uses routes routed routing poorer poorly fires desires desired
   desiring retires retired retiring expires expired expiring flowers towers showers powers
