@@ -42,7 +42,8 @@
 - A noun that an ending takes from the poem keeps the noun's sound. If lines 3 and 4 rhyme it in the
   other, as "a bow" with "cow", no ending ends on it.
 - "Aged", "learned", "blessed" and "moped" have two syllables just after "a", "the" or a word such
-  as "his". Elsewhere they have one, unless a rhyme needs two.
+  as "his". Elsewhere they have one, unless a rhyme needs two. In the same way, "object" and its like
+  have the noun's stress just after such a word.
 - The rhyme word of each of the four lines is asked about, as is that of the player's own ending. Any
   may be skipped, but there are no endings until the first line's is known.
 - At a question about a word, `yes`, `y`, `no`, `n` and `skip` count in any capitals and with any

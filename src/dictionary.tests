@@ -124,11 +124,13 @@ test "a spelling that's two words has both of their sounds, or is unknown" {
 const said_in_two_ways = word_set("""
   bows rows sows tears winds leads uses routes routed routing poorer poorly fires desires desired
   desiring retires retired retiring expires expired expiring flowers towers showers powers
+  consoles converts digests exports extracts increases insults objects permits presents protests
+  rebels rejects suspects torments
   """)
 
 const nobody_says = word_set("""
   halled halling aled aling humaned humaning livessed livessing maries maried marying nices niced
-  nicing
+  nicing minuted minuting bassing
   """)
 
 // Two stems, or two sounds of one, can give the same spelling, and most such words have only one of

@@ -104,7 +104,12 @@ pub spec fn is_reading_of(line: Line, text: Str, dictionary: Dictionary) -> Bool
   }
 }
 
-// The likeliest comes first. In "an aged man" or "a moped", that isn't the verb's past.
+// "An aged man" and "a moped" don't have the verb's past, and "an object" doesn't have its stress.
+fn is_unlikely_after_article(word: Word) -> Bool {
+  word.role is :did | :done or (word.role is :act | :handle and word.syllables.size > 1)
+}
+
+// The likeliest comes first.
 fn senses(tokens: [Token], at: Size, dictionary: Dictionary) -> List<Word> {
   claim every word in result { is_sense_of(word, tokens[at].spelling, dictionary) }
 
@@ -112,7 +117,7 @@ fn senses(tokens: [Token], at: Size, dictionary: Dictionary) -> List<Word> {
   var found = dictionary.look_up(token.spelling)
   if found.is_empty() { return [guess.unknown_word(token.spelling)] }
   if at > 0 and not token.follows_pause and before_nouns.has(tokens[at - 1].spelling) {
-    found.sort_by(word => word.role is :did | :done)
+    found.sort_by(is_unlikely_after_article)
   }
 
   found

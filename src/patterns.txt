@@ -137,7 +137,7 @@ happy: (And|But|) {trouble} (all|) (blew over by noon|just melted away|came righ
 happy: (And|But|) {trouble} (all|) [was|were] (gone in a day|gone in a week|cured by a kiss|cured by some tea|all for the best|fixed with some glue|fixed with some string|over by ten|gone in a flash|fixed by a nap|gone by the spring)
 
 grim: (And|So|) {any} [was|were] (then|) (not heard of again|not seen anymore|discovered quite dead|cut neatly in two|swept off by the tide|washed out to the sea|served up in a pie|served up on a plate|reduced to a stain|run down by a bus|run down by a train|ground up into dust|blown clean to the moon|put under the ground|dropped into a well|consumed by the night|fed into a fan|dragged off to a jail|nailed up in a box|squashed perfectly flat|boiled down into glue|laid out in the hall|laid gently to rest|chopped up for a meal|sent down with the ship)
-grim: (And|So|) {who} (then|soon|) (expired on the spot|dropped dead on the floor|expired with a groan|burst into a flame|went out like a light|went down like a stone|fell under a truck|dropped dead in the street|succumbed to despair|expired in the dark|went mad in the end|got eaten alive|died sadly in debt|ran right out of breath|fell into the lake|went up, all in smoke|sank down out of sight|fell ill and then died)
+grim: (And|So|) {who} (then|soon|) (expired on the spot|dropped dead on the floor|expired with a groan|burst into a flame|went out like a light|went down like a stone|fell under a truck|dropped dead in the street|succumbed to despair|expired in the dark|went mad in the end|got eaten alive|died sadly in debt|ran right out of breath|fell into the lake|went up, all in smoke|sank down out of sight|fell ill and then died|dropped dead in a minute=ih n ax t)
 grim: (And|So) that was the end of {any}
 grim: (And|) {trouble} (just|) (got steadily worse|grew worse by the day|grew worse by the year|came back in the night|left nothing but bones|came back for the rest|got into the will)
 grim: (And|So) they buried {any} (at sea|out at sea|in the yard|in the park|by night|in the rain|in a ditch|in a sack|in the sand|down a hole|on the hill|in a tin|with no fuss|upside down|out of sight|in June|in the snow|alive)
