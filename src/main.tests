@@ -199,6 +199,23 @@ test "every line's rhyme word is asked about, once" with scenarios {
   })
 }
 
+test "dissect is asked about when a line rhymes on dissect you" with scenarios {
+  with_tool(() => {
+    output =
+      play("A doctor who came to inspect you/Would take out a knife and dissect you/a/a/effect//")
+    expect output.contains(`"inspect you" rhymes with "dissect you"`)
+  })
+}
+
+test "do it rhymes with knew it, and on it with bonnet" with scenarios {
+  with_tool(() => {
+    output = unwrapped(
+      play("A man who just hated to do it/Was done with before he quite knew it/A bonnet/Sat on it")
+    )
+    expect output.contains(`"do it" rhymes with "knew it", and "bonnet" rhymes with "on it".`)
+  })
+}
+
 test "two words that rhyme only with each other are enough for an ending" with scenarios {
   with_tool(() => {
     output = play("A man who once lived in Glorvix/Was fond of a very old norvix/a/a/nothing//////")
