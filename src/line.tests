@@ -1,3 +1,5 @@
+import ./vocabulary { built_in }
+
 fn spellings(text: Str) -> List<Text> { tokenize(text).map(token => token.spelling) }
 
 fn can_rhyme(first: Str, second: Str) -> Bool {
@@ -20,6 +22,17 @@ test "a token knows its capital and the pause before it" {
 test "a pronoun can lean on the word before it" {
   expect can_rhyme("in a bucket", "to duck it") and can_rhyme("my dinner", "to win her")
   expect can_rhyme("she married me", "by the sea") and not can_rhyme("in a bucket", "on it")
+}
+
+test "a pronoun can lean on any word, however short" {
+  pronoun = each("it", "him", "them", "her", "us", "me", "you")
+  expect built_in.keys().filter(
+    spelling => not readings("{spelling} {pronoun}", Dictionary()).any(line => line.rhyme_at == 0)
+  ) == []
+}
+
+test "me is the rhyme after an unknown word, if the other line rhymes with that" {
+  expect can_rhyme("to zorp me", "the sea") and can_rhyme("sat on it", "a bit")
 }
 
 test "a word with two sounds rhymes by either" {

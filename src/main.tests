@@ -216,6 +216,26 @@ test "do it rhymes with knew it, and on it with bonnet" with scenarios {
   })
 }
 
+test "an unknown word is asked about wherever a pronoun leans on it for a rhyme" with scenarios {
+  (pronoun, one_word) = each(
+    ("it", "bucket"),
+    ("him", "bottom"),
+    ("them", "bottom"),
+    ("'em", "bottom"),
+    ("her", "dinner"),
+    ("us", "Venice"),
+    ("me", "tummy"),
+    ("you", "nephew"),
+  )
+  partner = each("{one_word}", "kick {pronoun}", "zog {pronoun}")
+  lines = each("X/Y/a/a", "Y/X/a/a", "a/a/X/Y", "a/a/Y/X", "Y/zog P/a/a/skip/skip/a cat will X")
+  with_tool(() => {
+    output =
+      play(lines.replace("X", "zorp P").replace("Y", partner).replace("P", pronoun) + "/skip/skip")
+    expect output.contains(`What does "zorp" sound like?`)
+  })
+}
+
 test "two words that rhyme only with each other are enough for an ending" with scenarios {
   with_tool(() => {
     output = play("A man who once lived in Glorvix/Was fond of a very old norvix/a/a/nothing//////")
