@@ -32,7 +32,9 @@
 - A fifth line fits the beat if it has up to two syllables of lead-in, and then three beats with two
   syllables between them, the last on the rhyme. The stressed syllable of a longer word has to be on
   a beat. An unstressed one, or a word such as "the" or "his", can't be.
-- A pronoun can lean on the word before it, so "chuck it" rhymes with "bucket".
+- A pronoun can lean on the word before it, so "chuck it" rhymes with "bucket". "Me", "you" and a
+  pronoun after a short word, as in "on it", lean only where that makes a rhyme, or might once an
+  unknown word is taught. In a lesson, "do it" and "got it" can't be the rhyming word.
 - A regular ending (-s, -'s, -ed, -ing, and an adjective's -er and -ly) on a known word is known too.
   Everyday words that only look like that, such as "crooked" and "housed", are said as in speech.
   A short word such as "get" or "the" has only its real forms: "getting", but not "getted" or "thes".

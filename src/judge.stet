@@ -57,10 +57,10 @@ pub fn Ending.read(text: Str, poem: Poem, dictionary: Dictionary) -> Ending? {
   }
 
   lines = readings(text, dictionary)
-  Ending {
-    text,
-    line: try (lines.first_where(line => line.rhymes_with(poem.lines[0])) else lines.first()),
-  }
+  line = lines.first_where(line => line.rhymes_with(poem.lines[0]))
+    else lines.first_where(line => line.might_rhyme_with(poem.lines[0]))
+    else lines.first()
+  Ending { text, line: try line }
 }
 
 pub fn Ending.rhymes(self, poem: Poem) -> Bool { @line.rhymes_with(poem.lines[0]) }

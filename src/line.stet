@@ -133,10 +133,9 @@ pub fn readings(text: Str, dictionary: Dictionary) -> List<Line> {
   usual = List.filled_by(tokens.size, at => senses(tokens, at, dictionary)[0])
 
   var places: List<Size> = [tokens.size - 1]
-  if tokens is [.., before, _]
-      and leaning_sound(last.spelling) is not none
-      and not is_small(before.spelling) {
-    places.insert(if last.spelling is "me" | "you" { 1 } else { 0 }, tokens.size - 2)
+  if tokens is [.., before, _] and leaning_sound(last.spelling) is not none {
+    is_stressed = last.spelling is "me" | "you" or is_small(before.spelling)
+    places.insert(if is_stressed { 1 } else { 0 }, tokens.size - 2)
   }
 
   var lines = List<Line>()
@@ -204,6 +203,17 @@ pub fn likeliest(lines: [Line], dictionary: Dictionary) -> Line? {
 // Two lines rhyme if they end in the same known sound, but not in the same word.
 pub fn Line.rhymes_with(self, other: Line) -> Bool {
   @rhyme is not none and @rhyme == other.rhyme and @rhyme_word() != other.rhyme_word()
+}
+
+fn Line.leaning_pronoun(self) -> Str? { @tokens.get(@rhyme_at + 1)?.spelling }
+
+// Whether the lines might rhyme if the word that this one's pronoun leans on were known, as
+// "dissect you" might with "inspect you".
+pub fn Line.might_rhyme_with(self, other: Line) -> Bool {
+  if @rhyme is not none { return false }
+  pronoun = @leaning_pronoun() else return false
+  sound = leaning_sound(pronoun) else panic("only a pronoun leans")
+  other.leaning_pronoun() == pronoun or other.rhyme?.sound.ends_with(" {sound}") == true
 }
 
 pub fn Line.stresses(self) -> List<Stress> {

@@ -22,7 +22,8 @@ pub spec fn Poem.is_said_as_in(self, dictionary: Dictionary) -> Bool {
 
 data Couplet { first: Line, second: Line, is_rhyme_confirmed: Bool = false }
 
-// Where a word can be said in two ways, this takes the way that rhymes.
+// Where a word can be said in two ways, this takes the way that rhymes, or that might after a
+// lesson.
 fn read_couplet(first: Str, second: Str, dictionary: Dictionary) -> Couplet? {
   claim if result is some(couplet) {
     is_reading_of(couplet.first, first, dictionary)
@@ -38,6 +39,12 @@ fn read_couplet(first: Str, second: Str, dictionary: Dictionary) -> Couplet? {
     // "Bow" and "row" rhyme either way.
     is_rhyme_confirmed = answers.all(other => other.rhyme == one.rhyme)
     return Couplet { first: one, second: answer, is_rhyme_confirmed }
+  }
+
+  for one in firsts {
+    other = seconds.first_where(other => one.might_rhyme_with(other) or other.might_rhyme_with(one))
+      else continue
+    return Couplet { first: one, second: other }
   }
 
   Couplet { first: try likeliest(firsts, dictionary), second: try likeliest(seconds, dictionary) }

@@ -6,7 +6,7 @@ import ./lesson { Lesson, marked, own_sound, read_syllables, stressed }
 import ./line { Line, likeliest, readings, tokenize }
 import ./prose { quoted }
 import ./session { Session, say }
-import ./word { Rhyme, Role, Syllable, tail_of }
+import ./word { Rhyme, Role, Syllable, is_small, tail_of }
 
 // `partner` is a known word that the poem seems to rhyme this one with.
 pub data Query { spelling: Text, role: Role = :other, partner: Line? = none }
@@ -92,8 +92,9 @@ fn is_likely_reply(spelling: Str) -> Bool {
     | "help" | "quit"
 }
 
-// As "bone", "duck it" and "rhymes with bone" are. "That's right" isn't an example of any sound.
+// As "bone", "duck it" and "rhymes with bone" are. "That's right" and "got it" are only talk.
 fn is_example(line: Line) -> Bool {
+  if line.rhyme_at < line.words.size - 1 and is_small(line.rhyme_word()) { return false }
   match line.tokens[..line.rhyme_at] {
     [] => true
     [only] => only.spelling is "like" | "to"
