@@ -81,6 +81,19 @@ test "it says why it has no ending" with scenarios {
   })
 }
 
+test "meekly and tell me get endings when line 2 rhymes with them" with scenarios {
+  with_tool(() => {
+    (first, second) = each(("meekly", "weakly"), ("tell me", "sell me"))
+    expect offered(play("A man, {first}/A hat, {second}/a/a"), 1).size == 1
+  })
+}
+
+test "more gives the real reason once the rhyme has been forgotten" with scenarios {
+  with_tool(() => {
+    expect play("{zambrar}/car///!forget zambrar/more").contains("until I know what")
+  })
+}
+
 test "it can be left or restarted at any point" with scenarios {
   with_tool(() => {
     expect not play("one/two/!quit/{peru}").contains("The beat")
