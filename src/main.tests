@@ -94,6 +94,26 @@ test "more gives the real reason once the rhyme has been forgotten" with scenari
   })
 }
 
+test "it never says that nothing rhymes with a word that it can rhyme" with scenarios {
+  // There's a pair for each regular ending and each pronoun, with words of any role.
+  (first, other) = each(
+    ("meekly", "weakly"),
+    ("slimmer", "dimmer"),
+    ("bearded", "weirded"),
+    ("forgetting it", "getting it"),
+    ("Ross's", "boss's"),
+    ("tell me", "sell me"),
+    ("told you", "sold you"),
+    ("fetch us", "stretch us"),
+    ("tempt them", "attempt them"),
+  )
+  with_tool(() => {
+    output = play("A man, {first}/{other}/a/a") + play("A man, {first}/{first}/a/a")
+    expect unwrapped(output).contains("\"{first}\" rhymes with \"{other}\"")
+    expect not output.contains("Nothing in my dictionary")
+  })
+}
+
 test "it can be left or restarted at any point" with scenarios {
   with_tool(() => {
     expect not play("one/two/!quit/{peru}").contains("The beat")

@@ -143,6 +143,27 @@ test "there's an ending for every rhyme that two words share" {
   expect without_endings(rhyme_words()) == []
 }
 
+// Two ways to end a line on each rhyme that different words share, by the dictionary alone.
+fn rhyming_pairs() -> List<(Text, Text)> {
+  var ends = Map<Rhyme, Map<Text, Text>>()
+  for spelling in all_spellings() {
+    [rhyme] = rhymes_of(spelling) else continue
+    ends.get_or_insert(rhyme, Map())[Dictionary().look_up(spelling)[0].stem] = spelling
+  }
+
+  pairs = ends.values().filter(by_stem => by_stem.size > 1).map(by_stem => by_stem.values())
+  pairs.map(spellings => (spellings[0], spellings[1]))
+}
+
+test "a first line has a rhyme whenever the second rhymes with it" {
+  set_time_limit(120s)
+  pronoun = each("", " me")
+  expect rhyming_pairs().filter(((first, second)) => {
+    read = poem("A monkey, {first}{pronoun}/{second}{pronoun}/a/a")
+    read.lines[0].rhymes_with(read.lines[1]) and not has_rhymes(read, Dictionary())
+  }) == []
+}
+
 test "there's an ending for a noun of every shape" {
   var rng = random.new(1), shapes = Map<List<Stress>, Text>(), unanswered = List<Text>()
   for spelling, words in built_in {
