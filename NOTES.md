@@ -24,7 +24,8 @@
 ## Other rules
 - The dictionary's accent sounds every r, and keeps "cot" apart from "caught".
 - A word doesn't rhyme with itself, so an ending can't repeat the first line's last word. It may
-  borrow the second line's.
+  borrow the second line's. Some rhymes, such as "weakly" and "sell me", are used only if the second
+  line has them.
 - With the roles reversed, the program writes four lines, the player auditions endings, and the
   program picks the winner.
 - "Next time" is both the next poem and the next run, as the winners are saved.

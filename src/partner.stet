@@ -2,6 +2,7 @@
 import ./audition { is_unheard, line_up }
 import ./judge { Ending }
 import ./line { tokenize }
+import ./phrase { is_ever_rhymed }
 import ./poem { Poem }
 import ./prose { quoted }
 import ./reading
@@ -46,15 +47,19 @@ fn ask_about_rhymes(edit session: Session, texts: [Text]) {
 
 fn excuse(poem: Poem, session: Session, heard: [Draft]) -> Text {
   word = quoted(poem.lines[0].rhyme_words())
-  if not heard.is_empty() { return "Nobody else has turned up." }
   if poem.lines[0].rhyme is none {
     return "I can't offer an ending until I know what {word} sounds like. Try /teach {poem.lines[0].rhyme_word()}."
   }
 
   if not has_rhymes(poem, session.dictionary) {
-    return "Nothing in my dictionary rhymes with {word}. If you know a word that does, /teach it to me."
+    return if is_ever_rhymed(poem.lines[0], session.dictionary) {
+      "I can't think of a rhyme for {word} that I could use. If you know one, /teach it to me."
+    } else {
+      "Nothing in my dictionary rhymes with {word}. If you know a word that does, /teach it to me."
+    }
   }
 
+  if not heard.is_empty() { return "Nobody else has turned up." }
   "I can't find a person, an object or a trouble here that I can fit into a line. You could /teach me one of the poem's words."
 }
 

@@ -152,3 +152,25 @@ pub fn rhymers(rhyme: Rhyme, owner: Str?, dictionary: Dictionary) -> List<Rhymer
 
   found
 }
+
+// A line's own rhyme as something to quote, which the forms above may not give.
+pub fn quoted_rhyme(line: Line, dictionary: Dictionary) -> Rhymer? {
+  word = line.words[line.rhyme_at]
+  if sound_depends_on_sense(dictionary.look_up(word.spelling)) { return none }
+  phrase = try Phrase.of(line.rhyme_words(), dictionary, word)
+  Rhymer { role: :other, form: :bare, phrase, needs_context: false }
+}
+
+// Whether another word can rhyme with the line in any form at all, even one that no slot takes.
+pub fn is_ever_rhymed(line: Line, dictionary: Dictionary) -> Bool {
+  rhyme = line.rhyme else return false
+  others =
+    dictionary.words_that_begin(rhyme).filter(word => word.stem != line.words[line.rhyme_at].stem)
+  forms = others.flat_map(word => Suffix.all.filter_map(suffix => suffixes.inflect(word, suffix)))
+  (others + forms).filter_map(word => word.rhyme).any(own => {
+    own == rhyme
+      or ["it", "him", "her", "us", "me", "you"].any(
+        pronoun => leaning_rhyme(own, pronoun) == rhyme
+      )
+  })
+}

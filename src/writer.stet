@@ -6,7 +6,7 @@ import ./dictionary { Dictionary }
 import ./grammar { Sentence }
 import ./judge { Ending, may_be_offered }
 import ./pattern { Form, Part, Pattern, Wording, patterns }
-import ./phrase { Phrase, Rhymer, mentions, rhymers }
+import ./phrase { Phrase, Rhymer, mentions, quoted_rhyme, rhymers }
 import ./poem { Poem }
 import ./style { Style }
 import ./threads { Pronoun, Thread }
@@ -42,8 +42,16 @@ data Stock {
 fn rhymers_for(poem: Poem, hero: Pronoun?, dictionary: Dictionary) -> List<Rhymer> {
   first = poem.lines[0]
   rhyme = first.rhyme else return []
-  rhymers(rhyme, hero?.possessive, dictionary)
-    .filter(found => found.phrase.about != first.words[first.rhyme_at].stem)
+  var found = rhymers(rhyme, hero?.possessive, dictionary)
+
+  // Line 2's rhyme can be borrowed, even if the writer wouldn't have thought of it.
+  if poem.lines[1].rhymes_with(first)
+      and quoted_rhyme(poem.lines[1], dictionary) is some(borrowed)
+      and not found.any(known => known.phrase.about == borrowed.phrase.about) {
+    found.push(borrowed)
+  }
+
+  found.filter(rhymer => rhymer.phrase.about != first.words[first.rhyme_at].stem)
 }
 
 pub fn has_rhymes(poem: Poem, dictionary: Dictionary) -> Bool {
