@@ -23,6 +23,25 @@ test "a name belongs to the person before it" {
   expect threads[0].name?.spelling == "nan"
 }
 
+test "the hero isn't given somebody else's nose, or the foot of a bed" {
+  expect hanging("I once knew a man from Peru/Whose nose was blue")
+    == "the narrator, the man, the nose"
+  expect hanging("A lady lived with a cat/Whose tail was fat") == "the lady, the cat, the tail"
+  expect hanging("A nun sat at the foot of the bed") == "the nun, the foot, the bed"
+  expect hanging("A man from Peru/Whose nose was stung on the tip") == "the man, his nose, the pain"
+}
+
+fn names(poem: Str) -> List<Text> {
+  threads_of(poem).filter_map(thread => "{thread.said} {try thread.name?.spelling}")
+}
+
+test "a person isn't given the name of a town, a boat or another creature" {
+  expect hanging("A man from a town called Dundee") == "the man, the town"
+  expect names("A man from a town called Dundee") == []
+  expect names("A girl called May/Whose boat was called Rose") == ["girl may"]
+  expect names("A cat met a dog/And the cat was called Tom") == ["cat tom"]
+}
+
 test "a trouble hangs until it's put right" {
   expect hanging("A nun lost her hat") == "the nun, the loss, her hat"
   expect hanging("A nun lost her hat/And found it") == "the nun, her hat"
