@@ -114,3 +114,28 @@ test "a person or a thing is only ever called by a word of the poem" (lines: [Li
   expect threads.filter(thread => thread.pronoun is not none)
     == threads.filter(thread => thread.kind == :person).first_items(1)
 }
+
+table Owner | text: Str   | noun: Str {
+  man       | "a man"     | "man"
+  nun       | "a nun"     | "nun"
+  cat       | "a cat"     | "cat"
+  boat      | "a boat"    | "boat"
+  town      | "a town"    | "town"
+  stranger  | "a zog who" | "zog"
+  narrator  | "me"        | "me"
+}
+
+type Owners = List<Owner> where 1 <= it.size <= 4
+
+test "whose and a name go with what was mentioned last, or with nothing" (owners: Owners) {
+  opening = owners.map(owner => "{owner.text}").join(" and ")
+  last = owners[owners.size - 1].noun
+
+  for thread in threads_of("{opening} was named Sue") {
+    expect thread.name is none or thread.said == last
+  }
+
+  threads = threads_of("{opening}/whose {each("nose", "hat")} was red")
+  hero = threads.first_where(thread => thread.pronoun is not none)
+  expect threads[threads.size - 1].determiner == "the" or hero?.said == last
+}
