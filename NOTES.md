@@ -76,6 +76,9 @@
 - A poem that stumbles or doesn't rhyme is told so, and still gets endings.
 - An ending picks something up by naming it, by naming a trouble's remedy ("found" for "lost"), or by
   a pronoun for the hero, who is the first person or creature in the poem.
+- A limb, or what follows "whose", is the hero's only if the hero is the last person or thing that
+  was mentioned. Otherwise it's "the nose". "Named" and "called" name only the last one mentioned,
+  and only a person or a creature. Any other name, unless it's a place's, hangs by itself.
 - An ending isn't offered if it names a person or a thing only by a pun in its fixed wording, as
   "the cat can speak French" does a tin can. A rhyme word may pun, and so may the player.
 - No ending leaves out a word that its sentence needs, such as a "had", a "not" or a "the". If it

@@ -103,7 +103,9 @@ fn noun_at(sentence: Sentence, at: Int, line: Size, dictionary: Dictionary) -> T
     noun = Word { ..owner, role: noun.role }
   }
 
+  // A limb is somebody's, unless it's as in "the foot of the bed".
   introducer = sentence.introducer(at)
+  is_limb = noun.role == :body and sentence.line.tokens.get(at + 1)?.spelling != "of"
   Thread {
     kind: if noun.role is :man | :woman | :person | :name | :beast { :person } else { :object },
     said: sentence.line.words[at].spelling,
@@ -112,7 +114,7 @@ fn noun_at(sentence: Sentence, at: Int, line: Size, dictionary: Dictionary) -> T
     is_scenery: sentence.is_scenery(at),
     determiner: if possessives.has(introducer) {
       introducer
-    } else if introducer == "whose" {
+    } else if introducer == "whose" or is_limb {
       "whose"
     } else {
       "the"
@@ -128,15 +130,9 @@ fn pronoun_at(sentence: Sentence, at: Int, line: Size) -> Thread? {
   Thread { kind: :person, said, line, noun: none, pronoun: pronoun_of(said) }
 }
 
-fn add(edit threads: List<Thread>, take thread: Thread, is_being_named: Bool) {
-  if is_being_named
-      and threads.find_last_where(known => known.kind == :person and known.noun is not none)
-        is some(owner) {
-    threads[owner].name = thread.noun
-    return
-  }
-
-  is_repeat = threads.any(known => {
+// Returns the thread's place, which is that of an earlier one if this only mentions it again.
+fn add(edit threads: List<Thread>, take thread: Thread) -> Size {
+  earlier = threads.find_where(known => {
     if known.settled_by is not none { return false }
     known.said == thread.said
       or (thread.noun is some(noun)
@@ -144,8 +140,22 @@ fn add(edit threads: List<Thread>, take thread: Thread, is_being_named: Bool) {
       or (thread.trouble is some(trouble) and trouble != :bother and known.trouble == trouble)
   })
 
-  if not is_repeat { threads.push(thread) }
+  if earlier is some(place) { return place }
+  threads.push(thread)
+  threads.size - 1
 }
+
+fn Thread.lacks_a_name(self) -> Bool {
+  @kind == :person and @name is none and @noun is some(noun) and noun.role != :name
+}
+
+fn is_place(spelling: Str, dictionary: Dictionary) -> Bool {
+  senses = dictionary.look_up(spelling)
+  not senses.is_empty() and senses.all(word => word.role == :place)
+}
+
+// The hero is the first person in the poem.
+fn find_hero(threads: [Thread]) -> Size? { threads.find_where(thread => thread.kind == :person) }
 
 fn hero_pronoun(hero: Word, lines: [Line]) -> Pronoun {
   if hero.quantity == :many { return :they }
@@ -155,20 +165,15 @@ fn hero_pronoun(hero: Word, lines: [Line]) -> Pronoun {
   used.first_where(pronoun => pronoun != :i) else if hero.role == :beast { :it } else { :unstated }
 }
 
-// The hero is the first person in the poem, and owns what comes after "whose", and any limbs.
+// Gives the hero a pronoun, which takes the place of "whose" before what's the hero's.
 fn crown_hero(edit threads: List<Thread>, lines: [Line]) {
-  var owner = "the"
-  if edit threads.first_where(thread => thread.kind == :person) is some(hero) {
-    pronoun = hero.pronoun
-      else hero_pronoun(hero.noun else panic("a person has a noun or a pronoun"), lines)
-    hero.pronoun = pronoun
-    if hero.determiner == "whose" { hero.determiner = "the" }
-    owner = "{pronoun.possessive}"
-  }
+  edit hero = threads[find_hero(threads) else return]
+  pronoun =
+    hero.pronoun else hero_pronoun(hero.noun else panic("a person has a noun or a pronoun"), lines)
+  hero.pronoun = pronoun
 
   for edit thread in threads {
-    is_limb = thread.noun?.role == :body and thread.determiner == "the"
-    if thread.determiner == "whose" or is_limb { thread.determiner = owner }
+    if thread.determiner == "whose" { thread.determiner = pronoun.possessive }
   }
 }
 
@@ -180,7 +185,8 @@ pub spec fn is_mentioned(thread: Thread, lines: [Line]) -> Bool {
 pub fn find_threads(lines: [Line], dictionary: Dictionary) -> List<Thread> {
   claim every thread in result { is_mentioned(thread, lines) }
 
-  var threads = List<Thread>()
+  // A name, a limb or a "whose" can only go with whoever or whatever was mentioned last.
+  var threads = List<Thread>(), latest: Size? = none
   for number, line in lines {
     sentence = Sentence(line, dictionary)
     for at, word in line.words {
@@ -195,11 +201,30 @@ pub fn find_threads(lines: [Line], dictionary: Dictionary) -> List<Thread> {
       }
 
       if trouble_at(sentence, at, number, dictionary) is some(thread) {
-        if not is_denied { add(edit threads, thread, false) }
-      } else if noun_at(sentence, at, number, dictionary) is some(thread) {
-        add(edit threads, thread, sentence.is_being_named(at))
+        if not is_denied { _ = add(edit threads, thread) }
+      } else if noun_at(sentence, at, number, dictionary) is some(found) {
+        if sentence.is_being_named(at) {
+          if latest is some(owner) and threads[owner].lacks_a_name() {
+            threads[owner].name = found.noun
+            continue
+          }
+
+          if is_place(found.said, dictionary) { continue }
+        }
+
+        var thread = found
+        if thread.determiner == "whose" and (latest is none or latest != find_hero(threads)) {
+          thread.determiner = "the"
+        }
+
+        place = add(edit threads, thread)
+        if word.spelling != "name" { latest = place }  // As in "a lady whose name was Bright".
       } else if pronoun_at(sentence, at, number) is some(thread) {
-        if not threads.any(known => known.kind == :person) { threads.push(thread) }
+        if find_hero(threads) is none {
+          latest = add(edit threads, thread)
+        } else if thread.pronoun == :i {
+          latest = threads.find_where(known => known.pronoun == :i)
+        }
       }
     }
   }
