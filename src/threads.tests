@@ -50,6 +50,11 @@ test "a trouble hangs until it's put right" {
   expect hanging("A nun was not sick") == "the nun"
 }
 
+test "falling in love isn't a fall" {
+  expect hanging("A nun fell in love with a cat") == "the nun, the cat"
+  expect hanging("A nun fell in a box") == "the nun, the fall, the box"
+}
+
 test "the hero's pronoun comes from the noun, or else from the poem" {
   expect threads_of("A king kissed her")[0].pronoun == :he
   expect threads_of("A baker had lost her way")[0].pronoun == :she
