@@ -55,6 +55,13 @@ test "falling in love isn't a fall" {
   expect hanging("A nun fell in a box") == "the nun, the fall, the box"
 }
 
+test "no fall is left hanging where to fall is only to become" {
+  verb = each("fell", "would fall", "was falling")
+  state = each("in love", "madly in love", "asleep", "fast asleep", "ill", "quite sick", "silent")
+  expect not hanging("A nun {verb} {state}").contains("fall")
+  expect hanging("A nun {verb}, {state}").contains("the fall")
+}
+
 test "the hero's pronoun comes from the noun, or else from the poem" {
   expect threads_of("A king kissed her")[0].pronoun == :he
   expect threads_of("A baker had lost her way")[0].pronoun == :she
