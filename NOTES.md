@@ -84,7 +84,8 @@
 - No ending leaves out a word that its sentence needs, such as a "had", a "not" or a "the". If it
   doesn't fit the beat with that word in, it isn't offered.
 - A trouble that's denied ("not sick") or already put right isn't left hanging. A place name never
-  is, and an idea such as a song is only if there's nothing more solid.
+  is, and an idea such as a song is only if there's nothing more solid. Falling in love,
+  asleep, ill, sick or silent isn't a fall.
 - Three endings of different sorts are offered, or fewer if there aren't three. If there's none, the
   program says why. No ending is offered twice for the same poem.
 - The sort that won most of the last eight rounds goes first, if it has an ending. A tie goes to the

@@ -12,6 +12,7 @@ const before_verbs =
 
 const prepositions_of_place = word_set("on in at by to into under over through")
 const before_places = word_set("from of in at near to")
+const states = word_set("asleep ill sick silent")
 
 const denials =
   word_set("no not never without nor didn't wasn't couldn't wouldn't isn't can't won't don't")
@@ -83,6 +84,18 @@ pub fn Sentence.is_being_named(self, at: Int) -> Bool {
 
 pub fn Sentence.is_denied(self, at: Int) -> Bool {
   denials.has(@before(at)) or (@before(at) != "" and denials.has(@before(at - 1)))
+}
+
+// Whether a state comes next, or after one word, as in "fell asleep" and "fell madly in love".
+pub fn Sentence.leads_into_a_state(self, at: Int) -> Bool {
+  var next = List<Text>()
+  for token in @line.tokens[at + 1..].first_items(3) {
+    if token.follows_pause { break }
+    next.push(token.spelling)
+  }
+
+  next is ["in", "love", ..] | [_, "in", "love"]
+    or next.first_items(2).any(word => states.has(word))
 }
 
 // What an unknown word seems to be, from its place in the line.

@@ -86,6 +86,7 @@ fn trouble_at(sentence: Sentence, at: Int, line: Size, dictionary: Dictionary) -
   if noun is some(other) and other.role != :trouble { return none }
 
   trouble = trouble_shown_by(word) else if noun is none { return none } else { Trouble.bother }
+  if word.stem is "fall" | "fell" and sentence.leads_into_a_state(at) { return none }
   Thread {
     kind: :trouble,
     said: word.spelling,
