@@ -210,6 +210,11 @@ test "a thing isn't tied up by a verb or an adverb that's spelled like it" {
     == []
 }
 
+test "a fellow named Will isn't tied up by will speak French" {
+  texts = many_texts("A fellow named Will, and a bench/Had a cat/a/a")
+  expect not texts.is_empty() and texts.filter(text => text.contains("cat will ")) == []
+}
+
 test "a noun of the poem ends a line only in its own sound" {
   (first, noun) = each(("stove", "dove"), ("go", "sow"), ("mind", "wind"), ("roped", "moped"))
   texts = drafts_for("A man, and {first}/Had a {noun}/a/a").map(draft => draft.ending.text)
