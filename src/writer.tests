@@ -215,6 +215,24 @@ test "a fellow named Will isn't tied up by will speak French" {
   expect not texts.is_empty() and texts.filter(text => text.contains("cat will ")) == []
 }
 
+test "a pattern's own word never stands for somebody's name" {
+  name = each("Will", "Can", "Joy", "Love", "Home", "Gold", "Well", "June", "May")
+  (first, intro) = (each("bench", "tide", "day", "shell"), each("A fellow named", "Somebody named"))
+  read = poem("{intro} {name}, and a {first}/Had a cat/a/a")
+  var rng = random.new(1)
+  for draft in write_drafts(read, Dictionary(), edit rng) {
+    if not draft.ending.ties_up(read.hanging[0]) { continue }
+
+    // The name has to be in a slot: it has its capital, and no "in" or "a" before it.
+    var text = " {draft.ending.text}"
+    for fixed in ["in", "a"] { text = text.replace(" {fixed} {name}", "") }
+    spellings = tokenize(text).map(token => token.spelling)
+    expect text.contains(" {name}")
+      or spellings.any(spelling => spelling is "fellow" | "somebody" | "he" | "him" | "his" | "her")
+      or not patterns[draft.pattern].spells_out(name.lower_ascii())
+  }
+}
+
 test "a noun of the poem ends a line only in its own sound" {
   (first, noun) = each(("stove", "dove"), ("go", "sow"), ("mind", "wind"), ("roped", "moped"))
   texts = drafts_for("A man, and {first}/Had a {noun}/a/a").map(draft => draft.ending.text)
