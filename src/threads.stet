@@ -41,6 +41,10 @@ pub fn Thread.label(self) -> Text {
   }
 }
 
+pub fn Thread.has_the_name(self, word: Word) -> Bool {
+  @name?.stem == word.stem or (@noun?.role == :name and @noun?.stem == word.stem)
+}
+
 // The three ways to pick a thread up, which the claims use in place of the code below.
 pub spec fn is_named_by(thread: Thread, word: Word) -> Bool {
   word.spelling == thread.said or thread.noun?.stem == word.stem or thread.name?.stem == word.stem

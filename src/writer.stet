@@ -215,15 +215,17 @@ fn ties_by_accident(ending: Ending, pattern: Pattern, poem: Poem) -> Bool {
   })
 }
 
-// "The cat can speak" would take the credit for a tin can, and "he trained it" for a train.
+// "The cat can speak" would take the credit for a tin can, "he trained it" for a train, and "a
+// June bride" for a girl named June.
 fn ties_by_pun(ending: Ending, pattern: Pattern, poem: Poem, dictionary: Dictionary) -> Bool {
   words = ending.line.words
   ending.ties(poem).any(thread => {
     thread.kind != :trouble and every at, word in words {
       not thread.is_picked_up_by(word)
-        or (word.stem == thread.noun?.stem
-          and pattern.spells_out(word.spelling)
-          and Sentence(ending.line, dictionary).noun(at) is none)
+        or (pattern.spells_out(word.spelling)
+          and (thread.has_the_name(word)
+            or (word.stem == thread.noun?.stem
+              and Sentence(ending.line, dictionary).noun(at) is none)))
     }
   })
 }
