@@ -19,6 +19,25 @@ test "each kind of fault is found" {
   expect faults_of("And he found the whole thing was quite true", plain) == [:swallows("whole")]
 }
 
+test "an ending that calls the hero they or it isn't said to forget the hero" {
+  (lines, critic, rival) = each(
+    (
+      "Two owls in the sun/Had a cat/a/a",
+      "The owls and the cat had a son",
+      "So they treated the cat to a bun",
+    ),
+    (
+      "A dog in the sun/Had a cat/a/a",
+      "The dog and the cat had a son",
+      "So it treated the cat to a bun",
+    ),
+  )
+  poem = samples.poem(lines)
+  [one, other] = [critic, rival].filter_map(text => Ending.read(text, poem, Dictionary()))
+    else panic("the endings have words")
+  expect faults(one, other, poem).filter(fault => fault is :drops(_)) == []
+}
+
 test "a critic doesn't mention a fault that it shares" {
   expect faults_of("So he went for a ride on a gnu", "So he went for a swim in a stew") == []
 }
