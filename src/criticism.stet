@@ -21,10 +21,21 @@ spec fn is_absent(poem: Poem, spelling: Str) -> Bool {
   }
 }
 
+// "They" and "it" don't tie the hero up, as they may mean anything. But the hero is what they may
+// mean.
+spec fn leaves_out(ending: Ending, thread: Thread) -> Bool {
+  not picks_up(ending, thread)
+    and if thread.pronoun is some(pronoun) {
+      not has_word(ending, pronoun.subject)
+        and not has_word(ending, pronoun.object)
+        and not has_word(ending, pronoun.possessive)
+    }
+}
+
 pub spec fn is_fair(fault: Fault, critic: Ending, rival: Ending, poem: Poem) -> Bool {
   match fault {
     :drops(thread) =>
-      poem.hanging.has(thread) and picks_up(critic, thread) and not picks_up(rival, thread)
+      poem.hanging.has(thread) and picks_up(critic, thread) and leaves_out(rival, thread)
     :borrows(word) => rival.line.rhyme_word() == word and poem.lines[1].rhyme_word() == word
     :drags_in(word) | :pads(word) => has_word(rival, word) and is_absent(poem, word)
     :swallows(word) => scan(rival.line, 3).crowded.has(word)
