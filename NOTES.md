@@ -75,7 +75,8 @@
   program's has to rhyme in the sound that it was written for.
 - A poem that stumbles or doesn't rhyme is told so, and still gets endings.
 - An ending picks something up by naming it, by naming a trouble's remedy ("found" for "lost"), or by
-  a pronoun for the hero, who is the first person or creature in the poem.
+  a pronoun for the hero, who is the first person or creature in the poem. "It" and "they" don't
+  pick the hero up, but an ending that may mean the hero by one isn't said to have left the hero out.
 - A limb, or what follows "whose", is the hero's only if the hero is the last person or thing that
   was mentioned. Otherwise it's "the nose". "Named" and "called" name only the last one mentioned,
   and only a person or a creature. Any other name, unless it's a place's, hangs by itself.

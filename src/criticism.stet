@@ -42,6 +42,15 @@ pub spec fn is_fair(fault: Fault, critic: Ending, rival: Ending, poem: Poem) -> 
   }
 }
 
+fn may_allude_to(ending: Ending, thread: Thread) -> Bool {
+  pronoun = thread.pronoun else return false
+  ending.line.words.any(
+    word => word.spelling == pronoun.subject
+      or word.spelling == pronoun.object
+      or word.spelling == pronoun.possessive
+  )
+}
+
 fn borrowed(ending: Ending, poem: Poem) -> Text? {
   word = ending.line.rhyme_word()
   if word == poem.lines[1].rhyme_word() { word } else { none }
@@ -73,12 +82,14 @@ pub fn faults(critic: Ending, rival: Ending, poem: Poem) -> List<Fault> {
 
   // A rival that drops a thread never gets off with nothing found against it.
   claim every thread in poem.hanging {
-    if picks_up(critic, thread) and not picks_up(rival, thread) { result.has(:drops(thread)) }
+    if picks_up(critic, thread) and leaves_out(rival, thread) { result.has(:drops(thread)) }
   }
 
   var found = List<Fault>()
   for thread in poem.hanging {
-    if critic.ties_up(thread) and not rival.ties_up(thread) { found.push(:drops(thread)) }
+    if critic.ties_up(thread) and not rival.ties_up(thread) and not may_allude_to(rival, thread) {
+      found.push(:drops(thread))
+    }
   }
 
   if borrowed(critic, poem) is none and borrowed(rival, poem) is some(word) {
