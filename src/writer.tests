@@ -40,6 +40,17 @@ test "a trouble's verb agrees with it too" {
   ) == []
 }
 
+test "no ending says now twice, there are one, or a second feet" {
+  (first, blunder) = each(
+    ("bench", "Now the cat will now "),
+    ("sun", "there are one"),
+    ("street", "second feet"),
+    ("rice", "new mice"),
+  )
+  texts = many_texts("A cat, and a {first}/Had a hat/a/a", auditions: 20)
+  expect texts.filter(text => text.contains(blunder)) == []
+}
+
 test "every word of every pattern is in the dictionary" {
   texts = patterns.flat_map(pattern => pattern.parts.flat_map(part => match part {
     :choice(choices) => choices.map(choice => choice.text)
@@ -188,10 +199,9 @@ test "a trouble isn't tied up by a turn of phrase" {
   expect not texts.any(text => text.contains("fell"))
 }
 
-// The endings from five auditions.
-fn many_texts(lines: Str) -> List<Text> {
+fn many_texts(lines: Str, auditions: Int = 5) -> List<Text> {
   var rng = random.new(1), texts = List<Text>()
-  for _ in 0..5 {
+  for _ in 0..auditions {
     texts.extend(write_drafts(poem(lines), Dictionary(), edit rng).map(draft => draft.ending.text))
   }
 
