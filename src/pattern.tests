@@ -160,3 +160,28 @@ test "however a pattern is worded, a plural subject has a plural verb" {
   expect verbs.has("were")
   expect Set.of(verbs.filter(verb => verb is "is" | "isn't" | "was" | "has" | "needs")).keys() == []
 }
+
+test "however a pattern is worded, it doesn't say now or then twice" {
+  repeats = patterns.flat_map(sentences)
+    .filter(words => adverbs.any(adverb => words.count(word => word == adverb) > 1))
+  expect repeats.map(words => words.join(" ")) == []
+}
+
+// A bare noun may be "mice" or "ice", and a number may be "one".
+test "a slot whose words differ in number has no word before it that needs one number" {
+  var misfits = Set<Text>()
+  for pattern in patterns {
+    some(:fresh(roles, forms)) = pattern.parts.last() else continue
+    if not forms.has(:bare) or roles == Role.all { continue }
+    for words in sentences(pattern) {
+      lead = words[..words.size - 1].last_items(3)
+      is_counted = lead.any(word => word is "a" | "an" | "another")
+      if (is_counted and roles.any(role => role.is_noun and role != :name))
+          or (roles.has(:number) and lead.last() is some("is" | "are")) {
+        misfits.add(lead.join(" "))
+      }
+    }
+  }
+
+  expect misfits.keys() == []
+}
