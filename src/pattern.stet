@@ -7,8 +7,9 @@ import ./word { Role }
 
 const file: [u8] = embed "patterns.txt"
 
-// How a word from the dictionary is put into the line.
-pub type Form = bare | a | the | his | several | past | ing | it | her | him
+// How a word from the dictionary is put into the line. `one` is for a noun whose "a" the pattern
+// gives, as in "a second nose".
+pub type Form = bare | one | a | the | his | several | past | ing | it | her | him
 
 pub type Case = subject | object | possessive
 

@@ -18,10 +18,10 @@ happy: (So|But) {he} (traded|swapped|exchanged) {object} for <a/several thing be
 happy: (So|But) {he} (sold|pawned) {object} (and bought|to buy) <a/several thing beast garb food>
 happy: (And|Then|) {any} (got|found) (a good job|a job|top billing|steady work) as <a folk>
 happy: (But|And|) {any} (turned out|came out|ended up) (rather|perfectly|very|quite) <bare good>
-happy: (And|Now|) {who} [has|have] (a brand-new|a lovely new|a splendid new|a very fine) <bare thing garb beast>
+happy: (And|Now|) {who} [has|have] (a brand-new|a lovely new|a splendid new|a very fine) <one thing garb beast>
 happy: (And|So|) {who} (then just|just) (happily|merrily|cheerfully) <past act did>
 happy: (And|But) {trouble} [was|were] (put right|cleared up|sorted out) by <a folk beast>
-happy: (And|Now|) {who} [has|have] (now|) taken up <ing act>
+happy: (And|) {who} [has|have] (now|) taken up <ing act>
 happy: (And|But|) {any} (then|soon|) won (a prize|first prize|a medal|gold) for <ing act>
 happy: (And|But|) {any} (then|soon|) won (a prize|first prize|a medal) in <bare place date>
 happy: (So|Then) {he} treated {who} to <a/several food>
@@ -32,12 +32,12 @@ happy: (But|And) {any} (still|) made {him} (feel|feel quite|look|look quite) <ba
 happy: (And|But|) {any} [was|were] (soon|) (rescued|found safe|brought home|pardoned) and <past handle done>
 happy: (So|And) {he} (threw|held) (a big|a) party for <bare number>
 happy: (So|Then) {he} (picked up|took hold of|grabbed|ran after) {any} (just|) to <it handle>
-happy: (Now|And|) {any} [is|are] (now|) (blissfully|happily) <ing act>
+happy: (And|) {any} [is|are] (now|) (blissfully|happily) <ing act>
 happy: (And|) {who} (then|) went (dancing|skipping) (off|) <bare how>
 
 grim: (And|So|) {who} (then|) [was|were] (eaten|devoured|finished off|carried off) by <a/several beast>
 grim: (And|So|) {any} (then|) [was|were] (flattened|squashed flat|done in|knocked out) by <a thing food>
-grim: (And|Now|) {who} [is|are] (now|) (buried|entombed|laid to rest) in <bare place>
+grim: (And|) {who} [is|are] (now|) (buried|entombed|laid to rest) in <bare place>
 grim: (And|So|) {who} (then|soon|) (died|perished|expired) (of too much|from excess of|while out) <ing act>
 grim: (And|So|) {who} (then|soon|) (choked to death|choked) on <a/several food thing garb>
 grim: (And|So|) {any} (ended up|wound up|turned out) (rather|horribly|dreadfully|quite) <bare bad>
@@ -55,9 +55,9 @@ grim: (And|So) {who} (got|then got) (ten years|life|six months) for <ing act>
 
 absurd: (And|) {any} (then|soon|) (turned into|became|changed into) <a/several beast thing food>
 absurd: (And|) {thing garb food body} (then|soon|) (ran away|rode away|flew off|made off) (with|on) <a beast thing>
-absurd: (Now|And|) {thing garb food body beast} [is|are] (the mayor|the king|the queen|the new mayor|the Bishop|now mayor|now king|now queen|now Bishop) of <bare place>
+absurd: (And|) {thing garb food body beast} [is|are] (the mayor|the king|the queen|the new mayor|the Bishop|now mayor|now king|now queen|now Bishop) of <bare place>
 absurd: (And|Then|) {thing garb food body beast} (gave lessons|gave lectures|wrote a book) on <ing act>
-absurd: (And|Now|) {any} (will|can) (only|now only) (speak|sing in|swear in) <bare language>
+absurd: (And|) {any} (will|can) (only|now only) (speak|sing in|swear in) <bare language>
 absurd: (And|But|) {thing garb food body beast} (merely|simply|just turned and|just sat there and) said "<bare cry>
 absurd: (So|Then) {he} (stuffed|filled) {thing garb site body} (up|) with <several food beast thing>
 absurd: (So|Then) {he} dressed {any} (up|) as <a folk beast food>
@@ -66,11 +66,11 @@ absurd: (So|Then) {he} (taught|trained) {thing garb food body beast} (how|) to <
 absurd: (And|While|) {thing garb food body site} (just|) (quietly|thoughtfully|solemnly|got up and) <past act did>
 absurd: (Then|So) {he} (wore|balanced|went round with) {object beast} on <his body>
 absurd: (And|Then|) {any} (gave birth|later gave birth|soon gave birth) to <a/several beast thing>
-absurd: (And|Then|) {thing garb food body site} (grew|sprouted|developed) (a rather fine|a second|an extra|another|a magnificent) <bare body>
-absurd: (And|Now|) {any} [is|are] (now|) (entirely|completely|totally) <bare odd>
-absurd: (And|Now|) {any} [is|are] (now|) (made|built) (out|entirely|) of <several food thing>
+absurd: (And|Then|) {thing garb food body site} (grew|sprouted|developed) (a rather fine|a second|an extra|another|a magnificent) <one body>
+absurd: (And|) {any} [is|are] (now|) (entirely|completely|totally) <bare odd>
+absurd: (And|) {any} [is|are] (now|) (made|built) (out|entirely|) of <several food thing>
 absurd: (And|So|) {trouble} [was|were] (sold|shipped off|handed on) to <a folk beast>
-absurd: (And|Now) instead of {a any}, there are <bare number>
+absurd: (And|Now) instead of {a any}, there are <several number>
 
 moral: (So|) (never|don't|you should never|you can't) trust {a who} with <a/several object>
 moral: (So|) (never|don't|you should never) (leave|keep) {a any} (near|with) <a/several beast folk>
@@ -131,13 +131,14 @@ romantic: (And|So|) {any} and {any} (kissed|danced|married|held hands) <bare how
 
 # Endings that are written out in full, for the commonest rhymes.
 happy: (And|But|So|) {who} (then|soon|) (recovered in style|got on with the day|went home to a feast|retired to the sea|went dancing all night|got rich overnight|found peace in the end|went home and to bed|grew famous and fat|came home with a prize|made friends with them all|went off with a grin|enjoyed it a lot|had nothing but fun|slept soundly till noon|came out of it well|became a big star|retired to the coast|got crowned as a king|moved in with a friend|went back for some more|forgot all the fuss|became quite a hit|went home for a drink|got cake as a treat)
-happy: (And|But|Now|) {any} [is|are] (now|) (as happy as pie|as good as brand new|the talk of the town|the toast of the land|the pride of the street|the star of the show|the best of the bunch|the hit of the year|the pick of the lot|quite safe from the rain|as snug as a bug|as fit as a flea|all shiny and clean|remarkably well|entirely all right|in excellent shape|the envy of all|the best in the state|the pride of the place|the height of good taste|enormously proud|as sound as a bell)
+happy: (And|But|) {any} [is|are] (now|) (as happy as pie|as good as brand new|the talk of the town|the toast of the land|the pride of the street|the star of the show|the best of the bunch|the hit of the year|the pick of the lot|quite safe from the rain|as snug as a bug|as fit as a flea|all shiny and clean|remarkably well|entirely all right|in excellent shape|the envy of all|the best in the state|the pride of the place|the height of good taste|enormously proud|as sound as a bell)
 happy: (So|But) {he} (traded|auctioned|sold off|sold) {object} (for a song|for gold|for a mint|for cash|and got rich|at a fair|for a yacht|and retired|for a ride|and went home|and bought two|for a fee|to a king|for a pile|to a friend|by the pound)
 happy: (And|But|) {trouble} (all|) (blew over by noon|just melted away|came right in the end|cleared up overnight|turned out to be fun|did nothing but good)
-happy: (And|But|) {trouble} (all|) [was|were] (gone in a day|gone in a week|cured by a kiss|cured by some tea|all for the best|fixed with some glue|fixed with some string|over by ten|gone in a flash|fixed by a nap|gone by the spring)
+happy: (And|But|) {trouble} (all|) [was|were] (gone in a day|gone in a week|cured by a kiss|cured by some tea|fixed with some glue|fixed with some string|over by ten|gone in a flash|fixed by a nap|gone by the spring)
+happy: (And|But|) {trouble} turned out all for the best
 
 grim: (And|So|) {any} [was|were] (then|) (not heard of again|not seen anymore|discovered quite dead|cut neatly in two|swept off by the tide|washed out to the sea|served up in a pie|served up on a plate|reduced to a stain|run down by a bus|run down by a train|ground up into dust|blown clean to the moon|put under the ground|dropped into a well|consumed by the night|fed into a fan|dragged off to a jail|nailed up in a box|squashed perfectly flat|boiled down into glue|laid out in the hall|laid gently to rest|chopped up for a meal|sent down with the ship)
-grim: (And|So|) {who} (then|soon|) (expired on the spot|dropped dead on the floor|expired with a groan|burst into a flame|went out like a light|went down like a stone|fell under a truck|dropped dead in the street|succumbed to despair|expired in the dark|went mad in the end|got eaten alive|died sadly in debt|ran right out of breath|fell into the lake|went up, all in smoke|sank down out of sight|fell ill and then died|dropped dead in a minute=ih n ax t)
+grim: (And|So|) {who} (then|soon|) (expired on the spot|dropped dead on the floor|expired with a groan|burst into a flame|went out like a light|went down like a stone|fell under a truck|dropped dead in the street|succumbed to despair|expired in the dark|went mad in the end|got eaten alive|died sadly in debt|ran right out of breath|fell into the lake|went up, all in smoke|sank down out of sight|grew sickly and died|dropped dead in a minute=ih n ax t)
 grim: (And|So) that was the end of {any}
 grim: (And|) {trouble} (just|) (got steadily worse|grew worse by the day|grew worse by the year|came back in the night|left nothing but bones|came back for the rest|got into the will)
 grim: (And|So) they buried {any} (at sea|out at sea|in the yard|in the park|by night|in the rain|in a ditch|in a sack|in the sand|down a hole|on the hill|in a tin|with no fuss|upside down|out of sight|in June|in the snow|alive)
@@ -151,14 +152,15 @@ moral: (For|But|) {a any} [is|are] (quite|) (a lot to explain|a thing to avoid|a
 moral: (Which is|That is|That's) why you should (never|not) (insult|annoy|feed|trust|tease|cross) {a any}
 moral: (And|So|) {trouble} [was|were] (all|) {his} (own|very own) fault
 
-twist: (But|Yet|) {any} [was|were] (just|all|) (a dream in the end|a part of the plan|a part of the show|a cop in disguise|a trick of the light|an obvious fake|a practical joke|a bit of a myth|a cunning old spy|a cardboard display|a plant from the start|a ghost all along|a test all the time|a stunt for the press|a clue in the case|a piece of the plot|a front for the mob|a trap for the cat|a cake all the while|a twin, it is said|a fraud through and through)
+twist: (But|Yet|) {any} [was|were] (just|all|) (a dream in the end|a part of the plan|a part of the show|a cop in disguise|a trick of the light|an obvious fake|a practical joke|a bit of a myth|a cunning old spy|a cardboard display|a plant from the start|a stunt for the press|a clue in the case|a piece of the plot|a front for the mob|a trap for the cat|a twin, it is said|a fraud through and through)
+twist: (But|Yet|) {any} [was|were] (just|) (a ghost all along|a test all the time|a cake all the while)
 twist: (But|Yet|) {any} (had|) (arranged the whole thing|got there in good time|left town long ago|already left town)
 twist: (But|Yet|) {any} had (been paid in advance|been dead for a week|been dead for a year|been warned in a dream|been in on the joke|been running the show|been bluffing all night|been bribed to sit still|been taking the notes|run off with the cash|been planning it all|been playing a part|been there from the first)
 twist: (But|And) the one laughing last was {any}
 twist: (But|And) the cause of it all was {any}
 twist: (But|And|) {trouble} [was|were] (just|all|) (a ruse to get fed|a way to get paid|a plot to get rich|a bid to be kissed|a stunt for a bet|an act for the crowd|a way out of school|a way out of work|a trick to stay home|a joke in poor taste|a lie, it is true|a scheme to get tea|a dream in the night)
 
-romantic: (And|So|) {any} (then|soon|) (got married in June|got married in May|got married in white|eloped in the night|proposed on one knee|proposed with a ring|proposed with a rose|found love on a train|found love in the end|found love on the way|fell madly in love|went out on a date|got kissed in the rain|got kissed in the dark|became a June bride|went down the church aisle|blew someone a kiss|won over a heart|found someone to hold|got wed on the spot|eloped with the cook|eloped with the maid|found love overseas|found love at the fair|ran off with a man|got wooed and then wed)
+romantic: (And|So|) {any} (then|soon|) (got married in June|got married in May|got married in white|eloped in the night|proposed on one knee|proposed with a ring|proposed with a rose|found love on a train|found love in the end|found love on the way|fell madly in love|went out on a date|got kissed in the rain|got kissed in the dark|became a June bride|went down the church aisle|blew someone a kiss|won over a heart|found someone to hold|got wed on the spot|eloped with the cook|eloped with the maid|found love overseas|found love at the fair|ran off with a man|got wooed and got wed)
 romantic: (Now|And|) {any} and {any} (are wed|are one|are engaged|are in love|are a pair|share a bed|share a home|share a name|have a son|have a date|have eloped|dance all night|are a team|are quite close=ow s|hold hands|kiss all day|never part|are as one)
 romantic: (So|And) {he} (ran off with|made up with|eloped with) {any}
 romantic: (So|And) {he} (gave|lost) {his} (whole|poor|own) heart to {any}
@@ -191,7 +193,7 @@ grim illness: (And|So|) {victim} (then|soon|) passed {trouble} to <a folk beast>
 grim fall: (And|So|) {victim} (then|) (landed|came down) (hard|) on <his body>
 grim debt: (So|And) {he} paid off {trouble} with <his body>
 grim stuck: (And|So|) {victim} [is|are] (still|) (stuck there|there) (today|to this day|even now|this year|tonight|as we speak|I hear|they say|in the rain|it is said|all alone)
-grim fire: (And|Now|) {victim} [is|are] (now|) (burnt|burned) (to a crisp|to the ground|to the bone|to an ash|through and through|all away|rather black|like a chop|on one side|like a pie)
+grim fire: (And|) {victim} [is|are] (now|) (burnt|burned) (to a crisp|to the ground|to the bone|to an ash|through and through|all away|rather black|like a chop|on one side|like a pie)
 grim loss: (And|So|) {victim} [was|were] not (found|ever found) (to this day|in the end|anywhere|at all|again|alive|in time)
 grim death: (And|So|) {victim} [was|were] (then|) buried (in|with) <a/several thing food garb>
 absurd fear: (Now|And) {trouble} [is|are] afraid of <a/several beast food>
@@ -208,7 +210,7 @@ grim last: (And|Now) the (grave|tomb) of {any} (says|reads|just says) "<bare/sev
 happy last: (So|And) {he} (christened|renamed|named) {any} "<bare/several/past/ing/it/her/him word>
 twist last: (But|And) the (password|name) (for|of) {any trouble site} (was|was just) "<bare/several/past/ing/it/her/him word>
 moral last: (So|) (never|don't) call {a any site trouble} "<bare/several/past/ing/it/her/him word>
-romantic last: (And|Then|) {any site trouble} (then just|just) (whispered|murmured) (back|) "<bare/several/past/ing/it/her/him word>
+romantic last: (And|) {any site trouble} (then just|just) (whispered|murmured) (back|) "<bare/several/past/ing/it/her/him word>
 twist last: (But|And) the word that {he} wanted was "<bare/several/past/ing/it/her/him word>
 grim last: (And|So) the last word {he} uttered was "<bare/several/past/ing/it/her/him word>
 absurd last: (And|But|) {any site trouble} (then|) (just|only|merely|) (said|replied) "<bare/several/past/ing/it/her/him word>

@@ -98,13 +98,14 @@ pub fn mentions(thread: Thread, is_indefinite: Bool, dictionary: Dictionary) -> 
 // The form that a word takes in a slot, if it has one.
 fn inflected(word: Word, form: Form) -> Word? {
   match form {
+    :several if word.role == :number => if word.spelling == "one" { none } else { word }
     :several if not word.role.is_noun and word.role is not (:act | :handle) => none
     :several if word.quantity == :one => suffixes.inflect(word, :s)
     :past if word.role is :act | :handle => suffixes.inflect(word, :ed)
     :ing => if word.role is :act | :handle { suffixes.inflect(word, :ing) } else { none }
     :it | :her | :him if word.role != :handle => none
     :a | :his | :the if word.role == :name => none
-    :a if word.quantity != :one => none
+    :one | :a if word.quantity != :one => none
     :bare if word.suffix == :s => none
     else => word
   }
@@ -120,7 +121,7 @@ table padding_for(role: Role) -> Str {
 fn wordings(word: Word, form: Form, owner: Str?) -> List<Text> {
   shown = word.shown()
   match form {
-    :bare | :past | :ing => [shown]
+    :bare | :one | :past | :ing => [shown]
     :a => [with_article(shown), "{padding_for(word.role)} {shown}"]
     :several => if word.role == :food { [shown, "some {shown}"] } else { [shown] }
     :the => ["the {shown}", "the old {shown}"]
