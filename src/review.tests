@@ -26,3 +26,10 @@ test "an ending's style comes from the words that it adds" {
   expect style_of(ending("Never trust an old man with a stew"), poem) == :moral
   expect style_of(ending("So he danced on the roof with a gnu"), poem) == :absurd
 }
+
+test "an ending can pick up the cough of a lady who is ill" {
+  poem = samples.poem("A lady was terribly ill/With a cough that was dreadfully shrill/a/a")
+  own = Ending.read("But the cough was undone by a pill", poem, Dictionary())
+    else panic("the ending has words")
+  expect passes(own, poem)
+}
