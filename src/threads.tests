@@ -82,6 +82,27 @@ test "a thread is picked up by its word, the hero's pronoun or a remedy" {
   expect picked_up(poem, "he") == [] and picked_up(poem, "cat") == []
 }
 
+test "each word that shows a trouble picks it up, whichever came first" {
+  signs = each(Trouble.all).signs.words().list()
+  var missed = List<Text>()
+  for first in signs {
+    for second in signs {
+      is_noted_alone = not picked_up("so, {second}", second).is_empty()
+      if is_noted_alone and picked_up("so, {first}/so, {second}", second).is_empty() {
+        missed.push("{second} after {first}")
+      }
+    }
+  }
+
+  expect missed == []
+}
+
+test "a trouble is picked up by any form of its words, but not by a sign that the poem lacks" {
+  expect picked_up("A nun vanished", "vanishing") == ["vanished"]
+  expect picked_up("A nun was ill/And she sneezed", "sneeze") == ["ill"]
+  expect picked_up("A nun was ill/And she sneezed", "rash") == []
+}
+
 test "a trouble that comes back is hanging again" {
   expect hanging("A nun lost it/And found it, and lost it") == "the nun, the loss"
 }
