@@ -77,6 +77,8 @@
 - An ending picks something up by naming it, by naming a trouble's remedy ("found" for "lost"), or by
   a pronoun for the hero, who is the first person or creature in the poem. "It" and "they" don't
   pick the hero up, but an ending that may mean the hero by one isn't said to have left the hero out.
+- Words that show the same sort of trouble, as "ill" and "cough" do, are one trouble. Any of them that
+  the poem has picks it up.
 - A limb, or what follows "whose", is the hero's only if the hero is the last person or thing that
   was mentioned. Otherwise it's "the nose". "Named" and "called" name only the last one mentioned,
   and only a person or a creature. Any other name, unless it's a place's, hangs by itself.

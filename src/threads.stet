@@ -28,6 +28,7 @@ pub data Thread {
   name: Word? = none,        // as in "a daughter named Nan"
   pronoun: Pronoun? = none,  // Only the hero has one.
   trouble: Trouble? = none,
+  signs: List<Text> = [],  // the stems of all the words that show the trouble, as "ill" and "cough"
   settled_by: Text? = none,
   is_scenery: Bool = false,
 }
@@ -47,7 +48,10 @@ pub fn Thread.has_the_name(self, word: Word) -> Bool {
 
 // The three ways to pick a thread up, which the claims use in place of the code below.
 pub spec fn is_named_by(thread: Thread, word: Word) -> Bool {
-  word.spelling == thread.said or thread.noun?.stem == word.stem or thread.name?.stem == word.stem
+  word.spelling == thread.said
+    or thread.noun?.stem == word.stem
+    or thread.name?.stem == word.stem
+    or thread.signs.has(word.stem)
 }
 
 pub spec fn is_meant_by(thread: Thread, word: Word) -> Bool {
@@ -72,6 +76,7 @@ pub fn Thread.is_picked_up_by(self, word: Word) -> Bool {
   word.spelling == @said
     or (@noun is some(noun) and word.stem == noun.stem)
     or (@name is some(name) and word.stem == name.stem)
+    or @signs.has(word.stem)
     or (@pronoun is some(pronoun) and pronoun.handles.has(word.spelling))
     or (@trouble is some(trouble) and trouble.is_ended_by(word))
 }
@@ -84,7 +89,15 @@ fn trouble_noun(spelling: Str, dictionary: Dictionary) -> Word? {
   dictionary.look_up(spelling).first_where(word => word.role == :trouble)
 }
 
+spec fn starts_from(thread: Thread, word: Word, line: Size) -> Bool {
+  thread.said == word.spelling
+    and thread.line == line
+    and every sign in thread.signs { sign == word.stem }
+}
+
 fn trouble_at(sentence: Sentence, at: Int, line: Size, dictionary: Dictionary) -> Thread? {
+  claim if result is some(thread) { starts_from(thread, sentence.line.words[at], line) }
+
   word = sentence.line.words[at]
   noun = sentence.noun(at)
   if noun is some(other) and other.role != :trouble { return none }
@@ -97,10 +110,13 @@ fn trouble_at(sentence: Sentence, at: Int, line: Size, dictionary: Dictionary) -
     line,
     noun: noun else trouble_noun(word.stem, dictionary) else trouble_noun(trouble.noun, dictionary),
     trouble,
+    signs: [word.stem],
   }
 }
 
 fn noun_at(sentence: Sentence, at: Int, line: Size, dictionary: Dictionary) -> Thread? {
+  claim if result is some(thread) { starts_from(thread, sentence.line.words[at], line) }
+
   var noun = try sentence.noun(at)
   if noun.suffix == :possessive {
     owners = dictionary.look_up(noun.stem)
@@ -137,6 +153,12 @@ fn pronoun_at(sentence: Sentence, at: Int, line: Size) -> Thread? {
 
 // Returns the thread's place, which is that of an earlier one if this only mentions it again.
 fn add(edit threads: List<Thread>, take thread: Thread) -> Size {
+  claim every lines: List<Line> {
+    if are_mentioned(old threads, lines) and is_mentioned(thread, lines) {
+      are_mentioned(threads, lines)
+    }
+  }
+
   earlier = threads.find_where(known => {
     if known.settled_by is not none { return false }
     known.said == thread.said
@@ -145,7 +167,11 @@ fn add(edit threads: List<Thread>, take thread: Thread) -> Size {
       or (thread.trouble is some(trouble) and trouble != :bother and known.trouble == trouble)
   })
 
-  if earlier is some(place) { return place }
+  if earlier is some(place) {
+    threads[place].signs.extend(thread.signs)
+    return place
+  }
+
   threads.push(thread)
   threads.size - 1
 }
@@ -172,6 +198,9 @@ fn hero_pronoun(hero: Word, lines: [Line]) -> Pronoun {
 
 // Gives the hero a pronoun, which takes the place of "whose" before what's the hero's.
 fn crown_hero(edit threads: List<Thread>, lines: [Line]) {
+  proved require are_mentioned(threads, lines)
+  claim are_mentioned(threads, lines)
+
   edit hero = threads[find_hero(threads) else return]
   pronoun =
     hero.pronoun else hero_pronoun(hero.noun else panic("a person has a noun or a pronoun"), lines)
@@ -182,8 +211,20 @@ fn crown_hero(edit threads: List<Thread>, lines: [Line]) {
   }
 }
 
+spec fn has_stem(lines: [Line], stem: Text) -> Bool {
+  any line in lines {
+    any word in line.words { word.stem == stem }
+  }
+}
+
 pub spec fn is_mentioned(thread: Thread, lines: [Line]) -> Bool {
-  thread.line < lines.size and any word in lines[thread.line].words { word.spelling == thread.said }
+  thread.line < lines.size
+    and any word in lines[thread.line].words { word.spelling == thread.said }
+    and every sign in thread.signs { has_stem(lines, sign) }
+}
+
+spec fn are_mentioned(threads: [Thread], lines: [Line]) -> Bool {
+  every thread in threads { is_mentioned(thread, lines) }
 }
 
 // Returns the threads in the order that the poem mentions them.
@@ -193,8 +234,13 @@ pub fn find_threads(lines: [Line], dictionary: Dictionary) -> List<Thread> {
   // A name, a limb or a "whose" can only go with whoever or whatever was mentioned last.
   var threads = List<Thread>(), latest: Size? = none
   for number, line in lines {
+    invariant are_mentioned(threads, lines)
+
     sentence = Sentence(line, dictionary)
     for at, word in line.words {
+      invariant are_mentioned(threads, lines)
+
+      prove has_stem(lines, word.stem)
       is_denied = sentence.is_denied(at)
       for edit thread in threads {
         if not is_denied

@@ -35,7 +35,11 @@ pub fn trouble_shown_by(word: Word) -> Trouble? {
   Trouble.all.first_where(trouble => is_among(trouble.signs, word))
 }
 
-pub fn Trouble.is_ended_by(self, word: Word) -> Bool { is_among(@remedies, word) }
+pub fn Trouble.is_ended_by(self, word: Word) -> Bool {
+  claim result == (@remedies.words().has(word.spelling) or @remedies.words().has(word.stem))
+
+  is_among(@remedies, word)
+}
 
 test "every trouble has a noun that can be scanned" {
   expect Trouble.all.filter(
