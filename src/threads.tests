@@ -50,6 +50,11 @@ test "a trouble hangs until it's put right" {
   expect hanging("A nun was not sick") == "the nun"
 }
 
+test "trying to find a hat doesn't settle its loss, nor praying for a cure an illness" {
+  expect hanging("A nun lost her hat/She tried hard to find it") == "the nun, the loss, her hat"
+  expect hanging("A nun was ill/And she prayed for a cure") == "the nun, the illness"
+}
+
 test "falling in love isn't a fall" {
   expect hanging("A nun fell in love with a cat") == "the nun, the cat"
   expect hanging("A nun fell in a box") == "the nun, the fall, the box"
