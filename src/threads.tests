@@ -55,6 +55,31 @@ test "trying to find a hat doesn't settle its loss, nor praying for a cure an il
   expect hanging("A nun was ill/And she prayed for a cure") == "the nun, the illness"
 }
 
+test "a remedy settles its trouble only if it has happened" {
+  (lead, has_happened) = each(
+    ("tried to", false),
+    ("longed to be", false),
+    ("hoped for a", false),
+    ("if she", false),
+    ("she might", false),
+    ("she must be", false),
+    ("she would soon", false),
+    ("who will", false),
+    ("so she", true),
+    ("she was", true),
+    ("she managed to", true),
+    ("she was able to", true),
+    ("she went to it,", true),
+    ("she went to it and", true),
+  )
+  for trouble in Trouble.all {
+    for remedy in trouble.remedies.words() {
+      sign = trouble.signs.words().list()[0]
+      expect (threads_of("{sign}/{lead} {remedy}")[0].settled_by is not none) == has_happened
+    }
+  }
+}
+
 test "falling in love isn't a fall" {
   expect hanging("A nun fell in love with a cat") == "the nun, the cat"
   expect hanging("A nun fell in a box") == "the nun, the fall, the box"
