@@ -89,6 +89,8 @@
 - A trouble that's denied ("not sick") or already put right isn't left hanging. A place name never
   is, and an idea such as a song is only if there's nothing more solid. Falling in love,
   asleep, ill, sick or silent isn't a fall.
+- A remedy that's only sought or supposed puts nothing right. That's one within two words after "to",
+  "for", "if" or a word such as "might", though "managed to find" counts.
 - Three endings of different sorts are offered, or fewer if there aren't three. If there's none, the
   program says why. No ending is offered twice for the same poem.
 - The sort that won most of the last eight rounds goes first, if it has an ending. A tie goes to the

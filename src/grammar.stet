@@ -12,6 +12,8 @@ const before_verbs =
 
 const prepositions_of_place = word_set("on in at by to into under over through")
 const before_places = word_set("from of in at near to")
+const hedges = word_set("to for if would could should will must might may can")
+const successes = word_set("managed able happened")
 const states = word_set("asleep ill sick silent")
 
 const denials =
@@ -84,6 +86,13 @@ pub fn Sentence.is_being_named(self, at: Int) -> Bool {
 
 pub fn Sentence.is_denied(self, at: Int) -> Bool {
   denials.has(@before(at)) or (@before(at) != "" and denials.has(@before(at - 1)))
+}
+
+// Whether this is only wished for or supposed, as in "tried to find" and "if she found".
+pub fn Sentence.is_hedged(self, at: Int) -> Bool {
+  if @before(at) == "" { return false }
+  if @before(at) == "to" { return not successes.has(@before(at - 1)) }
+  hedges.has(@before(at)) or hedges.has(@before(at - 1))
 }
 
 // Whether a state comes next, or after one word, as in "fell asleep" and "fell madly in love".

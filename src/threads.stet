@@ -242,8 +242,9 @@ pub fn find_threads(lines: [Line], dictionary: Dictionary) -> List<Thread> {
 
       prove has_stem(lines, word.stem)
       is_denied = sentence.is_denied(at)
+      has_happened = not is_denied and not sentence.is_hedged(at)
       for edit thread in threads {
-        if not is_denied
+        if has_happened
             and thread.settled_by is none
             and thread.trouble is some(trouble)
             and trouble.is_ended_by(word) {
