@@ -243,6 +243,15 @@ test "a pattern's own word never stands for somebody's name" {
   }
 }
 
+test "the her of a maid doesn't tie up a lady" {
+  drafts = drafts_for("A lady, and a blister/Had a maid/a/a")
+  expect not drafts.is_empty()
+  expect drafts
+      .map(draft => draft.ending.text)
+      .filter(text => text.contains("maid, ") and text.ends_with(" her."))
+    == []
+}
+
 test "a noun of the poem ends a line only in its own sound" {
   (first, noun) = each(("stove", "dove"), ("go", "sow"), ("mind", "wind"), ("roped", "moped"))
   texts = drafts_for("A man, and {first}/Had a {noun}/a/a").map(draft => draft.ending.text)
