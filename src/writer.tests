@@ -252,6 +252,22 @@ test "the her of a maid doesn't tie up a lady" {
     == []
 }
 
+test "a him or her who is somebody else in the ending never stands for the hero" {
+  hero = each("king", "nun", "baker", "cat")
+  read = poem("A {hero}, and {each("blister", "dinner", "bottom")}/Had a maid and a duke/a/a")
+  var rng = random.new(1)
+  for draft in write_drafts(read, Dictionary(), edit rng) {
+    // Within quotation marks, it may well be the hero.
+    ending = draft.ending
+    if not ending.ties_up(read.hanging[0]) or ending.text.has('"') { continue }
+
+    words = ending.line.words
+    if words[words.size - 1].spelling is "him" | "her" {
+      expect words[..words.size - 1].any(word => read.hanging[0].is_picked_up_by(word))
+    }
+  }
+}
+
 test "a noun of the poem ends a line only in its own sound" {
   (first, noun) = each(("stove", "dove"), ("go", "sow"), ("mind", "wind"), ("roped", "moped"))
   texts = drafts_for("A man, and {first}/Had a {noun}/a/a").map(draft => draft.ending.text)
