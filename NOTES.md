@@ -83,7 +83,9 @@
   was mentioned. Otherwise it's "the nose". "Named" and "called" name only the last one mentioned,
   and only a person or a creature. Any other name, unless it's a place's, hangs by itself.
 - An ending isn't offered if it names a person or a thing only by a pun in its fixed wording, as
-  "the cat can speak French" does a tin can, or "will speak" a fellow named Will. A rhyme word may pun, and so may the player.
+  "the cat can speak French" does a tin can, or "will speak" a fellow named Will. A rhyme word may
+  pun, and so may the player. Nor is one offered whose closing "him" or "her" is somebody else, but
+  would be taken for the hero.
 - No ending leaves out a word that its sentence needs, such as a "had", a "not" or a "the". If it
   doesn't fit the beat with that word in, it isn't offered.
 - A trouble that's denied ("not sick") or already put right isn't left hanging. A place name never

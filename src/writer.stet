@@ -230,6 +230,14 @@ fn ties_by_pun(ending: Ending, pattern: Pattern, poem: Poem, dictionary: Diction
   })
 }
 
+// "If you meet a maid, don't assist her" would take the credit for a hero who isn't the maid.
+fn ties_by_anothers_pronoun(ending: Ending, pattern: Pattern, poem: Poem) -> Bool {
+  words = ending.line.words
+  pattern.parts.last() is some(:fresh(_, [:him | :her]))
+    and ending.ties(poem)
+      .any(thread => not words[..words.size - 1].any(word => thread.is_picked_up_by(word)))
+}
+
 // If lines 3 and 4 rhyme "a bow" with "cow", then that bow can't answer "snow".
 fn mispronounces_thread(ending: Ending, poem: Poem) -> Bool {
   word = ending.line.words[ending.line.rhyme_at]
@@ -269,6 +277,7 @@ pub fn write_drafts(poem: Poem, dictionary: Dictionary, edit rng: Rng) -> List<D
       ending = Ending.read(text, poem, dictionary) else continue
       if not ending.is_worthy(poem) or ties_by_accident(ending, pattern, poem) { continue }
       if ties_by_pun(ending, pattern, poem, dictionary) { continue }
+      if ties_by_anothers_pronoun(ending, pattern, poem) { continue }
       if mispronounces_thread(ending, poem) { continue }
 
       // A little luck keeps the same poem from always getting the same endings.
