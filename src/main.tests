@@ -276,6 +276,16 @@ test "two words that rhyme only with each other are enough for an ending" with s
   })
 }
 
+test "potatoes and tomatoes that were taught are plural" with scenarios {
+  with_tool(() => {
+    poem = "A farmer who grew some potatoes/Was pelted all day with tomatoes/a/a"
+    output = play("{poem}/nothing//thing///thing{"/more".repeat(8)}")
+    endings = [1, 2, 3].flat_map(seat => offered(output, seat))
+    expect not endings.is_empty()
+    expect endings.filter(text => text.contains(" a tomatoes") or text.contains("atoes is ")) == []
+  })
+}
+
 test "a stress that can't rhyme as taught is asked for again" with scenarios {
   with_tool(() => {
     output = play("{zambrar}/car/ZAM-brar/zam-BRAR/pudding/place")
