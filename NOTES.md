@@ -70,6 +70,7 @@
 - An unknown word in the middle of a line isn't asked about. Its beat is guessed, and the program
   doesn't use it until it's taught. The player's own endings may use such words.
 - A taught word replaces the built-in one, until it's forgotten.
+- A taught noun that's spelled and said like a regular plural is taken for one, unless it's a name.
 - An ending is judged again before it wins, in either role, since a word may have been taught or
   forgotten meanwhile. If it no longer fits, the program says so, and it doesn't win. One of the
   program's has to rhyme in the sound that it was written for.

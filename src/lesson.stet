@@ -10,9 +10,27 @@ pub data Lesson { spelling: Text, syllables: List<Syllable>, sound: Text, role: 
 
 fn is_one_word(letters: Str) -> Bool { tokenize(letters) is [token] and token.spelling == letters }
 
+// As "parsnips" and "zebras" are, and "walrus", "abbess" and "James" aren't.
+fn Lesson.looks_plural(self) -> Bool {
+  if not @role.is_noun or @role == :name { return false }
+  match @spelling.bytes {
+    [.., 's' | '\'', 's'] => false
+    [.., 'a' | 'i' | 'o' | 'u', 's'] => @sound.ends_with(" z")
+    [.., _, 's'] => true
+    else => false
+  }
+}
+
 pub fn Lesson.word(self) -> Word {
   rhyme = Rhyme { sound: @sound, tail: tail_of(@syllables) }
-  Word { spelling: @spelling, stem: @spelling, syllables: @syllables, rhyme, role: @role }
+  Word {
+    spelling: @spelling,
+    stem: @spelling,
+    syllables: @syllables,
+    rhyme,
+    role: @role,
+    quantity: if @looks_plural() { :many } else { :one },
+  }
 }
 
 // The sound of a word that rhymes with nothing known. Later words can be taught to share it.
