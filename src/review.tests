@@ -33,3 +33,12 @@ test "an ending can pick up the cough of a lady who is ill" {
     else panic("the ending has words")
   expect passes(own, poem)
 }
+
+test "to present it, a young rebel and a torment are on the beat" {
+  text = each(
+    "So he went to present it to Sue",
+    "And he met a young rebel or two",
+    "And he thought it a torment to chew",
+  )
+  expect passes(ending(text), samples.poem(peru))
+}
