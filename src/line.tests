@@ -48,6 +48,36 @@ test "a word isn't taken for a verb's past after a or his" {
   expect syllable_count("{each("he", "and", "her,")} {spelling} it") == 3
 }
 
+fn is_stressed_first(word: Word) -> Bool { word.syllables[0].stress == :strong }
+
+test "a word with two stresses has the first as a noun, and the second as a verb" {
+  (lead, is_noun) = each(
+    ("a", true),
+    ("his", true),
+    ("a strange", true),
+    ("the poor old", true),
+    ("to", false),
+    ("they", false),
+    ("would", false),
+    ("a man didn't", false),
+  )
+  var tried = 0, misread = List<Text>()
+  for spelling, words in built_in {
+    stresses = Set.of(words.filter(word => word.syllables.size == 2).map(is_stressed_first))
+
+    // "A content man" and "the content" are both right.
+    if stresses.size < 2 or spelling == "content" { continue }
+
+    tried += 1
+    [.., word, _] =
+      readings("{lead} {spelling} there", Dictionary())[0].words else panic("it has words")
+    if is_stressed_first(word) != is_noun { misread.push(spelling) }
+  }
+
+  expect tried > 15
+  expect misread == []
+}
+
 test "a word doesn't rhyme with itself, and an unknown word rhymes with nothing" {
   expect not can_rhyme("a cat", "the Cat!") and not can_rhyme("a zorp", "a florp")
   expect readings("to zorp it", Dictionary())[0].rhyme is none
