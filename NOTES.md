@@ -44,9 +44,10 @@
   after the other has been taught. So such a word is never offered by itself in quotation marks.
 - A noun that an ending takes from the poem keeps the noun's sound. If lines 3 and 4 rhyme it in the
   other, as "a bow" with "cow", no ending ends on it.
-- "Aged", "learned", "blessed" and "moped" have two syllables just after "a", "the" or a word such
-  as "his". Elsewhere they have one, unless a rhyme needs two. In the same way, "object" and its like
-  have the noun's stress just after such a word.
+- "Aged", "learned", "blessed" and "moped" have two syllables after "a", "the" or a word such as
+  "his", with up to two adjectives between. Elsewhere they have one, unless a rhyme needs two.
+  "Object" and its like have the noun's stress in the same places, and the verb's just after "to" or
+  a word such as "they" or "would".
 - The rhyme word of each of the four lines is asked about, as is that of the player's own ending. Any
   may be skipped, but there are no endings until the first line's is known.
 - At a question about a word, `yes`, `y`, `no`, `n` and `skip` count in any capitals and with any

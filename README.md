@@ -118,4 +118,5 @@ that's damaged meanwhile. That each lesson has syllables and a sound is checked 
 The pronunciations in src/words/ were written by hand. Tests check each word's stress marks against
 its rhyme, but nothing checks either against real speech, or that an ending makes sense. A word
 counts as having two sounds only if both are listed there, which is tested for some fifty everyday
-spellings. In the middle of a line, one such as "present" may be given the other word's stress.
+spellings. In the middle of a line, one such as "present" takes its stress from the words just before
+it, as in "a present" and "to present". With no such clue, it may be given the other word's stress.

@@ -1,15 +1,11 @@
 // Just enough grammar to tell "a duck" from "to duck", and "Bill" from "the bill".
 import ./dictionary { Dictionary }
-import ./line { Line }
+import ./line { Line, before_verbs, spelling_before }
 import ./word { Role, Word, is_small, word_set }
 
 pub const possessives = word_set("his her my your our their its")
 const articles = word_set("a an the this these those some no each every another whose")
 const prepositions = word_set("of with in on for from by at like into under upon without")
-
-const before_verbs =
-  word_set("i he she we they you who would could should will must might can did didn't")
-
 const prepositions_of_place = word_set("on in at by to into under over through")
 const before_places = word_set("from of in at near to")
 const hedges = word_set("to for if would could should will must might may can")
@@ -26,10 +22,7 @@ pub fn Sentence.new(line: Line, dictionary: Dictionary) -> Sentence {
   Sentence { line, senses: line.words.map(word => dictionary.look_up(word.spelling)) }
 }
 
-// The word that comes just before this one, or "" after a pause.
-fn Sentence.before(self, at: Int) -> Str {
-  if at == 0 or @line.tokens[at].follows_pause { "" } else { @line.tokens[at - 1].spelling }
-}
+fn Sentence.before(self, at: Int) -> Str { spelling_before(@line.tokens, at) }
 
 fn is_noun(word: Word) -> Bool { word.role.is_noun and word.suffix is not (:ed | :ing) }
 fn is_adjective(word: Word) -> Bool { word.role.is_adjective() and word.suffix is :bare | :er }

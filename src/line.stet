@@ -71,6 +71,9 @@ pub fn leaning_rhyme(rhyme: Rhyme, pronoun: Str) -> Rhyme? {
 
 const before_nouns = word_set("a an the his her its my your our their")
 
+pub const before_verbs =
+  word_set("i he she we they you who would could should will must might can did didn't")
+
 // A word has a sound only if the dictionary gives it that one.
 pub spec fn is_sense_of(word: Word, spelling: Str, dictionary: Dictionary) -> Bool {
   word.spelling == spelling
@@ -104,9 +107,31 @@ pub spec fn is_reading_of(line: Line, text: Str, dictionary: Dictionary) -> Bool
   }
 }
 
+// As in "OB-ject" and "PRES-ent".
+fn has_noun_stress(word: Word) -> Bool { word.syllables is [first, _] and first.stress == :strong }
+
 // "An aged man" and "a moped" don't have the verb's past, and "an object" doesn't have its stress.
 fn is_unlikely_after_article(word: Word) -> Bool {
-  word.role is :did | :done or (word.role is :act | :handle and word.syllables.size > 1)
+  word.role is :did | :done
+    or (word.role is :act | :handle | :other
+      and word.syllables.size > 1
+      and not has_noun_stress(word))
+}
+
+// The word just before this one, or "" after a pause.
+pub fn spelling_before(tokens: [Token], at: Int) -> Str {
+  if at == 0 or tokens[at].follows_pause { "" } else { tokens[at - 1].spelling }
+}
+
+// As "rebel" does in "a rebel" and "a bold young rebel".
+fn follows_article(tokens: [Token], at: Size, dictionary: Dictionary) -> Bool {
+  for start in reverse max(at - 2, 0)..=at {
+    before = spelling_before(tokens, start)
+    if before_nouns.has(before) { return true }
+    if not dictionary.look_up(before).any(word => word.role.is_adjective()) { break }
+  }
+
+  false
 }
 
 // The likeliest comes first.
@@ -116,7 +141,12 @@ fn senses(tokens: [Token], at: Size, dictionary: Dictionary) -> List<Word> {
   token = tokens[at]
   var found = dictionary.look_up(token.spelling)
   if found.is_empty() { return [guess.unknown_word(token.spelling)] }
-  if at > 0 and not token.follows_pause and before_nouns.has(tokens[at - 1].spelling) {
+  if found.size == 1 { return found }
+
+  before = spelling_before(tokens, at)
+  if before == "to" or before_verbs.has(before) {
+    found.sort_by(has_noun_stress)
+  } else if follows_article(tokens, at, dictionary) {
     found.sort_by(is_unlikely_after_article)
   }
 
