@@ -349,6 +349,12 @@ test "a noun isn't rhymed in one sound when the poem rhymes it in the other" {
   expect not texts.is_empty() and texts.any(text => text.ends_with(end)) == is_offered
 }
 
+test "the bow that a man took doesn't answer snow" {
+  texts = many_texts("A man took a bow in the snow/a/a/a")
+  expect not texts.is_empty()
+  expect texts.filter(text => text.ends_with(" the bow.")) == []
+}
+
 test "there's an ending for whatever rhymes with a word that has two sounds" {
   set_time_limit(120s)
   rhymes = Set.of(two_sounded().flat_map(spelling => rhymes_of(spelling)))
