@@ -355,6 +355,26 @@ test "the bow that a man took doesn't answer snow" {
   expect texts.filter(text => text.ends_with(" the bow.")) == []
 }
 
+test "a noun that may be either of two ends a line only once a rhyme or a lesson says which" {
+  (noun, first, partner) =
+    each(("bow", "snow", "crow"), ("tear", "beer", "deer"), ("bass", "glass", "lass"))
+  opening = "A man, and {first}"
+  for rest in ["Had a {noun} there/a/a", "a/Had a {noun}/And a cat", "a/a/With a {noun} on"] {
+    expect many_texts("{opening}/{rest}").filter(text => text.ends_with(" {noun}.")) == []
+  }
+
+  for rest in ["Had a {noun}/a/a", "a/Had a {noun}/And a {partner}"] {
+    expect many_texts("{opening}/{rest}").any(text => text.ends_with(" {noun}."))
+  }
+
+  var taught = Dictionary(), rng = random.new(1)
+  taught.learn(
+    taught.look_up(noun).first_where(word => word.role.is_noun) else panic("it's a noun")
+  )
+  read = poem("{opening}/Had a {noun} there/a/a").reread(taught)
+  expect write_drafts(read, taught, edit rng).any(draft => draft.ending.text.ends_with(" {noun}."))
+}
+
 test "there's an ending for whatever rhymes with a word that has two sounds" {
   set_time_limit(120s)
   rhymes = Set.of(two_sounded().flat_map(spelling => rhymes_of(spelling)))
