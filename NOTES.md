@@ -43,7 +43,8 @@
   with its partner. In the program's endings it has the sound that its meaning there calls for, even
   after the other has been taught. So such a word is never offered by itself in quotation marks.
 - A noun that an ending takes from the poem keeps the noun's sound. If lines 3 and 4 rhyme it in the
-  other, as "a bow" with "cow", no ending ends on it.
+  other, as "a bow" with "cow", no ending ends on it. "Bow", "tear", "bass" and "lead" are each two
+  nouns, so an ending ends on the poem's only once a rhyme or a lesson has shown which it is.
 - "Aged", "learned", "blessed" and "moped" have two syllables after "a", "the" or a word such as
   "his", with up to two adjectives between. Elsewhere they have one, unless a rhyme needs two.
   "Object" and its like have the noun's stress in the same places, and the verb's just after "to" or

@@ -11,7 +11,7 @@ import ./poem { Poem }
 import ./style { Style }
 import ./threads { Pronoun, Thread }
 import ./trouble { Trouble }
-import ./word { Rhyme, Role, capitalized, sound_depends_on_sense }
+import ./word { Rhyme, Role, capitalized, sound_depends_on_sense, word_set }
 
 const tries_per_pattern = 4
 
@@ -247,6 +247,23 @@ fn mispronounces_thread(ending: Ending, poem: Poem) -> Bool {
     and sound_depends_on_sense([word, line.words[line.rhyme_at]])
 }
 
+// Each of these is a noun in both of its sounds.
+const twin_nouns = word_set("bow tear bass lead")
+
+// Only a rhyme or a lesson can show whether the poem's "bow" was tied or taken.
+fn guesses_at_thread(ending: Ending, poem: Poem, dictionary: Dictionary) -> Bool {
+  word = ending.line.words[ending.line.rhyme_at]
+  is_rhymed = [(0, 1), (1, 0), (2, 3), (3, 2)].any(((number, partner)) => {
+    line = poem.lines[number]
+    line.rhyme_word() == word.spelling and line.rhymes_with(poem.lines[partner])
+  })
+
+  twin_nouns.has(word.stem)
+    and poem.hanging.any(thread => thread.noun?.stem == word.stem)
+    and sound_depends_on_sense(dictionary.look_up(word.spelling))
+    and not is_rhymed
+}
+
 fn propose(stock: Stock, pattern: Pattern, dictionary: Dictionary, edit rng: Rng) -> List<Text> {
   var options = stock.options_by_part(pattern, dictionary) else return []
   var texts = List<Text>()
@@ -278,7 +295,9 @@ pub fn write_drafts(poem: Poem, dictionary: Dictionary, edit rng: Rng) -> List<D
       if not ending.is_worthy(poem) or ties_by_accident(ending, pattern, poem) { continue }
       if ties_by_pun(ending, pattern, poem, dictionary) { continue }
       if ties_by_anothers_pronoun(ending, pattern, poem) { continue }
-      if mispronounces_thread(ending, poem) { continue }
+      if mispronounces_thread(ending, poem) or guesses_at_thread(ending, poem, dictionary) {
+        continue
+      }
 
       // A little luck keeps the same poem from always getting the same endings.
       points = merit(ending, pattern, poem) + rng.below(4)
