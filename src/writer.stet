@@ -3,7 +3,7 @@ import random { Rng }
 import ./beat { clashes, scan }
 import ./criticism { padding }
 import ./dictionary { Dictionary }
-import ./grammar { Sentence }
+import ./fluke { is_fluke }
 import ./judge { Ending, may_be_offered }
 import ./pattern { Form, Part, Pattern, Wording, patterns }
 import ./phrase { Phrase, Rhymer, mentions, quoted_rhyme, rhymers }
@@ -11,7 +11,7 @@ import ./poem { Poem }
 import ./style { Style }
 import ./threads { Pronoun, Thread }
 import ./trouble { Trouble }
-import ./word { Rhyme, Role, capitalized, sound_depends_on_sense, word_set }
+import ./word { Rhyme, Role, capitalized }
 
 const tries_per_pattern = 4
 
@@ -206,64 +206,6 @@ fn merit(ending: Ending, pattern: Pattern, poem: Poem) -> Int {
   points
 }
 
-// "Found a job" would take the credit for a loss, and "fell in love" for a fall.
-fn ties_by_accident(ending: Ending, pattern: Pattern, poem: Poem) -> Bool {
-  ending.ties(poem).any(thread => {
-    thread.trouble is not none
-      and thread.trouble != pattern.needs
-      and not ending.line.words.any(word => word.stem == thread.noun?.stem)
-  })
-}
-
-// "The cat can speak" would take the credit for a tin can, "he trained it" for a train, and "a
-// June bride" for a girl named June.
-fn ties_by_pun(ending: Ending, pattern: Pattern, poem: Poem, dictionary: Dictionary) -> Bool {
-  words = ending.line.words
-  ending.ties(poem).any(thread => {
-    thread.kind != :trouble and every at, word in words {
-      not thread.is_picked_up_by(word)
-        or (pattern.spells_out(word.spelling)
-          and (thread.has_the_name(word)
-            or (word.stem == thread.noun?.stem
-              and Sentence(ending.line, dictionary).noun(at) is none)))
-    }
-  })
-}
-
-// "If you meet a maid, don't assist her" would take the credit for a hero who isn't the maid.
-fn ties_by_anothers_pronoun(ending: Ending, pattern: Pattern, poem: Poem) -> Bool {
-  words = ending.line.words
-  pattern.parts.last() is some(:fresh(_, [:him | :her]))
-    and ending.ties(poem)
-      .any(thread => not words[..words.size - 1].any(word => thread.is_picked_up_by(word)))
-}
-
-// If lines 3 and 4 rhyme "a bow" with "cow", then that bow can't answer "snow".
-fn mispronounces_thread(ending: Ending, poem: Poem) -> Bool {
-  word = ending.line.words[ending.line.rhyme_at]
-  line = poem.lines[2..].first_where(short => short.rhyme_word() == word.spelling) else return false
-  poem.lines[2].rhymes_with(poem.lines[3])
-    and poem.hanging.any(thread => thread.said == word.spelling)
-    and sound_depends_on_sense([word, line.words[line.rhyme_at]])
-}
-
-// Each of these is a noun in both of its sounds.
-const twin_nouns = word_set("bow tear bass lead")
-
-// Only a rhyme or a lesson can show whether the poem's "bow" was tied or taken.
-fn guesses_at_thread(ending: Ending, poem: Poem, dictionary: Dictionary) -> Bool {
-  word = ending.line.words[ending.line.rhyme_at]
-  is_rhymed = [(0, 1), (1, 0), (2, 3), (3, 2)].any(((number, partner)) => {
-    line = poem.lines[number]
-    line.rhyme_word() == word.spelling and line.rhymes_with(poem.lines[partner])
-  })
-
-  twin_nouns.has(word.stem)
-    and poem.hanging.any(thread => thread.noun?.stem == word.stem)
-    and sound_depends_on_sense(dictionary.look_up(word.spelling))
-    and not is_rhymed
-}
-
 fn propose(stock: Stock, pattern: Pattern, dictionary: Dictionary, edit rng: Rng) -> List<Text> {
   var options = stock.options_by_part(pattern, dictionary) else return []
   var texts = List<Text>()
@@ -292,12 +234,7 @@ pub fn write_drafts(poem: Poem, dictionary: Dictionary, edit rng: Rng) -> List<D
 
     for text in propose(stock, pattern, dictionary, edit rng) {
       ending = Ending.read(text, poem, dictionary) else continue
-      if not ending.is_worthy(poem) or ties_by_accident(ending, pattern, poem) { continue }
-      if ties_by_pun(ending, pattern, poem, dictionary) { continue }
-      if ties_by_anothers_pronoun(ending, pattern, poem) { continue }
-      if mispronounces_thread(ending, poem) or guesses_at_thread(ending, poem, dictionary) {
-        continue
-      }
+      if not ending.is_worthy(poem) or is_fluke(ending, pattern, poem, dictionary) { continue }
 
       // A little luck keeps the same poem from always getting the same endings.
       points = merit(ending, pattern, poem) + rng.below(4)
