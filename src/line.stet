@@ -112,10 +112,12 @@ fn has_noun_stress(word: Word) -> Bool { word.syllables is [first, _] and first.
 
 // "An aged man" and "a moped" don't have the verb's past, and "an object" doesn't have its stress.
 fn is_unlikely_after_article(word: Word) -> Bool {
-  word.role is :did | :done
-    or (word.role is :act | :handle | :other
-      and word.syllables.size > 1
-      and not has_noun_stress(word))
+  match word.role {
+    :did | :done => true
+    :act | :handle => word.syllables.size > 1
+    :other => word.syllables.size > 1 and not has_noun_stress(word)
+    else => false
+  }
 }
 
 // The word just before this one, or "" after a pause.

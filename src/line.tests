@@ -48,6 +48,17 @@ test "a word isn't taken for a verb's past after a or his" {
   expect syllable_count("{each("he", "and", "her,")} {spelling} it") == 3
 }
 
+test "a longer word that's a noun or a verb is the noun after an article" {
+  either = built_in.keys().filter(spelling => {
+    words = Dictionary().look_up(spelling)
+    words.all(word => word.syllables.size > 1) and words.any(word => word.role.is_noun)
+  })
+
+  expect either.filter(
+    spelling => readings("a {spelling}", Dictionary())[0].words[1].role is :act | :handle
+  ) == []
+}
+
 fn is_stressed_first(word: Word) -> Bool { word.syllables[0].stress == :strong }
 
 test "a word with two stresses has the first as a noun, and the second as a verb" {
