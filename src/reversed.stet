@@ -16,7 +16,9 @@ import ./writer { write_drafts }
 
 // Returns the endings that passed when they were typed.
 fn hear_endings(edit session: Session, edit poem: Poem) -> List<Text> {
-  claim if succeeds { poem.is_said_as_in(session.dictionary) }
+  claim if succeeds {
+    poem.texts == (old poem).texts and poem.is_said_as_in(session.dictionary)
+  }
 
   var passed = List<Text>()
   say(`Type as many endings as you like, one to a line, and then "done".`)
@@ -32,7 +34,7 @@ fn hear_endings(edit session: Session, edit poem: Poem) -> List<Text> {
 // Judges the endings again, after any lessons since they were typed.
 fn still_passing(texts: [Text], poem: Poem, dictionary: Dictionary) -> List<Ending> {
   proved require poem.is_said_as_in(dictionary)
-  claim every ending in result { may_win(ending, poem, dictionary) }
+  claim every ending in result { texts.has(ending.text) and may_win(ending, poem, dictionary) }
 
   var passed = List<Ending>()
   for text in texts {
@@ -80,6 +82,14 @@ fn dismiss(loser: Ending, winner: Ending, poem: Poem, edit session: Session) {
 }
 
 pub fn set_poem(edit session: Session, edit deck: Deck) {
+  // What's crowned finishes the lines that were set, and is one of the player's endings.
+  claim before Session.crown(_, poem, ending, _) {
+    last Deck.deal returned dealt
+      and poem.texts == dealt
+      and last hear_endings returned heard
+      and heard.has(ending.text)
+  }
+
   texts = deck.deal(edit session.rng)
   var poem = Poem.read(texts, session.dictionary) else panic("an opening has four lines")
   show("Wanted, a fifth line for this:\n\n{verse(texts)}")
