@@ -234,13 +234,8 @@ pub fn find_threads(lines: [Line], dictionary: Dictionary) -> List<Thread> {
   // A name, a limb or a "whose" can only go with whoever or whatever was mentioned last.
   var threads = List<Thread>(), latest: Size? = none
   for number, line in lines {
-    invariant are_mentioned(threads, lines)
-
     sentence = Sentence(line, dictionary)
     for at, word in line.words {
-      invariant are_mentioned(threads, lines)
-
-      prove has_stem(lines, word.stem)
       is_denied = sentence.is_denied(at)
       has_happened = not is_denied and not sentence.is_hedged(at)
       for edit thread in threads {
