@@ -8,6 +8,14 @@
   take them as rhyming words, so "right" teaches the sound of "night". We refuse "okay" and "sure".
 - **May an ending pick something up by a pun on its rhyme word,** as "comes of fishing" does a fish?
   We allow it.
+- **Whose is "his hat" in a poem with two men?** We don't work that out, so an ending with "his hat"
+  says that it ties up the first man as well as the hat. It could claim only the hat.
+- **Does "found a cat" settle a lost hat?** We take it to, as we don't check what a remedy is applied
+  to. Leaving every trouble hanging would avoid that, but would reopen those that really are over.
+- **Has "juggling" two syllables or three?** Both are said. We give it and its like three, so a line
+  that needs two is told that it's a syllable over, until the word is taught.
+- **Should a line have a greatest length?** It has none, and time grows with the square of the number
+  of different nouns. A poem with 4,000 takes about a second.
 
 ## Rules that must always hold
 1. Every ending that I'm offered rhymes with my first line when it's said as it's meant.

@@ -16,20 +16,20 @@ With `tmp/main --seed 2` and no winners yet, these four lines
 
 get a reading, and then these:
 
-    1. Her old hat had just gone to Ukraine.
-         The Surrealist: Stay with me. I tie up the lady (with "her") and her hat,
-         and I answer "train" with "Ukraine". No. 2 has not a word for the lady.
-         No. 3 has never known suffering.
+    1. The old train was reduced to a stain.
+         The Undertaker: It was always going to end like this. I tie up the train,
+         and I answer "train" with "stain". No. 2 has been at the cheese again.
+         No. 3 forgets all about the train.
 
-    2. But the rain was all planned by a crane.
-         The Turncoat: Look again. I tie up the rain, and I answer "train" with
-         "crane". No. 1 forgets all about the rain. No. 3 stuffs in "old" to fill
-         out the beat.
+    2. Then she posted the train to Ukraine.
+         The Surrealist: Obviously. I tie up the lady (with "she") and the train,
+         and I answer "train" with "Ukraine". No. 1 walks straight past the lady.
+         No. 3 drags in "grain" from nowhere.
 
-    3. Her old hat was soon found out in Spain.
-         The Optimist: It all works out. I tie up the lady (with "her"), the loss
-         (with "found") and her hat, and I answer "train" with "Spain". No. 1 has
-         not a word for the loss. No. 2 walks straight past her hat.
+    3. But her hat was soon found in the grain.
+         The Optimist: Good news, everyone. I tie up the lady (with "her"), the
+         loss (with "found") and her hat, and I answer "train" with "grain". No. 1
+         never mentions the loss. No. 2 forgets all about her hat.
 
 Answer with a number, `more`, `none` or an ending of your own. An ending is happy, grim, absurd,
 moral, a twist or romantic, and the sort that has been winning goes first next time. If a rhyme word
@@ -74,17 +74,18 @@ the dictionary as it is after any lessons. So:
   starts from a word of the poem.
 
 It's also proved that your poem is finished only by the ending that was last shown with the number
-that you typed, or by one of your own.
+that you typed, or by one of your own. With the roles reversed, the winner finishes the poem that
+was set.
 
-Only tested: which words are threads, what they're called and which words are remedies; the layout
-of the finished poem; that an ending rhymes in the sound that it means; and that it's a sentence.
-The tests list every word that a pattern can leave out, and try every wording for its first verb,
-but they don't parse English.
+Only tested: which words are threads, what they're called, which words are remedies and whether a
+trouble is already settled; the layout of the finished poem; that an ending rhymes in the sound that
+it means; and that it's a sentence. The tests list every word that a pattern can leave out, and try
+every wording for its first verb, but they don't parse English.
 
 **What the endings say.** It's **proved** that the list of what an ending ties up has all of the
 threads that it picks up and no others, and that a rival that's said to drop a thread, borrow line
 2's rhyme word, or add a word that the poem doesn't have, really does. A word counts by its
-spelling.
+spelling, so any "his" counts for a hero who is "he", even in a poem with two men.
 
 Only tested: putting all that into words, with the right rival's number; leaving out puns such as
 "can speak" for a tin can; and the beat that's shown, with any word that's said to be mumbled.
