@@ -1,21 +1,10 @@
 # Notes
 
 ## Open questions about the spec
-- **May "route" or "legged" teach a sound?** Each is one word that's said in two ways, but the ticket's
-  list of those has neither, and the two ways are far apart. We refuse them, as we do "read".
-- **Should "yes please" count as a yes?** "Yes but shorter" wouldn't be one, so we ask again.
-- **Are "right", "fine" and "wrong" replies, or rhyming words?** Each could be meant either way. We
-  take them as rhyming words, so "right" teaches the sound of "night". We refuse "okay" and "sure".
-- **May an ending pick something up by a pun on its rhyme word,** as "comes of fishing" does a fish?
-  We allow it.
-- **Whose is "his hat" in a poem with two men?** We don't work that out, so an ending with "his hat"
-  says that it ties up the first man as well as the hat. It could claim only the hat.
 - **Does "found a cat" settle a lost hat?** We take it to, as we don't check what a remedy is applied
   to. Leaving every trouble hanging would avoid that, but would reopen those that really are over.
 - **Has "juggling" two syllables or three?** Both are said. We give it and its like three, so a line
   that needs two is told that it's a syllable over, until the word is taught.
-- **Should a line have a greatest length?** It has none, and time grows with the square of the number
-  of different nouns. A poem with 4,000 takes about a second.
 
 ## Rules that must always hold
 1. Every ending that I'm offered rhymes with my first line when it's said as it's meant.
@@ -67,14 +56,16 @@
   it does after an answer that's only punctuation.
 - The rhyming word is one word, perhaps with a pronoun leaning on it, and perhaps after "like", "to",
   "rhymes with" or "sounds like". Any other phrase brings the question again, and so do "none", "ok",
-  "okay", "sure", "yeah", "yep", "nope", "thanks", "help" and "quit".
+  "okay", "sure", "yeah", "yep", "nope", "thanks", "help" and "quit". "Right", "fine" and "wrong"
+  are rhyming words.
 - A word's syllables are its own letters, or a spelling by sound that has hyphens or is in capitals,
   and has no spaces: "LES-ter" or "TEMZ". "2", "OK", "looks good" and "tyRONE" bring the question again.
 - A word with two sounds is refused as the rhyming word in a lesson, with or without a pronoun after
   it, and isn't offered for Enter. But line 1's is offered for the player's own ending if line 2
   rhymes with just one of its sounds, as "cow" does with "bow" and "row" doesn't.
 - "Poor", "houses" and those like "fire" and "flower" are the same word in both sounds. They and
-  their forms teach the first: that of "door", "browses", "wire" and "flour".
+  their forms teach the first: that of "door", "browses", "wire" and "flour". "Route" and "legged"
+  can't teach a sound.
 - "Nice" with no capital sounds like "rice", in a lesson or at the end of one of the four lines,
   unless that line's partner rhymes with the city. With a capital it has both sounds.
 - An unknown word in the middle of a line isn't asked about. Its beat is guessed, and the program
@@ -84,19 +75,22 @@
 - An ending is judged again before it wins, in either role, since a word may have been taught or
   forgotten meanwhile. If it no longer fits, the program says so, and it doesn't win. One of the
   program's has to rhyme in the sound that it was written for.
+- A line has no greatest length.
 - A poem that stumbles or doesn't rhyme is told so, and still gets endings.
 - An ending picks something up by naming it, by naming a trouble's remedy ("found" for "lost"), or by
   a pronoun for the hero, who is the first person or creature in the poem. "It" and "they" don't
   pick the hero up, but an ending that may mean the hero by one isn't said to have left the hero out.
+  Any "his" counts for a hero who is "he", even beside another man.
 - Words that show the same sort of trouble, as "ill" and "cough" do, are one trouble. Any of them that
   the poem has picks it up.
 - A limb, or what follows "whose", is the hero's only if the hero is the last person or thing that
   was mentioned. Otherwise it's "the nose". "Named" and "called" name only the last one mentioned,
   and only a person or a creature. Any other name, unless it's a place's, hangs by itself.
 - An ending isn't offered if it names a person or a thing only by a pun in its fixed wording, as
-  "the cat can speak French" does a tin can, or "will speak" a fellow named Will. A rhyme word may
-  pun, and so may the player. Nor is one offered whose closing "him" or "her" is somebody else, but
-  would be taken for the hero.
+  "the cat can speak French" does a tin can, or "will speak" a fellow named Will. Nor is one
+  offered whose closing "him" or "her" is somebody else, but would be taken for the hero.
+- An ending may pun on its rhyme word, as "comes of fishing" picks up a fish. The player may pun on
+  any word.
 - No ending leaves out a word that its sentence needs, such as a "had", a "not" or a "the". If it
   doesn't fit the beat with that word in, it isn't offered.
 - A trouble that's denied ("not sick") or already put right isn't left hanging. A place name never
