@@ -6,7 +6,12 @@ import ./word {
   Rhyme, Stress, Word, capitalized, is_said_either_way, is_small, sound_depends_on_sense, word_set,
 }
 
-pub data Token { spelling: Text, is_capitalized: Bool, follows_pause: Bool }
+pub data Token {
+  spelling: Text,
+  is_capitalized: Bool,
+  follows_pause: Bool,
+  follows_punctuation: Bool,  // any mark at all, even a hyphen or a quotation mark
+}
 
 // One way to say a line. It has a word for each token, and `rhyme_at` is the one that the rhyme
 // starts in. The rhyme is none if that word is unknown.
@@ -32,7 +37,7 @@ fn plain_letters(text: Str) -> Text {
 }
 
 pub fn tokenize(text: Str) -> List<Token> {
-  var tokens = List<Token>(), current = "", follows_pause = true
+  var tokens = List<Token>(), current = "", follows_pause = true, follows_punctuation = false
   for letter in "{plain_letters(text)} ".chars {
     if is_in_word(letter) {
       current.push_char(letter)
@@ -41,14 +46,23 @@ pub fn tokenize(text: Str) -> List<Token> {
 
     // An apostrophe at either end is a quotation mark, a plural's possessive or as in "'twas".
     typed = current.trim_chars("'")
+    if current.starts_with("'") { follows_punctuation = true }
     if typed.chars.first() is some(first) {
       is_capitalized = unicode.is_upper(first)
-      tokens.push(Token { spelling: unicode.lower(typed), is_capitalized, follows_pause })
+      tokens.push(Token {
+        spelling: unicode.lower(typed),
+        is_capitalized,
+        follows_pause,
+        follows_punctuation,
+      })
+
       follows_pause = false
+      follows_punctuation = current.ends_with("'")
     }
 
     current.clear()
     if letter is ',' | '.' | ';' | ':' | '!' | '?' | '(' | ')' | '—' { follows_pause = true }
+    if unicode.is_punctuation_or_symbol(letter) { follows_punctuation = true }
   }
 
   tokens

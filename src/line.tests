@@ -19,6 +19,12 @@ test "a token knows its capital and the pause before it" {
   expect tokens.map(token => token.follows_pause) == [true, true, false]
 }
 
+test "a token knows whether any punctuation comes before it" {
+  mark = each(", ", "-", " - ", " – ", "… ", ` "`, " ‘", "' ", " ' ")
+  expect tokenize("it's found{mark}a café  too").map(token => token.follows_punctuation)
+    == [false, false, true, false, false]
+}
+
 test "a pronoun can lean on the word before it" {
   expect can_rhyme("in a bucket", "to duck it") and can_rhyme("my dinner", "to win her")
   expect can_rhyme("she married me", "by the sea") and not can_rhyme("in a bucket", "on it")
