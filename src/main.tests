@@ -677,6 +677,110 @@ test "a short word's form can end the first line" with scenarios {
   })
 }
 
+test "catching a cold doesn't settle a fall" with scenarios {
+  with_tool(() => {
+    expect play(
+      "There was an old man with an orange/Who fell in the lake with his hat/He soon caught a cold/And he felt rather old"
+    )
+      == orange_output("""
+          there WAS an old MAN with an ORange
+          who FELL in the LAKE with his HAT
+            he SOON caught a COLD
+            and he FELT rather OLD
+        The rhymes: "orange" doesn't rhyme with "hat" in my dictionary, and "cold"
+        rhymes with "old".
+        Left hanging:
+          People and creatures: the man (line 1)
+          Objects: the orange (line 1), the lake (line 2), his hat (line 2)
+          Troubles: the fall ("fell", line 2), the cold (line 3)
+        """)
+  })
+}
+
+test "an old shoe doesn't settle a lost hat, but a stew settles hunger" with scenarios {
+  with_tool(() => {
+    expect play(
+      "There was an old man with an orange/Who was hungry and lost his new hat/He found an old shoe/And he ate a big stew"
+    )
+      == orange_output("""
+          there WAS an old MAN with an ORange
+          who was HUNgry and LOST his new HAT
+            he FOUND an old SHOE
+            and he ATE a big STEW
+        The rhymes: "orange" doesn't rhyme with "hat" in my dictionary, and "shoe"
+        rhymes with "stew".
+        Left hanging:
+          People and creatures: the man (line 1)
+          Objects: the orange (line 1), his hat (line 2), the shoe (line 3), the stew
+          (line 4)
+          Troubles: the loss ("lost", line 2)
+        Already settled: the hunger ("hungry", line 2), by "ate".
+        """)
+  })
+}
+
+test "eating nothing doesn't settle hunger" with scenarios {
+  with_tool(() => {
+    expect play(
+      "There was an old man with an orange/Who was hungry and lost his new hat/He ate nothing all day/But he found it in May"
+    )
+      == orange_output("""
+          there WAS an old MAN with an ORange
+          who was HUNgry and LOST his new HAT
+            he ate NOTHing all DAY
+            but he FOUND it in MAY
+        The rhymes: "orange" doesn't rhyme with "hat" in my dictionary, and "day"
+        rhymes with "May".
+        Left hanging:
+          People and creatures: the man (line 1)
+          Objects: the orange (line 1), his hat (line 2)
+          Troubles: the hunger ("hungry", line 2)
+        Already settled: the loss ("lost", line 2), by "found".
+        """)
+  })
+}
+
+test "finding himself cold, or that he's old, doesn't settle a loss" with scenarios {
+  with_tool(() => {
+    expect play(
+      "There was an old man with an orange/Who lost his new coat and his hat/He found himself cold/And found that he's old"
+    )
+      == orange_output("""
+          there WAS an old MAN with an ORange
+          who LOST his new COAT and his HAT
+            he FOUND himself COLD
+            and FOUND that he's OLD
+        The rhymes: "orange" doesn't rhyme with "hat" in my dictionary, and "cold"
+        rhymes with "old".
+        Left hanging:
+          People and creatures: the man (line 1)
+          Objects: the orange (line 1), his coat (line 2), his hat (line 2)
+          Troubles: the loss ("lost", line 2)
+        """)
+  })
+}
+
+test "a later remedy may still settle the trouble" with scenarios {
+  with_tool(() => {
+    expect play(
+      "There was an old man with an orange/Who lost his new coat and his hat/He found a red sock/Found his hat on a rock"
+    )
+      == orange_output("""
+          there WAS an old MAN with an ORange
+          who LOST his new COAT and his HAT
+            he FOUND a red SOCK
+            found his HAT on a ROCK
+        The rhymes: "orange" doesn't rhyme with "hat" in my dictionary, and "sock"
+        rhymes with "rock".
+        Left hanging:
+          People and creatures: the man (line 1)
+          Objects: the orange (line 1), his coat (line 2), his hat (line 2), the sock
+          (line 3), the rock (line 4)
+        Already settled: the loss ("lost", line 2), by "found".
+        """)
+  })
+}
+
 fn sound_question_on(spelling: Str) -> Text { sound_question.replace("tyrone", spelling) }
 
 // The rest of a lesson on a word of one syllable, once its sound is given.
