@@ -2,7 +2,7 @@
 import ./dictionary { Dictionary }
 import ./grammar { possessives }
 import ./line { Line, is_reading_of, likeliest, readings }
-import ./threads { Thread, find_threads, is_mentioned }
+import ./threads { Thread, find_threads, is_mentioned, is_truly_settled }
 import ./word { Word, is_small }
 
 pub type Poem {
@@ -14,6 +14,9 @@ pub type Poem {
 } where texts.size == 4 and lines.size == 4
   // Nothing is left hanging that the poem doesn't mention.
   claim every thread in @hanging { is_mentioned(thread, @lines) }
+
+  // No trouble is called settled on the strength of a false remedy.
+  claim every thread in @settled { is_truly_settled(thread, @lines) }
 
 // Whether its lines are the ones that were typed, as this dictionary says them.
 pub spec fn Poem.is_said_as_in(self, dictionary: Dictionary) -> Bool {
@@ -53,6 +56,13 @@ fn read_couplet(first: Str, second: Str, dictionary: Dictionary) -> Couplet? {
 // Returns none unless there are four lines, each with a word in it.
 pub fn Poem.read(texts: [Text], dictionary: Dictionary) -> Poem? {
   claim if result is some(poem) { poem.texts == texts and poem.is_said_as_in(dictionary) }
+
+  // Whatever has no true remedy is there for endings to pick up.
+  claim if result is some(poem) {
+    every thread in find_threads(poem.lines, dictionary) {
+      poem.hanging.has(thread) or is_truly_settled(thread, poem.lines)
+    }
+  }
 
   [first, second, third, fourth] = texts else return none
   long = try read_couplet(first, second, dictionary)

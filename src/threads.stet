@@ -227,9 +227,34 @@ spec fn are_mentioned(threads: [Thread], lines: [Line]) -> Bool {
   every thread in threads { is_mentioned(thread, lines) }
 }
 
+// Whether the next word shows that a remedy is applied to nothing, or to something else.
+spec fn is_set_aside(line: Line, at: Int, trouble: Trouble?) -> Bool {
+  next = line.tokens.get(at + 1) else return false
+  is_discovery =
+    next.spelling == "that" or next.spelling.ends_with("self") or next.spelling.ends_with("selves")
+  not next.follows_punctuation
+    and (next.spelling is "no" | "none" | "nothing" | "nobody"
+      or (next.spelling is "a" | "an" | "some" | "another"
+        and trouble != :hunger
+        and trouble != :thirst)
+      or (line.words[at].stem is "find" | "found" and is_discovery))
+}
+
+// A thread is settled only by a word of the poem that remedies it, and that isn't set aside.
+pub spec fn is_truly_settled(thread: Thread, lines: [Line]) -> Bool {
+  any line in lines {
+    any at, word in line.words {
+      thread.settled_by == word.spelling
+        and is_remedied_by(thread, word)
+        and not is_set_aside(line, at, thread.trouble)
+    }
+  }
+}
+
 // Returns the threads in the order that the poem mentions them.
 pub fn find_threads(lines: [Line], dictionary: Dictionary) -> List<Thread> {
   claim every thread in result { is_mentioned(thread, lines) }
+  claim every thread in result { thread.settled_by is none or is_truly_settled(thread, lines) }
 
   // A name, a limb or a "whose" can only go with whoever or whatever was mentioned last.
   var threads = List<Thread>(), latest: Size? = none

@@ -1,4 +1,6 @@
 import ./line { readings }
+import ./suffixes { inflect }
+import ./word { Suffix }
 
 fn threads_of(poem: Str) -> List<Thread> {
   find_threads(poem.split('/').map(text => readings(text, Dictionary())[0]), Dictionary())
@@ -78,6 +80,48 @@ test "a remedy settles its trouble only if it has happened" {
       expect (threads_of("{sign}/{lead} {remedy}")[0].settled_by is not none) == has_happened
     }
   }
+}
+
+// Each of a trouble's remedies, in each of its forms.
+fn remedies_of(trouble: Trouble) -> List<Text> {
+  listed = trouble.remedies.words().list().flat_map(remedy => Dictionary().look_up(remedy))
+  forms = listed.flat_map(word => Suffix.all.filter_map(suffix => inflect(word, suffix)))
+  Set.of((listed + forms).map(word => word.spelling))
+    .keys()
+    .filter(spelling => trouble.is_ended_by(Dictionary().look_up(spelling)[0]))
+}
+
+// What may follow a remedy, and whether that then settles hunger or thirst, settles a loss as a
+// form of "find", and settles anything otherwise.
+table Sequel | texts: Str                                    | after_meal: Bool    | after_find: Bool | otherwise: Bool {
+  nothing    | " no| none| Nothing at all| nobody"           | false               | false            | false
+  another    | " a| An| some| another"                       | true                | false            | false
+  discovery  | " that| himself| myself| themselves| hisself" | true                | false            | true
+  the_same   | "| it| the| his| something| not| shelves| it a| quite a" | true     | true             | true
+  cut_off    | "/a|/nothing|/that|, a|. Nobody|; that| - a|… no| 'himself'" | true | true             | true
+}
+
+test "the next word decides whether a remedy settles its trouble" {
+  sequel = each(Sequel.all)
+  var misjudged = List<Text>()
+  for trouble in Trouble.all {
+    for remedy in remedies_of(trouble) {
+      settles = if trouble is :hunger | :thirst {
+        sequel.after_meal
+      } else if remedy.starts_with("find") or remedy.starts_with("found") {
+        sequel.after_find
+      } else {
+        sequel.otherwise
+      }
+
+      for text in sequel.texts.split('|') {
+        poem = "{trouble.signs.words().list()[0]}/so {remedy}{text}"
+        if (threads_of(poem)[0].settled_by == remedy) != settles { misjudged.push(poem) }
+      }
+    }
+  }
+
+  expect misjudged == []
 }
 
 test "falling in love isn't a fall" {
