@@ -1,8 +1,6 @@
 # Notes
 
 ## Open questions about the spec
-- **Does "found a cat" settle a lost hat?** We take it to, as we don't check what a remedy is applied
-  to. Leaving every trouble hanging would avoid that, but would reopen those that really are over.
 - **Has "juggling" two syllables or three?** Both are said. We give it and its like three, so a line
   that needs two is told that it's a syllable over, until the word is taught.
 
@@ -17,6 +15,8 @@
 7. My winners and the words that I taught aren't lost, by a crash or by a second session.
 8. Answering yes, no or skip never teaches the program a sound that I didn't agree to.
 9. A lesson never saves a guess at which of two words I meant.
+10. A trouble stays hanging, for endings to pick up, if its only remedy is one that the next word sets
+    aside, as in "found nothing".
 
 ## Other rules
 - The dictionary's accent sounds every r, and keeps "cot" apart from "caught".
@@ -98,6 +98,11 @@
   asleep, ill, sick or silent isn't a fall.
 - A remedy that's only sought or supposed puts nothing right. That's one within two words after "to",
   "for", "if" or a word such as "might", though "managed to find" counts.
+- A remedy settles nothing before "no", "none", "nothing" or "nobody", and only hunger or thirst before
+  "a", "an", "some" or "another". A form of "find" settles nothing before "that", or a word that ends
+  in "self" or "selves". That goes by the next word in its line, unless any punctuation comes between,
+  even a hyphen or a quotation mark. A later remedy may still settle the trouble. An ending picks a
+  trouble up by its remedy whatever word follows.
 - Three endings of different sorts are offered, or fewer if there aren't three. If there's none, the
   program says why. No ending is offered twice for the same poem.
 - The sort that won most of the last eight rounds goes first, if it has an ending. A tie goes to the

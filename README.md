@@ -35,6 +35,11 @@ Answer with a number, `more`, `none` or an ending of your own. An ending is happ
 moral, a twist or romantic, and the sort that has been winning goes first next time. If a rhyme word
 isn't among the 5,800 or so that the program knows, it asks what the word sounds like.
 
+A trouble that the poem has put right, as with "he found it", is called settled, and the endings leave
+it alone. The word after the remedy can set it aside, so "found nothing", "found an old shoe" and
+"found himself cold" leave a lost hat hanging. That's a rule of thumb, which "found the cat" still
+fools.
+
 At each question about a word, `yes` or `y` takes what's offered for Enter, `no` or `n` brings the
 question again, and `skip` drops the lesson. So these answers can't be given as the rhyming word or
 as the syllables, and nor can `nothing` be the rhyming word. For a word that rhymes with "no", type
@@ -77,10 +82,14 @@ It's also proved that your poem is finished only by the ending that was last sho
 that you typed, or by one of your own. With the roles reversed, the winner finishes the poem that
 was set.
 
-Only tested: which words are threads, what they're called, which words are remedies and whether a
-trouble is already settled; the layout of the finished poem; that an ending rhymes in the sound that
-it means; and that it's a sentence. The tests list every word that a pattern can leave out, and try
-every wording for its first verb, but they don't parse English.
+And it's proved that a trouble that's been found stays hanging, unless the poem has a remedy for it
+that the next word doesn't set aside.
+
+Only tested: which words are threads, what they're called and which words are remedies; that a remedy
+does settle a trouble, if it comes later and isn't denied or only sought; the layout of the finished
+poem; that an ending rhymes in the sound that it means; and that it's a sentence. The tests list
+every word that a pattern can leave out, and try every wording for its first verb, but they don't
+parse English.
 
 **What the endings say.** It's **proved** that the list of what an ending ties up has all of the
 threads that it picks up and no others, and that a rival that's said to drop a thread, borrow line

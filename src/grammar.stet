@@ -24,6 +24,12 @@ pub fn Sentence.new(line: Line, dictionary: Dictionary) -> Sentence {
 
 fn Sentence.before(self, at: Int) -> Str { spelling_before(@line.tokens, at) }
 
+// The word just after this one, or "" if punctuation or the line's end comes first.
+pub fn Sentence.after(self, at: Int) -> Str {
+  next = @line.tokens.get(at + 1) else return ""
+  if next.follows_punctuation { "" } else { next.spelling }
+}
+
 fn is_noun(word: Word) -> Bool { word.role.is_noun and word.suffix is not (:ed | :ing) }
 fn is_adjective(word: Word) -> Bool { word.role.is_adjective() and word.suffix is :bare | :er }
 

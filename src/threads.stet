@@ -159,6 +159,12 @@ fn add(edit threads: List<Thread>, take thread: Thread) -> Size {
     }
   }
 
+  claim every lines: List<Line> {
+    if none_falsely_settled(old threads, lines) and thread.settled_by is none {
+      none_falsely_settled(threads, lines)
+    }
+  }
+
   earlier = threads.find_where(known => {
     if known.settled_by is not none { return false }
     known.said == thread.said
@@ -198,8 +204,9 @@ fn hero_pronoun(hero: Word, lines: [Line]) -> Pronoun {
 
 // Gives the hero a pronoun, which takes the place of "whose" before what's the hero's.
 fn crown_hero(edit threads: List<Thread>, lines: [Line]) {
-  proved require are_mentioned(threads, lines)
+  proved require are_mentioned(threads, lines) and none_falsely_settled(threads, lines)
   claim are_mentioned(threads, lines)
+  claim none_falsely_settled(threads, lines)
 
   edit hero = threads[find_hero(threads) else return]
   pronoun =
@@ -228,7 +235,7 @@ spec fn are_mentioned(threads: [Thread], lines: [Line]) -> Bool {
 }
 
 // Whether the next word shows that a remedy is applied to nothing, or to something else.
-spec fn is_set_aside(line: Line, at: Int, trouble: Trouble?) -> Bool {
+spec fn is_set_aside(line: Line, at: Int, trouble: Trouble) -> Bool {
   next = line.tokens.get(at + 1) else return false
   is_discovery =
     next.spelling == "that" or next.spelling.ends_with("self") or next.spelling.ends_with("selves")
@@ -240,34 +247,50 @@ spec fn is_set_aside(line: Line, at: Int, trouble: Trouble?) -> Bool {
       or (line.words[at].stem is "find" | "found" and is_discovery))
 }
 
-// A thread is settled only by a word of the poem that remedies it, and that isn't set aside.
-pub spec fn is_truly_settled(thread: Thread, lines: [Line]) -> Bool {
+spec fn has_remedy(lines: [Line], trouble: Trouble, remedy: Text) -> Bool {
   any line in lines {
     any at, word in line.words {
-      thread.settled_by == word.spelling
-        and is_remedied_by(thread, word)
-        and not is_set_aside(line, at, thread.trouble)
+      word.spelling == remedy and trouble.is_ended_by(word) and not is_set_aside(line, at, trouble)
     }
   }
+}
+
+// A thread is settled only by a word of the poem that remedies it, and that isn't set aside.
+pub spec fn is_truly_settled(thread: Thread, lines: [Line]) -> Bool {
+  thread.trouble is some(trouble)
+    and thread.settled_by is some(remedy)
+    and has_remedy(lines, trouble, remedy)
+}
+
+spec fn none_falsely_settled(threads: [Thread], lines: [Line]) -> Bool {
+  every thread in threads { thread.settled_by is none or is_truly_settled(thread, lines) }
 }
 
 // Returns the threads in the order that the poem mentions them.
 pub fn find_threads(lines: [Line], dictionary: Dictionary) -> List<Thread> {
   claim every thread in result { is_mentioned(thread, lines) }
-  claim every thread in result { thread.settled_by is none or is_truly_settled(thread, lines) }
+  claim none_falsely_settled(result, lines)
 
   // A name, a limb or a "whose" can only go with whoever or whatever was mentioned last.
   var threads = List<Thread>(), latest: Size? = none
   for number, line in lines {
+    invariant none_falsely_settled(threads, lines)
+
     sentence = Sentence(line, dictionary)
     for at, word in line.words {
+      invariant none_falsely_settled(threads, lines)
+
       is_denied = sentence.is_denied(at)
       has_happened = not is_denied and not sentence.is_hedged(at)
       for edit thread in threads {
+        invariant none_falsely_settled(threads, lines)
+
         if has_happened
             and thread.settled_by is none
             and thread.trouble is some(trouble)
-            and trouble.is_ended_by(word) {
+            and trouble.is_settled_by(word, sentence.after(at)) {
+          prove not is_set_aside(line, at, trouble)
+          prove has_remedy(lines, trouble, word.spelling)
           thread.settled_by = word.spelling
         }
       }

@@ -41,6 +41,15 @@ pub fn Trouble.is_ended_by(self, word: Word) -> Bool {
   is_among(@remedies, word)
 }
 
+// Whether this word of a poem ends the trouble, going by the word after it. "Caught a cold" doesn't
+// end a fall, nor "found himself cold" a loss, but any pie will do for hunger.
+pub fn Trouble.is_settled_by(self, word: Word, next: Str) -> Bool {
+  if not @is_ended_by(word) or next is "no" | "none" | "nothing" | "nobody" { return false }
+  if next is "a" | "an" | "some" | "another" { return self is :hunger | :thirst }
+  is_discovery = next == "that" or next.ends_with("self") or next.ends_with("selves")
+  not (word.stem is "find" | "found" and is_discovery)
+}
+
 test "every trouble has a noun that can be scanned" {
   expect Trouble.all.filter(
     trouble => not Dictionary().look_up(trouble.noun).any(word => word.role == :trouble)

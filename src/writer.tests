@@ -129,6 +129,14 @@ test "a remedy goes to whatever was in trouble" {
   expect not finds.is_empty() and finds.all(text => text.contains("hat was"))
 }
 
+test "a trouble with only a false remedy gets endings that put it right" {
+  (rest, remedy) = each(
+    ("Fell in/He soon caught a cold", " caught by "),
+    ("Lost his hat/He found nothing at all", " found in "),
+  )
+  expect drafts_for("A man with a cat/{rest}/a").any(draft => draft.ending.text.contains(remedy))
+}
+
 // One word for each rhyme in the vocabulary.
 fn rhyme_words() -> List<Text> {
   var by_sound = Map<Text, Text>()
