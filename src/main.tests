@@ -781,6 +781,50 @@ test "a later remedy may still settle the trouble" with scenarios {
   })
 }
 
+test "juggling, struggling and whistling have two syllables" with scenarios {
+  with_tool(() => {
+    expect play(
+      "There was an old man with an orange/Who was juggling a coat and a hat/He was struggling to swim/And was whistling a hymn"
+    )
+      == orange_output("""
+          there WAS an old MAN with an ORange
+          who was JUGgling a COAT and a HAT
+            he was STRUGgling to SWIM
+            and was WHIStling a HYMN
+        The rhymes: "orange" doesn't rhyme with "hat" in my dictionary, and "swim"
+        rhymes with "hymn".
+        Left hanging:
+          People and creatures: the man (line 1)
+          Objects: the orange (line 1), the coat (line 2), the hat (line 2)
+        """)
+  })
+}
+
+test "duckling can be taught from chuckling" with scenarios {
+  with_tool(() => {
+    poem = "There was an old man with an orange/Who sat on a wall in a hat/He soon started chuckling/And so did his duckling"
+    expect play("/!teach duckling/chuckling/DUCK-ling/creature/{poem}") == """
+      {greeting}
+      {sound_question_on("duckling")}
+      {lesson_end("DUCK-ling", :other)}
+
+      The beat:
+        there WAS an old MAN with an ORange
+        who SAT on a WALL in a HAT
+          he SOON started CHUCKling
+          and SO did his DUCKling
+      The rhymes: "orange" doesn't rhyme with "hat" in my dictionary, and
+      "chuckling" rhymes with "duckling".
+      Left hanging:
+        People and creatures: the man (line 1), his duckling (line 4)
+        Objects: the orange (line 1), the wall (line 2), the hat (line 2)
+
+      {no_rhyme_for_orange}
+
+      """
+  })
+}
+
 fn sound_question_on(spelling: Str) -> Text { sound_question.replace("tyrone", spelling) }
 
 // The rest of a lesson on a word of one syllable, once its sound is given.
