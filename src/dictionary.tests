@@ -1,4 +1,4 @@
-import ./word { Suffix, small_words, word_set }
+import ./word { Suffix, small_words, tail_of, word_set }
 
 fn rhymes(first: Str, second: Str) -> Bool {
   dictionary = Dictionary()
@@ -212,6 +212,60 @@ test "every form of every word can be looked up, and its syllables spell it" {
       expect not dictionary.look_up(inflected.spelling).is_empty()
     }
   }
+}
+
+// This goes by the spelling and the sound, and not by how the word is divided.
+fn is_like_juggle(word: Word) -> Bool {
+  word.spelling.bytes is [.., before, 'l', 'e']
+    and "bcdfgkpstxz".has(before)
+    and word.rhyme?.sound.ends_with(" ax l") == true
+}
+
+test "-ing adds a syllable to every word but those like juggle" {
+  var miscounted = List<Text>()
+  for _, words in built_in {
+    for word in words {
+      form = suffixes.inflect(word, :ing) else continue
+      added = if is_like_juggle(word) { 0 } else { 1 }
+      if form.syllables.size != word.syllables.size + added { miscounted.push(form.spelling) }
+    }
+  }
+
+  expect miscounted == []
+}
+
+test "words like juggle rhyme with -ing just if they do without it" {
+  words = built_in.values().flat_map(senses => senses.filter(is_like_juggle))
+  forms = words.map(word => Dictionary().look_up("{word.spelling.trim_suffix("e")}ing"))
+  expect words.size > 100
+  for at, word in words {
+    expect is_said_in(forms[at][0].spelling, word.syllables.size)
+    for other_at, other in words {
+      expect (forms[at][0].rhyme == forms[other_at][0].rhyme) == (word.rhyme == other.rhyme)
+    }
+  }
+}
+
+test "a taught word loses a syllable before -ing only if a consonant and le make an unstressed one" {
+  (marked, sound, expected) = each(
+    ("BUN-dle", "=bundle", "bun-dling"),
+    ("BUND-le", "=bundle", "bund-ling"),
+    ("dis-SEM-ble", "eh m b ax l", "dis-sem-bling"),
+    ("aisle", "ay l", "aisl-ing"),
+    ("ga-ZELLE", "eh l", "ga-zell-ing"),
+    ("EX-ile", "=exile", "ex-il-ing"),
+    ("FREE-style", "=freestyle", "free-styl-ing"),
+    ("RAV-el", "ae v ax l", "rav-el-ing"),
+  )
+  var dictionary = Dictionary()
+  dictionary.learn(Word.marked(marked, sound, :other))
+  [form] = dictionary.look_up(expected.replace("-", "")) else panic("it has one way to be said")
+  expect form.syllables.map(syllable => syllable.letters).join("-") == expected
+  expect form.rhyme?.tail == tail_of(form.syllables)
+}
+
+test "smiling, traveling and listening keep all of their syllables" {
+  expect is_said_in("smiling", 2) and is_said_in("traveling", 3) and is_said_in("listening", 3)
 }
 
 test "a taught word is known with its endings, in place of a built-in one" {

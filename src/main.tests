@@ -100,7 +100,9 @@ test "it never says that nothing rhymes with a word that it can rhyme" with scen
     ("meekly", "weakly"),
     ("slimmer", "dimmer"),
     ("bearded", "weirded"),
+    ("chuckling", "buckling"),
     ("forgetting it", "getting it"),
+    ("juggling it", "smuggling it"),
     ("Ross's", "boss's"),
     ("tell me", "sell me"),
     ("told you", "sold you"),
@@ -1182,6 +1184,7 @@ table Last | word: Str {
   socks    | "socks"
   dancing  | "dancing"
   money    | "money"
+  juggling | "juggling"
 }
 
 // This reads what's printed from scratch, and calls nothing of the judge's.

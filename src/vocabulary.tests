@@ -25,6 +25,14 @@ test "every word's stress marks agree with its rhyme" {
   expect slips == []
 }
 
+test "every -ing form's rhyme has a vowel for each of its syllables" {
+  for _, words in built_in {
+    for rhyme in words.filter_map(word => suffixes.inflect(word, :ing)?.rhyme) {
+      expect rhyme.sound.words().list().count(phoneme => vowels.has(phoneme)) == rhyme.tail + 1
+    }
+  }
+}
+
 test "a word has an entry for each of its roles" {
   expect built_in["bat"].map(word => word.role) == [:thing, :beast]
   expect built_in["jam"][0].quantity == :mass

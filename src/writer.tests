@@ -183,6 +183,18 @@ test "a first line has a rhyme whenever the second rhymes with it" {
   }) == []
 }
 
+test "a verb like juggle is found as a rhyme, and is said the short way" {
+  (first, answer, count) = each(
+    ("juggling", "struggling", 2),
+    ("trembling", "assembling", 3),
+    ("whistling", "bristling", 2),
+  )
+  read = poem("A monkey, and {first}/a/a/a")
+  found = rhymers_for(read, none, Dictionary()).first_where(rhymer => rhymer.phrase.text == answer)
+  expect found?.phrase.stresses.size == count
+  expect without_endings([first]) == []
+}
+
 test "there's an ending for a noun of every shape" {
   var rng = random.new(1), shapes = Map<List<Stress>, Text>(), unanswered = List<Text>()
   for spelling, words in built_in {
