@@ -1,8 +1,8 @@
 # Notes
 
 ## Open questions about the spec
-- **Has "juggling" two syllables or three?** Both are said. We give it and its like three, so a line
-  that needs two is told that it's a syllable over, until the word is taught.
+- **Should an old lesson that was taught from "chuckling" still rhyme with it?** Such a "duckling" has
+  three syllables. We keep it as it was taught, so the two don't rhyme until it's taught again.
 
 ## Rules that must always hold
 1. Every ending that I'm offered rhymes with my first line when it's said as it's meant.
@@ -36,6 +36,9 @@
 - A regular ending (-s, -'s, -ed, -ing, and an adjective's -er and -ly) on a known word is known too.
   Everyday words that only look like that, such as "crooked" and "housed", are said as in speech.
   A short word such as "get" or "the" has only its real forms: "getting", but not "getted" or "thes".
+- Where a word ends in a consonant and "le" that make an unstressed syllable, its -ing form has no more
+  syllables than it has: JUG-gling, as-SEM-bling. That's its one way to be said, in poems, endings and
+  lessons, so "meddling" rhymes with "peddling" and not with "pedaling".
 - If the rhyme word of a player's line or ending has two sounds, it's said in the way that rhymes
   with its partner. In the program's endings it has the sound that its meaning there calls for, even
   after the other has been taught. So such a word is never offered by itself in quotation marks.

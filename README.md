@@ -47,7 +47,9 @@ another, such as "go". A reply such as `okay`, `none`, `yes please` or `I don't 
 nothing, and brings the question again.
 
 Spelling can't settle every sound. An unlisted word that looks like a known one with a regular ending
-is taken to sound that way, with no question. If that's wrong, `/teach` puts it right.
+is taken to sound that way, with no question. If that's wrong, `/teach` puts it right. "Juggling"
+and "chuckling" have two syllables, but "traveling" and "listening" count as three until they're
+taught.
 
 Some words have two sounds, such as "read", "bow" and "tears". Such a word can't teach a sound, so
 you're asked for another. At the end of a line, it's said in the way that rhymes with its partner.
@@ -110,9 +112,10 @@ Only tested: putting all that into words, with the right rival's number; leaving
   was found to have settled it;
 - a skip at any question leaves no lesson, and no lesson is kept that the questions didn't give.
 
-Only tested: the sounds of the regular endings and of a leaning pronoun, the list of words such as
-"fire", finding that line 2 has settled a sound, that a question names the word that it offers, when
-a question is asked, a lesson's syllables and role, and that a taught word is then used.
+Only tested: the sounds and syllables of the regular endings and of a leaning pronoun, the list of
+words such as "fire", finding that line 2 has settled a sound, that a question names the word that
+it offers, when a question is asked, a lesson's syllables and role, and that a taught word is then
+used.
 
 **Winners.** It's **proved** that a crowning adds its sort to the winners, that a run starts from
 the winners in the notebook, and that the sort that won most of the last eight rounds is shown

@@ -56,7 +56,7 @@ pub fn Dictionary.look_up(self, spelling: Str) -> List<Word> {
 }
 
 fn begins(word: Word, rhyme: Rhyme) -> Bool {
-  word.rhyme is some(own) and rhyme.sound.starts_with(own.sound)
+  word.rhyme is some(own) and rhyme.sound.starts_with(suffixes.lasting_sound(own))
 }
 
 // The listed words that have this rhyme, or might with a suffix or a pronoun after them.

@@ -827,6 +827,20 @@ test "duckling can be taught from chuckling" with scenarios {
   })
 }
 
+test "an old notebook's lesson keeps the three syllables that it was taught" with scenarios {
+  syllables = `[{"letters":"duck","stress":"strong"},{"letters":"l","stress":"weak"},{"letters":"ing","stress":"weak"}]`
+  book = `{"winners":[],"lessons":[{"spelling":"duckling","syllables":X,"sound":"ah k ax l ax ng","role":"beast"}]}`.replace(
+    "X",
+    syllables,
+  )
+  with_tool(() => {
+    write_file("book", book)
+    output = play("A man with a duckling/Had a duckling in bed with a cat/a/a", "--notebook book")
+    expect output.contains("had a DUCKling in BED with a CAT   (a syllable over)")
+    expect read_file("book") == book
+  })
+}
+
 fn sound_question_on(spelling: Str) -> Text { sound_question.replace("tyrone", spelling) }
 
 // The rest of a lesson on a word of one syllable, once its sound is given.

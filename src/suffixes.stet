@@ -67,6 +67,18 @@ fn added_sound(rhyme: Rhyme, suffix: Suffix) -> Text {
   }
 }
 
+// As "juggle" and "assemble" do, but not "smile", "missile" or "travel".
+fn ends_in_weak_le(word: Word) -> Bool {
+  [.., before, 'l', 'e'] = word.spelling.bytes else return false
+  [.., _, last] = word.syllables else return false
+  last.stress == :weak
+    and not is_vowel(before)
+    and not last.letters.trim_suffix("e").bytes.any(letter => is_vowel(letter) or letter == 'y')
+}
+
+// The start of a word's sound, which no ending changes. "Juggling" has only the "ug" of "juggle".
+pub fn lasting_sound(rhyme: Rhyme) -> Str { rhyme.sound.trim_suffix(" ax l") }
+
 // The real forms of the small words are listed in words/small-forms.txt.
 fn can_take(word: Word, suffix: Suffix) -> Bool {
   if word.suffix != :bare { return false }
@@ -109,21 +121,21 @@ pub fn inflect(word: Word, suffix: Suffix) -> Word? {
 
   spelling = spell(word.spelling, rhyme, suffix)
   added = added_sound(rhyme, suffix)
-  adds_syllable = added.contains("ax") or suffix is :er | :ly
+  is_contracted = suffix == :ing and ends_in_weak_le(word)
+  adds_syllable = (added.contains("ax") or suffix is :er | :ly) and not is_contracted
   extra_letters = if not adds_syllable { 0 } else if suffix == :ing { 3 } else { 2 }
   if spelling.size - extra_letters
       < word.spelling.size - word.syllables[word.syllables.size - 1].letters.size {
     return none
   }
 
+  var sound = rhyme.sound
+  if is_contracted and sound.ends_with(" ax l") { sound = "{lasting_sound(rhyme)} l" }
   Word {
     ..word,
     spelling,
     syllables: respell(word.syllables, spelling, extra_letters),
-    rhyme: Rhyme {
-      sound: rhyme.sound + added,
-      tail: rhyme.tail + if adds_syllable { 1 } else { 0 },
-    },
+    rhyme: Rhyme { sound: sound + added, tail: rhyme.tail + if adds_syllable { 1 } else { 0 } },
     quantity: if suffix == :s { :many } else { word.quantity },
     role: if suffix == :ly { :how } else { word.role },
     suffix,
