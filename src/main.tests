@@ -288,6 +288,16 @@ test "potatoes and tomatoes that were taught are plural" with scenarios {
   })
 }
 
+test "a lens that was taught is one thing" with scenarios {
+  with_tool(() => {
+    poem = "There was an old man with a lens/Who kept it to look at his hens/He dropped it one day/In a bundle of hay"
+    output = play("/!teach lens/hens//thing/{poem}{"/more".repeat(8)}")
+    endings = [1, 2, 3].flat_map(seat => offered(output, seat))
+    expect endings.filter(text => text.contains("lens are no") or text.contains("lens were")) == []
+    expect endings.any(text => text.contains(" a lens "))
+  })
+}
+
 test "a stress that can't rhyme as taught is asked for again" with scenarios {
   with_tool(() => {
     output = play("{zambrar}/car/ZAM-brar/zam-BRAR/pudding/place")
