@@ -1,6 +1,7 @@
+import ./lesson { Lesson }
 import ./line { readings }
 import ./suffixes { inflect }
-import ./word { Suffix }
+import ./word { Quantity, Suffix, parse_syllables }
 
 fn threads_of(poem: Str) -> List<Thread> {
   find_threads(poem.split('/').map(text => readings(text, Dictionary())[0]), Dictionary())
@@ -141,6 +142,69 @@ test "the hero's pronoun comes from the noun, or else from the poem" {
   expect threads_of("A baker had lost her way")[0].pronoun == :she
   expect threads_of("A baker")[0].pronoun == :unstated and threads_of("A cat")[0].pronoun == :it
   expect hanging("I once had a cat in my hat") == "the narrator, the cat, your hat"
+}
+
+// How many the poem's last noun is, once "lens" has been taught from "hens".
+fn last_quantity(poem: Str) -> Quantity? {
+  var taught = Dictionary()
+  taught.learn(
+    Lesson {
+      spelling: "lens",
+      syllables: parse_syllables("lens"),
+      sound: "eh n z",
+      role: :thing,
+    }.word()
+  )
+  lines = poem.split('/').map(text => readings(text, taught)[0])
+  find_threads(lines, taught).last()?.noun?.quantity
+}
+
+test "a taught noun is one after a, an or one, with up to two adjectives between" {
+  article = each("a", "An", "with one")
+  adjectives = each(
+    "",
+    "old",
+    "bigger",
+    "big old",
+    "shiny, new",
+    "cracked",
+    "broken",
+    "old cracked",
+    "convex",
+    "big convex",
+  )
+  expect last_quantity("{article} {adjectives} lens") == :one
+  expect last_quantity("so/{article} {adjectives} lens, his lens/the lens") == :one
+}
+
+test "anywhere else it's as many as it looks" {
+  lead = each(
+    "",
+    "his",
+    "the old",
+    "two",
+    "a few",
+    "a dozen ripe",
+    "a great many",
+    "one of his",
+    "a box of",
+    "a big old red",
+    "he had one,",
+    "he had one/",
+    "he had a cold. Ripe",
+    "a farmer grew",
+    "a podiatrist picked",
+    "no one cleaned",
+    "one likes",
+    "each one picked",
+    "his lens and a",
+    "his lens/a",
+  )
+  expect last_quantity("{lead} {each("lens", "hens")}") == :many
+}
+
+test "a built-in plural is several even after a" {
+  expect last_quantity("a {each("people", "hens")}") == :many
 }
 
 fn picked_up(poem: Str, spelling: Str) -> List<Text> {

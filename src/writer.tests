@@ -1,7 +1,8 @@
+import ./lesson { Lesson }
 import ./line { tokenize }
 import ./pattern { parse_pattern }
 import ./vocabulary { built_in, data_lines }
-import ./word { Stress, Word }
+import ./word { Stress, Word, parse_syllables }
 import ./samples {
   all_spellings, beard, is_same_either_way, nantucket, peru, poem, rhymes_of, two_sounded,
 }
@@ -413,4 +414,26 @@ test "the farmer had been dead, and had run off" {
   texts.retain(text => text.contains(verb))
   expect not texts.is_empty()
   expect texts.filter(text => not text.contains(" had{verb}")) == []
+}
+
+fn lens(role: Role) -> Word {
+  Lesson { spelling: "lens", syllables: parse_syllables("lens"), sound: "eh n z", role }.word()
+}
+
+fn texts_knowing(word: Word, lines: Str) -> List<Text> {
+  var taught = Dictionary(), rng = random.new(1)
+  taught.learn(word)
+  write_drafts(poem(lines).reread(taught), taught, edit rng).map(draft => draft.ending.text)
+}
+
+test "a taught noun that a poem has as one gets the endings of a singular, wherever it's used" {
+  role = each(Role.person, :beast, :thing, :trouble)
+  lines = each(
+    "A lens/Had a cat/a/a",
+    "A man and his hens/Had a lens/a/a",
+    "A man and his hens/a/Had one old lens there/And his lens",
+    "A lens's cat/a/a/a",
+  )
+  expected = texts_knowing(Word { ..lens(role), quantity: :one }, lines)
+  expect not expected.is_empty() and texts_knowing(lens(role), lines) == expected
 }
