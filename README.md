@@ -51,6 +51,10 @@ is taken to sound that way, with no question. If that's wrong, `/teach` puts it 
 and "chuckling" have two syllables, but "traveling" and "listening" count as three until they're
 taught.
 
+A taught noun that looks plural, such as "lens", is one thing only in a poem that first has it after
+"a", "an" or "one", with up to two adjectives between. So "his tomatoes" are several, but so is "his
+lens". So is "a plastic lens", as the dictionary has "plastic" only as a noun.
+
 Some words have two sounds, such as "read", "bow" and "tears". Such a word can't teach a sound, so
 you're asked for another. At the end of a line, it's said in the way that rhymes with its partner.
 Where its partner rhymes with neither sound, or with both, one is taken with no question. If that's
@@ -87,11 +91,11 @@ was set.
 And it's proved that a trouble that's been found stays hanging, unless the poem has a remedy for it
 that the next word doesn't set aside.
 
-Only tested: which words are threads, what they're called and which words are remedies; that a remedy
-does settle a trouble, if it comes later and isn't denied or only sought; the layout of the finished
-poem; that an ending rhymes in the sound that it means; and that it's a sentence. The tests list
-every word that a pattern can leave out, and try every wording for its first verb, but they don't
-parse English.
+Only tested: which words are threads, what they're called, whether each is one thing or several, and
+which words are remedies; that a remedy does settle a trouble, if it comes later and isn't denied or
+only sought; the layout of the finished poem; that an ending rhymes in the sound that it means; and
+that it's a sentence. The tests list every word that a pattern can leave out, and try every wording
+for its first verb, but they don't parse English.
 
 **What the endings say.** It's **proved** that the list of what an ending ties up has all of the
 threads that it picks up and no others, and that a rival that's said to drop a thread, borrow line

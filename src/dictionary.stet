@@ -15,6 +15,8 @@ pub fn Dictionary.learn(edit self, word: Word) {
   @taught[word.spelling] = word
 }
 
+pub fn Dictionary.was_taught(self, spelling: Str) -> Bool { @taught.has(spelling) }
+
 fn Dictionary.listed(self, spelling: Str) -> List<Word> {
   claim every word in result { word.spelling == spelling and word.rhyme is not none }
 

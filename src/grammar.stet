@@ -5,6 +5,7 @@ import ./word { Role, Word, is_small, word_set }
 
 pub const possessives = word_set("his her my your our their its")
 const articles = word_set("a an the this these those some no each every another whose")
+const before_singulars = word_set("a an one")
 const prepositions = word_set("of with in on for from by at like into under upon without")
 const prepositions_of_place = word_set("on in at by to into under over through")
 const before_places = word_set("from of in at near to")
@@ -64,6 +65,34 @@ fn Sentence.has_determiner(self, at: Int) -> Bool {
 
 pub fn Sentence.adjective(self, at: Int) -> Word? {
   if @before(at) == "" { none } else { @senses[at - 1].first_where(is_adjective) }
+}
+
+// Whether a phrase could end on this word, as in "a farmer" and "no one", but not "with one".
+fn Sentence.may_end_a_phrase(self, at: Int) -> Bool {
+  if @line.words[at].spelling == "one" {
+    return not prepositions.has(@before(at)) and @before(at) is not ("had" | "has" | "have")
+  }
+
+  @senses[at].is_empty() or @senses[at].any(is_noun)
+}
+
+// "Cracked", "broken" and an unknown word count, except where they could be a verb with a subject.
+fn Sentence.serves_as_adjective(self, at: Int) -> Bool {
+  if @senses[at].any(is_adjective) { return true }
+  (@may_describe(at) or @senses[at].any(word => word.role == :done))
+    and not @may_end_a_phrase(at - 1)
+}
+
+// Whether this follows "a", "an" or "one", with up to two adjectives between.
+pub fn Sentence.is_counted_as_one(self, at: Int) -> Bool {
+  if before_singulars.has(@before(at)) { return true }
+  if at < 2 or @before(at) == "" or not @serves_as_adjective(at - 1) { return false }
+  if before_singulars.has(@before(at - 1)) { return true }
+
+  // A pause may come between two adjectives, as in "a shiny, new lens".
+  before_singulars.has(@before(at - 2))
+    and @serves_as_adjective(at - 2)
+    and (@before(at - 1) != "" or not @may_end_a_phrase(at - 2))
 }
 
 fn Sentence.describes_next(self, at: Int) -> Bool {

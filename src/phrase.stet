@@ -2,6 +2,7 @@
 import ./dictionary { Dictionary }
 import ./line { Line, leaning_rhyme, readings }
 import ./pattern { Form, Wording }
+import ./singulars { Singulars }
 import ./suffixes
 import ./threads { Thread }
 import ./word { Rhyme, Role, Stress, Suffix, Word, sound_depends_on_sense }
@@ -134,9 +135,14 @@ fn wordings(word: Word, form: Form, owner: Str?) -> List<Text> {
 pub data Rhymer { role: Role, form: Form, phrase: Phrase, needs_context: Bool }
 
 // Every phrase that the dictionary can end on this rhyme. `owner` is the hero's "his".
-pub fn rhymers(rhyme: Rhyme, owner: Str?, dictionary: Dictionary) -> List<Rhymer> {
+pub fn rhymers(
+  rhyme: Rhyme,
+  owner: Str?,
+  singulars: Singulars,
+  dictionary: Dictionary,
+) -> List<Rhymer> {
   var found = List<Rhymer>()
-  for listed in dictionary.words_that_begin(rhyme) {
+  for listed in dictionary.words_that_begin(rhyme).map(word => singulars.recount(word)) {
     for form in Form.all {
       word = inflected(listed, form) else continue
       own = word.rhyme else continue

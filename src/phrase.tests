@@ -6,7 +6,7 @@ fn texts(thread: Thread, is_indefinite: Bool) -> List<Text> {
 
 fn rhyming(rhyme_word: Str, role: Role, form: Form) -> List<Text> {
   rhyme = Dictionary().look_up(rhyme_word)[0].rhyme else panic("the word is known")
-  rhymers(rhyme, "her", Dictionary())
+  rhymers(rhyme, "her", Singulars([], Dictionary()), Dictionary())
     .filter(found => found.role == role and found.form == form)
     .map(found => found.phrase.text)
 }

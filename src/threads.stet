@@ -2,6 +2,7 @@
 import ./dictionary { Dictionary }
 import ./grammar { Sentence, possessives }
 import ./line { Line }
+import ./singulars { Singulars }
 import ./trouble { Trouble, trouble_shown_by }
 import ./word { Word }
 
@@ -332,6 +333,11 @@ pub fn find_threads(lines: [Line], dictionary: Dictionary) -> List<Thread> {
       and thread.settled_by is none
   ) {
     threads.retain(thread => thread.noun?.role != :idea)
+  }
+
+  singulars = Singulars(lines, dictionary)
+  for edit thread in threads {
+    if thread.noun is some(noun) { thread.noun = singulars.recount(noun) }
   }
 
   crown_hero(edit threads, lines)

@@ -207,6 +207,13 @@ test "a built-in plural is several even after a" {
   expect last_quantity("a {each("people", "hens")}") == :many
 }
 
+test "so is a taught singular with an -s" {
+  var taught = Dictionary()
+  taught.learn(Word.marked("zorp", "ao r p", :thing))
+  line = readings(each("a zorps", "his zorps and a zorp"), taught)[0]
+  expect find_threads([line], taught)[0].noun?.quantity == :many
+}
+
 fn picked_up(poem: Str, spelling: Str) -> List<Text> {
   word = Dictionary().look_up(spelling)[0]
   threads_of(poem).filter(thread => thread.is_picked_up_by(word)).map(thread => thread.said)

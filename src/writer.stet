@@ -8,6 +8,7 @@ import ./judge { Ending, may_be_offered }
 import ./pattern { Form, Part, Pattern, Wording, patterns }
 import ./phrase { Phrase, Rhymer, mentions, quoted_rhyme, rhymers }
 import ./poem { Poem }
+import ./singulars { Singulars }
 import ./style { Style }
 import ./threads { Pronoun, Thread }
 import ./trouble { Trouble }
@@ -42,7 +43,7 @@ data Stock {
 fn rhymers_for(poem: Poem, hero: Pronoun?, dictionary: Dictionary) -> List<Rhymer> {
   first = poem.lines[0]
   rhyme = first.rhyme else return []
-  var found = rhymers(rhyme, hero?.possessive, dictionary)
+  var found = rhymers(rhyme, hero?.possessive, Singulars(poem.lines, dictionary), dictionary)
 
   // Line 2's rhyme can be borrowed, even if the writer wouldn't have thought of it.
   if poem.lines[1].rhymes_with(first)

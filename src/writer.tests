@@ -108,7 +108,7 @@ test "no pattern is dead wood" {
       var stock =
         gather(poem(cast), Dictionary(), edit rng) else panic("the cast's first line is known")
       stock.rhyme = rhyme_of(spelling) else panic("the rhyme is known")
-      stock.rhymers = rhymers(stock.rhyme, "his", Dictionary())
+      stock.rhymers = rhymers(stock.rhyme, "his", Singulars([], Dictionary()), Dictionary())
       stocks.push(stock)
     }
   }
@@ -320,7 +320,7 @@ fn possible_ends(rhyme: Rhyme, lines: Str, dictionary: Dictionary) -> Set<(Int, 
   var rng = random.new(1), ends = Set<(Int, Text)>()
   var stock = gather(poem(lines), dictionary, edit rng) else panic("the first line is known")
   stock.rhyme = rhyme
-  stock.rhymers = rhymers(rhyme, "his", dictionary)
+  stock.rhymers = rhymers(rhyme, "his", Singulars([], dictionary), dictionary)
   for number, pattern in patterns {
     options = stock.options_by_part(pattern, dictionary) else continue
     for phrase in options[options.size - 1] { ends.add((number, phrase.text.lower_ascii())) }
