@@ -145,6 +145,17 @@ test "a damaged notebook is refused and left alone" with scenarios {
   })
 }
 
+test "the error for a damaged notebook names it" with scenarios {
+  with_tool(() => {
+    write_file("verses.json", "\{bad\n")
+    result = run_command("--notebook verses.json")
+    expect result.exit_code == 2 and result.stdout == ""
+    expect result.stderr
+      == `fifth-line: can't open the notebook: "verses.json": must be JSON, but has a syntax error at byte 1`
+        + "\n"
+  })
+}
+
 test "a win that can't be saved is reported, and still counts for the session" with scenarios {
   with_tool(() => {
     result = run_command("--notebook nowhere/book", input: "{peru.replace("/", "\n")}\n1\n")
