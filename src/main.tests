@@ -1,7 +1,7 @@
 // These tests run the real main on a simulated machine.
 import json
 import server/scenarios {
-  becomes_true, check_all_or_nothing, read_file, run_command, start_command, write_file,
+  becomes_true, check_all_or_nothing, main_host, read_file, run_command, start_command, write_file,
 }
 import ./dictionary { Dictionary }
 import ./lesson { Lesson, marked }
@@ -153,6 +153,47 @@ test "the error for a damaged notebook names it" with scenarios {
     expect result.stderr
       == `fifth-line: can't open the notebook: "verses.json": must be JSON, but has a syntax error at byte 1`
         + "\n"
+  })
+}
+
+table Book | arguments: Str      | file: Str {
+  named    | "--notebook verses" | "verses"
+  usual    | ""                  | "/home/ann/.local/state/fifth-line/notebook.json"
+}
+
+const short_lesson = "/teach zat\ncat\n\n\n/quit\n"
+
+test "a damaged notebook is named once, whether it's being opened or saved" with scenarios {
+  book = each(Book.all)
+  damaged = each("", `{bad`, `{"winners":["wistful"]}`, `{"later":1}`, `{"lessons":[{}]}`)
+  with_tool(() => {
+    player = start_command(book.arguments)
+    expect becomes_true(10s, () => player.stdout().contains("Type the first"))
+    write_file(book.file, damaged)
+    player.type_text(short_lesson)
+    expect player.wait_for_exit(1m) == 1 and player.stderr().count(book.file) == 1
+
+    result = run_command(book.arguments)
+    expect result.exit_code == 2 and result.stderr.count(book.file) == 1
+    expect read_file(book.file) == damaged
+  })
+}
+
+test "whichever call to the disk fails, the error names the notebook once" with scenarios {
+  (book, failing) = (each(Book.all), each(0..40))
+  with_tool(() => {
+    main_host().edit_disk(disk => { disk.failing_calls = [failing] })
+    result = run_command(book.arguments, input: short_lesson)
+    code = if result.stderr.contains("can't open") {
+      2
+    } else if result.stderr.contains("couldn't save") {
+      1
+    } else {
+      0
+    }
+
+    expect result.exit_code == code and result.stderr.count(book.file) == min(code, 1)
+    expect code != 0 or read_file(book.file) is not none
   })
 }
 
