@@ -117,4 +117,5 @@
 - The player's own ending can win only if it rhymes, scans and picks something up. Its sort is judged
   from its words. Among several, the one that ties up most and scans most smoothly wins.
 - A notebook that can't be read stops the program with exit code 2, and is left as it is. If a save
-  fails, the program says so, carries on, and exits with 1 at the end.
+  fails, the program says so, carries on, and exits with 1 at the end. Either error names the file,
+  once.

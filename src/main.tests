@@ -180,7 +180,7 @@ test "a damaged notebook is named once, whether it's being opened or saved" with
 }
 
 test "whichever call to the disk fails, the error names the notebook once" with scenarios {
-  (book, failing) = (each(Book.all), each(0..40))
+  (book, failing) = (each(Book.all), each(0..150))
   with_tool(() => {
     main_host().edit_disk(disk => { disk.failing_calls = [failing] })
     result = run_command(book.arguments, input: short_lesson)
@@ -194,6 +194,9 @@ test "whichever call to the disk fails, the error names the notebook once" with 
 
     expect result.exit_code == code and result.stderr.count(book.file) == min(code, 1)
     expect code != 0 or read_file(book.file) is not none
+
+    // The last choice is past the last call, so every call has had its turn.
+    expect failing < 149 or main_host().edit_disk(disk => not disk.failing_calls.is_empty())
   })
 }
 

@@ -60,7 +60,16 @@ pub fn usual_shelf() -> Shelf fails settings.Invalid {
   Shelf { file: "{folder}/notebook.json", folder }
 }
 
-pub fn Shelf.load(self) -> Notebook {
+// Adds the notebook's name to a failure that lacks it. An io.Error on the file has it already.
+pub type Unusable { file: Text, reason: LogLine }
+
+pub Unusable is Shown {
+  fn text(self) -> LogLine { "{@file}: {@reason}" }
+}
+
+fn Shelf.unusable(self, reason: LogLine) -> Unusable { Unusable { file: @file.display(), reason } }
+
+pub fn Shelf.load(self) -> Notebook fails io.Error | Unusable {
   // Only a file that isn't there is taken for an empty notebook.
   claim before io.read(path, _) { identical(path, @file) }
   claim if succeeds {
@@ -69,7 +78,7 @@ pub fn Shelf.load(self) -> Notebook {
   }
 
   saved = io.read(@file) catch io.Error { reason: :missing, .. } { return Notebook {} }
-  json.decode_saved<Notebook>(saved)
+  json.decode_saved<Notebook>(saved) catch e { fail @unusable("{e}") }
 }
 
 // What a save writes over `saved`. It fails if that can't be read, so that it's left as it is.
@@ -96,11 +105,14 @@ fn with_change(saved: [u8]?, change: Change) -> Notebook {
 }
 
 // The change is made to what the file holds now, so that two sessions don't undo each other.
-pub fn Shelf.save(self, change: Change) {
+pub fn Shelf.save(self, change: Change) fails io.Error | Unusable {
   claim if succeeds { io.update returned _ }
   claim never uses files except [io.make_private_folders, io.update]
 
-  if @folder is some(folder) { io.make_private_folders(folder) }
+  if @folder is some(folder) {
+    io.make_private_folders(folder) catch e { fail @unusable("{e}") }
+  }
+
   io.update(@file, saved => {
     claim before json.encode<Notebook>(notebook) {
       last with_change(from, made) returned changed
@@ -109,6 +121,7 @@ pub fn Shelf.save(self, change: Change) {
         and notebook == changed
     }
 
-    concat([json.encode(with_change(saved, change)), "\n"])
+    updated = with_change(saved, change) catch e { fail @unusable("{e}") }
+    concat([json.encode(updated), "\n"])
   })
 }
