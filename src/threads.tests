@@ -248,6 +248,10 @@ test "a trouble is picked up by any form of its words, but not by a sign that th
   expect picked_up("A nun was ill/And she sneezed", "rash") == []
 }
 
+test "a cough's noise leaves the cough hanging, and not the cough's" {
+  expect hanging("A nun heard a cough's noise") == "the nun, the cough, the noise"
+}
+
 test "a trouble that comes back is hanging again" {
   expect hanging("A nun lost it/And found it, and lost it") == "the nun, the loss"
 }
