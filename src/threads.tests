@@ -1,6 +1,7 @@
 import ./lesson { Lesson }
 import ./line { readings }
 import ./suffixes { inflect }
+import ./vocabulary { built_in }
 import ./word { Quantity, Suffix, parse_syllables }
 
 fn threads_of(poem: Str) -> List<Thread> {
@@ -250,6 +251,15 @@ test "a trouble is picked up by any form of its words, but not by a sign that th
 
 test "a cough's noise leaves the cough hanging, and not the cough's" {
   expect hanging("A nun heard a cough's noise") == "the nun, the cough, the noise"
+}
+
+test "every noun is called the same whether or not the poem has its possessive" {
+  nouns = built_in.keys().filter(spelling => {
+    not Dictionary().look_up("{spelling}'s").is_empty()
+      and built_in[spelling].all(word => word.role.is_noun)
+  })
+
+  expect nouns.filter(noun => hanging("the {noun}'s") != hanging("the {noun}")) == []
 }
 
 test "a trouble that comes back is hanging again" {
