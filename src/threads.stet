@@ -90,6 +90,15 @@ fn trouble_noun(spelling: Str, dictionary: Dictionary) -> Word? {
   dictionary.look_up(spelling).first_where(word => word.role == :trouble)
 }
 
+// The word as a noun, without any 's.
+fn plain_noun(sentence: Sentence, at: Int, dictionary: Dictionary) -> Word? {
+  noun = try sentence.noun(at)
+  if noun.suffix != :possessive { return noun }
+  owners = dictionary.look_up(noun.stem)
+  owner = try owners.get(owners.find_where(word => word.role == noun.role) else 0)
+  Word { ..owner, role: noun.role }
+}
+
 spec fn starts_from(thread: Thread, word: Word, line: Size) -> Bool {
   thread.said == word.spelling
     and thread.line == line
@@ -100,7 +109,7 @@ fn trouble_at(sentence: Sentence, at: Int, line: Size, dictionary: Dictionary) -
   claim if result is some(thread) { starts_from(thread, sentence.line.words[at], line) }
 
   word = sentence.line.words[at]
-  noun = sentence.noun(at)
+  noun = plain_noun(sentence, at, dictionary)
   if noun is some(other) and other.role != :trouble { return none }
 
   trouble = trouble_shown_by(word) else if noun is none { return none } else { Trouble.bother }
@@ -118,12 +127,7 @@ fn trouble_at(sentence: Sentence, at: Int, line: Size, dictionary: Dictionary) -
 fn noun_at(sentence: Sentence, at: Int, line: Size, dictionary: Dictionary) -> Thread? {
   claim if result is some(thread) { starts_from(thread, sentence.line.words[at], line) }
 
-  var noun = try sentence.noun(at)
-  if noun.suffix == :possessive {
-    owners = dictionary.look_up(noun.stem)
-    owner = try owners.get(owners.find_where(word => word.role == noun.role) else 0)
-    noun = Word { ..owner, role: noun.role }
-  }
+  noun = try plain_noun(sentence, at, dictionary)
 
   // A limb is somebody's, unless it's as in "the foot of the bed".
   introducer = sentence.introducer(at)
