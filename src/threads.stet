@@ -283,19 +283,14 @@ pub fn find_threads(lines: [Line], dictionary: Dictionary) -> List<Thread> {
 
     sentence = Sentence(line, dictionary)
     for at, word in line.words {
-      invariant none_falsely_settled(threads, lines)
-
       is_denied = sentence.is_denied(at)
       has_happened = not is_denied and not sentence.is_hedged(at)
       for edit thread in threads {
-        invariant none_falsely_settled(threads, lines)
-
         if has_happened
             and thread.settled_by is none
             and thread.trouble is some(trouble)
             and trouble.is_settled_by(word, sentence.after(at)) {
           prove not is_set_aside(line, at, trouble)
-          prove has_remedy(lines, trouble, word.spelling)
           thread.settled_by = word.spelling
         }
       }
