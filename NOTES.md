@@ -74,11 +74,11 @@
 - An unknown word in the middle of a line isn't asked about. Its beat is guessed, and the program
   doesn't use it until it's taught. The player's own endings may use such words.
 - A taught word replaces the built-in one, until it's forgotten.
-- A taught noun that's spelled and said like a regular plural is taken for several, unless it's a name. But
-  it's one thing in a poem that first has it, or its possessive, after "a", "an" or "one" in the same
-  line, with up to two adjectives between. There, "cracked", "broken" and an unknown word count as
-  adjectives too, except where they could be a verb, as in "no one picked tomatoes". "Lenses" is still
-  unknown until it's taught.
+- A taught noun that's spelled and said like a regular plural is taken for several, unless it's a
+  name. But it's one thing in a poem that first has it, or its possessive, after "a", "an" or "one" in
+  the same line, with up to two adjectives between. There, "cracked", "broken" and an unknown word
+  count as adjectives too, except where they could be a verb, as in "no one picked tomatoes".
+  "Lenses" is unknown until it's taught.
 - An ending is judged again before it wins, in either role, since a word may have been taught or
   forgotten meanwhile. If it no longer fits, the program says so, and it doesn't win. One of the
   program's has to rhyme in the sound that it was written for.

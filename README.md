@@ -35,8 +35,8 @@ Answer with a number, `more`, `none` or an ending of your own. An ending is happ
 moral, a twist or romantic, and the sort that has been winning goes first next time. If a rhyme word
 isn't among the 5,800 or so that the program knows, it asks what the word sounds like.
 
-A trouble that the poem has put right, as with "he found it", is called settled, and the endings leave
-it alone. The word after the remedy can set it aside, so "found nothing", "found an old shoe" and
+A trouble that the poem has put right, as with "he found it", is called settled, and isn't left
+hanging. The word after the remedy can set it aside, so "found nothing", "found an old shoe" and
 "found himself cold" leave a lost hat hanging. That's a rule of thumb, which "found the cat" still
 fools.
 
@@ -88,8 +88,8 @@ It's also proved that your poem is finished only by the ending that was last sho
 that you typed, or by one of your own. With the roles reversed, the winner finishes the poem that
 was set.
 
-And it's proved that a trouble that's been found stays hanging, unless the poem has a remedy for it
-that the next word doesn't set aside.
+And it's proved that a trouble that the program has noted stays hanging, unless the poem has a remedy
+for it that the next word doesn't set aside.
 
 Only tested: which words are threads, what they're called, whether each is one thing or several, and
 which words are remedies; that a remedy does settle a trouble, if it comes later and isn't denied or
@@ -129,8 +129,9 @@ best, is only tested.
 
 **The notebook.** It's **proved** that a save works from all of the winners that the file holds, and
 all of its lessons about other words, and that nothing else writes a file. It's only tested that
-they're written as JSON and read back, and that they survive a crash, a second session or a file
-that's damaged meanwhile. That each lesson has syllables and a sound is checked at run time.
+they're written as JSON and read back, that they survive a crash, a second session or a file that's
+damaged meanwhile, and that an error names the file. That each lesson has syllables and a sound is
+checked at run time.
 
 The pronunciations in src/words/ were written by hand. Tests check each word's stress marks against
 its rhyme, but nothing checks either against real speech, or that an ending makes sense. A word

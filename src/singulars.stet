@@ -4,7 +4,7 @@ import ./grammar { Sentence }
 import ./line { Line }
 import ./word { Word }
 
-// Those of such nouns that a poem first has after "a", "an" or "one".
+// The nouns of that sort that a poem first has after "a", "an" or "one".
 pub type Singulars { stems: Set<Text> }
 
 // The -s that's added to a taught singular is no guess.
