@@ -1,8 +1,10 @@
 # Notes
 
 ## Open questions about the spec
-- **Should an old lesson that was taught from "chuckling" still rhyme with it?** Such a "duckling" has
-  three syllables. We keep it as it was taught, so the two don't rhyme until it's taught again.
+- **Is the leaning pronoun typed after `/end`?** We take it either way. For "Nantucket", `/end chuck`
+  allows any pronoun that makes the rhyme, and `/end chuck it` only that one.
+- **Should a direction that's bound to be refused still bring its lesson?** We give the lesson first,
+  as with `/about dog stapler` where there's no dog, or `/end zorp` while line 1's sound is unknown.
 
 ## Rules that must always hold
 1. Every ending that I'm offered rhymes with my first line when it's said as it's meant.
@@ -11,12 +13,16 @@
 4. The program never guesses how a rhyme word sounds, beyond giving a known word a regular ending. It
    asks me.
 5. What an ending says about itself and its rivals is true.
-6. The sort of ending that I've been choosing is the first that I'm offered next time.
+6. The sort of ending that I've been choosing is the first that I'm offered next time, unless I direct
+   another sort, or it has no new ending that fits my directions.
 7. My winners and the words that I taught aren't lost, by a crash or by a second session.
 8. Answering yes, no or skip never teaches the program a sound that I didn't agree to.
 9. A lesson never saves a guess at which of two words I meant.
 10. A trouble stays hanging, for endings to pick up, if its only remedy is one that the next word sets
     aside, as in "found nothing".
+11. Every ending that I'm offered obeys every direction then in force. Rules 1 to 5 hold for it too.
+12. "Nobody fits" is never bad luck. If "more" could bring a fitting ending with some seed, and I
+    haven't been shown it, I get one at once.
 
 ## Other rules
 - The dictionary's accent sounds every r, and keeps "cot" apart from "caught".
@@ -38,7 +44,8 @@
   A short word such as "get" or "the" has only its real forms: "getting", but not "getted" or "thes".
 - Where a word ends in a consonant and "le" that make an unstressed syllable, its -ing form has no more
   syllables than it has: JUG-gling, as-SEM-bling. That's its one way to be said, in poems, endings and
-  lessons, so "meddling" rhymes with "peddling" and not with "pedaling".
+  lessons, so "meddling" rhymes with "peddling" and not with "pedaling". An old "duckling" that was
+  taught from "chuckling" with three syllables stays as it was taught.
 - If the rhyme word of a player's line or ending has two sounds, it's said in the way that rhymes
   with its partner. In the program's endings it has the sound that its meaning there calls for, even
   after the other has been taught. So such a word is never offered by itself in quotation marks.
@@ -110,10 +117,30 @@
   in "self" or "selves". That goes by the next word in its line, unless any punctuation comes between,
   even a hyphen or a quotation mark. A later remedy may still settle the trouble. An ending picks a
   trouble up by its remedy whatever word follows.
-- Three endings of different sorts are offered, or fewer if there aren't three. If there's none, the
-  program says why. No ending is offered twice for the same poem.
-- The sort that won most of the last eight rounds goes first, if it has an ending. A tie goes to the
-  later winner. The other seats are drawn by lot, which favors recent winners.
+- Three endings are offered, or fewer if there aren't three. Their sorts differ, unless one sort is
+  directed. If there's none, the program says why. No ending is offered twice for the same poem.
+- Unless a sort is directed, the one that won most of the last eight rounds goes first, if it has a
+  new ending that fits. A tie goes to the later winner. The other seats are drawn by lot, which favors
+  recent winners. Only winning changes that taste.
+- Directions combine, and each replaces the last of its kind. They hold through "more", end with the
+  poem and are never saved. Before the reading, in a lesson or with the roles reversed, there's no
+  audition to direct.
+- An accepted direction says what's wanted, and holds an audition. A refused one says only why, and
+  changes nothing. Either way, a number chooses from the endings last shown, and the player's own
+  ending needn't obey.
+- "Nobody fits" is said only under a direction, and only if line 1's rhyme is known and has usable
+  rhymes.
+- Endings of one sort criticize each other, but never for their sort.
+- `/about` takes each word just as "Left hanging" shows it, so "owl" doesn't name "the owls". If several
+  things match, it's the first listed. Punctuation, repeats, "the", "and" and words such as "his" are
+  ignored, and with nothing else it's a bare `/about`.
+- After a later lesson, a word of `/about` means what it names now, or else what it named before. If
+  that no longer hangs, the direction stays, and nobody fits.
+- `/end` takes a word that rhymes with line 1 in either of its sounds, by itself or with a pronoun
+  leaning on it. It's shown with a capital only if it was typed with one and can be a name. Any longer
+  phrase brings the list of commands, as do words after `/any`.
+- An unknown word after `/end`, or an unknown hanging one after `/about`, gets a lesson before the
+  command is judged. A skip refuses the command silently, and keeps any lesson before it.
 - The player's own ending can win only if it rhymes, scans and picks something up. Its sort is judged
   from its words. Among several, the one that ties up most and scans most smoothly wins.
 - A notebook that can't be read stops the program with exit code 2, and is left as it is. If a save
