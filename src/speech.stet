@@ -29,6 +29,9 @@ table sneers(style: Style) -> Str {
   :romantic => "would marry off a doorknob|is dripping syrup on the floor|has confetti for brains"
 }
 
+// A rival of the critic's own style gets one of these instead. Three rivals may need six.
+const jibes = "is only my understudy|has none of my stage presence|needs another week of rehearsal|is playing to the gallery|would do nicely in the chorus|should keep the day job"
+
 fn complaints(fault: Fault) -> Text {
   match fault {
     :drops(thread) => {
@@ -68,21 +71,22 @@ pub fn describe_ties(ending: Ending, poem: Poem) -> Text {
 }
 
 // What has been said so far in an audition.
-data Points { faults: List<Fault> = [], sneers: List<Text> = [] }
+data Points { faults: List<Fault> = [], quips: List<Text> = [] }
 
-fn sneer(style: Style, edit made: Points, edit rng: Rng) -> Text {
-  unused = sneers(style).split('|').filter(text => not made.sneers.has(text))
-  chosen: Text = rng.choice(unused) else panic("a style has a sneer for each of its rivals")
-  made.sneers.push(chosen)
+fn new_quip(choices: Str, edit made: Points, edit rng: Rng) -> Text {
+  unused = choices.split('|').filter(text => not made.quips.has(text))
+  chosen: Text = rng.choice(unused) else panic("there are enough quips for a whole audition")
+  made.quips.push(chosen)
   chosen
 }
 
-// No point is made twice, so a critic with no new fault to find sneers at the rival's style.
+// No point is made twice, so a critic with no new fault to find falls back on a quip.
 fn criticize(critic: Draft, rival: Draft, poem: Poem, edit made: Points, edit rng: Rng) -> Text {
   claim before complain(fault, _) { is_fair(fault, critic.ending, rival.ending, poem) }
 
+  quips = if rival.style == critic.style { jibes } else { sneers(rival.style) }
   fault = faults(critic.ending, rival.ending, poem).first_where(fault => not made.faults.has(fault))
-    else return sneer(rival.style, edit made, edit rng)
+    else return new_quip(quips, edit made, edit rng)
   made.faults.push(fault)
   complain(fault, edit rng)
 }
@@ -103,7 +107,7 @@ pub fn present(candidates: [Draft], poem: Poem, edit rng: Rng) -> List<Text> {
     ending = candidate.ending
     var sentences: List<Text> = [
       "{capitalized(candidate.style.speaker)}:",
-      one_of(greetings(candidate.style), edit rng),
+      new_quip(greetings(candidate.style), edit made, edit rng),
       "I tie up {describe_ties(ending, poem)}, and I answer {quoted(poem.lines[0].rhyme_words())} with {quoted(ending.line.rhyme_words())}.",
     ]
 

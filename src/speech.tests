@@ -60,3 +60,14 @@ test "each candidate says what it ties up, and has a word about every rival" {
     }
   }
 }
+
+test "faultless rivals of one sort criticize each other, but not for their sort" {
+  style = each(Style.all)
+  var rng = random.new(1)
+  candidates =
+    ["gnu", "ewe", "shrew"].map(beast => draft(style, "So he went for a ride on a {beast}."))
+  said = present(candidates, samples.poem(peru), edit rng).join(" ").words().list().join(" ")
+  expect [1, 2, 3].all(seat => said.count("No. {seat} ") == 2)
+  expect not sneers(style).split('|').any(sneer => said.contains(sneer))
+  expect "{jibes}|{greetings(style)}".split('|').all(quip => said.count(quip) <= 1)
+}
