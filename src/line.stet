@@ -79,6 +79,9 @@ table leaning_sound(spelling: Str) -> Str? {
   else                    => none
 }
 
+// One for each of those sounds.
+pub const leaning_pronouns: List<Text> = ["it", "him", "her", "us", "me", "you"]
+
 pub fn leaning_rhyme(rhyme: Rhyme, pronoun: Str) -> Rhyme? {
   Rhyme { sound: "{rhyme.sound} {try leaning_sound(pronoun)}", tail: rhyme.tail + 1 }
 }
@@ -251,7 +254,7 @@ pub fn Line.rhymes_with(self, other: Line) -> Bool {
   @rhyme is not none and @rhyme == other.rhyme and @rhyme_word() != other.rhyme_word()
 }
 
-fn Line.leaning_pronoun(self) -> Str? { @tokens.get(@rhyme_at + 1)?.spelling }
+pub fn Line.leaning_pronoun(self) -> Str? { @tokens.get(@rhyme_at + 1)?.spelling }
 
 // Whether the lines might rhyme if the word that this one's pronoun leans on were known, as
 // "dissect you" might with "inspect you".

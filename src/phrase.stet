@@ -1,6 +1,6 @@
 // The phrases that can fill a pattern's slots: threads of the poem, and words that rhyme with it.
 import ./dictionary { Dictionary }
-import ./line { Line, leaning_rhyme, readings }
+import ./line { Line, leaning_pronouns, leaning_rhyme, readings }
 import ./pattern { Form, Wording }
 import ./singulars { Singulars }
 import ./suffixes
@@ -175,9 +175,6 @@ pub fn is_ever_rhymed(line: Line, dictionary: Dictionary) -> Bool {
     dictionary.words_that_begin(rhyme).filter(word => word.stem != line.words[line.rhyme_at].stem)
   forms = others.flat_map(word => Suffix.all.filter_map(suffix => suffixes.inflect(word, suffix)))
   (others + forms).filter_map(word => word.rhyme).any(own => {
-    own == rhyme
-      or ["it", "him", "her", "us", "me", "you"].any(
-        pronoun => leaning_rhyme(own, pronoun) == rhyme
-      )
+    own == rhyme or leaning_pronouns.any(pronoun => leaning_rhyme(own, pronoun) == rhyme)
   })
 }

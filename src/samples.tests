@@ -1,6 +1,8 @@
 // Poems for the tests, with a slash between lines, and the words that have two sounds.
 import ./dictionary { Dictionary }
+import ./direction { Directions, LastWord, Topic }
 import ./poem { Poem }
+import ./style { Style }
 import ./suffixes { inflect }
 import ./vocabulary { built_in }
 import ./word { Rhyme, Suffix }
@@ -8,10 +10,16 @@ import ./word { Rhyme, Suffix }
 pub const nantucket = "There once was a man from Nantucket/Who kept all his cash in a bucket/But his daughter, named Nan/Ran away with a man"
 pub const beard = "There was an old man with a beard/Who said, 'It is just as I feared!/Two owls and a hen/Four larks and a wren"
 pub const peru = "There was an old man from Peru/Who dreamed he was eating his shoe/He awoke in the night/With a terrible fright"
+pub const train = "A lady who traveled by train/Lost her hat in the wind and the rain/It was seen on a goat/Who was rowing a boat"
 
 pub fn poem(lines: Str) -> Poem {
   Poem.read(lines.split('/').map(line => "{line}"), Dictionary())
     else panic("a sample has four lines")
+}
+
+pub fn directed(read: Poem, sort: Style? = none, about: Str = "", end: Str = "") -> Directions {
+  topics = about.words().map(word => Topic.named(word, read) else panic("a sample's topic hangs"))
+  Directions { sort, topics, last_word: LastWord.read(end, Dictionary()) }
 }
 
 pub fn rhymes_of(spelling: Str) -> List<Rhyme> {

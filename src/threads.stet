@@ -34,8 +34,10 @@ pub data Thread {
   is_scenery: Bool = false,
 }
 
+pub fn Thread.is_narrator(self) -> Bool { @noun is none and @said is "i" | "me" }
+
 pub fn Thread.label(self) -> Text {
-  noun = @noun else return if @said is "i" | "me" { "the narrator" } else { "\"{@said}\"" }
+  noun = @noun else return if @is_narrator() { "the narrator" } else { "\"{@said}\"" }
   if noun.role == :name {
     noun.shown()
   } else {
