@@ -3,11 +3,13 @@ import random { Rng }
 import ./beat { clashes, scan }
 import ./criticism { padding }
 import ./dictionary { Dictionary }
+import ./direction { Directions, obeys }
 import ./fluke { is_fluke }
 import ./judge { Ending, may_be_offered }
 import ./pattern { Form, Part, Pattern, Wording, patterns }
 import ./phrase { Phrase, Rhymer, mentions, quoted_rhyme, rhymers }
 import ./poem { Poem }
+import ./search { Search }
 import ./singulars { Singulars }
 import ./style { Style }
 import ./threads { Pronoun, Thread }
@@ -16,7 +18,8 @@ import ./word { Rhyme, Role, capitalized }
 
 const tries_per_pattern = 4
 
-// A poem with more threads than this has some drawn at random, which keeps the search short.
+// A poem with more threads than this has some drawn at random, which keeps the search short. A
+// directed audition has them all.
 const largest_cast = 10
 
 pub data Draft { ending: Ending, style: Style, pattern: Size, merit: Int }
@@ -59,12 +62,13 @@ pub fn has_rhymes(poem: Poem, dictionary: Dictionary) -> Bool {
   not rhymers_for(poem, none, dictionary).is_empty()
 }
 
-fn gather(poem: Poem, dictionary: Dictionary, edit rng: Rng) -> Stock? {
+fn gather(poem: Poem, dictionary: Dictionary, edit rng: Rng, is_directed: Bool = false) -> Stock? {
   rhyme = try poem.lines[0].rhyme
   hero = poem.hanging.filter_map(thread => thread.pronoun).first()
   var nameable = poem.hanging.filter(thread => thread.noun is some(noun) and noun.is_known())
   rng.shuffle(edit nameable)
-  cast = nameable.first_items(largest_cast).map(thread => Actor(thread, dictionary))
+  if not is_directed { nameable.truncate(largest_cast) }
+  cast = nameable.map(thread => Actor(thread, dictionary))
 
   var victims = Map<Trouble, Actor>()
   for thread in poem.hanging {
@@ -96,7 +100,8 @@ fn Stock.threads_for(self, roles: [Role], is_indefinite: Bool, pattern: Pattern)
   })
 }
 
-// What the poem has already met is "the bucket", and not "a bucket".
+// What the poem has already met is "the bucket", and not "a bucket". But a drawn cast may leave
+// the bucket out, so one that stands for every draw has it both ways.
 fn Stock.rhymes_for(self, roles: [Role], forms: [Form], pattern: Pattern) -> List<Phrase> {
   gives_context = roles != Role.all  // A slot that takes any word only quotes it.
   fitting = @rhymers
@@ -107,6 +112,7 @@ fn Stock.rhymes_for(self, roles: [Role], forms: [Form], pattern: Pattern) -> Lis
     )
     .map(found => found.phrase)
   if not forms.any(form => form is :a | :the) { return fitting }
+  if @cast.size > largest_cast { return fitting + @threads_for(roles, false, pattern) }
   fitting.filter(phrase => not @cast.any(actor => actor.thread.noun?.stem == phrase.about))
     + @threads_for(roles, false, pattern)
 }
@@ -142,7 +148,7 @@ fn Stock.options_by_part(self, pattern: Pattern, dictionary: Dictionary) -> List
 }
 
 // Places are counted back from the last beat, so the beats are at 0, 3 and 6.
-fn keeps_time(phrase: Phrase, end: Int) -> Bool {
+pub fn keeps_time(phrase: Phrase, end: Int) -> Bool {
   var place = end
   for stress in reverse phrase.stresses {
     if clashes(stress, place >= 0 and place % 3 == 0) { return false }
@@ -152,13 +158,16 @@ fn keeps_time(phrase: Phrase, end: Int) -> Bool {
   place <= 9
 }
 
+pub fn is_repeat(phrase: Phrase, chosen: [Phrase]) -> Bool {
+  phrase.about is not none and chosen.any(other => other.about == phrase.about)
+}
+
 // Chooses a phrase for each part, from the last to the first, and returns whether the line scans.
 fn fill(options: [List<Phrase>], place: Int, edit chosen: List<Phrase>) -> Bool {
   last = options.last() else return place >= 8
   earlier = options[..options.size - 1]
   for phrase in last {
-    if not keeps_time(phrase, place) { continue }
-    if phrase.about is not none and chosen.any(other => other.about == phrase.about) { continue }
+    if not keeps_time(phrase, place) or is_repeat(phrase, chosen) { continue }
     chosen.insert(0, phrase)
     if fill(earlier, place + phrase.stresses.size, edit chosen) { return true }
     _ = chosen.remove(0)
@@ -167,7 +176,7 @@ fn fill(options: [List<Phrase>], place: Int, edit chosen: List<Phrase>) -> Bool 
   false
 }
 
-fn spell_out(pattern: Pattern, chosen: [Phrase]) -> Text {
+pub fn spell_out(pattern: Pattern, chosen: [Phrase]) -> Text {
   is_plural = chosen.first_where(phrase => phrase.about is not none)?.is_plural == true
   var text = ""
   for at, part in pattern.parts {
@@ -220,22 +229,55 @@ fn propose(stock: Stock, pattern: Pattern, dictionary: Dictionary, edit rng: Rng
   texts
 }
 
-// Returns every ending that it finds, in no order.
-pub fn write_drafts(poem: Poem, dictionary: Dictionary, edit rng: Rng) -> List<Draft> {
+// Reads a pattern's line as an ending, if it may be offered.
+pub fn vet(
+  text: Str,
+  pattern: Pattern,
+  poem: Poem,
+  dictionary: Dictionary,
+  directions: Directions,
+) -> Ending? {
+  claim if result is some(ending) and poem.is_said_as_in(dictionary) {
+    may_be_offered(ending, poem, dictionary) and obeys(ending, pattern.style, directions, poem)
+  }
+
+  ending = try Ending.read(text, poem, dictionary)
+  if not ending.is_worthy(poem) or not directions.allow(ending, pattern.style, poem) { return none }
+  if is_fluke(ending, pattern, poem, dictionary) { none } else { ending }
+}
+
+// Returns every ending that it finds, in no order. With directions, it looks for ones that haven't
+// been heard, and finds some for each pattern that has any.
+pub fn write_drafts(
+  poem: Poem,
+  dictionary: Dictionary,
+  edit rng: Rng,
+  directions: Directions = Directions {},
+  heard: [Draft] = [],
+) -> List<Draft> {
   proved require poem.is_said_as_in(dictionary)
   claim every draft in result { may_be_offered(draft.ending, poem, dictionary) }
+  claim every draft in result { obeys(draft.ending, draft.style, directions, poem) }
 
-  stock = gather(poem, dictionary, edit rng) else return []
+  is_directed = not directions.is_empty()
+  stock = gather(poem, dictionary, edit rng, is_directed) else return []
+  var search = Search.begin(poem, dictionary, directions, heard) else return []
   var drafts = List<Draft>()
   for index, pattern in patterns {
+    if directions.sort is some(sort) and sort != pattern.style { continue }
     if pattern.needs is not none
         and not poem.hanging.any(thread => thread.trouble == pattern.needs) {
       continue
     }
 
-    for text in propose(stock, pattern, dictionary, edit rng) {
-      ending = Ending.read(text, poem, dictionary) else continue
-      if not ending.is_worthy(poem) or is_fluke(ending, pattern, poem, dictionary) { continue }
+    texts = if is_directed {
+      search.propose(pattern, stock.options_by_part(pattern, dictionary) else continue, edit rng)
+    } else {
+      propose(stock, pattern, dictionary, edit rng)
+    }
+
+    for text in texts {
+      ending = vet(text, pattern, poem, dictionary, directions) else continue
 
       // A little luck keeps the same poem from always getting the same endings.
       points = merit(ending, pattern, poem) + rng.below(4)

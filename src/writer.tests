@@ -4,7 +4,8 @@ import ./pattern { parse_pattern }
 import ./vocabulary { built_in, data_lines }
 import ./word { Stress, Word, parse_syllables }
 import ./samples {
-  all_spellings, beard, is_same_either_way, nantucket, peru, poem, rhymes_of, two_sounded,
+  all_spellings, beard, directed, is_same_either_way, nantucket, peru, poem, rhymes_of, train,
+  two_sounded,
 }
 
 const pattern_file: [u8] = embed "patterns.txt"
@@ -436,4 +437,72 @@ test "a taught noun that a poem has as one gets the endings of a singular, where
   )
   expected = texts_knowing(Word { ..lens(role), quantity: :one }, lines)
   expect not expected.is_empty() and texts_knowing(lens(role), lines) == expected
+}
+
+// A slow model for the directed search: every way to fill every pattern, with no shortcuts.
+fn all_fillings(options: [List<Phrase>], place: Int) -> List<List<Phrase>> {
+  last = options.last() else return if place >= 8 { [[]] } else { [] }
+  last
+    .filter(phrase => keeps_time(phrase, place))
+    .flat_map(
+      phrase => all_fillings(options[..options.size - 1], place + phrase.stresses.size)
+        .filter(start => phrase.about is none or start.all(other => other.about != phrase.about))
+        .map(start => start + [phrase])
+    )
+}
+
+fn all_endings(read: Poem, style: Style) -> List<Ending> {
+  var rng = random.new(1), endings = List<Ending>()
+  stock = gather(read, Dictionary(), edit rng) else panic("the first line is known")
+  for pattern in patterns.filter(pattern => pattern.style == style) {
+    if pattern.needs is some(needed) and read.hanging.all(thread => thread.trouble != needed) {
+      continue
+    }
+
+    options = stock.options_by_part(pattern, Dictionary()) else continue
+    for chosen in all_fillings(options, -stock.rhyme.tail) {
+      ending = Ending.read(spell_out(pattern, chosen), read, Dictionary()) else continue
+      if ending.is_worthy(read) and not is_fluke(ending, pattern, read, Dictionary()) {
+        endings.push(ending)
+      }
+    }
+  }
+
+  endings
+}
+
+// All that a director gets by asking for more until nobody fits.
+fn all_directed(read: Poem, directions: Directions) -> Set<Text> {
+  var rng = random.new(1), heard = List<Draft>()
+  loop {
+    drafts = write_drafts(read, Dictionary(), edit rng, directions, heard)
+    if drafts.is_empty() { return Set.of(heard.map(draft => draft.ending.text)) }
+    heard.append(drafts)
+  }
+}
+
+test "a directed search runs out only when it has given all that the slow model has" {
+  set_time_limit(120s)
+
+  // These tie threads up by pronouns, remedies, adjectives and rhyme words, and some only by fluke.
+  (lines, abouts, end) = each(
+    (train, "|hat|lady loss|goat boat|lady hat goat", "drain"),
+    (
+      "A sick cat on a bench/Had a can and an orange/And an orange hat/a",
+      "|can|illness|orange cat",
+      "french",
+    ),
+    ("A fellow named Will on a bench/Lost a cat/And a job/a", "|will|loss|cat fellow", "french"),
+    ("A dog that was wishing/Had a fish and a train/And fell/a", "|fish|train|fall dog", "fishing"),
+    ("A nun with a blister/Had a maid and a duke/a/a", "|nun|nun maid", "assist"),
+    ("A man in the snow/Had a crow/Took a bow/To a cow", "|bow|crow man", "bow"),
+  )
+  (read, style) = (poem(lines), each(Style.all))
+  possible = all_endings(read, style).filter(ending => ending.line.rhyme_word() == end)
+  for about in abouts.split('|') {
+    directions = directed(read, style, about, end)
+    expected =
+      possible.filter(ending => directions.topics.all(topic => ending.ties(read).has(topic.thread)))
+    expect all_directed(read, directions) == Set.of(expected.map(ending => ending.text))
+  }
 }
