@@ -29,7 +29,8 @@ pub fn is_unheard(draft: Draft, heard: [Draft]) -> Bool {
   not heard.any(other => other.ending.text == draft.ending.text)
 }
 
-// Seats the best new draft of each style, in their running order, until the seats are full.
+// Seats the best new draft of each style, in their running order, until the seats are full. A style
+// that's called again gets another seat.
 pub fn line_up(drafts: [Draft], order: [Style], heard: [Draft]) -> List<Draft> {
   claim result.size <= 3
   claim every seated in result { drafts.has(seated) and is_unheard(seated, heard) }

@@ -7,7 +7,8 @@ import ./dictionary { Dictionary }
 import ./lesson { Lesson, marked }
 import ./line { tokenize }
 import ./notebook { Notebook }
-import ./samples { is_same_either_way, peru, rhymes_of, two_sounded }
+import ./samples { is_same_either_way, peru, rhymes_of, train, two_sounded }
+import ./style { Style }
 import ./word { Role, capitalized, is_small, parse_syllables }
 
 fn with_tool(scene: fn()) {
@@ -1385,4 +1386,70 @@ table Command | text: Str {
   more        | "more"
   pick        | "1"
   done        | "done"
+  sort        | "/sort grim"
+  anything    | "/any"
+}
+
+const who_gets_it = `Who gets the part? Type a number, "more", "none", or an ending of your own.`
+const try_again = `Type "more" to try again, "none", or an ending of your own.`
+const nobody_fits = "Nobody fits that. Type /any to drop the directions."
+const no_audition = "There's no audition to direct."
+const the_sorts = "The sorts are happy, grim, absurd, moral, twist and romantic."
+const stapler = "{orange}/His stapler one day/Was found in the hay"
+
+fn all_offered(output: Str) -> List<Text> { [1, 2, 3].flat_map(seat => offered(output, seat)) }
+
+// What's printed in reply to `typed`, after an opening that saves nothing.
+fn reply(opening: Str, typed: Str) -> Text {
+  before = play(opening)
+  play("{opening}/{typed}").strip_prefix(before) else panic("a seed repeats itself")
+}
+
+test "a directed sort takes every seat, holds through more, and leaves the taste alone"
+    with scenarios {
+  style = each(Style.all)
+  with_tool(() => {
+    write_file("book", `{"winners":["moral"]}`)
+    output = play("{train}/!SORT {style.name.upper_ascii()}/more/!sort", "--notebook book --seed 1")
+    speaker = capitalized(style.speaker)
+    expect output.contains("{who_gets_it}\nWanted: {style.name}.\n1. ")
+    for seat in 1..=3 { expect speakers(output, seat)[1..3] == [speaker, speaker] }
+    expect Set.of(all_offered(output)).size == 12
+
+    expect speakers(output, 1)[3] == "The Moralist" and speakers(output, 2)[3] != "The Moralist"
+    expect read_file("book") == `{"winners":["moral"]}`
+  })
+}
+
+test "with no direction, any is just like more" with scenarios {
+  with_tool(() => {
+    expect reply(train, "!any") == "Wanted: any ending.\n{reply(train, "more")}"
+  })
+}
+
+test "a refused command says only why, and changes nothing" with scenarios {
+  (command, reason) = each(("sort funny", the_sorts), ("sort grim happy", the_sorts))
+  opening = each(train, "{train}/!sort moral")
+  with_tool(() => {
+    expect reply(opening, "!{command}/more") == "{reason}\n{who_gets_it}\n{reply(opening, "more")}"
+  })
+}
+
+test "there's no audition before the reading, in a lesson or with the roles reversed"
+    with scenarios {
+  command = each("sort grim", "Sort", "any")
+  with_tool(() => {
+    for opening in ["", orange, "{train}/none", "{train}/!swap"] {
+      expect reply(opening, "!{command}") == "{no_audition}\n"
+    }
+
+    expect reply("{train}/!teach tyrone", "!{command}") == "{no_audition}\n{sound_question}\n"
+  })
+}
+
+test "nobody fits only under a direction" with scenarios {
+  with_tool(() => {
+    expect reply("It is so very blue/and true/and/so", "!sort grim/!any")
+      .starts_with("Wanted: grim.\n{nobody_fits}\n{try_again}\nWanted: any ending.\nI can't find a")
+  })
 }

@@ -1,5 +1,7 @@
 // The usual way round: the player writes four lines, and the program auditions endings.
-import ./audition { is_unheard, line_up }
+import ./audition { is_unheard, line_up, seats }
+import ./direction { Directions, obeys }
+import ./director { direct }
 import ./judge { Ending }
 import ./line { tokenize }
 import ./phrase { is_ever_rhymed }
@@ -7,7 +9,7 @@ import ./poem { Poem }
 import ./prose { quoted }
 import ./reading
 import ./review { style_of }
-import ./session { Session, say, show }
+import ./session { Session, is_direction, say, show }
 import ./speech
 import ./style { Style }
 import ./taste { favorite, running_order }
@@ -45,7 +47,7 @@ fn ask_about_rhymes(edit session: Session, texts: [Text]) {
   }
 }
 
-fn excuse(poem: Poem, session: Session, heard: [Draft]) -> Text {
+fn excuse(poem: Poem, session: Session, directions: Directions, heard: [Draft]) -> Text {
   word = quoted(poem.lines[0].rhyme_words())
   if poem.lines[0].rhyme is none {
     return "I can't offer an ending until I know what {word} sounds like. Try /teach {poem.lines[0].rhyme_word()}."
@@ -59,6 +61,7 @@ fn excuse(poem: Poem, session: Session, heard: [Draft]) -> Text {
     }
   }
 
+  if not directions.is_empty() { return "Nobody fits that. Type /any to drop the directions." }
   if not heard.is_empty() { return "Nobody else has turned up." }
   "I can't find a person, an object or a trouble here that I can fit into a line. You could /teach me one of the poem's words."
 }
@@ -68,7 +71,12 @@ spec fn were_last_shown(candidates: [Draft]) -> Bool {
 }
 
 // Presents endings that haven't been heard yet, and returns them.
-fn hold_audition(edit session: Session, poem: Poem, heard: [Draft]) -> List<Draft> {
+fn hold_audition(
+  edit session: Session,
+  poem: Poem,
+  directions: Directions,
+  heard: [Draft],
+) -> List<Draft> {
   proved require poem.is_said_as_in(session.dictionary)
 
   // Nothing is presented unless it rhymes, scans and picks something up.
@@ -78,23 +86,35 @@ fn hold_audition(edit session: Session, poem: Poem, heard: [Draft]) -> List<Draf
     }
   }
 
+  claim before speech.present(candidates, _, _) {
+    every candidate in candidates { obeys(candidate.ending, candidate.style, directions, poem) }
+  }
+
   claim before show(block) {
     last speech.present returned speeches and block == speeches.join("\n\n")
   }
 
   claim if result.is_empty() { speech.present never called } else { were_last_shown(result) }
 
-  // The sort that has been winning is shown first, if the writer has a new ending of that sort.
+  // Unless a sort is directed, the one that has been winning is shown first, if the writer has a
+  // new ending of that sort.
   claim last write_drafts returned drafts
-    and if favorite(old session.notebook.winners) is some(best)
+    and if directions.sort is none
+        and favorite(old session.notebook.winners) is some(best)
         and drafts.any(draft => draft.style == best and is_unheard(draft, heard)) {
           result.first()?.style == best
         }
 
-  drafts = write_drafts(poem, session.dictionary, edit session.rng)
-  candidates = line_up(drafts, running_order(session.notebook.winners, edit session.rng), heard)
+  drafts = write_drafts(poem, session.dictionary, edit session.rng, directions, heard)
+  order = if directions.sort is some(sort) {
+    List.filled(seats, sort)
+  } else {
+    running_order(session.notebook.winners, edit session.rng)
+  }
+
+  candidates = line_up(drafts, order, heard)
   if candidates.is_empty() {
-    say(excuse(poem, session, heard))
+    say(excuse(poem, session, directions, heard))
   } else {
     show(speech.present(candidates, poem, edit session.rng).join("\n\n"))
   }
@@ -134,14 +154,15 @@ pub fn finish_poem(edit session: Session) {
   var poem = read_poem(texts, session)
   show("\n{reading.report(poem)}")
 
-  var candidates = hold_audition(edit session, poem, [])
+  var directions = Directions {}
+  var candidates = hold_audition(edit session, poem, directions, [])
   var heard = copy candidates
   loop {
     invariant poem.texts == texts
     invariant candidates.is_empty() or were_last_shown(candidates)
 
     say(question(candidates))
-    answer = session.listen()
+    answer = session.listen(is_audition: true)
     poem = poem.reread(session.dictionary)  // A word may have been taught meanwhile.
     if answer.to_int() is some(number) and 1 <= number <= candidates.size {
       chosen = candidates[number - 1]
@@ -152,8 +173,10 @@ pub fn finish_poem(edit session: Session) {
       say("No. {number} no longer fits the poem, since a word has been taught or forgotten.")
     } else if answer.lower_ascii() == "none" {
       return say("They file out, muttering.")
-    } else if answer.lower_ascii() == "more" {
-      newcomers = hold_audition(edit session, poem, heard)
+    } else if answer.lower_ascii() == "more" or is_direction(answer) {
+      if is_direction(answer) and not direct(answer, edit directions, poem) { continue }
+
+      newcomers = hold_audition(edit session, poem, directions, heard)
       heard.extend(newcomers)
       if not newcomers.is_empty() { candidates = newcomers }
     } else if tokenize(answer).size > 2 and try_out(edit session, answer, edit poem) is some(own) {

@@ -44,11 +44,15 @@ pub fn Session.new(shelf: Shelf, seed: Int) -> Session {
 const help = """
   /swap         reverse the roles, or put them back
   /new          start another poem
+  /sort SORT    want one sort of ending, such as grim
+  /any          drop every direction
   /teach WORD   tell me how a word sounds and what it is
   /forget WORD  take that back
   /taste        see which sorts of ending have been winning
   /quit         leave
   """
+
+pub fn list_commands() { Console.print("The commands are:\n{help}") }
 
 pub fn say(paragraph: Str) { Console.print(wrapped(paragraph)) }
 
@@ -70,17 +74,23 @@ fn Session.forget(edit self, spelling: Str) {
   say("I've forgotten {quoted(spelling)}.")
 }
 
-fn words_of(command: Str) -> List<Text> { tokenize(command).map(token => token.spelling) }
+pub fn words_of(command: Str) -> List<Text> { tokenize(command).map(token => token.spelling) }
 
-// Obeys any command but /teach, which can't be given everywhere.
+pub fn is_direction(typed: Str) -> Bool {
+  typed.starts_with("/") and words_of(typed) is ["sort" | "any", ..]
+}
+
+// Obeys any command but /teach and the directions, which can't be given everywhere.
 fn Session.obey(edit self, command: Str) {
+  if is_direction(command) { return say("There's no audition to direct.") }
+
   match words_of(command) {
     ["quit"] => fail Interruption.quit
     ["swap"] => fail Interruption.swap_roles
     ["new"] => fail Interruption.new_poem
     ["taste"] => say(taste.describe(@notebook.winners))
     ["forget", spelling] => @forget(spelling)
-    else => Console.print("The commands are:\n{help}")
+    else => list_commands()
   }
 }
 
@@ -95,12 +105,13 @@ pub fn Session.ask(edit self, question: Str) -> Text {
   }
 }
 
-// Returns the next line that isn't blank or a command, and obeys any commands before it.
-pub fn Session.listen(edit self) -> Text {
+// Returns the next line that isn't blank or a command, and obeys any commands before it. At an
+// audition, it returns a direction too.
+pub fn Session.listen(edit self, is_audition: Bool = false) -> Text {
   loop {
     typed = @read_line()
     if typed.is_empty() { continue }
-    if not typed.starts_with("/") { return typed }
+    if not typed.starts_with("/") or (is_audition and is_direction(typed)) { return typed }
     if words_of(typed) is ["teach", spelling] {
       teach(edit self, Query { spelling })
     } else {
