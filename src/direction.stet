@@ -28,6 +28,13 @@ pub fn Topic.named(word: Str, poem: Poem) -> Topic? {
   Topic { word, thread: try matches.min_by(thread => Int(thread.kind)) }
 }
 
+// Whether the word is an unknown one of the poem's. "Narrator" is only what a thread is called.
+pub fn Topic.needs_a_lesson(self) -> Bool {
+  [@thread.noun, @thread.name].any(
+    own => own is some(word) and word.spelling == @word and not word.is_known()
+  )
+}
+
 // A later lesson may have changed the thread or what it's called, or left it hanging no longer.
 pub fn Topic.thread_in(self, poem: Poem) -> Thread? {
   claim if result is some(thread) { poem.hanging.has(thread) }

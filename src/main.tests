@@ -1387,6 +1387,7 @@ table Command | text: Str {
   pick        | "1"
   done        | "done"
   sort        | "/sort grim"
+  about       | "/about narrator, hat"
   anything    | "/any"
 }
 
@@ -1428,7 +1429,12 @@ test "with no direction, any is just like more" with scenarios {
 }
 
 test "a refused command says only why, and changes nothing" with scenarios {
-  (command, reason) = each(("sort funny", the_sorts), ("sort grim happy", the_sorts))
+  (command, reason) = each(
+    ("sort funny", the_sorts),
+    ("sort grim happy", the_sorts),
+    ("about hat Dog cow", `"dog" isn't left hanging.`),
+    ("about zorp", `"zorp" isn't left hanging.`),
+  )
   opening = each(train, "{train}/!sort moral")
   with_tool(() => {
     expect reply(opening, "!{command}/more") == "{reason}\n{who_gets_it}\n{reply(opening, "more")}"
@@ -1437,7 +1443,7 @@ test "a refused command says only why, and changes nothing" with scenarios {
 
 test "there's no audition before the reading, in a lesson or with the roles reversed"
     with scenarios {
-  command = each("sort grim", "Sort", "any")
+  command = each("sort grim", "Sort", "any", "about hat")
   with_tool(() => {
     for opening in ["", orange, "{train}/none", "{train}/!swap"] {
       expect reply(opening, "!{command}") == "{no_audition}\n"
@@ -1451,5 +1457,83 @@ test "nobody fits only under a direction" with scenarios {
   with_tool(() => {
     expect reply("It is so very blue/and true/and/so", "!sort grim/!any")
       .starts_with("Wanted: grim.\n{nobody_fits}\n{try_again}\nWanted: any ending.\nI can't find a")
+  })
+}
+
+// The reply to an accepted direction, in a poem that ends its first line on "orange".
+fn wanted_for_orange(wanted: Str) -> Text { "Wanted: {wanted}.\n{no_rhyme_for_orange}\n" }
+
+test "directions combine, and each replaces or drops the last of its kind" with scenarios {
+  with_tool(() => {
+    expect reply(stapler, "!about the HAY and his coat/!Sort Grim/more/!about man/!sort/!any")
+      == wanted_for_orange("about the hay and his coat")
+        + wanted_for_orange("grim, about the hay and his coat")
+        + "{no_rhyme_for_orange}\n"
+        + ["grim, about the man", "about the man", "any ending"].map(wanted_for_orange).join("")
+    expect reply("{stapler}/!sort grim/!about hat", each("!about", "!about the..."))
+      == wanted_for_orange("grim")
+  })
+}
+
+test "each thing is wanted once, and directions end with the poem" with scenarios {
+  dave = "A dragon named Dave had an orange/But lost his new coat and his hat/I met him one day/In a field full of hay"
+  about = "!about lost, Dave, loss, field and dragon"
+  with_tool(() => {
+    expect reply(dave, about) == wanted_for_orange("about the loss, the dragon and the field")
+    expect reply("{dave}/{about}/{each("none", "!new", "!swap/!swap")}/{stapler}", "!sort happy")
+      == wanted_for_orange("happy")
+  })
+}
+
+test "an unknown hanging word gets a lesson first, and a skip refuses it silently" with scenarios {
+  with_tool(() => {
+    expect reply(stapler, "!about stapler/skip/!sort twist/!about stapler/nothing/STA-pler/thing")
+      == """
+        {sound_question_on("stapler")}
+        {try_again}
+        {wanted_for_orange("twist")}{sound_question_on("stapler")}
+        {syllables_question.replace("ty-RONE", "STAP-ler")}
+        {role_question}
+        Enter for other.
+        Noted: STA-pler.
+        {wanted_for_orange("twist, about his stapler")}
+        """
+  })
+}
+
+test "a word that's taught as no noun isn't left hanging" with scenarios {
+  with_tool(() => {
+    expect reply(stapler, "!about stapler/nothing/STA-pler/other")
+      .ends_with("Noted: STA-pler.\n\"stapler\" isn't left hanging.\n{try_again}\n")
+  })
+}
+
+test "only the word that was typed gets a lesson" with scenarios {
+  opening = "I had an orange/And a cat named Zorp too/a/a"
+  with_tool(() => {
+    expect reply(opening, "!about narrator cat")
+      == wanted_for_orange("about the narrator and the cat")
+    expect reply(opening, "!about Zorp") == "{sound_question_on("zorp")}\n"
+  })
+}
+
+test "a direction stays when a lesson makes it impossible" with scenarios {
+  with_tool(() => {
+    output = reply("{train}/!about hat", "!teach hat/cat//other/!sort grim/!forget hat/more")
+    expect output.contains("Wanted: grim, about her hat.\n{nobody_fits}\n{who_gets_it}\n")
+    expect all_offered(output).count(text => spellings_in(text).has("hat")) == 3
+  })
+}
+
+test "when nobody fits, a number chooses from the last shown, and my own ending needn't obey"
+    with scenarios {
+  own = "And the goat was exceedingly vain"
+  answer = each("2", own)
+  with_tool(() => {
+    output = reply(train, "!sort moral/!about train hat wind rain goat boat/{answer}")
+    expect output.contains("{nobody_fits}\n{who_gets_it}\n")
+    expect output.contains(
+      "a boat\n    {if answer == own { own } else { offered(output, 2)[0][..] }}\n"
+    )
   })
 }

@@ -174,7 +174,9 @@ pub fn finish_poem(edit session: Session) {
     } else if answer.lower_ascii() == "none" {
       return say("They file out, muttering.")
     } else if answer.lower_ascii() == "more" or is_direction(answer) {
-      if is_direction(answer) and not direct(answer, edit directions, poem) { continue }
+      if is_direction(answer) and not direct(edit session, answer, edit directions, edit poem) {
+        continue
+      }
 
       newcomers = hold_audition(edit session, poem, directions, heard)
       heard.extend(newcomers)

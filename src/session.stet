@@ -44,6 +44,7 @@ pub fn Session.new(shelf: Shelf, seed: Int) -> Session {
 const help = """
   /swap         reverse the roles, or put them back
   /new          start another poem
+  /about WORDS  want endings that tie up all of these
   /sort SORT    want one sort of ending, such as grim
   /any          drop every direction
   /teach WORD   tell me how a word sounds and what it is
@@ -77,7 +78,7 @@ fn Session.forget(edit self, spelling: Str) {
 pub fn words_of(command: Str) -> List<Text> { tokenize(command).map(token => token.spelling) }
 
 pub fn is_direction(typed: Str) -> Bool {
-  typed.starts_with("/") and words_of(typed) is ["sort" | "any", ..]
+  typed.starts_with("/") and words_of(typed) is ["about" | "sort" | "any", ..]
 }
 
 // Obeys any command but /teach and the directions, which can't be given everywhere.
@@ -113,7 +114,7 @@ pub fn Session.listen(edit self, is_audition: Bool = false) -> Text {
     if typed.is_empty() { continue }
     if not typed.starts_with("/") or (is_audition and is_direction(typed)) { return typed }
     if words_of(typed) is ["teach", spelling] {
-      teach(edit self, Query { spelling })
+      _ = teach(edit self, Query { spelling })
     } else {
       @obey(typed)
     }

@@ -253,12 +253,14 @@ fn ask_lesson(edit session: Session, query: Query) -> Lesson {
   Lesson { spelling: query.spelling, syllables, sound, role }
 }
 
-pub fn teach(edit session: Session, query: Query) {
+// Returns false if the lesson was skipped.
+pub fn teach(edit session: Session, query: Query) -> Bool {
   claim before ask_lesson(_, asked) { asked == query }
 
-  lesson = ask_lesson(edit session, query) catch Skipped(_) { return }
+  lesson = ask_lesson(edit session, query) catch Skipped(_) { return false }
   session.keep(:taught(lesson))
   say("Noted: {marked(lesson.syllables)}.")
+  true
 }
 
 // Asks about a line's unknown rhyme word. `partner` is the line that it should rhyme with, and
@@ -276,7 +278,7 @@ pub fn teach_rhyme(edit session: Session, line: Line, partner: Line, is_confirme
   // With a pronoun after it, the word has only a part of its partner's rhyme.
   is_comparable = partner.rhyme is not none and line.rhyme_at == line.words.size - 1
   is_sure = is_confirmed or not partner.is_ambiguous(session.dictionary)
-  teach(edit session, Query {
+  _ = teach(edit session, Query {
     spelling: line.rhyme_word(),
     role: Sentence(line, session.dictionary).likely_role(line.rhyme_at),
     partner: if is_comparable and is_sure { partner } else { none },
