@@ -1,5 +1,6 @@
 // Takes the commands that direct an audition.
-import ./direction { Directions, Topic, is_filler }
+import ./direction { Directions, LastWord, Topic, is_filler }
+import ./line { Line, Token, tokenize }
 import ./poem { Poem }
 import ./prose { listed, quoted }
 import ./session { Session, list_commands, say, words_of }
@@ -42,11 +43,44 @@ fn choose_topics(edit session: Session, typed: [Text], edit poem: Poem) -> List<
   topics
 }
 
+pub fn unknown_rhyme_excuse(first: Line) -> Text {
+  "I can't offer an ending until I know what {quoted(first.rhyme_words())} sounds like. Try /teach {first.rhyme_word()}."
+}
+
+fn read_last_word(text: Str, session: Session) -> LastWord {
+  LastWord.read(text, session.dictionary) else {
+    list_commands()
+    fail Refused {}
+  }
+}
+
+fn choose_last_word(edit session: Session, tokens: [Token], edit poem: Poem) -> LastWord? {
+  if tokens.is_empty() { return none }
+
+  text = tokens.map(token => token.as_typed()).join(" ")
+  spelling = read_last_word(text, session).spelling
+  if session.dictionary.look_up(spelling).is_empty() { learn(edit session, spelling, edit poem) }
+
+  wanted = read_last_word(text, session)
+  first = poem.lines[0]
+  if wanted.may_rhyme_with(first, session.dictionary) { return wanted }
+
+  if first.rhyme is none {
+    say(unknown_rhyme_excuse(first))
+  } else {
+    say("{quoted(wanted.shown)} doesn't rhyme with {quoted(first.rhyme_words())}.")
+  }
+
+  fail Refused {}
+}
+
 fn amend(edit session: Session, command: Str, edit directions: Directions, edit poem: Poem) {
   words = words_of(command)
   match words {
     ["about", ..] => directions.topics = choose_topics(edit session, words[1..], edit poem)
     ["sort", ..] => directions.sort = choose_sort(words[1..])
+    ["end", ..] =>
+      directions.last_word = choose_last_word(edit session, tokenize(command)[1..], edit poem)
     ["any"] => directions = Directions {}
     else => {
       list_commands()

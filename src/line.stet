@@ -13,6 +13,10 @@ pub data Token {
   follows_punctuation: Bool,  // any mark at all, even a hyphen or a quotation mark
 }
 
+pub fn Token.as_typed(self) -> Text {
+  if @is_capitalized { capitalized(@spelling) } else { @spelling }
+}
+
 // One way to say a line. It has a word for each token, and `rhyme_at` is the one that the rhyme
 // starts in. The rhyme is none if that word is unknown.
 pub data Line { tokens: List<Token>, words: List<Word>, rhyme_at: Size, rhyme: Rhyme? }
@@ -271,7 +275,5 @@ pub fn Line.stresses(self) -> List<Stress> {
 
 // The rhyme word with any pronoun that leans on it, and with its capital if it was typed with one.
 pub fn Line.rhyme_words(self) -> Text {
-  @tokens[@rhyme_at..]
-    .map(token => if token.is_capitalized { capitalized(token.spelling) } else { token.spelling })
-    .join(" ")
+  @tokens[@rhyme_at..].map(token => token.as_typed()).join(" ")
 }

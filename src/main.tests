@@ -7,7 +7,7 @@ import ./dictionary { Dictionary }
 import ./lesson { Lesson, marked }
 import ./line { tokenize }
 import ./notebook { Notebook }
-import ./samples { is_same_either_way, peru, rhymes_of, train, two_sounded }
+import ./samples { is_same_either_way, nantucket, peru, rhymes_of, train, two_sounded }
 import ./style { Style }
 import ./word { Role, capitalized, is_small, parse_syllables }
 
@@ -1388,6 +1388,7 @@ table Command | text: Str {
   done        | "done"
   sort        | "/sort grim"
   about       | "/about narrator, hat"
+  end         | "/end chuck it"
   anything    | "/any"
 }
 
@@ -1434,6 +1435,8 @@ test "a refused command says only why, and changes nothing" with scenarios {
     ("sort grim happy", the_sorts),
     ("about hat Dog cow", `"dog" isn't left hanging.`),
     ("about zorp", `"zorp" isn't left hanging.`),
+    ("end CAT", `"cat" doesn't rhyme with "train".`),
+    ("end train", `"train" doesn't rhyme with "train".`),
   )
   opening = each(train, "{train}/!sort moral")
   with_tool(() => {
@@ -1443,7 +1446,7 @@ test "a refused command says only why, and changes nothing" with scenarios {
 
 test "there's no audition before the reading, in a lesson or with the roles reversed"
     with scenarios {
-  command = each("sort grim", "Sort", "any", "about hat")
+  command = each("sort grim", "Sort", "any", "about hat", "end cat")
   with_tool(() => {
     for opening in ["", orange, "{train}/none", "{train}/!swap"] {
       expect reply(opening, "!{command}") == "{no_audition}\n"
@@ -1535,5 +1538,107 @@ test "when nobody fits, a number chooses from the last shown, and my own ending 
     expect output.contains(
       "a boat\n    {if answer == own { own } else { offered(output, 2)[0][..] }}\n"
     )
+  })
+}
+
+test "I get the grim ending about her hat, on drain" with scenarios {
+  with_tool(() => {
+    output = play(
+      "{train}/!about lady goat boat wind rain/!sort grim/!END Drain/!about her hat",
+      "--seed {each(1..=20)}",
+    )
+    (_, some(audition)) = output.cut_text(`Wanted: grim, about her hat, ending on "drain".`)
+      else panic("the directions were accepted")
+    endings = all_offered(audition)
+    expect not endings.is_empty()
+    expect endings
+      .map(text => spellings_in(text))
+      .all(words => words.has("hat") and words.last() == "drain")
+  })
+}
+
+test "a pronoun may lean on the last word, whether or not it's typed" with scenarios {
+  end = each("chuck", "chuck it")
+  with_tool(() => {
+    output = reply(nantucket, "!end {end}")
+    expect output.starts_with("Wanted: ending on \"{end}\".\n")
+    expect all_offered(output).count(text => spellings_in(text) is [.., "chuck", "it"]) == 3
+  })
+}
+
+test "a last word with two sounds is accepted for either, but used only as it's meant"
+    with scenarios {
+  (first, is_ribbon) = each(("snow", true), ("cow", false))
+  with_tool(() => {
+    output = reply("A man and the {first}/a/a/a/!sort absurd", "!end bow{"/more".repeat(20)}")
+    expect output.starts_with(`Wanted: absurd, ending on "bow".`)
+    expect output.contains(" with a bow.") == is_ribbon
+  })
+}
+
+test "a direction with too many words brings the list of commands" with scenarios {
+  with_tool(() => {
+    help = reply(train, "!help")
+    expect ["/about WORDS", "/sort SORT", "/end WORD", "/any"].all(usage => help.contains(usage))
+    expect reply(train, each("!end the drain", "!any goat")) == "{help}{who_gets_it}\n"
+  })
+}
+
+test "refusals leave the directions and the taste as they were" with scenarios {
+  reasons: List<Text> = [
+    `"dog" isn't left hanging.`,
+    `"loss" isn't left hanging.`,
+    `"zorp" isn't left hanging.`,
+    the_sorts,
+    `"cat" doesn't rhyme with "orange".`,
+    `"orange" doesn't rhyme with "orange".`,
+  ]
+  refused = "!about coat dog cow/!about loss/!about zorp/!sort funny/!end cat/!end orange"
+  with_tool(() => {
+    expect reply(stapler, "!about hat/{refused}/!sort moral/!taste")
+      == wanted_for_orange("about his hat")
+        + reasons.map(reason => "{reason}\n{try_again}\n").join("")
+        + wanted_for_orange("moral, about his hat")
+        + "Nobody has won yet, so every sort of ending has the same chance.\n"
+  })
+}
+
+test "a direction that had no audition to direct isn't kept" with scenarios {
+  opening = "/!sort grim/{stapler.replace("/His", "/!about hat/His")}/!teach stapler/!any/!end cat"
+  with_tool(() => {
+    expect reply(opening, "skip/!about coat") == wanted_for_orange("about his coat")
+  })
+}
+
+test "an unknown last word gets a lesson, and a forgotten topic stays" with scenarios {
+  with_tool(() => {
+    _ = play("/!teach stapler/nothing/STA-pler/thing")
+    typed = "!about stapler/!forget stapler/!end sporange/orange/SPOR-ange/thing/more/!end"
+    expect reply(stapler, typed) == """
+      {wanted_for_orange("about his stapler")}I've forgotten "stapler".
+      {sound_question_on("sporange")}
+      {syllables_question.replace("ty-RONE", "SPO-range")}
+      {role_question}
+      Enter for other.
+      Noted: SPOR-ange.
+      Wanted: about his stapler, ending on "sporange".
+      {nobody_fits}
+      {try_again}
+      {nobody_fits}
+      {try_again}
+      Wanted: about his stapler.
+      {nobody_fits}
+      {try_again}
+
+      """
+  })
+}
+
+test "there's no last word to direct while line 1's sound is unknown" with scenarios {
+  opening = "There was an old man from Zambrar/Who lost his new coat in a jar/He went out one day/To look in the hay/skip"
+  excuse = "I can't offer an ending until I know what \"Zambrar\" sounds like. Try /teach\nzambrar.\n{try_again}\n"
+  with_tool(() => {
+    expect reply(opening, "!end car/!sort romantic") == "{excuse}Wanted: romantic.\n{excuse}"
+    expect reply(opening, "!end zorp/skip") == "{sound_question_on("zorp")}\n{try_again}\n"
   })
 }

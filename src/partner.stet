@@ -1,7 +1,7 @@
 // The usual way round: the player writes four lines, and the program auditions endings.
 import ./audition { is_unheard, line_up, seats }
 import ./direction { Directions, obeys }
-import ./director { direct }
+import ./director { direct, unknown_rhyme_excuse }
 import ./judge { Ending }
 import ./line { tokenize }
 import ./phrase { is_ever_rhymed }
@@ -48,11 +48,9 @@ fn ask_about_rhymes(edit session: Session, texts: [Text]) {
 }
 
 fn excuse(poem: Poem, session: Session, directions: Directions, heard: [Draft]) -> Text {
-  word = quoted(poem.lines[0].rhyme_words())
-  if poem.lines[0].rhyme is none {
-    return "I can't offer an ending until I know what {word} sounds like. Try /teach {poem.lines[0].rhyme_word()}."
-  }
+  if poem.lines[0].rhyme is none { return unknown_rhyme_excuse(poem.lines[0]) }
 
+  word = quoted(poem.lines[0].rhyme_words())
   if not has_rhymes(poem, session.dictionary) {
     return if is_ever_rhymed(poem.lines[0], session.dictionary) {
       "I can't think of a rhyme for {word} that I could use. If you know one, /teach it to me."

@@ -46,7 +46,8 @@ const help = """
   /new          start another poem
   /about WORDS  want endings that tie up all of these
   /sort SORT    want one sort of ending, such as grim
-  /any          drop every direction
+  /end WORD     want endings that end on this word
+  /any          drop every direction; a bare /about, /sort or /end drops one
   /teach WORD   tell me how a word sounds and what it is
   /forget WORD  take that back
   /taste        see which sorts of ending have been winning
@@ -78,7 +79,7 @@ fn Session.forget(edit self, spelling: Str) {
 pub fn words_of(command: Str) -> List<Text> { tokenize(command).map(token => token.spelling) }
 
 pub fn is_direction(typed: Str) -> Bool {
-  typed.starts_with("/") and words_of(typed) is ["about" | "sort" | "any", ..]
+  typed.starts_with("/") and words_of(typed) is ["about" | "sort" | "end" | "any", ..]
 }
 
 // Obeys any command but /teach and the directions, which can't be given everywhere.
