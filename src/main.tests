@@ -1338,29 +1338,34 @@ fn is_true_of(rival: Str, remark: Str, poem: Str) -> Bool {
     and (remark.contains("mumble") or remark.contains("rushes") or not spellings_in(poem).has(word))
 }
 
-// This reads what's printed from scratch, and calls nothing of the judge's.
-test "what's printed about each ending and its rivals is true" (seed: u8) with scenarios {
-  poem = "A lady who traveled by train/Lost her hat to a crane/It was seen on a goat/By a boat"
-  with_tool(() => {
-    output = play(poem, "--seed {seed}")
-    endings = [1, 2, 3].flat_map(seat => offered(output, seat))
-    expect endings.size == 3
-    for seat, ending in endings {
-      after = output.cut_text("{seat + 1}. {ending}\n").1 else panic("the ending was printed")
-      speech = unwrapped(after.cut_text("\n\n").0)
-      (ties, some(rest)) = speech.cut_text(", and I answer ") else panic("it names its rhyme")
-      expect labels.filter(label => ties.contains(label))
-        == labels.filter(label => picks(ending, label))
+const crane = "A lady who traveled by train/Lost her hat to a crane/It was seen on a goat/By a boat"
 
-      sentences = rest.split_text(" No. ").list()
-      (answer, remarks) = (sentences[0], sentences[1..])
-      expect quotations(answer) == ["train", spellings_in(ending).last() else ""]
-      expect remarks.size == 2
-      for remark in remarks {
-        rival = remark.cut(' ').0.to_int() else panic("a rival has a number")
-        expect rival != seat + 1 and is_true_of(endings[rival - 1], remark.trim_suffix("."), poem)
-      }
+// This reads what's printed from scratch, and calls nothing of the judge's.
+fn expect_true_speeches(output: Str) {
+  endings = all_offered(output)
+  for seat, ending in endings {
+    after = output.cut_text("{seat + 1}. {ending}\n").1 else panic("the ending was printed")
+    speech = unwrapped(after.cut_text("\n\n").0)
+    (ties, some(rest)) = speech.cut_text(", and I answer ") else panic("it names its rhyme")
+    expect labels.filter(label => ties.contains(label))
+      == labels.filter(label => picks(ending, label))
+
+    sentences = rest.split_text(" No. ").list()
+    (answer, remarks) = (sentences[0], sentences[1..])
+    expect quotations(answer) == ["train", spellings_in(ending).last() else ""]
+    expect remarks.size == endings.size - 1
+    for remark in remarks {
+      rival = remark.cut(' ').0.to_int() else panic("a rival has a number")
+      expect rival != seat + 1 and is_true_of(endings[rival - 1], remark.trim_suffix("."), crane)
     }
+  }
+}
+
+test "what's printed about each ending and its rivals is true" (seed: u8) with scenarios {
+  with_tool(() => {
+    output = play(crane, "--seed {seed}")
+    expect all_offered(output).size == 3
+    expect_true_speeches(output)
   })
 }
 
@@ -1640,5 +1645,74 @@ test "there's no last word to direct while line 1's sound is unknown" with scena
   with_tool(() => {
     expect reply(opening, "!end car/!sort romantic") == "{excuse}Wanted: romantic.\n{excuse}"
     expect reply(opening, "!end zorp/skip") == "{sound_question_on("zorp")}\n{try_again}\n"
+  })
+}
+
+table Cue       | typed: Str {
+  hat           | "!about her hat"
+  lady_and_loss | "!about lady, lost"
+  goat          | "!about goat"
+  any_topic     | "!about"
+  grim          | "!sort grim"
+  happy         | "!sort happy"
+  any_sort      | "!sort"
+  drain         | "!end drain"
+  crane         | "!end crane"
+  any_end       | "!end"
+  anything      | "!any"
+  more          | "more"
+  refused       | "!about hat dog"
+}
+
+type Cues = List<Cue> where it.size <= 10
+
+test "every audition obeys the directions then in force, is new, and tells the truth" (
+  seed: u8,
+  cues: Cues,
+) with scenarios {
+  with_tool(() => {
+    output = play(crane + cues.map(cue => "/{cue.typed}").join(""), "--seed {seed}")
+    expect Set.of(all_offered(output)).size == all_offered(output).size
+
+    replies = output.split_text(who_gets_it).list()
+    var topics = List<Text>(), sort: Style? = none, end: Text? = none
+    for at, cue in cues {
+      match cue {
+        :hat => topics = ["her hat"]
+        :lady_and_loss => topics = ["the lady", "the loss"]
+        :goat => topics = ["the goat"]
+        :grim | :happy => sort = Style.from_name(cue.name)
+        :drain | :crane => end = cue.name
+        else => {}
+      }
+
+      if cue is :any_topic | :anything { topics = [] }
+      if cue is :any_sort | :anything { sort = none }
+      if cue is :any_end | :anything { end = none }
+
+      audition = replies[at + 1]
+      endings = all_offered(audition)
+      expect_true_speeches(audition)
+      expect endings.is_empty() == (cue == :refused or audition.contains(nobody_fits))
+      expect endings.all(ending => topics.all(label => picks(ending, label)))
+      expect end is none or endings.all(ending => spellings_in(ending).last() == end)
+      if sort is some(style) {
+        expect audition.count(capitalized(style.speaker)) == endings.size
+      }
+    }
+  })
+}
+
+test "my favorite goes first if it has a new ending that fits, and the sorts differ"
+    with scenarios {
+  style = each(Style.all)
+  with_tool(() => {
+    write_file(
+      "/home/ann/.local/state/fifth-line/notebook.json",
+      "\{\"winners\":[\"{style.name}\"]}",
+    )
+    output = reply("{train}/!about goat", "!end drain")
+    seated = [1, 2, 3].flat_map(seat => speakers(output, seat))
+    expect seated[0] == capitalized(style.speaker) and Set.of(seated).size == 3
   })
 }
