@@ -4,11 +4,12 @@ import ./grammar { Sentence }
 import ./judge { Ending }
 import ./pattern { Pattern }
 import ./poem { Poem }
+import ./threads { Thread }
 import ./word { sound_depends_on_sense, word_set }
 
 // "Found a job" would take the credit for a loss, and "fell in love" for a fall.
-fn ties_by_accident(ending: Ending, pattern: Pattern, poem: Poem) -> Bool {
-  ending.ties(poem).any(thread => {
+fn accidental_ties(ending: Ending, pattern: Pattern, poem: Poem) -> List<Thread> {
+  ending.ties(poem).filter(thread => {
     thread.trouble is not none
       and thread.trouble != pattern.needs
       and not ending.line.words.any(word => word.stem == thread.noun?.stem)
@@ -66,9 +67,24 @@ fn guesses_at_thread(ending: Ending, poem: Poem, dictionary: Dictionary) -> Bool
 
 // Whether an ending from this pattern only seems to rhyme, or to tie something up.
 pub fn is_fluke(ending: Ending, pattern: Pattern, poem: Poem, dictionary: Dictionary) -> Bool {
-  ties_by_accident(ending, pattern, poem)
+  not accidental_ties(ending, pattern, poem).is_empty()
     or ties_by_pun(ending, pattern, poem, dictionary)
     or ties_by_anothers_pronoun(ending, pattern, poem)
     or mispronounces_thread(ending, poem)
     or guesses_at_thread(ending, poem, dictionary)
+}
+
+// Whether a line's last phrase makes it a fluke whatever comes first. `may_precede` says whether an
+// earlier word could have a stem, since naming a trouble makes its tie no accident.
+pub fn is_bound_to_be_fluke(
+  end: Ending,
+  pattern: Pattern,
+  poem: Poem,
+  dictionary: Dictionary,
+  may_precede: fn(Str) -> Bool,
+) -> Bool {
+  mispronounces_thread(end, poem)
+    or guesses_at_thread(end, poem, dictionary)
+    or not accidental_ties(end, pattern, poem)
+      .all(thread => thread.noun is some(noun) and may_precede(noun.stem))
 }

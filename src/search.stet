@@ -4,6 +4,8 @@ import random { Rng }
 import ./audition { seats }
 import ./dictionary { Dictionary }
 import ./direction { Directions }
+import ./fluke { is_bound_to_be_fluke }
+import ./judge { Ending }
 import ./line { readings, tokenize }
 import ./pattern { Part, Pattern }
 import ./phrase { Phrase }
@@ -89,6 +91,26 @@ fn Search.slots(edit self, pattern: Pattern, phrases_by_part: [List<Phrase>]) ->
   slots
 }
 
+fn Slot.has_stem(self, stem: Str, dictionary: Dictionary) -> Bool {
+  @options.any(
+    option => tokenize(option.phrase.text)
+      .any(token => dictionary.look_up(token.spelling).any(sense => sense.stem == stem))
+  )
+}
+
+// Whether no line can end on this phrase. A crowded poem may have millions of ways to begin one.
+fn Search.is_dead_end(self, phrase: Phrase, earlier: [Slot], pattern: Pattern) -> Bool {
+  end = Ending.read(phrase.text, @poem, @dictionary) else panic("a phrase that rhymes has a word")
+  not end.rhymes(@poem)
+    or is_bound_to_be_fluke(
+      end,
+      pattern,
+      @poem,
+      @dictionary,
+      stem => earlier.any(slot => slot.has_stem(stem, @dictionary)),
+    )
+}
+
 // One pattern's line so far, from some part to its end, and the endings that it has given already.
 data Attempt { pattern: read Pattern, chosen: List<Phrase> = [], found: List<Text> = [] }
 
@@ -98,14 +120,15 @@ fn Search.fill(self, slots: [Slot], place: Int, missing: [Int], edit attempt: At
   if missing.size > slots.sum(slot => slot.most_ties) { return false }
   last = slots.last() else return place >= 8 and @finish(edit attempt)
 
+  earlier = slots[..slots.size - 1]
   for option in last.options {
     phrase = option.phrase
     if not keeps_time(phrase, place) or is_repeat(phrase, attempt.chosen) { continue }
+    if attempt.chosen.is_empty() and @is_dead_end(phrase, earlier, attempt.pattern) { continue }
 
     still_missing = missing.filter(thread => not option.ties.has(thread))
     attempt.chosen.insert(0, phrase)
-    is_found =
-      @fill(slots[..slots.size - 1], place + phrase.stresses.size, still_missing, edit attempt)
+    is_found = @fill(earlier, place + phrase.stresses.size, still_missing, edit attempt)
     _ = attempt.chosen.remove(0)
     if is_found { return true }
   }

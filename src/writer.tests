@@ -494,6 +494,7 @@ test "a directed search runs out only when it has given all that the slow model 
     ),
     ("A fellow named Will on a bench/Lost a cat/And a job/a", "|will|loss|cat fellow", "french"),
     ("A dog that was wishing/Had a fish and a train/And fell/a", "|fish|train|fall dog", "fishing"),
+    ("A sick man on a bed/Had a cat that would die/a/a", "|death|man death", "dead"),
     ("A nun with a blister/Had a maid and a duke/a/a", "|nun|nun maid", "assist"),
     ("A man in the snow/Had a crow/Took a bow/To a cow", "|bow|crow man", "bow"),
   )

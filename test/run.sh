@@ -38,5 +38,12 @@ if grep -q "$(printf '\033')" out; then echo 'an escape was echoed'; exit 1; fi
 for last in cat hat dog log; do
   for number in $(seq 1000); do printf 'the owl, the zorp%s, ' "$number"; done
   echo "a $last"
-done | "$PROGRAM" --notebook book > out
+done > long
+"$PROGRAM" --notebook book < long > out
 grep -q '^3\. ' out
+
+# Such a poem can be directed too.
+{ cat long; printf '%s\n' '/about owl dog' '/end sat' '/sort romantic'; } |
+  "$PROGRAM" --notebook book > out
+grep -A1 -F 'Wanted: romantic, about the owl and the dog, ending on "sat".' out |
+  grep -q '^1\. .* sat\.$'
