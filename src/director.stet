@@ -75,6 +75,10 @@ fn choose_last_word(edit session: Session, tokens: [Token], edit poem: Poem) -> 
 }
 
 fn amend(edit session: Session, command: Str, edit directions: Directions, edit poem: Poem) {
+  proved require poem.is_said_as_in(session.dictionary)
+  claim poem.texts == (old poem).texts
+  claim if succeeds { poem.is_said_as_in(session.dictionary) } else { directions == old directions }
+
   words = words_of(command)
   match words {
     ["about", ..] => directions.topics = choose_topics(edit session, words[1..], edit poem)
@@ -89,6 +93,8 @@ fn amend(edit session: Session, command: Str, edit directions: Directions, edit 
   }
 }
 
+pub fn announce(directions: Directions, poem: Poem) { say("Wanted: {directions.describe(poem)}.") }
+
 // Returns whether the command was accepted. If it takes a lesson, the poem is read again.
 pub fn direct(
   edit session: Session,
@@ -96,7 +102,20 @@ pub fn direct(
   edit directions: Directions,
   edit poem: Poem,
 ) -> Bool {
+  proved require poem.is_said_as_in(session.dictionary)
+  claim poem.texts == (old poem).texts
+  claim if succeeds and result { poem.is_said_as_in(session.dictionary) }
+
+  // The directions are the ones that it has just announced, or else they haven't changed.
+  claim if succeeds {
+    if result {
+      last announce(wanted, _) returned _ and wanted == directions
+    } else {
+      announce never called and directions == old directions
+    }
+  }
+
   amend(edit session, command, edit directions, edit poem) catch Refused(_) { return false }
-  say("Wanted: {directions.describe(poem)}.")
+  announce(directions, poem)
   true
 }

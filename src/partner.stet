@@ -1,7 +1,7 @@
 // The usual way round: the player writes four lines, and the program auditions endings.
 import ./audition { is_unheard, line_up, seats }
 import ./direction { Directions, obeys }
-import ./director { direct, unknown_rhyme_excuse }
+import ./director { announce, direct, unknown_rhyme_excuse }
 import ./judge { Ending }
 import ./line { tokenize }
 import ./phrase { is_ever_rhymed }
@@ -138,6 +138,12 @@ spec fn was_chosen(ending: Ending, style: Style) -> Bool {
     and shown[number - 1].style == style
 }
 
+// Whether these are the directions that were last announced for this poem. It starts with none.
+spec fn are_in_force(directions: Directions) -> Bool {
+  (announce never called and directions == Directions {})
+    or (last announce(wanted, _) returned _ and wanted == directions)
+}
+
 pub fn finish_poem(edit session: Session) {
   // What's crowned finishes the lines that were typed, and is what the player chose or tried out.
   claim before Session.crown(_, poem, ending, style) {
@@ -145,6 +151,8 @@ pub fn finish_poem(edit session: Session) {
       and poem.texts == texts
       and (was_chosen(ending, style) or (last try_out returned some(own) and own == ending))
   }
+
+  claim before hold_audition(_, _, given, _) { are_in_force(given) }
 
   say("Type the first four lines of a limerick.")
   texts = hear_four_lines(edit session)
@@ -158,6 +166,7 @@ pub fn finish_poem(edit session: Session) {
   loop {
     invariant poem.texts == texts
     invariant candidates.is_empty() or were_last_shown(candidates)
+    invariant are_in_force(directions)
 
     say(question(candidates))
     answer = session.listen(is_audition: true)
