@@ -35,6 +35,15 @@ Answer with a number, `more`, `none` or an ending of your own. An ending is happ
 moral, a twist or romantic, and the sort that has been winning goes first next time. If a rhyme word
 isn't among the 5,800 or so that the program knows, it asks what the word sounds like.
 
+Once your lines have been read, you can direct the audition. `/sort grim`, `/about her hat` and
+`/end drain` add up to
+
+    Wanted: grim, about her hat, ending on "drain".
+
+and bring endings such as "Now the ghost of her hat haunts the drain." Each direction replaces the
+last of its kind, and they hold until the poem ends. A directed audition searches all that the
+program can write, so "Nobody fits that" means that no new ending fits, whatever the seed.
+
 A trouble that the poem has put right, as with "he found it", is called settled, and isn't left
 hanging. The word after the remedy can set it aside, so "found nothing", "found an old shoe" and
 "found himself cold" leave a lost hat hanging. That's a rule of thumb, which "found the cat" still
@@ -62,6 +71,10 @@ the wrong one, `/teach` puts it right, and `more` brings endings for the sound t
 
 | Type | To |
 |-|-|
+| `/about WORDS` | want endings that tie up all of these, named as "Left hanging" shows them |
+| `/sort SORT` | want only happy, grim, absurd, moral, twist or romantic endings |
+| `/end WORD` | want endings that end on this word, perhaps with a pronoun, as in "chuck it" |
+| `/any` | drop every direction; a bare `/about`, `/sort` or `/end` drops just that one |
 | `/swap` | reverse the roles: it writes four lines and judges your endings |
 | `/teach WORD`, `/forget WORD` | teach it a word, or take that back |
 | `/taste` | see which sorts have been winning |
@@ -97,6 +110,14 @@ only sought; the layout of the finished poem; that an ending rhymes in the sound
 that it's a sentence. The tests list every word that a pattern can leave out, and try every wording
 for its first verb, but they don't parse English.
 
+**Directions.** Directed endings pass the same check. It's **proved** that each one that's shown also
+has the sort, ends on the word and picks up the threads of the directions that were last announced
+for the poem, that a poem starts with none, and that a refused command changes none.
+
+Only tested: reading a command, and whether it's refused; which thread a word names, before or after
+a lesson; the wording of "Wanted"; and that the search misses nothing. That's compared with a slow
+list of every ending on small poems, and with what luck brings on a crowded one.
+
 **What the endings say.** It's **proved** that the list of what an ending ties up has all of the
 threads that it picks up and no others, and that a rival that's said to drop a thread, borrow line
 2's rhyme word, or add a word that the poem doesn't have, really does. A word counts by its
@@ -123,9 +144,9 @@ used.
 
 **Winners.** It's **proved** that a crowning adds its sort to the winners, that a run starts from
 the winners in the notebook, and that the sort that won most of the last eight rounds is shown
-first, if the program has written a new ending of that sort. A tie goes to the later winner, so four
-wins running always make a favorite. Judging the sort of your own ending, and which of yours is
-best, is only tested.
+first, if no sort is directed and the program has written a new ending of that sort. A tie goes to
+the later winner, so four wins running always make a favorite. Judging the sort of your own ending,
+and which of yours is best, is only tested.
 
 **The notebook.** It's **proved** that a save works from all of the winners that the file holds, and
 all of its lessons about other words, and that nothing else writes a file. It's only tested that
