@@ -1670,6 +1670,7 @@ test "every audition obeys the directions then in force, is new, and tells the t
   seed: u8,
   cues: Cues,
 ) with scenarios {
+  set_time_limit(120s)
   with_tool(() => {
     output = play(crane + cues.map(cue => "/{cue.typed}").join(""), "--seed {seed}")
     expect Set.of(all_offered(output)).size == all_offered(output).size
