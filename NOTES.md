@@ -1,10 +1,8 @@
 # Notes
 
 ## Open questions about the spec
-- **Is the leaning pronoun typed after `/end`?** We take it either way. For "Nantucket", `/end chuck`
-  allows any pronoun that makes the rhyme, and `/end chuck it` only that one.
-- **Should a direction that's bound to be refused still bring its lesson?** We give the lesson first,
-  as with `/about dog stapler` where there's no dog, or `/end zorp` while line 1's sound is unknown.
+- **May an ending win after `/line` has spoiled it?** We say no, by rules 1 to 3. It keeps its number,
+  but choosing it says "No. 2 no longer fits the poem, since a line has been changed."
 
 ## Rules that must always hold
 1. Every ending that I'm offered rhymes with my first line when it's said as it's meant.
@@ -23,6 +21,7 @@
 11. Every ending that I'm offered obeys every direction then in force. Rules 1 to 5 hold for it too.
 12. "Nobody fits" is never bad luck. If "more" could bring a fitting ending with some seed, and I
     haven't been shown it, I get one at once.
+13. A finished limerick has each of my four lines exactly as I last gave it.
 
 ## Other rules
 - The dictionary's accent sounds every r, and keeps "cot" apart from "caught".
@@ -87,8 +86,15 @@
   count as adjectives too, except where they could be a verb, as in "no one picked tomatoes".
   "Lenses" is unknown until it's taught.
 - An ending is judged again before it wins, in either role, since a word may have been taught or
-  forgotten meanwhile. If it no longer fits, the program says so, and it doesn't win. One of the
-  program's has to rhyme in the sound that it was written for.
+  forgotten meanwhile, or a line changed. If it no longer rhymes, scans and picks something up, the
+  program says so, and it doesn't win. A changed line is blamed only if the ending would still fit the
+  lines that it was shown for. One of the program's has to rhyme in the sound that it was written for.
+- The number after `/line` is one digit with a space on each side, so "-1", "04", "4." and "4th" are
+  refused. All that follows is the line, even if it looks like a command. Before the reading, in a
+  lesson or with the roles reversed, there's no line to change.
+- `/line` asks about the new line's unknown rhyme word, even one that was skipped before, and about
+  no other line's. The line changes even after a skip. It draws no lots, so a seed's auditions depend
+  on it only through the lines.
 - A line has no greatest length.
 - A poem that stumbles or doesn't rhyme is told so, and still gets endings.
 - An ending picks something up by naming it, by naming a trouble's remedy ("found" for "lost"), or by
@@ -136,11 +142,16 @@
   ignored, and with nothing else it's a bare `/about`.
 - After a later lesson, a word of `/about` means what it names now, or else what it named before. If
   that no longer hangs, the direction stays, and nobody fits.
+- The same goes after `/line`, where the word may also mean what's still called by the same noun. So
+  `/about lost` follows "the loss" when "lost" becomes "losing". `/end` stays too, and nobody fits
+  while line 1 doesn't rhyme with it.
 - `/end` takes a word that rhymes with line 1 in either of its sounds, by itself or with a pronoun
-  leaning on it. It's shown with a capital only if it was typed with one and can be a name. Any longer
-  phrase brings the list of commands, as do words after `/any`.
+  leaning on it. `/end chuck` allows any pronoun that makes the rhyme, and `/end chuck it` only that
+  one. It's shown with a capital only if it was typed with one and can be a name. Any longer phrase
+  brings the list of commands, as do words after `/any`.
 - An unknown word after `/end`, or an unknown hanging one after `/about`, gets a lesson before the
-  command is judged. A skip refuses the command silently, and keeps any lesson before it.
+  command is judged, even if it's bound to be refused. A skip refuses the command silently, and keeps
+  any lesson before it.
 - The player's own ending can win only if it rhymes, scans and picks something up. Its sort is judged
   from its words. Among several, the one that ties up most and scans most smoothly wins.
 - A notebook that can't be read stops the program with exit code 2, and is left as it is. If a save
