@@ -1395,6 +1395,7 @@ table Command | text: Str {
   about       | "/about narrator, hat"
   end         | "/end chuck it"
   anything    | "/any"
+  line        | "/line 1 I lost ß42's hat, dissect you"
 }
 
 const who_gets_it = `Who gets the part? Type a number, "more", "none", or an ending of your own.`
@@ -1715,5 +1716,156 @@ test "my favorite goes first if it has a new ending that fits, and the sorts dif
     output = reply("{train}/!about goat", "!end drain")
     seated = [1, 2, 3].flat_map(seat => speakers(output, seat))
     expect seated[0] == capitalized(style.speaker) and Set.of(seated).size == 3
+  })
+}
+
+const line_usage = "Type /line, a number from 1 to 4, and the new line."
+const no_line = "There's no line to change just now."
+const peeling = train.replace("who traveled by train", "was peeling an orange")
+
+// The reading that these lines get if they're typed to begin with, between its blank lines.
+fn first_reading(lines: Str) -> Text {
+  (_, some(rest)) = play(lines).cut_text("\nThe beat:") else panic("four lines get a reading")
+  "\nThe beat:{rest.cut_text("\n\n").0}\n\n"
+}
+
+test "a changed line brings the whole reading, and no audition" with scenarios {
+  stumbling = peeling.replace("rowing a boat", "slowly rowing a very small boat")
+  with_tool(() => {
+    expect reply(stumbling, "!help").contains("/line N TEXT")
+    expect reply(stumbling, "!line 4 Who was wearing a coat") == """
+
+      The beat:
+        a LAdy was PEELing an ORange
+        lost her HAT in the WIND and the RAIN
+          it was SEEN on a GOAT
+          who was WEARing a COAT
+      The rhymes: "orange" doesn't rhyme with "rain" in my dictionary, and "goat"
+      rhymes with "coat".
+      Left hanging:
+        People and creatures: the lady (line 1), the goat (line 3)
+        Objects: the orange (line 1), her hat (line 2), the wind (line 2), the coat
+        (line 4)
+        Troubles: the loss ("lost", line 2), the rain (line 2)
+
+      {try_again}
+
+      """
+  })
+}
+
+test "the finished limerick has the new lines as they were typed" with scenarios {
+  changes = `!LINE 1   A Lady, who traveled by train,  /!line 3 "It was seen on a goat!"`
+  with_tool(() => {
+    reading = "{first_reading(train)}{try_again}"
+    expect reply(peeling, "{changes}/And the goat wore her hat into Spain") == """
+      {reading}
+      {reading}
+        and the GOAT wore her HAT into SPAIN
+        "train" rhymes with "Spain". It ties up the lady (with "her"), her hat and
+        the goat. That settles all three. I'd call it absurd.
+
+
+          A Lady, who traveled by train,
+          Lost her hat in the wind and the rain
+            "It was seen on a goat!"
+            Who was rowing a boat
+          And the goat wore her hat into Spain
+
+      Recent wins: absurd 1. Next time the Surrealist goes first.
+
+      Type the first four lines of a limerick.
+
+      """
+  })
+}
+
+test "a line with a wrong number or no words changes nothing" with scenarios {
+  refused = "!line/!line 5 And that was the end/!line 0 A cat/!line two A cat/!line 2/!line 3 ..."
+  with_tool(() => {
+    expect reply(peeling, "{refused}/!line 2 Found her hat in the wind and the rain")
+      == "{line_usage}\n{try_again}\n".repeat(6)
+        + "{first_reading(peeling.replace("Lost", "Found"))}{try_again}\n"
+    expect reply(train, "{refused}/more")
+      == "{line_usage}\n{who_gets_it}\n".repeat(6) + reply(train, "more")
+  })
+}
+
+test "a new line's unknown rhyme word gets a lesson, in which no line can change" with scenarios {
+  question = "{sound_question_on("zoat")} Press Enter if it rhymes with \"goat\"."
+  with_tool(() => {
+    output = reply(peeling, "!line 4 Who was rowing a zoat/!line 4 Who was wearing a coat///")
+    expect output == """
+      I don't know the word "zoat".
+      {question}
+      {no_line}
+      {question}
+      {lesson_end("ZOAT", :thing)}
+      {first_reading(peeling.replace("boat", "zoat"))}{try_again}
+
+      """
+  })
+}
+
+test "each new line is offered its own partner's sound" with scenarios {
+  (number, partner) = each((1, "rain"), (2, "train"), (3, "boat"), (4, "goat"))
+  with_tool(() => {
+    expect reply(train, "!line {number} A zorp").ends_with("if it rhymes with \"{partner}\".\n")
+  })
+}
+
+test "a skip still changes the line, and only the new line is asked about" with scenarios {
+  zoat = "{peeling.replace("boat", "zoat")}/skip"
+  change = "!line 4 Who was rowing a zoat/skip"
+  with_tool(() => {
+    expect reply(peeling, "{change}/!line 2 Lost her shoe in the wind and the rain") == """
+      I don't know the word "zoat".
+      {sound_question_on("zoat")} Press Enter if it rhymes with "goat".
+      {first_reading(zoat)}{try_again}
+      {first_reading(zoat.replace("hat", "shoe"))}{try_again}
+
+      """
+    expect reply(zoat, change) == reply(peeling, change)
+  })
+}
+
+test "there's no line to change before the reading or with the roles reversed" with scenarios {
+  command = each("!line 1 A lady who traveled by train", "!line", "!LINE 9")
+  with_tool(() => {
+    for opening in ["", orange, "{peeling}/none", "{peeling}/!swap"] {
+      expect reply(opening, command) == "{no_line}\n"
+    }
+
+    expect play(peeling.replace("/Lost", "/{command}/Lost"))
+      == play(peeling).replace(greeting, "{greeting}\n{no_line}")
+  })
+}
+
+test "the endings last shown keep their numbers when a line changes" with scenarios {
+  seat = each(1..=3)
+  sailing = train.replace("rowing", "sailing")
+  with_tool(() => {
+    reading = first_reading(sailing)
+    chosen = offered(reply(train, "more"), seat)[0]
+    output = reply("{train}/more", "!line 4 Who was sailing a boat/{seat}")
+    expect output.starts_with("{reading}{who_gets_it}\n\n    A lady")
+    expect output.contains("      Who was sailing a boat\n    {chosen}\n")
+  })
+}
+
+test "directions stay when a line changes" with scenarios {
+  with_tool(() => {
+    expect reply(
+      "{peeling}/!sort grim/!about goat/!line 4 Who was wearing a coat",
+      "!end/!about coat",
+    ) == wanted_for_orange("grim, about the goat") + wanted_for_orange("grim, about the coat")
+  })
+}
+
+test "a line that's changed and put back leaves the next audition as it was" with scenarios {
+  opening = each(train, "{train}/!sort grim/!about hat")
+  with_tool(() => {
+    expect reply("{opening}/!line 1 A cat/!line 1 A lady who traveled by train", "more")
+      == reply(opening, "more")
   })
 }

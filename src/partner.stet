@@ -9,7 +9,8 @@ import ./poem { Poem }
 import ./prose { quoted }
 import ./reading
 import ./review { style_of }
-import ./session { Session, is_direction, say, show }
+import ./revision { revise }
+import ./session { Session, is_direction, is_revision, say, show }
 import ./speech
 import ./style { Style }
 import ./taste { favorite, running_order }
@@ -38,11 +39,12 @@ fn read_poem(texts: [Text], session: Session) -> Poem {
 // Each answer may settle a later line too, so the poem is read again after each.
 fn ask_about_rhymes(edit session: Session, texts: [Text]) {
   var asked = List<Text>()
-  for (number, partner) in [(0, 1), (1, 0), (2, 3), (3, 2)] {
-    lines = copy read_poem(texts, session).lines
-    if lines[number].rhyme is none and not asked.has(lines[number].rhyme_word()) {
-      asked.push(lines[number].rhyme_word())
-      teach_rhyme(edit session, lines[number], lines[partner])
+  for number in 0..4 {
+    poem = read_poem(texts, session)
+    line = poem.lines[number]
+    if line.rhyme is none and not asked.has(line.rhyme_word()) {
+      asked.push(line.rhyme_word())
+      teach_rhyme(edit session, line, poem.partner_of(number))
     }
   }
 }
@@ -178,6 +180,8 @@ pub fn finish_poem(edit session: Session) {
       }
 
       say("No. {number} no longer fits the poem, since a word has been taught or forgotten.")
+    } else if is_revision(answer) {
+      revise(edit session, answer, edit poem)
     } else if answer.lower_ascii() == "none" {
       return say("They file out, muttering.")
     } else if answer.lower_ascii() == "more" or is_direction(answer) {

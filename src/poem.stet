@@ -5,6 +5,8 @@ import ./line { Line, is_reading_of, likeliest, readings }
 import ./threads { Thread, find_threads, is_mentioned, is_truly_settled }
 import ./word { Word, is_small }
 
+pub type LineNumber = Int where 0 <= it <= 3
+
 pub type Poem {
   pub readonly texts: List<Text>,  // as they were typed
   pub readonly lines: List<Line>,
@@ -83,6 +85,17 @@ pub fn Poem.reread(self, dictionary: Dictionary) -> Poem {
   claim result.texts == @texts and result.is_said_as_in(dictionary)
 
   Poem.read(@texts, dictionary) else panic("no lesson takes a line's words away")
+}
+
+pub fn Poem.with_line(self, number: LineNumber, text: Str, dictionary: Dictionary) -> Poem {
+  var texts = copy @texts
+  texts[number] = text
+  Poem.read(texts, dictionary) else panic("the new line has a word")
+}
+
+// The line that this one should rhyme with.
+pub fn Poem.partner_of(self, number: LineNumber) -> Line {
+  @lines[if number is 0 | 2 { number + 1 } else { number - 1 }]
 }
 
 // Whether the poem has this word, in any of its forms.

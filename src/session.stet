@@ -44,6 +44,7 @@ pub fn Session.new(shelf: Shelf, seed: Int) -> Session {
 const help = """
   /swap         reverse the roles, or put them back
   /new          start another poem
+  /line N TEXT  replace your line N, from 1 to 4
   /about WORDS  want endings that tie up all of these
   /sort SORT    want one sort of ending, such as grim
   /end WORD     want endings that end on this word
@@ -82,9 +83,14 @@ pub fn is_direction(typed: Str) -> Bool {
   typed.starts_with("/") and words_of(typed) is ["about" | "sort" | "end" | "any", ..]
 }
 
-// Obeys any command but /teach and the directions, which can't be given everywhere.
+pub fn is_revision(typed: Str) -> Bool {
+  typed.starts_with("/") and words_of(typed) is ["line", ..]
+}
+
+// Obeys any command but /teach, /line and the directions, which can't be given everywhere.
 fn Session.obey(edit self, command: Str) {
   if is_direction(command) { return say("There's no audition to direct.") }
+  if is_revision(command) { return say("There's no line to change just now.") }
 
   match words_of(command) {
     ["quit"] => fail Interruption.quit
@@ -108,12 +114,13 @@ pub fn Session.ask(edit self, question: Str) -> Text {
 }
 
 // Returns the next line that isn't blank or a command, and obeys any commands before it. At an
-// audition, it returns a direction too.
+// audition, it returns a direction or a /line too.
 pub fn Session.listen(edit self, is_audition: Bool = false) -> Text {
   loop {
     typed = @read_line()
     if typed.is_empty() { continue }
-    if not typed.starts_with("/") or (is_audition and is_direction(typed)) { return typed }
+    if not typed.starts_with("/") { return typed }
+    if is_audition and (is_direction(typed) or is_revision(typed)) { return typed }
     if words_of(typed) is ["teach", spelling] {
       _ = teach(edit self, Query { spelling })
     } else {
