@@ -1869,3 +1869,34 @@ test "a line that's changed and put back leaves the next audition as it was" wit
       == reply(opening, "more")
   })
 }
+
+const spoiled_by_line = "no longer fits the poem, since a line has been changed."
+
+test "an ending can't win once a new line has taken its rhyme, or all that it picked up"
+    with scenarios {
+  changes = each(
+    "!line 1 A lady who traveled by bus",
+    "!line 1 A lady who traveled by zorp/skip",
+    "!line 1 It was all in vain/!line 2 a/!line 3 a/!line 4 a",
+  )
+  with_tool(() => {
+    expect reply("{train}/{changes}", "1/2/3")
+      == [1, 2, 3].map(seat => "No. {seat} {spoiled_by_line}\n{who_gets_it}\n").join("")
+  })
+}
+
+test "an ending that a new line spoiled can win once the line is put back" with scenarios {
+  with_tool(() => {
+    output = play("{train}/!line 1 A lady who traveled by bus/2/!line 1 A lady, by train/2")
+    expect output.count(spoiled_by_line) == 1
+    expect output.contains("a boat\n    {offered(output, 2)[0]}\n")
+  })
+}
+
+test "a changed line isn't blamed for what a lesson spoiled" with scenarios {
+  typed =
+    each("!line 4 In a boat/!teach train", "!line 1 A lady who wore a new shoe/more/!teach shoe")
+  with_tool(() => {
+    expect unwrapped(play("{train}/{typed}/cat//thing/1")).contains("No. 1 {no_longer_fits}")
+  })
+}

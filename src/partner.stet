@@ -130,6 +130,15 @@ fn question(candidates: [Draft]) -> Text {
   `Who gets the part? Type a number, "more", "none", or an ending of your own.`
 }
 
+// Why an ending no longer fits. `auditioned` is the poem as it was when the ending was shown.
+fn what_spoiled(ending: Ending, auditioned: Poem, session: Session) -> Text {
+  if ending.if_still_worthy(auditioned.reread(session.dictionary), session.dictionary) is none {
+    "a word has been taught or forgotten"
+  } else {
+    "a line has been changed"
+  }
+}
+
 // Whether the player's last answer was the number that this ending was last shown with.
 spec fn was_chosen(ending: Ending, style: Style) -> Bool {
   last Session.listen returned answer
@@ -164,7 +173,7 @@ pub fn finish_poem(edit session: Session) {
 
   var directions = Directions {}
   var candidates = hold_audition(edit session, poem, directions, [])
-  var heard = copy candidates
+  var heard = copy candidates, auditioned = poem
   loop {
     invariant poem.texts == texts
     invariant candidates.is_empty() or were_last_shown(candidates)
@@ -179,7 +188,8 @@ pub fn finish_poem(edit session: Session) {
         return session.crown(poem, winner, chosen.style)
       }
 
-      say("No. {number} no longer fits the poem, since a word has been taught or forgotten.")
+      cause = what_spoiled(chosen.ending, auditioned, session)
+      say("No. {number} no longer fits the poem, since {cause}.")
     } else if is_revision(answer) {
       revise(edit session, answer, edit poem)
     } else if answer.lower_ascii() == "none" {
@@ -191,7 +201,10 @@ pub fn finish_poem(edit session: Session) {
 
       newcomers = hold_audition(edit session, poem, directions, heard)
       heard.extend(newcomers)
-      if not newcomers.is_empty() { candidates = newcomers }
+      if not newcomers.is_empty() {
+        candidates = newcomers
+        auditioned = poem
+      }
     } else if tokenize(answer).size > 2 and try_out(edit session, answer, edit poem) is some(own) {
       return session.crown(poem, own, style_of(own, poem))
     }
