@@ -36,11 +36,13 @@ pub fn Topic.needs_a_lesson(self) -> Bool {
 }
 
 // A later lesson may have changed the thread or what it's called, or left it hanging no longer.
+// So may a new line, which can also bring the same noun in by another word, as "losing" for "lost".
 pub fn Topic.thread_in(self, poem: Poem) -> Thread? {
   claim if result is some(thread) { poem.hanging.has(thread) }
 
   Topic.named(@word, poem)?.thread
     else poem.hanging.first_where(thread => thread.said == @thread.said)
+    else if poem.is_revised { Topic.named(try @thread.noun?.spelling, poem)?.thread } else { none }
 }
 
 // A word to end on. If `pronoun` is none, any pronoun may lean on it.

@@ -87,3 +87,17 @@ test "a topic follows its thread through a lesson, and keeps its name if that's 
   expect directions.describe(later) == "about {label}"
   expect (directions.topics[0].thread_in(later) is not none) == hangs
 }
+
+test "a topic follows its noun through a changed line, but doesn't become another thing" {
+  (word, first, label, hangs) = each(
+    ("dave", "A dragon's orange", "the dragon", true),
+    ("ill", "A dragon was sick", "the illness", true),
+    ("ill", "A dragon had a cough", "the illness", false),
+    ("rain", "A dragon in the storm", "the rain", false),
+  )
+  before = poem("A dragon named Dave was ill in the rain/a/a/a")
+  directions = directed(before, about: word)
+  later = before.with_line(0, first, Dictionary()).reread(Dictionary())
+  expect directions.describe(later) == "about {label}"
+  expect (directions.topics[0].thread_in(later) is not none) == hangs
+}

@@ -1900,3 +1900,20 @@ test "a changed line isn't blamed for what a lesson spoiled" with scenarios {
     expect unwrapped(play("{train}/{typed}/cat//thing/1")).contains("No. 1 {no_longer_fits}")
   })
 }
+
+test "a direction stays when a new line makes it impossible" with scenarios {
+  (direction, wanted) = each(("about train", "about the train"), ("end drain", `ending on "drain"`))
+  with_tool(() => {
+    opening = "{train}/!{direction}/!line 1 A lady who traveled by bus"
+    expect reply(opening, "!sort") == "Wanted: {wanted}.\n{nobody_fits}\n{who_gets_it}\n"
+    expect all_offered(reply(opening, "!line 1 A lady, by train/more")).size == 3
+  })
+}
+
+test "what's wanted is still found when a new line shows it by another word" with scenarios {
+  change = each("2 Kept losing her hat in the rain", "1 A lady was losing her train")
+  with_tool(() => {
+    expect reply("{train}/!about lost/!line {change}", "!sort")
+      .starts_with("Wanted: about the loss.\n1. ")
+  })
+}

@@ -13,6 +13,7 @@ pub type Poem {
   pub readonly hanging: List<Thread>,
   pub readonly settled: List<Thread>,
   pub readonly is_rhyme_confirmed: Bool,  // Line 2 rhymes with just one way to say line 1.
+  pub readonly is_revised: Bool = false,  // The player has replaced a line.
 } where texts.size == 4 and lines.size == 4
   // Nothing is left hanging that the poem doesn't mention.
   claim every thread in @hanging { is_mentioned(thread, @lines) }
@@ -84,13 +85,15 @@ pub fn Poem.read(texts: [Text], dictionary: Dictionary) -> Poem? {
 pub fn Poem.reread(self, dictionary: Dictionary) -> Poem {
   claim result.texts == @texts and result.is_said_as_in(dictionary)
 
-  Poem.read(@texts, dictionary) else panic("no lesson takes a line's words away")
+  again = Poem.read(@texts, dictionary) else panic("no lesson takes a line's words away")
+  Poem { ..again, is_revised: @is_revised }
 }
 
 pub fn Poem.with_line(self, number: LineNumber, text: Str, dictionary: Dictionary) -> Poem {
   var texts = copy @texts
   texts[number] = text
-  Poem.read(texts, dictionary) else panic("the new line has a word")
+  revised = Poem.read(texts, dictionary) else panic("the new line has a word")
+  Poem { ..revised, is_revised: true }
 }
 
 // The line that this one should rhyme with.
