@@ -1917,3 +1917,43 @@ test "what's wanted is still found when a new line shows it by another word" wit
       .starts_with("Wanted: about the loss.\n1. ")
   })
 }
+
+table Rewrite | number: Int | text: Str {
+  plane       | 1           | "A Lady,  who went by plane"
+  bus         | 1           | "A lady who traveled by bus"
+  shoe        | 2           | "LOST her shoe in the rain;"
+  stoat       | 3           | `"It was seen on a stoat!"`
+  coat        | 4           | "3 men in a coat"
+}
+
+type Move = rewrite(Rewrite) | refused(Rewrite) | more | grim
+type Moves = List<Move> where it.size <= 8
+
+test "after any changes, no ending comes twice, and the limerick has the lines last given" (
+  seed: u8,
+  moves: Moves,
+) with scenarios {
+  set_time_limit(120s)
+  var lines = train.split('/').map(line => "{line}"), typed = "{train}"
+  for move in moves {
+    match move {
+      :rewrite(rewrite) => {
+        typed += "/!line {rewrite.number}  {rewrite.text} "
+        lines[rewrite.number - 1] = rewrite.text
+      }
+      :refused(rewrite) => typed += "/!line -{rewrite.number} {rewrite.text}"
+      :more => typed += "/more"
+      :grim => typed += "/!sort grim"
+    }
+  }
+
+  with_tool(() => {
+    output = play("{typed}/more/1", "--seed {seed}")
+    firsts = offered(output, 1)
+    expect firsts.size == 2 + moves.count(move => move is :more | :grim)
+    expect Set.of(all_offered(output)).size == all_offered(output).size
+    expect output.contains(
+      "\n    {lines[0]}\n    {lines[1]}\n      {lines[2]}\n      {lines[3]}\n    {firsts[firsts.size - 1]}\n"
+    )
+  })
+}

@@ -47,3 +47,9 @@ grep -q '^3\. ' out
   "$PROGRAM" --notebook book > out
 grep -A1 -F 'Wanted: romantic, about the owl and the dog, ending on "sat".' out |
   grep -q '^1\. .* sat\.$'
+
+# A new line can be as long, and comes out whole.
+{ cat long; printf '/line 4 %s\n1\n' "$(sed -n 's/a log$/a Frog!/p' long)"; } |
+  "$PROGRAM" --notebook book > out
+expect_text '"dog" rhymes with "Frog"'
+expect_text "      $(sed -n 's/a log$/a Frog!/p' long)"
