@@ -9,7 +9,7 @@ import ./poem { Poem }
 import ./prose { quoted }
 import ./reading
 import ./review { style_of }
-import ./revision { revise }
+import ./revision { Revision, are_as_last_given, revise, was_every_revision_made }
 import ./session { Session, is_direction, is_revision, say, show }
 import ./speech
 import ./style { Style }
@@ -156,12 +156,23 @@ spec fn are_in_force(directions: Directions) -> Bool {
 }
 
 pub fn finish_poem(edit session: Session) {
-  // What's crowned finishes the lines that were typed, and is what the player chose or tried out.
+  // What's crowned finishes the lines as last given, and is what the player chose or tried out.
   claim before Session.crown(_, poem, ending, style) {
     last hear_four_lines returned texts
-      and poem.texts == texts
+      and are_as_last_given(poem.texts, texts)
       and (was_chosen(ending, style) or (last try_out returned some(own) and own == ending))
   }
+
+  // A line changes only as the player's last command said.
+  claim before revision.change_line(_, number, text, _) {
+    last Session.listen returned command
+      and Revision.read(command) is some(asked)
+      and asked.number == number
+      and asked.text == text
+  }
+
+  // And no such command is passed over.
+  claim before Session.crown(_, _, _, _) { was_every_revision_made() }
 
   claim before hold_audition(_, _, given, _) { are_in_force(given) }
 
@@ -175,8 +186,9 @@ pub fn finish_poem(edit session: Session) {
   var candidates = hold_audition(edit session, poem, directions, [])
   var heard = copy candidates, auditioned = poem
   loop {
-    invariant poem.texts == texts
+    invariant are_as_last_given(poem.texts, texts)
     invariant candidates.is_empty() or were_last_shown(candidates)
+    invariant was_every_revision_made()
     invariant are_in_force(directions)
 
     say(question(candidates))

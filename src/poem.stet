@@ -90,6 +90,11 @@ pub fn Poem.reread(self, dictionary: Dictionary) -> Poem {
 }
 
 pub fn Poem.with_line(self, number: LineNumber, text: Str, dictionary: Dictionary) -> Poem {
+  claim result.is_said_as_in(dictionary)
+  claim every at in 0..4 {
+    result.texts[at] == if at == number { text } else { @texts[at][..] }
+  }
+
   var texts = copy @texts
   texts[number] = text
   revised = Poem.read(texts, dictionary) else panic("the new line has a word")
