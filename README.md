@@ -44,6 +44,10 @@ and bring endings such as "Now the ghost of her hat haunts the drain." Each dire
 last of its kind, and they hold until the poem ends. A directed audition searches all that the
 program can write, so "Nobody fits that" means that no new ending fits, whatever the seed.
 
+You can also change a line, as with `/line 4 Who was sailing a boat`. That brings a fresh reading, but
+no audition until you ask for one. Your directions stay, no ending comes twice, and the endings last
+shown keep their numbers. One of them can win so long as it still rhymes and picks something up.
+
 A trouble that the poem has put right, as with "he found it", is called settled, and isn't left
 hanging. The word after the remedy can set it aside, so "found nothing", "found an old shoe" and
 "found himself cold" leave a lost hat hanging. That's a rule of thumb, which "found the cat" still
@@ -71,6 +75,7 @@ the wrong one, `/teach` puts it right, and `more` brings endings for the sound t
 
 | Type | To |
 |-|-|
+| `/line N TEXT` | replace your line N, from 1 to 4 |
 | `/about WORDS` | want endings that tie up all of these, named as "Left hanging" shows them |
 | `/sort SORT` | want only happy, grim, absurd, moral, twist or romantic endings |
 | `/end WORD` | want endings that end on this word, perhaps with a pronoun, as in "chuck it" |
@@ -90,7 +95,7 @@ makes a lesson.
 
 **Endings.** Every ending is checked before it's offered, and again before it wins. It's **proved**,
 in either role, that the text that's shown has passed that check against the poem's four lines, by
-the dictionary as it is after any lessons. So:
+the dictionary as it is after any lessons. A changed line counts from then on. So:
 - one way to say it ends on the first line's rhyme, in a different word, and nothing is offered or
   wins on an unknown rhyme;
 - its stresses fit three beats, and all of its words are known unless you wrote it;
@@ -110,13 +115,22 @@ only sought; the layout of the finished poem; that an ending rhymes in the sound
 that it's a sentence. The tests list every word that a pattern can leave out, and try every wording
 for its first verb, but they don't parse English.
 
+**Changing a line.** It's **proved** that your finished poem has, in each place, the text that was
+read from your last `/line` for that number, or else the line that you first gave, even if you
+skipped a lesson. It's also proved that `/line` asks about no line but the new one, and about that
+only if its rhyme is unknown.
+
+Only tested: reading the number and the text from the command, and when it's refused; that an unknown
+rhyme word does get its question; the new reading; that no audition follows and no ending comes twice;
+and whether a line or a lesson is blamed for an ending that no longer fits.
+
 **Directions.** Directed endings pass the same check. It's **proved** that each one that's shown also
 has the sort, ends on the word and picks up the threads of the directions that were last announced
 for the poem, that a poem starts with none, and that a refused command changes none.
 
 Only tested: reading a command, and whether it's refused; which thread a word names, before or after
-a lesson; the wording of "Wanted"; and that the search misses nothing. That's compared with a slow
-list of every ending on small poems, and with what luck brings on a crowded one.
+a lesson or a changed line; the wording of "Wanted"; and that the search misses nothing. That's
+compared with a slow list of every ending on small poems, and with what luck brings on a crowded one.
 
 **What the endings say.** It's **proved** that the list of what an ending ties up has all of the
 threads that it picks up and no others, and that a rival that's said to drop a thread, borrow line
