@@ -89,44 +89,53 @@ Winners and taught words are kept in fifth-line/notebook.json, under `$XDG_STATE
 ~/.local/state. `--notebook FILE` names another file. NOTES.md has the finer rules.
 
 ## What's proved, and what isn't
-The proofs begin once text has been split into words, and take the dictionary as they find it. They
-say what can't happen, so it's only tested that there are endings to offer, and that a good answer
-makes a lesson.
+The proofs say what can't happen, so it's only tested that there are endings to offer, and that a good
+answer makes a lesson. They have two other limits:
+- They begin once a line has been taken in and split into words, which drops accents and punctuation.
+- They take the dictionary as they find it. "Rhymes" and "fits the beat" mean by the dictionary, even
+  where it's wrong.
 
-**Endings.** Every ending is checked before it's offered, and again before it wins. It's **proved**,
-in either role, that the text that's shown has passed that check against the poem's four lines, by
-the dictionary as it is after any lessons. A changed line counts from then on. So:
-- one way to say it ends on the first line's rhyme, in a different word, and nothing is offered or
-  wins on an unknown rhyme;
-- its stresses fit three beats, and all of its words are known unless you wrote it;
-- it picks up a hanging thread by name, by the hero's pronoun or by a remedy, and every thread
-  starts from a word of the poem.
+A *thread*, below, is a person, an object or a trouble that's listed under "Left hanging".
+
+**Endings.** It's **proved**, in either role, that every ending that's offered or wins:
+- can be said so that it ends on the first line's rhyme, in a different word. So none is offered or
+  wins while that rhyme is unknown;
+- has stresses that fit three beats, and only known words unless you wrote it;
+- picks up a thread by name, by the hero's pronoun or by a remedy. Every thread starts from a word of
+  the poem.
+
+All three go by the dictionary as it is after any lessons. For a winner, they're proved against the
+four lines of the finished poem. For an offer, they're proved against the lines that the audition is
+given, and it's only tested that those are the poem's latest.
 
 It's also proved that your poem is finished only by the ending that was last shown with the number
 that you typed, or by one of your own. With the roles reversed, the winner finishes the poem that
 was set.
 
-And it's proved that a trouble that the program has noted stays hanging, unless the poem has a remedy
-for it that the next word doesn't set aside.
+Only tested: which words are threads, what they're called, and whether each is one thing or several;
+who the hero is, and whether that's a "he" or a "she"; the layout of the finished poem; that an ending
+rhymes in the sound that it means; and that it's a sentence. The tests list every word that a pattern
+can leave out, and try every wording for its first verb, but they don't parse English.
 
-Only tested: which words are threads, what they're called, whether each is one thing or several, and
-which words are remedies; that a remedy does settle a trouble, if it comes later and isn't denied or
-only sought; the layout of the finished poem; that an ending rhymes in the sound that it means; and
-that it's a sentence. The tests list every word that a pattern can leave out, and try every wording
-for its first verb, but they don't parse English.
+**Troubles.** It's **proved** that a trouble that the program has noted is called settled only if the
+poem has a remedy's word for it, such as "found", and the next word doesn't set that aside, as in
+"found nothing". The proof doesn't look at the words before the remedy, or ask what was found.
 
-**Changing a line.** It's **proved** that your finished poem has, in each place, the text that was
-read from your last `/line` for that number, or else the line that you first gave, even if you
-skipped a lesson. It's also proved that `/line` asks about no line but the new one, and about that
-only if its rhyme is unknown.
+Only tested: which words are troubles and remedies; that a remedy does settle an earlier trouble; and,
+for just a few wordings, that one that's denied or only sought doesn't.
+
+**Changing a line.** It's **proved** that each line of your finished poem is the one that was read from
+your last `/line` for that number, even if you skipped its lesson, or else the one that was read at the
+start. It's also proved that `/line` asks about no line but the new one, and about that only if its
+rhyme is unknown.
 
 Only tested: reading the number and the text from the command, and when it's refused; that an unknown
 rhyme word does get its question; the new reading; that no audition follows and no ending comes twice;
 and whether a line or a lesson is blamed for an ending that no longer fits.
 
-**Directions.** Directed endings pass the same check. It's **proved** that each one that's shown also
-has the sort, ends on the word and picks up the threads of the directions that were last announced
-for the poem, that a poem starts with none, and that a refused command changes none.
+**Directions.** It's **proved** that every ending that's offered has the sort, the last word and the
+threads of the directions that were last announced. It's also proved that a poem starts with no
+directions, and that a refused command changes none.
 
 Only tested: reading a command, and whether it's refused; which thread a word names, before or after
 a lesson or a changed line; the wording of "Wanted"; and that the search misses nothing. That's
@@ -134,21 +143,22 @@ compared with a slow list of every ending on small poems, and with what luck bri
 
 **What the endings say.** It's **proved** that the list of what an ending ties up has all of the
 threads that it picks up and no others, and that a rival that's said to drop a thread, borrow line
-2's rhyme word, or add a word that the poem doesn't have, really does. A word counts by its
-spelling, so any "his" counts for a hero who is "he", even in a poem with two men.
+2's rhyme word, or add a word that the poem doesn't have, really does. That goes by spelling, and not
+by meaning. So "mice" needn't count as "mouse", and any "his" counts for a hero who is "he", even in a
+poem with two men.
 
-Only tested: putting all that into words, with the right rival's number; leaving out puns such as
-"can speak" for a tin can; and the beat that's shown, with any word that's said to be mumbled.
+Only tested: putting all that into words, with the right rival's number; the beat that's shown, with
+any word that's said to be mumbled; and leaving out puns, such as "can speak" for a tin can. An ending
+that has been shown isn't checked for puns again after a lesson or a changed line.
 
 **Lessons.** It's **proved** that:
 - a word's sound is listed, taught, or worked out from such a word and a regular ending;
-- a lesson saves the sound that was offered only after Enter or a plain yes, and a sound of its own
-  only after `nothing`;
-- any other sound comes from a known word that begins your answer, or follows an opening "like",
-  "with" or "to". The answer has no yes, no or skip in it, and the word isn't "none", "okay", "sure"
-  or "nope". It has one sound as you typed it, or is one such as "fire";
-- a word with two sounds isn't offered for Enter in a poem, unless it's one such as "fire" or line 2
-  was found to have settled it;
+- a lesson gets its sound in only three ways: from Enter or a plain yes to the word that's offered,
+  from `nothing`, or from a known word that you give as an example;
+- that example begins your answer, or follows an opening such as "rhymes with". It isn't "none",
+  "okay", "sure" or "nope", and the answer has no yes, no or skip in it;
+- neither the example nor the word that's offered has two sounds. The exceptions are a word such as
+  "fire", which is the same word in both, and an offer whose sound line 2 was found to have settled;
 - a skip at any question leaves no lesson, and no lesson is kept that the questions didn't give.
 
 Only tested: the sounds and syllables of the regular endings and of a leaning pronoun, the list of
@@ -156,17 +166,21 @@ words such as "fire", finding that line 2 has settled a sound, that a question n
 it offers, when a question is asked, a lesson's syllables and role, and that a taught word is then
 used.
 
-**Winners.** It's **proved** that a crowning adds its sort to the winners, that a run starts from
-the winners in the notebook, and that the sort that won most of the last eight rounds is shown
-first, if no sort is directed and the program has written a new ending of that sort. A tie goes to
-the later winner, so four wins running always make a favorite. Judging the sort of your own ending,
-and which of yours is best, is only tested.
+**Winners.** Your favorite is the sort that won most of the last eight rounds. A tie goes to the later
+winner. It's **proved** that:
+- each win is added to the winners, and a run starts from those in the notebook;
+- four wins running always make a favorite;
+- unless you direct a sort, the favorite is shown first if it's among the new endings that were written
+  for that audition. With no directions, the program writes only a random few of those that it could,
+  so it may miss the favorite.
 
-**The notebook.** It's **proved** that a save works from all of the winners that the file holds, and
-all of its lessons about other words, and that nothing else writes a file. It's only tested that
-they're written as JSON and read back, that they survive a crash, a second session or a file that's
-damaged meanwhile, and that an error names the file. That each lesson has syllables and a sound is
-checked at run time.
+Judging the sort of your own ending, and which of yours is best, is only tested.
+
+**The notebook.** It's **proved** that a save keeps every winner that the file holds, and every lesson
+about another word, up to the point where they're turned into JSON. It's also proved that nothing else
+writes a file. It's only tested that they're written as JSON and read back, that they survive a crash,
+a second session or a file that's damaged meanwhile, and that an error names the file. That each lesson
+has syllables and a sound is checked at run time.
 
 The pronunciations in src/words/ were written by hand. Tests check each word's stress marks against
 its rhyme, but nothing checks either against real speech, or that an ending makes sense. A word
