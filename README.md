@@ -157,8 +157,9 @@ that has been shown isn't checked for puns again after a lesson or a changed lin
   from `nothing`, or from a known word that you give as an example;
 - that example begins your answer, or follows an opening such as "rhymes with". It isn't "none",
   "okay", "sure" or "nope", and the answer has no yes, no or skip in it;
-- neither the example nor the word that's offered has two sounds. The exceptions are a word such as
-  "fire", which is the same word in both, and an offer whose sound line 2 was found to have settled;
+- neither the example nor the word that's offered has two sounds as it was typed ("nice" has one, but
+  "Nice" has two). The exceptions are a word such as "fire", which is the same word in both sounds, and
+  an offer whose sound line 2 was found to have settled;
 - a skip at any question leaves no lesson, and no lesson is kept that the questions didn't give.
 
 Only tested: the sounds and syllables of the regular endings and of a leaning pronoun, the list of
