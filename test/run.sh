@@ -48,8 +48,15 @@ grep -q '^3\. ' out
 grep -A1 -F 'Wanted: romantic, about the owl and the dog, ending on "sat".' out |
   grep -q '^1\. .* sat\.$'
 
-# A new line can be as long, and comes out whole.
-{ cat long; printf '/line 4 %s\n1\n' "$(sed -n 's/a log$/a Frog!/p' long)"; } |
-  "$PROGRAM" --notebook book > out
+# A new line can be as long, and comes out whole. It keeps the log, as that may be all that No. 1
+# picks up.
+longer=$(sed -n 's/a log$/a log, a Frog!/p' long)
+{ cat long; printf '/line 4 %s\n1\n' "$longer"; } | "$PROGRAM" --notebook book > out
 expect_text '"dog" rhymes with "Frog"'
-expect_text "      $(sed -n 's/a log$/a Frog!/p' long)"
+expect_text "      $longer"
+
+# Such an ending can't win once the log is gone.
+{ cat long; printf '/line 4 %s\n1\n' "$(sed -n 's/a log$/a Frog!/p' long)"; } |
+  "$PROGRAM" --seed 2 --notebook new-book > out
+expect_text '1. And the log is now totally flat.'
+expect_text 'No. 1 no longer fits the poem, since a line has been changed.'
