@@ -76,3 +76,81 @@ GOAT stands for `He climbed on a goat / And he put on his coat`.
   can't win, and `A farmer who kept twenty mice` is said to stumble. Both read smoothly aloud.
 - Rule 13 keeps a line exactly, but a tab in it becomes a space, and a pasted left-to-right mark (U+200E)
   becomes U+FFFD in the finished poem. A taught "McGee" is printed as "Mcgee".
+
+## 2027-01-08, at 5d29e40
+A second look, where the first didn't go. The program is the same, so the bugs above are still open.
+
+### What I tried
+- Names, places and trades as poems have them, words with two spellings or two lengths, and what
+  becomes of a word after its lesson. All 18 openings with the roles reversed.
+- 1,500 random poems, with `more` and `/about`. None panicked or took over 0.1 s. Of their 14,863
+  endings I read 200, and every inflected word in the rest. I saw no misspelled form.
+- Rule 12: on four poems, I ran three `/end`s each until nobody fitted. None missed an ending that 40
+  seeds brought by luck, and none came twice. `/about` on a line of 2,000 nouns took under 1 s.
+- CRLF, a byte-order mark, bad UTF-8, no last newline, an empty or relative `$XDG_STATE_HOME`, no
+  `$HOME`, and a notebook of 500,000 winners. Nothing went wrong.
+
+### Bugs, worst first
+They're numbered on from those above, and run in the same way. SHE-GOAT is GOAT with "she" and "her".
+
+8. **A place is taken for a creature or a thing, and endings pick up nothing else.**
+   - Lear's `There was an old man of Cape Horn / Who wished he had never been born / So he sat on a chair
+     / Till he died of despair` leaves "the cape" and "the horn" hanging, and offers `The old horn soon
+     gave birth to a thorn.`
+   - `There once was a man from Cape Cod / Whose habits were terribly odd / GOAT` offers `And they buried
+     the cod with a rod.`
+   - A "young lady of Turkey" has a turkey, and one "of Bath" has a bath. "From New Jersey" and "from Los
+     Angeles" list people called Jersey and Angeles.
+   - Right: none of these hangs, as NOTES.md says that a place name never does. So those endings pick up
+     nothing that the poem mentions (rule 3).
+9. **A trade decides the hero's sex, whatever the poem says.** Unlike bug 4, these have only one person.
+   - In `A vicar who rode on her bike / Said she'd rather go out for a hike / SHE-GOAT`, my own `And she
+     fell in a pond with a pike` "picks up none of what was left hanging", and can't win. `more` brings
+     `But he swapped her old bike for a spike.`
+   - `A nurse who had lost all his hair / Said he really did not seem to care / GOAT` offers `So she
+     trained his old coat how to swear.`, and refuses my `And he rode it away to the fair`.
+   - Right: the vicar is "she" and the nurse is "he". Both of mine win, since a pronoun for the hero
+     picks the hero up (NOTES.md).
+10. **A word is offered as its own rhyme, in its other spelling.** `A man who went out in pajamas / Was
+    chased by a couple of llamas / GOAT` offers `The couple soon choked on pyjamas.` So ended all 600
+    endings of seeds 1 to 200, and such an ending can win. `A man who was turning quite gray / Went out
+    for a walk by the bay / GOAT` got 43 on "grey", as in `The goat is now totally grey.` with `--seed 4`.
+    "Mustache" gets "moustache". Right: none is offered, as a word doesn't rhyme with itself (NOTES.md).
+11. **A good ending can't win with "flower" or "tower" in the middle.** In `A lady who traveled by train /
+    Had a flower she left in the rain / SHE-GOAT`, line 2 is called "a syllable short". So is my own `And
+    the flower was washed down the drain`, which is refused. Right: both fit the beat, and mine wins, as
+    `And her daisy was washed down the drain` does. The dictionary has FLOW-er, and NOTES.md calls it the
+    same word in both sounds.
+12. **A trouble hangs that the poem doesn't have.**
+    - `Bill went for a walk in the rain / And was hit by a very slow train / GOAT` has nobody called Bill,
+      and lists "the bill" as a trouble. `/about Bill` brings `And the bill was shipped off to a crane.`
+    - `A man who was fired from his job / Went to live with a fellow named Bob / GOAT` lists "the fire".
+      It offers `But he doused all the flames with a cob.`, which says that it ties the fire up.
+    - Right: Bill is the hero, and there's no bill and no fire (rules 3 and 5).
+13. **A name of two words is two people.** `A girl who was named Mary Jane / Went out for a walk in the
+    rain / SHE-GOAT` lists "the girl called Mary" and "Jane", and offers `And Jane and the girl share a
+    drain.` `/sort romantic` brings `And Mary loved Jane more than grain.` Right: there's one girl, so no
+    ending ties up two (rule 5).
+14. **A word that's taught with `nothing` loses a syllable in the plural.** Type `/teach bulge`, `nothing`,
+    Enter and `thing`, and then `A man who went out in the rain / Had some bulges that gave him a pain /
+    GOAT`. `/about bulges` brings `The goat and the bulges share a drain.`, and my own `And his bulges
+    went off down the drain` is refused as "a syllable short". Right: "bulges" has two syllables, as
+    "badges" does, by the regular ending. So mine wins, and the offer doesn't fit the beat (rule 2).
+15. **A rival's rhyme word is called padding.** With `--seed 6`, `A man who went out on a tour / Was lost
+    for a week on the moor / GOAT` offers `So the man turned out horribly poor.`, and No. 2 says `No. 3 is
+    padded with "poor"`. `But it turned out the silver was old.` gets the same of "old". Right: that isn't
+    said, as the word is the ending's rhyme and its point (rule 5).
+
+### For the owner to decide
+- Taking the offers in a lesson can remove the thing that it's about. In `A man who went out in the rain /
+  Had a wombat he kept on a train / GOAT`, the wombat is listed as an object. `/about wombat` asks about
+  it, and offers "other" for what it is. After `nothing`, Enter and Enter, it says `"wombat" isn't left
+  hanging.` `/teach sneezing`, with Enter for what it is, removes an illness in the same way.
+- A word can't be taught with its stress before its rhyme. For "rainbow" as a rhyme for "snow",
+  `RAIN-bow` is refused, and `rain-BOW` is offered and saved. `And the rainbow was lost in the dough` then
+  can't win, since "the stress is wrong".
+- Some everyday words have just one of their usual sounds, a limit that README.md gives. "Again" doesn't
+  rhyme with "rain", nor "pajamas" with "llamas", and "towel" has only one syllable.
+- `/about the girl called Mary` copies "Left hanging" exactly, and gets `"called" isn't left hanging.`
+- At an audition, `2.`, `No. 2` and `More!` bring the question again with no reason, and `I like 2` asks
+  what "2" sounds like.
