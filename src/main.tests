@@ -1957,3 +1957,71 @@ test "after any changes, no ending comes twice, and the limerick has the lines l
     )
   })
 }
+
+const goat = "He climbed on a goat/And he put on his coat"
+const boy_of_eight = "There once was a boy of just eight/Who was always a little bit late/{goat}"
+const no_romance = "A poem with a child in it gets no romantic endings."
+
+test "a boy of eight gets no romantic ending, even if that's my favorite sort" with scenarios {
+  with_tool(() => {
+    write_file("book", each(`{"winners":[]}`, `{"winners":["romantic"]}`))
+    output = play("{boy_of_eight}/more/more", "--notebook book --seed {each(1..=4)}")
+    expect all_offered(output).size == 9 and not output.contains("Matchmaker")
+  })
+}
+
+test "no ending of any sort is indecent about Nan" with scenarios {
+  with_tool(() => {
+    expect reply("{nantucket}/!about Nan", "!end suck")
+      == "Wanted: about his daughter, ending on \"suck\".\n{nobody_fits}\n{who_gets_it}\n"
+  })
+}
+
+test "romantic endings are refused, and the other directions stay" with scenarios {
+  with_tool(() => {
+    expect reply(
+      "{orange}/His daughter one day/Went to look in the hay",
+      "!sort grim/!sort romantic/!about hat",
+    )
+      == wanted_for_orange("grim")
+        + "{no_romance}\n{try_again}\n"
+        + wanted_for_orange("grim, about his hat")
+  })
+}
+
+test "romantic endings are refused for just as long as the poem has a child" with scenarios {
+  children = "{orange}/The children one day/Went to look in the hay"
+  nephew = "{children}/!line 3 His nephew's best tray"
+  with_tool(() => {
+    expect reply(each(children, nephew), "!Sort Romantic") == "{no_romance}\n{try_again}\n"
+    expect reply("{nephew}/!line 3 His doctor one day", "!sort romantic")
+      == wanted_for_orange("romantic")
+  })
+}
+
+test "when a new line brings a child in, the directions stay, but a ruled-out ending can't win"
+    with scenarios {
+  (direction, wanted) =
+    each(("sort romantic", "romantic"), ("sort grim/!end chaste", `grim, ending on "chaste"`))
+  opening = "A lady who traveled in haste/Had a hat that was covered in paste/{goat}/!{direction}"
+  with_tool(() => {
+    with_child = "{opening}/!line 3 Her son had a goat"
+    expect reply(with_child, "1/!about")
+      == "No. 1 {spoiled_by_line}\n{who_gets_it}\nWanted: {wanted}.\n{nobody_fits}\n{who_gets_it}\n"
+    expect reply("{with_child}/!line 3 He climbed on a goat", "1").contains("Recent wins")
+  })
+}
+
+test "an innocent ending can still win once a child has come in" with scenarios {
+  with_tool(() => {
+    expect reply("{train}/!sort grim/!end drain/!about hat/!line 3 Her son had a goat", "1")
+      .contains("Recent wins: grim 1.")
+  })
+}
+
+test "my own ending for a poem with a child is judged as any other" with scenarios {
+  with_tool(() => {
+    expect reply(boy_of_eight, "But he loved all the food on his plate")
+      .contains("Recent wins: romantic 1.")
+  })
+}
