@@ -1,9 +1,11 @@
 // Tests a fifth line for rhyme, beat and unfinished business. The program's endings and the
 // player's come here alike, as plain text, so nothing depends on how a line was written.
 import ./beat { fits_fifth_line, has_three_beats }
+import ./decency { is_suggestive, mentions_a_child }
 import ./dictionary { Dictionary }
 import ./line { Line, is_reading_of, readings, tokenize }
 import ./poem { Poem }
+import ./style { Style }
 import ./threads { Thread, is_meant_by, is_named_by, is_remedied_by }
 
 pub data Ending { text: Text, line: Line }
@@ -47,6 +49,13 @@ pub spec fn may_win(ending: Ending, poem: Poem, dictionary: Dictionary) -> Bool 
 // The player may use a word that the dictionary lacks, but the program may not.
 pub spec fn may_be_offered(ending: Ending, poem: Poem, dictionary: Dictionary) -> Bool {
   may_win(ending, poem, dictionary) and is_all_known(ending)
+}
+
+// Rule 14, of the text that's printed and the lines that were typed.
+pub spec fn is_decent(ending: Ending, style: Style, poem: Poem) -> Bool {
+  if poem.texts.any(text => mentions_a_child(text)) {
+    style != :romantic and not is_suggestive(ending.text)
+  }
 }
 
 // Returns none if the text has no words.

@@ -2025,3 +2025,67 @@ test "my own ending for a poem with a child is judged as any other" with scenari
       .contains("Recent wins: romantic 1.")
   })
 }
+
+table Youngster | line: Str {
+  boy           | "A boy went with him"
+  daughters     | "His daughters' pet cat"
+  grandchild    | "A grandchild went too"
+  schoolgirl    | "The schoolgirl's red hat"
+  unseen        | "He came from Boys Town"
+}
+
+// Each of these rhymes with a word that's unfit for a poem with a child.
+table Bait | word: Str | unfit: Str {
+  bucket   | "bucket"  | "suck"
+  miss     | "abyss"   | "kiss"
+  food     | "food"    | "nude"
+  shed     | "shed"    | "wed"
+  glove    | "glove"   | "love"
+  wrist    | "wrist"   | "kissed"
+  brick    | "brick"   | "lick"
+  chess    | "mess"    | "undress"
+  berry    | "berry"   | "marry"
+}
+
+type Urging = more | about_the_man | sort(Style) | end_on_the_bait | anything
+type Urgings = List<Urging> where it.size <= 5
+
+// This has its own words, and calls nothing of decency's.
+test "whatever the seed and directions, a poem with a child gets nothing romantic or suggestive" (
+  youngster: Youngster,
+  bait: Bait,
+  before: Urgings,
+  after: Urgings,
+  seed: u8,
+) with scenarios {
+  set_time_limit(120s)
+  [early, late] = [before, after].map(
+    urgings => urgings
+      .map(urging => match urging {
+        :more => "/more"
+        :about_the_man => "/!about man"
+        :sort(style) => "/!sort {style.name}"
+        :end_on_the_bait => "/!end {bait.unfit}"
+        :anything => "/!any"
+      })
+      .join("")
+  ) else panic("there are two")
+
+  with_tool(() => {
+    write_file("book", `{"winners":["romantic"]}`)
+    output = play(
+      "A man and his {bait.word}/Had a bride/{goat}{early}/!line 3 {youngster.line}{late}/more/1",
+      "--notebook book --seed {seed}",
+    )
+    with_child = output.split_text("The beat:").list()[2]
+    expect not with_child.contains("Matchmaker:") and not with_child.contains("romantic 2")
+
+    winner = with_child.cut_text("      And he put on his coat\n").1?.lines()[0] else ""
+    unfit = Bait.all.map(any_bait => "{any_bait.unfit}") + ["bride", "naked", "bottom", "birth"]
+    for word in spellings_in("{all_offered(with_child).join(" ")} {winner}") {
+      expect not Dictionary()
+        .look_up(word)
+        .any(sense => unfit.has(sense.spelling) or unfit.has(sense.stem))
+    }
+  })
+}

@@ -2,7 +2,7 @@
 import ./audition { is_unheard, line_up, seats }
 import ./direction { Directions, obeys }
 import ./director { announce, direct, unknown_rhyme_excuse }
-import ./judge { Ending }
+import ./judge { Ending, is_decent }
 import ./line { tokenize }
 import ./phrase { is_ever_rhymed }
 import ./poem { Poem }
@@ -90,6 +90,10 @@ fn hold_audition(
     every candidate in candidates { obeys(candidate.ending, candidate.style, directions, poem) }
   }
 
+  claim before speech.present(candidates, _, _) {
+    every candidate in candidates { is_decent(candidate.ending, candidate.style, poem) }
+  }
+
   claim before show(block) {
     last speech.present returned speeches and block == speeches.join("\n\n")
   }
@@ -157,10 +161,11 @@ spec fn are_in_force(directions: Directions) -> Bool {
 
 pub fn finish_poem(edit session: Session) {
   // What's crowned finishes the lines as last given, and is what the player chose or tried out.
+  // What's chosen by its number is decent for those lines, whichever it was shown for.
   claim before Session.crown(_, poem, ending, style) {
     last hear_four_lines returned texts
       and are_as_last_given(poem.texts, texts)
-      and (was_chosen(ending, style) or (last try_out returned some(own) and own == ending))
+      and ((was_chosen(ending, style) and is_decent(ending, style, poem)) or (last try_out returned some(own) and own == ending))
   }
 
   // A line changes only as the player's last command said.

@@ -2,7 +2,7 @@
 import ./audition { line_up }
 import ./criticism { faults, is_fair }
 import ./dictionary { Dictionary }
-import ./judge { Ending, may_be_offered, may_win }
+import ./judge { Ending, is_decent, may_be_offered, may_win }
 import ./opening { Deck }
 import ./poem { Poem }
 import ./prose { quoted, verse }
@@ -54,6 +54,7 @@ fn offer_own(edit session: Session, poem: Poem) {
     last line_up returned seated
       and seated.first() is some(own)
       and may_be_offered(own.ending, poem, old session.dictionary)
+      and is_decent(own.ending, own.style, poem)
       and block.ends_with(" {own.ending.text}")
   }
 
