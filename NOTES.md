@@ -1,8 +1,9 @@
 # Notes
 
 ## Open questions about the spec
-- **May an ending win after `/line` has spoiled it?** We say no, by rules 1 to 3. It keeps its number,
-  but choosing it says "No. 2 no longer fits the poem, since a line has been changed."
+- **Is a word ruled out for a poem with a child even where it's the poem's own, and innocent?** We say
+  yes, as we're to leave it out when in doubt. So no ending names the boy's "bed" or "pet", or his
+  father's "wife", and nobody fits `/about bed`. The words are in src/suggestive.txt.
 
 ## Rules that must always hold
 1. Every ending that I'm offered rhymes with my first line when it's said as it's meant.
@@ -12,7 +13,7 @@
    asks me.
 5. What an ending says about itself and its rivals is true.
 6. The sort of ending that I've been choosing is the first that I'm offered next time, unless I direct
-   another sort, or it has no new ending that fits my directions.
+   another sort, or it has no new ending that fits my directions and rule 14.
 7. My winners and the words that I taught aren't lost, by a crash or by a second session.
 8. Answering yes, no or skip never teaches the program a sound that I didn't agree to.
 9. A lesson never saves a guess at which of two words I meant.
@@ -22,6 +23,8 @@
 12. "Nobody fits" is never bad luck. If "more" could bring a fitting ending with some seed, and I
     haven't been shown it, I get one at once.
 13. A finished limerick has each of my four lines exactly as I last gave it.
+14. No romantic or suggestive ending is offered, or wins by its number, for a poem with a child, whatever
+    the seed or directions.
 
 ## Other rules
 - The dictionary's accent sounds every r, and keeps "cot" apart from "caught".
@@ -89,6 +92,11 @@
   forgotten meanwhile, or a line changed. If it no longer rhymes, scans and picks something up, the
   program says so, and it doesn't win. A changed line is blamed only if the ending would still fit the
   lines that it was shown for. One of the program's has to rhyme in the sound that it was written for.
+- An ending that `/line` has spoiled keeps its number, but choosing it says "No. 2 no longer fits the
+  poem, since a line has been changed." So does one that a new line's child has ruled out.
+- A poem has a child even if its word has "'d" or "'ll" after it, or is part of a place's name. With the
+  roles reversed, the program's own ending keeps rule 14 too. If all of line 1's rhymes are ruled out,
+  it says that it can't think of one that it could use.
 - The number after `/line` is one digit with a space on each side, so "-1", "04", "4." and "4th" are
   refused. All that follows is the line, even if it looks like a command. Before the reading, in a
   lesson or with the roles reversed, there's no line to change.

@@ -10,11 +10,17 @@ import ./teaching { Query, teach }
 // The player has been told why, if there's anything to tell.
 type Refused {}
 
-fn choose_sort(words: [Text]) -> Style? {
+fn choose_sort(words: [Text], poem: Poem) -> Style? {
   if words.is_empty() { return none }
-  if Style.from_name(words.join(" ")) is some(style) { return style }
 
-  say("The sorts are {listed(Style.all.map(style => "{style.name}"))}.")
+  wanted = Style.from_name(words.join(" ")) else {
+    say("The sorts are {listed(Style.all.map(style => "{style.name}"))}.")
+    fail Refused {}
+  }
+
+  if poem.allows_sort(wanted) { return wanted }
+
+  say("A poem with a child in it gets no romantic endings.")
   fail Refused {}
 }
 
@@ -82,7 +88,7 @@ fn amend(edit session: Session, command: Str, edit directions: Directions, edit 
   words = words_of(command)
   match words {
     ["about", ..] => directions.topics = choose_topics(edit session, words[1..], edit poem)
-    ["sort", ..] => directions.sort = choose_sort(words[1..])
+    ["sort", ..] => directions.sort = choose_sort(words[1..], poem)
     ["end", ..] =>
       directions.last_word = choose_last_word(edit session, tokenize(command)[1..], edit poem)
     ["any"] => directions = Directions {}

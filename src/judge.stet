@@ -104,6 +104,13 @@ pub fn Ending.is_worthy(self, poem: Poem) -> Bool {
     and poem.hanging.any(thread => @ties_up(thread))
 }
 
+// Whether the program may offer this ending, as one of this sort, for a poem that may have a child.
+pub fn Ending.suits(self, style: Style, poem: Poem) -> Bool {
+  claim result == is_decent(self, style, poem)
+
+  poem.allows_sort(style) and poem.allows_words(@text)
+}
+
 // Judges one of the program's endings again, after any lessons since it was offered. It was written
 // for one sound, so it won't do if it now rhymes in another, as a ribbon's "bow" would with "cow".
 pub fn Ending.if_still_worthy(self, poem: Poem, dictionary: Dictionary) -> Ending? {

@@ -2012,6 +2012,14 @@ test "when a new line brings a child in, the directions stay, but a ruled-out en
   })
 }
 
+test "a rhyme that's unfit for a poem with a child is no rhyme that the program could use"
+    with scenarios {
+  with_tool(() => {
+    expect offered(play("A man who was stupid/a/a/a"), 1).size == 1
+    expect play("A boy who was stupid/a/a/a").contains(`I can't think of a rhyme for "stupid"`)
+  })
+}
+
 test "an innocent ending can still win once a child has come in" with scenarios {
   with_tool(() => {
     expect reply("{train}/!sort grim/!end drain/!about hat/!line 3 Her son had a goat", "1")

@@ -165,7 +165,8 @@ pub fn finish_poem(edit session: Session) {
   claim before Session.crown(_, poem, ending, style) {
     last hear_four_lines returned texts
       and are_as_last_given(poem.texts, texts)
-      and ((was_chosen(ending, style) and is_decent(ending, style, poem)) or (last try_out returned some(own) and own == ending))
+      and ((was_chosen(ending, style) and is_decent(ending, style, poem))
+        or (last try_out returned some(own) and own == ending))
   }
 
   // A line changes only as the player's last command said.
@@ -201,7 +202,8 @@ pub fn finish_poem(edit session: Session) {
     poem = poem.reread(session.dictionary)  // A word may have been taught meanwhile.
     if answer.to_int() is some(number) and 1 <= number <= candidates.size {
       chosen = candidates[number - 1]
-      if chosen.ending.if_still_worthy(poem, session.dictionary) is some(winner) {
+      if chosen.ending.if_still_worthy(poem, session.dictionary) is some(winner)
+          and winner.suits(chosen.style, poem) {
         return session.crown(poem, winner, chosen.style)
       }
 

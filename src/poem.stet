@@ -1,7 +1,9 @@
 // The first four lines of a limerick, read for rhyme and unfinished business.
+import ./decency { is_suggestive, mentions_a_child }
 import ./dictionary { Dictionary }
 import ./grammar { possessives }
 import ./line { Line, is_reading_of, likeliest, readings }
+import ./style { Style }
 import ./threads { Thread, find_threads, is_mentioned, is_truly_settled }
 import ./word { Word, is_small }
 
@@ -13,6 +15,7 @@ pub type Poem {
   pub readonly hanging: List<Thread>,
   pub readonly settled: List<Thread>,
   pub readonly is_rhyme_confirmed: Bool,  // Line 2 rhymes with just one way to say line 1.
+  pub readonly has_child: Bool,
   pub readonly is_revised: Bool = false,  // The player has replaced a line.
 } where texts.size == 4 and lines.size == 4
   // Nothing is left hanging that the poem doesn't mention.
@@ -20,6 +23,9 @@ pub type Poem {
 
   // No trouble is called settled on the strength of a false remedy.
   claim every thread in @settled { is_truly_settled(thread, @lines) }
+
+  // A child in any line counts, whether or not it hangs.
+  claim @has_child == @texts.any(text => mentions_a_child(text))
 
 // Whether its lines are the ones that were typed, as this dictionary says them.
 pub spec fn Poem.is_said_as_in(self, dictionary: Dictionary) -> Bool {
@@ -78,6 +84,7 @@ pub fn Poem.read(texts: [Text], dictionary: Dictionary) -> Poem? {
     hanging: threads.filter(thread => thread.settled_by is none),
     settled: threads.filter(thread => thread.settled_by is not none),
     is_rhyme_confirmed: long.is_rhyme_confirmed,
+    has_child: texts.any(text => mentions_a_child(text)),
   }
 }
 
@@ -105,6 +112,12 @@ pub fn Poem.with_line(self, number: LineNumber, text: Str, dictionary: Dictionar
 pub fn Poem.partner_of(self, number: LineNumber) -> Line {
   @lines[if number is 0 | 2 { number + 1 } else { number - 1 }]
 }
+
+// Whether the program may write endings of this sort for the poem.
+pub fn Poem.allows_sort(self, style: Style) -> Bool { not (@has_child and style == :romantic) }
+
+// Whether it may put these words in one.
+pub fn Poem.allows_words(self, text: Str) -> Bool { not (@has_child and is_suggestive(text)) }
 
 // Whether the poem has this word, in any of its forms.
 pub fn Poem.mentions(self, word: Word) -> Bool {

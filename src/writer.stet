@@ -5,7 +5,7 @@ import ./criticism { padding }
 import ./dictionary { Dictionary }
 import ./direction { Directions, obeys }
 import ./fluke { is_fluke }
-import ./judge { Ending, may_be_offered }
+import ./judge { Ending, is_decent, may_be_offered }
 import ./pattern { Form, Part, Pattern, Wording, patterns }
 import ./phrase { Phrase, Rhymer, mentions, quoted_rhyme, rhymers }
 import ./poem { Poem }
@@ -26,16 +26,18 @@ pub data Draft { ending: Ending, style: Style, pattern: Size, merit: Int }
 
 data Actor { thread: Thread, definite: List<Phrase>, indefinite: List<Phrase> }
 
-fn Actor.new(thread: Thread, dictionary: Dictionary) -> Actor {
+fn Actor.new(thread: Thread, poem: Poem, dictionary: Dictionary) -> Actor {
   Actor {
     thread,
-    definite: mentions(thread, false, dictionary),
-    indefinite: mentions(thread, true, dictionary),
+    definite: mentions(thread, false, dictionary).filter(phrase => poem.allows_words(phrase.text)),
+    indefinite: mentions(thread, true, dictionary).filter(phrase => poem.allows_words(phrase.text)),
   }
 }
 
-// All that the patterns can be filled with, for one poem.
+// All that the patterns can be filled with, for one poem. It leaves out the words that the poem
+// doesn't allow, since a search would try every line that has them, only for `vet` to refuse it.
 data Stock {
+  poem: Poem,
   rhyme: Rhyme,
   hero: Pronoun?,
   cast: List<Actor>,
@@ -55,7 +57,10 @@ fn rhymers_for(poem: Poem, hero: Pronoun?, dictionary: Dictionary) -> List<Rhyme
     found.push(borrowed)
   }
 
-  found.filter(rhymer => rhymer.phrase.about != first.words[first.rhyme_at].stem)
+  found.filter(
+    rhymer => rhymer.phrase.about != first.words[first.rhyme_at].stem
+      and poem.allows_words(rhymer.phrase.text)
+  )
 }
 
 pub fn has_rhymes(poem: Poem, dictionary: Dictionary) -> Bool {
@@ -68,17 +73,17 @@ fn gather(poem: Poem, dictionary: Dictionary, edit rng: Rng, is_directed: Bool =
   var nameable = poem.hanging.filter(thread => thread.noun is some(noun) and noun.is_known())
   rng.shuffle(edit nameable)
   if not is_directed { nameable.truncate(largest_cast) }
-  cast = nameable.map(thread => Actor(thread, dictionary))
+  cast = nameable.map(thread => Actor(thread, poem, dictionary))
 
   var victims = Map<Trouble, Actor>()
   for thread in poem.hanging {
     trouble = thread.trouble else continue
     if not victims.has(trouble) and poem.victim_of(thread) is some(victim) {
-      victims[trouble] = Actor(victim, dictionary)
+      victims[trouble] = Actor(victim, poem, dictionary)
     }
   }
 
-  Stock { rhyme, hero, cast, victims, rhymers: rhymers_for(poem, hero, dictionary) }
+  Stock { poem, rhyme, hero, cast, victims, rhymers: rhymers_for(poem, hero, dictionary) }
 }
 
 fn Stock.threads_for(self, roles: [Role], is_indefinite: Bool, pattern: Pattern) -> List<Phrase> {
@@ -135,7 +140,9 @@ fn Stock.options(self, part: Part, pattern: Pattern, dictionary: Dictionary) -> 
     }
   }
 
-  wordings.filter_map(wording => Phrase.as_meant(wording, dictionary))
+  wordings
+    .filter(wording => @poem.allows_words(wording.text))
+    .filter_map(wording => Phrase.as_meant(wording, dictionary))
 }
 
 // Returns the options for each part, or none if the pattern can't end on the rhyme.
@@ -241,7 +248,10 @@ pub fn vet(
     may_be_offered(ending, poem, dictionary) and obeys(ending, pattern.style, directions, poem)
   }
 
+  claim if result is some(ending) { is_decent(ending, pattern.style, poem) }
+
   ending = try Ending.read(text, poem, dictionary)
+  if not ending.suits(pattern.style, poem) { return none }
   if not ending.is_worthy(poem) or not directions.allow(ending, pattern.style, poem) { return none }
   if is_fluke(ending, pattern, poem, dictionary) { none } else { ending }
 }
@@ -258,12 +268,14 @@ pub fn write_drafts(
   proved require poem.is_said_as_in(dictionary)
   claim every draft in result { may_be_offered(draft.ending, poem, dictionary) }
   claim every draft in result { obeys(draft.ending, draft.style, directions, poem) }
+  claim every draft in result { is_decent(draft.ending, draft.style, poem) }
 
   is_directed = not directions.is_empty()
   stock = gather(poem, dictionary, edit rng, is_directed) else return []
   var search = Search.begin(poem, dictionary, directions, heard) else return []
   var drafts = List<Draft>()
   for index, pattern in patterns {
+    if not poem.allows_sort(pattern.style) { continue }
     if directions.sort is some(sort) and sort != pattern.style { continue }
     if pattern.needs is not none
         and not poem.hanging.any(thread => thread.trouble == pattern.needs) {

@@ -1,3 +1,4 @@
+import ./decency { is_suggestive }
 import ./lesson { Lesson }
 import ./line { tokenize }
 import ./pattern { parse_pattern }
@@ -16,8 +17,13 @@ fn drafts_for(lines: Str) -> List<Draft> {
 }
 
 test "the classics get endings of every style" {
-  drafts = drafts_for(each(nantucket, beard, peru))
+  drafts = drafts_for(each(nantucket.replace("daughter", "sister"), beard, peru))
   expect Style.all.all(style => drafts.any(draft => draft.style == style))
+}
+
+test "the one with a daughter gets every style but romantic" {
+  drafts = drafts_for(nantucket)
+  expect Style.all.filter(style => not drafts.any(draft => draft.style == style)) == [:romantic]
 }
 
 test "there are no endings without a known rhyme, or without anything to pick up" {
@@ -88,7 +94,7 @@ fn can_be_filled(pattern: Pattern, stocks: [Stock], edit rng: Rng) -> Bool {
   for stock in stocks {
     var tried = stock
     if pattern.needs is some(needed) { tried.victims[needed] = stock.cast[0] }
-    tried.cast.push(Actor(trouble, Dictionary()))
+    tried.cast.push(Actor(trouble, stock.poem, Dictionary()))
     if pattern.parts.last() is some(:choice([end])) {
       tried.rhyme = Phrase.as_meant(end, Dictionary())?.rhymes.first() else return false
     }
@@ -506,4 +512,16 @@ test "a directed search runs out only when it has given all that the slow model 
       possible.filter(ending => directions.topics.all(topic => ending.ties(read).has(topic.thread)))
     expect all_directed(read, directions) == Set.of(expected.map(ending => ending.text))
   }
+}
+
+test "a boy loses no ending that a king gets, unless it's romantic or suggestive" {
+  (style, end) = (each(Style.all), each("shed", "wed", "red"))
+  [king, boy] = ["king", "boy"].map(hero => poem("A {hero} and his bread/Had a wife/a/a"))
+    else panic("there are two")
+  innocent = all_directed(king, directed(king, style, end: end))
+    .filter(text => style != :romantic and not is_suggestive(text))
+
+  expect Set.of(
+    all_directed(boy, directed(boy, style, end: end)).map(text => text.replace("boy", "king"))
+  ) == Set.of(innocent.keys())
 }
