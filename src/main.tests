@@ -2097,3 +2097,12 @@ test "whatever the seed and directions, a poem with a child gets nothing romanti
     }
   })
 }
+
+test "Mars rhymes with stars and bars, and not with farce" with scenarios {
+  mars = "There once was a creature from Mars/Who liked to look up at the stars/{goat}"
+  with_tool(() => {
+    expect play(mars).contains(`The rhymes: "Mars" rhymes with "stars", and`)
+    expect reply(mars, "!end farce") == "\"farce\" doesn't rhyme with \"Mars\".\n{who_gets_it}\n"
+    expect reply(mars, "And the goat took him off to the bars").contains("Recent wins: absurd 1.")
+  })
+}
