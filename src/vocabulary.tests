@@ -25,6 +25,48 @@ test "every word's stress marks agree with its rhyme" {
   expect slips == []
 }
 
+// The sounds that a word can end on, by how its spelling ends. The first row that fits counts.
+const last_sounds: List<(Text, Text)> = [
+  ("ss ps ts ks fs cs t's pes tes kes fes ce x xe", "s"),
+  ("bs ds gs ls ms ns rs ws ys e's w's bes des ges les mes nes res ves z ze", "z"),
+  ("s se", "s z"),
+  ("mb m me mn", "m"),
+  ("b be", "b"),
+  ("ed", "d t"),
+  ("d de", "d"),
+  ("f fe ffe ph", "f"),
+  ("ng", "ng"),
+  ("g", "g"),
+  ("ge", "jh zh"),
+  ("k ke c que", "k"),
+  ("l le", "l"),
+  ("n ne", "n"),
+  ("p pe", "p"),
+  ("r re", "r er"),
+  ("sh", "sh"),
+  ("ch", "ch k"),
+  ("th", "th dh"),
+  ("t te", "t"),
+  ("ve", "v"),
+]
+
+// These end on a letter that's silent, or that isn't said as it usually is.
+const odd_spellings = word_set("""
+  albuquerque arkansas ballet be beret boise bordeaux bouquet bruges cafe calais cannes chile guacamole
+  illinois karate maybe me of souffle ukulele versailles waltz
+  """)
+
+test "every word ends on a sound that its spelling can have" {
+  slips = built_in.keys().filter(spelling => {
+    (_, sounds) = last_sounds.first_where(
+      ((ends, _)) => ends.words().any(end => spelling.ends_with(end))
+    ) else return false
+    not built_in[spelling].all(word => sounds.words().has(word.rhyme?.sound.words().last() else ""))
+  })
+
+  expect slips.filter(spelling => not odd_spellings.has(spelling)) == []
+}
+
 test "every -ing form's rhyme has a vowel for each of its syllables" {
   for _, words in built_in {
     for rhyme in words.filter_map(word => suffixes.inflect(word, :ing)?.rhyme) {
