@@ -61,10 +61,11 @@ aa r m = site: farm; body: arm; idea: charm; trouble: harm~ a-LARM; handle: char
 aa r n = site: barn; thing: yarn~; handle: darn
 aa r n t = other: aren't
 aa r p = thing: harp tarp; beast: carp*; odd: sharp
-aa r s = place: mars; idea: farce; odd: sparse
+aa r s = idea: farce; odd: sparse
 aa r sh = site: marsh; bad: harsh
 aa r t = thing: cart dart chart; food: tart; body: heart; idea: art~ start part; good: smart; act: de-PART start fart; how: a-PART; name: bart; handle: out-SMART
 aa r v = act: starve; handle: carve
+aa r z = place: mars
 aa s = person: boss; thing: moss~ floss~; trouble: loss; bad: cross; handle: toss; beast: Al-ba-Tross; name: ross; other: a-CROSS
 aa s p = beast: wasp
 aa s t = trouble: frost cost; bad: lost; handle: ac-COST
