@@ -2106,3 +2106,24 @@ test "Mars rhymes with stars and bars, and not with farce" with scenarios {
     expect reply(mars, "And the goat took him off to the bars").contains("Recent wins: absurd 1.")
   })
 }
+
+const loss_hangs = "  Troubles: the loss (\"lost\", line 2)\n\n"
+
+test "a hat that he still hasn't found, or that nobody found, is still lost" with scenarios {
+  poem = "{orange}/He still hasn't found it/And nobody round it"
+  with_tool(() => {
+    expect play(poem).contains(loss_hangs)
+    expect reply(poem, "!line 4 And nobody found it").contains(loss_hangs)
+    expect reply(poem, "!line 4 Said nothing and found it")
+      .contains(`Already settled: the loss ("lost", line 2), by "found".`)
+  })
+}
+
+test "nobody died is no death, but never stop sneezing is an illness" with scenarios {
+  poem = "There was an old man with an orange/Who hadn't yet lost his new hat/And nobody died/And he doesn't feel sick"
+  with_tool(() => {
+    expect not play(poem).contains("Troubles")
+    expect reply(poem, "!line 4 He could never stop sneezing")
+      .contains("  Troubles: the sneeze (\"sneezing\", line 4)\n\n")
+  })
+}
