@@ -84,6 +84,47 @@ test "a remedy settles its trouble only if it has happened" {
   }
 }
 
+// The last few aren't in the dictionary.
+fn all_denials() -> List<Text> {
+  built_in.keys().filter(spelling => spelling.ends_with("n't"))
+    + "no not never without nor neither nobody none nothing NOT Nobody's cannot haven't needn’t oughtn't".words()
+      .map(word => "{word}")
+}
+
+// What may come between a denial and a word, and whether the denial then reaches that word.
+table Gap  | texts: Str                                     | is_reached: Bool {
+  short    | " | yet | really | quite-"                     | true
+  alike    | " butter | helpless | stopper | android "      | true
+  long     | " yet really | so very much "                  | false
+  pause    | ", |. So | yet; |/"                            | false
+  joining  | " and | but | But | and so "                   | false
+  stopping | " stop | stops | stopped | stopping | Stop "   | false
+  helping  | " help | helps | helped | helping | help but " | false
+}
+
+test "any denial keeps a trouble from hanging, and a remedy from settling it, as far as it reaches" {
+  gap = each(Gap.all)
+  var misread = List<Text>()
+  for denial in all_denials() {
+    for between in gap.texts.split('|') {
+      trouble = "so {denial}{between}sneezing"
+      if threads_of(trouble).any(thread => thread.trouble == :illness) == gap.is_reached {
+        misread.push(trouble)
+      }
+
+      remedy = "lost/so {denial}{between}found it"
+      if (threads_of(remedy)[0].settled_by is none) != gap.is_reached { misread.push(remedy) }
+    }
+  }
+
+  expect misread == []
+}
+
+test "a word that only looks like a denial denies nothing" {
+  word = each("cant", "want", "knot", "nun", "either", "somebody", "something", "notice")
+  expect hanging("so {word} sneezing").contains("the sneeze")
+}
+
 // Each of a trouble's remedies, in each of its forms.
 fn remedies_of(trouble: Trouble) -> List<Text> {
   listed = trouble.remedies.words().list().flat_map(remedy => Dictionary().look_up(remedy))
