@@ -124,6 +124,8 @@
 - A trouble that's denied ("not sick") or already put right isn't left hanging. A place name never
   is, and an idea such as a song is only if there's nothing more solid. Falling in love,
   asleep, ill, sick or silent isn't a fall.
+- A denial doesn't reach past the end of a line, or a pause such as a comma. "Nobody's" and "nothing's"
+  deny too, as in "nobody's found it".
 - A remedy that's only sought or supposed puts nothing right. That's one within two words after "to",
   "for", "if" or a word such as "might", though "managed to find" counts.
 - A remedy settles nothing before "no", "none", "nothing" or "nobody", and only hunger or thirst before

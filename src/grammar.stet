@@ -12,9 +12,11 @@ const before_places = word_set("from of in at near to")
 const hedges = word_set("to for if would could should will must might may can")
 const successes = word_set("managed able happened")
 const states = word_set("asleep ill sick silent")
+const denials = word_set("no not never without nor cannot neither nobody none nothing")
 
-const denials =
-  word_set("no not never without nor didn't wasn't couldn't wouldn't isn't can't won't don't")
+// A denial doesn't reach past these, as in "said nothing and found it" and "couldn't help
+// sneezing".
+const denial_stoppers = word_set("and but stop stops stopped stopping help helps helped helping")
 
 // A line with all of the senses of each word.
 pub type Sentence { pub readonly line: Line, senses: List<List<Word>> }
@@ -112,8 +114,14 @@ pub fn Sentence.is_being_named(self, at: Int) -> Bool {
   }
 }
 
+fn is_denial(spelling: Str) -> Bool {
+  spelling.ends_with("n't") or denials.has(spelling.trim_suffix("'s"))
+}
+
 pub fn Sentence.is_denied(self, at: Int) -> Bool {
-  denials.has(@before(at)) or (@before(at) != "" and denials.has(@before(at - 1)))
+  before = @before(at)
+  if before == "" or denial_stoppers.has(before) { return false }
+  is_denial(before) or is_denial(@before(at - 1))
 }
 
 // Whether this is only wished for or supposed, as in "tried to find" and "if she found".
