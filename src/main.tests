@@ -2127,3 +2127,24 @@ test "nobody died is no death, but never stop sneezing is an illness" with scena
       .contains("  Troubles: the sneeze (\"sneezing\", line 4)\n\n")
   })
 }
+
+test "a vicar who is she throughout is picked up by she" with scenarios {
+  vicar = "A vicar who rode on her bike/Said she'd rather go out for a hike/She climbed on a goat/And she put on her coat"
+  with_tool(() => {
+    expect reply(vicar, "And she fell in a pond with a pike")
+      .contains(`It ties up the vicar (with "she"). That settles`)
+
+    endings = all_offered(play("{vicar}/!about vicar bike/more/more"))
+    expect endings.filter(text => spellings_in(text).has("he")) == []
+  })
+}
+
+test "a farmer or a vicar isn't given his wife's pronoun" with scenarios {
+  hero = each("farmer", "vicar")
+  with_tool(() => {
+    expect reply(
+      "A {hero} who lived in Peru/Had a wife, and she lived in a shoe/{goat}",
+      "And he rode it away to the zoo",
+    ).contains("It ties up the {hero} (with \"he\"). That settles")
+  })
+}
