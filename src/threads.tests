@@ -2,7 +2,7 @@ import ./lesson { Lesson }
 import ./line { readings }
 import ./suffixes { inflect }
 import ./vocabulary { built_in }
-import ./word { Quantity, Suffix, parse_syllables }
+import ./word { Quantity, Suffix, parse_syllables, word_set }
 
 fn threads_of(poem: Str) -> List<Thread> {
   find_threads(poem.split('/').map(text => readings(text, Dictionary())[0]), Dictionary())
@@ -184,6 +184,78 @@ test "the hero's pronoun comes from the noun, or else from the poem" {
   expect threads_of("A baker had lost her way")[0].pronoun == :she
   expect threads_of("A baker")[0].pronoun == :unstated and threads_of("A cat")[0].pronoun == :it
   expect hanging("I once had a cat in my hat") == "the narrator, the cat, your hat"
+}
+
+// The dictionary's only words that say which sex a person is.
+const words_for_men = word_set("""
+  abbot baron bloke boy brother cad chap count dad daddy dude duke earl father fellow friar geezer gent
+  gentleman grandpa groom guy hubby husband king knave lad laddie lord man men mister monk nephew ogre
+  pa papa pope postman prince sir son tsar uncle
+  """)
+
+const words_for_women = word_set("""
+  aunt auntie ballerina bride crone dame daughter duchess gal girl gran grandma granny hag heiress lady
+  lass ma madam maid maiden mama minx miss mom mommy mother mum niece nun princess queen sister wench
+  widow wife witch wives woman women
+  """)
+
+test "any other word for a person takes its pronoun from the poem" {
+  (rest, used) = each(("", Pronoun.unstated), ("who lost his hat", :he), ("who lost her hat", :she))
+  expect built_in.keys().filter(spelling => {
+    hero = threads_of("A {spelling}, {rest}").first() else return false
+    if hero.noun?.role is not some(:man | :woman | :person) or hero.noun?.quantity == :many {
+      return false
+    }
+
+    expected = if words_for_men.has(spelling) {
+      Pronoun.he
+    } else if words_for_women.has(spelling) {
+      :she
+    } else {
+      used
+    }
+
+    hero.pronoun != expected
+  }) == []
+}
+
+// What may come after the hero: another person, perhaps of a known sex, or a pronoun.
+table Mention | text: Str                 | sex: Pronoun? | pronoun: Pronoun? {
+  wife        | "a wife"                  | :she          | none
+  nuns        | "the nun's cat"           | :she          | none
+  king        | "an old king"             | :he           | none
+  nurse       | "a nurse"                 | none          | none
+  sue         | "Sue"                     | none          | none
+  verbs       | "would count, would miss" | none          | none
+  narrator    | "I"                       | none          | none
+  he          | "he"                      | none          | :he
+  his         | "his hat"                 | none          | :he
+  she         | "she'd"                   | none          | :she
+  her         | "her"                     | none          | :she
+}
+
+type Mentions = List<Mention> where it.size <= 6
+
+test "the hero takes the first pronoun that can't be somebody else's, or else the first" (
+  mentions: Mentions,
+  is_on_one_line: Bool,
+) {
+  rest =
+    mentions.map(mention => "{if is_on_one_line { "," } else { "/" }} so {mention.text}").join("")
+  var own = List<Pronoun>()
+  for at, mention in mentions {
+    pronoun = mention.pronoun else continue
+    if not mentions[..at].any(other => other.sex == pronoun) { own.push(pronoun) }
+  }
+
+  expected = own.first() else mentions.filter_map(mention => mention.pronoun).first()
+  for hero in ["A farmer", "A vicar", "Jack", "A zog who"] {
+    expect threads_of("{hero}{rest}")[0].pronoun == (expected else :unstated)
+  }
+
+  expect threads_of("A dog{rest}")[0].pronoun == (expected else :it)
+  expect threads_of("A man{rest}")[0].pronoun == :he
+  expect threads_of("A queen{rest}")[0].pronoun == :she
 }
 
 // How many the poem's last noun is, once "lens" has been taught from "hens".
