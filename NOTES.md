@@ -109,6 +109,12 @@
   a pronoun for the hero, who is the first person or creature in the poem. "It" and "they" don't
   pick the hero up, but an ending that may mean the hero by one isn't said to have left the hero out.
   Any "his" counts for a hero who is "he", even beside another man.
+- "Priest", "bishop", "knight", "squire", "wizard", "pharaoh", "master", "waiter", "nanny" and
+  "soprano" are among the trades and ranks that don't settle the hero's sex. "Pope", "abbot", "duke",
+  "postman", "maid", "witch" and "ballerina" do.
+- A "he" or "she" word is passed over after anyone of that sex, in any earlier line too, and after
+  several, such as "wives". A hero who is a creature or a name gets a pronoun in the same way. With no
+  such word, a person is "they" in the program's endings, and the player may use "he" or "she".
 - Words that show the same sort of trouble, as "ill" and "cough" do, are one trouble. Any of them that
   the poem has picks it up.
 - A limb, or what follows "whose", is the hero's only if the hero is the last person or thing that

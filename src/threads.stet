@@ -4,7 +4,7 @@ import ./grammar { Sentence, possessives }
 import ./line { Line }
 import ./singulars { Singulars }
 import ./trouble { Trouble, trouble_shown_by }
-import ./word { Word }
+import ./word { Role, Word }
 
 pub type Kind = person | object | trouble
 
@@ -201,23 +201,46 @@ fn is_place(spelling: Str, dictionary: Dictionary) -> Bool {
 // The hero is the first person in the poem.
 fn find_hero(threads: [Thread]) -> Size? { threads.find_where(thread => thread.kind == :person) }
 
-fn hero_pronoun(hero: Word, lines: [Line]) -> Pronoun {
+table pronoun_for(role: Role) -> Pronoun? {
+  :man   => :he
+  :woman => :she
+  else   => none
+}
+
+// The first "he" or "she" that comes after nobody of that sex, or else the first.
+fn pronoun_in_use(lines: [Line], dictionary: Dictionary) -> Pronoun? {
+  var first: Pronoun? = none, taken = List<Pronoun>()
+  for line in lines {
+    sentence = Sentence(line, dictionary)
+    for at, word in line.words {
+      if pronoun_of(word.spelling) is some(used) and used != :i {
+        if not taken.has(used) { return used }
+        first = first else used
+      } else if sentence.noun(at) is some(noun) and pronoun_for(noun.role) is some(theirs) {
+        taken.push_unique(theirs)
+      }
+    }
+  }
+
+  first
+}
+
+fn hero_pronoun(hero: Word, lines: [Line], dictionary: Dictionary) -> Pronoun {
   if hero.quantity == :many { return :they }
-  if hero.role == :man { return :he }
-  if hero.role == :woman { return :she }
-  used = lines.flat_map(line => line.words.filter_map(word => pronoun_of(word.spelling)))
-  used.first_where(pronoun => pronoun != :i) else if hero.role == :beast { :it } else { :unstated }
+  pronoun_for(hero.role)
+    else pronoun_in_use(lines, dictionary)
+    else if hero.role == :beast { :it } else { :unstated }
 }
 
 // Gives the hero a pronoun, which takes the place of "whose" before what's the hero's.
-fn crown_hero(edit threads: List<Thread>, lines: [Line]) {
+fn crown_hero(edit threads: List<Thread>, lines: [Line], dictionary: Dictionary) {
   proved require are_mentioned(threads, lines) and none_falsely_settled(threads, lines)
   claim are_mentioned(threads, lines)
   claim none_falsely_settled(threads, lines)
 
   edit hero = threads[find_hero(threads) else return]
-  pronoun =
-    hero.pronoun else hero_pronoun(hero.noun else panic("a person has a noun or a pronoun"), lines)
+  pronoun = hero.pronoun
+    else hero_pronoun(hero.noun else panic("a person has a noun or a pronoun"), lines, dictionary)
   hero.pronoun = pronoun
 
   for edit thread in threads {
@@ -341,6 +364,6 @@ pub fn find_threads(lines: [Line], dictionary: Dictionary) -> List<Thread> {
     if thread.noun is some(noun) { thread.noun = singulars.recount(noun) }
   }
 
-  crown_hero(edit threads, lines)
+  crown_hero(edit threads, lines, dictionary)
   threads
 }

@@ -11,7 +11,7 @@ pub data Syllable { letters: Text, stress: Stress }
 pub data Rhyme { sound: Text, tail: Size }
 
 pub table Role | is_noun: Bool | is_capitalized: Bool {
-  man          | true          | false
+  man          | true          | false  // This and `woman` aren't for a trade that either may hold.
   woman        | true          | false
   person       | true          | false
   name         | true          | true

@@ -54,7 +54,7 @@ er m = beast: worm; trouble: germ; act: squirm; odd: firm; idea: term perm
 er n = thing: urn fern; beast: tern; act: burn turn re-TURN learn yearn; handle: burn spurn earn churn; bad: stern; trouble: con-CERN; place: bern
 er n t = done: burnt; other: weren't learnt
 er p = act: burp chirp slurp; person: twerp
-er s = woman: nurse; thing: purse hearse; trouble: curse; idea: verse; bad: worse terse per-VERSE; act: curse re-HEARSE re-VERSE con-VERSE; handle: nurse im-MERSE
+er s = person: nurse; thing: purse hearse; trouble: curse; idea: verse; bad: worse terse per-VERSE; act: curse re-HEARSE re-VERSE con-VERSE; handle: nurse im-MERSE
 er s t = trouble: thirst~; act: burst*; did: burst; how: first; other: worst
 er t = garb: shirt skirt; thing: dirt~; food: des-SERT; name: bert kurt; bad: hurt curt; good: a-LERT un-HURT; act: flirt; handle: squirt con-VERT
 er th = place: perth earth; idea: birth mirth~ girth; thing: berth; other: worth
@@ -112,7 +112,7 @@ iy n = woman: queen; food: bean; thing: ma-CHINE screen Sub-ma-RINE Tram-po-LINE
 iy p = beast: sheep*; thing: jeep heap; person: creep; idea: sleep~; act: sleep* weep* leap creep* peep beep; handle: keep* sweep*; odd: deep steep a-SLEEP; bad: cheap; cry: beep
 iy s = beast: geese+; woman: niece; person: po-LICE+; thing: grease~ fleece piece; idea: peace~ lease; act: cease in-CREASE; handle: re-LEASE grease fleece; bad: o-BESE; place: greece nice
 iy sh = food: quiche; thing: leash; handle: un-LEASH
-iy s t = man: priest; beast: beast; food: feast yeast~; how: east; act: feast; other: least
+iy s t = person: priest; beast: beast; food: feast yeast~; how: east; act: feast; other: least
 iy t = body: feet+; food: meat~ wheat~ beet treat; thing: seat sheet re-CEIPT; site: street; beast: Par-a-Keet; person: cheat; trouble: heat~ de-FEAT sleet~; idea: feat; name: pete; act: eat* cheat bleat tweet re-TREAT com-PETE; handle: eat* greet beat* de-FEAT de-LETE meet* heat re-PEAT; good: sweet neat com-PLETE dis-CREET; odd: pe-TITE; place: crete; other: e-LITE
 iy th = body: teeth+; thing: wreath; site: heath; name: keith; how: be-NEATH Un-der-NEATH
 iy dh = act: breathe seethe
@@ -131,9 +131,9 @@ ay m = food: lime thyme~; thing: dime slime~ grime~; trouble: crime; idea: time~
 ay n = food: wine~ brine~; thing: sign line vine pine twine~; beast: swine* Por-cu-Pine; site: mine shrine; body: spine; idea: de-SIGN; number: nine; act: dine whine shine* re-SIGN de-CLINE re-CLINE pine; handle: sign fine; good: fine di-VINE be-NIGN; how: on-LINE; other: mine
 ay n d = body: mind; food: rind; good: kind; bad: un-KIND; odd: blind; handle: find* grind* bind* re-MIND; act: un-WIND* mind; how: be-HIND; other: wind
 ay p = thing: pipe stripe; food: tripe~; odd: ripe; act: gripe type; handle: wipe swipe
-ay r = trouble: fire; thing: wire tire spire; person: choir; man: squire; idea: de-SIRE; garb: at-TIRE~; act: re-TIRE ex-PIRE per-SPIRE; handle: hire ad-MIRE in-SPIRE fire ac-QUIRE; bad: dire; other: en-TIRE re-QUIRE in-QUIRE
+ay r = trouble: fire; thing: wire tire spire; person: choir squire; idea: de-SIRE; garb: at-TIRE~; act: re-TIRE ex-PIRE per-SPIRE; handle: hire ad-MIRE in-SPIRE fire ac-QUIRE; bad: dire; other: en-TIRE re-QUIRE in-QUIRE
 ay s = beast: mice+ lice+; food: rice~ spice~ slice; thing: ice~ dice+ de-VICE; idea: ad-VICE~ price; trouble: vice; good: nice pre-CISE; handle: slice en-TICE; act: suf-FICE; how: twice; place: Par-a-Dise
-ay t = thing: kite light Dy-na-Mite~; man: knight; beast: mite; trouble: fright fight bite plight spite~; idea: night sight flight de-LIGHT height Ap-pe-Tite; name: dwight; act: fight* write* bite* ig-NITE re-CITE u-NITE; handle: bite* in-VITE ex-CITE de-LIGHT; good: bright po-LITE right; odd: white tight slight a-LIGHT up-TIGHT; how: to-NIGHT Ov-er-NIGHT; cry: good-NIGHT; other: might quite de-SPITE Out-RIGHT
+ay t = thing: kite light Dy-na-Mite~; person: knight; beast: mite; trouble: fright fight bite plight spite~; idea: night sight flight de-LIGHT height Ap-pe-Tite; name: dwight; act: fight* write* bite* ig-NITE re-CITE u-NITE; handle: bite* in-VITE ex-CITE de-LIGHT; good: bright po-LITE right; odd: white tight slight a-LIGHT up-TIGHT; how: to-NIGHT Ov-er-NIGHT; cry: good-NIGHT; other: might quite de-SPITE Out-RIGHT
 ay v = site: hive; number: five; name: clive; good: a-LIVE; act: dive drive* thrive sur-VIVE ar-RIVE jive; handle: re-VIVE; other: i've strive live
 ay v z = woman: wives+; thing: knives+; idea: lives+
 ay z = thing: prize; idea: size sur-PRISE; garb: dis-GUISE; trouble: de-MISE; good: wise; bad: un-WISE; act: rise* cap-SIZE a-Pol-o-Gize Ex-er-Cise; handle: de-SPISE sur-PRISE dis-GUISE Hyp-no-Tize; other: Re-al-Ize Oth-er-Wise

@@ -32,8 +32,8 @@ ae n ax t = site: PLAN-et; name: JAN-et; thing: GRAN-ite~; beast: GAN-net
 ae n d ax l = thing: CAN-dle HAN-dle; garb: SAN-dal; trouble: SCAN-dal; person: VAN-dal
 ae n d iy = food: CAN-dy~ BRAN-dy~; good: HAN-dy DAN-dy; odd: SAN-dy; name: AN-dy MAN-dy
 ae n er = thing: BAN-ner SPAN-ner; site: MAN-or; idea: MAN-ner
-ae n iy = woman: GRAN-ny NAN-ny; name: AN-nie DAN-ny; odd: un-CAN-ny
-ae n ow = thing: pi-AN-o; woman: so-PRAN-o
+ae n iy = woman: GRAN-ny; person: NAN-ny; name: AN-nie DAN-ny; odd: un-CAN-ny
+ae n ow = thing: pi-AN-o; person: so-PRAN-o
 ae n s er = person: DAN-cer; idea: AN-swer
 ae n s iy = good: FAN-cy; name: NAN-cy; bad: CHAN-cy
 ae n s ax m = good: HAND-some; trouble: RAN-som
@@ -50,7 +50,7 @@ ae p t ax n = person: CAP-tain
 ae sh ax n = idea: FASH-ion PAS-sion com-PAS-sion~; bad: ASH-en
 ae s k ax t = thing: BAS-ket CAS-ket GAS-ket
 ae s ax l = site: CAS-tle; trouble: HAS-sle; thing: TAS-sel
-ae s t er = man: MAS-ter PAS-tor; trouble: dis-AS-ter; thing: PLAS-ter~; how: FAST-er
+ae s t er = person: MAS-ter PAS-tor; trouble: dis-AS-ter; thing: PLAS-ter~; how: FAST-er
 ae s t ax k = thing: PLAS-tic~ e-LAS-tic~; good: fan-TAS-tic; bad: DRAS-tic sar-CAS-tic
 ae s t iy = bad: NAS-ty
 ae t ax k = site: AT-tic; odd: dra-MAT-ic er-RAT-ic a-QUAT-ic; good: ec-STAT-ic; person: fa-NAT-ic
@@ -121,14 +121,14 @@ aa n s t er = beast: MON-ster
 aa ng k iy = beast: DON-key; bad: WON-ky
 aa p er = thing: COP-per~; good: PROP-er; bad: im-PROP-er; person: SHOP-per; trouble: WHOP-per
 aa p iy = bad: SLOP-py; odd: FLOP-py; thing: POP-py; handle: COP-y
-aa r b er = man: BAR-ber; site: HAR-bor
+aa r b er = person: BAR-ber; site: HAR-bor
 aa r d ax n = site: GAR-den; idea: PAR-don; handle: PAR-don; act: HARD-en
 aa r k ax t = site: MAR-ket
 aa r l ax ng = person: DAR-ling; beast: STAR-ling
 aa r m er = person: FARM-er CHARM-er; garb: AR-mor~
 aa r m iy = person: AR-my; bad: BAR-my
 aa r p ax t = thing: CAR-pet
-aa r s ax n = man: PAR-son; trouble: AR-son~
+aa r s ax n = person: PAR-son; trouble: AR-son~
 aa r t iy = idea: PAR-ty; good: HEART-y; odd: ART-y
 aa r t ax s t = person: ART-ist; other: SMART-est
 aa r ow = trouble: SOR-row; handle: BOR-row; how: to-MOR-row
@@ -210,7 +210,7 @@ ey d ax n = woman: MAID-en
 ey d iy = woman: LA-dy; bad: SHA-dy; name: SA-die
 ey g ax l = food: BA-gel
 ey jh ax n t = person: A-gent
-ey jh er = man: MA-jor; idea: WA-ger
+ey jh er = person: MA-jor; idea: WA-ger
 ey k ax n = food: BA-con~; done: TAK-en SHAK-en for-SAK-en; bad: mis-TAK-en; act: a-WAK-en
 ey k er = person: BAK-er Un-der-TAK-er; thing: SHAK-er; other: A-cre MAK-er
 ey k iy = bad: SHAK-y FLAK-y
@@ -232,7 +232,7 @@ ey sh ax n = site: STA-tion; idea: va-CA-tion NA-tion o-VA-tion sen-SA-tion Ed-u
 ey sh ax s = good: GRA-cious SPA-cious; bad: vo-RA-cious; odd: flir-TA-tious
 ey s t iy = good: TAST-y; bad: HAST-y
 ey sh ax n t = person: PA-tient; bad: im-PA-tient
-ey t er = man: WAIT-er; person: TRAI-tor SKAT-er; beast: Al-li-Gat-or; site: CRA-ter e-QUA-tor; thing: GRAT-er; how: LAT-er; other: GREAT-er
+ey t er = person: TRAI-tor SKAT-er WAIT-er; beast: Al-li-Gat-or; site: CRA-ter e-QUA-tor; thing: GRAT-er; how: LAT-er; other: GREAT-er
 ey t iy = number: EIGHT-y; name: KA-tie; place: HAI-ti; odd: WEIGHT-y
 ey t l iy = how: LATE-ly GREAT-ly se-DATE-ly; good: STATE-ly
 ey t ow = food: po-TA-to* to-MA-to*; name: PLA-to
@@ -279,11 +279,11 @@ eh r ax jh = idea: MAR-riage; thing: CAR-riage
 eh r ax s = place: PAR-is; site: TER-race; handle: em-BAR-rass; woman: HEIR-ess
 eh r er = trouble: ER-ror TER-ror
 eh r iy = food: CHER-ry BER-ry SHER-ry~; beast: ca-NAR-y; person: FAIR-y; thing: FER-ry; site: DAIR-y PRAI-rie; name: MAR-y HAR-ry LAR-ry JER-ry; good: MER-ry; odd: HAIR-y; bad: SCAR-y WAR-y con-TRAR-y; handle: MAR-ry BUR-y CAR-ry; act: MAR-ry; place: KER-ry; other: Ver-y
-eh r ow = beast: SPAR-row; thing: AR-row BAR-row; food: MAR-row; odd: NAR-row; man: PHAR-aoh
+eh r ow = beast: SPAR-row; thing: AR-row BAR-row; food: MAR-row; odd: NAR-row; person: PHAR-aoh
 eh s er = person: pro-FES-sor; thing: DRESS-er; other: LESS-er
 eh s ax n = idea: LES-son; act: LESS-en
 eh s ch ax n = idea: QUES-tion sug-GES-tion; trouble: In-di-GES-tion~
-eh s t er = man: JEST-er; handle: PES-ter; act: FES-ter; place: CHES-ter LEICES-ter; name: HES-ter
+eh s t er = person: JEST-er; handle: PES-ter; act: FES-ter; place: CHES-ter LEICES-ter; name: HES-ter
 eh s iy = bad: MESS-y; name: BES-sie JES-sie
 eh t ax l = thing: KET-tle PET-al NET-tle MET-al~; act: SET-tle
 eh t er = thing: LET-ter; garb: SWEAT-er; beast: SET-ter; good: BET-ter; bad: WET-ter; person: DEBT-or
@@ -378,7 +378,7 @@ ih k ax n = beast: CHICK-en; act: THICK-en SICK-en; done: STRICK-en
 ih k ax t = thing: TICK-et WICK-et; beast: CRICK-et; site: THICK-et
 ih k ax d = bad: WICK-ed
 ih k ax p = trouble: HIC-cup; act: HIC-cup; thing: PICK-up
-ih k er = man: VIC-ar; food: LIQ-uor~; thing: STICK-er WICK-er~; act: BICK-er SNICK-er FLICK-er; how: QUICK-er; bad: SICK-er
+ih k er = person: VIC-ar; food: LIQ-uor~; thing: STICK-er WICK-er~; act: BICK-er SNICK-er FLICK-er; how: QUICK-er; bad: SICK-er
 ih k iy = bad: STICK-y TRICK-y PICK-y; name: VICK-y
 ih k l iy = how: QUICK-ly; bad: SICK-ly PRICK-ly
 ih k ch er = thing: PIC-ture
@@ -426,7 +426,7 @@ ih r iy = bad: WEA-ry DREAR-y; odd: EE-rie; good: CHEER-y; idea: THEO-ry
 ih r ow = person: HE-ro*; number: ZE-ro; name: NE-ro
 ih r l iy = how: DEAR-ly YEAR-ly sin-CERE-ly; other: NEAR-ly CLEAR-ly MERE-ly
 ih sh ax n = person: ma-GI-cian mu-SI-cian phy-SI-cian Pol-i-TI-cian; idea: MIS-sion am-BI-tion po-SI-tion per-MIS-sion~ tra-DI-tion; trouble: con-DI-tion sus-PI-cion
-ih sh ax p = man: BISH-op
+ih sh ax p = person: BISH-op
 ih sh ax s = good: de-LI-cious nu-TRI-tious; bad: VI-cious sus-PI-cious; odd: am-BI-tious
 ih s ax l = thing: WHIS-tle THIS-tle MIS-sile; act: WHIS-tle BRIS-tle
 ih s ax n = act: LIS-ten GLIS-ten; handle: CHRIS-ten
@@ -447,7 +447,7 @@ ih v ax n = done: GIV-en for-GIV-en DRIV-en
 ih z ax n = site: PRIS-on; other: RIS-en
 ih z ax n t = other: Is-n't
 ih z ax t = act: VIS-it; good: ex-QUIS-ite
-ih z er d = man: WIZ-ard; beast: LIZ-ard; trouble: BLIZ-zard; body: GIZ-zard
+ih z er d = person: WIZ-ard; beast: LIZ-ard; trouble: BLIZ-zard; body: GIZ-zard
 ih z iy = bad: DIZ-zy; odd: BUS-y FIZZ-y FRIZZ-y; name: LIZ-zie
 ih z n ax s = idea: BUSI-ness
 ih zh ax n = idea: VI-sion de-CI-sion pre-CI-sion~; trouble: col-LI-sion; thing: Tel-e-Vi-sion
@@ -623,7 +623,7 @@ ah z ax n = person: COUS-in; other: DOZ-en
 ah z ax n t = other: Does-n't Was-n't
 ah z b ax n d = man: HUS-band
 ah z ax l = idea: PUZ-zle; handle: GUZ-zle NUZ-zle MUZ-zle
-uh ch er = man: BUTCH-er
+uh ch er = person: BUTCH-er
 uh d ax n = odd: WOOD-en
 uh d ax n t = other: Could-n't Would-n't Should-n't
 uh d ax ng = food: PUD-ding
