@@ -2148,3 +2148,38 @@ test "a farmer or a vicar isn't given his wife's pronoun" with scenarios {
     ).contains("It ties up the {hero} (with \"he\"). That settles")
   })
 }
+
+test "Cape Cod, Turkey and New Jersey don't hang, but Bill does" with scenarios {
+  with_tool(() => {
+    expect play(
+      "A man from Cape Cod had an orange/A lady of Turkey, a hat/In New Jersey I met/With a friend of Bill's vet"
+    )
+      == orange_output("""
+          a MAN from cape COD had an ORange
+          a LAdy of TURkey a HAT
+            in new JERsey i MET
+            with a FRIEND of bill's VET
+        The rhymes: "orange" doesn't rhyme with "hat" in my dictionary, and "met"
+        rhymes with "vet".
+        Left hanging:
+          People and creatures: the man (line 1), the lady (line 2), the friend (line
+          4), Bill (line 4), the vet (line 4)
+          Objects: the orange (line 1), the hat (line 2)
+        I guessed the beat of "jersey", and I won't use a word that I don't know.
+        """)
+  })
+}
+
+test "no ending for a man from Cape Cod ties up a cod" with scenarios {
+  cod = "There once was a man from Cape Cod/Whose habits were terribly odd/{goat}"
+  with_tool(() => {
+    expect not unwrapped(play("{cod}/more/more")).contains("the cod")
+    expect reply(cod, "And they buried the cod with a rod").contains("It picks up none")
+  })
+}
+
+test "the lesson on the last word of a place offers it as a place" with scenarios {
+  with_tool(() => {
+    expect play("A man from New Zorp/a/a/a/warp/").contains("Enter for place.")
+  })
+}
