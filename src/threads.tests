@@ -2,7 +2,7 @@ import ./lesson { Lesson }
 import ./line { readings }
 import ./suffixes { inflect }
 import ./vocabulary { built_in }
-import ./word { Quantity, Suffix, parse_syllables, word_set }
+import ./word { Quantity, Suffix, capitalized, parse_syllables, word_set }
 
 fn threads_of(poem: Str) -> List<Thread> {
   find_threads(poem.split('/').map(text => readings(text, Dictionary())[0]), Dictionary())
@@ -44,6 +44,79 @@ test "a person isn't given the name of a town, a boat or another creature" {
   expect names("A man from a town called Dundee") == []
   expect names("A girl called May/Whose boat was called Rose") == ["girl may"]
   expect names("A cat met a dog/And the cat was called Tom") == ["cat tom"]
+}
+
+const before_places: List<Text> = ["from", "in", "of", "to", "at", "near"]
+
+// Whether a place that began with this word would be somebody instead.
+fn is_somebody(spelling: Str) -> Bool {
+  Dictionary().look_up(spelling).any(word => word.role is :man | :woman | :person | :name)
+}
+
+test "no word hangs as any part of a place, but a name or a person's word begins none" {
+  before = each(before_places)
+  expect (built_in.keys() + ["zorp", "cods", "cod's"]).filter(spelling => {
+    if spelling == "i" or spelling.starts_with("i'") { return false }
+    word = capitalized(spelling)
+    hanging("A yak {before} Cape {word}") != "the yak"
+      or (not is_somebody(spelling) and hanging("A yak {before} {word} Horn") != "the yak")
+      or (is_somebody(spelling) and not hanging("A yak {before} {word} Hat").ends_with(" hat"))
+  }) == []
+}
+
+table Landmark | word: Str {
+  thing        | "Cape"
+  creature     | "Turkey"
+  trouble      | "Fear"
+  adjective    | "Great"
+  unknown      | "Zorp"
+  small        | "The"
+  possessive   | "Goat's"
+}
+
+type Landmarks = List<Landmark> where 1 <= it.size <= 4
+
+// What may follow a place, and what then hangs.
+table Beyond | text: Str     | hangs: Str {
+  nothing    | ""            | "the yak"
+  lowercase  | " had a cape" | "the yak, the cape"
+  limb       | "/Whose nose" | "the yak, its nose"
+  named      | " named Bill" | "the yak"
+  comma      | ", Jack"      | "the yak, Jack"
+  hyphen     | "-Jack"       | "the yak, Jack"
+  quotation  | " 'Jack'"     | "the yak, Jack"
+  next_line  | "/Jack"       | "the yak, Jack"
+  narrator   | " I Lost"     | "the yak, the loss"
+  contracted | " I'd Lost"   | "the yak, the loss"
+}
+
+test "a place runs on as far as its capitals, punctuation or I" (place: Landmarks, beyond: Beyond) {
+  name = place.map(landmark => "{landmark.word}").join(" ")
+  for before in before_places {
+    expect hanging("A yak {before} {name}{beyond.text}") == beyond.hangs
+    expect hanging("{capitalized(before)} {name}, a yak") == "the yak"
+  }
+}
+
+test "capitals make no place after a mark or another word, or in a line that's all capitals" {
+  expect hanging(
+    each(
+      "A yak of, Cod",
+      "A yak of/Cod",
+      "A yak with Cod",
+      "A yak of cod",
+      "A Yak Of Cod",
+      "A YAK OF COD",
+      "2 Yak Of Cod",
+    )
+  ) == "the yak, the cod"
+}
+
+test "a place's She isn't somebody" { expect hanging("So off to Cape She") == "" }
+
+test "a place hides no word that the poem has elsewhere, and no pronoun's owner" {
+  expect hanging("A man from Cape Cod/Had a cod") == "the man, the cod"
+  expect threads_of("A nurse from Great King Street/He met her")[0].pronoun == :he
 }
 
 test "a trouble hangs until it's put right" {
