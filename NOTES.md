@@ -132,6 +132,10 @@
   asleep, ill, sick or silent isn't a fall.
 - A denial doesn't reach past the end of a line, or a pause such as a comma. "Nobody's" and "nothing's"
   deny too, as in "nobody's found it".
+- A place is found within one line. Any mark before it or in it ends the run, even a hyphen or a
+  quotation mark, and so do "I'm" and its like. Its first word is a name or a person's if any of its
+  senses is, taught ones too. A number doesn't keep a line from being all capitals. A lesson on a
+  place's last word offers "place" for what it is.
 - A remedy that's only sought or supposed puts nothing right. That's one within two words after "to",
   "for", "if" or a word such as "might", though "managed to find" counts.
 - A remedy settles nothing before "no", "none", "nothing" or "nobody", and only hunger or thirst before

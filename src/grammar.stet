@@ -1,6 +1,6 @@
 // Just enough grammar to tell "a duck" from "to duck", and "Bill" from "the bill".
 import ./dictionary { Dictionary }
-import ./line { Line, before_verbs, spelling_before }
+import ./line { Line, Token, before_verbs, spelling_before }
 import ./word { Role, Word, is_small, word_set }
 
 pub const possessives = word_set("his her my your our their its")
@@ -18,12 +18,39 @@ const denials = word_set("no not never without nor cannot neither nobody none no
 // sneezing".
 const denial_stoppers = word_set("and but stop stops stopped stopping help helps helped helping")
 
-// A line with all of the senses of each word.
-pub type Sentence { pub readonly line: Line, senses: List<List<Word>> }
+// A line with all of the senses of each word, and the positions of the words that name places.
+pub type Sentence { pub readonly line: Line, senses: List<List<Word>>, places: Set<Int> }
 
 pub fn Sentence.new(line: Line, dictionary: Dictionary) -> Sentence {
-  Sentence { line, senses: line.words.map(word => dictionary.look_up(word.spelling)) }
+  senses = line.words.map(word => dictionary.look_up(word.spelling))
+  Sentence { line, senses, places: find_places(line.tokens, senses) }
 }
+
+fn is_somebody(word: Word) -> Bool {
+  is_noun(word) and word.role is :man | :woman | :person | :name
+}
+
+// Capitalized words that run on after a word such as "from" are a place, unless the first is
+// somebody, as in "a friend of Bill".
+fn find_places(tokens: [Token], senses: [List<Word>]) -> Set<Int> {
+  var places = Set<Int>()
+
+  // Where every word has a capital, it shows nothing. A number can't have one.
+  if tokens.all(token => token.is_capitalized or token.spelling[0].is_digit()) { return places }
+
+  for at, token in tokens {
+    is_narrator = token.spelling.cut('\'').0 == "i"
+    if not token.is_capitalized or token.follows_punctuation or is_narrator { continue }
+    if places.has(at - 1)
+        or (before_places.has(spelling_before(tokens, at)) and not senses[at].any(is_somebody)) {
+      places.add(at)
+    }
+  }
+
+  places
+}
+
+pub fn Sentence.is_in_a_place(self, at: Int) -> Bool { @places.has(at) }
 
 fn Sentence.before(self, at: Int) -> Str { spelling_before(@line.tokens, at) }
 
@@ -147,6 +174,7 @@ pub fn Sentence.leads_into_a_state(self, at: Int) -> Bool {
 pub fn Sentence.likely_role(self, at: Int) -> Role {
   token = @line.tokens[at]
   next = @line.tokens.get(at + 1)?.spelling else ""
+  if @is_in_a_place(at) { return :place }
   if @is_being_named(at) { return :name }
   if @has_determiner(at) and not @describes_next(at) {
     return if next is "from" | "named" | "called" | "who" { :person } else { :thing }
@@ -160,6 +188,7 @@ pub fn Sentence.likely_role(self, at: Int) -> Role {
 pub fn Sentence.noun(self, at: Int) -> Word? {
   senses = @senses[at]
   token = @line.tokens[at]
+  if @is_in_a_place(at) { return none }
   if @is_being_named(at) {
     return Word { ..@line.words[at], role: :name, quantity: :one }
   }
@@ -170,7 +199,9 @@ pub fn Sentence.noun(self, at: Int) -> Word? {
   }
 
   is_proper = token.is_capitalized and not @has_determiner(at)
-  if is_proper and @before(at) is "from" | "in" { return none }  // It's a place, such as Turkey.
+
+  // After these two, even a name or a person's word is a place, such as Victoria.
+  if is_proper and @before(at) is "from" | "in" { return none }
 
   if senses.first_where(word => word.role == :name and is_noun(word)) is some(name) {
     if senses.size == 1 or (is_proper and not token.follows_pause) { return name }

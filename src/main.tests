@@ -2180,6 +2180,6 @@ test "no ending for a man from Cape Cod ties up a cod" with scenarios {
 
 test "the lesson on the last word of a place offers it as a place" with scenarios {
   with_tool(() => {
-    expect play("A man from New Zorp/a/a/a/warp/").contains("Enter for place.")
+    expect play("A man from New Zorp/a/a/a/harp/").contains("Enter for place.")
   })
 }

@@ -320,6 +320,7 @@ pub fn find_threads(lines: [Line], dictionary: Dictionary) -> List<Thread> {
         }
       }
 
+      if sentence.is_in_a_place(at) { continue }
       if trouble_at(sentence, at, number, dictionary) is some(thread) {
         if not is_denied { _ = add(edit threads, thread) }
       } else if noun_at(sentence, at, number, dictionary) is some(found) {
