@@ -48,6 +48,14 @@ grep -q '^3\. ' out
 grep -A1 -F 'Wanted: romantic, about the owl and the dog, ending on "sat".' out |
   grep -q '^1\. .* sat\.$'
 
+# With a child in it, it gets nothing romantic, and the search doesn't dwell on a ruled-out word.
+{ sed 's/a log$/a boy, a bride, a log/' long; printf '%s\n' '/sort romantic' '/about bride' \
+  '/about owl' '/end sat'; } | "$PROGRAM" --notebook book > out
+expect_text 'A poem with a child in it gets no romantic endings.'
+grep -A1 -F 'Wanted: about the bride.' out | grep -q '^Nobody fits that'
+grep -A1 -F 'Wanted: about the owl, ending on "sat".' out | grep -q '^1\. .* sat'
+if grep -q Matchmaker: out; then echo 'a romantic ending was offered'; exit 1; fi
+
 # A new line can be as long, and comes out whole. It keeps the log, as that may be all that No. 1
 # picks up.
 longer=$(sed -n 's/a log$/a log, a Frog!/p' long)
