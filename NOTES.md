@@ -4,6 +4,8 @@
 - **Is a word ruled out for a poem with a child even where it's the poem's own, and innocent?** We say
   yes, as we're to leave it out when in doubt. So no ending names the boy's "bed" or "pet", or his
   father's "wife", and nobody fits `/about bed`. The words are in src/suggestive.txt.
+- **Should a word in a place's name settle a trouble?** It does, as a remedy counts in any sense. So "a
+  sad man from Happy Valley" has no sorrow left hanging.
 
 ## Rules that must always hold
 1. Every ending that I'm offered rhymes with my first line when it's said as it's meant.

@@ -48,10 +48,42 @@ You can also change a line, as with `/line 4 Who was sailing a boat`. That bring
 no audition until you ask for one. Your directions stay, no ending comes twice, and the endings last
 shown keep their numbers. One of them can win so long as it still rhymes and picks something up.
 
+A poem with a child in it gets no romantic endings, and no other ending with a word of courtship,
+undress or sexual suggestion, such as "kiss", "wed" or "nude". `/sort romantic` is refused, and if
+`/line` brings the child in, a shown ending that's now ruled out can't win. Your own endings are judged
+as for any poem. Both halves of this go by lists of words, in any sense:
+- A child is a baby, babe, infant, toddler, tot, tyke, child, kid, kiddie, brat, waif, teen, teenager,
+  youngster, pupil, boy, girl, lad, laddie, lass, son, daughter, niece or nephew, perhaps plural,
+  possessive or after "grand", "step" or "school". So a grown-up son or a goat's kid counts. A child
+  who's known only by name or age, as in "Tommy, aged six", or by another word, such as "lassie", doesn't.
+- The words that are left out are in src/suggestive.txt. Doubtful ones are there too, so an ending
+  can't name even the poem's own "bed", "pet" or "wife". The list can't catch a double meaning that's
+  made of innocent words, or an indecent word that it lacks and that you teach.
+
+The hero is the first person or creature in the poem. A word such as "man", "king" or "nun" makes the
+hero "he" or "she", but a trade or rank that either may hold, such as "vicar" or "nurse", doesn't. Then
+the first "he", "him", "his", "she" or "her" decides, with "he'd" and its like, unless it comes after
+another person of that sex. If they all do, the first still decides. So a farmer who "had a wife, and
+she lived in a shoe" is "he" if a "he" follows, and otherwise "she". A name's sex isn't known, so "a
+farmer met Sue, and she..." makes the farmer "she". "Himself" and "herself" aren't counted, and "a vicar,
+a lady" is two people.
+
+Capitalized words that run on straight after "from", "in", "of", "to", "at" or "near" are one place, and
+none of them hangs. Punctuation or "I" ends the run. It's no place if it begins with a known name or a
+word for a person, as in "a friend of Bill", or if every word of the line has a capital. So "Santa Cruz"
+and "King's Lynn" are missed, as are "cape cod" and "on Cape Cod", while the unknown name in "to Quentin"
+is taken for a place.
+
+A trouble that's denied doesn't hang, and a remedy that's denied settles nothing. The denials are "no",
+"not", "never", "without", "nor", "neither", "cannot", "nobody", "none", "nothing" and any word that ends
+in "n't". One reaches two words, but never past "and", "but" or a form of "stop" or "help". So "never stop
+sneezing" leaves the sneeze hanging, but "hasn't ever quite found it" is too far, and counts as found.
+Two denials don't cancel.
+
 A trouble that the poem has put right, as with "he found it", is called settled, and isn't left
 hanging. The word after the remedy can set it aside, so "found nothing", "found an old shoe" and
 "found himself cold" leave a lost hat hanging. That's a rule of thumb, which "found the cat" still
-fools.
+fools, and so does a remedy's word in a place, as in "a sad man from Happy Valley".
 
 At each question about a word, `yes` or `y` takes what's offered for Enter, `no` or `n` brings the
 question again, and `skip` drops the lesson. So these answers can't be given as the rhyming word or
@@ -112,17 +144,24 @@ It's also proved that your poem is finished only by the ending that was last sho
 that you typed, or by one of your own. With the roles reversed, the winner finishes the poem that
 was set.
 
-Only tested: which words are threads, what they're called, and whether each is one thing or several;
-who the hero is, and whether that's a "he" or a "she"; the layout of the finished poem; that an ending
-rhymes in the sound that it means; and that it's a sentence. The tests list every word that a pattern
-can leave out, and try every wording for its first verb, but they don't parse English.
+Only tested: which words are threads and which are places, what a thread is called, and whether it's one
+thing or several; who the hero is, and whether that's a "he" or a "she"; the layout of the finished poem;
+that an ending rhymes in the sound that it means; and that it's a sentence. The tests list every word that
+a pattern can leave out, and try every wording for its first verb, but they don't parse English.
+
+**Children.** It's **proved** that if any of the four lines has a word for a child, no ending that's
+offered in either role, or that wins by its number, is of the romantic sort or has a word that's on the
+list of suggestive ones.
+
+Only tested: recognizing those words in all their forms; that `/sort romantic` is refused; and that the
+innocent endings are still offered. The list was written by hand, and nothing checks that it's complete.
 
 **Troubles.** It's **proved** that a trouble that the program has noted is called settled only if the
 poem has a remedy's word for it, such as "found", and the next word doesn't set that aside, as in
 "found nothing". The proof doesn't look at the words before the remedy, or ask what was found.
 
-Only tested: which words are troubles and remedies; that a remedy does settle an earlier trouble; and,
-for just a few wordings, that one that's denied or only sought doesn't.
+Only tested: which words are troubles and remedies; that a remedy does settle an earlier trouble; which
+words deny, and how far; and, for just a few wordings, that a remedy that's only sought settles nothing.
 
 **Changing a line.** It's **proved** that each line of your finished poem is the one that was read from
 your last `/line` for that number, even if you skipped its lesson, or else the one that was read at the
@@ -184,7 +223,8 @@ a second session or a file that's damaged meanwhile, and that an error names the
 has syllables and a sound is checked at run time.
 
 The pronunciations in src/words/ were written by hand. Tests check each word's stress marks against
-its rhyme, but nothing checks either against real speech, or that an ending makes sense. A word
+its rhyme, and most words' last consonant against their spelling. But nothing checks a word against real
+speech, or that an ending makes sense. A word
 counts as having two sounds only if both are listed there, which is tested for some fifty everyday
 spellings. In the middle of a line, one such as "present" takes its stress from the words just before
 it, as in "a present" and "to present". With no such clue, it may be given the other word's stress.

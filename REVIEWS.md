@@ -1,5 +1,8 @@
 # Reviews
 
+Bugs 2, 3, 4, 8 and 9 have since been mended, and a poem with a child now gets no romantic or suggestive
+endings. The other findings stay as they are.
+
 ## 2027-01-08, at b3da953
 
 ### What I tried
