@@ -53,7 +53,8 @@ grep -A1 -F 'Wanted: romantic, about the owl and the dog, ending on "sat".' out 
   '/about owl' '/end sat'; } | "$PROGRAM" --notebook book > out
 expect_text 'A poem with a child in it gets no romantic endings.'
 grep -A1 -F 'Wanted: about the bride.' out | grep -q '^Nobody fits that'
-grep -A1 -F 'Wanted: about the owl, ending on "sat".' out | grep -q '^1\. .* sat'
+grep -A1 -F 'Wanted: about the owl, ending on "sat".' out |
+  grep -qE '^1\. .* (sat\.|"sat!")$'
 if grep -q Matchmaker: out; then echo 'a romantic ending was offered'; exit 1; fi
 
 # A new line can be as long, and comes out whole. It keeps the log, as that may be all that No. 1
