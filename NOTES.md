@@ -1,12 +1,5 @@
 # Notes
 
-## Open questions about the spec
-- **Is a word ruled out for a poem with a child even where it's the poem's own, and innocent?** We say
-  yes, as we're to leave it out when in doubt. So no ending names the boy's "bed" or "pet", or his
-  father's "wife", and nobody fits `/about bed`. The words are in src/suggestive.txt.
-- **Should a word in a place's name settle a trouble?** It does, as a remedy counts in any sense. So "a
-  sad man from Happy Valley" has no sorrow left hanging.
-
 ## Rules that must always hold
 1. Every ending that I'm offered rhymes with my first line when it's said as it's meant.
 2. Every ending that I'm offered fits a limerick's beat, and the dictionary knows all of its words.
@@ -99,6 +92,8 @@
 - A poem has a child even if its word has "'d" or "'ll" after it, or is part of a place's name. With the
   roles reversed, the program's own ending keeps rule 14 too. If all of line 1's rhymes are ruled out,
   it says that it can't think of one that it could use.
+- A word in src/suggestive.txt is ruled out for a poem with a child even if it's the poem's own, so
+  nobody fits `/about bed`.
 - The number after `/line` is one digit with a space on each side, so "-1", "04", "4." and "4th" are
   refused. All that follows is the line, even if it looks like a command. Before the reading, in a
   lesson or with the roles reversed, there's no line to change.
@@ -138,6 +133,7 @@
   quotation mark, and so do "I'm" and its like. Its first word is a name or a person's if any of its
   senses is, taught ones too. A number doesn't keep a line from being all capitals. A lesson on a
   place's last word offers "place" for what it is.
+- A remedy's word in a place's name settles its trouble, as in "a sad man from Happy Valley".
 - A remedy that's only sought or supposed puts nothing right. That's one within two words after "to",
   "for", "if" or a word such as "might", though "managed to find" counts.
 - A remedy settles nothing before "no", "none", "nothing" or "nobody", and only hunger or thirst before
