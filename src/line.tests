@@ -1,6 +1,5 @@
+import ./samples { spellings_in }
 import ./vocabulary { built_in }
-
-fn spellings(text: Str) -> List<Text> { tokenize(text).map(token => token.spelling) }
 
 fn can_rhyme(first: Str, second: Str) -> Bool {
   others = readings(second, Dictionary())
@@ -8,9 +7,9 @@ fn can_rhyme(first: Str, second: Str) -> Bool {
 }
 
 test "punctuation, accents and curly quotes don't hide a word" {
-  expect spellings("“It’s a CAFÉ,” said 'Jo-Jo'—twice!")
+  expect spellings_in("“It’s a CAFÉ,” said 'Jo-Jo'—twice!")
     == ["it's", "a", "cafe", "said", "jo", "jo", "twice"]
-  expect spellings(" ... ' ") == [] and readings("?!", Dictionary()) == []
+  expect spellings_in(" ... ' ") == [] and readings("?!", Dictionary()) == []
 }
 
 test "a token knows its capital and the pause before it" {

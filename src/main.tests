@@ -5,9 +5,10 @@ import server/scenarios {
 }
 import ./dictionary { Dictionary }
 import ./lesson { Lesson, marked }
-import ./line { tokenize }
 import ./notebook { Notebook }
-import ./samples { is_same_either_way, nantucket, peru, rhymes_of, train, two_sounded }
+import ./samples {
+  is_same_either_way, nantucket, peru, rhymes_of, spellings_in, train, two_sounded, unwrapped,
+}
 import ./style { Style }
 import ./word { Role, capitalized, is_small, parse_syllables }
 
@@ -26,6 +27,8 @@ fn play(typed: Str, arguments: Str = "--seed 1") -> Text {
 fn offered(output: Str, seat: Int) -> List<Text> {
   output.lines().filter_map(row => "{try row.strip_prefix("{seat}. ")}")
 }
+
+fn all_offered(output: Str) -> List<Text> { [1, 2, 3].flat_map(seat => offered(output, seat)) }
 
 // Who spoke for each ending that was offered in this seat.
 fn speakers(output: Str, seat: Int) -> List<Text> {
@@ -50,7 +53,7 @@ test "the winner's style goes first next time" with scenarios {
 test "more brings new endings, and none brings no winner" with scenarios {
   with_tool(() => {
     output = play("{peru}/more/MORE/none/!taste")
-    expect Set.of([1, 2, 3].flat_map(seat => offered(output, seat))).size == 9
+    expect Set.of(all_offered(output)).size == 9
     expect output.contains("Nobody has won yet")
   })
 }
@@ -68,7 +71,7 @@ test "what's lost for good keeps its not" with scenarios {
   with_tool(() => {
     poem = "A farmer who lived by the bay/Had lost his umbrella today/He looked high and low/But where did it go"
     output = play("{poem}/more/more", "--seed {each(1..4)}")
-    endings = [1, 2, 3].flat_map(seat => offered(output, seat))
+    endings = all_offered(output)
     expect endings.size == 9
     expect endings.filter(text => text.contains("to this day") and not text.contains(" not ")) == []
   })
@@ -338,7 +341,7 @@ test "potatoes and tomatoes that were taught are plural" with scenarios {
   with_tool(() => {
     poem = "A farmer who grew some potatoes/Was pelted all day with tomatoes/a/a"
     output = play("{poem}/nothing//thing///thing{"/more".repeat(8)}")
-    endings = [1, 2, 3].flat_map(seat => offered(output, seat))
+    endings = all_offered(output)
     expect not endings.is_empty()
     expect endings.filter(text => text.contains(" a tomatoes") or text.contains("atoes is ")) == []
   })
@@ -348,7 +351,7 @@ test "a lens that was taught is one thing" with scenarios {
   with_tool(() => {
     poem = "There was an old man with a lens/Who kept it to look at his hens/He dropped it one day/In a bundle of hay"
     output = play("/!teach lens/hens//thing/{poem}{"/more".repeat(8)}")
-    endings = [1, 2, 3].flat_map(seat => offered(output, seat))
+    endings = all_offered(output)
     expect endings.filter(text => text.contains("lens are no") or text.contains("lens were")) == []
     expect endings.any(text => text.contains(" a lens "))
   })
@@ -1124,7 +1127,7 @@ test "a line 2 that goes with both of line 1's sounds settles nothing" with scen
 test "teaching puts right a first line that was said in the wrong way" with scenarios {
   with_tool(() => {
     output = play("A man who was learning to read/a/a/a/!teach read/seed///more")
-    rhymes = offered(output, 1).map(ending => sounds(tokenize(ending).last()?.spelling else ""))
+    rhymes = offered(output, 1).map(ending => sounds(spellings_in(ending).last() else ""))
     expect rhymes == [["eh d"], ["iy d"]]
   })
 }
@@ -1139,7 +1142,7 @@ test "a word that has been taught has one sound, and can pass it on" with scenar
 test "the player's own ending wins if it settles all three" with scenarios {
   with_tool(() => {
     output = play("{peru}/And he died/So he married a lady named Sue/{peru}")
-    expect output.words().list().join(" ").contains("It still needs a rhyme and the beat.")
+    expect unwrapped(output).contains("It still needs a rhyme and the beat.")
     expect output.contains("      With a terrible fright\n    So he married a lady named Sue\n")
     expect speakers(output, 1)[1] == "The Matchmaker"
   })
@@ -1165,8 +1168,6 @@ test "with the roles reversed, an unknown rhyme is asked about, and a bad ending
     expect output.contains(`What does "zorp" sound like?`) and output.contains("Nobody has won yet")
   })
 }
-
-fn unwrapped(output: Str) -> Text { output.words().list().join(" ") }
 
 const no_longer_fits = "no longer fits the poem, since a word has been taught or forgotten."
 
@@ -1213,7 +1214,7 @@ test "with the roles reversed, an ending that a lesson has spoiled can't win" wi
     expect output.contains("wept at the sight,\n    {fresh}\n")
 
     own = output.cut_text("would have said:\n").1?.lines()[0] else panic("it has an ending too")
-    expect sounds(tokenize(own).last()?.spelling else "").has("ae t")
+    expect sounds(spellings_in(own).last() else "").has("ae t")
   })
 }
 
@@ -1277,14 +1278,14 @@ test "what's printed rhymes, scans and picks something up" (
   with_tool(() => {
     poem = "There was {subject.text}, {last.word}/Who {deed.text} cold/a/a"
     output = play("{poem}/more", "--seed {seed}")
-    endings = [1, 2, 3].flat_map(seat => offered(output, seat))
+    endings = all_offered(output)
     expect not endings.is_empty() or (subject == :stranger and deed == :nothing)
 
-    var own_words = Set.of(tokenize(poem).map(token => token.spelling))
+    var own_words = Set.of(spellings_in(poem))
     own_words.retain(spelling => not is_small(spelling))
     own_words.extend(["he", "him", "his", "she", "her", "loss", "fall", "sneeze"])
     for ending in endings {
-      spellings = tokenize(ending).map(token => token.spelling)
+      spellings = spellings_in(ending)
       rhyme_word = spellings[spellings.size - 1]
       expect rhyme_word != last.word
         and sounds(rhyme_word).any(sound => sounds(last.word).has(sound))
@@ -1293,8 +1294,6 @@ test "what's printed rhymes, scans and picks something up" (
     }
   })
 }
-
-fn spellings_in(text: Str) -> List<Text> { tokenize(text).map(token => token.spelling) }
 
 // The words in quotation marks.
 fn quotations(text: Str) -> List<Text> {
@@ -1404,8 +1403,6 @@ const nobody_fits = "Nobody fits that. Type /any to drop the directions."
 const no_audition = "There's no audition to direct."
 const the_sorts = "The sorts are happy, grim, absurd, moral, twist and romantic."
 const stapler = "{orange}/His stapler one day/Was found in the hay"
-
-fn all_offered(output: Str) -> List<Text> { [1, 2, 3].flat_map(seat => offered(output, seat)) }
 
 // What's printed in reply to `typed`, after an opening that saves nothing.
 fn reply(opening: Str, typed: Str) -> Text {

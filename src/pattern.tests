@@ -1,5 +1,6 @@
 import ./dictionary { Dictionary }
 import ./line { tokenize }
+import ./samples { spellings_in }
 import ./word { word_set }
 
 // "Sue" stands for any thread or hero, and each of the other words for a rhyme of its sort.
@@ -24,7 +25,7 @@ fn sentences(pattern: Pattern) -> List<List<Text>> {
     texts = texts.flat_map(text => stand_ins(part).map(next => text + next))
   }
 
-  texts.map(text => tokenize(text).map(token => token.spelling))
+  texts.map(text => spellings_in(text))
 }
 
 const conjunctions = word_set("and but so yet for while till when as")

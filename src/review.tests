@@ -1,13 +1,11 @@
 import ./dictionary { Dictionary }
-import ./samples { peru }
+import ./samples { peru, unwrapped }
 
 fn ending(text: Str) -> Ending {
   Ending.read(text, samples.poem(peru), Dictionary()) else panic("the ending has words")
 }
 
-fn reviewed(text: Str) -> Text {
-  review(ending(text), samples.poem(peru)).words().list().join(" ")
-}
+fn reviewed(text: Str) -> Text { unwrapped(review(ending(text), samples.poem(peru))) }
 
 test "a review says what an ending has and lacks" {
   expect reviewed("And he found it was perfectly true")

@@ -1,6 +1,7 @@
-// Poems for the tests, with a slash between lines, and the words that have two sounds.
+// What the tests share: poems with a slash between lines, ways to take text apart, and word lists.
 import ./dictionary { Dictionary }
 import ./direction { Directions, LastWord, Topic }
+import ./line { tokenize }
 import ./poem { Poem }
 import ./style { Style }
 import ./suffixes { inflect }
@@ -21,6 +22,11 @@ pub fn directed(read: Poem, sort: Style? = none, about: Str = "", end: Str = "")
   topics = about.words().map(word => Topic.named(word, read) else panic("a sample's topic hangs"))
   Directions { sort, topics, last_word: LastWord.read(end, Dictionary()) }
 }
+
+pub fn spellings_in(text: Str) -> List<Text> { tokenize(text).map(token => token.spelling) }
+
+// The text on one line, wherever it was wrapped.
+pub fn unwrapped(text: Str) -> Text { text.words().list().join(" ") }
 
 pub fn rhymes_of(spelling: Str) -> List<Rhyme> {
   Set.of(Dictionary().look_up(spelling).filter_map(word => word.rhyme)).keys()

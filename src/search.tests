@@ -1,5 +1,5 @@
 import ./audition { line_up }
-import ./samples { directed, nantucket, poem, train }
+import ./samples { directed, nantucket, poem, spellings_in, train }
 import ./style { Style }
 import ./writer { write_drafts }
 
@@ -9,7 +9,7 @@ test "the grim ending about her hat, on drain, is found with every seed" {
   drafts = write_drafts(read, Dictionary(), edit rng, directed(read, :grim, "hat", "drain"))
   expect not drafts.is_empty()
   for draft in drafts {
-    words = tokenize(draft.ending.text).map(token => token.spelling)
+    words = spellings_in(draft.ending.text)
     expect draft.style == :grim and words.has("hat") and words.last() == "drain"
   }
 }

@@ -1,5 +1,5 @@
 import ./dictionary { Dictionary }
-import ./samples { peru }
+import ./samples { peru, unwrapped }
 
 fn draft(style: Style, text: Str) -> Draft {
   ending = Ending.read(text, samples.poem(peru), Dictionary()) else panic("the ending has words")
@@ -49,8 +49,7 @@ test "each candidate says what it ties up, and has a word about every rival" {
     draft(:absurd, "So he went for a ride on a gnu."),
     draft(:grim, "And that was the end of his shoe."),
   ]
-  speeches =
-    present(candidates, samples.poem(peru), edit rng).map(speech => speech.words().list().join(" "))
+  speeches = present(candidates, samples.poem(peru), edit rng).map(speech => unwrapped(speech))
   expect speeches[0].starts_with("1. And the fright was entirely new. The Optimist:")
   expect speeches[0].contains(`I tie up the fright, and I answer "Peru" with "new".`)
   expect speeches[1].contains(`I tie up the man (with "he"),`)
@@ -66,7 +65,7 @@ test "faultless rivals of one sort criticize each other, but not for their sort"
   var rng = random.new(1)
   candidates =
     ["gnu", "ewe", "shrew"].map(beast => draft(style, "So he went for a ride on a {beast}."))
-  said = present(candidates, samples.poem(peru), edit rng).join(" ").words().list().join(" ")
+  said = unwrapped(present(candidates, samples.poem(peru), edit rng).join(" "))
   expect [1, 2, 3].all(seat => said.count("No. {seat} ") == 2)
   expect not sneers(style).split('|').any(sneer => said.contains(sneer))
   expect "{jibes}|{greetings(style)}".split('|').all(quip => said.count(quip) <= 1)

@@ -1,12 +1,11 @@
 import ./decency { is_suggestive }
 import ./lesson { Lesson }
-import ./line { tokenize }
 import ./pattern { parse_pattern }
 import ./vocabulary { built_in, data_lines }
 import ./word { Stress, Word, parse_syllables }
 import ./samples {
-  all_spellings, beard, directed, is_same_either_way, nantucket, peru, poem, rhymes_of, train,
-  two_sounded,
+  all_spellings, beard, directed, is_same_either_way, nantucket, peru, poem, rhymes_of,
+  spellings_in, train, two_sounded,
 }
 
 const pattern_file: [u8] = embed "patterns.txt"
@@ -66,7 +65,7 @@ test "every word of every pattern is in the dictionary" {
     else => []
   }))
 
-  spellings = texts.flat_map(text => tokenize(text).map(token => token.spelling))
+  spellings = texts.flat_map(text => spellings_in(text))
   expect Set.of(spellings.filter(spelling => Dictionary().look_up(spelling).is_empty())).keys()
     == []
 }
@@ -264,7 +263,7 @@ test "a pattern's own word never stands for somebody's name" {
     // The name has to be in a slot: it has its capital, and no "in" or "a" before it.
     var text = " {draft.ending.text}"
     for fixed in ["in", "a"] { text = text.replace(" {fixed} {name}", "") }
-    spellings = tokenize(text).map(token => token.spelling)
+    spellings = spellings_in(text)
     expect text.contains(" {name}")
       or spellings.any(spelling => spelling is "fellow" | "somebody" | "he" | "him" | "his" | "her")
       or not patterns[draft.pattern].spells_out(name.lower_ascii())
