@@ -13,8 +13,8 @@ pub const beard = "There was an old man with a beard/Who said, 'It is just as I 
 pub const peru = "There was an old man from Peru/Who dreamed he was eating his shoe/He awoke in the night/With a terrible fright"
 pub const train = "A lady who traveled by train/Lost her hat in the wind and the rain/It was seen on a goat/Who was rowing a boat"
 
-pub fn poem(lines: Str) -> Poem {
-  Poem.read(lines.split('/').map(line => "{line}"), Dictionary())
+pub fn poem(lines: Str, dictionary: Dictionary = Dictionary()) -> Poem {
+  Poem.read(lines.split('/').map(line => "{line}"), dictionary)
     else panic("a sample has four lines")
 }
 

@@ -8,11 +8,26 @@ import ./samples {
   spellings_in, train, two_sounded,
 }
 
-const pattern_file: [u8] = embed "patterns.txt"
+// All that's written for the poem in this many auditions, with no directions.
+pub fn drafts_for(
+  lines: Str,
+  dictionary: Dictionary = Dictionary(),
+  auditions: Int = 1,
+) -> List<Draft> {
+  read = poem(lines, dictionary)
+  var rng = random.new(1), drafts = List<Draft>()
+  for _ in 0..auditions { drafts.append(write_drafts(read, dictionary, edit rng)) }
+  drafts
+}
 
-fn drafts_for(lines: Str) -> List<Draft> {
-  var rng = random.new(1)
-  write_drafts(poem(lines), Dictionary(), edit rng)
+fn texts_for(lines: Str, dictionary: Dictionary = Dictionary(), auditions: Int = 1) -> List<Text> {
+  drafts_for(lines, dictionary, auditions).map(draft => draft.ending.text)
+}
+
+fn knowing(word: Word) -> Dictionary {
+  var dictionary = Dictionary()
+  dictionary.learn(word)
+  dictionary
 }
 
 test "the classics get endings of every style" {
@@ -31,7 +46,7 @@ test "there are no endings without a known rhyme, or without anything to pick up
 }
 
 test "a verb agrees with its subject" {
-  texts = drafts_for(beard).map(draft => draft.ending.text)
+  texts = texts_for(beard)
   expect not texts.any(text => text.contains("hen were"))
   expect texts
     .filter(text => text.contains("owls was"))
@@ -40,7 +55,7 @@ test "a verb agrees with its subject" {
 }
 
 test "a trouble's verb agrees with it too" {
-  texts = drafts_for("A cat in a hat/Had debts/a/a").map(draft => draft.ending.text)
+  texts = texts_for("A cat in a hat/Had debts/a/a")
   expect texts.any(text => text.contains("the debts were"))
   expect texts.filter(
     text => text.contains("nd the debts was") or text.contains("ut the debts was")
@@ -54,7 +69,7 @@ test "no ending says now twice, there are one, or a second feet" {
     ("street", "second feet"),
     ("rice", "new mice"),
   )
-  texts = many_texts("A cat, and a {first}/Had a hat/a/a", auditions: 20)
+  texts = texts_for("A cat, and a {first}/Had a hat/a/a", auditions: 20)
   expect texts.filter(text => text.contains(blunder)) == []
 }
 
@@ -104,6 +119,8 @@ fn can_be_filled(pattern: Pattern, stocks: [Stock], edit rng: Rng) -> Bool {
   false
 }
 
+const pattern_file: [u8] = embed "patterns.txt"
+
 test "no pattern is dead wood" {
   var rng = random.new(1), stocks = List<Stock>()
   for spelling in [
@@ -131,8 +148,8 @@ test "no pattern is dead wood" {
 }
 
 test "a remedy goes to whatever was in trouble" {
-  drafts = drafts_for("A lady who lived with a cat/Once lost her best hat/a/b")
-  finds = drafts.map(draft => draft.ending.text).filter(text => text.contains(" found in "))
+  texts = texts_for("A lady who lived with a cat/Once lost her best hat/a/b")
+  finds = texts.filter(text => text.contains(" found in "))
   expect not finds.is_empty() and finds.all(text => text.contains("hat was"))
 }
 
@@ -141,7 +158,7 @@ test "a trouble with only a false remedy gets endings that put it right" {
     ("Fell in/He soon caught a cold", " caught by "),
     ("Lost his hat/He found nothing at all", " found in "),
   )
-  expect drafts_for("A man with a cat/{rest}/a").any(draft => draft.ending.text.contains(remedy))
+  expect texts_for("A man with a cat/{rest}/a").any(text => text.contains(remedy))
 }
 
 // One word for each rhyme in the vocabulary.
@@ -153,15 +170,10 @@ fn rhyme_words() -> List<Text> {
 
 // Those that have rhymes, and yet get no ending when they end the first line.
 fn without_endings(spellings: [Text]) -> List<Text> {
-  var rng = random.new(1), unanswered = List<Text>()
-  for spelling in spellings {
-    read = poem("A monkey, and {spelling}/a/a/a")
-    if has_rhymes(read, Dictionary()) and write_drafts(read, Dictionary(), edit rng).is_empty() {
-      unanswered.push(spelling)
-    }
-  }
-
-  unanswered
+  spellings.filter(spelling => {
+    lines = "A monkey, and {spelling}/a/a/a"
+    has_rhymes(poem(lines), Dictionary()) and drafts_for(lines).is_empty()
+  })
 }
 
 test "there's an ending for every rhyme that two words share" {
@@ -203,36 +215,20 @@ test "a verb like juggle is found as a rhyme, and is said the short way" {
 }
 
 test "there's an ending for a noun of every shape" {
-  var rng = random.new(1), shapes = Map<List<Stress>, Text>(), unanswered = List<Text>()
+  var shapes = Map<List<Stress>, Text>()
   for spelling, words in built_in {
     if words[0].role is :thing | :beast | :site | :trouble | :idea {
       shapes[words[0].syllables.map(syllable => syllable.stress)] = spelling
     }
   }
 
-  for _, spelling in shapes {
-    if write_drafts(poem("A {spelling}, too/a/a/a"), Dictionary(), edit rng).is_empty() {
-      unanswered.push(spelling)
-    }
-  }
-
-  expect unanswered == []
+  expect shapes.values().filter(spelling => drafts_for("A {spelling}, too/a/a/a").is_empty()) == []
 }
 
 test "a trouble isn't tied up by a turn of phrase" {
-  texts = drafts_for("A lady who traveled by train/Lost her hat, and then fell/a/a")
-    .map(draft => draft.ending.text)
+  texts = texts_for("A lady who traveled by train/Lost her hat, and then fell/a/a")
   expect texts.filter(text => text.contains("found")).all(text => text.contains("hat was"))
   expect not texts.any(text => text.contains("fell"))
-}
-
-fn many_texts(lines: Str, auditions: Int = 5) -> List<Text> {
-  var rng = random.new(1), texts = List<Text>()
-  for _ in 0..auditions {
-    texts.extend(write_drafts(poem(lines), Dictionary(), edit rng).map(draft => draft.ending.text))
-  }
-
-  texts
 }
 
 test "a thing isn't tied up by a verb or an adverb that's spelled like it" {
@@ -241,24 +237,25 @@ test "a thing isn't tied up by a verb or an adverb that's spelled like it" {
     ("shell", "well", "of it well"),
     ("day", "train", " trained "),
   )
-  expect many_texts("A cat, and {first}/Had a hat/a/he").any(text => text.contains(use))
-  expect many_texts("A cat, and {first}/Had a {noun}/a/he")
+  expect texts_for("A cat, and {first}/Had a hat/a/he", auditions: 5)
+    .any(text => text.contains(use))
+  expect texts_for("A cat, and {first}/Had a {noun}/a/he", auditions: 5)
       .filter(text => text.contains(use) and text.count(" {noun}") == 1)
     == []
 }
 
 test "a fellow named Will isn't tied up by will speak French" {
-  texts = many_texts("A fellow named Will, and a bench/Had a cat/a/a")
+  texts = texts_for("A fellow named Will, and a bench/Had a cat/a/a", auditions: 5)
   expect not texts.is_empty() and texts.filter(text => text.contains("cat will ")) == []
 }
 
 test "a pattern's own word never stands for somebody's name" {
   name = each("Will", "Can", "Joy", "Love", "Home", "Gold", "Well", "June", "May")
   (first, intro) = (each("bench", "tide", "day", "shell"), each("A fellow named", "Somebody named"))
-  read = poem("{intro} {name}, and a {first}/Had a cat/a/a")
-  var rng = random.new(1)
-  for draft in write_drafts(read, Dictionary(), edit rng) {
-    if not draft.ending.ties_up(read.hanging[0]) { continue }
+  lines = "{intro} {name}, and a {first}/Had a cat/a/a"
+  hero = poem(lines).hanging[0]
+  for draft in drafts_for(lines) {
+    if not draft.ending.ties_up(hero) { continue }
 
     // The name has to be in a slot: it has its capital, and no "in" or "a" before it.
     var text = " {draft.ending.text}"
@@ -271,33 +268,30 @@ test "a pattern's own word never stands for somebody's name" {
 }
 
 test "the her of a maid doesn't tie up a lady" {
-  drafts = drafts_for("A lady, and a blister/Had a maid/a/a")
-  expect not drafts.is_empty()
-  expect drafts
-      .map(draft => draft.ending.text)
-      .filter(text => text.contains("maid, ") and text.ends_with(" her."))
-    == []
+  texts = texts_for("A lady, and a blister/Had a maid/a/a")
+  expect not texts.is_empty()
+  expect texts.filter(text => text.contains("maid, ") and text.ends_with(" her.")) == []
 }
 
 test "a him or her who is somebody else in the ending never stands for the hero" {
-  hero = each("king", "nun", "baker", "cat")
-  read = poem("A {hero}, and {each("blister", "dinner", "bottom")}/Had a maid and a duke/a/a")
-  var rng = random.new(1)
-  for draft in write_drafts(read, Dictionary(), edit rng) {
+  noun = each("king", "nun", "baker", "cat")
+  lines = "A {noun}, and {each("blister", "dinner", "bottom")}/Had a maid and a duke/a/a"
+  hero = poem(lines).hanging[0]
+  for draft in drafts_for(lines) {
     // Within quotation marks, it may well be the hero.
     ending = draft.ending
-    if not ending.ties_up(read.hanging[0]) or ending.text.has('"') { continue }
+    if not ending.ties_up(hero) or ending.text.has('"') { continue }
 
     words = ending.line.words
     if words[words.size - 1].spelling is "him" | "her" {
-      expect words[..words.size - 1].any(word => read.hanging[0].is_picked_up_by(word))
+      expect words[..words.size - 1].any(word => hero.is_picked_up_by(word))
     }
   }
 }
 
 test "a noun of the poem ends a line only in its own sound" {
   (first, noun) = each(("stove", "dove"), ("go", "sow"), ("mind", "wind"), ("roped", "moped"))
-  texts = drafts_for("A man, and {first}/Had a {noun}/a/a").map(draft => draft.ending.text)
+  texts = texts_for("A man, and {first}/Had a {noun}/a/a")
   expect not texts.is_empty()
   expect texts.filter(
     text => ["the", "a", "old", "poor", "strange"].any(before => text.contains(" {before} {noun}."))
@@ -306,7 +300,7 @@ test "a noun of the poem ends a line only in its own sound" {
 
 test "a noun that the poem has as a possessive keeps its sound too" {
   (first, is_offered) = each(("glove", true), ("stove", false))
-  texts = drafts_for("A man, and {first}/Had a dove's egg/a/a").map(draft => draft.ending.text)
+  texts = texts_for("A man, and {first}/Had a dove's egg/a/a")
   expect texts.any(text => text.ends_with(" the dove.")) == is_offered
 }
 
@@ -317,8 +311,8 @@ test "the ribbon answers snow and not cow, and quite close answers dose and not 
     ("dose", " are quite close.", true),
     ("nose", " are quite close.", false),
   )
-  drafts = drafts_for("A man with a {first}/a/He fell on a goat/And was stuck in a boat")
-  expect drafts.any(draft => draft.ending.text.ends_with(end)) == is_offered
+  texts = texts_for("A man with a {first}/a/He fell on a goat/And was stuck in a boat")
+  expect texts.any(text => text.ends_with(end)) == is_offered
 }
 
 // Each pattern, by its number, with each phrase that could end it on this rhyme.
@@ -352,10 +346,8 @@ test "teaching a word one of its sounds doesn't change what a pattern means by i
   for spelling in two_sounded() {
     for word in Dictionary().look_up(spelling) {
       rhyme = word.rhyme else panic("the word is known")
-      var taught = Dictionary()
-      taught.learn(word)
       before = possible_ends(rhyme, peru, Dictionary())
-      for (number, end) in possible_ends(rhyme, peru, taught).difference(before) {
+      for (number, end) in possible_ends(rhyme, peru, knowing(word)).difference(before) {
         if patterns[number].parts.last() is some(:choice(_)) { changed.push(end) }
       }
     }
@@ -372,12 +364,12 @@ test "a noun isn't rhymed in one sound when the poem rhymes it in the other" {
     ("beer", "Saw a deer/Shed a tear", " tear.", true),
     ("wire", "Saw a liar/Light a fire", " fire.", true),
   )
-  texts = drafts_for("A man, and {first}/a/{couplet}").map(draft => draft.ending.text)
+  texts = texts_for("A man, and {first}/a/{couplet}")
   expect not texts.is_empty() and texts.any(text => text.ends_with(end)) == is_offered
 }
 
 test "the bow that a man took doesn't answer snow" {
-  texts = many_texts("A man took a bow in the snow/a/a/a")
+  texts = texts_for("A man took a bow in the snow/a/a/a", auditions: 5)
   expect not texts.is_empty()
   expect texts.filter(text => text.ends_with(" the bow.")) == []
 }
@@ -387,19 +379,18 @@ test "a noun that may be either of two ends a line only once a rhyme or a lesson
     each(("bow", "snow", "crow"), ("tear", "beer", "deer"), ("bass", "glass", "lass"))
   opening = "A man, and {first}"
   for rest in ["Had a {noun} there/a/a", "a/Had a {noun}/And a cat", "a/a/With a {noun} on"] {
-    expect many_texts("{opening}/{rest}").filter(text => text.ends_with(" {noun}.")) == []
+    expect texts_for("{opening}/{rest}", auditions: 5).filter(text => text.ends_with(" {noun}."))
+      == []
   }
 
   for rest in ["Had a {noun}/a/a", "a/Had a {noun}/And a {partner}"] {
-    expect many_texts("{opening}/{rest}").any(text => text.ends_with(" {noun}."))
+    expect texts_for("{opening}/{rest}", auditions: 5).any(text => text.ends_with(" {noun}."))
   }
 
-  var taught = Dictionary(), rng = random.new(1)
-  taught.learn(
-    taught.look_up(noun).first_where(word => word.role.is_noun) else panic("it's a noun")
-  )
-  read = poem("{opening}/Had a {noun} there/a/a").reread(taught)
-  expect write_drafts(read, taught, edit rng).any(draft => draft.ending.text.ends_with(" {noun}."))
+  sense =
+    Dictionary().look_up(noun).first_where(word => word.role.is_noun) else panic("it's a noun")
+  expect texts_for("{opening}/Had a {noun} there/a/a", knowing(sense))
+    .any(text => text.ends_with(" {noun}."))
 }
 
 test "there's an ending for whatever rhymes with a word that has two sounds" {
@@ -411,25 +402,16 @@ test "there's an ending for whatever rhymes with a word that has two sounds" {
 
 test "the farmer had been dead, and had run off" {
   (first, verb) = each(("beer", " been dead for a year"), ("rash", " run off with the cash"))
-  read = poem("A farmer with {first}/a/He fell on a goat/And was stuck in a boat")
-  var rng = random.new(1), texts = List<Text>()
-  for _ in 0..5 {
-    texts.extend(write_drafts(read, Dictionary(), edit rng).map(draft => draft.ending.text))
-  }
-
-  texts.retain(text => text.contains(verb))
+  texts = texts_for(
+    "A farmer with {first}/a/He fell on a goat/And was stuck in a boat",
+    auditions: 5,
+  ).filter(text => text.contains(verb))
   expect not texts.is_empty()
   expect texts.filter(text => not text.contains(" had{verb}")) == []
 }
 
 fn lens(role: Role) -> Word {
   Lesson { spelling: "lens", syllables: parse_syllables("lens"), sound: "eh n z", role }.word()
-}
-
-fn texts_knowing(word: Word, lines: Str) -> List<Text> {
-  var taught = Dictionary(), rng = random.new(1)
-  taught.learn(word)
-  write_drafts(poem(lines).reread(taught), taught, edit rng).map(draft => draft.ending.text)
 }
 
 test "a taught noun that a poem has as one gets the endings of a singular, wherever it's used" {
@@ -440,8 +422,8 @@ test "a taught noun that a poem has as one gets the endings of a singular, where
     "A man and his hens/a/Had one old lens there/And his lens",
     "A lens's cat/a/a/a",
   )
-  expected = texts_knowing(Word { ..lens(role), quantity: :one }, lines)
-  expect not expected.is_empty() and texts_knowing(lens(role), lines) == expected
+  expected = texts_for(lines, knowing(Word { ..lens(role), quantity: :one }))
+  expect not expected.is_empty() and texts_for(lines, knowing(lens(role))) == expected
 }
 
 // A slow model for the directed search: every way to fill every pattern, with no shortcuts.
