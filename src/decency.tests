@@ -2,7 +2,8 @@ import ./dictionary { Dictionary }
 import ./samples { all_spellings }
 import ./word { capitalized }
 
-const from_the_ticket = "baby babe infant toddler tot tyke child kid kiddie brat waif teen teenager youngster pupil boy girl lad laddie lass son daughter niece nephew"
+// These are written out apart from decency's own list, so that a slip in either one shows.
+const words_for_children = "baby babe infant toddler tot tyke child kid kiddie brat waif teen teenager youngster pupil boy girl lad laddie lass son daughter niece nephew"
 
 table plural(word: Str) -> Text {
   "baby"  => "babies"
@@ -13,7 +14,7 @@ table plural(word: Str) -> Text {
 
 test "each word for a child counts, as a plural, a possessive or joined after grand, step or school" {
   prefix = each("", "grand", "step", "school", "stepgrand", "great-grand", "step-")
-  for word in from_the_ticket.words() {
+  for word in words_for_children.words() {
     for form in [
       "{word}",
       "{word}'s",

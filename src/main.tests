@@ -387,17 +387,35 @@ const no_rhyme_for_orange = """
   Type "more" to try again, "none", or an ending of your own.
   """
 
-const sound_question = """
-  What does "tyrone" sound like? Type a word that rhymes with it, "nothing" if
-  none does, or "skip".
+fn sound_question(spelling: Str) -> Text {
   """
+    What does "{spelling}" sound like? Type a word that rhymes with it, "nothing" if
+    none does, or "skip".
+    """
+}
 
-const syllables_question = """
-  How does it divide into syllables? Put the stressed one in capitals, as in
-  ba-NAN-a. Press Enter for ty-RONE.
+fn syllables_question(offer: Str) -> Text {
   """
+    How does it divide into syllables? Put the stressed one in capitals, as in
+    ba-NAN-a. Press Enter for {offer}.
+    """
+}
 
-const role_question = "And what is it: person, name, creature, thing, trouble, place, other? Press"
+fn role_question(offer: Role) -> Text {
+  """
+    And what is it: person, name, creature, thing, trouble, place, other? Press
+    Enter for {offer}.
+    """
+}
+
+// The rest of a lesson once the sound is given, if the player agrees to the syllables on offer.
+fn lesson_after_sound(syllables: Str, role: Role) -> Text {
+  """
+    {syllables_question(syllables)}
+    {role_question(role)}
+    Noted: {syllables}.
+    """
+}
 
 fn tyrone_reading(rhyme: Str) -> Text {
   """
@@ -421,10 +439,9 @@ test "yes takes what each question offers" with scenarios {
     expect play("{tyrone}/yes/Y/Yes.") == """
       {greeting}
       I don't know the word "tyrone".
-      {sound_question} Press Enter if it rhymes with "phone".
-      {syllables_question}
-      {role_question}
-      Enter for name.
+      {sound_question("tyrone")} Press Enter if it rhymes with "phone".
+      {syllables_question("ty-RONE")}
+      {role_question(:name)}
       Noted: ty-RONE.
 
       {reading}
@@ -439,11 +456,11 @@ test "no brings the same question again, and skip drops the lesson" with scenari
     expect play("{tyrone}/no/stone/No/skip/!forget tyrone") == """
       {greeting}
       I don't know the word "tyrone".
-      {sound_question} Press Enter if it rhymes with "phone".
+      {sound_question("tyrone")} Press Enter if it rhymes with "phone".
       Give me some other word that rhymes with it.
-      {sound_question} Press Enter if it rhymes with "phone".
-      {syllables_question}
-      {syllables_question}
+      {sound_question("tyrone")} Press Enter if it rhymes with "phone".
+      {syllables_question("ty-RONE")}
+      {syllables_question("ty-RONE")}
 
       {tyrone_reading("I can't\ntell whether \"Tyrone\" rhymes")}
       I guessed the beat of "tyrone", and I won't use a word that I don't know.
@@ -460,12 +477,11 @@ test "yes is no answer where nothing is offered, and the last question can be sk
   with_tool(() => {
     expect play("/!teach tyrone/yes/bone//SKIP/!forget tyrone") == """
       {greeting}
-      {sound_question}
+      {sound_question("tyrone")}
       Give me some other word that rhymes with it.
-      {sound_question}
-      {syllables_question}
-      {role_question}
-      Enter for other.
+      {sound_question("tyrone")}
+      {syllables_question("ty-RONE")}
+      {role_question(:other)}
       You never taught me "tyrone".
 
       """
@@ -503,7 +519,9 @@ test "a remark isn't taken for the rhyming word, and punctuation isn't taken for
     question = `Press Enter if it rhymes with "phone".`
     between = if nudge { "Please answer with one word.\n" } else { "" }
     output = play("{tyrone}/{answer}/skip/!forget tyrone")
-    expect output.contains("{question}\n{between}{sound_question} {question}\n\nThe beat:")
+    expect output.contains(
+      "{question}\n{between}{sound_question("tyrone")} {question}\n\nThe beat:"
+    )
     expect output.contains(`You never taught me "tyrone".`)
   })
 }
@@ -876,8 +894,8 @@ test "duckling can be taught from chuckling" with scenarios {
     poem = "There was an old man with an orange/Who sat on a wall in a hat/He soon started chuckling/And so did his duckling"
     expect play("/!teach duckling/chuckling/DUCK-ling/creature/{poem}") == """
       {greeting}
-      {sound_question_on("duckling")}
-      {lesson_end("DUCK-ling", :other)}
+      {sound_question("duckling")}
+      {lesson_after_sound("DUCK-ling", :other)}
 
       The beat:
         there WAS an old MAN with an ORange
@@ -910,18 +928,6 @@ test "an old notebook's lesson keeps the three syllables that it was taught" wit
   })
 }
 
-fn sound_question_on(spelling: Str) -> Text { sound_question.replace("tyrone", spelling) }
-
-// The rest of a lesson on a word of one syllable, once its sound is given.
-fn lesson_end(marked_word: Str, likely: Role) -> Text {
-  """
-    {syllables_question.replace("ty-RONE", marked_word)}
-    {role_question}
-    Enter for {likely}.
-    Noted: {marked_word}.
-    """
-}
-
 fn refusal(spelling: Str) -> Text { "\"{spelling}\" can be said in two ways. Try another word." }
 
 // What's printed for the orange poem, when its third line is "He went out with" a name.
@@ -952,8 +958,8 @@ test "a word that rhymes with nice rhymes with rice" with scenarios {
     expect play("{orange}/He went out with Bryce/Who wasn't so nice/yes//") == """
       {greeting}
       I don't know the word "bryce".
-      {sound_question_on("bryce")} Press Enter if it rhymes with "nice".
-      {lesson_end("BRYCE", :name)}
+      {sound_question("bryce")} Press Enter if it rhymes with "nice".
+      {lesson_after_sound("BRYCE", :name)}
 
       {outing("Bryce", "who WASn't so NICE", "nice")}
       """
@@ -965,10 +971,10 @@ test "nice has two sounds if it has a capital" with scenarios {
   with_tool(() => {
     expect play("/!teach bryce/Nice/nice//name/{bryce_and_rice}") == """
       {greeting}
-      {sound_question_on("bryce")}
+      {sound_question("bryce")}
       {refusal("nice")}
-      {sound_question_on("bryce")}
-      {lesson_end("BRYCE", :other)}
+      {sound_question("bryce")}
+      {lesson_after_sound("BRYCE", :other)}
 
       {rice_reading}
       """
@@ -997,12 +1003,12 @@ test "read isn't offered as a word's sound, or taken for one" with scenarios {
     expect play("{orange}/He went out with Snead/Who wanted to read/yes/read/seed//") == """
       {greeting}
       I don't know the word "snead".
-      {sound_question_on("snead")}
+      {sound_question("snead")}
       Give me some other word that rhymes with it.
-      {sound_question_on("snead")}
+      {sound_question("snead")}
       "read" can be said in two ways. Try another word.
-      {sound_question_on("snead")}
-      {lesson_end("SNEAD", :name)}
+      {sound_question("snead")}
+      {lesson_after_sound("SNEAD", :name)}
 
       {outing("Snead", "who WANTed to READ", "read")}
       """
@@ -1011,7 +1017,7 @@ test "read isn't offered as a word's sound, or taken for one" with scenarios {
 
 test "a word with two sounds is named alone and in small letters" with scenarios {
   with_tool(() => {
-    question = sound_question_on("munro")
+    question = sound_question("munro")
     refusals = ["bow", "wind", "tears", "read"].map(word => "{refusal(word)}\n{question}")
     expect play("/!teach munro/bow/Wind!/tears/read it/skip/!forget munro") == """
       {greeting}
@@ -1042,10 +1048,10 @@ test "fire and poor can teach a sound" with scenarios {
   with_tool(() => {
     expect play("/!teach smire/fire///!teach bloor/poor//") == """
       {greeting}
-      {sound_question_on("smire")}
-      {lesson_end("SMIRE", :other)}
-      {sound_question_on("bloor")}
-      {lesson_end("BLOOR", :other)}
+      {sound_question("smire")}
+      {lesson_after_sound("SMIRE", :other)}
+      {sound_question("bloor")}
+      {lesson_after_sound("BLOOR", :other)}
 
       """
   })
@@ -1455,7 +1461,8 @@ test "there's no audition before the reading, in a lesson or with the roles reve
       expect reply(opening, "!{command}") == "{no_audition}\n"
     }
 
-    expect reply("{train}/!teach tyrone", "!{command}") == "{no_audition}\n{sound_question}\n"
+    expect reply("{train}/!teach tyrone", "!{command}")
+      == "{no_audition}\n{sound_question("tyrone")}\n"
   })
 }
 
@@ -1495,12 +1502,11 @@ test "an unknown hanging word gets a lesson first, and a skip refuses it silentl
   with_tool(() => {
     expect reply(stapler, "!about stapler/skip/!sort twist/!about stapler/nothing/STA-pler/thing")
       == """
-        {sound_question_on("stapler")}
+        {sound_question("stapler")}
         {try_again}
-        {wanted_for_orange("twist")}{sound_question_on("stapler")}
-        {syllables_question.replace("ty-RONE", "STAP-ler")}
-        {role_question}
-        Enter for other.
+        {wanted_for_orange("twist")}{sound_question("stapler")}
+        {syllables_question("STAP-ler")}
+        {role_question(:other)}
         Noted: STA-pler.
         {wanted_for_orange("twist, about his stapler")}
         """
@@ -1519,7 +1525,7 @@ test "only the word that was typed gets a lesson" with scenarios {
   with_tool(() => {
     expect reply(opening, "!about narrator cat")
       == wanted_for_orange("about the narrator and the cat")
-    expect reply(opening, "!about Zorp") == "{sound_question_on("zorp")}\n"
+    expect reply(opening, "!about Zorp") == "{sound_question("zorp")}\n"
   })
 }
 
@@ -1619,10 +1625,9 @@ test "an unknown last word gets a lesson, and a forgotten topic stays" with scen
     typed = "!about stapler/!forget stapler/!end sporange/orange/SPOR-ange/thing/more/!end"
     expect reply(stapler, typed) == """
       {wanted_for_orange("about his stapler")}I've forgotten "stapler".
-      {sound_question_on("sporange")}
-      {syllables_question.replace("ty-RONE", "SPO-range")}
-      {role_question}
-      Enter for other.
+      {sound_question("sporange")}
+      {syllables_question("SPO-range")}
+      {role_question(:other)}
       Noted: SPOR-ange.
       Wanted: about his stapler, ending on "sporange".
       {nobody_fits}
@@ -1642,7 +1647,7 @@ test "there's no last word to direct while line 1's sound is unknown" with scena
   excuse = "I can't offer an ending until I know what \"Zambrar\" sounds like. Try /teach\nzambrar.\n{try_again}\n"
   with_tool(() => {
     expect reply(opening, "!end car/!sort romantic") == "{excuse}Wanted: romantic.\n{excuse}"
-    expect reply(opening, "!end zorp/skip") == "{sound_question_on("zorp")}\n{try_again}\n"
+    expect reply(opening, "!end zorp/skip") == "{sound_question("zorp")}\n{try_again}\n"
   })
 }
 
@@ -1789,7 +1794,7 @@ test "a line with a wrong number or no words changes nothing" with scenarios {
 }
 
 test "a new line's unknown rhyme word gets a lesson, in which no line can change" with scenarios {
-  question = "{sound_question_on("zoat")} Press Enter if it rhymes with \"goat\"."
+  question = "{sound_question("zoat")} Press Enter if it rhymes with \"goat\"."
   with_tool(() => {
     output = reply(peeling, "!line 4 Who was rowing a zoat/!line 4 Who was wearing a coat///")
     expect output == """
@@ -1797,7 +1802,7 @@ test "a new line's unknown rhyme word gets a lesson, in which no line can change
       {question}
       {no_line}
       {question}
-      {lesson_end("ZOAT", :thing)}
+      {lesson_after_sound("ZOAT", :thing)}
       {first_reading(peeling.replace("boat", "zoat"))}{try_again}
 
       """
@@ -1817,7 +1822,7 @@ test "a skip still changes the line, and only the new line is asked about" with 
   with_tool(() => {
     expect reply(peeling, "{change}/!line 2 Lost her shoe in the wind and the rain") == """
       I don't know the word "zoat".
-      {sound_question_on("zoat")} Press Enter if it rhymes with "goat".
+      {sound_question("zoat")} Press Enter if it rhymes with "goat".
       {first_reading(zoat)}{try_again}
       {first_reading(zoat.replace("hat", "shoe"))}{try_again}
 
