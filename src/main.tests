@@ -6,32 +6,54 @@ import server/scenarios {
 import ./dictionary { Dictionary }
 import ./lesson { Lesson, marked }
 import ./notebook { Notebook }
+import ./scenes/speeches { crane, expect_true_speeches, picks }
+import ./scenes/wording {
+  greeting, lesson_after_sound, no_line, no_rhyme_for_orange, nobody_fits, orange_output,
+  role_question, sound_question, spoiled_by_line, syllables_question, try_again, wanted_for_orange,
+  who_gets_it,
+}
 import ./samples {
-  is_same_either_way, nantucket, peru, rhymes_of, spellings_in, train, two_sounded, unwrapped,
+  zambrar, orange, stapler, peeling, goat, sounds, is_same_either_way, nantucket, peru, rhymes_of,
+  spellings_in, train, two_sounded, unwrapped,
 }
 import ./style { Style }
 import ./word { Role, capitalized, is_small, parse_syllables }
 
-fn with_tool(scene: fn()) {
+pub fn with_tool(scene: fn()) {
   scenarios.run(main, autostart: false, settings: ["HOME=/home/ann"], scene)
 }
 
 // Types these lines, with a slash between them and "!" for a command's slash. Returns the output.
-fn play(typed: Str, arguments: Str = "--seed 1") -> Text {
+pub fn play(typed: Str, arguments: Str = "--seed 1") -> Text {
   result = run_command(arguments, input: typed.replace("/", "\n").replace("\n!", "\n/") + "\n")
   expect result.exit_code == 0 and result.stderr == ""
   result.stdout
 }
 
+// What's printed in reply to `typed`, after an opening that saves nothing.
+pub fn reply(opening: Str, typed: Str) -> Text {
+  before = play(opening)
+  play("{opening}/{typed}").strip_prefix(before) else panic("a seed repeats itself")
+}
+
+// Types this into an empty notebook and agrees to everything after. Returns the sound that's saved
+// for "zorpalorpa", which has syllables enough for any rhyme.
+pub fn saved_sound(typed: Str) -> Text? {
+  write_file("book", json.encode(Notebook {}))
+  _ = play("{typed}///", "--notebook book --seed 1")
+  saved = json.decode<Notebook>(read_file("book") else panic("the notebook is still there"))
+  saved.lessons.first_where(lesson => lesson.spelling == "zorpalorpa")?.sound
+}
+
 // The endings that were offered in this seat, in order.
-fn offered(output: Str, seat: Int) -> List<Text> {
+pub fn offered(output: Str, seat: Int) -> List<Text> {
   output.lines().filter_map(row => "{try row.strip_prefix("{seat}. ")}")
 }
 
-fn all_offered(output: Str) -> List<Text> { [1, 2, 3].flat_map(seat => offered(output, seat)) }
+pub fn all_offered(output: Str) -> List<Text> { [1, 2, 3].flat_map(seat => offered(output, seat)) }
 
 // Who spoke for each ending that was offered in this seat.
-fn speakers(output: Str, seat: Int) -> List<Text> {
+pub fn speakers(output: Str, seat: Int) -> List<Text> {
   output.split_text("\n{seat}. ").list()[1..].map(speech => "{speech.lines()[1].trim().cut(':').0}")
 }
 
@@ -265,8 +287,6 @@ test "whatever fails, the notebook is the old one or the new one" with scenarios
   })
 }
 
-const zambrar = "There was an old man from Zambrar/Who kept a small goat in a jar/It ate all his hats/And frightened the cats"
-
 test "an unknown rhyme word is asked about before anything is offered" with scenarios {
   with_tool(() => {
     expect play(zambrar).contains(`What does "zambrar" sound like?`)
@@ -372,50 +392,7 @@ test "a rhyme can be taught when the dictionary has none" with scenarios {
   })
 }
 
-const orange = "There was an old man with an orange/Who lost his new coat and his hat"
 const tyrone = "{orange}/He went with Tyrone/To look for a phone"
-
-const greeting = """
-  Wanted, a Fifth Line. Type /swap to reverse the roles, or /help for more.
-
-  Type the first four lines of a limerick.
-  """
-
-const no_rhyme_for_orange = """
-  Nothing in my dictionary rhymes with "orange". If you know a word that does,
-  /teach it to me.
-  Type "more" to try again, "none", or an ending of your own.
-  """
-
-fn sound_question(spelling: Str) -> Text {
-  """
-    What does "{spelling}" sound like? Type a word that rhymes with it, "nothing" if
-    none does, or "skip".
-    """
-}
-
-fn syllables_question(offer: Str) -> Text {
-  """
-    How does it divide into syllables? Put the stressed one in capitals, as in
-    ba-NAN-a. Press Enter for {offer}.
-    """
-}
-
-fn role_question(offer: Role) -> Text {
-  """
-    And what is it: person, name, creature, thing, trouble, place, other? Press
-    Enter for {offer}.
-    """
-}
-
-// The rest of a lesson once the sound is given, if the player agrees to the syllables on offer.
-fn lesson_after_sound(syllables: Str, role: Role) -> Text {
-  """
-    {syllables_question(syllables)}
-    {role_question(role)}
-    Noted: {syllables}.
-    """
-}
 
 fn tyrone_reading(rhyme: Str) -> Text {
   """
@@ -609,6 +586,7 @@ table Occasion | typed: Str           | spelling: Str | sound: Str? | syllables:
 
 // A full answer is one of the sort that the question asks for.
 type Reply = yes | y | no | n | skip | enter | full | puzzled
+
 type Dress = plain | shouted | sentence | in_quotes | dotted | polite | sighed
 type Replies = List<(Reply, Dress)> where it.size <= 8
 
@@ -685,11 +663,6 @@ test "a lesson holds only what the player typed in full or agreed to" (
       == asked
     expect output.count("Give me some other word that rhymes with it.\nWhat does") == nudges
   })
-}
-
-// All that's printed for a poem whose first line ends on "orange".
-fn orange_output(reading: Str) -> Text {
-  "{greeting}\n\nThe beat:\n{reading}\n\n{no_rhyme_for_orange}\n"
 }
 
 test "crooked and its like have two syllables" with scenarios {
@@ -1057,15 +1030,6 @@ test "fire and poor can teach a sound" with scenarios {
   })
 }
 
-// Types this into an empty notebook and agrees to everything after. Returns the sound that's saved
-// for "zorpalorpa", which has syllables enough for any rhyme.
-fn saved_sound(typed: Str) -> Text? {
-  write_file("book", json.encode(Notebook {}))
-  _ = play("{typed}///", "--notebook book --seed 1")
-  saved = json.decode<Notebook>(read_file("book") else panic("the notebook is still there"))
-  saved.lessons.first_where(lesson => lesson.spelling == "zorpalorpa")?.sound
-}
-
 // Each way for a word to come up as the model in a lesson, with no rhyme to settle its sound.
 table Meeting | typed: Str {
   as_answer   | "/!teach zorpalorpa/MODEL"
@@ -1259,10 +1223,6 @@ fn is_limerick_line(spellings: [Text]) -> Bool {
   })
 }
 
-fn sounds(spelling: Str) -> List<Text> {
-  Dictionary().look_up(spelling).filter_map(word => word.rhyme?.sound)
-}
-
 table Last | word: Str {
   peru     | "peru"
   cat      | "cat"
@@ -1299,71 +1259,6 @@ test "what's printed rhymes, scans and picks something up" (
       expect spellings.any(spelling => own_words.has(spelling))
     }
   })
-}
-
-// The words in quotation marks.
-fn quotations(text: Str) -> List<Text> {
-  parts = text.split('"').list()
-  List.filled_by(parts.size / 2, at => parts[2 * at + 1].lower_ascii())
-}
-
-// Every word that picks up each thing in the poem below, written out by hand.
-table picked_up_by(label: Str) -> Str? {
-  "the lady"  => "lady she her"
-  "the train" => "train trains"
-  "the loss"  => "loss lost found find"
-  "her hat"   => "hat hats"
-  "the crane" => "crane cranes"
-  "the goat"  => "goat goats"
-  "the boat"  => "boat boats"
-  else        => none
-}
-
-const labels: List<Text> = [
-  "the lady", "the train", "the loss", "her hat", "the crane", "the goat", "the boat",
-]
-
-fn picks(ending: Str, label: Str) -> Bool {
-  words = picked_up_by(label) else panic("the poem has no {label}")
-  spellings_in(ending).any(spelling => words.words().has(spelling))
-}
-
-// Whether what one ending has printed about another is so. A sneer states no fact.
-fn is_true_of(rival: Str, remark: Str, poem: Str) -> Bool {
-  if labels.first_where(label => remark.ends_with(" {label}")) is some(label) {
-    return not picks(rival, label)
-  }
-
-  word = quotations(remark).first() else return true
-  if remark.contains("line 2") {
-    return word == "crane" and spellings_in(rival).last() == word
-  }
-
-  spellings_in(rival).has(word)
-    and (remark.contains("mumble") or remark.contains("rushes") or not spellings_in(poem).has(word))
-}
-
-const crane = "A lady who traveled by train/Lost her hat to a crane/It was seen on a goat/By a boat"
-
-// This reads what's printed from scratch, and calls nothing of the judge's.
-fn expect_true_speeches(output: Str) {
-  endings = all_offered(output)
-  for seat, ending in endings {
-    after = output.cut_text("{seat + 1}. {ending}\n").1 else panic("the ending was printed")
-    speech = unwrapped(after.cut_text("\n\n").0)
-    (ties, some(rest)) = speech.cut_text(", and I answer ") else panic("it names its rhyme")
-    expect labels.filter(label => ties.contains(label))
-      == labels.filter(label => picks(ending, label))
-
-    sentences = rest.split_text(" No. ").list()
-    (answer, remarks) = (sentences[0], sentences[1..])
-    expect quotations(answer) == ["train", spellings_in(ending).last() else ""]
-    expect remarks.size == endings.size - 1
-    for remark in remarks {
-      rival = remark.cut(' ').0.to_int() else panic("a rival has a number")
-      expect rival != seat + 1 and is_true_of(endings[rival - 1], remark.trim_suffix("."), crane)
-    }
-  }
 }
 
 test "what's printed about each ending and its rivals is true" (seed: u8) with scenarios {
@@ -1403,18 +1298,8 @@ table Command | text: Str {
   line        | "/line 1 I lost ß42's hat, dissect you"
 }
 
-const who_gets_it = `Who gets the part? Type a number, "more", "none", or an ending of your own.`
-const try_again = `Type "more" to try again, "none", or an ending of your own.`
-const nobody_fits = "Nobody fits that. Type /any to drop the directions."
 const no_audition = "There's no audition to direct."
 const the_sorts = "The sorts are happy, grim, absurd, moral, twist and romantic."
-const stapler = "{orange}/His stapler one day/Was found in the hay"
-
-// What's printed in reply to `typed`, after an opening that saves nothing.
-fn reply(opening: Str, typed: Str) -> Text {
-  before = play(opening)
-  play("{opening}/{typed}").strip_prefix(before) else panic("a seed repeats itself")
-}
 
 test "a directed sort takes every seat, holds through more, and leaves the taste alone"
     with scenarios {
@@ -1472,9 +1357,6 @@ test "nobody fits only under a direction" with scenarios {
       .starts_with("Wanted: grim.\n{nobody_fits}\n{try_again}\nWanted: any ending.\nI can't find a")
   })
 }
-
-// The reply to an accepted direction, in a poem that ends its first line on "orange".
-fn wanted_for_orange(wanted: Str) -> Text { "Wanted: {wanted}.\n{no_rhyme_for_orange}\n" }
 
 test "directions combine, and each replaces or drops the last of its kind" with scenarios {
   with_tool(() => {
@@ -1722,8 +1604,6 @@ test "my favorite goes first if it has a new ending that fits, and the sorts dif
 }
 
 const line_usage = "Type /line, a number from 1 to 4, and the new line."
-const no_line = "There's no line to change just now."
-const peeling = train.replace("who traveled by train", "was peeling an orange")
 
 // The reading that these lines get if they're typed to begin with, between its blank lines.
 fn first_reading(lines: Str) -> Text {
@@ -1872,8 +1752,6 @@ test "a line that's changed and put back leaves the next audition as it was" wit
   })
 }
 
-const spoiled_by_line = "no longer fits the poem, since a line has been changed."
-
 test "an ending can't win once a new line has taken its rhyme, or all that it picked up"
     with scenarios {
   changes = each(
@@ -1960,7 +1838,6 @@ test "after any changes, no ending comes twice, and the limerick has the lines l
   })
 }
 
-const goat = "He climbed on a goat/And he put on his coat"
 const boy_of_eight = "There once was a boy of just eight/Who was always a little bit late/{goat}"
 const no_romance = "A poem with a child in it gets no romantic endings."
 

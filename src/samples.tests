@@ -13,6 +13,18 @@ pub const beard = "There was an old man with a beard/Who said, 'It is just as I 
 pub const peru = "There was an old man from Peru/Who dreamed he was eating his shoe/He awoke in the night/With a terrible fright"
 pub const train = "A lady who traveled by train/Lost her hat in the wind and the rain/It was seen on a goat/Who was rowing a boat"
 
+// Line 1 ends on a word that the dictionary lacks.
+pub const zambrar = "There was an old man from Zambrar/Who kept a small goat in a jar/It ate all his hats/And frightened the cats"
+
+// Nothing rhymes with "orange", so these get no endings, and the seed can't change what's printed.
+// The first is only two lines.
+pub const orange = "There was an old man with an orange/Who lost his new coat and his hat"
+pub const stapler = "{orange}/His stapler one day/Was found in the hay"
+pub const peeling = train.replace("who traveled by train", "was peeling an orange")
+
+// Lines 3 and 4 for any poem.
+pub const goat = "He climbed on a goat/And he put on his coat"
+
 pub fn poem(lines: Str, dictionary: Dictionary = Dictionary()) -> Poem {
   Poem.read(lines.split('/').map(line => "{line}"), dictionary)
     else panic("a sample has four lines")
@@ -30,6 +42,10 @@ pub fn unwrapped(text: Str) -> Text { text.words().list().join(" ") }
 
 pub fn rhymes_of(spelling: Str) -> List<Rhyme> {
   Set.of(Dictionary().look_up(spelling).filter_map(word => word.rhyme)).keys()
+}
+
+pub fn sounds(spelling: Str) -> List<Text> {
+  Dictionary().look_up(spelling).filter_map(word => word.rhyme?.sound)
 }
 
 // Every known word, whether it's listed or has a regular ending.
