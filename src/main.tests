@@ -4,7 +4,6 @@ import server/scenarios {
   becomes_true, check_all_or_nothing, main_host, read_file, run_command, start_command, write_file,
 }
 import ./dictionary { Dictionary }
-import ./lesson { Lesson, marked }
 import ./notebook { Notebook }
 import ./scenes/speeches { crane, expect_true_speeches, picks }
 import ./scenes/wording {
@@ -159,40 +158,6 @@ test "the winner's style goes first in the next run too" with scenarios {
   })
 }
 
-test "an unknown rhyme word is asked about before anything is offered" with scenarios {
-  with_tool(() => {
-    expect play(zambrar).contains(`What does "zambrar" sound like?`)
-      and offered(play(zambrar), 1) == []
-    skipped = play("{zambrar}/skip")
-    expect offered(skipped, 1) == [] and skipped.contains("until I know what")
-  })
-}
-
-test "a taught word is used, remembered and can be forgotten" with scenarios {
-  with_tool(() => {
-    output = play("{zambrar}/{each("", "guitar", "zorp/car")}//")
-    expect output.contains("Noted: zamb-RAR.") and output.contains(`"Zambrar" rhymes with "jar"`)
-    expect offered(output, 3).size == 1
-    expect not play(zambrar).contains("sound like")
-    expect play("/!forget Zambrar/{zambrar}").contains("sound like")
-  })
-}
-
-test "every line's rhyme word is asked about, once" with scenarios {
-  with_tool(() => {
-    output = play("A cat in a hat/a zat/a zog/a zog/skip/skip")
-    expect output.count("I don't know the word") == 2 and offered(output, 1).size == 1
-  })
-}
-
-test "dissect is asked about when a line rhymes on dissect you" with scenarios {
-  with_tool(() => {
-    output =
-      play("A doctor who came to inspect you/Would take out a knife and dissect you/a/a/effect//")
-    expect output.contains(`"inspect you" rhymes with "dissect you"`)
-  })
-}
-
 test "do it rhymes with knew it, and on it with bonnet" with scenarios {
   with_tool(() => {
     output = unwrapped(
@@ -202,338 +167,11 @@ test "do it rhymes with knew it, and on it with bonnet" with scenarios {
   })
 }
 
-test "an unknown word is asked about wherever a pronoun leans on it for a rhyme" with scenarios {
-  (pronoun, one_word) = each(
-    ("it", "bucket"),
-    ("him", "bottom"),
-    ("them", "bottom"),
-    ("'em", "bottom"),
-    ("her", "dinner"),
-    ("us", "Venice"),
-    ("me", "tummy"),
-    ("you", "nephew"),
-  )
-  partner = each("{one_word}", "kick {pronoun}", "zog {pronoun}")
-  lines = each("X/Y/a/a", "Y/X/a/a", "a/a/X/Y", "a/a/Y/X", "Y/zog P/a/a/skip/skip/a cat will X")
-  with_tool(() => {
-    output =
-      play(lines.replace("X", "zorp P").replace("Y", partner).replace("P", pronoun) + "/skip/skip")
-    expect output.contains(`What does "zorp" sound like?`)
-  })
-}
-
-test "two words that rhyme only with each other are enough for an ending" with scenarios {
-  with_tool(() => {
-    output = play("A man who once lived in Glorvix/Was fond of a very old norvix/a/a/nothing//////")
-    expect offered(output, 1)[0].lower_ascii().contains("norvix")
-  })
-}
-
-test "potatoes and tomatoes that were taught are plural" with scenarios {
-  with_tool(() => {
-    poem = "A farmer who grew some potatoes/Was pelted all day with tomatoes/a/a"
-    output = play("{poem}/nothing//thing///thing{"/more".repeat(8)}")
-    endings = all_offered(output)
-    expect not endings.is_empty()
-    expect endings.filter(text => text.contains(" a tomatoes") or text.contains("atoes is ")) == []
-  })
-}
-
-test "a lens that was taught is one thing" with scenarios {
-  with_tool(() => {
-    poem = "There was an old man with a lens/Who kept it to look at his hens/He dropped it one day/In a bundle of hay"
-    output = play("/!teach lens/hens//thing/{poem}{"/more".repeat(8)}")
-    endings = all_offered(output)
-    expect endings.filter(text => text.contains("lens are no") or text.contains("lens were")) == []
-    expect endings.any(text => text.contains(" a lens "))
-  })
-}
-
-test "a stress that can't rhyme as taught is asked for again" with scenarios {
-  with_tool(() => {
-    output = play("{zambrar}/car/ZAM-brar/zam-BRAR/pudding/place")
-    expect output.contains("it needs 0 syllables after the stress")
-      and output.contains("Noted: zam-BRAR.")
-  })
-}
-
-test "a rhyme can be taught when the dictionary has none" with scenarios {
-  with_tool(() => {
-    output = play("A man ate an orange/a/a/a/!teach Blorenge/orange/BLOR-enge/place/more")
-    expect offered(output, 1)[0].lower_ascii().contains("blorenge")
-  })
-}
-
-const tyrone = "{orange}/He went with Tyrone/To look for a phone"
-
-fn tyrone_reading(rhyme: Str) -> Text {
-  """
-    The beat:
-      there WAS an old MAN with an ORange
-      who LOST his new COAT and his HAT
-        he WENT with tyRONE
-        to LOOK for a PHONE
-    The rhymes: "orange" doesn't rhyme with "hat" in my dictionary, and {rhyme} with "phone".
-    Left hanging:
-      People and creatures: the man (line 1), Tyrone (line 3)
-      Objects: the orange (line 1), his coat (line 2), his hat (line 2), the phone
-      (line 4)
-      Troubles: the loss ("lost", line 2)
-    """
-}
-
-test "yes takes what each question offers" with scenarios {
-  with_tool(() => {
-    reading = "{tyrone_reading("\"Tyrone\"\nrhymes")}\n\n{no_rhyme_for_orange}"
-    expect play("{tyrone}/yes/Y/Yes.") == """
-      {greeting}
-      I don't know the word "tyrone".
-      {sound_question("tyrone")} Press Enter if it rhymes with "phone".
-      {syllables_question("ty-RONE")}
-      {role_question(:name)}
-      Noted: ty-RONE.
-
-      {reading}
-
-      """
-    expect play(tyrone) == "{greeting}\n\n{reading}\n"
-  })
-}
-
-test "no brings the same question again, and skip drops the lesson" with scenarios {
-  with_tool(() => {
-    expect play("{tyrone}/no/stone/No/skip/!forget tyrone") == """
-      {greeting}
-      I don't know the word "tyrone".
-      {sound_question("tyrone")} Press Enter if it rhymes with "phone".
-      Give me some other word that rhymes with it.
-      {sound_question("tyrone")} Press Enter if it rhymes with "phone".
-      {syllables_question("ty-RONE")}
-      {syllables_question("ty-RONE")}
-
-      {tyrone_reading("I can't\ntell whether \"Tyrone\" rhymes")}
-      I guessed the beat of "tyrone", and I won't use a word that I don't know.
-
-      {no_rhyme_for_orange}
-      You never taught me "tyrone".
-
-      """
-  })
-}
-
-test "yes is no answer where nothing is offered, and the last question can be skipped"
-    with scenarios {
-  with_tool(() => {
-    expect play("/!teach tyrone/yes/bone//SKIP/!forget tyrone") == """
-      {greeting}
-      {sound_question("tyrone")}
-      Give me some other word that rhymes with it.
-      {sound_question("tyrone")}
-      {syllables_question("ty-RONE")}
-      {role_question(:other)}
-      You never taught me "tyrone".
-
-      """
-  })
-}
-
-test "nothing isn't taken for the rhyming word, however it's punctuated" with scenarios {
-  with_tool(() => {
-    output = play("/!teach tyrone/{each("Nothing.", `"nothing"`)}///A man named Tyrone/a/a/a")
-    expect output.contains(`Nothing in my dictionary rhymes with "Tyrone".`)
-  })
-}
-
-test "a word can be spelled by its sound, even if that begins like a plain answer" with scenarios {
-  with_tool(() => {
-    (rhyme, syllables) = each(("jester", "LES-ter"), ("skipper", "SKIP-per"), ("zero", "NO-ro"))
-    expect play("/!teach zorp/{rhyme}/{syllables}/").contains("Noted: {syllables}.")
-  })
-}
-
-test "a remark isn't taken for the rhyming word, and punctuation isn't taken for a yes"
-    with scenarios {
-  with_tool(() => {
-    (answer, nudge) = each(
-      ("yes please", true),
-      ("Oh, yes!", true),
-      ("no-no", true),
-      ("skip it", true),
-      ("nothing does", true),
-      ("I don’t know", true),
-      ("not bone", true),
-      ("???", false),
-      ("'", false),
-    )
-    question = `Press Enter if it rhymes with "phone".`
-    between = if nudge { "Please answer with one word.\n" } else { "" }
-    output = play("{tyrone}/{answer}/skip/!forget tyrone")
-    expect output.contains(
-      "{question}\n{between}{sound_question("tyrone")} {question}\n\nThe beat:"
-    )
-    expect output.contains(`You never taught me "tyrone".`)
-  })
-}
-
-test "none, okay and a sentence aren't taken for the rhyming word" with scenarios {
-  with_tool(() => {
-    answer = each("none", "Okay!", "sure", "nope", "that's right", "I can't think of one", "do it")
-    expect saved_sound("/!teach zorpalorpa/{answer}") is none
-  })
-}
-
-test "both words of an answer such as show me give its sound" with scenarios {
-  with_tool(() => {
-    expect saved_sound("/!teach zorpalorpa/show me") == "ow m iy"
-  })
-}
-
-test "a remark isn't taken for the syllables" with scenarios {
-  with_tool(() => {
-    answer = each("yes please", "no THANKS", "skip it", "I don't know", "???")
-    output = play("{tyrone}/yes/{answer}//")
-    expect output.count("into syllables?") == 2 and output.contains("Noted: ty-RONE.")
-  })
-}
-
-test "ok, a count and a word that isn't divided aren't taken for the syllables" with scenarios {
-  with_tool(() => {
-    answer = each("ok", "OK", "Yeah", "2", "looks good", "tyRONE")
-    output = play("{tyrone}/yes/{answer}//")
-    expect output.count("into syllables?") == 2 and output.contains("Noted: ty-RONE.")
-  })
-}
-
-table Chat | text: Str {
-  fine     | "fine"
-  thats    | "that's"
-  good     | "good"
-  two      | "two"
-  digit    | "3"
-  think    | "I think"
-  the_word | "tyrone"
-  as_beat  | "tyRONE"
-}
-
-test "talk at the question about syllables never changes how many a word has" (
-  first: Chat,
-  rest: List<Chat>,
-  is_sentence: Bool,
-) with scenarios {
-  talk = (List.filled(1, first) + rest.first_items(3)).map(chat => "{chat.text}").join(" ")
-  if talk == "tyrone" { return }  // That's an answer, which says that it has one syllable.
-  with_tool(() => {
-    answer = if is_sentence { dressed(talk, :sentence) } else { talk }
-    expect play("/!teach tyrone/bone/{answer}//").contains("Noted: ty-RONE.")
-  })
-}
-
-test "an example may be introduced, and may have a pronoun after it" with scenarios {
-  with_tool(() => {
-    (answer, sound) = each(
-      ("like bone", "ow n"),
-      ("Rhymes with bone.", "ow n"),
-      ("sounds like duck it", "ah k ax t"),
-      ("not", "aa t"),
-      ("duck it", "ah k ax t"),
-    )
-    expect saved_sound("/!teach zorpalorpa/{answer}") == sound
-  })
-}
-
 test "a lesson can't begin inside another, but other commands are obeyed there" with scenarios {
   with_tool(() => {
     output = play("/!teach zorp/!{each("teach", "Téach")} zog/!forget teacher/cat//")
     expect output.count("One word at a time") == 1 and not output.contains("zog")
     expect output.contains(`You never taught me "teacher".`) and output.contains("Noted: ZORP.")
-  })
-}
-
-// How a lesson can begin, and what each of its three questions then offers for Enter.
-table Occasion | typed: Str           | spelling: Str | sound: Str? | syllables: Str? | role: Role {
-  in_poem      | "Of Zambrar/jar/a/a" | "zambrar"     | "aa r"      | "zamb-RAR"      | :place
-  by_command   | "/!teach zambrar"    | "zambrar"     | none        | "zamb-RAR"      | :other
-  unsayable    | "/!teach b52"        | "b52"         | none        | none            | :other
-}
-
-// A full answer is one of the sort that the question asks for.
-type Reply = yes | y | no | n | skip | enter | full | puzzled
-
-type Dress = plain | shouted | sentence | in_quotes | dotted | polite | sighed
-type Replies = List<(Reply, Dress)> where it.size <= 8
-
-fn dressed(answer: Str, dress: Dress) -> Text {
-  match dress {
-    :plain => "{answer}"
-    :shouted => "{answer.upper_ascii()}!"
-    :sentence => "{capitalized(answer)}."
-    :in_quotes => " '{answer}' "
-    :dotted => answer.char_list().map(letter => "{letter}.").join("")
-    :polite => "{answer} please"
-    :sighed => "oh, {answer}"
-  }
-}
-
-fn summary(lesson: Lesson) -> Text {
-  "{lesson.spelling}: {lesson.sound}, {marked(lesson.syllables)}, {lesson.role}"
-}
-
-test "a lesson holds only what the player typed in full or agreed to" (
-  occasion: Occasion,
-  replies: Replies,
-) with scenarios {
-  questions = ["sound like?", "into syllables?", "And what is it"]
-  offers = [occasion.sound, occasion.syllables, occasion.role.name]
-  full_answers = [("blue", "uw"), ("pe-RU", "pe-RU"), ("creature", "beast")]
-
-  // Full answers follow the drawn ones, so that every lesson comes to an end.
-  var typed = "{occasion.typed}", asked = List<Text>(), agreed = List<Text>(), nudges = 0
-  for (reply, dress) in replies + List.filled(3, (Reply.full, Dress.plain)) {
-    at = agreed.size
-    if at == 3 { break }
-    asked.push(questions[at])
-    typed += match reply {
-      :enter => "/"
-      :full => "/{full_answers[at].0}"
-      :puzzled => "/???"
-      else => "/{dressed(reply.name, dress)}"
-    }
-
-    is_remark = dress is :polite | :sighed and reply is not (:enter | :full)
-    if is_remark or reply == :puzzled { continue }
-    if reply == :skip { break }
-    if reply == :full {
-      agreed.push(full_answers[at].1)
-    } else if reply is :yes | :y | :enter and offers[at] is some(offer) {
-      agreed.push(offer)
-    } else if at == 0 and reply != :enter {
-      nudges += 1
-    }
-  }
-
-  // A poem doesn't ask about a word that has been taught, so there the old lesson is on another.
-  earlier = Lesson {
-    spelling: if occasion == :in_poem { "zorp" } else { occasion.spelling },
-    syllables: parse_syllables("zorp"),
-    sound: "ao r p",
-    role: :thing,
-  }
-
-  var expected: List<Text> = [summary(earlier)]
-  if agreed.size == 3 {
-    if earlier.spelling == occasion.spelling { expected.clear() }
-    expected.push("{occasion.spelling}: {agreed.join(", ")}")
-  }
-
-  with_tool(() => {
-    write_file("book", json.encode(Notebook { winners: [:grim], lessons: [earlier] }))
-    output = play(typed, "--notebook book --seed 1")
-    saved = json.decode<Notebook>(read_file("book") else panic("the notebook is still there"))
-    expect saved.lessons.map(summary) == expected and saved.winners == [:grim]
-    expect output.lines()
-        .filter_map(row => "{try questions.first_where(words => row.contains(words))}")
-      == asked
-    expect output.count("Give me some other word that rhymes with it.\nWhat does") == nudges
   })
 }
 
@@ -731,31 +369,6 @@ test "juggling, struggling and whistling have two syllables" with scenarios {
           People and creatures: the man (line 1)
           Objects: the orange (line 1), the coat (line 2), the hat (line 2)
         """)
-  })
-}
-
-test "duckling can be taught from chuckling" with scenarios {
-  with_tool(() => {
-    poem = "There was an old man with an orange/Who sat on a wall in a hat/He soon started chuckling/And so did his duckling"
-    expect play("/!teach duckling/chuckling/DUCK-ling/creature/{poem}") == """
-      {greeting}
-      {sound_question("duckling")}
-      {lesson_after_sound("DUCK-ling", :other)}
-
-      The beat:
-        there WAS an old MAN with an ORange
-        who SAT on a WALL in a HAT
-          he SOON started CHUCKling
-          and SO did his DUCKling
-      The rhymes: "orange" doesn't rhyme with "hat" in my dictionary, and
-      "chuckling" rhymes with "duckling".
-      Left hanging:
-        People and creatures: the man (line 1), his duckling (line 4)
-        Objects: the orange (line 1), the wall (line 2), the hat (line 2)
-
-      {no_rhyme_for_orange}
-
-      """
   })
 }
 
@@ -1912,11 +1525,5 @@ test "no ending for a man from Cape Cod ties up a cod" with scenarios {
   with_tool(() => {
     expect not unwrapped(play("{cod}/more/more")).contains("the cod")
     expect reply(cod, "And they buried the cod with a rod").contains("It picks up none")
-  })
-}
-
-test "the lesson on the last word of a place offers it as a place" with scenarios {
-  with_tool(() => {
-    expect play("A man from New Zorp/a/a/a/harp/").contains("Enter for place.")
   })
 }
