@@ -1,6 +1,7 @@
 // Just enough grammar to tell "a duck" from "to duck", and "Bill" from "the bill".
 import ./dictionary { Dictionary }
 import ./line { Line, Token, before_verbs, spelling_before }
+import ./place { find_place_names, makes_known_word_a_place, makes_unknown_word_a_place }
 import ./word { Role, Word, is_small, word_set }
 
 pub const possessives = word_set("his her my your our their its")
@@ -8,7 +9,6 @@ const articles = word_set("a an the this these those some no each every another 
 const before_singulars = word_set("a an one")
 const prepositions = word_set("of with in on for from by at like into under upon without")
 const prepositions_of_place = word_set("on in at by to into under over through")
-const before_places = word_set("from of in at near to")
 const hedges = word_set("to for if would could should will must might may can")
 const successes = word_set("managed able happened")
 const states = word_set("asleep ill sick silent")
@@ -23,34 +23,10 @@ pub type Sentence { pub readonly line: Line, senses: List<List<Word>>, places: S
 
 pub fn Sentence.new(line: Line, dictionary: Dictionary) -> Sentence {
   senses = line.words.map(word => dictionary.look_up(word.spelling))
-  Sentence { line, senses, places: find_places(line.tokens, senses) }
+  Sentence { line, senses, places: find_place_names(line.tokens, senses) }
 }
 
-fn is_somebody(word: Word) -> Bool {
-  is_noun(word) and word.role is :man | :woman | :person | :name
-}
-
-// Capitalized words that run on after a word such as "from" are a place, unless the first is
-// somebody, as in "a friend of Bill".
-fn find_places(tokens: [Token], senses: [List<Word>]) -> Set<Int> {
-  var places = Set<Int>()
-
-  // Where every word has a capital, it shows nothing. A number can't have one.
-  if tokens.all(token => token.is_capitalized or token.spelling[0].is_digit()) { return places }
-
-  for at, token in tokens {
-    is_narrator = token.spelling.cut('\'').0 == "i"
-    if not token.is_capitalized or token.follows_punctuation or is_narrator { continue }
-    if places.has(at - 1)
-        or (before_places.has(spelling_before(tokens, at)) and not senses[at].any(is_somebody)) {
-      places.add(at)
-    }
-  }
-
-  places
-}
-
-pub fn Sentence.is_in_a_place(self, at: Int) -> Bool { @places.has(at) }
+pub fn Sentence.is_in_a_place_name(self, at: Int) -> Bool { @places.has(at) }
 
 fn Sentence.before(self, at: Int) -> Str { spelling_before(@line.tokens, at) }
 
@@ -60,7 +36,6 @@ pub fn Sentence.after(self, at: Int) -> Str {
   if next.follows_punctuation { "" } else { next.spelling }
 }
 
-fn is_noun(word: Word) -> Bool { word.role.is_noun and word.suffix is not (:ed | :ing) }
 fn is_adjective(word: Word) -> Bool { word.role.is_adjective() and word.suffix is :bare | :er }
 
 fn Sentence.may_describe(self, at: Int) -> Bool {
@@ -102,7 +77,7 @@ fn Sentence.may_end_a_phrase(self, at: Int) -> Bool {
     return not prepositions.has(@before(at)) and @before(at) is not ("had" | "has" | "have")
   }
 
-  @senses[at].is_empty() or @senses[at].any(is_noun)
+  @senses[at].is_empty() or @senses[at].any(word => word.is_noun())
 }
 
 // "Cracked", "broken" and an unknown word count, except where they could be a verb with a subject.
@@ -128,7 +103,7 @@ fn Sentence.describes_next(self, at: Int) -> Bool {
   next = at + 1
   if next == @senses.size or @before(next) == "" or not @may_describe(at) { return false }
   if @senses[next].is_empty() { return @senses[at].any(is_adjective) }
-  @senses[next].any(word => is_adjective(word) or (is_noun(word) and not is_small(word.spelling)))
+  @senses[next].any(word => is_adjective(word) or (word.is_noun() and not is_small(word.spelling)))
 }
 
 pub fn Sentence.is_being_named(self, at: Int) -> Bool {
@@ -174,21 +149,21 @@ pub fn Sentence.leads_into_a_state(self, at: Int) -> Bool {
 pub fn Sentence.likely_role(self, at: Int) -> Role {
   token = @line.tokens[at]
   next = @line.tokens.get(at + 1)?.spelling else ""
-  if @is_in_a_place(at) { return :place }
+  if @is_in_a_place_name(at) { return :place }
   if @is_being_named(at) { return :name }
   if @has_determiner(at) and not @describes_next(at) {
     return if next is "from" | "named" | "called" | "who" { :person } else { :thing }
   }
 
   if not token.is_capitalized or token.follows_pause or @describes_next(at) { return :other }
-  if before_places.has(@before(at)) { :place } else { :name }
+  if makes_unknown_word_a_place(@before(at)) { :place } else { :name }
 }
 
 // Returns this word as a noun, if that's how it's used.
 pub fn Sentence.noun(self, at: Int) -> Word? {
   senses = @senses[at]
   token = @line.tokens[at]
-  if @is_in_a_place(at) { return none }
+  if @is_in_a_place_name(at) { return none }
   if @is_being_named(at) {
     return Word { ..@line.words[at], role: :name, quantity: :one }
   }
@@ -199,17 +174,15 @@ pub fn Sentence.noun(self, at: Int) -> Word? {
   }
 
   is_proper = token.is_capitalized and not @has_determiner(at)
+  if is_proper and makes_known_word_a_place(@before(at)) { return none }
 
-  // After these two, even a name or a person's word is a place, such as Victoria.
-  if is_proper and @before(at) is "from" | "in" { return none }
-
-  if senses.first_where(word => word.role == :name and is_noun(word)) is some(name) {
+  if senses.first_where(word => word.role == :name and word.is_noun()) is some(name) {
     if senses.size == 1 or (is_proper and not token.follows_pause) { return name }
   }
 
-  noun = try senses.first_where(word => is_noun(word) and word.role != :name)
+  noun = try senses.first_where(word => word.is_noun() and word.role != :name)
   if @describes_next(at) { return none }
   if @has_determiner(at) { return noun }
   if is_small(noun.spelling) or before_verbs.has(@before(at)) { return none }
-  if senses.all(is_noun) or prepositions.has(@introducer(at)) { noun } else { none }
+  if senses.all(word => word.is_noun()) or prepositions.has(@introducer(at)) { noun } else { none }
 }

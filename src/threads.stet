@@ -2,6 +2,7 @@
 import ./dictionary { Dictionary }
 import ./grammar { Sentence, possessives }
 import ./line { Line }
+import ./place { is_only_a_place }
 import ./singulars { Singulars }
 import ./trouble { Trouble, trouble_shown_by }
 import ./word { Role, Word }
@@ -193,11 +194,6 @@ fn Thread.lacks_a_name(self) -> Bool {
   @kind == :person and @name is none and @noun is some(noun) and noun.role != :name
 }
 
-fn is_place(spelling: Str, dictionary: Dictionary) -> Bool {
-  senses = dictionary.look_up(spelling)
-  not senses.is_empty() and senses.all(word => word.role == :place)
-}
-
 // The hero is the first person in the poem.
 fn find_hero(threads: [Thread]) -> Size? { threads.find_where(thread => thread.kind == :person) }
 
@@ -320,7 +316,7 @@ pub fn find_threads(lines: [Line], dictionary: Dictionary) -> List<Thread> {
         }
       }
 
-      if sentence.is_in_a_place(at) { continue }
+      if sentence.is_in_a_place_name(at) { continue }
       if trouble_at(sentence, at, number, dictionary) is some(thread) {
         if not is_denied { _ = add(edit threads, thread) }
       } else if noun_at(sentence, at, number, dictionary) is some(found) {
@@ -330,7 +326,7 @@ pub fn find_threads(lines: [Line], dictionary: Dictionary) -> List<Thread> {
             continue
           }
 
-          if is_place(found.said, dictionary) { continue }
+          if is_only_a_place(dictionary.look_up(found.said)) { continue }
         }
 
         var thread = found

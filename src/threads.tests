@@ -112,6 +112,20 @@ test "capitals make no place after a mark or another word, or in a line that's a
   ) == "the yak, the cod"
 }
 
+test "a word that's in no run of capitals may still be a place" {
+  (poem, hangs) = each(
+    ("A Yak Of Zorbia", "the yak"),
+    ("A yak of 'Zorbia'", "the yak"),
+    ("A yak with Zorbia", "the yak, Zorbia"),
+    ("A yak from Jane", "the yak"),
+    ("A yak of Jane", "the yak, Jane"),
+    ("A Yak In Fear", "the yak, the fear"),
+    ("A boat called Dundee", "the boat"),
+    ("A boat called Jane", "the boat, Jane"),
+  )
+  expect hanging(poem) == hangs
+}
+
 test "a place's She isn't somebody" { expect hanging("So off to Cape She") == "" }
 
 test "a place hides no word that the poem has elsewhere, and no pronoun's owner" {

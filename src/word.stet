@@ -123,6 +123,9 @@ pub fn Word.shown(self) -> Text {
   if @role.is_capitalized { capitalized(@spelling) } else { @spelling }
 }
 
+// A noun's role stays with its -ed and -ing forms, which aren't nouns.
+pub fn Word.is_noun(self) -> Bool { @role.is_noun and @suffix is not (:ed | :ing) }
+
 pub fn Word.is_known(self) -> Bool { @rhyme is not none }
 
 // These have two sounds, but are the same word in both.
