@@ -26,6 +26,7 @@ pub data Thread {
   line: Size,   // the first line that has it, from 0
   noun: Word?,  // what an ending may call it. A hero who is only "he" has none.
   determiner: Text = "the",
+  takes_heros_pronoun: Bool = false,  // as in "a man whose nose", which is then "his nose"
   adjective: Word? = none,
   name: Word? = none,        // as in "a daughter named Nan"
   pronoun: Pronoun? = none,  // Only the hero has one.
@@ -131,23 +132,14 @@ fn noun_at(sentence: Sentence, at: Int, line: Size, dictionary: Dictionary) -> T
   claim if result is some(thread) { starts_from(thread, sentence.line.words[at], line) }
 
   noun = try plain_noun(sentence, at, dictionary)
-
-  // A limb is somebody's, unless it's as in "the foot of the bed".
   introducer = sentence.introducer(at)
-  is_limb = noun.role == :body and sentence.line.tokens.get(at + 1)?.spelling != "of"
   Thread {
     kind: if noun.role is :man | :woman | :person | :name | :beast { :person } else { :object },
     said: sentence.line.words[at].spelling,
     line,
     noun,
     is_scenery: sentence.is_scenery(at),
-    determiner: if possessives.has(introducer) {
-      introducer
-    } else if introducer == "whose" or is_limb {
-      "whose"
-    } else {
-      "the"
-    },
+    determiner: if possessives.has(introducer) { introducer } else { "the" },
     adjective: sentence.adjective(at),
   }
 }
@@ -159,7 +151,7 @@ fn pronoun_at(sentence: Sentence, at: Int, line: Size) -> Thread? {
   Thread { kind: :person, said, line, noun: none, pronoun: pronoun_of(said) }
 }
 
-// Returns the thread's place, which is that of an earlier one if this only mentions it again.
+// Returns the thread's position, which is that of an earlier one if this only mentions it again.
 fn add(edit threads: List<Thread>, take thread: Thread) -> Size {
   claim every lines: List<Line> {
     if are_mentioned(old threads, lines) and is_mentioned(thread, lines) {
@@ -181,9 +173,9 @@ fn add(edit threads: List<Thread>, take thread: Thread) -> Size {
       or (thread.trouble is some(trouble) and trouble != :bother and known.trouble == trouble)
   })
 
-  if earlier is some(place) {
-    threads[place].signs.extend(thread.signs)
-    return place
+  if earlier is some(position) {
+    threads[position].signs.extend(thread.signs)
+    return position
   }
 
   threads.push(thread)
@@ -228,8 +220,8 @@ fn hero_pronoun(hero: Word, lines: [Line], dictionary: Dictionary) -> Pronoun {
     else if hero.role == :beast { :it } else { :unstated }
 }
 
-// Gives the hero a pronoun, which takes the place of "whose" before what's the hero's.
-fn crown_hero(edit threads: List<Thread>, lines: [Line], dictionary: Dictionary) {
+// This is done last, since any line may show which pronoun it is.
+fn give_hero_a_pronoun(edit threads: List<Thread>, lines: [Line], dictionary: Dictionary) {
   proved require are_mentioned(threads, lines) and none_falsely_settled(threads, lines)
   claim are_mentioned(threads, lines)
   claim none_falsely_settled(threads, lines)
@@ -240,7 +232,7 @@ fn crown_hero(edit threads: List<Thread>, lines: [Line], dictionary: Dictionary)
   hero.pronoun = pronoun
 
   for edit thread in threads {
-    if thread.determiner == "whose" { thread.determiner = pronoun.possessive }
+    if thread.takes_heros_pronoun { thread.determiner = pronoun.possessive }
   }
 }
 
@@ -292,75 +284,121 @@ spec fn none_falsely_settled(threads: [Thread], lines: [Line]) -> Bool {
   every thread in threads { thread.settled_by is none or is_truly_settled(thread, lines) }
 }
 
+// Whether a noun is somebody's, with no word such as "his" to say whose. A limb is, unless it's as
+// in "the foot of the bed".
+fn needs_an_owner(thread: Thread, sentence: Sentence, at: Int) -> Bool {
+  introducer = sentence.introducer(at)
+  is_limb = thread.noun?.role == :body and sentence.line.tokens.get(at + 1)?.spelling != "of"
+  introducer == "whose" or (is_limb and not possessives.has(introducer))
+}
+
+// The threads so far. `latest` is the position of whoever or whatever was mentioned last, which is
+// all that a name, a limb or a "whose" can go with.
+type Notes { threads: List<Thread> = [], latest: Size? = none }
+
+fn Notes.add_noun(
+  edit self,
+  take thread: Thread,
+  sentence: Sentence,
+  at: Int,
+  dictionary: Dictionary,
+) {
+  if sentence.is_being_named(at) {
+    if @latest is some(bearer) and @threads[bearer].lacks_a_name() {
+      @threads[bearer].name = thread.noun
+      return
+    }
+
+    if is_only_a_place(dictionary.look_up(thread.said)) { return }
+  }
+
+  thread.takes_heros_pronoun =
+    needs_an_owner(thread, sentence, at) and @latest is not none and @latest == find_hero(@threads)
+  position = add(edit @threads, thread)
+
+  // In "a lady whose name was Bright", the name is still the lady's to take.
+  if sentence.line.words[at].spelling != "name" { @latest = position }
+}
+
+// A pronoun starts a thread only if there's no hero yet.
+fn Notes.add_pronoun(edit self, take thread: Thread) {
+  if find_hero(@threads) is none {
+    @latest = add(edit @threads, thread)
+  } else if thread.pronoun == :i {
+    @latest = @threads.find_where(known => known.pronoun == :i)
+  }
+}
+
+fn Notes.add_word(edit self, sentence: Sentence, at: Int, line: Size, dictionary: Dictionary) {
+  if sentence.is_in_a_place_name(at) { return }
+  if trouble_at(sentence, at, line, dictionary) is some(thread) {
+    if not sentence.is_denied(at) { _ = add(edit @threads, thread) }
+  } else if noun_at(sentence, at, line, dictionary) is some(thread) {
+    @add_noun(thread, sentence, at, dictionary)
+  } else if pronoun_at(sentence, at, line) is some(thread) {
+    @add_pronoun(thread)
+  }
+}
+
+// Settles each trouble that this word puts right, even if it's a part of a place's name.
+fn settle_troubles(edit threads: List<Thread>, sentence: Sentence, at: Int) {
+  claim every lines: List<Line> {
+    if none_falsely_settled(old threads, lines) and lines.has(sentence.line) {
+      none_falsely_settled(threads, lines)
+    }
+  }
+
+  if sentence.is_denied(at) or sentence.is_hedged(at) { return }
+
+  word = sentence.line.words[at]
+  for edit thread in threads {
+    if thread.settled_by is none
+        and thread.trouble is some(trouble)
+        and trouble.is_settled_by(word, sentence.after(at)) {
+      prove not is_set_aside(sentence.line, at, trouble)
+      thread.settled_by = word.spelling
+    }
+  }
+}
+
+// A song or a plan is only worth picking up in a poem that has nothing more solid.
+fn drop_needless_ideas(edit threads: List<Thread>) {
+  has_something_solid = threads.any(
+    thread => thread.noun is some(noun)
+      and noun.is_known()
+      and noun.role != :idea
+      and thread.settled_by is none
+  )
+  if has_something_solid { threads.retain(thread => thread.noun?.role != :idea) }
+}
+
+fn recount_plurals(edit threads: List<Thread>, singulars: Singulars) {
+  for edit thread in threads {
+    if thread.noun is some(noun) { thread.noun = singulars.recount(noun) }
+  }
+}
+
 // Returns the threads in the order that the poem mentions them.
 pub fn find_threads(lines: [Line], dictionary: Dictionary) -> List<Thread> {
   claim every thread in result { is_mentioned(thread, lines) }
   claim none_falsely_settled(result, lines)
 
-  // A name, a limb or a "whose" can only go with whoever or whatever was mentioned last.
-  var threads = List<Thread>(), latest: Size? = none
+  var notes = Notes {}
   for number, line in lines {
-    invariant none_falsely_settled(threads, lines)
+    invariant are_mentioned(notes.threads, lines) and none_falsely_settled(notes.threads, lines)
 
     sentence = Sentence(line, dictionary)
-    for at, word in line.words {
-      is_denied = sentence.is_denied(at)
-      has_happened = not is_denied and not sentence.is_hedged(at)
-      for edit thread in threads {
-        if has_happened
-            and thread.settled_by is none
-            and thread.trouble is some(trouble)
-            and trouble.is_settled_by(word, sentence.after(at)) {
-          prove not is_set_aside(line, at, trouble)
-          thread.settled_by = word.spelling
-        }
-      }
+    for at in 0..line.words.size {
+      invariant are_mentioned(notes.threads, lines) and none_falsely_settled(notes.threads, lines)
 
-      if sentence.is_in_a_place_name(at) { continue }
-      if trouble_at(sentence, at, number, dictionary) is some(thread) {
-        if not is_denied { _ = add(edit threads, thread) }
-      } else if noun_at(sentence, at, number, dictionary) is some(found) {
-        if sentence.is_being_named(at) {
-          if latest is some(owner) and threads[owner].lacks_a_name() {
-            threads[owner].name = found.noun
-            continue
-          }
-
-          if is_only_a_place(dictionary.look_up(found.said)) { continue }
-        }
-
-        var thread = found
-        if thread.determiner == "whose" and (latest is none or latest != find_hero(threads)) {
-          thread.determiner = "the"
-        }
-
-        place = add(edit threads, thread)
-        if word.spelling != "name" { latest = place }  // As in "a lady whose name was Bright".
-      } else if pronoun_at(sentence, at, number) is some(thread) {
-        if find_hero(threads) is none {
-          latest = add(edit threads, thread)
-        } else if thread.pronoun == :i {
-          latest = threads.find_where(known => known.pronoun == :i)
-        }
-      }
+      settle_troubles(edit notes.threads, sentence, at)
+      notes.add_word(sentence, at, number, dictionary)
     }
   }
 
-  // A song or a plan is only worth picking up in a poem that has nothing more solid.
-  if threads.any(
-    thread => thread.noun is some(noun)
-      and noun.is_known()
-      and noun.role != :idea
-      and thread.settled_by is none
-  ) {
-    threads.retain(thread => thread.noun?.role != :idea)
-  }
-
-  singulars = Singulars(lines, dictionary)
-  for edit thread in threads {
-    if thread.noun is some(noun) { thread.noun = singulars.recount(noun) }
-  }
-
-  crown_hero(edit threads, lines, dictionary)
+  var threads = take notes.threads
+  drop_needless_ideas(edit threads)
+  recount_plurals(edit threads, Singulars(lines, dictionary))
+  give_hero_a_pronoun(edit threads, lines, dictionary)
   threads
 }
