@@ -1,9 +1,10 @@
 // Takes the commands that direct an audition.
+import ./command { Direction }
 import ./direction { Directions, LastWord, Topic, is_filler }
-import ./line { Line, Token, tokenize }
+import ./line { Line, Token }
 import ./poem { Poem }
 import ./prose { listed, quoted }
-import ./session { Session, list_commands, say, words_of }
+import ./session { Session, list_commands, say }
 import ./style { Style }
 import ./teaching { Query, teach }
 
@@ -80,19 +81,22 @@ fn choose_last_word(edit session: Session, tokens: [Token], edit poem: Poem) -> 
   fail Refused {}
 }
 
-fn amend(edit session: Session, command: Str, edit directions: Directions, edit poem: Poem) {
+fn amend(
+  edit session: Session,
+  direction: Direction?,
+  edit directions: Directions,
+  edit poem: Poem,
+) {
   proved require poem.is_said_as_in(session.dictionary)
   claim poem.texts == (old poem).texts
   claim if succeeds { poem.is_said_as_in(session.dictionary) } else { directions == old directions }
 
-  words = words_of(command)
-  match words {
-    ["about", ..] => directions.topics = choose_topics(edit session, words[1..], edit poem)
-    ["sort", ..] => directions.sort = choose_sort(words[1..], poem)
-    ["end", ..] =>
-      directions.last_word = choose_last_word(edit session, tokenize(command)[1..], edit poem)
-    ["any"] => directions = Directions {}
-    else => {
+  match direction {
+    some(:about(words)) => directions.topics = choose_topics(edit session, words, edit poem)
+    some(:sort(words)) => directions.sort = choose_sort(words, poem)
+    some(:end(tokens)) => directions.last_word = choose_last_word(edit session, tokens, edit poem)
+    some(:drop_all) => directions = Directions {}
+    none => {
       list_commands()
       fail Refused {}
     }
@@ -104,7 +108,7 @@ pub fn announce(directions: Directions, poem: Poem) { say("Wanted: {directions.d
 // Returns whether the command was accepted. If it takes a lesson, the poem is read again.
 pub fn direct(
   edit session: Session,
-  command: Str,
+  direction: Direction?,
   edit directions: Directions,
   edit poem: Poem,
 ) -> Bool {
@@ -121,7 +125,7 @@ pub fn direct(
     }
   }
 
-  amend(edit session, command, edit directions, edit poem) catch Refused(_) { return false }
+  amend(edit session, direction, edit directions, edit poem) catch Refused(_) { return false }
   announce(directions, poem)
   true
 }

@@ -1,5 +1,6 @@
 // The usual way round: the player writes four lines, and the program auditions endings.
 import ./audition { is_unheard, line_up, seats }
+import ./command { Command, Revision }
 import ./direction { Directions, obeys }
 import ./director { announce, direct, unknown_rhyme_excuse }
 import ./judge { Ending, is_decent }
@@ -9,8 +10,8 @@ import ./poem { Poem }
 import ./prose { quoted }
 import ./reading
 import ./review { style_of }
-import ./revision { Revision, are_as_last_given, revise, was_every_revision_made }
-import ./session { Session, is_direction, is_revision, say, show }
+import ./revision { are_as_last_given, revise, was_every_revision_made }
+import ./session { Session, say, show }
 import ./speech
 import ./style { Style }
 import ./taste { favorite, running_order }
@@ -171,8 +172,8 @@ pub fn finish_poem(edit session: Session) {
 
   // A line changes only as the player's last command said.
   claim before revision.change_line(_, number, text, _) {
-    last Session.listen returned command
-      and Revision.read(command) is some(asked)
+    last Session.listen returned typed
+      and Revision.read(typed) is some(asked)
       and asked.number == number
       and asked.text == text
   }
@@ -198,7 +199,8 @@ pub fn finish_poem(edit session: Session) {
     invariant are_in_force(directions)
 
     say(question(candidates))
-    answer = session.listen(is_audition: true)
+    answer = session.listen(:audition)
+    command = Command.read(answer)
     poem = poem.reread(session.dictionary)  // A word may have been taught meanwhile.
     if answer.to_int() is some(number) and 1 <= number <= candidates.size {
       chosen = candidates[number - 1]
@@ -209,12 +211,13 @@ pub fn finish_poem(edit session: Session) {
 
       cause = what_spoiled(chosen.ending, auditioned, session)
       say("No. {number} no longer fits the poem, since {cause}.")
-    } else if is_revision(answer) {
-      revise(edit session, answer, edit poem)
+    } else if command is some(:revise(asked)) {
+      revise(edit session, asked, edit poem)
     } else if answer.lower_ascii() == "none" {
       return say("They file out, muttering.")
-    } else if answer.lower_ascii() == "more" or is_direction(answer) {
-      if is_direction(answer) and not direct(edit session, answer, edit directions, edit poem) {
+    } else if answer.lower_ascii() == "more" or command is some(:direct(_)) {
+      if command is some(:direct(direction))
+          and not direct(edit session, direction, edit directions, edit poem) {
         continue
       }
 

@@ -1,19 +1,10 @@
 // Takes the command that changes one of the player's four lines.
+import ./command { Command, Revision }
 import ./line { tokenize }
 import ./poem { LineNumber, Poem }
 import ./reading
-import ./session { Session, is_revision, say, show }
+import ./session { Session, say, show }
 import ./teaching { teach_rhyme }
-
-pub data Revision { number: LineNumber, text: Text }
-
-// Reads "/line N TEXT". It splits at spaces, since a split into words would take "-1" for 1.
-pub fn Revision.read(command: Str) -> Revision? {
-  (name, some(rest)) = command.trim_prefix("/").trim().cut(' ') else return none
-  (digit, some(text)) = rest.trim().cut(' ') else return none
-  if name.lower_ascii() != "line" or digit.size != 1 or tokenize(text).is_empty() { return none }
-  Revision { number: try LineNumber.of((try digit.to_int()) - 1), text: text.trim() }
-}
 
 fn change_line(edit session: Session, number: LineNumber, text: Str, edit poem: Poem) {
   // The line changes whatever becomes of its lesson, and the other three don't.
@@ -45,15 +36,14 @@ pub spec fn are_as_last_given(texts: [Text], first: [Text]) -> Bool {
 }
 
 pub spec fn was_every_revision_made() -> Bool {
-  after Session.listen(_, is_audition) returned command {
-    if is_audition and is_revision(command) and Revision.read(command) is some(asked) {
+  after Session.listen(_, stage) returned typed {
+    if stage == :audition and Command.read(typed) is some(:revise(some(asked))) {
       change_line(_, asked.number, asked.text, _) returned _
     }
   }
 }
 
-pub fn revise(edit session: Session, command: Str, edit poem: Poem) {
-  revision =
-    Revision.read(command) else return say("Type /line, a number from 1 to 4, and the new line.")
+pub fn revise(edit session: Session, asked: Revision?, edit poem: Poem) {
+  revision = asked else return say("Type /line, a number from 1 to 4, and the new line.")
   change_line(edit session, revision.number, revision.text, edit poem)
 }

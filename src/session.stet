@@ -2,9 +2,9 @@
 import io
 import printf
 import random { Rng }
+import ./command { Command, GeneralCommand, Stage, help, refusal }
 import ./dictionary { Dictionary }
 import ./judge { Ending, may_win }
-import ./line { tokenize }
 import ./notebook { Change, Notebook, Shelf }
 import ./poem { Poem }
 import ./prose { quoted, verse, wrapped }
@@ -41,20 +41,6 @@ pub fn Session.new(shelf: Shelf, seed: Int) -> Session {
   }
 }
 
-const help = """
-  /swap         reverse the roles, or put them back
-  /new          start another poem
-  /line N TEXT  replace your line N, from 1 to 4
-  /about WORDS  want endings that tie up all of these
-  /sort SORT    want one sort of ending, such as grim
-  /end WORD     want endings that end on this word
-  /any          drop every direction; a bare /about, /sort or /end drops one
-  /teach WORD   tell me how a word sounds and what it is
-  /forget WORD  take that back
-  /taste        see which sorts of ending have been winning
-  /quit         leave
-  """
-
 pub fn list_commands() { Console.print("The commands are:\n{help}") }
 
 pub fn say(paragraph: Str) { Console.print(wrapped(paragraph)) }
@@ -77,54 +63,49 @@ fn Session.forget(edit self, spelling: Str) {
   say("I've forgotten {quoted(spelling)}.")
 }
 
-pub fn words_of(command: Str) -> List<Text> { tokenize(command).map(token => token.spelling) }
-
-pub fn is_direction(typed: Str) -> Bool {
-  typed.starts_with("/") and words_of(typed) is ["about" | "sort" | "end" | "any", ..]
-}
-
-pub fn is_revision(typed: Str) -> Bool {
-  typed.starts_with("/") and words_of(typed) is ["line", ..]
-}
-
-// Obeys any command but /teach, /line and the directions, which can't be given everywhere.
-fn Session.obey(edit self, command: Str) {
-  if is_direction(command) { return say("There's no audition to direct.") }
-  if is_revision(command) { return say("There's no line to change just now.") }
-
-  match words_of(command) {
-    ["quit"] => fail Interruption.quit
-    ["swap"] => fail Interruption.swap_roles
-    ["new"] => fail Interruption.new_poem
-    ["taste"] => say(taste.describe(@notebook.winners))
-    ["forget", spelling] => @forget(spelling)
-    else => list_commands()
+fn Session.obey(edit self, command: GeneralCommand) {
+  match command {
+    :quit => fail Interruption.quit
+    :swap => fail Interruption.swap_roles
+    :new => fail Interruption.new_poem
+    :taste => say(taste.describe(@notebook.winners))
+    :forget(spelling) => @forget(spelling)
+    :help => list_commands()
   }
 }
 
-// Asks a question in the middle of a lesson, where a blank line is an answer and lessons don't
-// nest.
+// Asks a question in the middle of a lesson, where a blank line is an answer.
 pub fn Session.ask(edit self, question: Str) -> Text {
   loop {
     say(question)
     typed = @read_line()
-    if not typed.starts_with("/") { return typed }
-    if words_of(typed) is ["teach", ..] { say("One word at a time, please.") } else { @obey(typed) }
+    command = Command.read(typed) else return typed
+    if refusal(command, :lesson) is some(reason) {
+      say(reason)
+    } else {
+      :general(general) = command else panic("a lesson allows only the general commands")
+      @obey(general)
+    }
   }
 }
 
 // Returns the next line that isn't blank or a command, and obeys any commands before it. At an
 // audition, it returns a direction or a /line too.
-pub fn Session.listen(edit self, is_audition: Bool = false) -> Text {
+pub fn Session.listen(edit self, stage: Stage = :writing) -> Text {
   loop {
     typed = @read_line()
     if typed.is_empty() { continue }
-    if not typed.starts_with("/") { return typed }
-    if is_audition and (is_direction(typed) or is_revision(typed)) { return typed }
-    if words_of(typed) is ["teach", spelling] {
-      _ = teach(edit self, Query { spelling })
-    } else {
-      @obey(typed)
+    command = Command.read(typed) else return typed
+    if refusal(command, stage) is some(reason) {
+      say(reason)
+      continue
+    }
+
+    match command {
+      :general(general) => @obey(general)
+      :teach(some(spelling)) => _ = teach(edit self, Query { spelling })
+      :teach(none) => list_commands()
+      :direct(_) | :revise(_) => return typed
     }
   }
 }

@@ -1,22 +1,0 @@
-fn parts(command: Str) -> (Int, Text)? {
-  revision = try Revision.read(command)
-  (revision.number, revision.text)
-}
-
-test parts {
-  "/line 1 A cat"              => (0, "A cat")
-  `/LiNe   4   "A  Cat," é!  ` => (3, `"A  Cat," é!`)
-  "/ line 2 A cat"             => (1, "A cat")
-  "/line 2 3 blind mice"       => (1, "3 blind mice")
-  "/line 3 /quit"              => (2, "/quit")
-  "/line"                      => none
-  "/line 2"                    => none
-  "/line 3 ..."                => none
-  "/line A cat"                => none
-  "/line-1 2 cats"             => none
-}
-
-test "the number is just 1, 2, 3 or 4" {
-  number = each("0", "5", "two", "-1", "+1", "04", "1.5", "4.", "4th", "-9223372036854775808")
-  expect Revision.read("/line {number} A cat") is none
-}
