@@ -1,6 +1,7 @@
 // The usual way round: the player writes four lines, and the program auditions endings.
 import ./audition { is_unheard, line_up, seats }
-import ./command { Command, Revision }
+import ./command { Command, Direction, Revision }
+import ./dictionary { Dictionary }
 import ./direction { Directions, obeys }
 import ./director { announce, direct, unknown_rhyme_excuse }
 import ./judge { Ending, is_decent }
@@ -127,20 +128,73 @@ fn hold_audition(
   candidates
 }
 
-fn question(candidates: [Draft]) -> Text {
-  if candidates.is_empty() {
+// The search for one poem's ending, which may take several rounds.
+type Audition {
+  poem: Poem,
+  directions: Directions = Directions {},
+  heard: List<Draft> = [],       // every ending that has been shown
+  candidates: List<Draft> = [],  // those last shown, which a number chooses from
+  shown_for: Poem,               // the poem as it was then
+}
+
+fn Audition.new(poem: Poem) -> Audition { Audition { poem, shown_for: poem } }
+
+// If nobody turns up, the last candidates keep their numbers.
+fn Audition.hold_round(edit self, edit session: Session) {
+  newcomers = hold_audition(edit session, @poem, @directions, @heard)
+  if newcomers.is_empty() { return }
+
+  @heard.extend(newcomers)
+  @candidates = newcomers
+  @shown_for = @poem
+}
+
+fn Audition.question(self) -> Text {
+  if @candidates.is_empty() {
     return `Type "more" to try again, "none", or an ending of your own.`
   }
 
   `Who gets the part? Type a number, "more", "none", or an ending of your own.`
 }
 
-// Why an ending no longer fits. `auditioned` is the poem as it was when the ending was shown.
-fn what_spoiled(ending: Ending, auditioned: Poem, session: Session) -> Text {
-  if ending.if_still_worthy(auditioned.reread(session.dictionary), session.dictionary) is none {
+// The candidate's ending as it's now said, unless a lesson or a changed line has spoiled it.
+fn Audition.judge_again(self, candidate: Draft, dictionary: Dictionary) -> Ending? {
+  ending = try candidate.ending.if_still_worthy(@poem, dictionary)
+  if ending.suits(candidate.style, @poem) { ending } else { none }
+}
+
+// A changed line is blamed only if the ending would still fit the lines that it was shown for.
+fn Audition.what_spoiled(self, candidate: Draft, dictionary: Dictionary) -> Text {
+  if candidate.ending.if_still_worthy(@shown_for.reread(dictionary), dictionary) is none {
     "a word has been taught or forgotten"
   } else {
     "a line has been changed"
+  }
+}
+
+type Answer =
+  | choice(number: Int)
+  | own_ending
+  | nobody
+  | more
+  | direct(Direction?)
+  | revise(Revision?)
+  | unclear
+
+// Anything shorter is likelier to be a mistyped answer, such as "No. 2" or "More!", than an ending
+// that should get a review and perhaps a lesson.
+const fewest_words_in_an_ending = 3
+
+fn Answer.read(typed: Str, candidate_count: Size) -> Answer {
+  command = Command.read(typed)
+  if command is some(:direct(direction)) { return :direct(direction) }
+  if command is some(:revise(revision)) { return :revise(revision) }
+  if typed.to_int() is some(number) and 1 <= number <= candidate_count { return :choice(number) }
+
+  match typed.lower_ascii() {
+    "none" => :nobody
+    "more" => :more
+    else => if tokenize(typed).size >= fewest_words_in_an_ending { :own_ending } else { :unclear }
   }
 }
 
@@ -186,49 +240,47 @@ pub fn finish_poem(edit session: Session) {
   say("Type the first four lines of a limerick.")
   texts = hear_four_lines(edit session)
   ask_about_rhymes(edit session, texts)
-  var poem = read_poem(texts, session)
-  show("\n{reading.report(poem)}")
+  var audition = Audition(read_poem(texts, session))
+  show("\n{reading.report(audition.poem)}")
+  audition.hold_round(edit session)
 
-  var directions = Directions {}
-  var candidates = hold_audition(edit session, poem, directions, [])
-  var heard = copy candidates, auditioned = poem
   loop {
-    invariant are_as_last_given(poem.texts, texts)
-    invariant candidates.is_empty() or were_last_shown(candidates)
+    invariant are_as_last_given(audition.poem.texts, texts)
+    invariant audition.candidates.is_empty() or were_last_shown(audition.candidates)
     invariant was_every_revision_made()
-    invariant are_in_force(directions)
+    invariant are_in_force(audition.directions)
 
-    say(question(candidates))
-    answer = session.listen(:audition)
-    command = Command.read(answer)
-    poem = poem.reread(session.dictionary)  // A word may have been taught meanwhile.
-    if answer.to_int() is some(number) and 1 <= number <= candidates.size {
-      chosen = candidates[number - 1]
-      if chosen.ending.if_still_worthy(poem, session.dictionary) is some(winner)
-          and winner.suits(chosen.style, poem) {
-        return session.crown(poem, winner, chosen.style)
-      }
+    say(audition.question())
+    typed = session.listen(:audition)
 
-      cause = what_spoiled(chosen.ending, auditioned, session)
-      say("No. {number} no longer fits the poem, since {cause}.")
-    } else if command is some(:revise(asked)) {
-      revise(edit session, asked, edit poem)
-    } else if answer.lower_ascii() == "none" {
-      return say("They file out, muttering.")
-    } else if answer.lower_ascii() == "more" or command is some(:direct(_)) {
-      if command is some(:direct(direction))
-          and not direct(edit session, direction, edit directions, edit poem) {
-        continue
-      }
+    // A word may have been taught meanwhile.
+    audition.poem = audition.poem.reread(session.dictionary)
 
-      newcomers = hold_audition(edit session, poem, directions, heard)
-      heard.extend(newcomers)
-      if not newcomers.is_empty() {
-        candidates = newcomers
-        auditioned = poem
+    match Answer.read(typed, audition.candidates.size) {
+      :choice(number) => {
+        chosen = audition.candidates[number - 1]
+        if audition.judge_again(chosen, session.dictionary) is some(winner) {
+          return session.crown(audition.poem, winner, chosen.style)
+        }
+
+        cause = audition.what_spoiled(chosen, session.dictionary)
+        say("No. {number} no longer fits the poem, since {cause}.")
       }
-    } else if tokenize(answer).size > 2 and try_out(edit session, answer, edit poem) is some(own) {
-      return session.crown(poem, own, style_of(own, poem))
+      :own_ending => if try_out(edit session, typed, edit audition.poem) is some(own) {
+        return session.crown(audition.poem, own, style_of(own, audition.poem))
+      }
+      :nobody => return say("They file out, muttering.")
+      :more => audition.hold_round(edit session)
+      :direct(direction) => if direct(
+        edit session,
+        direction,
+        edit audition.directions,
+        edit audition.poem,
+      ) {
+        audition.hold_round(edit session)
+      }
+      :revise(revision) => revise(edit session, revision, edit audition.poem)
+      :unclear => {}
     }
   }
 }

@@ -1,10 +1,11 @@
 // An audition: what's offered, what the endings say, and who wins.
 import server/scenarios { read_file }
 import ../dictionary { Dictionary }
-import ../main { all_offered, offered, play, speakers, with_tool }
+import ../main { all_offered, offered, play, reply, speakers, with_tool }
 import ../samples { peru, sounds, spellings_in, unwrapped, zambrar }
 import ../word { is_small }
 import ./speeches { crane, expect_true_speeches }
+import ./wording { who_gets_it }
 
 test "the chosen ending completes the limerick" with scenarios {
   with_tool(() => {
@@ -28,6 +29,13 @@ test "a wrong answer is asked again, and blank lines are passed over" with scena
     expect output.contains("That has no words in it. What's line 1?")
     expect output.count("Who gets the part?") == 4 and output.count("Recent wins") == 1
     expect output.contains("The commands are:")
+  })
+}
+
+test "an answer is taken for an ending only if it has three words" with scenarios {
+  with_tool(() => {
+    expect reply(peru, each("2.", "No. 2", "More!", "his zorp")) == "{who_gets_it}\n"
+    expect unwrapped(reply(peru, "And he died")).contains("It still needs")
   })
 }
 
