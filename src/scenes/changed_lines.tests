@@ -161,6 +161,21 @@ test "what's wanted is still found when a new line shows it by another word" wit
   })
 }
 
+test "what's wanted follows its noun through a lesson only once a line has been changed"
+    with scenarios {
+  (earlier, is_found) = each(
+    ("more", false),
+    ("!line 4", false),
+    ("!line 4 In a boat", true),
+    ("!line 4 In a boat/!any", true),
+  )
+  losing = train.replace("Lost", "Kept losing").replace("seen", "lost")
+  with_tool(() => {
+    output = reply("{losing}/{earlier}/!about losing", "!teach losing/choosing//other/more")
+    expect output.contains(nobody_fits) != is_found and all_offered(output).is_empty() != is_found
+  })
+}
+
 table Rewrite | number: Int | text: Str {
   plane       | 1           | "A Lady,  who went by plane"
   bus         | 1           | "A lady who traveled by bus"
