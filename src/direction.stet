@@ -35,16 +35,6 @@ pub fn Topic.needs_a_lesson(self) -> Bool {
   )
 }
 
-// A later lesson may have changed the thread or what it's called, or left it hanging no longer.
-// So may a new line, which can also bring the same noun in by another word, as "losing" for "lost".
-pub fn Topic.thread_in(self, poem: Poem) -> Thread? {
-  claim if result is some(thread) { poem.hanging.has(thread) }
-
-  Topic.named(@word, poem)?.thread
-    else poem.hanging.first_where(thread => thread.said == @thread.said)
-    else if poem.is_revised { Topic.named(try @thread.noun?.spelling, poem)?.thread } else { none }
-}
-
 // A word to end on. If `pronoun` is none, any pronoun may lean on it.
 pub data LastWord { spelling: Text, pronoun: Text?, shown: Text }
 
@@ -69,10 +59,38 @@ pub fn LastWord.ends(self, line: Line) -> Bool {
   line.rhyme_word() == @spelling and (@pronoun is none or @pronoun == line.leaning_pronoun())
 }
 
-pub data Directions { sort: Style? = none, topics: List<Topic> = [], last_word: LastWord? = none }
+pub data Directions {
+  sort: Style? = none,
+  topics: List<Topic> = [],
+  last_word: LastWord? = none,
+
+  // This is set for the rest of the poem once a line is changed, as a new line can bring the same
+  // noun in by another word, such as "losing" for "lost".
+  topics_follow_nouns: Bool = false,
+}
 
 pub fn Directions.is_empty(self) -> Bool {
   @sort is none and @topics.is_empty() and @last_word is none
+}
+
+pub fn Directions.drop_all(edit self) {
+  @sort = none
+  @topics = []
+  @last_word = none
+}
+
+// What a topic now means. A lesson or a new line may have changed its thread or what that's called,
+// or left it hanging no longer.
+pub fn Directions.thread_for(self, topic: Topic, poem: Poem) -> Thread? {
+  claim if result is some(thread) { poem.hanging.has(thread) }
+
+  Topic.named(topic.word, poem)?.thread
+    else poem.hanging.first_where(thread => thread.said == topic.thread.said)
+    else if @topics_follow_nouns {
+      Topic.named(try topic.thread.noun?.spelling, poem)?.thread
+    } else {
+      none
+    }
 }
 
 spec fn ends_on(line: Line, wanted: LastWord) -> Bool {
@@ -87,7 +105,7 @@ pub spec fn obeys(ending: Ending, style: Style, directions: Directions, poem: Po
   (directions.sort is none or directions.sort == style)
     and (if directions.last_word is some(wanted) { ends_on(ending.line, wanted) })
     and every topic in directions.topics {
-      topic.thread_in(poem) is some(thread) and picks_up(ending, thread)
+      directions.thread_for(topic, poem) is some(thread) and picks_up(ending, thread)
     }
 }
 
@@ -96,13 +114,15 @@ pub fn Directions.allow(self, ending: Ending, style: Style, poem: Poem) -> Bool 
 
   if @sort is some(sort) and sort != style { return false }
   if @last_word is some(wanted) and not wanted.ends(ending.line) { return false }
-  @topics.all(topic => topic.thread_in(poem) is some(thread) and ending.ties_up(thread))
+  @topics.all(topic => @thread_for(topic, poem) is some(thread) and ending.ties_up(thread))
 }
 
 // As in `grim, about her hat and the goat, ending on "drain"`.
 pub fn Directions.describe(self, poem: Poem) -> Text {
   var threads = List<Thread>(), parts = List<Text>()
-  for topic in @topics { threads.push_unique(topic.thread_in(poem) else topic.thread) }
+  for topic in @topics {
+    threads.push_unique(@thread_for(topic, poem) else topic.thread)
+  }
 
   if @sort is some(sort) { parts.push(sort.name) }
   if not threads.is_empty() {

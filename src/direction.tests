@@ -85,7 +85,7 @@ test "a topic follows its thread through a lesson, and keeps its name if that's 
   dictionary.learn(Word.marked(taught, "ae t", role))
   later = poem(dave).reread(dictionary)
   expect directions.describe(later) == "about {label}"
-  expect (directions.topics[0].thread_in(later) is not none) == hangs
+  expect (directions.thread_for(directions.topics[0], later) is not none) == hangs
 }
 
 test "a topic follows its noun through a changed line, but doesn't become another thing" {
@@ -96,8 +96,8 @@ test "a topic follows its noun through a changed line, but doesn't become anothe
     ("rain", "A dragon in the storm", "the rain", false),
   )
   before = poem("A dragon named Dave was ill in the rain/a/a/a")
-  directions = directed(before, about: word)
+  directions = Directions { ..directed(before, about: word), topics_follow_nouns: true }
   later = before.with_line(0, first, Dictionary()).reread(Dictionary())
   expect directions.describe(later) == "about {label}"
-  expect (directions.topics[0].thread_in(later) is not none) == hangs
+  expect (directions.thread_for(directions.topics[0], later) is not none) == hangs
 }

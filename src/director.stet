@@ -95,7 +95,7 @@ fn amend(
     some(:about(words)) => directions.topics = choose_topics(edit session, words, edit poem)
     some(:sort(words)) => directions.sort = choose_sort(words, poem)
     some(:end(tokens)) => directions.last_word = choose_last_word(edit session, tokens, edit poem)
-    some(:drop_all) => directions = Directions {}
+    some(:drop_all) => directions.drop_all()
     none => {
       list_commands()
       fail Refused {}

@@ -11,7 +11,7 @@ import ./poem { Poem }
 import ./prose { quoted }
 import ./reading
 import ./review { style_of }
-import ./revision { are_as_last_given, revise, was_every_revision_made }
+import ./revision { are_as_last_given, change_line, was_every_revision_made }
 import ./session { Session, say, show }
 import ./speech
 import ./style { Style }
@@ -210,8 +210,12 @@ spec fn was_chosen(ending: Ending, style: Style) -> Bool {
 
 // Whether these are the directions that were last announced for this poem. It starts with none.
 spec fn are_in_force(directions: Directions) -> Bool {
-  (announce never called and directions == Directions {})
-    or (last announce(wanted, _) returned _ and wanted == directions)
+  (announce never called
+      and directions is Directions { sort: none, topics: [], last_word: none, .. })
+    or (last announce(wanted, _) returned _
+      and wanted.sort == directions.sort
+      and wanted.topics == directions.topics
+      and wanted.last_word == directions.last_word)
 }
 
 pub fn finish_poem(edit session: Session) {
@@ -225,7 +229,7 @@ pub fn finish_poem(edit session: Session) {
   }
 
   // A line changes only as the player's last command said.
-  claim before revision.change_line(_, number, text, _) {
+  claim before change_line(_, number, text, _) {
     last Session.listen returned typed
       and Revision.read(typed) is some(asked)
       and asked.number == number
@@ -279,7 +283,11 @@ pub fn finish_poem(edit session: Session) {
       ) {
         audition.hold_round(edit session)
       }
-      :revise(revision) => revise(edit session, revision, edit audition.poem)
+      :revise(some(asked)) => {
+        change_line(edit session, asked.number, asked.text, edit audition.poem)
+        audition.directions.topics_follow_nouns = true
+      }
+      :revise(none) => say("Type /line, a number from 1 to 4, and the new line.")
       :unclear => {}
     }
   }

@@ -16,7 +16,6 @@ pub type Poem {
   pub readonly settled: List<Thread>,
   pub readonly is_rhyme_confirmed: Bool,  // Line 2 rhymes with just one way to say line 1.
   pub readonly has_child: Bool,
-  pub readonly is_revised: Bool = false,  // The player has replaced a line.
 } where texts.size == 4 and lines.size == 4
   // Nothing is left hanging that the poem doesn't mention.
   claim every thread in @hanging { is_mentioned(thread, @lines) }
@@ -92,8 +91,7 @@ pub fn Poem.read(texts: [Text], dictionary: Dictionary) -> Poem? {
 pub fn Poem.reread(self, dictionary: Dictionary) -> Poem {
   claim result.texts == @texts and result.is_said_as_in(dictionary)
 
-  again = Poem.read(@texts, dictionary) else panic("no lesson takes a line's words away")
-  Poem { ..again, is_revised: @is_revised }
+  Poem.read(@texts, dictionary) else panic("no lesson takes a line's words away")
 }
 
 pub fn Poem.with_line(self, number: LineNumber, text: Str, dictionary: Dictionary) -> Poem {
@@ -104,8 +102,7 @@ pub fn Poem.with_line(self, number: LineNumber, text: Str, dictionary: Dictionar
 
   var texts = copy @texts
   texts[number] = text
-  revised = Poem.read(texts, dictionary) else panic("the new line has a word")
-  Poem { ..revised, is_revised: true }
+  Poem.read(texts, dictionary) else panic("the new line has a word")
 }
 
 // The line that this one should rhyme with.

@@ -1,12 +1,12 @@
 // Takes the command that changes one of the player's four lines.
-import ./command { Command, Revision }
+import ./command { Command }
 import ./line { tokenize }
 import ./poem { LineNumber, Poem }
 import ./reading
-import ./session { Session, say, show }
+import ./session { Session, show }
 import ./teaching { teach_rhyme }
 
-fn change_line(edit session: Session, number: LineNumber, text: Str, edit poem: Poem) {
+pub fn change_line(edit session: Session, number: LineNumber, text: Str, edit poem: Poem) {
   // The line changes whatever becomes of its lesson, and the other three don't.
   claim poem.texts[number] == text
   claim every other in 0..4 {
@@ -41,9 +41,4 @@ pub spec fn was_every_revision_made() -> Bool {
       change_line(_, asked.number, asked.text, _) returned _
     }
   }
-}
-
-pub fn revise(edit session: Session, asked: Revision?, edit poem: Poem) {
-  revision = asked else return say("Type /line, a number from 1 to 4, and the new line.")
-  change_line(edit session, revision.number, revision.text, edit poem)
 }

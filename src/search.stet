@@ -31,7 +31,7 @@ pub fn Search.begin(
 ) -> Search? {
   var wanted = List<Int>()
   for topic in directions.topics {
-    wanted.push_unique(try poem.hanging.find(try topic.thread_in(poem)))
+    wanted.push_unique(try poem.hanging.find(try directions.thread_for(topic, poem)))
   }
 
   Search {
