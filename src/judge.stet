@@ -94,7 +94,8 @@ pub fn Ending.ties(self, poem: Poem) -> List<Thread> {
   poem.hanging.filter(thread => @ties_up(thread))
 }
 
-// Whether the program may offer this ending.
+// Whether it rhymes, scans and picks something up, in known words. To be offered, it has to pass
+// `suits` too.
 pub fn Ending.is_worthy(self, poem: Poem) -> Bool {
   claim result == (settles_all_three(self, poem) and is_all_known(self))
 
@@ -104,15 +105,16 @@ pub fn Ending.is_worthy(self, poem: Poem) -> Bool {
     and poem.hanging.any(thread => @ties_up(thread))
 }
 
-// Whether the program may offer this ending, as one of this sort, for a poem that may have a child.
+// Whether it's decent for the poem, as an ending of this sort. Only a child rules any out.
 pub fn Ending.suits(self, style: Style, poem: Poem) -> Bool {
   claim result == is_decent(self, style, poem)
 
   poem.allows_sort(style) and poem.allows_words(@text)
 }
 
-// Judges one of the program's endings again, after any lessons since it was offered. It was written
-// for one sound, so it won't do if it now rhymes in another, as a ribbon's "bow" would with "cow".
+// Judges one of the program's endings again, after any lessons or changed lines since it was
+// offered. It was written for one sound, so it won't do if it now rhymes in another, as a ribbon's
+// "bow" would with "cow". A new line may also have brought a child in, which is left to `suits`.
 pub fn Ending.if_still_worthy(self, poem: Poem, dictionary: Dictionary) -> Ending? {
   claim if result is some(now) and poem.is_said_as_in(dictionary) {
     now.text == @text and now.line.rhyme == @line.rhyme and may_be_offered(now, poem, dictionary)
