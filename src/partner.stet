@@ -141,6 +141,8 @@ fn Audition.new(poem: Poem) -> Audition { Audition { poem, shown_for: poem } }
 
 // If nobody turns up, the last candidates keep their numbers.
 fn Audition.hold_round(edit self, edit session: Session) {
+  proved require @poem.is_said_as_in(session.dictionary)
+
   newcomers = hold_audition(edit session, @poem, @directions, @heard)
   if newcomers.is_empty() { return }
 
