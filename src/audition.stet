@@ -1,6 +1,6 @@
 // Chooses which of the writer's drafts get to present themselves.
+import ./draft { Draft }
 import ./style { Style }
-import ./writer { Draft }
 
 pub const seats = 3
 

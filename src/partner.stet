@@ -4,6 +4,7 @@ import ./command { Command, Direction, Revision }
 import ./dictionary { Dictionary }
 import ./direction { Directions, obeys }
 import ./director { announce, direct, unknown_rhyme_excuse }
+import ./draft { Draft }
 import ./judge { Ending, is_decent }
 import ./line { tokenize }
 import ./phrase { is_ever_rhymed }
@@ -18,7 +19,7 @@ import ./style { Style }
 import ./taste { favorite, running_order }
 import ./teaching { teach_rhyme }
 import ./tryout { try_out }
-import ./writer { Draft, has_rhymes, write_drafts }
+import ./writer { has_rhymes, write_drafts }
 
 fn hear_four_lines(edit session: Session) -> List<Text> {
   var texts = List<Text>()

@@ -4,13 +4,14 @@ import random { Rng }
 import ./audition { seats }
 import ./dictionary { Dictionary }
 import ./direction { Directions }
+import ./draft { Draft, vet }
+import ./filling { is_long_enough, is_repeat, keeps_time, spell_out }
 import ./fluke { is_bound_to_be_fluke }
 import ./judge { Ending }
 import ./line { readings, tokenize }
 import ./pattern { Part, Pattern }
 import ./phrase { Phrase }
 import ./poem { Poem }
-import ./writer { Draft, is_repeat, keeps_time, spell_out, vet }
 
 // Here a thread is known by its place in `poem.hanging`.
 pub type Search {
@@ -118,7 +119,7 @@ data Attempt { pattern: read Pattern, chosen: List<Phrase> = [], found: List<Tex
 // ending. `missing` is what these slots still have to tie up.
 fn Search.fill(self, slots: [Slot], place: Int, missing: [Int], edit attempt: Attempt) -> Bool {
   if missing.size > slots.sum(slot => slot.most_ties) { return false }
-  last = slots.last() else return place >= 8 and @finish(edit attempt)
+  last = slots.last() else return is_long_enough(place) and @finish(edit attempt)
 
   earlier = slots[..slots.size - 1]
   for option in last.options {

@@ -1,13 +1,13 @@
 // What the endings say for themselves, and about each other.
 import random { Rng }
 import ./criticism { Fault, faults, is_fair }
+import ./draft { Draft }
 import ./judge { Ending }
 import ./poem { Poem }
 import ./prose { listed, quoted, wrapped }
 import ./style { Style }
 import ./threads { Thread }
 import ./word { capitalized }
-import ./writer { Draft }
 
 // In each of these tables, a bar separates the things that may be said.
 table greetings(style: Style) -> Str {

@@ -1,28 +1,24 @@
 // Writes endings by filling the patterns. It only proposes: the judge decides what may be offered.
 import random { Rng }
-import ./beat { clashes, scan }
-import ./criticism { padding }
 import ./dictionary { Dictionary }
 import ./direction { Directions, obeys }
-import ./fluke { is_fluke }
-import ./judge { Ending, is_decent, may_be_offered }
+import ./draft { Draft, merit_of, vet }
+import ./filling { is_long_enough, is_repeat, keeps_time, spell_out }
+import ./judge { is_decent, may_be_offered }
 import ./pattern { Form, Part, Pattern, Wording, patterns }
 import ./phrase { Phrase, Rhymer, mentions, quoted_rhyme, rhymers }
 import ./poem { Poem }
 import ./search { Search }
 import ./singulars { Singulars }
-import ./style { Style }
 import ./threads { Pronoun, Thread }
 import ./trouble { Trouble }
-import ./word { Rhyme, Role, capitalized }
+import ./word { Rhyme, Role }
 
 const tries_per_pattern = 4
 
 // A poem with more threads than this has some drawn at random, which keeps the search short. A
 // directed audition has them all.
 const largest_cast = 10
-
-pub data Draft { ending: Ending, style: Style, pattern: Size, merit: Int }
 
 data Actor { thread: Thread, definite: List<Phrase>, indefinite: List<Phrase> }
 
@@ -154,24 +150,9 @@ fn Stock.options_by_part(self, pattern: Pattern, dictionary: Dictionary) -> List
   earlier.map(part => @options(part, pattern, dictionary)) + [ends]
 }
 
-// Places are counted back from the last beat, so the beats are at 0, 3 and 6.
-pub fn keeps_time(phrase: Phrase, end: Int) -> Bool {
-  var place = end
-  for stress in reverse phrase.stresses {
-    if clashes(stress, place >= 0 and place % 3 == 0) { return false }
-    place += 1
-  }
-
-  place <= 9
-}
-
-pub fn is_repeat(phrase: Phrase, chosen: [Phrase]) -> Bool {
-  phrase.about is not none and chosen.any(other => other.about == phrase.about)
-}
-
 // Chooses a phrase for each part, from the last to the first, and returns whether the line scans.
 fn fill(options: [List<Phrase>], place: Int, edit chosen: List<Phrase>) -> Bool {
-  last = options.last() else return place >= 8
+  last = options.last() else return is_long_enough(place)
   earlier = options[..options.size - 1]
   for phrase in last {
     if not keeps_time(phrase, place) or is_repeat(phrase, chosen) { continue }
@@ -181,46 +162,6 @@ fn fill(options: [List<Phrase>], place: Int, edit chosen: List<Phrase>) -> Bool 
   }
 
   false
-}
-
-pub fn spell_out(pattern: Pattern, chosen: [Phrase]) -> Text {
-  is_plural = chosen.first_where(phrase => phrase.about is not none)?.is_plural == true
-  var text = ""
-  for at, part in pattern.parts {
-    text += if is_plural and part is :agreeing(_, many) { many } else { chosen[at].text }
-  }
-
-  sentence = capitalized(text.words().list().join(" ").replace(" ,", ","))
-  if sentence.count("\"") % 2 == 1 { "{sentence}!\"" } else { "{sentence}." }
-}
-
-// A trouble matters most, and the floor that it fell on least. The hero is easy to slip in by a
-// pronoun, so that earns little.
-fn worth_of(thread: Thread, ending: Ending) -> Int {
-  if thread.kind == :trouble { return 6 }
-  if thread.is_scenery { return 1 }
-  is_named =
-    ending.line.words.any(word => word.stem == thread.noun?.stem or word.stem == thread.name?.stem)
-  if not is_named { return 1 }
-  if thread.line < 2 { 5 } else { 4 }
-}
-
-// An ending is better for tying up more, for being made for this poem, and for reading smoothly.
-fn merit(ending: Ending, pattern: Pattern, poem: Poem) -> Int {
-  found = scan(ending.line, 3)
-  var points = ending.ties(poem).sum(thread => worth_of(thread, ending)) - found.strain
-  if pattern.needs is not none { points += 4 }
-  if pattern.parts.last() is some(:choice(_) | :thread(_, _)) { points += 4 }
-  if pattern.is_last_resort { points -= 20 }
-  if padding(ending, poem) is not none { points -= 1 }
-  if found.lead_in() == scan(poem.lines[1], 3).lead_in() { points += 1 }
-
-  // "Tonight" is a poor rhyme for "night", and the second line's word is a lazy one.
-  rhyme_word = ending.line.rhyme_word()
-  first_word = poem.lines[0].rhyme_word()
-  if rhyme_word.ends_with(first_word) or first_word.ends_with(rhyme_word) { points -= 3 }
-  if rhyme_word == poem.lines[1].rhyme_word() { points -= 5 }
-  points
 }
 
 fn propose(stock: Stock, pattern: Pattern, dictionary: Dictionary, edit rng: Rng) -> List<Text> {
@@ -234,26 +175,6 @@ fn propose(stock: Stock, pattern: Pattern, dictionary: Dictionary, edit rng: Rng
   }
 
   texts
-}
-
-// Reads a pattern's line as an ending, if it may be offered.
-pub fn vet(
-  text: Str,
-  pattern: Pattern,
-  poem: Poem,
-  dictionary: Dictionary,
-  directions: Directions,
-) -> Ending? {
-  claim if result is some(ending) and poem.is_said_as_in(dictionary) {
-    may_be_offered(ending, poem, dictionary) and obeys(ending, pattern.style, directions, poem)
-  }
-
-  claim if result is some(ending) { is_decent(ending, pattern.style, poem) }
-
-  ending = try Ending.read(text, poem, dictionary)
-  if not ending.suits(pattern.style, poem) { return none }
-  if not ending.is_worthy(poem) or not directions.allow(ending, pattern.style, poem) { return none }
-  if is_fluke(ending, pattern, poem, dictionary) { none } else { ending }
 }
 
 // Returns every ending that it finds, in no order. With directions, it looks for ones that haven't
@@ -292,7 +213,7 @@ pub fn write_drafts(
       ending = vet(text, pattern, poem, dictionary, directions) else continue
 
       // A little luck keeps the same poem from always getting the same endings.
-      points = merit(ending, pattern, poem) + rng.below(4)
+      points = merit_of(ending, pattern, poem) + rng.below(4)
       drafts.push(Draft { ending, style: pattern.style, pattern: index, merit: points })
     }
   }

@@ -1,6 +1,9 @@
 import ./decency { is_suggestive }
+import ./fluke { is_fluke }
+import ./judge { Ending }
 import ./lesson { Lesson }
 import ./pattern { parse_pattern }
+import ./style { Style }
 import ./vocabulary { built_in, data_lines }
 import ./word { Stress, Word, parse_syllables }
 import ./samples {
@@ -426,7 +429,8 @@ test "a taught noun that a poem has as one gets the endings of a singular, where
   expect not expected.is_empty() and texts_for(lines, knowing(lens(role))) == expected
 }
 
-// A slow model for the directed search: every way to fill every pattern, with no shortcuts.
+// A slow model for the directed search: every way to fill every pattern, with no shortcuts. The
+// shortest line has 8 syllables: one of lead-in, and seven from the first beat to the last.
 fn all_fillings(options: [List<Phrase>], place: Int) -> List<List<Phrase>> {
   last = options.last() else return if place >= 8 { [[]] } else { [] }
   last
