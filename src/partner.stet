@@ -15,11 +15,12 @@ import ./review { style_of }
 import ./revision { are_as_last_given, change_line, was_every_revision_made }
 import ./session { Session, say, show }
 import ./speech
+import ./stock { has_rhymes }
 import ./style { Style }
 import ./taste { favorite, running_order }
 import ./teaching { teach_rhyme }
 import ./tryout { try_out }
-import ./writer { has_rhymes, write_drafts }
+import ./writer { write_drafts }
 
 fn hear_four_lines(edit session: Session) -> List<Text> {
   var texts = List<Text>()

@@ -6,7 +6,7 @@ import ./poem { Poem }
 import ./style { Style }
 import ./suffixes { inflect }
 import ./vocabulary { built_in }
-import ./word { Rhyme, Suffix }
+import ./word { Rhyme, Suffix, Word }
 
 pub const nantucket = "There once was a man from Nantucket/Who kept all his cash in a bucket/But his daughter, named Nan/Ran away with a man"
 pub const beard = "There was an old man with a beard/Who said, 'It is just as I feared!/Two owls and a hen/Four larks and a wren"
@@ -28,6 +28,12 @@ pub const goat = "He climbed on a goat/And he put on his coat"
 pub fn poem(lines: Str, dictionary: Dictionary = Dictionary()) -> Poem {
   Poem.read(lines.split('/').map(line => "{line}"), dictionary)
     else panic("a sample has four lines")
+}
+
+pub fn knowing(word: Word) -> Dictionary {
+  var dictionary = Dictionary()
+  dictionary.learn(word)
+  dictionary
 }
 
 pub fn directed(read: Poem, sort: Style? = none, about: Str = "", end: Str = "") -> Directions {

@@ -117,9 +117,9 @@ data Attempt { pattern: read Pattern, chosen: List<Phrase> = [], found: List<Tex
 
 // Chooses a phrase for each slot, from the last to the first, and returns whether that made a new
 // ending. `missing` is what these slots still have to tie up.
-fn Search.fill(self, slots: [Slot], place: Int, missing: [Int], edit attempt: Attempt) -> Bool {
+fn Search.complete(self, slots: [Slot], place: Int, missing: [Int], edit attempt: Attempt) -> Bool {
   if missing.size > slots.sum(slot => slot.most_ties) { return false }
-  last = slots.last() else return is_long_enough(place) and @finish(edit attempt)
+  last = slots.last() else return is_long_enough(place) and @keep_if_offerable(edit attempt)
 
   earlier = slots[..slots.size - 1]
   for option in last.options {
@@ -129,7 +129,7 @@ fn Search.fill(self, slots: [Slot], place: Int, missing: [Int], edit attempt: At
 
     still_missing = missing.filter(thread => not option.ties.has(thread))
     attempt.chosen.insert(0, phrase)
-    is_found = @fill(earlier, place + phrase.stresses.size, still_missing, edit attempt)
+    is_found = @complete(earlier, place + phrase.stresses.size, still_missing, edit attempt)
     _ = attempt.chosen.remove(0)
     if is_found { return true }
   }
@@ -137,7 +137,7 @@ fn Search.fill(self, slots: [Slot], place: Int, missing: [Int], edit attempt: At
   false
 }
 
-fn Search.finish(self, edit attempt: Attempt) -> Bool {
+fn Search.keep_if_offerable(self, edit attempt: Attempt) -> Bool {
   text = spell_out(attempt.pattern, attempt.chosen)
   if @heard.has(text) or attempt.found.has(text) { return false }
   if vet(text, attempt.pattern, @poem, @dictionary, @directions) is none { return false }
@@ -146,7 +146,7 @@ fn Search.finish(self, edit attempt: Attempt) -> Bool {
 }
 
 // Returns enough new endings to fill every seat, or else all that the pattern has.
-pub fn Search.propose(
+pub fn Search.find_lines(
   edit self,
   pattern: Pattern,
   phrases_by_part: [List<Phrase>],
@@ -156,7 +156,7 @@ pub fn Search.propose(
   var slots = @slots(pattern, phrases_by_part), attempt = Attempt { pattern }
   for _ in 0..seats {
     for edit slot in slots { rng.shuffle(edit slot.options) }
-    if not @fill(slots, -rhyme.tail, @wanted, edit attempt) { break }
+    if not @complete(slots, -rhyme.tail, @wanted, edit attempt) { break }
   }
 
   attempt.found

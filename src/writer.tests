@@ -2,14 +2,18 @@ import ./decency { is_suggestive }
 import ./fluke { is_fluke }
 import ./judge { Ending }
 import ./lesson { Lesson }
-import ./pattern { parse_pattern }
-import ./style { Style }
-import ./vocabulary { built_in, data_lines }
-import ./word { Stress, Word, parse_syllables }
+import ./pattern { Part, parse_pattern }
+import ./phrase { rhymers }
 import ./samples {
-  all_spellings, beard, directed, is_same_either_way, nantucket, peru, poem, rhymes_of,
-  spellings_in, train, two_sounded,
+  all_spellings, beard, directed, knowing, nantucket, peru, poem, rhymes_of, spellings_in, train,
+  two_sounded,
 }
+import ./singulars { Singulars }
+import ./stock { Actor, has_rhymes }
+import ./style { Style }
+import ./threads { Thread }
+import ./vocabulary { built_in, data_lines }
+import ./word { Rhyme, Role, Stress, Word, parse_syllables }
 
 // All that's written for the poem in this many auditions, with no directions.
 pub fn drafts_for(
@@ -25,12 +29,6 @@ pub fn drafts_for(
 
 fn texts_for(lines: Str, dictionary: Dictionary = Dictionary(), auditions: Int = 1) -> List<Text> {
   drafts_for(lines, dictionary, auditions).map(draft => draft.ending.text)
-}
-
-fn knowing(word: Word) -> Dictionary {
-  var dictionary = Dictionary()
-  dictionary.learn(word)
-  dictionary
 }
 
 test "the classics get endings of every style" {
@@ -116,7 +114,7 @@ fn can_be_filled(pattern: Pattern, stocks: [Stock], edit rng: Rng) -> Bool {
       tried.rhyme = Phrase.as_meant(end, Dictionary())?.rhymes.first() else return false
     }
 
-    if not propose(tried, pattern, Dictionary(), edit rng).is_empty() { return true }
+    if not draw_lines(tried, pattern, Dictionary(), edit rng).is_empty() { return true }
   }
 
   false
@@ -211,8 +209,10 @@ test "a verb like juggle is found as a rhyme, and is said the short way" {
     ("trembling", "assembling", 3),
     ("whistling", "bristling", 2),
   )
-  read = poem("A monkey, and {first}/a/a/a")
-  found = rhymers_for(read, none, Dictionary()).first_where(rhymer => rhymer.phrase.text == answer)
+  var rng = random.new(1)
+  stock = gather(poem("A monkey, and {first}/a/a/a"), Dictionary(), edit rng)
+    else panic("the first line is known")
+  found = stock.rhymers.first_where(rhymer => rhymer.phrase.text == answer)
   expect found?.phrase.stresses.size == count
   expect without_endings([first]) == []
 }
@@ -316,47 +316,6 @@ test "the ribbon answers snow and not cow, and quite close answers dose and not 
   )
   texts = texts_for("A man with a {first}/a/He fell on a goat/And was stuck in a boat")
   expect texts.any(text => text.ends_with(end)) == is_offered
-}
-
-// Each pattern, by its number, with each phrase that could end it on this rhyme.
-fn possible_ends(rhyme: Rhyme, lines: Str, dictionary: Dictionary) -> Set<(Int, Text)> {
-  var rng = random.new(1), ends = Set<(Int, Text)>()
-  var stock = gather(poem(lines), dictionary, edit rng) else panic("the first line is known")
-  stock.rhyme = rhyme
-  stock.rhymers = rhymers(rhyme, "his", Singulars([], dictionary), dictionary)
-  for number, pattern in patterns {
-    options = stock.options_by_part(pattern, dictionary) else continue
-    for phrase in options[options.size - 1] { ends.add((number, phrase.text.lower_ascii())) }
-  }
-
-  ends
-}
-
-test "the same words in the same place never answer both sounds of a word" {
-  var two_faced = Set<Text>()
-  for spelling in two_sounded().filter(spelling => not is_same_either_way(spelling)) {
-    [one, other] = rhymes_of(spelling)
-        .map(rhyme => possible_ends(rhyme, "A man and a cat/Had a {spelling}/a/a", Dictionary()))
-      else panic("no word has three sounds")
-    two_faced.extend(one.intersection(other).map(((_, end)) => end))
-  }
-
-  expect two_faced.keys() == []
-}
-
-test "teaching a word one of its sounds doesn't change what a pattern means by it" {
-  var changed = List<Text>()
-  for spelling in two_sounded() {
-    for word in Dictionary().look_up(spelling) {
-      rhyme = word.rhyme else panic("the word is known")
-      before = possible_ends(rhyme, peru, Dictionary())
-      for (number, end) in possible_ends(rhyme, peru, knowing(word)).difference(before) {
-        if patterns[number].parts.last() is some(:choice(_)) { changed.push(end) }
-      }
-    }
-  }
-
-  expect changed == []
 }
 
 test "a noun isn't rhymed in one sound when the poem rhymes it in the other" {
