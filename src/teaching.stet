@@ -3,19 +3,14 @@ import ./dictionary { Dictionary }
 import ./grammar { Sentence }
 import ./guess { split_syllables }
 import ./lesson { Lesson, marked, own_sound, read_syllables, stressed }
-import ./line { Line, likeliest, readings, tokenize }
+import ./line { Line, readings, tokenize }
 import ./prose { quoted }
+import ./reply { Reply, Skipped, SoundAnswer, gives_syllables, without_punctuation }
 import ./session { Session, say }
-import ./word { Rhyme, Role, Syllable, is_small, tail_of }
+import ./word { Rhyme, Role, Syllable, tail_of }
 
 // `partner` is a known word that the poem seems to rhyme this one with.
 pub data Query { spelling: Text, role: Role = :other, partner: Line? = none }
-
-type Skipped {}
-
-fn without_punctuation(answer: Str) -> Text {
-  tokenize(answer).map(token => token.spelling.replace("'", "")).join("")
-}
 
 // Enter, or a yes and nothing more.
 spec fn agrees(answer: Str) -> Bool {
@@ -52,55 +47,29 @@ spec fn gives_sound(answer: Str, offer: Line?, dictionary: Dictionary, rhyme: Rh
   }
 }
 
+// No plain yes, no or skip is passed on as words, where it might be taken for a sound.
+spec fn is_meant_by(reply: Reply, typed: Str) -> Bool {
+  match reply {
+    :enter | :yes => agrees(typed)
+    :no => without_punctuation(typed) is "no" | "n"
+    :other(answer) => answer == typed
+      and not agrees(typed)
+      and without_punctuation(typed) is not ("no" | "n" | "skip")
+  }
+}
+
 spec fn was_never_skipped() -> Bool {
   every Session.ask returned typed { without_punctuation(typed) != "skip" }
 }
 
-// Every question about a word is asked through this, so that none takes a plain answer for a sound.
-// A yes to an offer comes back blank, as Enter does. Any other yes, or a no, comes back as none.
-fn ask(edit session: Session, question: Str, has_offer: Bool) -> Text? {
+// Every question about a word is asked through this, so that a skip at any of them ends the lesson.
+fn ask(edit session: Session, question: Str) -> Reply {
   claim if succeeds { was_never_skipped() }
-  claim if succeeds and result is some(answer) {
-    last Session.ask returned typed
-      and if agrees(typed) {
-        answer == ""
-      } else {
-        answer == typed and without_punctuation(typed) is not ("no" | "n" | "skip")
-      }
+  claim if succeeds {
+    last Session.ask returned typed and is_meant_by(result, typed)
   }
 
-  answer = session.ask(question)
-  match without_punctuation(answer) {
-    "skip" => fail Skipped {}
-    "yes" | "y" if has_offer => ""
-    "yes" | "y" | "no" | "n" => none
-    else => answer
-  }
-}
-
-// "Yes please" and "I don't know" are replies to the question, and not examples of a sound.
-fn is_remark(answer: Str) -> Bool {
-  tokens = tokenize(answer)
-  tokens.any(token => token.spelling is "yes" | "y" | "no" | "n" | "skip")
-    or (tokens.size > 1
-      and tokens.any(token => token.spelling is "nothing" | "not" | "don't" | "doesn't"))
-}
-
-// Any of these could be a rhyming word, but it's likelier to be a reply to the question.
-fn is_likely_reply(spelling: Str) -> Bool {
-  spelling is "none" | "ok" | "okay" | "sure" | "yeah" | "yep" | "nope" | "thank" | "thanks"
-    | "help" | "quit"
-}
-
-// As "bone", "duck it" and "rhymes with bone" are. "That's right" and "got it" are only talk.
-fn is_example(line: Line) -> Bool {
-  if line.rhyme_at < line.words.size - 1 and is_small(line.rhyme_word()) { return false }
-  match line.tokens[..line.rhyme_at] {
-    [] => true
-    [only] => only.spelling is "like" | "to"
-    [first, second] => (first.spelling, second.spelling) is ("rhymes", "with") | ("sounds", "like")
-    else => false
-  }
+  Reply.read(session.ask(question))
 }
 
 // Returns none if nothing rhymes with the word.
@@ -119,62 +88,23 @@ fn ask_sound(edit session: Session, query: Query) -> Rhyme? {
   }
 
   question = "What does {quoted(query.spelling)} sound like? {choices}{offer}"
+  ask_for_another = "Give me some other word that rhymes with it."
   loop {
-    answer = ask(edit session, question, has_offer: query.partner is not none) else {
-      say("Give me some other word that rhymes with it.")
-      continue
+    match ask(edit session, question) {
+      :enter | :yes if query.partner?.rhyme is some(offered) => return offered
+      :enter => {}
+      :yes | :no => say(ask_for_another)
+      :other(answer) => match SoundAnswer.read(answer, session.dictionary) {
+        :rhymes_with(rhyme) => return rhyme
+        :nothing_rhymes => return none
+        :no_word => {}
+        :talk => say("Please answer with one word.")
+        :two_sounds(word) => say("{quoted(word)} can be said in two ways. Try another word.")
+        :likely_reply => say(ask_for_another)
+        :unknown(word) => say("I don't know {quoted(word)} either. Try a commoner word.")
+      }
     }
-
-    if answer.is_empty() {
-      offered = query.partner?.rhyme else continue
-      return offered
-    }
-
-    if without_punctuation(answer) == "nothing" { return none }
-    if without_punctuation(answer).is_empty() { continue }
-
-    lines = readings(answer, session.dictionary).filter(is_example)
-    if is_remark(answer) or lines.is_empty() {
-      say("Please answer with one word.")
-      continue
-    }
-
-    if lines.first_where(line => line.is_ambiguous(session.dictionary)) is some(ambiguous) {
-      say("{quoted(ambiguous.rhyme_word())} can be said in two ways. Try another word.")
-      continue
-    }
-
-    model = likeliest(lines, session.dictionary) else continue
-    if is_likely_reply(model.rhyme_word()) {
-      say("Give me some other word that rhymes with it.")
-      continue
-    }
-
-    if model.rhyme is some(rhyme) { return rhyme }
-    say("I don't know {quoted(model.rhyme_word())} either. Try a commoner word.")
   }
-}
-
-// As in "tyRONE" and "TYrone", where a hyphen has been left out.
-fn changes_case_midway(answer: Str) -> Bool {
-  var rest = answer.bytes[..]
-  while not rest.is_empty() {
-    if rest is ['a'..='z', 'A'..='Z', ..] | ['A'..='Z', 'A'..='Z', 'a'..='z', ..] { return true }
-    rest = rest[1..]
-  }
-
-  false
-}
-
-// The answer has the word's own letters, or is plainly a spelling by sound, as "LES-ter" and "TEMZ"
-// are. "Ok", "2" and "looks good" are neither.
-fn gives_syllables(answer: Str, spelling: Str) -> Bool {
-  if changes_case_midway(answer) { return false }
-  letters = without_punctuation(answer)
-  if letters == without_punctuation(spelling) { return true }
-
-  is_in_capitals = answer == answer.upper_ascii() and answer != answer.lower_ascii()
-  (answer.has('-') or is_in_capitals) and not answer.has(' ') and not is_likely_reply(letters)
 }
 
 fn ask_syllables(edit session: Session, spelling: Str, tail: Size?) -> List<Syllable> {
@@ -192,19 +122,18 @@ fn ask_syllables(edit session: Session, spelling: Str, tail: Size?) -> List<Syll
   question =
     "How does it divide into syllables? Put the stressed one in capitals, as in ba-NAN-a.{offer}"
   loop {
-    answer = ask(edit session, question, has_offer: guess is not none) else continue
-    if answer.is_empty() and guess is some(syllables) { return syllables }
-    if not gives_syllables(answer, spelling) {
-      say("Please type just the word, with a hyphen after each syllable but the last.")
-      continue
-    }
-
-    if read_syllables(answer, tail) is some(syllables) { return syllables }
-
-    if tail is some(count) {
-      say(
-        "To rhyme like that, it needs {count.with_noun("syllable", "syllables")} after the stress."
-      )
+    match ask(edit session, question) {
+      :enter | :yes if guess is some(syllables) => return syllables
+      :yes | :no => {}
+      :other(answer) if gives_syllables(answer, spelling) => {
+        if read_syllables(answer, tail) is some(syllables) { return syllables }
+        if tail is some(count) {
+          needed = count.with_noun("syllable", "syllables")
+          say("To rhyme like that, it needs {needed} after the stress.")
+        }
+      }
+      :enter | :other(_) =>
+        say("Please type just the word, with a hyphen after each syllable but the last.")
     }
   }
 }
@@ -225,9 +154,13 @@ fn ask_role(edit session: Session, likely: Role) -> Role {
   names = roles_to_choose.map(((name, _)) => name).join(", ")
   question = "And what is it: {names}? Press Enter for {likely.name}."
   loop {
-    answer = ask(edit session, question, has_offer: true)?.lower_ascii() else continue
-    if answer.is_empty() { return likely }
-    if roles_to_choose.first_where(((name, _)) => name == answer) is some((_, role)) { return role }
+    match ask(edit session, question) {
+      :enter | :yes => return likely
+      :no => {}
+      :other(answer) => for (name, role) in roles_to_choose {
+        if name == answer.lower_ascii() { return role }
+      }
+    }
   }
 }
 
