@@ -12,13 +12,11 @@ pub data Skipped {}
 
 // A yes, a no or a skip counts with any capitals and punctuation, but only as the whole reply.
 pub fn Reply.read(typed: Str) -> Reply {
-  if typed.is_empty() { return :enter }
-
   match without_punctuation(typed) {
     "skip" => fail Skipped {}
     "yes" | "y" => :yes
     "no" | "n" => :no
-    else => :other(typed)
+    else => if typed.is_empty() { :enter } else { :other(typed) }
   }
 }
 

@@ -48,7 +48,7 @@ spec fn gives_sound(answer: Str, offer: Line?, dictionary: Dictionary, rhyme: Rh
 }
 
 // No plain yes, no or skip is passed on as words, where it might be taken for a sound.
-spec fn is_meant_by(reply: Reply, typed: Str) -> Bool {
+spec fn is_read_from(reply: Reply, typed: Str) -> Bool {
   match reply {
     :enter | :yes => agrees(typed)
     :no => without_punctuation(typed) is "no" | "n"
@@ -66,7 +66,7 @@ spec fn was_never_skipped() -> Bool {
 fn ask(edit session: Session, question: Str) -> Reply {
   claim if succeeds { was_never_skipped() }
   claim if succeeds {
-    last Session.ask returned typed and is_meant_by(result, typed)
+    last Session.ask returned typed and is_read_from(result, typed)
   }
 
   Reply.read(session.ask(question))
