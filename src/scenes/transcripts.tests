@@ -198,6 +198,24 @@ const train_audition = """
        never mentions the loss. No. 2 forgets all about her hat.
   """
 
+test "the example in README.md runs as it's shown" with scenarios {
+  with_tool(() => {
+    expect play("{train}/3", "--seed 2 --notebook book").contains("""
+      {train_audition}
+
+      {who_gets_it}
+
+          A lady who traveled by train
+          Lost her hat in the wind and the rain
+            It was seen on a goat
+            Who was rowing a boat
+          But her hat was soon found in the grain.
+
+      Recent wins: happy 1. Next time the Optimist goes first.
+      """)
+  })
+}
+
 test "directions follow the loss through a changed line" with scenarios {
   with_tool(() => {
     typed = "{train}/!about lost/!line 2 Kept losing her hat in the rain/!end drain/!about train hat goat boat rain/1"
