@@ -64,7 +64,7 @@ README.md lists the known exceptions, under "Limits". It and the code's comments
 - A place never hangs. Capitalized words that run on straight after "from", "in", "of", "to", "at" or
   "near" are one place. The line's end, any punctuation, "I", or "I'm" and its like end the run. It's no
   place if any sense of its first word is a name or a person, as in "a friend of Bill", or if every word
-  of the line but a number has a capital.
+  of the line but a number has a capital. A lesson on a place's last word offers "place" for what it is.
 - A word such as "man", "king", "nun", "pope", "abbot", "duke", "postman", "maid", "witch" or
   "ballerina" makes the hero "he" or "she". A trade or rank that either may hold doesn't, such as
   "vicar", "nurse", "priest", "bishop", "knight", "squire", "wizard", "pharaoh", "master", "waiter",
